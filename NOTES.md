@@ -1,0 +1,46 @@
+# Notes
+
+## Open questions about the spec
+The brief is silent on these, so each says what the app does today.
+
+- **May dock staff correct other people's spells?** Yes, and so may a quality lead. The brief limits only drivers, and every correction carries a name and a reason. A lead may release a lot that she has corrected.
+- **Is the admin a quality lead?** No. An admin gives out roles and can read every lot, but can't record, correct or release. An admin could still invite a second account of their own as a lead.
+- **Does a late report that adds no warm time put a lot back on hold?** Yes. Any new, corrected or withdrawn spell does, since she didn't see it. A new leg of the journey doesn't, or no released lot could leave.
+- **Is a lot that has used exactly its allowance over it?** No. It can be released.
+- **What becomes of a lot that can't ship?** A quality lead rejects it, with a reason. It stays rejected, whatever is reported later, unless a lead releases it.
+- **What if a lot is registered with the wrong code or goods?** Those never change, since the allowance depends on them. A lead rejects it, and it's registered again under another code.
+
+## Rules that must always hold
+1. A minute out of cold counts once, however many spells cover it.
+2. Nothing in a lot's history is ever changed or erased, and nor is a lot. A mistake is put right by a new entry, which says why.
+3. Each entry carries the name and role of the person who made it, and the server's time. The only exception is the sample lots, which an admin can load into an empty register, and which are marked as samples for good.
+4. Only a quality lead releases or rejects a lot.
+5. A lot isn't released while it's over its allowance, or while it's still out of cold.
+6. A release is tied to the entries that the lead saw. If there's been another since, it's refused.
+7. A spell that's reported, corrected or withdrawn after a release puts the lot back on hold.
+8. A driver sees only the lots that they carried, and can't tell that any other exists.
+9. A driver records spells only on those lots, and ends, corrects or withdraws only the spells that they recorded.
+10. Only a quality lead sets an allowance, apart from the samples', and a lot keeps the one that it was registered with.
+
+| | Driver | Dock staff | Quality lead | Admin |
+|-|-|-|-|-|
+| See a lot and its history | If they carried it | Yes | Yes | Yes |
+| Record a spell | If they carried the lot | Yes | Yes | |
+| End, correct or withdraw a spell | Their own | Yes | Yes | |
+| Register a lot, and keep its journey | | Yes | Yes | |
+| Release or reject a lot | | | Yes | |
+| Set goods and allowances | | | Yes | |
+| Invite people | | | Drivers | Anyone |
+| Disable people | | | Drivers and dock staff | Anyone else |
+| Give roles, and load the sample depot | | | | Yes |
+
+## Other rules that a user would notice
+- Nobody joins without an invitation.
+- Time is counted in whole minutes, as a clock shows them. A spell lasts at least a minute.
+- A spell with no end is still running, and drains the allowance until someone ends it.
+- No spell or leg can be in the future, or before the year 2000. A report is never refused for being late.
+- A lot is nearly spent, and glows amber, once a quarter or less of its allowance is left.
+- A driver has carried a lot if a leg of its journey names them. Withdrawing that leg takes the lot from their sight, and their spells still count.
+- The highest temperature of a spell is there for the lead to read. It doesn't change the count.
+- Two lots can't share a code, whatever its case.
+- Times are shown and typed in the time zone of the reader's device.
