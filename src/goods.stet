@@ -1,0 +1,51 @@
+// The goods that the depot handles, each with its range and its allowance.
+import calls { Edit }
+import unicode
+import server/backend { Tx, User }
+import ../share/product { Product }
+import ./access
+import ./account
+import ./state { SavedProduct, State }
+
+pub data ListedProduct { key id: Text, product: Product, set_by: Text }
+
+export query list(user: User, db: State) -> List<ListedProduct> {
+  access.permit(user, :see_everything)
+  listed = db.goods.all().map(row => {
+    saved = row.value()
+    ListedProduct { id: row.key(), product: saved.product, set_by: saved.set_by }
+  })
+
+  listed.sorted_by(it => unicode.name_key(it.product.name))
+}
+
+export mutation add(user: User, edit db: State, edit tx: Tx, product: Product) -> Text {
+  access.permit(user, :set_goods)
+  id = tx.new_id()
+  check_product(db, id, product)
+  db.goods.insert(id, SavedProduct { product, set_by: account.name_of(db, user.id) })
+  id
+}
+
+// Each lot has its own copy of its product, so this only affects those that are registered later.
+export mutation update(user: User, edit db: State, id: Text, change: Edit<Product>) -> Product {
+  access.permit(user, :set_goods)
+  product = change.over(db.goods.get(id)?.product else fail calls.not_found())
+  check_product(db, id, product)
+  db.goods.put(id, SavedProduct { product, set_by: account.name_of(db, user.id) })
+  product
+}
+
+fn check_product(db: State, id: Str, product: Product) {
+  if product.coldest >= product.warmest {
+    fail calls.invalid("The warmest temperature has to be above the coldest.")
+  }
+
+  // With two of one name, a lot could be given the wrong allowance.
+  name = unicode.name_key(product.name)
+  for row in db.goods.all() {
+    if row.key() != id and unicode.name_key(row.value().product.name) == name {
+      fail calls.invalid("There are already goods with that name.")
+    }
+  }
+}

@@ -1,0 +1,34 @@
+import server/scenarios
+import ./account { signed_in }
+import ./main { play }
+import ./people { invited }
+
+with scenarios
+
+pub const salmon = Product { name: "Salmon", coldest: 0, warmest: 2, allowance: 120 }
+
+test "only a quality lead sets goods" {
+  play(() => {
+    (lead, _) = invited("ines", :lead)
+    id = lead.send(Server.goods.add(salmon))
+    longer = Edit.of(salmon, Product { ..salmon, allowance: 500 })
+    for other in [invited("dev").0, invited("omar", :dock).0, signed_in("admin")] {
+      expect other.send(Server.goods.update(id, longer)) fails e and e.kind is :forbidden
+      expect other.send(Server.goods.add(Product { ..salmon, name: "Cod" })) fails e
+        and e.kind is :forbidden
+    }
+
+    expect lead.send(Server.goods.list()) == [ListedProduct { id, product: salmon, set_by: "ines" }]
+  })
+}
+
+test "goods need a name of their own, and a range that's the right way up" {
+  play(() => {
+    (lead, _) = invited("ines", :lead)
+    _ = lead.send(Server.goods.add(salmon))
+    expect lead.send(Server.goods.add(Product { ..salmon, name: "SALMON" })) fails e
+      and e.message == "There are already goods with that name."
+    expect lead.send(Server.goods.add(Product { ..salmon, name: "Cod", coldest: 2 })) fails e
+      and e.message == "The warmest temperature has to be above the coldest."
+  })
+}
