@@ -1,0 +1,140 @@
+// A lot, as it's saved. All that happens to one is an entry at the end of its history. Its spells,
+// its journey and its standing are worked out from those entries, so they can't disagree with them.
+import ../share/product { Product }
+import ../share/roles { Role }
+import ../share/spell { Reason, Spell }
+import ../share/standing { Standing, Verdict }
+
+pub type Load = Text where it.char_count() <= 100, "Keep this to 100 characters."
+pub type Note = Text where it.char_count() <= 500, "Keep this to 500 characters."
+
+pub type Place = Text
+  where not it.is_blank() and it.char_count() <= 60, "Say where, in up to 60 characters."
+
+// `product` is a copy, so a later change to the goods leaves this lot's allowance alone.
+pub data Lot { product: Product, load: Load, history: List<Entry>, is_sample: Bool = false }
+
+// The author's name and role are kept as they were then.
+pub data Entry { at: Moment, author: Person, role: Role, event: Event }
+pub data Person { id: Text, name: Text }
+
+pub type Event =
+  | registered(Leg)
+  | moved(Leg)
+  | leg_withdrawn(number: Int, reason: Reason)
+  | recorded(Spell)
+  | amended(number: Int, amendment: Amendment)
+  | decided(Decision)
+
+// A leg lasts until the next one begins.
+pub data Leg { place: Place, since: Moment, driver: Person? }
+
+pub type Amendment = ended(Moment) | corrected(spell: Spell, reason: Reason) | withdrawn(Reason)
+
+// The lead had read the first `entries_seen` entries, and those never change.
+pub data Decision { verdict: Verdict, entries_seen: Int, note: Note }
+
+// The lot as it was when it had `count` entries.
+pub fn Lot.as_of(self, count: Size) -> Lot {
+  Lot {
+    product: @product,
+    load: @load,
+    history: @history.first_items(count),
+    is_sample: @is_sample,
+  }
+}
+
+// ## Spells
+
+// Spells are numbered from 1, in the order that they were recorded.
+pub data KnownSpell { number: Int, spell: Spell, recorder: Person, is_withdrawn: Bool = false }
+
+pub fn Entry.is_about_a_spell(self) -> Bool { @event is :recorded(_) | :amended(_, _) }
+
+pub fn Lot.spells(self) -> List<KnownSpell> {
+  replay(@history.filter(entry => entry.is_about_a_spell()))
+}
+
+fn replay(entries: [Entry]) -> List<KnownSpell> {
+  var spells = List<KnownSpell>()
+  for entry in entries { apply(edit spells, entry) }
+  spells
+}
+
+pub fn apply(edit spells: List<KnownSpell>, entry: Entry) {
+  match entry.event {
+    :recorded(spell) =>
+      spells.push(KnownSpell { number: spells.size + 1, spell, recorder: entry.author })
+    :amended(number, amendment) if 1 <= number <= spells.size => spells[number - 1].amend(amendment)
+    else => {}
+  }
+}
+
+fn KnownSpell.amend(edit self, amendment: Amendment) {
+  // Correcting a spell doesn't make it the corrector's.
+  claim @recorder == old @recorder
+
+  match amendment {
+    :ended(until) => @spell.until = until
+    :corrected(spell, _) => @spell = spell
+    :withdrawn(_) => @is_withdrawn = true
+  }
+}
+
+pub fn Lot.spell(self, number: Int) -> KnownSpell? {
+  @spells().first_where(known => known.number == number)
+}
+
+// The spells that drain the allowance.
+pub fn Lot.counted_spells(self) -> List<Spell> {
+  @spells().filter(known => not known.is_withdrawn).map(known => known.spell)
+}
+
+// ## The journey
+
+pub data KnownLeg { number: Int, leg: Leg, is_withdrawn: Bool = false }
+
+// Legs are numbered from 1, in the order that they were entered.
+pub fn Lot.legs(self) -> List<KnownLeg> {
+  var legs = List<KnownLeg>()
+  for entry in @history {
+    match entry.event {
+      :registered(leg) | :moved(leg) => legs.push(KnownLeg { number: legs.size + 1, leg })
+      :leg_withdrawn(number, _) if 1 <= number <= legs.size => legs[number - 1].is_withdrawn = true
+      else => {}
+    }
+  }
+
+  legs
+}
+
+// The legs that haven't been withdrawn, in the order that the lot traveled them.
+pub fn Lot.journey(self) -> List<KnownLeg> {
+  @legs().filter(known => not known.is_withdrawn).sorted_by(known => known.leg.since)
+}
+
+pub fn Lot.was_carried_by(self, driver_id: Str) -> Bool {
+  @legs().any(known => not known.is_withdrawn and known.leg.driver?.id == driver_id)
+}
+
+// ## Decisions
+
+// The position in the history of the latest release or rejection.
+pub fn Lot.last_decision_at(self) -> Size? {
+  @history.find_last_where(entry => entry.event is :decided(_))
+}
+
+pub fn Entry.is_release(self) -> Bool { @event is :decided(Decision { verdict: :released, .. }) }
+
+pub fn Lot.standing(self) -> Standing {
+  // A lot is released just when it has a release that no spell or other decision has followed.
+  claim (result is :released) == any i in 0..@history.size {
+    @history[i].is_release() and every j in i + 1..@history.size {
+      @history[j].event is :registered(_) | :moved(_) | :leg_withdrawn(_, _)
+    }
+  }
+
+  at = @last_decision_at() else return :undecided
+  if not @history[at].is_release() { return :rejected }
+  if @history[at + 1..].any(entry => entry.is_about_a_spell()) { :back_on_hold } else { :released }
+}
