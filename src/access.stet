@@ -2,14 +2,19 @@
 // themselves.
 import calls
 import server/backend { User }
+import server/private_rows { Private }
 import ../share/roles { Role }
+import ./lot { Lot }
+import ./state { State }
 
-pub type Duty = see_everything | set_goods | manage_people
+pub type Duty = see_everything | keep_journeys | set_goods | manage_people
 
 // The first row that matches wins.
 table refusal(duty: Duty, role: Role) -> Text? {
   :see_everything | :driver         => "Drivers see only the lots that they carried."
   :see_everything | _               => none
+  :keep_journeys  | :dock or :lead  => none
+  :keep_journeys  | _               => "Only dock staff and quality leads can register or move a lot."
   :set_goods      | :lead           => none
   :set_goods      | _               => "Only a quality lead can set goods and their allowances."
   :manage_people  | :lead or :admin => none
@@ -22,4 +27,18 @@ pub fn may(user: User, duty: Duty) -> Bool { refusal(duty, role_of(user)) is non
 
 pub fn permit(user: User, duty: Duty) {
   if refusal(duty, role_of(user)) is some(reason) { fail calls.forbidden(reason) }
+}
+
+// Returns none if the user may not see this lot.
+pub fn open(user: User, stored: Private<Lot>) -> Lot? {
+  claim if result is some(seen) and user.role == Role.driver.rank() { seen.was_carried_by(user.id) }
+
+  found = try stored.read(private_rows.read_as(stored.owner))
+  if may(user, :see_everything) or found.was_carried_by(user.id) { found } else { none }
+}
+
+// A lot that the user may not see gets the same answer as one that doesn't exist.
+pub fn find_lot(db: State, user: User, code: Str) -> Lot {
+  if db.lots.get(code) is some(stored) and open(user, stored) is some(found) { return found }
+  fail calls.not_found("There's no such lot among those that you can see.")
 }

@@ -1,10 +1,12 @@
 // What the server saves, and the rules that it follows. Rows are held in memory, and each change is
 // synced to a log on disk before the reply is sent.
 import server/members
+import server/private_rows { Private }
 import server/saved_state
 import server/store
 import ../share/product { Product }
 import ../share/roles { Role }
+import ./lot { Entry, Lot }
 
 // A form shows the message that follows each `where`.
 pub type UserName = Text
@@ -17,6 +19,9 @@ pub type State {
   // By user id. Show these to others, and not email addresses.
   pub names: store.Table<Text, UserName> = store.Table(),
   pub goods: store.Table<Text, SavedProduct> = store.Table(),  // by id
+
+  // By code, in capitals. Each row's owner is that code, and only access.stet can open one.
+  pub lots: store.Table<Text, Private<Lot>> = store.Table(),
 }
 
 pub State is store.Tables
@@ -40,10 +45,10 @@ pub State is saved_state.Stored {
   staff_role = Role.lead.rank()  // The lowest rank for an export that takes `Staff`.
 
   // This runs after every change, whichever mutation, job or sign-up made it. If a rule is broken,
-  // nothing is saved. To add a rule, copy one of these, and test it in state.tests.
+  // nothing is saved. Each `proved require` has the prover show that no mutation breaks one.
   fn rules(before: State, after: State, edit tx: saved_state.Tx) {
     // A new table won't compile until it's listed here. Give it a rule, or write `name: _`.
-    State { names, goods } = after
+    State { names, goods, lots } = after
 
     only_own_name = names.all_changes(before.names, (member_id, _, _) => member_id == tx.user_id)
     tx.guard_rule(
@@ -54,5 +59,55 @@ pub State is saved_state.Stored {
     only_leads_set_goods = goods.all_changes(before.goods, (_, _, _) => tx.role == Role.lead.rank())
     kept_goods = tx.keeps_rule("only a quality lead sets an allowance", only_leads_set_goods)
     proved require kept_goods
+
+    only_grows = lots.all_changes(before.lots, (_, old_row, new_row) => {
+      was = open(old_row) else return true
+      open(new_row) is some(now) and is_one_entry_on(was, now)
+    })
+
+    kept_history = tx.keeps_rule("a lot only changes by a new entry in its history", only_grows)
+    proved require kept_history
+
+    starts_clean = lots.all_changes(before.lots, (_, old_row, new_row) => {
+      old_row is not none or (open(new_row) is some(added) and before.is_newly_registered(added))
+    })
+
+    kept_start = tx.keeps_rule("a lot starts with one entry and its goods' allowance", starts_clean)
+    proved require kept_start
+
+    is_signed = all_new_entries(before, after, (_, entry) => {
+      entry.author.id == tx.user_id
+        and entry.role == roles.with_rank(tx.role)
+        and entry.at == tx.now
+        and entry.author.name == (before.names.get(tx.user_id) else "")
+    })
+
+    kept_signatures = tx.keeps_rule("an entry says who really made it, and when", is_signed)
+    proved require kept_signatures
   }
+}
+
+// This is private, so that only the rules can open a lot without saying who's asking.
+fn open(row: Private<Lot>?) -> Lot? {
+  stored = try row
+  copy try stored.read(private_rows.read_as(stored.owner))
+}
+
+fn is_one_entry_on(was: Lot, now: Lot) -> Bool {
+  now.history.size == was.history.size + 1 and now.as_of(was.history.size) == was
+}
+
+fn State.is_newly_registered(self, added: Lot) -> Bool {
+  added.history is [Entry { event: :registered(_), .. }]
+    and not added.is_sample
+    and @goods.all().values().any(saved => saved.product == added.product)
+}
+
+// Tests each entry that a change has added, along with its lot as it was just before.
+fn all_new_entries(before: State, after: State, rule: fn(Lot, Entry) -> Bool) -> Bool {
+  after.lots.all_changes(before.lots, (_, old_row, new_row) => {
+    now = open(new_row) else return true
+    entry = now.history.last() else return true
+    rule(open(old_row) else now.as_of(0), entry)
+  })
 }

@@ -1,6 +1,7 @@
 // These tests break each rule in `State.rules` on purpose. The mutations never do, so nothing else
 // would notice if a rule were weakened or removed.
 import ./goods { salmon }
+import ./lot { Event, Person, clock, driven_by, entry_by, lot_after, verdict_on, warm }
 
 // Returns whether the rules let `user_id` make this edit.
 fn is_allowed(user_id: Str, role: Int = 0, make_edit: fn(edit State)) -> Bool {
@@ -21,4 +22,61 @@ test "only a quality lead sets an allowance" {
   role = each(Role.driver, Role.dock, Role.lead, Role.admin)
   saved = SavedProduct { product: salmon, set_by: "Ann" }
   expect is_allowed("ann", role.rank(), current => current.goods.put("1", saved)) == (role is :lead)
+}
+
+// Returns the rule that's broken if this person changes a lot from `was` to `now`, or "".
+fn broken_by(name: Str, role: Role, was: Lot?, now: Lot?) -> Text {
+  var before = State {}
+  before.names.put(name, name)
+  before.goods.put("1", SavedProduct { product: salmon, set_by: "Ines" })
+  if was is some(old_lot) { before.lots.put("L-1", Private("L-1", old_lot)) }
+
+  var after = copy before, tx = saved_state.fake_tx(name, clock(9, 0), role.rank())
+  match now {
+    some(new_lot) => after.lots.put("L-1", Private("L-1", new_lot))
+    none => after.lots.remove("L-1")
+  }
+
+  saved_state.run_rules(before, after, edit tx)
+  if tx.broken_rule is some(rule) { "{rule.text()}" } else { "" }
+}
+
+fn with_entry(take grown: Lot, entry: Entry) -> Lot {
+  grown.history.push(entry)
+  grown
+}
+
+test "a lot only changes by a new entry in its history" {
+  was = lot_after([:recorded(warm(clock(6, 0), clock(6, 30)))])
+  grown = with_entry(was, entry_by("ines", :lead, :moved(driven_by("mia"))))
+  expect broken_by("ines", :lead, was, grown) == ""
+
+  var rewritten = copy grown, relaxed = copy grown
+  rewritten.history[1].event = :recorded(warm(clock(6, 0), clock(6, 5)))
+  relaxed.product.allowance = 999
+  for now in [none, some(was.as_of(1)), some(rewritten), some(relaxed)] {
+    expect broken_by("ines", :lead, was, now).contains("only changes by a new entry")
+  }
+}
+
+test "a lot starts with one entry and its goods' allowance" {
+  expect broken_by("omar", :dock, none, lot_after([])) == ""
+  relaxed = Lot { ..lot_after([]), product: Product { ..salmon, allowance: 999 } }
+  for added in [relaxed, lot_after([verdict_on(1)])] {
+    expect broken_by("omar", :dock, none, added).contains("a lot starts with")
+  }
+}
+
+test "an entry says who really made it, and when" {
+  (was, honest) = (lot_after([]), entry_by("omar", :dock, :moved(driven_by("mia"))))
+  forgeries = [
+    Entry { ..honest, author: Person { id: "lena", name: "omar" } },
+    Entry { ..honest, author: Person { id: "omar", name: "lena" } },
+    Entry { ..honest, role: :lead },
+    Entry { ..honest, at: clock(8, 0) },
+  ]
+
+  for forged in forgeries {
+    expect broken_by("omar", :dock, was, with_entry(was, forged)).contains("who really made it")
+  }
 }

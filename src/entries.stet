@@ -1,0 +1,28 @@
+// Adds entries to a lot's history. Every mutation that changes a lot ends here.
+import calls
+import server/backend { Tx }
+import server/private_rows { Private }
+import ../share/roles
+import ./account
+import ./lot { Entry, Event, Lot, Person }
+import ./state { State }
+
+// The author and the time come from the transaction, and never from the browser.
+pub fn append(edit db: State, tx: Tx, code: Str, take changed: Lot, event: Event) {
+  author = Person { id: tx.user_id, name: account.name_of(db, tx.user_id) }
+  changed.history.push(Entry { at: tx.now, author, role: roles.with_rank(tx.role), event })
+  db.lots.put(code, Private(code, changed))
+}
+
+const year_2000 = Moment.from_seconds(946_684_800)
+
+// Refuses a time that can't have happened. It allows a minute for a watch that's a little fast.
+pub fn check_is_past(moment: Moment, now: Moment, what: Str) {
+  if moment > now + 1m {
+    fail calls.invalid("{what} is in the future. Check its date and time.")
+  }
+
+  if moment < year_2000 {
+    fail calls.invalid("{what} is too long ago. Check its year.")
+  }
+}
