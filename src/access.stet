@@ -4,15 +4,17 @@ import calls
 import server/backend { User }
 import server/private_rows { Private }
 import ../share/roles { Role }
-import ./lot { Lot }
+import ./lot { KnownSpell, Lot }
 import ./state { State }
 
-pub type Duty = see_everything | keep_journeys | set_goods | manage_people
+pub type Duty = see_everything | report_spells | keep_journeys | set_goods | manage_people
 
 // The first row that matches wins.
 table refusal(duty: Duty, role: Role) -> Text? {
   :see_everything | :driver         => "Drivers see only the lots that they carried."
   :see_everything | _               => none
+  :report_spells | :admin => "An admin can read a lot's spells, but can't record or change them."
+  :report_spells | _ => none
   :keep_journeys  | :dock or :lead  => none
   :keep_journeys  | _               => "Only dock staff and quality leads can register or move a lot."
   :set_goods      | :lead           => none
@@ -41,4 +43,13 @@ pub fn open(user: User, stored: Private<Lot>) -> Lot? {
 pub fn find_lot(db: State, user: User, code: Str) -> Lot {
   if db.lots.get(code) is some(stored) and open(user, stored) is some(found) { return found }
   fail calls.not_found("There's no such lot among those that you can see.")
+}
+
+pub fn lot_to_report_on(db: State, user: User, code: Str) -> Lot {
+  permit(user, :report_spells)
+  find_lot(db, user, code)
+}
+
+pub fn may_amend(user: User, known: KnownSpell) -> Bool {
+  may(user, :report_spells) and (role_of(user) is not :driver or known.recorder.id == user.id)
 }

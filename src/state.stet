@@ -84,6 +84,16 @@ pub State is saved_state.Stored {
 
     kept_signatures = tx.keeps_rule("an entry says who really made it, and when", is_signed)
     proved require kept_signatures
+
+    drivers_keep_to_own = all_new_entries(before, after, (was, entry) => {
+      tx.role != Role.driver.rank() or is_drivers_own(was, entry, tx.user_id)
+    })
+
+    kept_drivers = tx.keeps_rule(
+      "a driver only reports on lots that they carried, and only amends their own spells",
+      drivers_keep_to_own,
+    )
+    proved require kept_drivers
   }
 }
 
@@ -101,6 +111,14 @@ fn State.is_newly_registered(self, added: Lot) -> Bool {
   added.history is [Entry { event: :registered(_), .. }]
     and not added.is_sample
     and @goods.all().values().any(saved => saved.product == added.product)
+}
+
+fn is_drivers_own(was: Lot, entry: Entry, driver_id: Str) -> Bool {
+  was.was_carried_by(driver_id) and match entry.event {
+    :recorded(_) => true
+    :amended(number, _) => was.spell(number)?.recorder.id == driver_id
+    else => false
+  }
 }
 
 // Tests each entry that a change has added, along with its lot as it was just before.

@@ -80,3 +80,20 @@ test "an entry says who really made it, and when" {
     expect broken_by("omar", :dock, was, with_entry(was, forged)).contains("who really made it")
   }
 }
+
+test "a driver only reports on lots that they carried, and only amends their own spells" {
+  report = Event.recorded(warm(clock(6, 0), clock(6, 30)))
+  withdrawal = Event.amended(1, :withdrawn("Wrong lot"))
+  was = lot_after([report, :moved(driven_by("mia"))])
+  expect broken_by("mia", :driver, was, with_entry(was, entry_by("mia", :driver, report))) == ""
+  expect broken_by("dev", :driver, was, with_entry(was, entry_by("dev", :driver, withdrawal))) == ""
+
+  for (name, event) in [
+    ("tom", report),
+    ("mia", withdrawal),
+    ("dev", Event.moved(driven_by("tom"))),
+  ] {
+    now = with_entry(was, entry_by(name, :driver, event))
+    expect broken_by(name, :driver, was, now).contains("a driver only")
+  }
+}

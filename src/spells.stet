@@ -1,0 +1,82 @@
+// Recording warm spells, and amending them. An amendment is a new entry, so the old values stay.
+import calls { Edit, Seen }
+import server/backend { Tx, User }
+import ../share/spell { Cause, Reason, Spell }
+import ../share/warm_time { minute_of }
+import ./access
+import ./entries
+import ./lot { Lot }
+import ./state { State }
+
+export mutation record(user: User, edit db: State, edit tx: Tx, code: Text, spell: Spell) {
+  found = access.lot_to_report_on(db, user, code)
+  check_spell(spell, tx.now)
+  entries.append(edit db, tx, code, found, :recorded(spell))
+}
+
+// Ends a running spell, by the server's clock.
+export mutation end(user: User, edit db: State, edit tx: Tx, code: Text, number: Int) {
+  (found, saved) = find_spell(db, user, code, number)
+  if saved.until is not none { fail calls.invalid("That spell has already been ended.") }
+  until = max(saved.from + 1m, tx.now.round_down(1m))
+  entries.append(edit db, tx, code, found, :amended(number, :ended(until)))
+}
+
+export mutation correct(
+  user: User,
+  edit db: State,
+  edit tx: Tx,
+  code: Text,
+  number: Int,
+  change: Edit<Spell>,
+  reason: Reason,
+) -> Spell {
+  (found, saved) = find_spell(db, user, code, number)
+  corrected = change.over(saved)
+
+  // An entry that changed nothing would still put a released lot back on hold.
+  if corrected == saved { fail calls.invalid("You haven't changed anything.") }
+  check_spell(corrected, tx.now)
+  entries.append(edit db, tx, code, found, :amended(number, :corrected(corrected, reason)))
+  corrected
+}
+
+export mutation withdraw(
+  user: User,
+  edit db: State,
+  edit tx: Tx,
+  code: Text,
+  number: Int,
+  seen: Seen<Spell>,
+  reason: Reason,
+) {
+  (found, saved) = find_spell(db, user, code, number)
+  seen.check_unchanged(saved)
+  entries.append(edit db, tx, code, found, :amended(number, :withdrawn(reason)))
+}
+
+// Returns a spell that the user may amend, with its lot.
+fn find_spell(db: State, user: User, code: Str, number: Int) -> (Lot, Spell) {
+  found = access.lot_to_report_on(db, user, code)
+  known = found.spell(number) else fail calls.not_found("This lot has no such spell.")
+  if not access.may_amend(user, known) {
+    fail calls.forbidden("A driver can only change the spells that they recorded.")
+  }
+
+  if known.is_withdrawn { fail calls.invalid("That spell has been withdrawn.") }
+  (found, known.spell)
+}
+
+fn check_spell(spell: Spell, now: Moment) {
+  entries.check_is_past(spell.from, now, "The start of the spell")
+  if spell.until is some(until) {
+    entries.check_is_past(until, now, "The end of the spell")
+    if minute_of(until) <= minute_of(spell.from) {
+      fail calls.invalid("A spell has to end at least a minute after it starts.")
+    }
+  }
+
+  if spell.peak is some(peak) and not (-100.0 <= peak <= 100.0) {
+    fail calls.invalid("Enter a temperature from -100 to 100 °C.")
+  }
+}
