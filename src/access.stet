@@ -7,7 +7,7 @@ import ../share/roles { Role }
 import ./lot { KnownSpell, Lot }
 import ./state { State }
 
-pub type Duty = see_everything | report_spells | keep_journeys | set_goods | manage_people
+pub type Duty = see_everything | report_spells | keep_journeys | decide | set_goods | manage_people
 
 // The first row that matches wins.
 table refusal(duty: Duty, role: Role) -> Text? {
@@ -17,6 +17,8 @@ table refusal(duty: Duty, role: Role) -> Text? {
   :report_spells | _ => none
   :keep_journeys  | :dock or :lead  => none
   :keep_journeys  | _               => "Only dock staff and quality leads can register or move a lot."
+  :decide | :lead => none
+  :decide | _ => "Only a quality lead can release or reject a lot."
   :set_goods      | :lead           => none
   :set_goods      | _               => "Only a quality lead can set goods and their allowances."
   :manage_people  | :lead or :admin => none

@@ -1,5 +1,7 @@
 // The people and the lot that most scenes begin with.
+import calls { Seen }
 import server/scenarios { TestClient }
+import ./decisions { Reading }
 import ./goods { salmon }
 import ./journeys { NewLeg }
 import ./lot { clock }
@@ -29,4 +31,9 @@ pub fn open_depot() -> Depot {
 pub fn Depot.register(self, code: Str) {
   leg = NewLeg { place: "Truck 7", since: clock(5, 0), driver_id: @dev_id }
   _ = @omar.send(Server.journeys.register(code, @salmon_id, "4 pallets", leg))
+}
+
+// What a lead sends when she has read this many of a lot's entries.
+pub fn having_read(entry_count: Int, code: Str = "L-1") -> Seen<Reading> {
+  Seen.of(Reading { code, entry_count })
 }

@@ -6,6 +6,7 @@ import server/saved_state
 import server/store
 import ../share/product { Product }
 import ../share/roles { Role }
+import ../share/spell { used_minutes }
 import ./lot { Entry, Lot }
 
 // A form shows the message that follows each `where`.
@@ -94,6 +95,32 @@ pub State is saved_state.Stored {
       drivers_keep_to_own,
     )
     proved require kept_drivers
+
+    only_leads_decide = all_new_entries(before, after, (_, entry) => {
+      entry.event is not :decided(_) or tx.role == Role.lead.rank()
+    })
+
+    kept_deciders =
+      tx.keeps_rule("only a quality lead releases or rejects a lot", only_leads_decide)
+    proved require kept_deciders
+
+    saw_everything = all_new_entries(before, after, (was, entry) => {
+      :decided(decision) = entry.event else return true
+      decision.entries_seen == was.history.size
+    })
+
+    kept_readings = tx.keeps_rule("a lead has seen every entry before her decision", saw_everything)
+    proved require kept_readings
+
+    releases_are_fit = all_new_entries(before, after, (was, entry) => {
+      not entry.is_release() or is_fit_to_ship(was, tx.now)
+    })
+
+    kept_releases = tx.keeps_rule(
+      "a lot is only released in the cold, and within its allowance",
+      releases_are_fit,
+    )
+    proved require kept_releases
   }
 }
 
@@ -119,6 +146,23 @@ fn is_drivers_own(was: Lot, entry: Entry, driver_id: Str) -> Bool {
     :amended(number, _) => was.spell(number)?.recorder.id == driver_id
     else => false
   }
+}
+
+fn is_fit_to_ship(checked: Lot, now: Moment) -> Bool {
+  spells = checked.counted_spells()
+  spells.all(spell => spell.until is not none)
+    and used_minutes(spells, now) <= checked.product.allowance
+}
+
+// The rules test a lot at its release. This shows the harm that they're there to stop: no later
+// entry, and no passing of time, leaves a lot that's unfit showing as released.
+pub proof fn released_lots_stay_fit(was: Lot, now: Lot, then: Moment, later: Moment) {
+  require is_one_entry_on(was, now)
+  require if was.standing() is :released or now.history[was.history.size].is_release() {
+    is_fit_to_ship(was, then)
+  }
+
+  claim if now.standing() is :released { is_fit_to_ship(now, later) }
 }
 
 // Tests each entry that a change has added, along with its lot as it was just before.

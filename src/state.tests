@@ -1,5 +1,6 @@
 // These tests break each rule in `State.rules` on purpose. The mutations never do, so nothing else
 // would notice if a rule were weakened or removed.
+import ../share/standing { Verdict }
 import ./goods { salmon }
 import ./lot { Event, Person, clock, driven_by, entry_by, lot_after, verdict_on, warm }
 
@@ -96,4 +97,26 @@ test "a driver only reports on lots that they carried, and only amends their own
     now = with_entry(was, entry_by(name, :driver, event))
     expect broken_by(name, :driver, was, now).contains("a driver only")
   }
+}
+
+test "only a quality lead releases or rejects a lot" {
+  (was, decision) =
+    (lot_after([]), verdict_on(1, verdict: each(Verdict.released, Verdict.rejected)))
+  expect broken_by("ines", :lead, was, with_entry(was, entry_by("ines", :lead, decision))) == ""
+  for role in [Role.dock, Role.admin] {
+    now = with_entry(was, entry_by("omar", role, decision))
+    expect broken_by("omar", role, was, now).contains("only a quality lead")
+  }
+}
+
+test "a lead has seen every entry before her decision" {
+  was = lot_after([:recorded(warm(clock(6, 0), clock(6, 30)))])
+  now = with_entry(was, entry_by("ines", :lead, verdict_on(each(1, 3))))
+  expect broken_by("ines", :lead, was, now).contains("has seen every entry")
+}
+
+test "a lot is only released in the cold, and within its allowance" {
+  was = lot_after([:recorded(each(warm(clock(6, 0), clock(8, 1)), warm(clock(8, 55), none)))])
+  now = with_entry(was, entry_by("ines", :lead, verdict_on(2)))
+  expect broken_by("ines", :lead, was, now).contains("within its allowance")
 }
