@@ -124,6 +124,9 @@ pub fn Lot.last_decision_at(self) -> Size? {
   @history.find_last_where(entry => entry.event is :decided(_))
 }
 
+// The lot as the lead saw it at the latest decision.
+pub fn Lot.as_last_signed(self) -> Lot? { @as_of(try @last_decision_at()) }
+
 pub fn Entry.is_release(self) -> Bool { @event is :decided(Decision { verdict: :released, .. }) }
 
 pub fn Lot.standing(self) -> Standing {

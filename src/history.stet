@@ -1,0 +1,78 @@
+// A lot's history as it's shown, with the old values beside the new.
+import ../share/roles { Role }
+import ../share/spell { Spell, used_minutes }
+import ../share/standing { Verdict }
+import ./lot { Entry, KnownLeg, KnownSpell, Lot }
+import ./summary { ShownLeg }
+
+// Entries are numbered from 1. `is_unsigned` marks a change to the spells since the last decision.
+pub data ShownEntry { key number: Int, at: Moment, author: Text, role: Role, what: Happening, is_unsigned: Bool }
+
+pub type Happening =
+  | registered(ShownLeg)
+  | moved(ShownLeg)
+  | leg_withdrawn(leg: ShownLeg, reason: Text)
+  | recorded(number: Int, spell: Spell)
+  | ended(number: Int, spell: Spell)
+  | corrected(number: Int, was: Spell, now: Spell, reason: Text)
+  | withdrawn(number: Int, spell: Spell, reason: Text)
+  | decided(Signature)
+
+// `used` is the warm time, in minutes, that the entries she saw added up to.
+pub data Signature { verdict: Verdict, by: Text, at: Moment, entries_seen: Int, used: Int, note: Text }
+
+// Returns the decision that's at this position in the history, if one is.
+pub fn signature_at(saved: Lot, position: Size) -> Signature? {
+  entry = try saved.history.get(position)
+  :decided(decision) = entry.event else return none
+  Signature {
+    verdict: decision.verdict,
+    by: entry.author.name,
+    at: entry.at,
+    entries_seen: decision.entries_seen,
+    used: used_minutes(saved.as_of(position).counted_spells(), entry.at),
+    note: decision.note,
+  }
+}
+
+pub fn shown_entries(saved: Lot) -> List<ShownEntry> {
+  signed_up_to = saved.last_decision_at() else saved.history.size
+  var shown = List<ShownEntry>(), spells = List<KnownSpell>()
+  for position, entry in saved.history {
+    shown.push(ShownEntry {
+      number: position + 1,
+      at: entry.at,
+      author: entry.author.name,
+      role: entry.role,
+      what: describe(saved, position, spells),
+      is_unsigned: position > signed_up_to and entry.is_about_a_spell(),
+    })
+
+    lot.apply(edit spells, entry)
+  }
+
+  shown
+}
+
+// `spells` are as they stood just before this entry.
+fn describe(saved: Lot, position: Size, spells: [KnownSpell]) -> Happening {
+  match saved.history[position].event {
+    :registered(_) => :registered(leg_entered_at(saved, position))
+    :moved(_) => :moved(leg_entered_at(saved, position))
+    :leg_withdrawn(number, reason) => :leg_withdrawn(ShownLeg(saved.legs()[number - 1]), reason)
+    :recorded(spell) => :recorded(spells.size + 1, spell)
+    :amended(number, amendment) => {
+      was = spells[number - 1].spell
+      match amendment {
+        :ended(until) => :ended(number, Spell { ..was, until })
+        :corrected(now, reason) => :corrected(number, was, now, reason)
+        :withdrawn(reason) => :withdrawn(number, was, reason)
+      }
+    }
+    :decided(_) => :decided(signature_at(saved, position) else panic("this entry is a decision"))
+  }
+}
+
+fn leg_entered_at(saved: Lot, position: Size) -> ShownLeg {
+  ShownLeg(saved.as_of(position + 1).legs().last() else panic("this entry added a leg"))
+}

@@ -1,0 +1,72 @@
+// All that's shown when someone opens a lot.
+import calls
+import server/backend { User }
+import ../share/spell { Spell }
+import ./access
+import ./history { ShownEntry, Signature }
+import ./lot { KnownSpell, Lot }
+import ./state { State }
+import ./summary { Summary }
+
+// `signature` is the latest decision.
+pub data Sheet {
+  summary: Summary,
+  spells: List<ShownSpell>,
+  entries: List<ShownEntry>,
+  signature: Signature?,
+}
+
+pub data ShownSpell {
+  key number: Int,
+  spell: Spell,
+  recorder: Text,
+  is_withdrawn: Bool,
+  since_signed: SinceSigned,
+  may_amend: Bool,
+}
+
+// How a spell differs from what the lead saw at the latest decision.
+pub type SinceSigned = same | added | changed(was: Spell) | withdrawn
+
+export query current(user: User, db: State, code: Text) -> Sheet {
+  sheet_for(user, code, access.find_lot(db, user, code))
+}
+
+// The lot just as it was when the decision in this entry was signed, whatever has happened since.
+export query as_signed(user: User, db: State, code: Text, entry_number: Size) -> Sheet {
+  found = access.find_lot(db, user, code)
+  if entry_number == 0 or history.signature_at(found, entry_number - 1) is none {
+    fail calls.not_found("That entry isn't a release or a rejection.")
+  }
+
+  var signed = sheet_for(user, code, found.as_of(entry_number))
+  for edit shown in signed.spells { shown.may_amend = false }
+  signed
+}
+
+fn sheet_for(user: User, code: Str, saved: Lot) -> Sheet {
+  signed_spells = saved.as_last_signed()?.spells()
+  Sheet {
+    summary: Summary(code, saved),
+    spells: saved.spells().map(known => ShownSpell {
+      number: known.number,
+      spell: known.spell,
+      recorder: known.recorder.name,
+      is_withdrawn: known.is_withdrawn,
+      since_signed: if signed_spells is some(signed) { compare(known, signed) } else { :same },
+      may_amend: not known.is_withdrawn and access.may_amend(user, known),
+    }),
+    entries: history.shown_entries(saved),
+    signature: if saved.last_decision_at() is some(at) {
+      history.signature_at(saved, at)
+    } else {
+      none
+    },
+  }
+}
+
+fn compare(known: KnownSpell, signed: [KnownSpell]) -> SinceSigned {
+  was = signed.get(known.number - 1) else return :added
+  if known.is_withdrawn and not was.is_withdrawn { return :withdrawn }
+  if known.spell == was.spell { :same } else { :changed(was.spell) }
+}

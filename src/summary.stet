@@ -1,0 +1,39 @@
+// What every screen is told about a lot. It has the spells and not their total, since the page
+// keeps counting while one is running.
+import ../share/product { Product }
+import ../share/spell { Spell }
+import ../share/standing { Standing }
+import ./lot { KnownLeg, Lot }
+
+pub data ShownLeg { key number: Int, place: Text, since: Moment, driver: Text? }
+
+pub fn ShownLeg.new(known: KnownLeg) -> ShownLeg {
+  leg = known.leg
+  ShownLeg { number: known.number, place: leg.place, since: leg.since, driver: leg.driver?.name }
+}
+
+pub data Summary {
+  key code: Text,
+  product: Product,
+  load: Text,
+  is_sample: Bool,
+  standing: Standing,
+  journey: List<ShownLeg>,
+  spells: List<Spell>,
+
+  // If the lot is back on hold, these are the spells that it was released with.
+  signed_spells: List<Spell>?,
+}
+
+pub fn Summary.new(code: Str, saved: Lot) -> Summary {
+  Summary {
+    code,
+    product: saved.product,
+    load: saved.load,
+    is_sample: saved.is_sample,
+    standing: saved.standing(),
+    journey: saved.journey().map(known => ShownLeg(known)),
+    spells: saved.counted_spells(),
+    signed_spells: if saved.standing() is :back_on_hold { saved.as_last_signed()?.counted_spells() } else { none },
+  }
+}
