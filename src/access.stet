@@ -7,22 +7,31 @@ import ../share/roles { Role }
 import ./lot { KnownSpell, Lot }
 import ./state { State }
 
-pub type Duty = see_everything | report_spells | keep_journeys | decide | set_goods | manage_people
+pub type Duty =
+  | see_everything
+  | report_spells
+  | keep_journeys
+  | decide
+  | set_goods
+  | manage_people
+  | load_samples
 
 // The first row that matches wins.
 table refusal(duty: Duty, role: Role) -> Text? {
   :see_everything | :driver         => "Drivers see only the lots that they carried."
   :see_everything | _               => none
-  :report_spells | :admin => "An admin can read a lot's spells, but can't record or change them."
-  :report_spells | _ => none
+  :report_spells  | :admin          => "An admin can read a lot's spells, but can't record or change them."
+  :report_spells  | _               => none
   :keep_journeys  | :dock or :lead  => none
   :keep_journeys  | _               => "Only dock staff and quality leads can register or move a lot."
-  :decide | :lead => none
-  :decide | _ => "Only a quality lead can release or reject a lot."
+  :decide         | :lead           => none
+  :decide         | _               => "Only a quality lead can release or reject a lot."
   :set_goods      | :lead           => none
   :set_goods      | _               => "Only a quality lead can set goods and their allowances."
   :manage_people  | :lead or :admin => none
   :manage_people  | _               => "Only a quality lead or an admin can manage people."
+  :load_samples   | :admin          => none
+  :load_samples   | _               => "Only an admin can load the sample depot."
 }
 
 pub fn role_of(user: User) -> Role { roles.with_rank(user.role) }

@@ -6,7 +6,14 @@ import ./lot { Entry, KnownLeg, KnownSpell, Lot }
 import ./summary { ShownLeg }
 
 // Entries are numbered from 1. `is_unsigned` marks a change to the spells since the last decision.
-pub data ShownEntry { key number: Int, at: Moment, author: Text, role: Role, what: Happening, is_unsigned: Bool }
+pub data ShownEntry {
+  key number: Int,
+  at: Moment,
+  author: Text,
+  role: Role,
+  what: Happening,
+  is_unsigned: Bool,
+}
 
 pub type Happening =
   | registered(ShownLeg)
@@ -19,7 +26,14 @@ pub type Happening =
   | decided(Signature)
 
 // `used` is the warm time, in minutes, that the entries she saw added up to.
-pub data Signature { verdict: Verdict, by: Text, at: Moment, entries_seen: Int, used: Int, note: Text }
+pub data Signature {
+  verdict: Verdict,
+  by: Text,
+  at: Moment,
+  entries_seen: Int,
+  used: Int,
+  note: Text,
+}
 
 // Returns the decision that's at this position in the history, if one is.
 pub fn signature_at(saved: Lot, position: Size) -> Signature? {

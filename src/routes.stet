@@ -8,6 +8,7 @@ import ./goods
 import ./journeys
 import ./people
 import ./reset
+import ./sample
 import ./sheet
 import ./spells
 import ./state { database }
@@ -27,6 +28,7 @@ pub fn add(edit router: backend.Router) {
   journeys.add_routes(edit router)
   people.add_routes(edit router)
   reset.add_routes(edit router)
+  sample.add_routes(edit router)
   sheet.add_routes(edit router)
   spells.add_routes(edit router)
   backend.add_sign_out(edit router, database)

@@ -16,16 +16,20 @@ pub type UserName = Text
 // `set_by` is the name of the person who last changed it.
 pub data SavedProduct { product: Product, set_by: Text }
 
+pub type Lots = store.Table<Text, Private<Lot>>
+
 pub type State {
   // By user id. Show these to others, and not email addresses.
   pub names: store.Table<Text, UserName> = store.Table(),
   pub goods: store.Table<Text, SavedProduct> = store.Table(),  // by id
 
   // By code, in capitals. Each row's owner is that code, and only access.stet can open one.
-  pub lots: store.Table<Text, Private<Lot>> = store.Table(),
+  pub lots: Lots = store.Table(),
 }
 
 pub State is store.Tables
+
+pub fn State.is_empty(self) -> Bool { @goods.size() == 0 and @lots.size() == 0 }
 
 pub const database = saved_state.Database<State>.new()
 
@@ -57,8 +61,14 @@ pub State is saved_state.Stored {
       only_own_name or tx.role >= Role.lead.rank(),
     )
 
+    // The sample depot is invented, so its goods and its lots' past entries have no real author.
+    is_loading_samples = tx.role == Role.admin.rank() and before.is_empty() and lots.size() > 0
+
     only_leads_set_goods = goods.all_changes(before.goods, (_, _, _) => tx.role == Role.lead.rank())
-    kept_goods = tx.keeps_rule("only a quality lead sets an allowance", only_leads_set_goods)
+    kept_goods = tx.keeps_rule(
+      "only a quality lead sets an allowance",
+      only_leads_set_goods or is_loading_samples,
+    )
     proved require kept_goods
 
     only_grows = lots.all_changes(before.lots, (_, old_row, new_row) => {
@@ -70,7 +80,8 @@ pub State is saved_state.Stored {
     proved require kept_history
 
     starts_clean = lots.all_changes(before.lots, (_, old_row, new_row) => {
-      old_row is not none or (open(new_row) is some(added) and before.is_newly_registered(added))
+      (none, some(added)) = (old_row, open(new_row)) else return true
+      if added.is_sample { is_loading_samples } else { before.is_newly_registered(added) }
     })
 
     kept_start = tx.keeps_rule("a lot starts with one entry and its goods' allowance", starts_clean)
@@ -130,13 +141,18 @@ fn open(row: Private<Lot>?) -> Lot? {
   copy try stored.read(private_rows.read_as(stored.owner))
 }
 
+pub spec fn are_all_samples(lots: Lots) -> Bool {
+  every code: Text {
+    if open(lots.row(code)) is some(found) { found.is_sample }
+  }
+}
+
 fn is_one_entry_on(was: Lot, now: Lot) -> Bool {
   now.history.size == was.history.size + 1 and now.as_of(was.history.size) == was
 }
 
 fn State.is_newly_registered(self, added: Lot) -> Bool {
   added.history is [Entry { event: :registered(_), .. }]
-    and not added.is_sample
     and @goods.all().values().any(saved => saved.product == added.product)
 }
 
@@ -165,10 +181,12 @@ pub proof fn released_lots_stay_fit(was: Lot, now: Lot, then: Moment, later: Mom
   claim if now.standing() is :released { is_fit_to_ship(now, later) }
 }
 
-// Tests each entry that a change has added, along with its lot as it was just before.
+// Tests each entry that a change has added, along with its lot as it was just before. It
+// leaves out the entries that a sample lot is loaded with.
 fn all_new_entries(before: State, after: State, rule: fn(Lot, Entry) -> Bool) -> Bool {
   after.lots.all_changes(before.lots, (_, old_row, new_row) => {
     now = open(new_row) else return true
+    if old_row is none and now.is_sample { return true }
     entry = now.history.last() else return true
     rule(open(old_row) else now.as_of(0), entry)
   })

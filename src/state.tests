@@ -26,13 +26,13 @@ test "only a quality lead sets an allowance" {
 }
 
 // Returns the rule that's broken if this person changes a lot from `was` to `now`, or "".
-fn broken_by(name: Str, role: Role, was: Lot?, now: Lot?) -> Text {
+pub fn broken_by(name: Str, role: Role, was: Lot?, now: Lot?, at: Moment = clock(9, 0)) -> Text {
   var before = State {}
   before.names.put(name, name)
   before.goods.put("1", SavedProduct { product: salmon, set_by: "Ines" })
   if was is some(old_lot) { before.lots.put("L-1", Private("L-1", old_lot)) }
 
-  var after = copy before, tx = saved_state.fake_tx(name, clock(9, 0), role.rank())
+  var after = copy before, tx = saved_state.fake_tx(name, at, role.rank())
   match now {
     some(new_lot) => after.lots.put("L-1", Private("L-1", new_lot))
     none => after.lots.remove("L-1")
@@ -66,6 +66,10 @@ test "a lot starts with one entry and its goods' allowance" {
   for added in [relaxed, lot_after([verdict_on(1)])] {
     expect broken_by("omar", :dock, none, added).contains("a lot starts with")
   }
+
+  // This register has goods in it, so it's too late for samples.
+  sample = Lot { ..lot_after([]), is_sample: true }
+  expect broken_by("admin", :admin, none, sample).contains("a lot starts with")
 }
 
 test "an entry says who really made it, and when" {

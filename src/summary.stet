@@ -34,6 +34,10 @@ pub fn Summary.new(code: Str, saved: Lot) -> Summary {
     standing: saved.standing(),
     journey: saved.journey().map(known => ShownLeg(known)),
     spells: saved.counted_spells(),
-    signed_spells: if saved.standing() is :back_on_hold { saved.as_last_signed()?.counted_spells() } else { none },
+    signed_spells: if saved.standing() is :back_on_hold {
+      saved.as_last_signed()?.counted_spells()
+    } else {
+      none
+    },
   }
 }
