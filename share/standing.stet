@@ -10,3 +10,5 @@ pub table Standing.title(self) -> Text {
   :released     => "Released"
   :rejected     => "Rejected"
 }
+
+pub fn Standing.is_settled(self) -> Bool { self is :released | :rejected }

@@ -21,3 +21,26 @@ fieldset[name=code] { display: contents }
 
 /* Two fields side by side, where there's room. */
 .pair { display: grid; grid-template-columns: repeat(auto-fit, minmax(13rem, 1fr)); gap: 1rem; align-items: start }
+
+/* Amber and red are kept for the allowance, and violet for what has changed since a signature. */
+:root {
+  --amber: light-dark(#a15c00, #ffb224);
+  --held: light-dark(#6d28d9, #c4a7ff);
+  --held-soft: color-mix(in oklab, var(--held) 14%, transparent);
+}
+.level-ample { --level: var(--primary-text) }
+.level-nearly_spent { --level: var(--amber) }
+.level-exceeded { --level: var(--destructive) }
+
+.time-left { color: var(--level); white-space: nowrap; line-height: 1.15 }
+.time-left strong { font-size: var(--figure-size, 1.5rem); font-variant-numeric: tabular-nums }
+
+.badge.held { color: var(--held); background: var(--held-soft) }
+.badge.running { color: var(--background); background: var(--foreground) }
+.badge.running::before { content: ""; width: 0.5em; height: 0.5em; border-radius: 50%; background: #e5484d }
+@media (prefers-reduced-motion: no-preference) {
+  .badge.running::before { animation: pulse 1.6s ease-in-out infinite }
+}
+@keyframes pulse { 50% { opacity: 0.2 } }
+
+.sample-offer { width: 100%; max-width: 34rem; margin-inline: auto }

@@ -16,7 +16,18 @@ pub type UserName = Text
 // `set_by` is the name of the person who last changed it.
 pub data SavedProduct { product: Product, set_by: Text }
 
-pub type Lots = store.Table<Text, Private<Lot>>
+pub type Lots = store.Table<Text, Private<Lot>, store.InMemory, LotIndexes>
+
+// A lot is in one of these, by the time of its last entry.
+pub data LotIndexes { waiting: store.Index<Moment>, settled: store.Index<Moment> }
+
+pub LotIndexes is store.Indexes<Text, Private<Lot>> {
+  fn add_keys(edit self, _code: Text, row: Private<Lot>) {
+    saved = row.read_for_index(@waiting)
+    last = saved.history.last() else return
+    if saved.standing().is_settled() { @settled.add(last.at) } else { @waiting.add(last.at) }
+  }
+}
 
 pub type State {
   // By user id. Show these to others, and not email addresses.

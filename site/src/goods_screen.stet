@@ -14,7 +14,7 @@ data Row { id: Text, name: Text, range: Text, allowance: Int, set_by: Text }
 
 Row is fields.Fields
 
-view GoodsScreen() at "/" in Shell {
+view GoodsScreen() at "/goods" in Shell {
   live me = await Server.account.me()
   live catalog = await Server.goods.list()
   live may_set = @me.duties.has(:set_goods)

@@ -4,6 +4,7 @@ import icons { Icon }
 import router
 import widgets/toasts
 import ../../src/account
+import ./clock
 import ./sign_in { SignInAgain }
 
 // Goes around every screen.
@@ -34,11 +35,13 @@ pub view Shell(children: view()) in Layout {
   live me = await Server.account.me()
 
   task live { await Server.follow_changes() }
+  task keep_time { await clock.follow_server() }
 
   <div class="shell">
     <header>
       <a class="brand" href="/"><Icon name={icons.snowflake}/>"Time Out of Cold"</a>
       <nav>
+        <NavLink section="" href="/"><Icon name={icons.gauge}/>{board_title(@me)}</NavLink>
         if @me.duties.has(:see_everything) {
           <NavLink section="goods" href="/goods"><Icon name={icons.package}/>"Goods"</NavLink>
         }
@@ -57,6 +60,10 @@ pub view Shell(children: view()) in Layout {
     <main class="flow">children()</main>
   </div>
   <toasts.ToastList/>
+}
+
+pub fn board_title(me: account.Me) -> Text {
+  if me.duties.has(:see_everything) { "Control room" } else { "Your lots" }
 }
 
 view NavLink(section: Str, children: view(), ...a) {

@@ -1,0 +1,16 @@
+// The lots that are in play: those that wait for a decision, and any with a recent entry.
+import server/backend { Now, User }
+import ./access
+import ./state { State }
+import ./summary { Summary }
+
+const stays_for = 48h
+
+export query lots(user: User, db: State, now: Now) -> List<Summary> {
+  waiting = db.lots.all_by(it => it.waiting).values()
+  recent = db.lots.all_by(it => it.settled).from(now - stays_for).values()
+  (waiting + recent).filter_map(row => Summary(row.owner, try access.open(user, row)))
+}
+
+// The page counts running spells by this, since a device's own clock may be wrong.
+export query time(_user: User, now: Now) -> Moment { now }

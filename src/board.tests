@@ -1,0 +1,68 @@
+import test_tabs { css }
+import server/scenarios { becomes_true, wait }
+import ./account { signed_in }
+import ./decisions
+import ./depot { having_read, open_depot }
+import ./lot { clock, warm }
+import ./main { play }
+import ./sample { as_character, load_sample }
+import ./spells
+
+with scenarios, test_tabs
+
+test "the control room shows each allowance, with the most urgent lots first" {
+  play(() => {
+    tab = signed_in("admin").open_tab("/")
+    expect tab.has_text(css(".empty"), "No lots are in play.")
+    tab.type("A password for these accounts", "a-password")
+    tab.click("Load the sample depot")
+
+    expect tab.texts(css(".lot-card h3")) == [
+      "SAL-2041", "OYS-0312", "CHK-5530", "RSP-0877", "YOG-1186", "SLD-7702", "YOG-1179",
+      "SAL-2033",
+    ]
+    expect tab.texts(css(".time-left")) == [
+      "23 min left", "15 min over", "18 min left", "33 min left", "3 h 5 min left",
+      "2 h 45 min left", "2 h 50 min left", "1 h 25 min over",
+    ]
+    expect tab.texts(css(".figure small"))[0] == "1 h 37 min used of 2 h"
+    expect tab.texts(css(".level-nearly_spent h3")) == ["SAL-2041", "CHK-5530", "RSP-0877"]
+    expect tab.texts(css(".stats dd")) == ["6", "1", "1", "3", "1"]
+    expect tab.texts(css(".lot-card footer small")) == ["Signed at 55 min used"]
+  })
+}
+
+test "a driver's board has only the lots that they carried" {
+  play(() => {
+    load_sample()
+    tab = as_character(:tom).open_tab("/")
+    expect tab.texts(css(".lot-card h3")) == ["OYS-0312", "YOG-1179", "SAL-2033"]
+  })
+}
+
+test "a running spell drains the allowance as she watches, through amber to red" {
+  play(() => {
+    team = open_depot()
+    tab = team.ines.open_tab("/")
+    team.dev.send(Server.spells.record("L-1", warm(clock(7, 31), none)))
+    expect becomes_true(15s, () => tab.texts(css(".level-ample .time-left")) == ["31 min left"])
+    wait(65s)
+    expect tab.texts(css(".level-nearly_spent .time-left")) == ["30 min left"]
+    wait(31m)
+    expect tab.texts(css(".level-exceeded .time-left")) == ["1 min over"]
+  })
+}
+
+test "a decided lot leaves the board after two days, and a late report brings it back" {
+  play(() => {
+    team = open_depot()
+    team.register("L-2")
+    team.ines.send(Server.decisions.release(having_read(1), ""))
+    wait(47h)
+    expect team.ines.send(Server.board.lots()).size == 2
+    wait(2h)
+    expect team.ines.send(Server.board.lots()).map(it => it.code) == ["L-2"]
+    team.dev.send(Server.spells.record("L-1", warm(clock(6, 0), clock(6, 5))))
+    expect team.ines.open_tab("/").texts(css(".standing")) == ["Back on hold", "Awaiting release"]
+  })
+}
