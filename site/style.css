@@ -11,6 +11,10 @@
 .sign-in-again::backdrop { background: var(--background) }
 fieldset[name=code] { display: contents }
 
+/* The control room is made to fill a wall screen. */
+.shell > main { max-width: 120rem }
+.shell main section { border-top: 1px solid var(--border) }
+
 .doorway { padding-block-start: 12vh; text-align: center }
 .doorway :is(form, .card) { text-align: start }
 .doorway .wordmark { display: flex; justify-content: center; align-items: center; gap: 0.6rem; font-size: 1.75rem; font-weight: 650; color: var(--foreground) }

@@ -3,6 +3,7 @@ import server/scenarios { becomes_true, wait }
 import ./account { signed_in }
 import ./decisions
 import ./depot { having_read, open_depot }
+import ./journeys { NewLeg }
 import ./lot { clock, warm }
 import ./main { play }
 import ./sample { as_character, load_sample }
@@ -64,5 +65,22 @@ test "a decided lot leaves the board after two days, and a late report brings it
     expect team.ines.send(Server.board.lots()).map(it => it.code) == ["L-2"]
     team.dev.send(Server.spells.record("L-1", warm(clock(6, 0), clock(6, 5))))
     expect team.ines.open_tab("/").texts(css(".standing")) == ["Back on hold", "Awaiting release"]
+  })
+}
+
+test "a card draws the allowance along the journey, beside the line that she signed" {
+  play(() => {
+    team = open_depot()
+    team.dev.send(Server.spells.record("L-1", warm(clock(5, 30), clock(6, 0))))
+    team.omar.send(Server.journeys.add_leg("L-1", NewLeg { place: "Bay 1", since: clock(8, 0) }))
+    team.ines.send(Server.decisions.release(having_read(3), ""))
+    team.dev.send(Server.spells.record("L-1", warm(clock(7, 15), clock(8, 15))))
+
+    tab = team.ines.open_tab("/")
+    expect tab.texts(css(".stretches span")) == ["Truck 7", "−1 h 15 min", "Bay 1", "−15 min"]
+    expect tab.attribute(css("polyline.current"), "points")
+      == "0.0,0.0 8.3,0.0 16.7,25.0 37.5,25.0 50.0,62.5 62.5,75.0 100.0,75.0"
+    expect tab.attribute(css("polyline.signed"), "points")
+      == "0.0,0.0 8.3,0.0 16.7,25.0 50.0,25.0 100.0,25.0"
   })
 }

@@ -27,3 +27,4 @@ h3 a::after { content: ""; position: absolute; inset: 0; z-index: 1 }
 small { color: var(--muted-foreground) }
 footer { display: flex; flex-wrap: wrap; align-items: center; gap: 0.4rem }
 footer small { color: var(--held) }
+header :global(:is(h3, p)) { margin: 0 }

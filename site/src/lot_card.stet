@@ -3,6 +3,7 @@ import ../../share/allowance { minutes_text }
 import ../../share/spell { used_minutes }
 import ../../src/summary { Summary }
 import ./clock
+import ./drain_chart { DrainChart }
 import ./gauge { Gauge, LevelBadges, StandingBadge, TimeLeft }
 
 pub view LotCard(lot: Summary) {
@@ -22,6 +23,7 @@ pub view LotCard(lot: Summary) {
         <small>"{minutes_text(@reading.used)} used of {minutes_text(lot.product.allowance)}"</small>
       </div>
     </header>
+    <DrainChart lot={lot} now={clock.now}/>
     <footer>
       <StandingBadge standing={lot.standing}/>
       <LevelBadges gauge={@reading}/>

@@ -1,0 +1,63 @@
+// Lays out the chart of an allowance draining along a journey. Every leg gets the same width, so
+// that a week in a cold room doesn't squeeze out an hour on a truck. Positions are percentages.
+import ../../share/warm_time { Minute, Span, all_time, minute_of, warm_minutes }
+import ../../src/summary { ShownLeg }
+
+// `leg` is none for the time before the first leg.
+pub data Stretch { leg: ShownLeg?, window: Span }
+
+// Cuts time into one stretch for each leg. Between them, they cover all of `spans`.
+pub fn stretches(journey: [ShownLeg], spans: [Span], now: Moment) -> List<Stretch> {
+  starts = journey.map(leg => minute_of(leg.since))
+  first = (starts + spans.map(span => span.from)).min() else minute_of(now)
+  last = max(minute_of(now), (starts + spans.map(span => span.to)).max() else first)
+
+  var cut = List<Stretch>()
+  if starts.first() != first {
+    cut.push(Stretch { leg: none, window: Span { from: first, to: starts.first() else last } })
+  }
+
+  for i, leg in journey {
+    cut.push(Stretch { leg, window: Span { from: starts[i], to: starts.get(i + 1) else last } })
+  }
+
+  cut
+}
+
+pub fn position(cut: [Stretch], minute: Minute) -> F64 {
+  i = cut.find_where(stretch => minute < stretch.window.to) else return 100.0
+  Span { from, to } = cut[i].window
+  100.0 * (F64(i) + F64(minute - from) / F64(to - from)) / F64(cut.size)
+}
+
+pub data Corner { x: F64, used: Int }
+
+// The line only bends where a spell or a leg begins or ends.
+pub fn corners(cut: [Stretch], spans: [Span]) -> List<Corner> {
+  var edges = Set<Minute>()
+  for span in cut.map(stretch => stretch.window) + spans.list() {
+    edges.add(span.from)
+    edges.add(span.to)
+  }
+
+  var line: List<Corner> = [Corner { x: 0.0, used: 0 }]
+  for minute in edges.keys().sorted() {
+    used = warm_minutes(spans, window: Span { from: all_time.from, to: minute })
+    corner = Corner { x: position(cut, minute), used }
+    if line.last() != corner { line.push(corner) }
+  }
+
+  line
+}
+
+// Gives each span a lane, counted from 0, so that those which overlap are drawn one under another.
+pub fn lanes(spans: [Span]) -> List<(Span, Int)> {
+  var lane_ends = List<Minute>(), placed = List<(Span, Int)>()
+  for span in spans.sorted_by(it => it.from) {
+    lane = lane_ends.find_where(end => end <= span.from) else lane_ends.size
+    if lane == lane_ends.size { lane_ends.push(span.to) } else { lane_ends[lane] = span.to }
+    placed.push((span, lane))
+  }
+
+  placed
+}
