@@ -48,3 +48,33 @@ fieldset[name=code] { display: contents }
 @keyframes pulse { 50% { opacity: 0.2 } }
 
 .sample-offer { width: 100%; max-width: 34rem; margin-inline: auto }
+
+.lot-columns { display: grid; gap: 2rem 3rem; align-items: start }
+.lot-columns > div { display: grid; gap: 2rem }
+.lot-columns section { display: grid; gap: 0.8rem; padding-top: 1rem }
+.lot-columns section > * { margin: 0 }
+@media (width >= 60rem) { .lot-columns { grid-template-columns: minmax(0, 3fr) minmax(0, 2fr) } }
+
+/* Where a lot stands, across the top of its screen. */
+.banner {
+  --tone: var(--muted-foreground);
+  display: flex;
+  flex-wrap: wrap;
+  align-items: center;
+  gap: 0.75rem 1rem;
+  padding: 1rem 1.25rem;
+  border: 1px solid color-mix(in oklab, var(--tone) 55%, transparent);
+  border-radius: 12px;
+  background: color-mix(in oklab, var(--tone) 9%, transparent);
+}
+.banner > svg { width: 1.75rem; height: 1.75rem; color: var(--tone) }
+.banner > svg + div { flex: 1 1 15rem }
+.banner > div > :is(h2, p), .banner > p { margin: 0 }
+
+/* Old values beside new ones. */
+.changes { display: grid; grid-template-columns: auto 1fr; gap: 0.1rem 0.8rem; margin: 0.4rem 0 0 }
+.changes > * { margin: 0; font-size: 1em }
+.changes :is(dt, del) { color: var(--muted-foreground); background: none }
+.changes ins { font-weight: 600; text-decoration: none; color: inherit; background: none }
+
+@media print { main > header :is(button, .button) { display: none } }

@@ -6,9 +6,11 @@ import ./layout { Doorway }
 import ./account_screen
 import ./board_screen
 import ./goods_screen
+import ./lot_screen
 import ./people_screen
 import ./reset_screens
 import ./sign_in { SignInForm }
+import ./signed_screen
 
 // The page's settings, which an ordinary app leaves as they are.
 const config = site.Config {}

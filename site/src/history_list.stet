@@ -1,0 +1,74 @@
+// Every entry in a lot's history, newest first.
+import locale
+import ../../share/allowance { minutes_text }
+import ../../share/spell { Spell }
+import ../../src/history { Happening, ShownEntry }
+import ../../src/summary { ShownLeg }
+import ./clock
+import ./journey_list { leg_text }
+import ./spell_text { SpellChanges, details_text, period_text }
+
+pub view HistoryList(code: Str, entries: [ShownEntry]) {
+  <section>
+    <h2>"History"</h2>
+    <ol class="history" reversed>
+      for entry in entries.reversed() {
+        <li class.unsigned={entry.is_unsigned} class.decision={entry.what is :decided(_)}>
+          <span class="entry-number">"{entry.number}"</span>
+          <div>
+            <p class="headline"><strong>{entry.author}</strong>" {deed(entry.what)}"</p>
+            <small class="muted">"{entry.role.title()} · {locale.date_time(entry.at)}"</small>
+            if entry.is_unsigned { <small class="since">" · since signed"</small> }
+            <Particulars code={code} entry={entry}/>
+          </div>
+        </li>
+      }
+    </ol>
+  </section>
+}
+
+fn deed(what: Happening) -> Text {
+  match what {
+    :registered(_) => "registered the lot"
+    :moved(_) => "added a leg"
+    :leg_withdrawn(_, _) => "withdrew a leg"
+    :recorded(number, _) => "recorded spell {number}"
+    :ended(number, _) => "ended spell {number}"
+    :corrected(number, _, _, _) => "corrected spell {number}"
+    :withdrawn(number, _, _) => "withdrew spell {number}"
+    :decided(signature) => "{signature.verdict.name} the lot"
+  }
+}
+
+view Particulars(code: Str, entry: ShownEntry) {
+  match entry.what {
+    :registered(leg) | :moved(leg) => <LegLine leg={leg}/>
+    :leg_withdrawn(leg, reason) => {
+      <LegLine leg={leg}/>
+      <blockquote>{reason}</blockquote>
+    }
+    :recorded(_, spell) | :ended(_, spell) => <SpellLine spell={spell}/>
+    :corrected(_, was, now, reason) => {
+      <SpellChanges was={was} now={now}/>
+      <blockquote>{reason}</blockquote>
+    }
+    :withdrawn(_, spell, reason) => {
+      <SpellLine spell={spell}/>
+      <blockquote>{reason}</blockquote>
+    }
+    :decided(signature) => {
+      <p>
+        <a href="/lots/{code}/signed/{entry.number}">
+          "Signed on {signature.entries_seen.with_noun("entry", "entries")}, with {minutes_text(signature.used)} used"
+        </a>
+      </p>
+      if not signature.note.is_blank() { <blockquote>{signature.note}</blockquote> }
+    }
+  }
+}
+
+view LegLine(leg: ShownLeg) { <p>"{leg.place} · {leg_text(leg, clock.now)}"</p> }
+
+view SpellLine(spell: Spell) {
+  <p>"{period_text(spell, clock.now)} · {details_text(spell)}"</p>
+}
