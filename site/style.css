@@ -78,3 +78,5 @@ fieldset[name=code] { display: contents }
 .changes ins { font-weight: 600; text-decoration: none; color: inherit; background: none }
 
 @media print { main > header :is(button, .button) { display: none } }
+
+.spell-buttons { --gap: 0.3rem }

@@ -1,8 +1,10 @@
-import server/scenarios { anonymous }
-import ./account { signed_in }
+import test_tabs { BrowserTab, css, open_blank_tab }
+import server/scenarios { anonymous, wait }
+import ./account { sign_in_by_form, signed_in }
 import ./depot { open_depot }
 import ./lot { clock, warm }
 import ./main { play }
+import ./sheet { read_sheet }
 
 with scenarios
 
@@ -73,5 +75,90 @@ test "an amendment from a screen that's out of date is refused" {
     team.dev.send(Server.spells.withdraw("L-1", 1, Seen.of(ended), "Wrong lot"))
     expect team.omar.send(Server.spells.correct("L-1", 1, Edit.of(ended, running), "Oops")) fails e
       and e.message == "That spell has been withdrawn."
+  })
+}
+
+// ## Through the page
+
+pub fn fill_in_report(tab: BrowserTab, from: Str, until: Str) {
+  tab.click("Report a spell")
+  tab.type("Out of cold from", "2027-03-01T{from}")
+  tab.type("Back in cold at", "2027-03-01T{until}")
+  tab.type("What happened", "Doors open")
+}
+
+test "a driver reports a spell, corrects it and withdraws it" with test_tabs {
+  play(() => {
+    tab = open_depot().dev.open_tab("/lots/L-1")
+    expect tab.is_visible("No spells have been recorded.")
+    fill_in_report(tab, "06:00", "06:40")
+    tab.type("Highest temperature, if taken (°C)", "6.5")
+    expect tab.is_visible("That's 40 min.")
+    tab.click("Record")
+    expect tab.texts(css(".time-left")) == ["1 h 20 min left"]
+    expect tab.is_visible("Doors open · reached 6.5 °C")
+
+    tab.click("Correct spell 1")
+    tab.type("Out of cold from", "2027-02-28T06:00")
+    tab.type("Reason", "It was the day before")
+    tab.click("Save the correction")
+    expect tab.texts(css(".changes dd"))
+      == ["Mar 1, 2027, 6:00 AM → Feb 28, 2027, 6:00 AM", "40 min → 24 h 40 min"]
+
+    tab.click("Withdraw spell 1")
+    tab.type("Reason", " ")
+    tab.click("Withdraw it")
+    expect tab.is_visible("Say why, in up to 500 characters.")
+    tab.type("Reason", "Wrong lot")
+    tab.click("Withdraw it")
+    expect tab.texts(css(".time-left")) == ["2 h left"] and tab.count(css(".history li")) == 4
+  })
+}
+
+test "the dock starts the clock and stops it, and a driver gets no buttons for that"
+    with test_tabs {
+  play(() => {
+    team = open_depot()
+    tab = team.omar.open_tab("/lots/L-1")
+    tab.click("Out of cold now")
+    tab.type("What happened", "Relabeling")
+    tab.click("Record")
+    wait(12m)
+    expect tab.count(css(".spell-buttons")) == 1
+    expect team.dev.open_tab("/lots/L-1").count(css(".spell-buttons")) == 0
+
+    tab.click("Back in cold, spell 1")
+    wait(5m)
+    expect tab.texts(css(".period")) == ["9:00 AM to 9:12 AM"]
+    expect tab.texts(css(".time-left")) == ["1 h 48 min left"]
+  })
+}
+
+test "times are typed in the device's zone, and a mistake keeps what was typed" with test_tabs {
+  play(() => {
+    team = open_depot()
+    tab = open_blank_tab()
+    tab.set_time_zone("Asia/Tokyo")
+    tab.visit("/lots/L-1")
+    sign_in_by_form(tab, "dev", "a-password")
+    fill_in_report(tab, "17:00", "18:30")
+    tab.click("Record")
+    expect tab.is_visible("The end of the spell is in the future. Check its date and time.")
+    tab.type("Back in cold at", "2027-03-01T17:30")
+    tab.click("Record")
+    expect read_sheet(team.ines).summary.spells
+      == [warm(clock(8, 0), clock(8, 30), cause: "Doors open")]
+  })
+}
+
+test "a spell is recorded once, whatever the network does" with test_tabs {
+  play(() => {
+    team = open_depot()
+    tab = team.dev.open_tab("/lots/L-1")
+    fill_in_report(tab, "06:00", "06:40")
+    tab.set_network(each(:lost_request(1), :lost_reply(1), :repeat(5s)))
+    tab.click("Record")
+    wait(45s)
+    expect read_sheet(team.ines).spells.size == 1 and tab.count(css("dialog")) == 0
   })
 }

@@ -85,3 +85,7 @@ pub view FormButtons(label: Str, is_destructive: Bool = false, on.cancel) {
     </button>
   </footer>
 }
+
+pub view ReasonField() {
+  <div><label>"Reason" <textarea name="reason" required></textarea></label></div>
+}

@@ -1,23 +1,34 @@
 // One lot, as it stands now.
+import ../../src/account
 import ../../src/sheet
 import ./clock
 import ./history_list { HistoryList }
 import ./journey_list { JourneyList }
 import ./layout { Shell }
 import ./lot_overview { AllowancePanel, LotHeading }
+import ./spell_forms { ReportButtons, SpellButtons }
 import ./spell_list { SpellList }
 
 view LotScreen(code: Text) at "/lots/{code}" in Shell {
+  live me = await Server.account.me()
   live shown = await Server.sheet.current(code)
+  live is_released = @shown.summary.standing is :released
 
   <title>"{code} · Time Out of Cold"</title>
   <header>
     <LotHeading lot={@shown.summary}/>
+    if @me.duties.has(:report_spells) { <ReportButtons code={code} is_released={@is_released}/> }
   </header>
   <AllowancePanel lot={@shown.summary} as_of={clock.now}/>
   <div class="lot-columns">
     <div>
-      <SpellList spells={@shown.spells} as_of={clock.now}/>
+      <SpellList spells={@shown.spells} as_of={clock.now}>
+        view actions(spell) {
+          if spell.may_amend {
+            <SpellButtons code={code} shown={spell} is_released={@is_released}/>
+          }
+        }
+      </SpellList>
       <JourneyList journey={@shown.summary.journey}/>
     </div>
     <HistoryList code={code} entries={@shown.entries}/>
