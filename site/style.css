@@ -70,6 +70,11 @@ fieldset[name=code] { display: contents }
 .banner > svg { width: 1.75rem; height: 1.75rem; color: var(--tone) }
 .banner > svg + div { flex: 1 1 15rem }
 .banner > div > :is(h2, p), .banner > p { margin: 0 }
+.standing-released { --tone: var(--success) }
+.standing-back_on_hold { --tone: var(--held) }
+.standing-rejected { --tone: var(--destructive) }
+.unread { display: grid; flex-basis: 100%; justify-items: start; gap: 0.6rem; padding-top: 1rem; border-top: 1px solid var(--input) }
+.unread h3 { margin: 0; color: var(--held) }
 
 /* Old values beside new ones. */
 .changes { display: grid; grid-template-columns: auto 1fr; gap: 0.1rem 0.8rem; margin: 0.4rem 0 0 }

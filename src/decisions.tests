@@ -1,10 +1,12 @@
-import server/scenarios
+import test_tabs { css }
+import server/scenarios { becomes_true, wait }
 import ./account { signed_in }
 import ./depot { having_read, open_depot }
 import ./lot { clock, warm }
 import ./main { play }
 import ./people { invited }
-import ./spells
+import ./sheet { read_sheet }
+import ./spells { fill_in_report }
 
 with scenarios
 
@@ -69,5 +71,81 @@ test "the same decision isn't made twice running" {
     ines.send(Server.decisions.reject(having_read(2), "Recalled"))
     expect ines.send(Server.decisions.reject(having_read(3), "Recalled")) fails e
       and e.message == "This lot has already been rejected."
+  })
+}
+
+// ## Through the page
+
+test "a late report puts a released lot back on hold, and she signs again" with test_tabs {
+  play(() => {
+    team = open_depot()
+    team.dev.send(Server.spells.record("L-1", warm(clock(6, 0), clock(6, 30))))
+    lead = team.ines.open_tab("/lots/L-1")
+    lead.click("Release")
+    expect lead.is_visible("You're signing on 2 entries, with 30 min used of 2 h.")
+    lead.click("Sign and release")
+    expect lead.texts(css(".banner h2")) == ["Released"]
+
+    driver = team.dev.open_tab("/lots/L-1")
+    expect lead.is_visible("Reject") and not driver.is_visible("Reject")
+    fill_in_report(driver, "06:20", "06:50")
+    expect driver.is_visible("This lot has been released. Saving puts it back on hold.")
+    driver.click("Record")
+
+    expect becomes_true(15s, () => lead.texts(css(".banner h2")) == ["Back on hold"])
+    expect lead.texts(css(".banner [role=status] p")) == [
+      "Ines released it on Mar 1, 2027, 9:00 AM, with 30 min used.",
+      "After 1 change since then, it has used 50 min.",
+    ]
+    expect lead.is_disabled("Release")
+    wait(2s)
+    for label in ["I've read this", "Release", "Sign and release"] { lead.click(label) }
+    expect lead.texts(css(".banner h2")) == ["Released"] and lead.count(css(".unsigned")) == 0
+  })
+}
+
+test "she can't sign for an entry that came behind her dialog, however often she presses"
+    with test_tabs {
+  play(() => {
+    team = open_depot()
+    tab = team.ines.open_tab("/lots/L-1")
+    tab.click("Release")
+    team.dev.send(Server.spells.record("L-1", warm(clock(6, 0), clock(6, 30))))
+    wait(15s)
+    for _ in 0..3 { tab.click("Sign and release") }
+    expect tab.has_text(css("dialog"), "changed while you were reading")
+    expect read_sheet(team.ines).signature is none
+
+    tab.click("Cancel")
+    expect tab.texts(css(".unread strong")) == ["Dev recorded spell 1"]
+  })
+}
+
+test "a release that a report overtakes on the network is refused" with test_tabs {
+  play(() => {
+    team = open_depot()
+    tab = team.ines.open_tab("/lots/L-1")
+    tab.click("Release")
+    tab.set_network(:late_request(3s))
+    tab.click("Sign and release")
+    team.dev.send(Server.spells.record("L-1", warm(clock(6, 0), clock(6, 5))))
+    wait(15s)
+    expect tab.has_text(css("dialog"), "changed while you were reading")
+    expect read_sheet(team.ines).signature is none
+  })
+}
+
+test "her own report needs no reading, and a lot that it takes over can only be rejected"
+    with test_tabs {
+  play(() => {
+    tab = open_depot().ines.open_tab("/lots/L-1")
+    fill_in_report(tab, "06:00", "08:05")
+    tab.click("Record")
+    expect tab.is_visible("This lot is 5 min over its allowance, so it can't be released.")
+    expect tab.is_disabled("Release")
+    tab.click("Reject")
+    tab.type("Reason", "Sent for disposal")
+    tab.click("Sign and reject")
+    expect tab.texts(css(".banner h2")) == ["Rejected"] and tab.is_visible("Sent for disposal")
   })
 }

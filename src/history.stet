@@ -13,6 +13,7 @@ pub data ShownEntry {
   role: Role,
   what: Happening,
   is_unsigned: Bool,
+  is_mine: Bool,
 }
 
 pub type Happening =
@@ -49,7 +50,7 @@ pub fn signature_at(saved: Lot, position: Size) -> Signature? {
   }
 }
 
-pub fn shown_entries(saved: Lot) -> List<ShownEntry> {
+pub fn shown_entries(saved: Lot, reader_id: Str) -> List<ShownEntry> {
   signed_up_to = saved.last_decision_at() else saved.history.size
   var shown = List<ShownEntry>(), spells = List<KnownSpell>()
   for position, entry in saved.history {
@@ -60,6 +61,7 @@ pub fn shown_entries(saved: Lot) -> List<ShownEntry> {
       role: entry.role,
       what: describe(saved, position, spells),
       is_unsigned: position > signed_up_to and entry.is_about_a_spell(),
+      is_mine: entry.author.id == reader_id,
     })
 
     lot.apply(edit spells, entry)

@@ -56,7 +56,7 @@ fn sheet_for(user: User, code: Str, saved: Lot) -> Sheet {
       since_signed: if signed_spells is some(signed) { compare(known, signed) } else { :same },
       may_amend: not known.is_withdrawn and access.may_amend(user, known),
     }),
-    entries: history.shown_entries(saved),
+    entries: history.shown_entries(saved, user.id),
     signature: if saved.last_decision_at() is some(at) {
       history.signature_at(saved, at)
     } else {

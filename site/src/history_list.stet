@@ -27,7 +27,7 @@ pub view HistoryList(code: Str, entries: [ShownEntry]) {
   </section>
 }
 
-fn deed(what: Happening) -> Text {
+pub fn deed(what: Happening) -> Text {
   match what {
     :registered(_) => "registered the lot"
     :moved(_) => "added a leg"
@@ -40,7 +40,7 @@ fn deed(what: Happening) -> Text {
   }
 }
 
-view Particulars(code: Str, entry: ShownEntry) {
+pub view Particulars(code: Str, entry: ShownEntry) {
   match entry.what {
     :registered(leg) | :moved(leg) => <LegLine leg={leg}/>
     :leg_withdrawn(leg, reason) => {

@@ -2,12 +2,14 @@
 import ../../src/account
 import ../../src/sheet
 import ./clock
+import ./decision_forms { DecisionControls }
 import ./history_list { HistoryList }
 import ./journey_list { JourneyList }
 import ./layout { Shell }
 import ./lot_overview { AllowancePanel, LotHeading }
 import ./spell_forms { ReportButtons, SpellButtons }
 import ./spell_list { SpellList }
+import ./standing_banner { StandingBanner }
 
 view LotScreen(code: Text) at "/lots/{code}" in Shell {
   live me = await Server.account.me()
@@ -19,6 +21,9 @@ view LotScreen(code: Text) at "/lots/{code}" in Shell {
     <LotHeading lot={@shown.summary}/>
     if @me.duties.has(:report_spells) { <ReportButtons code={code} is_released={@is_released}/> }
   </header>
+  <StandingBanner shown={@shown}>
+    if @me.duties.has(:decide) { <DecisionControls shown={@shown}/> }
+  </StandingBanner>
   <AllowancePanel lot={@shown.summary} as_of={clock.now}/>
   <div class="lot-columns">
     <div>
