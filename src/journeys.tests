@@ -1,4 +1,5 @@
-import server/scenarios
+import test_tabs { css }
+import server/scenarios { becomes_true }
 import ./account { signed_in }
 import ./depot { open_depot }
 import ./lot { clock }
@@ -53,5 +54,37 @@ test "a leg is only withdrawn once" {
     team.omar.send(withdrawal)
     expect team.ines.send(withdrawal) fails e
       and e.message == "That leg is no longer part of the journey."
+  })
+}
+
+test "the dock registers a lot and hands it to a driver, whose board follows" with test_tabs {
+  play(() => {
+    team = open_depot()
+    (dock, driver) = (team.omar.open_tab("/"), team.mia.open_tab("/"))
+    expect not driver.is_visible("Register a lot")
+    dock.click("Register a lot")
+    dock.type("Lot code", "sal 9")
+    dock.type("Kind of goods", "Salmon (2 h)")
+    dock.type("Vehicle or place", "Cold room 1")
+    dock.type("There since", "2027-03-01T07:30")
+    dock.click("Register it")
+    expect dock.is_visible("Use up to 24 letters, digits and hyphens, with no spaces.")
+    dock.type("Lot code", "sal-9")
+    dock.click("Register it")
+    expect dock.address() == "/lots/SAL-9"
+
+    dock.click("Add a leg")
+    dock.type("Vehicle or place", "Van 2")
+    dock.type("Carried by", "Mia")
+    dock.click("Add it")
+    expect dock.texts(css(".journey small")) == ["From 7:30 AM", "From 9:00 AM, carried by Mia"]
+    expect becomes_true(15s, () => driver.is_visible("SAL-9"))
+
+    dock.click("Withdraw Van 2")
+    dock.type("Reason", "It went on another van")
+    dock.click("Withdraw it")
+    expect dock.texts(css(".journey span")) == ["Cold room 1"]
+    expect dock.is_visible("It went on another van")
+    expect becomes_true(15s, () => not driver.is_visible("SAL-9"))
   })
 }

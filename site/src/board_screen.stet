@@ -6,6 +6,7 @@ import ../../src/board
 import ../../src/summary { Summary }
 import ./clock
 import ./gauge { Gauge }
+import ./journey_forms { RegisterButton }
 import ./layout { Shell, board_title }
 import ./lot_card { LotCard }
 import ./sample_offer { SampleOffer }
@@ -23,6 +24,7 @@ view BoardScreen() at "/" in Shell {
       <h1>{board_title(@me)}</h1>
       <p>{locale.date_time(clock.now, date_style: :full)}</p>
     </hgroup>
+    if @me.duties.has(:keep_journeys) { <RegisterButton/> }
   </header>
   if @lots.is_empty() {
     <div class="empty">

@@ -4,6 +4,7 @@ import ../../src/sheet
 import ./clock
 import ./decision_forms { DecisionControls }
 import ./history_list { HistoryList }
+import ./journey_forms { AddLegButton, WithdrawLegButton }
 import ./journey_list { JourneyList }
 import ./layout { Shell }
 import ./lot_overview { AllowancePanel, LotHeading }
@@ -14,6 +15,7 @@ import ./standing_banner { StandingBanner }
 view LotScreen(code: Text) at "/lots/{code}" in Shell {
   live me = await Server.account.me()
   live shown = await Server.sheet.current(code)
+  live may_move = @me.duties.has(:keep_journeys)
   live is_released = @shown.summary.standing is :released
 
   <title>"{code} · Time Out of Cold"</title>
@@ -34,7 +36,12 @@ view LotScreen(code: Text) at "/lots/{code}" in Shell {
           }
         }
       </SpellList>
-      <JourneyList journey={@shown.summary.journey}/>
+      <JourneyList journey={@shown.summary.journey}>
+        view actions(leg) {
+          if @may_move { <WithdrawLegButton code={code} leg={leg}/> }
+        }
+        if @may_move { <AddLegButton code={code}/> }
+      </JourneyList>
     </div>
     <HistoryList code={code} entries={@shown.entries}/>
   </div>
