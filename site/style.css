@@ -37,7 +37,7 @@ fieldset[name=code] { display: contents }
 .level-exceeded { --level: var(--destructive) }
 
 .time-left { color: var(--level); white-space: nowrap; line-height: 1.15 }
-.time-left strong { font-size: var(--figure-size, 1.5rem); font-variant-numeric: tabular-nums }
+.time-left strong { font-size: var(--figure-size, 1em); font-variant-numeric: tabular-nums }
 
 .badge.held { color: var(--held); background: var(--held-soft) }
 .badge.running { color: var(--background); background: var(--foreground) }

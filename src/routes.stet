@@ -8,6 +8,7 @@ import ./decisions
 import ./goods
 import ./journeys
 import ./people
+import ./register
 import ./reset
 import ./sample
 import ./sheet
@@ -29,6 +30,7 @@ pub fn add(edit router: backend.Router) {
   goods.add_routes(edit router)
   journeys.add_routes(edit router)
   people.add_routes(edit router)
+  register.add_routes(edit router)
   reset.add_routes(edit router)
   sample.add_routes(edit router)
   sheet.add_routes(edit router)

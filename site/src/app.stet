@@ -8,6 +8,7 @@ import ./board_screen
 import ./goods_screen
 import ./lot_screen
 import ./people_screen
+import ./register_screen
 import ./reset_screens
 import ./sign_in { SignInForm }
 import ./signed_screen

@@ -17,10 +17,10 @@ pub fn Gauge.new(lot: Summary, now: Moment) -> Gauge {
   }
 }
 
-pub view TimeLeft(gauge: Gauge) {
+pub view TimeLeft(left: Int) {
   <p class="time-left">
-    <strong>{minutes_text(gauge.left.abs())}</strong>
-    if gauge.left < 0 { " over" } else { " left" }
+    <strong>{minutes_text(left.abs())}</strong>
+    if left < 0 { " over" } else { " left" }
   </p>
 }
 

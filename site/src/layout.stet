@@ -42,6 +42,7 @@ pub view Shell(children: view()) in Layout {
       <a class="brand" href="/"><Icon name={icons.snowflake}/>"Time Out of Cold"</a>
       <nav>
         <NavLink section="" href="/"><Icon name={icons.gauge}/>{board_title(@me)}</NavLink>
+        <NavLink section="lots" href="/lots"><Icon name={icons.list}/>"All lots"</NavLink>
         if @me.duties.has(:see_everything) {
           <NavLink section="goods" href="/goods"><Icon name={icons.package}/>"Goods"</NavLink>
         }

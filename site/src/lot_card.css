@@ -23,7 +23,7 @@ header { display: flex; justify-content: space-between; gap: 1rem; overflow-wrap
 h3 { font-size: 1.15rem }
 h3 a { color: inherit; text-decoration: none }
 h3 a::after { content: ""; position: absolute; inset: 0; z-index: 1 }
-.figure { flex: none; text-align: end }
+.figure { flex: none; text-align: end; --figure-size: 1.5rem }
 small { color: var(--muted-foreground) }
 footer { display: flex; flex-wrap: wrap; align-items: center; gap: 0.4rem }
 footer small { color: var(--held) }

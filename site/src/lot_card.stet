@@ -19,7 +19,7 @@ pub view LotCard(lot: Summary) {
         </p>
       </div>
       <div class="figure">
-        <TimeLeft gauge={@reading}/>
+        <TimeLeft left={@reading.left}/>
         <small>"{minutes_text(@reading.used)} used of {minutes_text(lot.product.allowance)}"</small>
       </div>
     </header>

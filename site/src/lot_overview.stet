@@ -22,7 +22,7 @@ pub view AllowancePanel(lot: Summary, as_of: Moment) {
 
   <div class="card allowance level-{@reading.level.name}">
     <div class="readout">
-      <TimeLeft gauge={@reading}/>
+      <TimeLeft left={@reading.left}/>
       <p class="row"><LevelBadges gauge={@reading}/></p>
       <dl class="sums">
         <dt>"Allowance"</dt><dd>{minutes_text(lot.product.allowance)}</dd>
