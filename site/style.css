@@ -13,6 +13,7 @@ fieldset[name=code] { display: contents }
 
 /* The control room is made to fill a wall screen. */
 .shell > main { max-width: 120rem }
+@media (width >= 60rem) { .shell > header { padding-inline: max(2.5rem, (100% - 115rem) / 2) } }
 .shell main section { border-top: 1px solid var(--border) }
 
 .doorway { padding-block-start: 12vh; text-align: center }
@@ -47,6 +48,7 @@ fieldset[name=code] { display: contents }
 }
 @keyframes pulse { 50% { opacity: 0.2 } }
 
+.account-form { max-width: 28rem }
 .sample-offer { width: 100%; max-width: 34rem; margin-inline: auto }
 
 .lot-columns { display: grid; gap: 2rem 3rem; align-items: start }
@@ -68,8 +70,9 @@ fieldset[name=code] { display: contents }
   background: color-mix(in oklab, var(--tone) 9%, transparent);
 }
 .banner > svg { width: 1.75rem; height: 1.75rem; color: var(--tone) }
-.banner > svg + div { flex: 1 1 15rem }
+.banner > svg + div { flex: 1 1 15rem; overflow-wrap: anywhere }
 .banner > div > :is(h2, p), .banner > p { margin: 0 }
+.running-spell { --tone: var(--foreground) }
 .standing-released { --tone: var(--success) }
 .standing-back_on_hold { --tone: var(--held) }
 .standing-rejected { --tone: var(--destructive) }

@@ -125,7 +125,9 @@ test "the dock starts the clock and stops it, and a driver gets no buttons for t
     tab.click("Record")
     wait(12m)
     expect tab.count(css(".spell-buttons")) == 1
-    expect team.dev.open_tab("/lots/L-1").count(css(".spell-buttons")) == 0
+    driver = team.dev.open_tab("/lots/L-1")
+    expect driver.is_visible("Out of cold since 9:00 AM")
+    expect driver.count(css(".spell-buttons, .running-spell button")) == 0
 
     tab.click("Back in cold, spell 1")
     wait(5m)

@@ -8,7 +8,7 @@ import ./journey_forms { AddLegButton, WithdrawLegButton }
 import ./journey_list { JourneyList }
 import ./layout { Shell }
 import ./lot_overview { AllowancePanel, LotHeading }
-import ./spell_forms { ReportButtons, SpellButtons }
+import ./spell_forms { ReportButtons, RunningSpell, SpellButtons }
 import ./spell_list { SpellList }
 import ./standing_banner { StandingBanner }
 
@@ -23,6 +23,9 @@ view LotScreen(code: Text) at "/lots/{code}" in Shell {
     <LotHeading lot={@shown.summary}/>
     if @me.duties.has(:report_spells) { <ReportButtons code={code} is_released={@is_released}/> }
   </header>
+  for spell in @shown.spells if spell.spell.until is none and not spell.is_withdrawn {
+    <RunningSpell code={code} shown={spell}/>
+  }
   <StandingBanner shown={@shown}>
     if @me.duties.has(:decide) { <DecisionControls shown={@shown}/> }
   </StandingBanner>

@@ -58,21 +58,32 @@ view ReportDialog(code: Str, report: Report, is_released: Bool, on.close) {
   </dialog.AlertDialog>
 }
 
-type Amending = correction | withdrawal
-
-pub view SpellButtons(code: Str, shown: ShownSpell, is_released: Bool) {
-  var amending: Amending? = none
-
-  <div class="row spell-buttons">
-    if shown.spell.until is none {
+// This goes at the top of the screen, since stopping the clock is urgent.
+pub view RunningSpell(code: Str, shown: ShownSpell) {
+  <div class="banner running-spell">
+    <Icon name={icons.timer}/>
+    <div>
+      <h2>"Out of cold since {clock.time_text(shown.spell.from, clock.now)}"</h2>
+      <p>"{shown.spell.cause} · {shown.recorder}"</p>
+    </div>
+    if shown.may_amend {
       <button
-        class="primary small"
+        class="primary"
         aria-label="Back in cold, spell {shown.number}"
         on.click={await Server.spells.end(code, shown.number)}
       >
         "Back in cold"
       </button>
     }
+  </div>
+}
+
+type Amending = correction | withdrawal
+
+pub view SpellButtons(code: Str, shown: ShownSpell, is_released: Bool) {
+  var amending: Amending? = none
+
+  <div class="row spell-buttons">
     <button
       class="small"
       aria-label="Correct spell {shown.number}"
