@@ -1,14 +1,22 @@
+import calls { Edit, Seen }
 import server/access_test { Customer }
-import server/scenarios { anonymous }
+import server/scenarios { TestClient, anonymous }
 import server/two_worlds
-import ./account { joined, signed_in }
+import ../share/product { Product }
+import ./account { signed_in }
+import ./decisions
+import ./depot { having_read, open_depot }
+import ./goods { salmon }
+import ./journeys { NewLeg }
+import ./lot { clock, warm }
 import ./main { play }
 import ./people { invited }
+import ./sheet
+import ./spells
 
-// This fails if a user can see or change what's another's, or use what's only for staff. It finds
-// each export by itself, so keep it when you replace the example. If the app is meant to share
-// something, list that here.
-test "each route keeps users apart" with scenarios {
+// This fails if a driver can see or change another's lots, or if any role can use what isn't meant
+// for it. It finds each export by itself.
+test "each route keeps drivers apart, and keeps to its roles" with scenarios {
   set_time_limit(5m)
   access_test.run(play, set_up_users, [
     :shared("/_calls/account/join"),
@@ -16,9 +24,21 @@ test "each route keeps users apart" with scenarios {
   ])
 }
 
-// The test above lets a `:shared` route send anything. This one plays a scene twice, changing only
-// a secret, and fails if any route then sends an outsider something different. Copy it for each
-// thing that your app hides, such as a private title or a bid.
+// This plays a scene twice, changing only a secret, and fails if any route then sends an outsider
+// something different.
+test "a driver can't tell that a lot which they didn't carry exists" with scenarios {
+  set_time_limit(5m)
+  two_worlds.run(play, worlds => {
+    team = open_depot()
+    leg = NewLeg { place: "Van 2", since: clock(8, 0), driver_id: team.mia_id }
+    _ = worlds.secretly(owner: team.ines, outsiders: [team.dev, anonymous()], () => {
+      _ = team.ines.send(Server.journeys.register("L-2", team.salmon_id, "", leg))
+      team.ines.send(Server.spells.record("L-2", warm(clock(8, 0), clock(8, 5))))
+      team.ines.post_call(Server.decisions.release(having_read(2, code: "L-2"), ""))
+    })
+  })
+}
+
 test "only staff can tell what a member's email address is" with scenarios {
   set_time_limit(5m)
   two_worlds.run(play, worlds => {
@@ -32,24 +52,56 @@ test "only staff can tell what a member's email address is" with scenarios {
   })
 }
 
-// List what a lower role may use after `except`, so that a route that's added later is refused too.
-const only_for_admins = """
-  /_calls/people/* except /_calls/people/list /_calls/people/invite /_calls/people/withdraw
-  /_calls/people/set_disabled
+// What a role may use is listed after `except`, so that a route that's added later is refused too.
+const not_for_leads = """
+  /_calls/sample/* /_calls/people/* except /_calls/people/list /_calls/people/invite
+  /_calls/people/withdraw /_calls/people/set_disabled
   """
 
-// This is called for each of two users, on one server. If the test can't make an export work, it
-// prints a line to add here, and a release waits for that.
+const not_for_the_dock = """
+  /_calls/decisions/* /_calls/goods/* /_calls/people/* /_calls/sample/* except /_calls/goods/list
+  """
+
+const not_for_admins = """
+  /_calls/decisions/* /_calls/goods/* /_calls/journeys/* /_calls/spells/* except /_calls/goods/list
+  """
+
+// This is called for each of two drivers, on one server.
 fn set_up_users(name: Str) -> Customer {
-  (user, signed_out, admin) = (joined(name), joined("old-{name}"), signed_in("admin"))
+  ((driver, driver_id), (signed_out, _), admin) =
+    (invited(name), invited("old-{name}"), signed_in("admin"))
   expect signed_out.post("/_calls/sign_out", "").status() == 204
-  ((clerk, _), (leaver, leaver_id)) =
-    (invited("clerk-{name}", :lead), invited("left-{name}", :lead))
+  ((lead, _), (dock, _)) = (invited("lead-{name}", :lead), invited("dock-{name}", :dock))
+  (leaver, leaver_id) = invited("left-{name}", :lead)
+  give_a_lot(name, driver, driver_id, lead)
   Customer {
-    people: [user],
-    staff: [copy admin, copy clerk],  // They may see every user's data.
-    staff_only: ["/_calls/people/*"],
-    refused: [(signed_out, "/_calls/account/me"), (clerk, only_for_admins)],
+    people: [driver],
+    staff: [copy admin, copy lead, copy dock],  // They may see every lot.
+    staff_only: [
+      "/_calls/decisions/*", "/_calls/goods/*", "/_calls/journeys/*", "/_calls/people/*",
+      "/_calls/sample/*",
+    ],
     leavers: [(leaver, admin.new_call(Server.people.set_disabled(leaver_id, true)))],
+    refused: [
+      (signed_out, "/_calls/account/me"),
+      (lead, not_for_leads),
+      (dock, not_for_the_dock),
+      (admin, not_for_admins),
+    ],
   }
+}
+
+// The lot ends up with a release behind it and a running spell, so that each route has work to do.
+fn give_a_lot(name: Str, driver: TestClient, driver_id: Str, lead: TestClient) {
+  product_id = lead.send(Server.goods.add(Product { ..salmon, name: "{name} fillets" }))
+  leg = NewLeg { place: "{name} truck", since: clock(5, 0), driver_id }
+  code = lead.send(Server.journeys.register("{name}-1", product_id, "{name} pallets", leg))
+  lead.send(Server.decisions.release(having_read(1, code: code), "{name} is fine"))
+  _ = driver.send(Server.sheet.as_signed(code, 2))
+
+  (first, second) = (warm(clock(8, 50), none, cause: name), warm(clock(8, 55), none, cause: name))
+  for _ in 0..3 { driver.send(Server.spells.record(code, first)) }
+  _ = driver.send(Server.spells.correct(code, 1, Edit.of(first, second), "{name} misread"))
+  driver.send(Server.spells.withdraw(code, 2, Seen.of(first), "{name} repeated"))
+  driver.send(Server.spells.end(code, 3))
 }

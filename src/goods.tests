@@ -1,3 +1,4 @@
+import test_tabs { css }
 import server/scenarios
 import ./account { signed_in }
 import ./main { play }
@@ -30,5 +31,24 @@ test "goods need a name of their own, and a range that's the right way up" {
       and e.message == "There are already goods with that name."
     expect lead.send(Server.goods.add(Product { ..salmon, name: "Cod", coldest: 2 })) fails e
       and e.message == "The warmest temperature has to be above the coldest."
+  })
+}
+
+test "a lead adds goods and changes their allowance, which the dock can only read" with test_tabs {
+  play(() => {
+    tab = invited("Ines", :lead).0.open_tab("/goods")
+    tab.click("Add goods")
+    tab.type("Name", "Chicken")
+    tab.type("Coldest (°C)", "-2")
+    tab.type("Warmest (°C)", "4")
+    tab.type("Allowance (minutes)", "120")
+    tab.click("Save")
+    tab.click("Change Chicken")
+    tab.type("Allowance (minutes)", "90")
+    tab.click("Save")
+
+    dock = invited("Omar", :dock).0.open_tab("/goods")
+    expect dock.texts(css("tbody tr > *")) == ["Chicken", "-2 to 4 °C", "1 h 30 min", "Ines", ""]
+    expect not dock.is_visible("Add goods")
   })
 }

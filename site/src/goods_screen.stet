@@ -37,7 +37,7 @@ view GoodsScreen() at "/goods" in Shell {
   var is_adding = false
   var changing_id: Text? = none
 
-  <title>"Goods"</title>
+  <title>"Goods · Time Out of Cold"</title>
   <header>
     <hgroup>
       <h1>"Goods"</h1>
