@@ -57,3 +57,26 @@ test "a withdrawn spell stays in view, but isn't counted" {
     expect tab.is_visible("There's no such lot among those that you can see.")
   })
 }
+
+test "each screen fits a phone" {
+  set_time_limit(2m)
+  play(() => {
+    load_sample()
+    tab = as_character(:ines).open_tab("/")
+    tab.resize(360, 740)
+    for address in [
+      "/", "/lots", "/lots/SAL-2041", "/lots/SAL-2041/signed/7", "/goods", "/people",
+    ] {
+      tab.visit(address)
+      expect not tab.overflows_horizontally(css("html"))
+    }
+  })
+}
+
+test "clicking and typing at random never breaks a lot's screen" {
+  set_time_limit(2m)
+  play(() => {
+    load_sample()
+    as_character(each(:ines, :dev)).open_tab("/lots/SAL-2041").run_random_steps(80)
+  })
+}

@@ -21,8 +21,11 @@ pub fn follow_server() {
 }
 
 fn ask_server() {
+  asked_at = Clock.now()
   server_time = await Server.board.time()
-  @skew = server_time - Clock.now()
+
+  // A slow reply, as when a phone has slept meanwhile, says what the time was and not what it is.
+  if Clock.now() - asked_at < 10s { @skew = server_time - Clock.now() }
 }
 
 // The time of day, with the date too unless that's the same as `beside`'s.

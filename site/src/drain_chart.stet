@@ -19,7 +19,8 @@ pub view DrainChart(lot: Summary, now: Moment, is_large: Bool = false) {
   <figure class="drain" class.large={is_large}>
     <div class="plot">
       <div class="mark amber" style.top="{height(@allowed, @depth) * 0.75}%">
-        if is_large { <span>"A quarter left"</span> }
+        // Far over the allowance, the two marks are too close for both to have a label.
+        if is_large and @depth <= 2 * @allowed { <span>"A quarter left"</span> }
       </div>
       <div class="mark limit" style.top="{height(@allowed, @depth)}%">
         if is_large { <span>"Allowance spent"</span> }

@@ -29,6 +29,7 @@ view RegisterDialog(on.close) {
       }
     >
       <h2>"A new lot"</h2>
+      <p class="muted">"Its code, its goods and its quantity can't be changed later."</p>
       if @catalog is some([]) {
         <p class="alert warning">
           "There are no goods to choose from yet. A quality lead adds them under Goods."
@@ -48,7 +49,6 @@ view RegisterDialog(on.close) {
           </select>
         </label>
       </div>
-      <p class="muted">"Check those two, since they can't be changed later."</p>
       <Field label="Quantity and customer, if known" name="load"/>
       <LegFields/>
       <FormButtons label="Register it" on.cancel={on.close()}/>

@@ -30,9 +30,10 @@ pub view ReportButtons(code: Str, is_released: Bool) {
 }
 
 view ReportDialog(code: Str, report: Report, is_released: Bool, on.close) {
+  var opened_at = clock.now
   var draft = Draft<Spell>.blank().preset((edit new) => {
-    new.from.set(clock.now)
-    if report is :finished { new.until.set(clock.now) }
+    new.from.set(@opened_at)
+    if report is :finished { new.until.set(@opened_at) }
   })
 
   <dialog.AlertDialog aria-label="A warm spell" on.close={on.close()}>

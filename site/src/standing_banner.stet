@@ -22,7 +22,7 @@ pub view StandingBanner(shown: Sheet, children: view()) {
       <h2>{@lot.standing.title()}</h2>
       if shown.signature is some(signature) {
         <p>{signature_text(signature)}</p>
-      } else {
+      } else if obstacle(shown, clock.now) is none {
         <p>"This lot is on hold until a quality lead releases it."</p>
       }
       changes = shown.entries.count(entry => entry.is_unsigned)

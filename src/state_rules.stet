@@ -1,0 +1,151 @@
+// The rules that every change to the saved data has to keep. The mutations check first, so as to
+// refuse in plain words. These are what a mutation that's added later can't skip.
+part of state
+
+pub State is saved_state.Stored {
+  keeps_members = true
+  keeps_jobs = true
+  staff_role = Role.lead.rank()  // The lowest rank for an export that takes `Staff`.
+
+  // This runs after every change, whichever mutation, job or sign-up made it. If a rule is broken,
+  // nothing is saved. Each `proved require` has the prover show that no mutation breaks one.
+  fn rules(before: State, after: State, edit tx: saved_state.Tx) {
+    // A new table won't compile until it's listed here. Give it a rule, or write `name: _`.
+    State { names, goods, lots } = after
+
+    only_own_name = names.all_changes(before.names, (member_id, _, _) => member_id == tx.user_id)
+    tx.guard_rule(
+      "only a lead or an admin can set someone else's name",
+      only_own_name or tx.role >= Role.lead.rank(),
+    )
+
+    // The sample depot is invented, so its goods and its lots' past entries have no real author.
+    is_loading_samples = tx.role == Role.admin.rank() and before.is_empty() and lots.size() > 0
+
+    only_leads_set_goods = goods.all_changes(before.goods, (_, _, _) => tx.role == Role.lead.rank())
+    kept_goods = tx.keeps_rule(
+      "only a quality lead sets an allowance",
+      only_leads_set_goods or is_loading_samples,
+    )
+    proved require kept_goods
+
+    only_grows = lots.all_changes(before.lots, (_, old_row, new_row) => {
+      was = open(old_row) else return true
+      open(new_row) is some(now) and is_one_entry_on(was, now)
+    })
+
+    kept_history = tx.keeps_rule("a lot only changes by a new entry in its history", only_grows)
+    proved require kept_history
+
+    starts_clean = lots.all_changes(before.lots, (_, old_row, new_row) => {
+      (none, some(added)) = (old_row, open(new_row)) else return true
+      if added.is_sample { is_loading_samples } else { before.is_newly_registered(added) }
+    })
+
+    kept_start = tx.keeps_rule("a lot starts with one entry and its goods' allowance", starts_clean)
+    proved require kept_start
+
+    is_signed = all_new_entries(before, after, (_, entry) => {
+      entry.author.id == tx.user_id
+        and entry.role == roles.with_rank(tx.role)
+        and entry.at == tx.now
+        and entry.author.name == (before.names.get(tx.user_id) else "")
+    })
+
+    kept_signatures = tx.keeps_rule("an entry says who really made it, and when", is_signed)
+    proved require kept_signatures
+
+    drivers_keep_to_own = all_new_entries(before, after, (was, entry) => {
+      tx.role != Role.driver.rank() or is_drivers_own(was, entry, tx.user_id)
+    })
+
+    kept_drivers = tx.keeps_rule(
+      "a driver only reports on lots that they carried, and only amends their own spells",
+      drivers_keep_to_own,
+    )
+    proved require kept_drivers
+
+    only_leads_decide = all_new_entries(before, after, (_, entry) => {
+      entry.event is not :decided(_) or tx.role == Role.lead.rank()
+    })
+
+    kept_deciders =
+      tx.keeps_rule("only a quality lead releases or rejects a lot", only_leads_decide)
+    proved require kept_deciders
+
+    saw_everything = all_new_entries(before, after, (was, entry) => {
+      :decided(decision) = entry.event else return true
+      decision.entries_seen == was.history.size
+    })
+
+    kept_readings = tx.keeps_rule("a lead has seen every entry before her decision", saw_everything)
+    proved require kept_readings
+
+    releases_are_fit = all_new_entries(before, after, (was, entry) => {
+      not entry.is_release() or is_fit_to_ship(was, tx.now)
+    })
+
+    kept_releases = tx.keeps_rule(
+      "a lot is only released in the cold, and within its allowance",
+      releases_are_fit,
+    )
+    proved require kept_releases
+  }
+}
+
+// This is private, so that only the rules can open a lot without saying who's asking.
+fn open(row: Private<Lot>?) -> Lot? {
+  stored = try row
+  copy try stored.read(private_rows.read_as(stored.owner))
+}
+
+pub spec fn are_all_samples(lots: Lots) -> Bool {
+  every code: Text {
+    if open(lots.row(code)) is some(found) { found.is_sample }
+  }
+}
+
+fn is_one_entry_on(was: Lot, now: Lot) -> Bool {
+  now.history.size == was.history.size + 1 and now.as_of(was.history.size) == was
+}
+
+fn State.is_newly_registered(self, added: Lot) -> Bool {
+  added.history is [Entry { event: :registered(_), .. }]
+    and @goods.all().values().any(saved => saved.product == added.product)
+}
+
+fn is_drivers_own(was: Lot, entry: Entry, driver_id: Str) -> Bool {
+  was.was_carried_by(driver_id) and match entry.event {
+    :recorded(_) => true
+    :amended(number, _) => was.spell(number)?.recorder.id == driver_id
+    else => false
+  }
+}
+
+fn is_fit_to_ship(checked: Lot, now: Moment) -> Bool {
+  spells = checked.counted_spells()
+  spells.all(spell => spell.until is not none)
+    and used_minutes(spells, now) <= checked.product.allowance
+}
+
+// The rules test a lot at its release. This shows that that's enough: no later entry, and no
+// passing of time, leaves a lot that's unfit showing as released.
+pub proof fn released_lots_stay_fit(was: Lot, now: Lot, earlier: Moment, later: Moment) {
+  require is_one_entry_on(was, now)
+  require if was.standing() is :released or now.history[was.history.size].is_release() {
+    is_fit_to_ship(was, earlier)
+  }
+
+  claim if now.standing() is :released { is_fit_to_ship(now, later) }
+}
+
+// Tests each entry that a change has added, along with its lot as it was just before. It
+// leaves out the entries that a sample lot is loaded with.
+fn all_new_entries(before: State, after: State, rule: fn(Lot, Entry) -> Bool) -> Bool {
+  after.lots.all_changes(before.lots, (_, old_row, new_row) => {
+    now = open(new_row) else return true
+    if old_row is none and now.is_sample { return true }
+    entry = now.history.last() else return true
+    rule(open(old_row) else now.as_of(0), entry)
+  })
+}
