@@ -16,8 +16,9 @@ fieldset[name=code] { display: contents }
 @media (width >= 60rem) { .shell > header { padding-inline: max(2.5rem, (100% - 115rem) / 2) } }
 .shell main section { border-top: 1px solid var(--border) }
 
-.doorway { padding-block-start: 12vh; text-align: center }
-.doorway :is(form, .card) { text-align: start }
+.doorway { padding-block-start: 12vh }
+.doorway hgroup { justify-items: center; margin-bottom: 1rem; text-align: center }
+.doorway hgroup p { margin-inline: auto }
 .doorway .wordmark { display: flex; justify-content: center; align-items: center; gap: 0.6rem; font-size: 1.75rem; font-weight: 650; color: var(--foreground) }
 .wordmark svg { width: 2rem; height: 2rem; color: var(--primary-text) }
 
