@@ -86,6 +86,9 @@ fieldset[name=code] { display: contents }
 .changes :is(dt, del) { color: var(--muted-foreground); background: none }
 .changes ins { font-weight: 600; text-decoration: none; color: inherit; background: none }
 
-@media print { main > header :is(button, .button) { display: none } }
+@media print {
+  :root { color-scheme: light }
+  main > header :is(button, .button) { display: none }
+}
 
 .spell-buttons { --gap: 0.3rem }
