@@ -1,7 +1,13 @@
+import calls { Edit, Seen }
 import test_tabs { css }
-import server/scenarios
+import server/scenarios { wait }
+import ./decisions
+import ./depot { having_read, open_depot }
+import ./journeys { NewLeg }
+import ./lot { clock, warm }
 import ./main { play }
 import ./sample { as_character, load_sample }
+import ./spells
 
 with scenarios, test_tabs
 
@@ -55,6 +61,50 @@ test "a withdrawn spell stays in view, but isn't counted" {
 
     tab.visit("/lots/SAL-2041")
     expect tab.is_visible("There's no such lot among those that you can see.")
+  })
+}
+
+test "every kind of entry shows its own particulars" {
+  play(() => {
+    (team, ended) = (open_depot(), warm(clock(8, 40), clock(9, 0)))
+    corrected = Spell { ..ended, cause: "In the yard", peak: 7.5 }
+    team.omar.send(Server.journeys.add_leg("L-1", NewLeg { place: "Bay 1", since: clock(8, 0) }))
+    team.omar.send(Server.journeys.withdraw_leg("L-1", 2, "Wrong bay"))
+    team.omar.send(Server.spells.record("L-1", warm(clock(8, 40), none)))
+    team.omar.send(Server.spells.end("L-1", 1))
+    _ = team.omar.send(Server.spells.correct("L-1", 1, Edit.of(ended, corrected), "Probed it"))
+    team.omar.send(Server.spells.withdraw("L-1", 1, Seen.of(corrected), "Wrong lot"))
+
+    tab = team.omar.open_tab("/lots/L-1")
+    expect tab.texts(css(".history p:not(.headline)")) == [
+      "8:40 AM to 9:00 AM · In the yard · reached 7.5 °C",
+      "8:40 AM to 9:00 AM · On the bay",
+      "Since 8:40 AM · On the bay",
+      "Bay 1 · From 8:00 AM",
+      "Bay 1 · From 8:00 AM",
+      "Truck 7 · From 5:00 AM, carried by Dev",
+    ]
+    expect tab.texts(css(".changes dd")) == ["On the bay → In the yard", "Not taken → 7.5 °C"]
+    expect tab.texts(css("blockquote")) == ["Wrong lot", "Probed it", "Wrong bay"]
+    expect tab.count(css(".spell-buttons")) == 0
+  })
+}
+
+test "a rejection's record stops the clock of a spell that was still running" {
+  play(() => {
+    team = open_depot()
+    team.dev.send(Server.spells.record("L-1", warm(clock(8, 0), none)))
+    team.ines.send(Server.decisions.reject(having_read(2), "The chiller has failed"))
+    wait(30m)
+
+    tab = team.ines.open_tab("/lots/L-1")
+    expect tab.texts(css(".time-left, .length")) == ["30 min left", "1 h 30 min"]
+    tab.click("Signed on 2 entries, with 1 h used")
+    expect tab.texts(css(".time-left, .length")) == ["1 h left", "1 h"]
+
+    // The spell was the last of the journey's four hours.
+    bar = tab.attribute(css(".bars div"), "style") else ""
+    expect bar.contains("margin-left: 75") and bar.contains("width: 25")
   })
 }
 
