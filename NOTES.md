@@ -38,9 +38,13 @@ The brief is silent on these, so each says what the app does today.
 - Nobody joins without an invitation.
 - Time is counted in whole minutes, as a clock shows them. A spell lasts at least a minute.
 - A spell with no end is still running, and drains the allowance until someone ends it.
-- No spell or leg can be in the future, or before the year 2000. A report is never refused for being late.
+- No spell or leg can be more than a minute in the future, or before the year 2000. A report is never refused for being late, or for coming before the journey's first leg.
+- A withdrawn spell can't be amended, so it's reported again if it was right after all. A correction has to change something.
+- A lead can take back a release by rejecting the lot.
+- If someone else's entry comes while a lead has a lot open, she has to mark it as read before she can sign.
+- A released or rejected lot leaves the control room 48 hours after its last entry. It's always under All lots.
 - A lot is nearly spent, and glows amber, once a quarter or less of its allowance is left.
 - A driver has carried a lot if a leg of its journey names them. Withdrawing that leg takes the lot from their sight, and their spells still count.
 - The highest temperature of a spell is there for the lead to read. It doesn't change the count.
-- Two lots can't share a code, whatever its case.
-- Times are shown and typed in the time zone of the reader's device.
+- Two lots can't share a code, whatever its case, and two kinds of goods can't share a name.
+- Times are shown and typed in the time zone of the reader's device. When the clocks go back, a typed time that comes twice is taken as the first.
