@@ -1,5 +1,5 @@
 // A warm spell, as someone reports it. A form shows the message that follows each `where`.
-import ./warm_time { Span, minute_of, warm_minutes }
+import ./warm_time { Span, all_time, minute_of, tally, warm_minutes }
 
 pub type Cause = Text
   where not it.is_blank() and it.char_count() <= 200, "Say what happened, in up to 200 characters."
@@ -23,6 +23,8 @@ pub fn Spell.span(self, now: Moment) -> Span {
 }
 
 pub fn used_minutes(spells: [Spell], now: Moment) -> Size {
+  claim result == tally(spells.map(spell => spell.span(now)), all_time.from, all_time.to)
+
   warm_minutes(spells.map(spell => spell.span(now)))
 }
 
