@@ -17,6 +17,7 @@ test "the control room shows each allowance, with the most urgent lots first" {
     expect tab.has_text(css(".empty"), "No lots are in play.")
     tab.type("A password for these accounts", "a-password")
     tab.click("Load the sample depot")
+    expect tab.has_text(css(".toast"), "sign in as ines@depot.example")
 
     expect tab.texts(css(".lot-card h3")) == [
       "SAL-2041", "OYS-0312", "CHK-5530", "RSP-0877", "YOG-1186", "SLD-7702", "YOG-1179",
