@@ -5,6 +5,7 @@ import ./depot { having_read, open_depot }
 import ./lot { clock, warm }
 import ./main { play }
 import ./people { invited }
+import ./sample { as_character, load_sample }
 import ./sheet { read_sheet }
 import ./spells { fill_in_report }
 
@@ -147,5 +148,82 @@ test "her own report needs no reading, and a lot that it takes over can only be 
     tab.type("Reason", "Sent for disposal")
     tab.click("Sign and reject")
     expect tab.texts(css(".banner h2")) == ["Rejected"] and tab.is_visible("Sent for disposal")
+  })
+}
+
+test "she can't sign for an entry that a second sign-in of hers made behind her dialog"
+    with test_tabs {
+  play(() => {
+    load_sample()
+    (tab, second) = (as_character(:ines).open_tab("/lots/YOG-1186"), as_character(:ines))
+    tab.click("Release")
+    expect tab.is_visible("You're signing on 6 entries, with 55 min used of 4 h.")
+    spell = second.send(Server.sheet.current("YOG-1186")).spells[0].spell
+    second.send(Server.spells.withdraw("YOG-1186", 1, Seen.of(spell), "Wrong lot"))
+    wait(15s)
+    tab.click("Sign and release")
+    expect second.send(Server.sheet.current("YOG-1186")).signature is none
+    expect tab.has_text(css("dialog"), "changed while you were reading")
+
+    tab.click("Cancel")
+    expect tab.texts(css(".unread strong")) == ["Ines Duarte withdrew spell 1"]
+    for label in ["I've read this", "Release", "Sign and release"] { tab.click(label) }
+    expect tab.is_visible("Signed on 7 entries, with 30 min used")
+  })
+}
+
+test "a report from this screen doesn't excuse an entry of hers from another" with test_tabs {
+  play(() => {
+    team = open_depot()
+    tab = team.ines.open_tab("/lots/L-1")
+    fill_in_report(tab, "06:00", "06:10")
+    team.ines.send(Server.spells.record("L-1", warm(clock(7, 0), clock(7, 30))))
+    tab.click("Record")
+    wait(15s)
+    expect tab.is_disabled("Release") and tab.is_disabled("Reject")
+    expect tab.texts(css(".unread strong")) == ["Ines recorded spell 1", "Ines recorded spell 2"]
+  })
+}
+
+test "she can't sign for a save of her own that lands behind her dialog" with test_tabs {
+  play(() => {
+    team = open_depot()
+    team.dev.send(Server.spells.record("L-1", warm(clock(8, 0), none)))
+    tab = team.ines.open_tab("/lots/L-1")
+    tab.set_network(:late_request(3s))
+    tab.click("Back in cold, spell 1")
+    tab.click("Reject")
+    tab.type("Reason", "It's still out")
+    wait(15s)
+    tab.click("Sign and reject")
+    expect read_sheet(team.ines).signature is none
+    expect tab.has_text(css("dialog"), "changed while you were reading")
+  })
+}
+
+test "no kind of entry needs reading if she made it on this screen" with test_tabs {
+  play(() => {
+    tab = open_depot().ines.open_tab("/lots/L-1")
+    tab.click("Out of cold now")
+    tab.type("What happened", "Probing")
+    tab.click("Record")
+    tab.click("Back in cold, spell 1")
+    tab.click("Correct spell 1")
+    tab.type("What happened", "Weighing")
+    tab.type("Reason", "Wrong word")
+    tab.click("Save the correction")
+    for (opener, field, button) in [
+      ("Withdraw spell 1", "Reason", "Withdraw it"),
+      ("Add a leg", "Vehicle or place", "Add it"),
+      ("Withdraw Truck 7", "Reason", "Withdraw it"),
+      ("Reject", "Reason", "Sign and reject"),
+      ("Release", "Note, if any", "Sign and release"),
+    ] {
+      tab.click(opener)
+      tab.type(field, "Bay 1")
+      tab.click(button)
+    }
+
+    expect tab.is_visible("Signed on 8 entries, with 0 min used") and tab.is_enabled("Reject")
   })
 }

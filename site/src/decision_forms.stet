@@ -7,38 +7,45 @@ import ../../share/standing { Verdict }
 import ../../src/decisions { Reading }
 import ../../src/history { ShownEntry }
 import ../../src/sheet { Sheet }
+import ./bookmark { Bookmark }
 import ./clock
 import ./history_list { Particulars, deed }
 import ./layout { FormButtons, ReasonField }
 import ./standing_banner { obstacle }
 
-// The screen follows other people's entries, but being drawn isn't the same as being read. So what
-// she signs for stops short of any that have come since she opened it, until she says otherwise.
-pub view DecisionControls(shown: Sheet) {
-  var acknowledged = shown.entries.size
-  var deciding: Verdict? = none
-  live unread = shown.entries.filter(entry => entry.number > @acknowledged and not entry.is_mine)
-  live reading = Reading {
-    code: shown.summary.code,
-    entry_count: if @unread.first() is some(first) { first.number - 1 } else { shown.entries.size },
+// What she's about to sign. It's fixed as the dialog opens, so the server refuses it if any entry
+// comes behind the dialog, whoever made that.
+data Signing { verdict: Verdict, reading: Reading }
+
+pub view DecisionControls(shown: Sheet, edit bookmark: Bookmark) {
+  var signing: Signing? = none
+  live unread = @bookmark.unread(shown.entries)
+
+  fn begin(verdict: Verdict) {
+    reading = Reading { code: shown.summary.code, entry_count: shown.entries.size }
+    @signing = Signing { verdict, reading }
   }
 
   <div class="row">
     if shown.summary.standing is not :rejected {
-      <button disabled={not @unread.is_empty()} on.click={@deciding = :rejected}>"Reject"</button>
+      <button disabled={not @unread.is_empty()} on.click={begin(:rejected)}>"Reject"</button>
     }
     if shown.summary.standing is not :released {
       is_blocked = not @unread.is_empty() or obstacle(shown, clock.now) is not none
-      <button class="primary" disabled={is_blocked} on.click={@deciding = :released}>
-        "Release"
-      </button>
+      <button class="primary" disabled={is_blocked} on.click={begin(:released)}>"Release"</button>
     }
   </div>
   if not @unread.is_empty() {
-    <Unread code={shown.summary.code} entries={@unread} on.read={@acknowledged = value}/>
+    <Unread code={shown.summary.code} entries={@unread} on.read={@bookmark.mark_read(value)}/>
   }
-  if @deciding is some(verdict) {
-    <SigningDialog shown={shown} reading={@reading} verdict={verdict} on.close={@deciding = none}/>
+  if @signing is some(signing) {
+    <SigningDialog
+      shown={shown}
+      reading={signing.reading}
+      verdict={signing.verdict}
+      on.save={@bookmark.count_save()}
+      on.close={@signing = none}
+    />
   }
 }
 
@@ -58,13 +65,14 @@ view Unread(code: Str, entries: [ShownEntry], on.read: Int) {
   </div>
 }
 
-view SigningDialog(shown: Sheet, reading: Reading, verdict: Verdict, on.close) {
+view SigningDialog(shown: Sheet, reading: Reading, verdict: Verdict, on.save, on.close) {
   <dialog.AlertDialog aria-label="Sign a decision" on.close={on.close()}>
     if verdict is :released {
       <form
         on.submit={
-          // allow(unchecked-edit): a reading leaves out the entries that a refresh has brought.
+          // allow(unchecked-edit): the reading was fixed as this dialog opened.
           await Server.decisions.release(Seen.of(reading), form)
+          await on.save()
           on.close()
         }
       >
@@ -76,8 +84,9 @@ view SigningDialog(shown: Sheet, reading: Reading, verdict: Verdict, on.close) {
     } else {
       <form
         on.submit={
-          // allow(unchecked-edit): a reading leaves out the entries that a refresh has brought.
+          // allow(unchecked-edit): the reading was fixed as this dialog opened.
           await Server.decisions.reject(Seen.of(reading), form)
+          await on.save()
           on.close()
         }
       >

@@ -56,7 +56,7 @@ view RegisterDialog(on.close) {
   </dialog.AlertDialog>
 }
 
-pub view AddLegButton(code: Str) {
+pub view AddLegButton(code: Str, on.save) {
   var is_open = false
 
   <div><button on.click={@is_open = true}><Icon name={icons.truck}/>"Add a leg"</button></div>
@@ -65,6 +65,7 @@ pub view AddLegButton(code: Str) {
       <form
         on.submit={
           await Server.journeys.add_leg(code, form)
+          await on.save()
           @is_open = false
         }
       >
@@ -76,7 +77,7 @@ pub view AddLegButton(code: Str) {
   }
 }
 
-pub view WithdrawLegButton(code: Str, leg: ShownLeg) {
+pub view WithdrawLegButton(code: Str, leg: ShownLeg, on.save) {
   var is_open = false
 
   <button class="ghost small" aria-label="Withdraw {leg.place}" on.click={@is_open = true}>
@@ -87,6 +88,7 @@ pub view WithdrawLegButton(code: Str, leg: ShownLeg) {
       <form
         on.submit={
           await Server.journeys.withdraw_leg(code, leg.number, form)
+          await on.save()
           @is_open = false
         }
       >

@@ -15,7 +15,7 @@ import ./spell_text { details_text, period_text }
 
 type Report = running | finished
 
-pub view ReportButtons(code: Str, is_released: Bool) {
+pub view ReportButtons(code: Str, is_released: Bool, on.save) {
   var report: Report? = none
 
   <div class="row report-buttons">
@@ -25,11 +25,11 @@ pub view ReportButtons(code: Str, is_released: Bool) {
     </button>
   </div>
   if @report is some(report) {
-    <ReportDialog code={code} report={report} is_released={is_released} on.close={@report = none}/>
+    <ReportDialog code={code} report={report} is_released={is_released} on.save={on.save()} on.close={@report = none}/>
   }
 }
 
-view ReportDialog(code: Str, report: Report, is_released: Bool, on.close) {
+view ReportDialog(code: Str, report: Report, is_released: Bool, on.save, on.close) {
   var opened_at = clock.now
   var draft = Draft<Spell>.blank().preset((edit new) => {
     new.from.set(@opened_at)
@@ -42,6 +42,7 @@ view ReportDialog(code: Str, report: Report, is_released: Bool, on.close) {
       key={report}
       on.submit={
         await Server.spells.record(code, form)
+        await on.save()
         toasts.show("The spell is on {code}'s record.", kind: :success)
         on.close()
       }
@@ -60,7 +61,7 @@ view ReportDialog(code: Str, report: Report, is_released: Bool, on.close) {
 }
 
 // This goes at the top of the screen, since stopping the clock is urgent.
-pub view RunningSpell(code: Str, shown: ShownSpell) {
+pub view RunningSpell(code: Str, shown: ShownSpell, on.save) {
   <div class="banner running-spell">
     <Icon name={icons.timer}/>
     <div>
@@ -71,7 +72,10 @@ pub view RunningSpell(code: Str, shown: ShownSpell) {
       <button
         class="primary"
         aria-label="Back in cold, spell {shown.number}"
-        on.click={await Server.spells.end(code, shown.number)}
+        on.click={
+          await Server.spells.end(code, shown.number)
+          await on.save()
+        }
       >
         "Back in cold"
       </button>
@@ -81,7 +85,7 @@ pub view RunningSpell(code: Str, shown: ShownSpell) {
 
 type Amending = correction | withdrawal
 
-pub view SpellButtons(code: Str, shown: ShownSpell, is_released: Bool) {
+pub view SpellButtons(code: Str, shown: ShownSpell, is_released: Bool, on.save) {
   var amending: Amending? = none
 
   <div class="row spell-buttons">
@@ -105,6 +109,7 @@ pub view SpellButtons(code: Str, shown: ShownSpell, is_released: Bool) {
       code={code}
       shown={shown}
       is_released={is_released}
+      on.save={on.save()}
       on.close={@amending = none}
     />
   }
@@ -113,18 +118,20 @@ pub view SpellButtons(code: Str, shown: ShownSpell, is_released: Bool) {
       code={code}
       shown={shown}
       is_released={is_released}
+      on.save={on.save()}
       on.close={@amending = none}
     />
   }
 }
 
-view WithdrawalDialog(code: Str, shown: ShownSpell, is_released: Bool, on.close) {
+view WithdrawalDialog(code: Str, shown: ShownSpell, is_released: Bool, on.save, on.close) {
   live decision = calls.deciding_on(shown.spell)
 
   <dialog.AlertDialog aria-label="Withdraw a spell" on.close={on.close()}>
     <form
       on.submit={
         await Server.spells.withdraw(code, shown.number, @decision.seen, form)
+        await on.save()
         on.close()
       }
     >
@@ -138,7 +145,7 @@ view WithdrawalDialog(code: Str, shown: ShownSpell, is_released: Bool, on.close)
   </dialog.AlertDialog>
 }
 
-view CorrectionDialog(code: Str, shown: ShownSpell, is_released: Bool, on.close) {
+view CorrectionDialog(code: Str, shown: ShownSpell, is_released: Bool, on.save, on.close) {
   var draft = Draft.of(shown.spell)
 
   <dialog.AlertDialog aria-label="Correct a spell" on.close={on.close()}>
@@ -147,6 +154,7 @@ view CorrectionDialog(code: Str, shown: ShownSpell, is_released: Bool, on.close)
       key={shown.number}
       on.submit={
         await Server.spells.correct(code, shown.number, form)
+        await on.save()
         on.close()
       }
     >
