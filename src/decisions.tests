@@ -2,6 +2,7 @@ import test_tabs { css }
 import server/scenarios { becomes_true, wait }
 import ./account { signed_in }
 import ./depot { having_read, open_depot }
+import ./journeys { NewLeg }
 import ./lot { clock, warm }
 import ./main { play }
 import ./people { invited }
@@ -225,5 +226,43 @@ test "no kind of entry needs reading if she made it on this screen" with test_ta
     }
 
     expect tab.is_visible("Signed on 8 entries, with 0 min used") and tab.is_enabled("Reject")
+  })
+}
+
+type Arrival = before_her_dialog | behind_her_dialog | after_her_press
+
+test "no entry from elsewhere is signed for unread, whoever makes it and whenever it comes"
+    with test_tabs {
+  set_time_limit(2m)
+  play(() => {
+    team = open_depot()
+    author = if each(true, false) { copy team.ines } else { copy team.omar }
+    (opener, button) = each(("Release", "Sign and release"), ("Reject", "Sign and reject"))
+    arrival = each(Arrival.before_her_dialog, Arrival.behind_her_dialog, Arrival.after_her_press)
+    entry = Server.journeys.add_leg("L-1", NewLeg { place: "Bay 1", since: clock(8, 0) })
+
+    // She has read one entry that came in, which mustn't cover the next.
+    tab = team.ines.open_tab("/lots/L-1")
+    author.send(entry)
+    wait(3s)
+    tab.click("I've read this")
+
+    if arrival is :before_her_dialog { author.send(entry) }
+    wait(3s)
+    if tab.is_enabled(opener) {
+      tab.click(opener)
+      tab.type(css("dialog textarea"), "Checked")
+      if arrival is :behind_her_dialog { author.send(entry) }
+      wait(3s)
+      if arrival is :after_her_press { tab.set_network(:late_request(3s)) }
+      tab.click(button)
+      if arrival is :after_her_press { author.send(entry) }
+      wait(5s)
+      expect tab.has_text(css("dialog"), "changed while you were reading")
+    } else {
+      expect arrival is :before_her_dialog and tab.count(css(".unread strong")) == 1
+    }
+
+    expect read_sheet(team.ines).signature is none
   })
 }
