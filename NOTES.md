@@ -48,4 +48,5 @@ The brief is silent on these, so each says what the app does today.
 - A driver has carried a lot if a leg of its journey names them. Withdrawing that leg takes the lot from their sight, and their spells still count.
 - The highest temperature of a spell is there for the lead to read. It doesn't change the count.
 - Two lots can't share a code, whatever its case, and two kinds of goods can't share a name.
+- The page goes by the server's clock, and not the device's. A form suggests the time only once the server has confirmed it, and otherwise leaves it blank.
 - Times are shown and typed in the time zone of the reader's device. When the clocks go back, a typed time that comes twice is taken as the first.

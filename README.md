@@ -32,7 +32,7 @@ These are proved too.
 
 Those proofs rely on the code that reads a history to find the current spells and who carried the lot, which is only tested. They also take Stet's store on trust, and can't stop someone who can edit the server's files.
 
-Everything else is only tested: that fair requests succeed, that no reply tells a driver of another lot, the other limits on each role, what the screens show and draw, and what happens in races, lost replies, crashes and restarts. Printing, and a device whose clock is wrong, are allowed for but not tested.
+Everything else is only tested: that fair requests succeed, that no reply tells a driver of another lot, the other limits on each role, what the screens show and draw, and what happens in races, lost replies, crashes and restarts. Printing is allowed for but not tested.
 
 ## Reading the code
 - src/lot.stet is a lot and its history. src/state_rules.stet has the rules for every change, and src/access.stet says who may see and do what.

@@ -5,6 +5,7 @@ import site
 import ./layout { Doorway, Layout }
 import ./account_screen
 import ./board_screen
+import ./clock { BrowserClock, DeviceClock }
 import ./goods_screen
 import ./lot_screen
 import ./people_screen
@@ -12,6 +13,8 @@ import ./register_screen
 import ./reset_screens
 import ./sign_in { SignInForm }
 import ./signed_screen
+
+with DeviceClock = BrowserClock {}
 
 // The page's settings, which an ordinary app leaves as they are.
 const config = site.Config {}

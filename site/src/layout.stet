@@ -37,7 +37,8 @@ pub view Shell(children: view()) in Layout {
   live me = await Server.account.me()
 
   task live { await Server.follow_changes() }
-  task keep_time { await clock.follow_server() }
+  task keep_time { await clock.tick() }
+  task check_time { await clock.follow_server() }
 
   <div class="shell">
     <header>

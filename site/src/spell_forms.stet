@@ -30,10 +30,11 @@ pub view ReportButtons(code: Str, is_released: Bool, on.save) {
 }
 
 view ReportDialog(code: Str, report: Report, is_released: Bool, on.save, on.close) {
-  var opened_at = clock.now
+  var opened_at = clock.confirmed_now()
   var draft = Draft<Spell>.blank().preset((edit new) => {
-    new.from.set(@opened_at)
-    if report is :finished { new.until.set(@opened_at) }
+    suggested = @opened_at else return
+    new.from.set(suggested)
+    if report is :finished { new.until.set(suggested) }
   })
 
   <dialog.AlertDialog aria-label="A warm spell" on.close={on.close()}>
