@@ -49,4 +49,6 @@ The brief is silent on these, so each says what the app does today.
 - The highest temperature of a spell is there for the lead to read. It doesn't change the count.
 - Two lots can't share a code, whatever its case, and two kinds of goods can't share a name.
 - The page goes by the server's clock, and not the device's. A form suggests the time only once the server has confirmed it, and otherwise leaves it blank.
-- Times are shown and typed in the time zone of the reader's device. When the clocks go back, a typed time that comes twice is taken as the first.
+- Times are shown and typed in the time zone of the reader's device.
+- When the clocks go back, a spell's time that came twice is taken so as to make the spell longer, though never to end it in the future. The form offers the other, and the screen says which it was. A leg's time is taken as the first.
+- When the clocks go forward, a spell's time that they skipped is refused.

@@ -1,6 +1,7 @@
 // The server's time, which running spells are counted by.
 import locale
 import ../../src/board
+import ./clock_changes { side_of_change }
 
 // The date on this device, which may be wrong. A scene's tabs share the server's Clock, so a test
 // replaces this port to make them differ.
@@ -21,7 +22,8 @@ const tolerance = 10s
 var last_fix: Fix? = none
 
 // The best guess at the time. It changes once a minute, so that the screen isn't drawn more often.
-pub var now = DeviceClock.now().round_down(1m)
+// The server draws the first screen, and has no DeviceClock.
+pub var now = Clock.now().round_down(1m)
 
 // Keeps `now` up to date, for as long as its caller runs.
 pub fn tick() {
@@ -46,6 +48,10 @@ pub fn follow_server() {
 // The time for a form to suggest. It's none if that would be a guess, which could shorten a spell.
 pub fn confirmed_now() -> Moment? {
   if @last_fix is some(fix) and fix.holds() { best_guess() } else { none }
+}
+
+pub fn may_have_come(moment: Moment) -> Bool {
+  confirmed_now() is not some(confirmed) or moment <= confirmed + 1m
 }
 
 fn best_guess() -> Moment {
@@ -73,6 +79,10 @@ fn ask_server() {
 
 // The time of day, with the date too unless that's the same as `beside`'s.
 pub fn time_text(moment: Moment, beside: Moment) -> Text {
-  if locale.local_date(moment) == locale.local_date(beside) { return locale.moment_time(moment) }
-  locale.date_time(moment)
+  moment_text(moment, locale.local_date(moment) != locale.local_date(beside))
+}
+
+pub fn moment_text(moment: Moment, shows_date: Bool) -> Text {
+  text = if shows_date { locale.date_time(moment) } else { locale.moment_time(moment) }
+  if side_of_change(moment) is some(side) { "{text} ({side})" } else { text }
 }

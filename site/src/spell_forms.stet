@@ -12,6 +12,7 @@ import ../../src/spells
 import ./clock
 import ./layout { Field, FormButtons, ReasonField }
 import ./spell_text { details_text, period_text }
+import ./spell_times { EndField, SpellTimes }
 
 type Report = running | finished
 
@@ -168,20 +169,8 @@ view CorrectionDialog(code: Str, shown: ShownSpell, is_released: Bool, on.save, 
   </dialog.AlertDialog>
 }
 
-type EndField = hidden | required | optional
-
 view SpellFields(edit draft: Draft<Spell>, end: EndField) {
-  <div class="pair">
-    <Field label="Out of cold from" type="datetime-local" value={edit @draft.from} required/>
-    if end is not :hidden {
-      <Field
-        label="Back in cold at"
-        type="datetime-local"
-        value={edit @draft.until}
-        required={end is :required}
-      />
-    }
-  </div>
+  <SpellTimes draft={edit @draft} end={end}/>
   match (@draft.from.value(), @draft.until.value()) {
     (some(from), some(until)) if from < until => <output>
       "That's {minutes_text(minute_of(until) - minute_of(from))}."

@@ -2,7 +2,7 @@
 import locale
 import ../../share/allowance { minutes_text }
 import ../../share/spell { Spell }
-import ./clock { time_text }
+import ./clock { moment_text, time_text }
 
 pub fn period_text(spell: Spell, now: Moment) -> Text {
   from = time_text(spell.from, now)
@@ -31,10 +31,6 @@ fn parts(spell: Spell, shows_dates: Bool) -> List<(Text, Text)> {
     ("Cause", spell.cause),
     ("Reached", spell.peak.map(peak => "{peak} °C") else "Not taken"),
   ]
-}
-
-fn moment_text(moment: Moment, shows_date: Bool) -> Text {
-  if shows_date { locale.date_time(moment) } else { locale.moment_time(moment) }
 }
 
 fn is_all_on(spell: Spell, day_of: Moment) -> Bool {
