@@ -35,9 +35,12 @@ pub proof fn excuses_only_its_own(bookmark: Bookmark, entries: [ShownEntry], mad
   require every entry in entries {
     if made_here.has(entry.number) { entry.is_mine and entry.number > bookmark.opened_with }
   }
+
   require bookmark.saves <= entries.count(entry => made_here.has(entry.number))
 
   claim if bookmark.unread(entries).is_empty() {
-    every entry in entries { entry.number <= bookmark.read_to or made_here.has(entry.number) }
+    every entry in entries {
+      entry.number <= bookmark.read_to or made_here.has(entry.number)
+    }
   }
 }

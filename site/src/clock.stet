@@ -5,7 +5,9 @@ import ./clock_changes { side_of_change }
 
 // The date on this device, which may be wrong. A scene's tabs share the server's Clock, so a test
 // replaces this port to make them differ.
-pub port DeviceClock { now() -> Moment }
+pub port DeviceClock {
+  now() -> Moment
+}
 
 pub data BrowserClock {}
 
@@ -59,7 +61,9 @@ fn best_guess() -> Moment {
 }
 
 // The date can be set back, and the steady clock can stop while a phone sleeps.
-fn Fix.age(self) -> Duration { max(DeviceClock.now() - @device, Clock.monotonic() - @steady) }
+fn Fix.age(self) -> Duration {
+  max(DeviceClock.now() - @device, Clock.monotonic() - @steady)
+}
 
 // If either of those has happened, the two clocks disagree.
 fn Fix.holds(self) -> Bool {

@@ -107,7 +107,9 @@ view LegFields() {
   live drivers = Server.journeys.drivers()
 
   // This doesn't follow the clock, or the field would change while the form was being filled in.
-  var opened_at = clock.confirmed_now()
+  var opened_at: Moment? = none
+
+  task suggest_time { @opened_at = clock.confirmed_now() }
 
   <Field label="Vehicle or place" name="place" required/>
   <div class="pair">

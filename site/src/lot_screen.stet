@@ -23,13 +23,17 @@ view LotScreen(code: Text) at "/lots/{code}" in Shell {
   <title>"{code} · Time Out of Cold"</title>
   <header>
     <LotHeading lot={@shown.summary}/>
-    if @me.duties.has(:report_spells) { <ReportButtons code={code} is_released={@is_released} on.save={@bookmark.count_save()}/> }
+    if @me.duties.has(:report_spells) {
+      <ReportButtons code={code} is_released={@is_released} on.save={@bookmark.count_save()}/>
+    }
   </header>
   for spell in @shown.spells if spell.spell.until is none and not spell.is_withdrawn {
     <RunningSpell code={code} shown={spell} on.save={@bookmark.count_save()}/>
   }
   <StandingBanner shown={@shown}>
-    if @me.duties.has(:decide) { <DecisionControls shown={@shown} bookmark={edit @bookmark}/> }
+    if @me.duties.has(:decide) {
+      <DecisionControls shown={@shown} bookmark={edit @bookmark}/>
+    }
   </StandingBanner>
   <AllowancePanel lot={@shown.summary} as_of={clock.now}/>
   <div class="lot-columns">
@@ -37,15 +41,24 @@ view LotScreen(code: Text) at "/lots/{code}" in Shell {
       <SpellList spells={@shown.spells} as_of={clock.now}>
         view actions(spell) {
           if spell.may_amend {
-            <SpellButtons code={code} shown={spell} is_released={@is_released} on.save={@bookmark.count_save()}/>
+            <SpellButtons
+              code={code}
+              shown={spell}
+              is_released={@is_released}
+              on.save={@bookmark.count_save()}
+            />
           }
         }
       </SpellList>
       <JourneyList journey={@shown.summary.journey}>
         view actions(leg) {
-          if @may_move { <WithdrawLegButton code={code} leg={leg} on.save={@bookmark.count_save()}/> }
+          if @may_move {
+            <WithdrawLegButton code={code} leg={leg} on.save={@bookmark.count_save()}/>
+          }
         }
-        if @may_move { <AddLegButton code={code} on.save={@bookmark.count_save()}/> }
+        if @may_move {
+          <AddLegButton code={code} on.save={@bookmark.count_save()}/>
+        }
       </JourneyList>
     </div>
     <HistoryList code={code} entries={@shown.entries}/>

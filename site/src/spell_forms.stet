@@ -26,7 +26,13 @@ pub view ReportButtons(code: Str, is_released: Bool, on.save) {
     </button>
   </div>
   if @report is some(report) {
-    <ReportDialog code={code} report={report} is_released={is_released} on.save={on.save()} on.close={@report = none}/>
+    <ReportDialog
+      code={code}
+      report={report}
+      is_released={is_released}
+      on.save={on.save()}
+      on.close={@report = none}
+    />
   }
 }
 
