@@ -11,7 +11,11 @@ pub data Span { from: Minute, to: Minute }
 pub const all_time = Span { from: -minute_limit, to: minute_limit }
 
 // The minute that a clock shows at this moment.
-pub fn minute_of(moment: Moment) -> Minute { moment.ms().floor_div(60_000) }
+pub fn minute_of(moment: Moment) -> Minute {
+  claim result * 60_000 <= moment.ms() < (result + 1) * 60_000
+
+  moment.ms().floor_div(60_000)
+}
 
 pub spec fn is_warm(spans: [Span], minute: Int) -> Bool {
   any span in spans { span.from <= minute < span.to }

@@ -5,6 +5,7 @@ import server/backend { User }
 import server/private_rows { Private }
 import ../share/roles { Role }
 import ./lot { KnownSpell, Lot }
+import ./lot_meaning { has_carried }
 import ./state { State }
 
 pub type Duty =
@@ -44,7 +45,9 @@ pub fn permit(user: User, duty: Duty) {
 
 // Returns none if the user may not see this lot.
 pub fn open(user: User, stored: Private<Lot>) -> Lot? {
-  claim if result is some(seen) and user.role == Role.driver.rank() { seen.was_carried_by(user.id) }
+  claim if result is some(seen) and user.role == Role.driver.rank() {
+    has_carried(seen.history, user.id)
+  }
 
   found = try stored.read(private_rows.read_as(stored.owner))
   if may(user, :see_everything) or found.was_carried_by(user.id) { found } else { none }

@@ -4,6 +4,10 @@ import ../share/product { Product }
 import ../share/roles { Role }
 import ../share/spell { Reason, Spell }
 import ../share/standing { Standing, Verdict }
+import ./lot_meaning {
+  are_legs_of, are_spells_of, counts, has_carried, is_released, was_last_released,
+  is_spell_withdrawn, latest_spell, reports,
+}
 
 pub type Load = Text where it.char_count() <= 100, "Keep this to 100 characters."
 pub type Note = Text where it.char_count() <= 500, "Keep this to 500 characters."
@@ -36,6 +40,9 @@ pub data Decision { verdict: Verdict, entries_seen: Int, note: Note }
 
 // The lot as it was when it had `count` entries.
 pub fn Lot.as_of(self, count: Size) -> Lot {
+  claim result.history == @history[..min(count, @history.size)]
+  claim result.product == @product and result.load == @load and result.is_sample == @is_sample
+
   Lot {
     product: @product,
     load: @load,
@@ -52,12 +59,15 @@ pub data KnownSpell { number: Int, spell: Spell, recorder: Person, is_withdrawn:
 pub fn Entry.is_about_a_spell(self) -> Bool { @event is :recorded(_) | :amended(_, _) }
 
 pub fn Lot.spells(self) -> List<KnownSpell> {
-  replay(@history.filter(entry => entry.is_about_a_spell()))
-}
+  claim are_spells_of(@history, result)
 
-fn replay(entries: [Entry]) -> List<KnownSpell> {
   var spells = List<KnownSpell>()
-  for entry in entries { apply(edit spells, entry) }
+  for done, entry in @history {
+    invariant are_spells_of(@history[..done], spells)
+
+    apply(edit spells, entry)
+  }
+
   spells
 }
 
@@ -82,11 +92,19 @@ fn KnownSpell.amend(edit self, amendment: Amendment) {
 }
 
 pub fn Lot.spell(self, number: Int) -> KnownSpell? {
+  claim result?.spell == latest_spell(@history, number)
+  claim if result is some(known) {
+    known.recorder == reports(@history)[number - 1].author
+      and known.is_withdrawn == is_spell_withdrawn(@history, number)
+  }
+
   @spells().first_where(known => known.number == number)
 }
 
 // The spells that drain the allowance.
 pub fn Lot.counted_spells(self) -> List<Spell> {
+  claim every spell: Spell { result.has(spell) == counts(@history, spell) }
+
   @spells().filter(known => not known.is_withdrawn).map(known => known.spell)
 }
 
@@ -96,8 +114,12 @@ pub data KnownLeg { number: Int, leg: Leg, is_withdrawn: Bool = false }
 
 // Legs are numbered from 1, in the order that they were entered.
 pub fn Lot.legs(self) -> List<KnownLeg> {
+  claim are_legs_of(@history, result)
+
   var legs = List<KnownLeg>()
-  for entry in @history {
+  for done, entry in @history {
+    invariant are_legs_of(@history[..done], legs)
+
     match entry.event {
       :registered(leg) | :moved(leg) => legs.push(KnownLeg { number: legs.size + 1, leg })
       :leg_withdrawn(number, _) if 1 <= number <= legs.size => legs[number - 1].is_withdrawn = true
@@ -114,6 +136,8 @@ pub fn Lot.journey(self) -> List<KnownLeg> {
 }
 
 pub fn Lot.was_carried_by(self, driver_id: Str) -> Bool {
+  claim result == has_carried(@history, driver_id)
+
   @legs().any(known => not known.is_withdrawn and known.leg.driver?.id == driver_id)
 }
 
@@ -130,12 +154,8 @@ pub fn Lot.as_last_signed(self) -> Lot? { @as_of(try @last_decision_at()) }
 pub fn Entry.is_release(self) -> Bool { @event is :decided(Decision { verdict: :released, .. }) }
 
 pub fn Lot.standing(self) -> Standing {
-  // A lot is released just when it has a release that no spell or other decision has followed.
-  claim (result is :released) == any i in 0..@history.size {
-    @history[i].is_release() and every j in i + 1..@history.size {
-      @history[j].event is :registered(_) | :moved(_) | :leg_withdrawn(_, _)
-    }
-  }
+  claim (result is :released) == is_released(@history)
+  claim (result is :released | :back_on_hold) == was_last_released(@history)
 
   at = @last_decision_at() else return :undecided
   if not @history[at].is_release() { return :rejected }

@@ -10,6 +10,7 @@ import ../share/product { Product }
 import ../share/roles { Role }
 import ../share/spell { used_minutes }
 import ./lot { Entry, Lot }
+import ./lot_meaning
 
 // A form shows the message that follows each `where`.
 pub type UserName = Text

@@ -137,6 +137,12 @@ pub proof fn released_lots_stay_fit(was: Lot, now: Lot, earlier: Moment, later: 
   }
 
   claim if now.standing() is :released { is_fit_to_ship(now, later) }
+
+  if now.standing() is :released {
+    lot_meaning.other_entries_leave_spells(was.history, now.history, was.spells(), now.spells())
+    prove now.counted_spells() == was.counted_spells()
+    prove is_fit_to_ship(was, earlier)
+  }
 }
 
 // Tests each entry that a change has added, along with its lot as it was just before. It

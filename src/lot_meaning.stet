@@ -1,0 +1,117 @@
+// What a history means, for the claims in lot.stet. The mutations and the store's rules both read
+// histories through that file, so this one calls none of its code. It's never run.
+import ../share/spell { Spell }
+import ./lot { Decision, Entry, KnownLeg, KnownSpell, Leg }
+
+// ## Spells
+
+// The entries that recorded a spell. Spells are numbered from 1, in this order.
+pub spec fn reports(history: [Entry]) -> [Entry] {
+  history.filter(entry => entry.event is :recorded(_))
+}
+
+// A spell is as it was last recorded or corrected, with any end that it has been given since.
+pub spec fn latest_spell(history: [Entry], number: Int) -> Spell? {
+  claim (result is not none) == (1 <= number <= reports(history).size)
+  decreases history.size
+
+  last = try history.last()
+  earlier = history[..history.size - 1]
+  match (latest_spell(earlier, number), last.event) {
+    (none, :recorded(spell)) if number == reports(earlier).size + 1 => spell
+    (some(_), :amended(which, :corrected(spell, _))) if which == number => spell
+    (some(was), :amended(which, :ended(until))) if which == number => Spell { ..was, until }
+    (was, _) => was
+  }
+}
+
+pub spec fn is_spell_withdrawn(history: [Entry], number: Int) -> Bool {
+  any at in 0..history.size {
+    history[at].event is :amended(which, :withdrawn(_))
+      and which == number
+      and number <= reports(history[..at]).size
+  }
+}
+
+pub spec fn are_spells_of(history: [Entry], spells: [KnownSpell]) -> Bool {
+  spells.size == reports(history).size and every i, known in spells {
+    known.number == i + 1
+      and known.recorder == reports(history)[i].author
+      and known.spell == latest_spell(history, i + 1)
+      and known.is_withdrawn == is_spell_withdrawn(history, i + 1)
+  }
+}
+
+// A leg or a decision leaves the spells as they were.
+pub proof fn other_entries_leave_spells(
+  history: [Entry],
+  longer: [Entry],
+  was: [KnownSpell],
+  now: [KnownSpell],
+) {
+  require longer.size == history.size + 1 and longer[..history.size] == history
+  require longer[history.size].event is not :recorded(_) | :amended(_, _)
+  require are_spells_of(history, was) and are_spells_of(longer, now)
+  claim now == was
+}
+
+// Whether this spell drains the allowance.
+pub spec fn counts(history: [Entry], spell: Spell) -> Bool {
+  any number in 1..=reports(history).size {
+    latest_spell(history, number) == spell and not is_spell_withdrawn(history, number)
+  }
+}
+
+// ## The journey
+
+pub spec fn leg_in(entry: Entry) -> Leg? {
+  if entry.event is :registered(leg) | :moved(leg) { leg } else { none }
+}
+
+// The entries that added a leg. Legs are numbered from 1, in this order.
+pub spec fn moves(history: [Entry]) -> [Entry] {
+  history.filter(entry => leg_in(entry) is not none)
+}
+
+pub spec fn is_leg_withdrawn(history: [Entry], number: Int) -> Bool {
+  any at in 0..history.size {
+    history[at].event is :leg_withdrawn(which, _)
+      and which == number
+      and number <= moves(history[..at]).size
+  }
+}
+
+// A driver has carried a lot if an entry names them on a leg, and none has withdrawn that leg.
+pub spec fn has_carried(history: [Entry], driver_id: Str) -> Bool {
+  any i, entry in moves(history) {
+    leg_in(entry)?.driver?.id == driver_id and not is_leg_withdrawn(history, i + 1)
+  }
+}
+
+pub spec fn are_legs_of(history: [Entry], legs: [KnownLeg]) -> Bool {
+  legs.size == moves(history).size and every i, known in legs {
+    known.number == i + 1
+      and known.leg == leg_in(moves(history)[i])
+      and known.is_withdrawn == is_leg_withdrawn(history, i + 1)
+  }
+}
+
+// ## Decisions
+
+// A lot is released just when it has a release that no spell or other decision has followed.
+pub spec fn is_released(history: [Entry]) -> Bool {
+  any i in 0..history.size {
+    history[i].event is :decided(Decision { verdict: :released, .. })
+      and every j in i + 1..history.size {
+        history[j].event is :registered(_) | :moved(_) | :leg_withdrawn(_, _)
+      }
+  }
+}
+
+// Whether the latest decision was a release.
+pub spec fn was_last_released(history: [Entry]) -> Bool {
+  any i in 0..history.size {
+    history[i].event is :decided(Decision { verdict: :released, .. })
+      and every j in i + 1..history.size { history[j].event is not :decided(_) }
+  }
+}
