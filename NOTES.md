@@ -15,7 +15,7 @@ The brief is silent on these, so each says what the app does today.
 2. Nothing in a lot's history is ever changed or erased, and nor is a lot. A mistake is put right by a new entry, which says why.
 3. Each entry carries the name and role of the person who made it, and the server's time. The only exception is the sample lots, which an admin can load into an empty register, and which are marked as samples for good.
 4. Only a quality lead releases or rejects a lot.
-5. A lot isn't released while it's over its allowance, or while it's still out of cold.
+5. A lot isn't released while it's over its allowance, or while it's still out of cold. No lot that stands released is either.
 6. A release is tied to the entries that the lead saw. If there's been another since, it's refused.
 7. A spell that's reported, corrected or withdrawn after a release puts the lot back on hold.
 8. A driver sees only the lots that they carried, and can't tell that any other exists.

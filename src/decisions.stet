@@ -6,6 +6,7 @@ import ../share/spell { Reason }
 import ./access
 import ./entries
 import ./lot { Decision, Lot, Note }
+import ./soundness
 import ./state { State }
 
 // What the lead had in front of her. A history only grows, so its length says all that was in it.
@@ -14,7 +15,9 @@ pub data Reading { code: Text, entry_count: Int }
 export mutation release(user: User, edit db: State, edit tx: Tx, seen: Seen<Reading>, note: Note) {
   found = lot_as_read(db, user, seen)
   if found.standing() is :released { fail calls.invalid("This lot has already been released.") }
-  if obstacle_to_release(found.counted_spells(), found.product.allowance, tx.now) is some(why) {
+  spells = found.counted_spells()
+  proof soundness.counting_decides_fitness(found, spells, tx.now)
+  if obstacle_to_release(spells, found.product.allowance, tx.now) is some(why) {
     fail calls.invalid(why)
   }
 

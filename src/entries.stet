@@ -5,12 +5,14 @@ import server/private_rows { Private }
 import ../share/roles
 import ./account
 import ./lot { Entry, Event, Lot, Person }
+import ./soundness
 import ./state { State }
 
 // The author and the time come from the transaction, and never from the browser.
 pub fn append(edit db: State, tx: Tx, code: Str, take changed: Lot, event: Event) {
   author = Person { id: tx.user_id, name: account.name_of(db, tx.user_id) }
   changed.history.push(Entry { at: tx.now, author, role: roles.with_rank(tx.role), event })
+  proof soundness.stays_sound(old changed, changed)
   db.lots.put(code, Private(code, changed))
 }
 

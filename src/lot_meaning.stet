@@ -42,24 +42,18 @@ pub spec fn are_spells_of(history: [Entry], spells: [KnownSpell]) -> Bool {
   }
 }
 
-// A leg or a decision leaves the spells as they were.
-pub proof fn other_entries_leave_spells(
-  history: [Entry],
-  longer: [Entry],
-  was: [KnownSpell],
-  now: [KnownSpell],
-) {
-  require longer.size == history.size + 1 and longer[..history.size] == history
-  require longer[history.size].event is not :recorded(_) | :amended(_, _)
-  require are_spells_of(history, was) and are_spells_of(longer, now)
-  claim now == was
-}
-
 // Whether this spell drains the allowance.
 pub spec fn counts(history: [Entry], spell: Spell) -> Bool {
   any number in 1..=reports(history).size {
     latest_spell(history, number) == spell and not is_spell_withdrawn(history, number)
   }
+}
+
+// A leg or a decision leaves the spells as they were.
+pub proof fn other_entries_leave_spells(history: [Entry], longer: [Entry]) {
+  require longer.size == history.size + 1 and longer[..history.size] == history
+  require longer[history.size].event is not :recorded(_) | :amended(_, _)
+  claim every spell: Spell { counts(longer, spell) == counts(history, spell) }
 }
 
 // ## The journey

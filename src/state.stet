@@ -8,9 +8,8 @@ import server/saved_state
 import server/store
 import ../share/product { Product }
 import ../share/roles { Role }
-import ../share/spell { used_minutes }
 import ./lot { Entry, Lot }
-import ./lot_meaning
+import ./soundness { is_fit_to_ship, is_sound, passes_inspection }
 
 // A form shows the message that follows each `where`.
 pub type UserName = Text

@@ -124,3 +124,24 @@ test "a lot is only released in the cold, and within its allowance" {
   now = with_entry(was, entry_by("ines", :lead, verdict_on(2)))
   expect broken_by("ines", :lead, was, now).contains("within its allowance")
 }
+
+// The rules let an admin load any samples at all, so only the invariants stand in the way.
+fn broken_by_sample(events: [Event]) -> Text {
+  before = State {}
+  var after = copy before, tx = saved_state.fake_tx("admin", clock(9, 0), Role.admin.rank())
+  after.lots.put("L-1", Private("L-1", Lot { ..lot_after(events), is_sample: true }))
+  saved_state.run_rules(before, after, edit tx)
+  if tx.broken_rule is some(rule) { "{rule.text()}" } else { "" }
+}
+
+test "no saved lot is released but unfit, even a sample" {
+  expect broken_by_sample([:recorded(warm(clock(6, 0), clock(8, 0))), verdict_on(2)]) == ""
+  unfit = Event.recorded(each(warm(clock(6, 0), clock(8, 1)), warm(clock(8, 55), none)))
+  expect broken_by_sample([verdict_on(1), unfit]) == ""
+  expect broken_by_sample([unfit, verdict_on(2), :moved(driven_by("mia"))])
+    .contains("a released lot is fit to ship")
+}
+
+test "every saved signature is for all the entries before it, even a sample's" {
+  expect broken_by_sample([verdict_on(each(0, 2)), verdict_on(2)]).contains("no signature skips")
+}

@@ -90,6 +90,20 @@ pub State is saved_state.Stored {
       releases_are_fit,
     )
     proved require kept_releases
+
+    // No mutation makes a lot unsound. The samples are left to the guard in `invariants`.
+    if not tx.skips_proof and not is_loading_samples {
+      proved require if are_all_sound(before.lots) { are_all_sound(lots) }
+    }
+  }
+
+  // This is tested after each change, and at a start on the rows that another build saved.
+  fn invariants(before: State, after: State, edit checks: saved_state.Checks) {
+    are_sound = after.lots.all_changes(before.lots, (_, _, row) => {
+      open(row) is not some(saved) or passes_inspection(saved)
+    })
+
+    checks.guard_rule("a released lot is fit to ship, and no signature skips an entry", are_sound)
   }
 }
 
@@ -105,6 +119,14 @@ pub spec fn are_all_samples(lots: Lots) -> Bool {
   }
 }
 
+spec fn are_all_sound(lots: Lots) -> Bool {
+  every code: Text {
+    if open(lots.row(code)) is some(saved) { is_sound(saved) }
+  }
+}
+
+pub proof fn a_new_register_is_sound() { claim are_all_sound(State {}.lots) }
+
 fn is_one_entry_on(was: Lot, now: Lot) -> Bool {
   now.history.size == was.history.size + 1 and now.as_of(was.history.size) == was
 }
@@ -119,29 +141,6 @@ fn is_drivers_own(was: Lot, entry: Entry, driver_id: Str) -> Bool {
     :recorded(_) => true
     :amended(number, _) => was.spell(number)?.recorder.id == driver_id
     else => false
-  }
-}
-
-fn is_fit_to_ship(checked: Lot, now: Moment) -> Bool {
-  spells = checked.counted_spells()
-  spells.all(spell => spell.until is not none)
-    and used_minutes(spells, now) <= checked.product.allowance
-}
-
-// The rules test a lot at its release. This shows that that's enough: no later entry, and no
-// passing of time, leaves a lot that's unfit showing as released.
-pub proof fn released_lots_stay_fit(was: Lot, now: Lot, earlier: Moment, later: Moment) {
-  require is_one_entry_on(was, now)
-  require if was.standing() is :released or now.history[was.history.size].is_release() {
-    is_fit_to_ship(was, earlier)
-  }
-
-  claim if now.standing() is :released { is_fit_to_ship(now, later) }
-
-  if now.standing() is :released {
-    lot_meaning.other_entries_leave_spells(was.history, now.history, was.spells(), now.spells())
-    prove now.counted_spells() == was.counted_spells()
-    prove is_fit_to_ship(was, earlier)
   }
 }
 
