@@ -3,6 +3,8 @@ import ../share/roles { Role }
 import ../share/spell { Spell, used_minutes }
 import ../share/standing { Verdict }
 import ./lot { Entry, KnownLeg, KnownSpell, Lot }
+import ./lot_meaning { are_spells_of }
+import ./sheet_meaning { shows_entry, tells }
 import ./summary { ShownLeg }
 
 // Entries are numbered from 1. `is_unsigned` marks a change to the spells since the last decision.
@@ -51,9 +53,15 @@ pub fn signature_at(saved: Lot, position: Size) -> Signature? {
 }
 
 pub fn shown_entries(saved: Lot, reader_id: Str) -> List<ShownEntry> {
+  claim result.size == saved.history.size
+  claim every at, entry in result { shows_entry(saved.history, at, entry, reader_id) }
+
   signed_up_to = saved.last_decision_at() else saved.history.size
   var shown = List<ShownEntry>(), spells = List<KnownSpell>()
   for position, entry in saved.history {
+    invariant shown.size == position and are_spells_of(saved.history[..position], spells)
+    invariant every at, done in shown { shows_entry(saved.history, at, done, reader_id) }
+
     shown.push(ShownEntry {
       number: position + 1,
       at: entry.at,
@@ -72,6 +80,9 @@ pub fn shown_entries(saved: Lot, reader_id: Str) -> List<ShownEntry> {
 
 // `spells` are as they stood just before this entry.
 fn describe(saved: Lot, position: Size, spells: [KnownSpell]) -> Happening {
+  proved require position < saved.history.size and are_spells_of(saved.history[..position], spells)
+  claim tells(saved.history[..position], saved.history[position], result)
+
   match saved.history[position].event {
     :registered(_) => :registered(leg_entered_at(saved, position))
     :moved(_) => :moved(leg_entered_at(saved, position))

@@ -5,6 +5,7 @@ import ../share/spell { Spell }
 import ./access
 import ./history { ShownEntry, Signature }
 import ./lot { KnownSpell, Lot }
+import ./sheet_meaning { marks_changes, shows_entry, shows_spells }
 import ./state { State }
 import ./summary { Summary }
 
@@ -45,6 +46,10 @@ export query as_signed(user: User, db: State, code: Text, entry_number: Size) ->
 }
 
 fn sheet_for(user: User, code: Str, saved: Lot) -> Sheet {
+  claim shows_spells(saved.history, result.spells) and marks_changes(saved.history, result.spells)
+  claim result.entries.size == saved.history.size
+  claim every at, entry in result.entries { shows_entry(saved.history, at, entry, user.id) }
+
   signed_spells = saved.as_last_signed()?.spells()
   Sheet {
     summary: Summary(code, saved),

@@ -4,6 +4,7 @@ import ../share/product { Product }
 import ../share/spell { Spell }
 import ../share/standing { Standing }
 import ./lot { KnownLeg, Lot }
+import ./lot_meaning { counts, is_released }
 
 pub data ShownLeg { key number: Int, place: Text, since: Moment, driver: Text? }
 
@@ -26,6 +27,10 @@ pub data Summary {
 }
 
 pub fn Summary.new(code: Str, saved: Lot) -> Summary {
+  claim result.code == code and result.product == saved.product
+  claim (result.standing is :released) == is_released(saved.history)
+  claim every spell: Spell { result.spells.has(spell) == counts(saved.history, spell) }
+
   Summary {
     code,
     product: saved.product,

@@ -1,0 +1,78 @@
+// What a sheet has to say about a history, for the claims in sheet.stet and history.stet.
+import ../share/spell { Spell }
+import ./history { Happening, ShownEntry }
+import ./lot { Entry }
+import ./lot_meaning { is_spell_withdrawn, latest_spell, reports }
+import ./sheet { ShownSpell, SinceSigned }
+
+// ## Spells
+
+pub spec fn shows_spells(entries: [Entry], spells: [ShownSpell]) -> Bool {
+  spells.size == reports(entries).size and every i, shown in spells {
+    shown.number == i + 1
+      and shown.spell == latest_spell(entries, i + 1)
+      and shown.is_withdrawn == is_spell_withdrawn(entries, i + 1)
+      and shown.recorder == reports(entries)[i].author.name
+  }
+}
+
+// Each spell is compared with how it stood at the latest decision, if there has been one.
+pub spec fn marks_changes(entries: [Entry], spells: [ShownSpell]) -> Bool {
+  match entries.find_last_where(entry => entry.event is :decided(_)) {
+    none => every shown in spells { shown.since_signed is :same }
+    some(at) => every i, shown in spells {
+      is_fair_mark(entries[..at], entries, i + 1, shown.since_signed)
+    }
+  }
+}
+
+pub spec fn is_fair_mark(
+  signed: [Entry],
+  entries: [Entry],
+  number: Int,
+  mark: SinceSigned,
+) -> Bool {
+  (was, now) = (latest_spell(signed, number), latest_spell(entries, number))
+  (was_withdrawn, is_withdrawn) =
+    (is_spell_withdrawn(signed, number), is_spell_withdrawn(entries, number))
+  match mark {
+    :same => was == now and was_withdrawn == is_withdrawn
+    :added => was is none
+    :changed(shown) => was == shown and was != now and was_withdrawn == is_withdrawn
+    :withdrawn => was is not none and is_withdrawn and not was_withdrawn
+  }
+}
+
+// ## Entries
+
+pub spec fn shows_entry(entries: [Entry], at: Int, shown: ShownEntry, reader_id: Str) -> Bool {
+  entry = entries[at]
+  is_since_signed =
+    entries.find_last_where(it => it.event is :decided(_)) is some(last) and last < at
+  shown.number == at + 1
+    and shown.at == entry.at
+    and shown.author == entry.author.name
+    and shown.role == entry.role
+    and shown.is_mine == (entry.author.id == reader_id)
+    and shown.is_unsigned == (is_since_signed and entry.event is :recorded(_) | :amended(_, _))
+    and tells(entries[..at], entry, shown.what)
+}
+
+// An amendment is shown with the spell's old values, its new ones and the reason.
+pub spec fn tells(earlier: [Entry], entry: Entry, what: Happening) -> Bool {
+  match entry.event {
+    :recorded(spell) =>
+      what is :recorded(number, shown) and number == reports(earlier).size + 1 and shown == spell
+    :amended(number, amendment) => latest_spell(earlier, number) is some(was) and match amendment {
+      :ended(until) => what == :ended(number, Spell { ..was, until })
+      :corrected(now, reason) => what == :corrected(number, was, now, reason)
+      :withdrawn(reason) => what == :withdrawn(number, was, reason)
+    }
+    :registered(_) => what is :registered(_)
+    :moved(_) => what is :moved(_)
+    :leg_withdrawn(_, _) => what is :leg_withdrawn(_, _)
+    :decided(decision) => what is :decided(signature)
+      and signature.verdict == decision.verdict
+      and signature.entries_seen == decision.entries_seen
+  }
+}
