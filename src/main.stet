@@ -15,6 +15,7 @@ import server/saved_state
 import ./access
 import ./people
 import ./routes
+import ./signature_proofs
 import ./state { database }
 
 // No query or mutation can look inside a lot, except by asking access.stet on a user's behalf.
