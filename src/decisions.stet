@@ -2,10 +2,12 @@
 import calls { Seen }
 import server/backend { Tx, User }
 import ../share/allowance { obstacle_to_release }
+import ../share/roles { Role }
 import ../share/spell { Reason }
 import ./access
 import ./entries
 import ./lot { Decision, Lot, Note }
+import ./lot_meaning { is_released }
 import ./soundness
 import ./state { State }
 
@@ -13,6 +15,15 @@ import ./state { State }
 pub data Reading { code: Text, entry_count: Int }
 
 export mutation release(user: User, edit db: State, edit tx: Tx, seen: Seen<Reading>, note: Note) {
+  // It's refused for these reasons, and no others.
+  claim if access.find_lot(old db, user, seen.value.code) returns was {
+    succeeds
+      == (user.role == Role.lead.rank()
+        and seen.value.entry_count == was.history.size
+        and soundness.is_fit(was)
+        and not is_released(was.history))
+  }
+
   found = lot_as_read(db, user, seen)
   if found.standing() is :released { fail calls.invalid("This lot has already been released.") }
   spells = found.counted_spells()
