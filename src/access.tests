@@ -39,6 +39,22 @@ test "a driver can't tell that a lot which they didn't carry exists" with scenar
   })
 }
 
+test "a driver whose leg was withdrawn can't tell what has happened to the lot since"
+    with scenarios {
+  set_time_limit(5m)
+  two_worlds.run(play, worlds => {
+    (team, spell) = (open_depot(), warm(clock(8, 0), none))
+    team.dev.send(Server.spells.record("L-1", spell))
+    team.omar.send(Server.journeys.withdraw_leg("L-1", 1, "Wrong truck"))
+    _ = worlds.secretly(owner: team.ines, outsiders: [team.dev], () => {
+      team.ines.send(Server.spells.withdraw("L-1", 1, Seen.of(spell), "Wrong lot"))
+      team.ines.post_call(Server.decisions.release(having_read(4), ""))
+    })
+
+    _ = team.dev.post_call(Server.decisions.reject(having_read(4), "Just asking"))
+  })
+}
+
 test "only staff can tell what a member's email address is" with scenarios {
   set_time_limit(5m)
   two_worlds.run(play, worlds => {
