@@ -1,0 +1,186 @@
+// Compares the server with a plain model of NOTES.md, which keeps no history. The store's rules
+// only say what's never saved. This also says what's accepted, and what each person is then shown.
+import calls { Edit, Seen }
+import extra/data_table { Query }
+import server/scenarios { TestClient }
+import ../share/spell { Spell }
+import ../share/standing { Standing }
+import ./account { signed_in }
+import ./board
+import ./decisions
+import ./depot { Depot, having_read, open_depot }
+import ./journeys { NewLeg }
+import ./lot { clock, warm }
+import ./main { play }
+import ./register
+import ./sheet { read_sheet }
+import ./spells
+
+type Who = ines | omar | dev | mia | admin
+type Number = Int where 1 <= it <= 3
+
+// In minutes after midnight. The first two overlap, and together use just all of the allowance.
+table Period | from: Int | until: Int? {
+  early      | 360       | 450
+  late       | 390       | 480
+  brief      | 300       | 301
+  running    | 530       | none
+}
+
+fn Period.spell(self) -> Spell {
+  warm(clock(0, @from), @until.map(minute => clock(0, minute)))
+}
+
+type Action =
+  | record(Period)
+  | correct(Number, Period)
+  | end(Number)
+  | withdraw(Number)
+  | hand_to_mia
+  | withdraw_leg(Number)
+  | release
+  | stale_release
+  | reject
+
+data ModelSpell { spell: Spell, recorder: Who, is_withdrawn: Bool = false }
+
+// A leg is its driver, or none once it's withdrawn. `signed` has the spells at the last decision.
+data Model {
+  spells: List<ModelSpell> = [],
+  legs: List<Who?> = [some(Who.dev)],
+  standing: Standing = :undecided,
+  signed: List<ModelSpell>? = none,
+  entry_count: Int = 1,
+}
+
+fn Model.is_seen_by(self, who: Who) -> Bool { who is not :dev | :mia or @legs.has(who) }
+
+fn Model.counted(self) -> List<Spell> {
+  @spells.filter(it => not it.is_withdrawn).map(it => it.spell)
+}
+
+fn Model.used(self) -> Int {
+  List
+    .filled_by(540, minute => clock(0, minute))
+    .count(now => @counted().any(it => it.from <= now < (it.until else clock(9, 0))))
+}
+
+fn Model.amendable(self, who: Who, number: Number) -> Spell? {
+  found = try @spells.get(number - 1)
+  if found.is_withdrawn or (who is :dev | :mia and found.recorder != who) { return none }
+  found.spell
+}
+
+fn Model.accepts(self, who: Who, action: Action) -> Bool {
+  who is not :admin and @is_seen_by(who) and match action {
+    :record(_) => true
+    :correct(number, period) => @amendable(who, number) is some(was) and was != period.spell()
+    :end(number) => @amendable(who, number) is some(was) and was.until is none
+    :withdraw(number) => @amendable(who, number) is not none
+    :hand_to_mia => who is :ines | :omar
+    :withdraw_leg(number) =>
+      who is :ines | :omar and number <= @legs.size and @legs[number - 1] is not none
+    :release => who is :ines
+      and @standing is not :released
+      and @used() <= 120
+      and @counted().all(it => it.until is not none)
+    :stale_release => false
+    :reject => who is :ines and @standing is not :rejected
+  }
+}
+
+fn Model.apply(edit self, who: Who, action: Action) {
+  match action {
+    :record(period) => @spells.push(ModelSpell { spell: period.spell(), recorder: who })
+    :correct(number, period) => @spells[number - 1].spell = period.spell()
+    :end(number) => @spells[number - 1].spell.until = clock(9, 0)
+    :withdraw(number) => @spells[number - 1].is_withdrawn = true
+    :hand_to_mia => @legs.push(Who.mia)
+    :withdraw_leg(number) => @legs[number - 1] = none
+    :release | :stale_release => @standing = :released
+    :reject => @standing = :rejected
+  }
+
+  @entry_count += 1
+  if action is :release | :reject { @signed = @spells }
+  if @standing is :released and @signed != @spells { @standing = :back_on_hold }
+}
+
+// Returns the reply's status.
+fn send(team: Depot, client: TestClient, model: Model, action: Action) -> Int {
+  reading = having_read(model.entry_count - Int(action is :stale_release))
+  reply = match action {
+    :record(period) => client.post_call(Server.spells.record("L-1", period.spell()))
+    :correct(number, period) => {
+      change = Edit.of(model.spell_or_any(number), period.spell())
+      client.post_call(Server.spells.correct("L-1", number, change, "Misread"))
+    }
+    :end(number) => client.post_call(Server.spells.end("L-1", number))
+    :withdraw(number) => {
+      seen = Seen.of(model.spell_or_any(number))
+      client.post_call(Server.spells.withdraw("L-1", number, seen, "Wrong lot"))
+    }
+    :hand_to_mia => {
+      leg = NewLeg { place: "Van 2", since: clock(8, 0), driver_id: team.mia_id }
+      client.post_call(Server.journeys.add_leg("L-1", leg))
+    }
+    :withdraw_leg(number) => client.post_call(Server.journeys.withdraw_leg("L-1", number, "Oops"))
+    :release | :stale_release => client.post_call(Server.decisions.release(reading, ""))
+    :reject => client.post_call(Server.decisions.reject(reading, "Spoiled"))
+  }
+
+  reply.status()
+}
+
+fn Model.spell_or_any(self, number: Number) -> Spell {
+  @spells.get(number - 1)?.spell else Period.brief.spell()
+}
+
+fn compare(client: TestClient, who: Who, model: Model) {
+  cards = client.send(Server.board.lots()).map(it => (it.standing, it.spells))
+  lines =
+    client.send(Server.register.page(Query {})).rows.map(it => (it.standing, Int(it.used), it.left))
+  if not model.is_seen_by(who) {
+    expect cards.is_empty() and lines.is_empty()
+    expect read_sheet(client) fails e and e.kind is :not_found
+    return
+  }
+
+  expect cards == [(model.standing, model.counted())]
+  expect lines == [(model.standing, model.used(), 120 - model.used())]
+  shown = read_sheet(client)
+  expect shown.entries.size == model.entry_count
+  expect shown.summary.journey.size == model.legs.count(it => it is not none)
+  for i, spell in shown.spells {
+    is_changed = model.signed is some(signed) and signed.get(i) != model.spells[i]
+    expect (spell.since_signed is not :same) == is_changed
+    if Number.of(i + 1) is some(number) {
+      expect spell.may_amend == model.accepts(who, :withdraw(number))
+    }
+  }
+}
+
+type Steps = List<(Who, Action)> where 8 <= it.size <= 16
+
+test "the server accepts, refuses and shows just what a plain model does" (steps: Steps)
+    with scenarios {
+  set_time_limit(5m)
+  play(() => {
+    team = open_depot()
+    clients = [copy team.ines, copy team.omar, copy team.dev, copy team.mia, signed_in("admin")]
+    var model = Model {}
+    for (first, action) in steps {
+      // If it's refused, Ines tries it too, so that the history gets somewhere.
+      for who in [first, Who.ines] {
+        status = send(team, clients[Int(who)], model, action)
+        expect status < 500 and (status < 300) == model.accepts(who, action)
+        if status < 300 {
+          model.apply(who, action)
+          break
+        }
+      }
+
+      for who in Who.all { compare(clients[Int(who)], who, model) }
+    }
+  })
+}
