@@ -15,6 +15,8 @@ import ./state { State }
 pub data Reading { code: Text, entry_count: Int }
 
 export mutation release(user: User, edit db: State, edit tx: Tx, seen: Seen<Reading>, note: Note) {
+  claim if succeeds and state.are_all_sound((old db).lots) { state.are_all_sound(db.lots) }
+
   // It's refused for these reasons, and no others.
   claim if access.find_lot(old db, user, seen.value.code) returns was {
     succeeds

@@ -10,6 +10,8 @@ import ./state { State }
 
 // The author and the time come from the transaction, and never from the browser.
 pub fn append(edit db: State, tx: Tx, code: Str, take changed: Lot, event: Event) {
+  proved require soundness.is_fair(changed, event)
+
   author = Person { id: tx.user_id, name: account.name_of(db, tx.user_id) }
   changed.history.push(Entry { at: tx.now, author, role: roles.with_rank(tx.role), event })
   proof soundness.stays_sound(old changed, changed)

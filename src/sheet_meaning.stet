@@ -70,9 +70,11 @@ pub spec fn tells(earlier: [Entry], entry: Entry, what: Happening) -> Bool {
     }
     :registered(_) => what is :registered(_)
     :moved(_) => what is :moved(_)
-    :leg_withdrawn(_, _) => what is :leg_withdrawn(_, _)
+    :leg_withdrawn(_, reason) => what is :leg_withdrawn(_, shown) and shown == reason
     :decided(decision) => what is :decided(signature)
       and signature.verdict == decision.verdict
+      and signature.by == entry.author.name
+      and signature.note == decision.note
       and signature.entries_seen == decision.entries_seen
   }
 }

@@ -119,7 +119,7 @@ pub spec fn are_all_samples(lots: Lots) -> Bool {
   }
 }
 
-spec fn are_all_sound(lots: Lots) -> Bool {
+pub spec fn are_all_sound(lots: Lots) -> Bool {
   every code: Text {
     if open(lots.row(code)) is some(saved) { is_sound(saved) }
   }
