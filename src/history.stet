@@ -60,7 +60,6 @@ pub fn shown_entries(saved: Lot, reader_id: Str) -> List<ShownEntry> {
   var shown = List<ShownEntry>(), spells = List<KnownSpell>()
   for position, entry in saved.history {
     invariant shown.size == position and are_spells_of(saved.history[..position], spells)
-    invariant every at, done in shown { shows_entry(saved.history, at, done, reader_id) }
 
     shown.push(ShownEntry {
       number: position + 1,

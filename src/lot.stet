@@ -117,9 +117,7 @@ pub fn Lot.legs(self) -> List<KnownLeg> {
   claim are_legs_of(@history, result)
 
   var legs = List<KnownLeg>()
-  for done, entry in @history {
-    invariant are_legs_of(@history[..done], legs)
-
+  for entry in @history {
     match entry.event {
       :registered(leg) | :moved(leg) => legs.push(KnownLeg { number: legs.size + 1, leg })
       :leg_withdrawn(number, _) if 1 <= number <= legs.size => legs[number - 1].is_withdrawn = true

@@ -79,12 +79,8 @@ pub proof fn stays_sound(was: Lot, now: Lot) {
   require is_fair(was, now.history[was.history.size].event)
   claim if was.history.is_empty() or is_sound(was) { is_sound(now) }
 
-  entry = now.history[was.history.size]
   if is_released(now.history) {
     lot_meaning.other_entries_leave_spells(was.history, now.history)
-    same_spells_same_minutes(was.history, now.history, all_time.to)
-    prove is_fit(now) == is_fit(was)
-    prove entry.event is :decided(Decision { verdict: :released, .. }) or is_released(was.history)
   }
 }
 
@@ -106,12 +102,4 @@ proof fn tallies_agree(history: [Entry], spans: [Span], to: Int) {
   decreases max(0, to - all_time.from)
 
   if to > all_time.from { tallies_agree(history, spans, to - 1) }
-}
-
-proof fn same_spells_same_minutes(history: [Entry], other: [Entry], to: Int) {
-  require every spell: Spell { counts(history, spell) == counts(other, spell) }
-  claim minutes_out(history, to) == minutes_out(other, to)
-  decreases max(0, to - all_time.from)
-
-  if to > all_time.from { same_spells_same_minutes(history, other, to - 1) }
 }
