@@ -9,6 +9,7 @@ The brief is silent on these, so each says what the app does today.
 - **Is a lot that has used exactly its allowance over it?** No. It can be released.
 - **What becomes of a lot that can't ship?** A quality lead rejects it, with a reason. It stays rejected, whatever is reported later, unless a lead releases it.
 - **What if a lot is registered with the wrong code or goods?** Those never change, since the allowance depends on them. A lead rejects it, and it's registered again under another code.
+- **Which time is meant when the clocks show it twice?** Whichever makes the spell longer, unless the person picks the other on the form. Someone who ignores the question may overcount by an hour.
 
 ## Rules that must always hold
 1. A minute out of cold counts once, however many spells cover it.
@@ -50,5 +51,5 @@ The brief is silent on these, so each says what the app does today.
 - Two lots can't share a code, whatever its case, and two kinds of goods can't share a name.
 - The page goes by the server's clock, and not the device's. A form suggests the time only once the server has confirmed it, and otherwise leaves it blank.
 - Times are shown and typed in the time zone of the reader's device.
-- When the clocks go back, a spell's time that came twice is taken so as to make the spell longer, though never to end it in the future. The form offers the other, and the screen says which it was. A leg's time is taken as the first.
+- When the clocks go back, a spell's or a leg's time that came twice is shown with which it was. A spell's end isn't taken as the second until that has come, and a leg's typed time is taken as the first.
 - When the clocks go forward, a spell's time that they skipped is refused.

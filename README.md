@@ -21,22 +21,36 @@ These are proved of every mutation, and checked again at each save. The entries 
 - A lot is never removed, and only changes by one more entry at the end of its history.
 - An entry has its real author's name and role, and the server's time.
 - Only a quality lead sets an allowance, apart from the sample's, and a lot keeps the one that it began with.
-- Only a quality lead releases or rejects, and the count of entries that she signs for is all that there are. That the page sends the count that she has read is only tested.
+- Only a quality lead releases or rejects, and the count of entries that she signs for is all that there are.
 - No lot is released while it's over its allowance or still out of cold.
 - A driver reports only on lots that they carried, and amends only their own spells.
+- Every saved lot that stands released is in the cold and within its allowance, and every signature is for all the entries before it. For the samples, and for rows that another build saved, this one is checked and not proved: the save or the start is refused if it's false.
 
 These are proved too.
 - The warm time is exactly the number of minutes that at least one spell covers.
-- A lot counts as released just when it has a release that no change to a spell, and no other decision, has followed. While it does, it stays within its allowance.
-- Queries and mutations can open a saved lot through only one function, and that gives a driver only a lot that they carried.
+- A history is read rightly. Each spell is as it was last amended, belongs to whoever recorded it, and counts unless it was withdrawn. A driver has carried a lot just when a leg that still stands names them.
+- A lot counts as released just when it has a release that no change to a spell, and no other decision, has followed. If a change has, but no decision, it's back on hold.
+- A lead's release is accepted if the lot is fit, isn't already released, and has just the entries that she signs for.
+- A signature opens onto the spells, the journey, the allowance and the warm time that the server showed at those entries, and no later entry changes any of its sheet.
+- A spell is marked just when it differs from how it stood at the latest decision. Every entry is listed with its author and time, and a correction with its old values, its new ones and its reason.
+- Queries and mutations can open a saved lot through only one function, and that gives a driver just the lots that they carried. Asking for any other's sheet is refused in the same words as if it didn't exist.
+- The page finds nothing left to read only if each entry was there when she opened the lot, has been marked as read, or was made on that screen. That it counts its own saves, holds back her buttons and sends the count from when her dialog opened is only tested.
 
-Those proofs rely on the code that reads a history to find the current spells and who carried the lot, which is only tested. They also take Stet's store on trust, and can't stop someone who can edit the server's files.
+The proofs say nothing of a call that panics, of how long a reply takes, or of what a screen draws. They take Stet's store on trust, and can't stop someone who can edit the server's files. That only a lead or an admin sets someone else's name is checked at each save, and not proved.
 
-Everything else is only tested: that fair requests succeed, that no reply tells a driver of another lot, the other limits on each role, what the screens show and draw, and what happens in races, lost replies, crashes and restarts. Printing is allowed for but not tested.
+Everything else is only tested.
+- That other fair requests succeed, and the other limits on each role. src/model.tests compares the server with a plain model.
+- That no list, search or other reply tells a driver of another lot.
+- What the screens show and draw, and the order of a journey.
+- That a device's wrong clock, or a change of the clocks, doesn't shorten a spell. Nothing can catch a plausible time that's typed from a wrong watch, or on a device that's set to the wrong zone.
+- What happens in races, lost replies, crashes and restarts.
+
+Printing is allowed for but not tested.
 
 ## Reading the code
 - src/lot.stet is a lot and its history. src/state_rules.stet has the rules for every change, and src/access.stet says who may see and do what.
 - src/journeys.stet, src/spells.stet and src/decisions.stet add entries. src/board.stet, src/register.stet and src/sheet.stet read them.
+- src/lot_meaning.stet, src/sheet_meaning.stet and src/soundness.stet define what the claims mean, apart from the code that they judge. src/signature_proofs.stet and src/privacy_proofs.stet compare two replies.
 - share/ is what both sides use, such as the counting in share/warm_time.stet.
 - site/src/ is the page, which starts in app.stet.
 
