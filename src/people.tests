@@ -62,3 +62,18 @@ test "an admin can disable another, even the first, but not themselves" with sce
     expect ann.send(Server.people.set_disabled(ann_id, true)) fails e and e.kind is :forbidden
   })
 }
+
+test "a lead can invite a driver again, but can't change someone's role that way" with scenarios {
+  play(() => {
+    (lead, _) = invited("Ines", :lead)
+    signed_in("admin").send(Server.people.invite("Lena", "lena@example.com", :dock))
+    expect lead.send(Server.people.invite("Lee", "lena@example.com", :driver)) fails e
+      and e.kind is :forbidden
+    for name in ["Tim", "Tom"] {
+      lead.send(Server.people.invite(name, "tom@example.com", :driver))
+    }
+
+    expect lead.send(Server.people.list()).filter(it => it.is_invited).map(it => (it.name, it.role))
+      == [("Lena", :dock), ("Tom", :driver)]
+  })
+}
