@@ -19,8 +19,11 @@ pub State is saved_state.Stored {
       only_own_name or tx.role >= Role.lead.rank(),
     )
 
+    is_admin = tx.role == Role.admin.rank()
+    tx.guard_rule("only an admin gives a role", is_admin or tx.members.new_roles().is_empty())
+
     // The sample depot is invented, so its goods and its lots' past entries have no real author.
-    is_loading_samples = tx.role == Role.admin.rank() and before.is_empty() and lots.size() > 0
+    is_loading_samples = is_admin and before.is_empty() and lots.size() > 0
 
     only_leads_set_goods = goods.all_changes(before.goods, (_, _, _) => tx.role == Role.lead.rank())
     kept_goods = tx.keeps_rule(
