@@ -60,9 +60,10 @@ data Invitation { name: UserName, email: Text, role: Role }
 
 Invitation is backend.Change {
   fn save(self, staff: Staff, edit db: State, edit tx: Tx) {
-    if @role is not :driver { roles.check_at_least(staff.role, :admin) }
     member = password_reset.invite(edit tx, @email, members.as_staff(staff), database)
-    members.set_role(edit tx, member.id, @role.rank(), members.as_staff(staff), database)
+
+    // A new member starts as a driver, but someone who was invited before has a role already.
+    if member.role != @role.rank() { give_role(staff, edit tx, member.id, @role) }
     db.names.put(member.id, @name)
   }
 }
@@ -74,6 +75,10 @@ export mutation withdraw(staff: Staff, edit db: State, edit tx: Tx, id: Text) {
 }
 
 export mutation set_role(staff: Staff, edit _db: State, edit tx: Tx, id: Text, role: Role) {
+  give_role(staff, edit tx, id, role)
+}
+
+fn give_role(staff: Staff, edit tx: Tx, id: Str, role: Role) {
   roles.check_at_least(staff.role, :admin)
   members.set_role(edit tx, id, role.rank(), members.as_staff(staff), database)
 }

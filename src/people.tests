@@ -1,5 +1,5 @@
 import test_tabs { open_tab }
-import server/scenarios { TestClient, anonymous, checkpoint }
+import server/scenarios { TestClient, anonymous, checkpoint, kill, start }
 import ./account { mailed_code, signed_in }
 import ./main { play }
 import ./people
@@ -75,5 +75,14 @@ test "a lead can invite a driver again, but can't change someone's role that way
 
     expect lead.send(Server.people.list()).filter(it => it.is_invited).map(it => (it.name, it.role))
       == [("Lena", :dock), ("Tom", :driver)]
+  })
+}
+
+test "a new ADMIN_EMAIL adds another admin to a register that's in use" with scenarios {
+  play(() => {
+    _ = invited("ann")
+    kill()
+    start(["ADMIN_EMAIL=second@example.com"])
+    expect signed_in("second").send(Server.people.list()).count(it => it.role is :admin) == 2
   })
 }
