@@ -266,3 +266,18 @@ test "no entry from elsewhere is signed for unread, whoever makes it and wheneve
     expect read_sheet(team.ines).signature is none
   })
 }
+
+test "a report that comes while she looks at what she signed has to be read" with test_tabs {
+  play(() => {
+    team = open_depot()
+    team.ines.send(Server.decisions.release(having_read(1), ""))
+    team.dev.send(Server.spells.record("L-1", warm(clock(8, 0), clock(8, 5))))
+    tab = team.ines.open_tab("/lots/L-1")
+    tab.click("Signed on 1 entry, with 0 min used")
+    team.dev.send(Server.spells.record("L-1", warm(clock(6, 0), clock(7, 30))))
+    tab.back()
+    wait(3s)
+    expect tab.is_disabled("Release")
+    expect tab.texts(css(".unread strong")) == ["Dev recorded spell 2"]
+  })
+}
