@@ -281,3 +281,40 @@ test "a report that comes while she looks at what she signed has to be read" wit
     expect tab.texts(css(".unread strong")) == ["Dev recorded spell 2"]
   })
 }
+
+test "wherever she goes in between, she's asked to read just what she hasn't" with test_tabs {
+  set_time_limit(2m)
+  play(() => {
+    team = open_depot()
+    team.register("L-2")
+    detour = each("Control room", "All lots", "Control room,L-2,All lots").split(',').list()
+    (comes_before_she_leaves, returns_by_link) = (each(true, false), each(true, false))
+    entry = Server.spells.record("L-1", warm(clock(7, 0), clock(7, 30)))
+
+    // She reads one entry and makes another, and neither should be put to her again.
+    tab = team.ines.open_tab("/lots/L-1")
+    team.omar.send(entry)
+    wait(3s)
+    tab.click("I've read this")
+    fill_in_report(tab, "06:00", "06:10")
+    tab.click("Record")
+
+    if comes_before_she_leaves { team.dev.send(entry) }
+    wait(3s)
+    for link in detour { tab.click(link) }
+    if not comes_before_she_leaves { team.dev.send(entry) }
+    wait(3s)
+    if returns_by_link {
+      tab.click("L-1")
+    } else {
+      for _ in detour { tab.back() }
+    }
+
+    wait(3s)
+
+    expect tab.is_disabled("Release") and tab.is_disabled("Reject")
+    expect tab.texts(css(".unread strong")) == ["Dev recorded spell 3"]
+    for label in ["I've read this", "Release", "Sign and release"] { tab.click(label) }
+    expect read_sheet(team.ines).signature?.entries_seen == 4
+  })
+}
