@@ -42,7 +42,7 @@ The brief is silent on these, so each says what the app does today.
 - No spell or leg can be more than a minute in the future, or before the year 2000. A report is never refused for being late, or for coming before the journey's first leg.
 - A withdrawn spell can't be amended, so it's reported again if it was right after all. A correction has to change something.
 - A lead can take back a release by rejecting the lot.
-- If an entry comes while a lead has a lot open, she has to mark it as read before she can sign, unless she made it on that screen. Once one of hers has come from another tab or device, she has to mark all of hers.
+- If an entry comes after a lead has opened a lot, she has to mark it as read before she can sign, unless she made it on that screen. That lasts through visits to other screens, until the page is reloaded. Once one of hers has come from another tab or device, she has to mark all of hers.
 - Any entry that comes while her signing dialog is open, even her own, gets that signature refused.
 - A released or rejected lot leaves the control room 48 hours after its last entry. It's always under All lots.
 - A lot is nearly spent, and glows amber, once a quarter or less of its allowance is left.

@@ -2,7 +2,7 @@
 // isn't the same as being read.
 import ../../src/history { ShownEntry }
 
-// The screen opened with `opened_with` entries, and has since added `saves` of its own.
+// The screen first opened with `opened_with` entries, and has since added `saves` of its own.
 pub type Bookmark { opened_with: Int, read_to: Int, saves: Int = 0 }
   claim @opened_with <= @read_to
 

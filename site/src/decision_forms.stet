@@ -54,7 +54,7 @@ view Unread(code: Str, entries: [ShownEntry], on.read: Int) {
   last = entries.last() else return
 
   <div class="unread" role="alert">
-    <h3>"{entries.size.with_noun("entry", "entries")} came in while you were reading"</h3>
+    <h3>"{entries.size.with_noun("entry", "entries")} came in after you opened this lot"</h3>
     for entry in entries {
       <div>
         <strong>"{entry.author} {deed(entry.what)}"</strong>

@@ -13,12 +13,21 @@ import ./spell_forms { ReportButtons, RunningSpell, SpellButtons }
 import ./spell_list { SpellList }
 import ./standing_banner { StandingBanner }
 
+// By code. A lead may look at other screens before she signs, and returning isn't reading again.
+var bookmarks = Map<Text, Bookmark>()
+
 view LotScreen(code: Text) at "/lots/{code}" in Shell {
   live me = await Server.account.me()
   live shown = await Server.sheet.current(code)
   live may_move = @me.duties.has(:keep_journeys)
   live is_released = @shown.summary.standing is :released
-  var bookmark = Bookmark(@shown.entries.size)
+  var bookmark = @bookmarks.get(code) else Bookmark(@shown.entries.size)
+
+  task keep_bookmark {
+    restart on @bookmark
+
+    @bookmarks[code] = @bookmark
+  }
 
   <title>"{code} · Time Out of Cold"</title>
   <header>
