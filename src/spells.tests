@@ -1,5 +1,5 @@
 import test_tabs { BrowserTab, css, open_blank_tab }
-import server/scenarios { anonymous, wait }
+import server/scenarios { anonymous, move_clock, wait }
 import ./account { sign_in_by_form, signed_in }
 import ./depot { open_depot }
 import ./lot { clock, warm }
@@ -52,6 +52,20 @@ test "a spell that can't have happened is refused, as a report or as a correctio
       correction = Server.spells.correct("L-1", 1, Edit.of(saved, mistake), "Oops")
       expect team.dev.send(correction) fails e and e.message.contains(words)
     }
+  })
+}
+
+test "a spell isn't ended while the server's clock is before its start" {
+  play(() => {
+    team = open_depot()
+    (from, set_back) = each((clock(8, 40), 30m), (clock(9, 1), 0m))
+    team.dev.send(Server.spells.record("L-1", warm(from, none)))
+    move_clock(-set_back)
+    expect team.dev.send(Server.spells.end("L-1", 1)) fails e and e.message.contains("hasn't begun")
+
+    move_clock(set_back + 1m)
+    team.dev.send(Server.spells.end("L-1", 1))
+    expect read_sheet(team.ines).summary.spells == [warm(from, max(from + 1m, clock(9, 1)))]
   })
 }
 
