@@ -8,7 +8,7 @@ import server/saved_state
 import server/store
 import ../share/product { Product }
 import ../share/roles { Role }
-import ./lot { Entry, Lot }
+import ./lot { Entry, Event, Lot }
 import ./soundness { is_fit_to_ship, is_sound, passes_inspection }
 
 // A form shows the message that follows each `where`.

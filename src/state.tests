@@ -2,7 +2,7 @@
 // would notice if a rule were weakened or removed.
 import ../share/standing { Verdict }
 import ./goods { salmon }
-import ./lot { Event, Person, clock, driven_by, entry_by, lot_after, verdict_on, warm }
+import ./lot { Person, clock, driven_by, entry_by, lot_after, verdict_on, warm }
 
 // Returns whether the rules let `user_id` make this edit.
 fn is_allowed(user_id: Str, role: Int = 0, make_edit: fn(edit State)) -> Bool {
@@ -83,6 +83,20 @@ test "an entry says who really made it, and when" {
 
   for forged in forgeries {
     expect broken_by("omar", :dock, was, with_entry(was, forged)).contains("who really made it")
+  }
+}
+
+test "no spell or leg is more than a minute in the future" {
+  (was, minute) = (lot_after([:recorded(warm(clock(6, 0), none))]), each(1, 2))
+  time = clock(9, minute)
+  for event in [
+    Event.moved(driven_by("mia", since: time)),
+    Event.recorded(warm(time, none)),
+    Event.amended(1, :corrected(warm(clock(6, 0), time), "Misread")),
+    Event.amended(1, :ended(time)),
+  ] {
+    now = with_entry(was, entry_by("omar", :dock, event))
+    expect broken_by("omar", :dock, was, now).contains("in the future") == (minute == 2)
   }
 }
 

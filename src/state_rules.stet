@@ -58,6 +58,10 @@ pub State is saved_state.Stored {
     kept_signatures = tx.keeps_rule("an entry says who really made it, and when", is_signed)
     proved require kept_signatures
 
+    are_past = all_new_entries(before, after, (_, entry) => is_all_by(entry.event, tx.now + 1m))
+    kept_times = tx.keeps_rule("no spell or leg is more than a minute in the future", are_past)
+    proved require kept_times
+
     drivers_keep_to_own = all_new_entries(before, after, (was, entry) => {
       tx.role != Role.driver.rank() or is_drivers_own(was, entry, tx.user_id)
     })
@@ -137,6 +141,16 @@ fn is_one_entry_on(was: Lot, now: Lot) -> Bool {
 fn State.is_newly_registered(self, added: Lot) -> Bool {
   added.history is [Entry { event: :registered(_), .. }]
     and @goods.all().values().any(saved => saved.product == added.product)
+}
+
+fn is_all_by(event: Event, latest: Moment) -> Bool {
+  match event {
+    :registered(leg) | :moved(leg) => leg.since <= latest
+    :recorded(spell) | :amended(_, :corrected(spell, _)) =>
+      spell.from <= latest and (spell.until else latest) <= latest
+    :amended(_, :ended(until)) => until <= latest
+    :amended(_, :withdrawn(_)) | :leg_withdrawn(_, _) | :decided(_) => true
+  }
 }
 
 fn is_drivers_own(was: Lot, entry: Entry, driver_id: Str) -> Bool {
