@@ -38,7 +38,7 @@ The brief is silent on these, so each says what the app does today.
 ## Other rules that a user would notice
 - Nobody joins without an invitation.
 - Time is counted in whole minutes, as a clock shows them. A spell lasts at least a minute.
-- A spell with no end is still running, and drains the allowance until someone ends it.
+- A spell with no end is still running, and drains the allowance until someone ends it. It can't be ended while the server's clock is before its start.
 - No spell or leg can be more than a minute in the future, or before the year 2000. A report is never refused for being late, or for coming before the journey's first leg.
 - A withdrawn spell can't be amended, so it's reported again if it was right after all. A correction has to change something.
 - A lead can take back a release by rejecting the lot.

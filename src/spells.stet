@@ -18,6 +18,10 @@ export mutation record(user: User, edit db: State, edit tx: Tx, code: Text, spel
 export mutation end(user: User, edit db: State, edit tx: Tx, code: Text, number: Int) {
   (found, saved) = find_spell(db, user, code, number)
   if saved.until is not none { fail calls.invalid("That spell has already been ended.") }
+  if saved.from > tx.now {
+    fail calls.invalid("By the server's clock, that spell hasn't begun. Check when it started.")
+  }
+
   until = max(saved.from + 1m, tx.now.round_down(1m))
   entries.append(edit db, tx, code, found, :amended(number, :ended(until)))
 }
