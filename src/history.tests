@@ -64,6 +64,21 @@ test "a withdrawn spell stays in view, but isn't counted" {
   })
 }
 
+test "a spell that's corrected and then withdrawn still shows what was signed" {
+  play(() => {
+    team = open_depot()
+    (signed, shorter) = (warm(clock(6, 0), clock(7, 30)), warm(clock(6, 0), clock(6, 1)))
+    team.dev.send(Server.spells.record("L-1", signed))
+    team.ines.send(Server.decisions.release(having_read(2), ""))
+    _ = team.dev.send(Server.spells.correct("L-1", 1, Edit.of(signed, shorter), "Misread"))
+    team.dev.send(Server.spells.withdraw("L-1", 1, Seen.of(shorter), "Wrong lot"))
+
+    tab = team.ines.open_tab("/lots/L-1")
+    expect tab.texts(css(".spells .held")) == ["Withdrawn since signed"]
+    expect tab.texts(css(".spells .changes dd")) == ["7:30 AM → 6:01 AM", "1 h 30 min → 1 min"]
+  })
+}
+
 test "every kind of entry shows its own particulars" {
   play(() => {
     (team, ended) = (open_depot(), warm(clock(8, 40), clock(9, 0)))
