@@ -27,7 +27,7 @@ pub data ShownSpell {
 }
 
 // How a spell differs from what the lead saw at the latest decision.
-pub type SinceSigned = same | added | changed(was: Spell) | withdrawn
+pub type SinceSigned = same | added | changed(was: Spell) | withdrawn(was: Spell)
 
 export query current(user: User, db: State, code: Text) -> Sheet {
   sheet_for(user, code, access.find_lot(db, user, code))
@@ -72,6 +72,6 @@ fn sheet_for(user: User, code: Str, saved: Lot) -> Sheet {
 
 fn compare(known: KnownSpell, signed: [KnownSpell]) -> SinceSigned {
   was = signed.get(known.number - 1) else return :added
-  if known.is_withdrawn and not was.is_withdrawn { return :withdrawn }
+  if known.is_withdrawn and not was.is_withdrawn { return :withdrawn(known.spell) }
   if known.spell == was.spell { :same } else { :changed(was.spell) }
 }

@@ -32,7 +32,7 @@ test "a release keeps what she saw, and the lot shows what has changed since" {
     now = read_sheet(team.ines)
     expect now.summary.standing is :back_on_hold and now.signature?.used == 30
     expect now.spells.map(it => it.since_signed)
-      == [:same, :changed(reports[1]), :withdrawn, :added]
+      == [:same, :changed(reports[1]), :withdrawn(reports[2]), :added]
     expect now.entries.filter(it => it.is_unsigned).map(it => it.number) == [7, 8, 9]
     expect team.ines.send(Server.sheet.as_signed("L-1", 5)) == signed
     for number in [0, 4, 10] {

@@ -39,7 +39,7 @@ pub spec fn is_fair_mark(
     :same => was == now and was_withdrawn == is_withdrawn
     :added => was is none
     :changed(shown) => was == shown and was != now and was_withdrawn == is_withdrawn
-    :withdrawn => was is not none and is_withdrawn and not was_withdrawn
+    :withdrawn(shown) => was == shown and is_withdrawn and not was_withdrawn
   }
 }
 

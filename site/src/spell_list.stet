@@ -24,10 +24,10 @@ pub view SpellList(spells: [ShownSpell], as_of: Moment, actions: view(ShownSpell
 }
 
 table change_label(change: SinceSigned) -> Str? {
-  :same       => none
-  :added      => "New since signed"
-  :changed(_) => "Changed since signed"
-  :withdrawn  => "Withdrawn since signed"
+  :same         => none
+  :added        => "New since signed"
+  :changed(_)   => "Changed since signed"
+  :withdrawn(_) => "Withdrawn since signed"
 }
 
 view SpellFacts(shown: ShownSpell) {
