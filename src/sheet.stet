@@ -72,6 +72,6 @@ fn sheet_for(user: User, code: Str, saved: Lot) -> Sheet {
 
 fn compare(known: KnownSpell, signed: [KnownSpell]) -> SinceSigned {
   was = signed.get(known.number - 1) else return :added
-  if known.is_withdrawn and not was.is_withdrawn { return :withdrawn(known.spell) }
+  if known.is_withdrawn and not was.is_withdrawn { return :withdrawn(was.spell) }
   if known.spell == was.spell { :same } else { :changed(was.spell) }
 }
