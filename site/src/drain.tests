@@ -33,3 +33,10 @@ test "only spans that overlap get different lanes" {
   spans = [Span { from: 0, to: 10 }, Span { from: 5, to: 12 }, Span { from: 10, to: 20 }]
   expect lanes(spans).map(it => it.1) == [0, 1, 0]
 }
+
+// This runs out of time if the chart's work grows with the square of the history.
+test "a lot with thousands of spells doesn't freeze the control room" {
+  spans = List.filled_by(100_000, i => Span { from: 3 * i, to: 3 * i + 1 })
+  cut = stretches(journey_from([0]), spans, at_minute(0))
+  expect corners(cut, spans).last()?.used == spans.size
+}
