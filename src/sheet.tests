@@ -4,7 +4,7 @@ import server/scenarios { TestClient, kill, start }
 import ./decisions
 import ./depot { having_read, open_depot }
 import ./journeys { NewLeg }
-import ./lot { clock, warm }
+import ./lot { Event, clock, driven_by, lot_after, verdict_on, warm }
 import ./main { play }
 import ./spells
 import ./goods
@@ -104,4 +104,19 @@ test "a report is saved once through crashes and failing disks, and outlasts a r
     start([])
     expect read_sheet(team.ines) == was
   })
+}
+
+// This runs out of time if the work grows with the square of the history.
+test "a history with thousands of any kind of entry is quick to show" {
+  spell = warm(clock(6, 0), clock(6, 9))
+  event = each(
+    Event.moved(driven_by("mia")),
+    Event.leg_withdrawn(1, "Wrong truck"),
+    Event.recorded(spell),
+    Event.amended(1, :corrected(spell, "Misread")),
+    verdict_on(1),
+  )
+
+  saved = lot_after([Event.recorded(spell)] + List.filled(100_000, event))
+  expect history.shown_entries(saved, "dev").size == saved.history.size
 }

@@ -1,9 +1,10 @@
 fn at_minute(minute: Int) -> Moment { Moment.epoch() + 1m * minute }
 
-fn journey_from(starts: [u8]) -> List<ShownLeg> {
-  starts.sorted()
-    .map(start => ShownLeg { number: 1, place: "Bay", since: at_minute(start), driver: none })
+fn leg_from(minute: Int) -> ShownLeg {
+  ShownLeg { number: 1, place: "Bay", since: at_minute(minute), driver: none }
 }
+
+fn journey_from(starts: [u8]) -> List<ShownLeg> { starts.sorted().map(start => leg_from(start)) }
 
 test "the line falls during spells, and each leg has the same width" {
   spans = [Span { from: 5, to: 20 }, Span { from: 15, to: 60 }]
@@ -35,8 +36,9 @@ test "only spans that overlap get different lanes" {
 }
 
 // This runs out of time if the chart's work grows with the square of the history.
-test "a lot with thousands of spells doesn't freeze the control room" {
-  spans = List.filled_by(100_000, i => Span { from: 3 * i, to: 3 * i + 1 })
-  cut = stretches(journey_from([0]), spans, at_minute(0))
+test "a lot with thousands of spells or legs doesn't freeze the control room" {
+  spans = List.filled_by(each(1, 100_000), i => Span { from: 3 * i, to: 3 * i + 1 })
+  journey = List.filled_by(each(1, 200_000), i => leg_from(2 * i))
+  cut = stretches(journey, spans, at_minute(0))
   expect corners(cut, spans).last()?.used == spans.size
 }
