@@ -2,7 +2,7 @@
 import ../share/roles { Role }
 import ../share/spell { Spell, used_minutes }
 import ../share/standing { Verdict }
-import ./lot { Entry, KnownLeg, KnownSpell, Lot }
+import ./lot { Decision, Entry, KnownLeg, KnownSpell, Lot }
 import ./lot_meaning { are_spells_of }
 import ./sheet_meaning { shows_entry, tells }
 import ./summary { ShownLeg }
@@ -42,12 +42,16 @@ pub data Signature {
 pub fn signature_at(saved: Lot, position: Size) -> Signature? {
   entry = try saved.history.get(position)
   :decided(decision) = entry.event else return none
+  Signature(entry, decision, saved.as_of(position).counted_spells())
+}
+
+fn Signature.new(entry: Entry, decision: Decision, spells: [Spell]) -> Signature {
   Signature {
     verdict: decision.verdict,
     by: entry.author.name,
     at: entry.at,
     entries_seen: decision.entries_seen,
-    used: used_minutes(saved.as_of(position).counted_spells(), entry.at),
+    used: used_minutes(spells, entry.at),
     note: decision.note,
   }
 }
@@ -57,7 +61,7 @@ pub fn shown_entries(saved: Lot, reader_id: Str) -> List<ShownEntry> {
   claim every at, entry in result { shows_entry(saved.history, at, entry, reader_id) }
 
   signed_up_to = saved.last_decision_at() else saved.history.size
-  var shown = List<ShownEntry>(), spells = List<KnownSpell>()
+  var shown = List<ShownEntry>(), spells = List<KnownSpell>(), legs = List<KnownLeg>()
   for position, entry in saved.history {
     invariant shown.size == position and are_spells_of(saved.history[..position], spells)
 
@@ -66,26 +70,28 @@ pub fn shown_entries(saved: Lot, reader_id: Str) -> List<ShownEntry> {
       at: entry.at,
       author: entry.author.name,
       role: entry.role,
-      what: describe(saved, position, spells),
+      what: describe(saved, position, spells, legs),
       is_unsigned: position > signed_up_to and entry.is_about_a_spell(),
       is_mine: entry.author.id == reader_id,
     })
 
-    lot.apply(edit spells, entry)
+    lot.apply_to_spells(edit spells, entry)
+    lot.apply_to_legs(edit legs, entry)
   }
 
   shown
 }
 
-// `spells` are as they stood just before this entry.
-fn describe(saved: Lot, position: Size, spells: [KnownSpell]) -> Happening {
+// `spells` and `legs` are as they stood just before this entry.
+fn describe(saved: Lot, position: Size, spells: [KnownSpell], legs: [KnownLeg]) -> Happening {
   proved require position < saved.history.size and are_spells_of(saved.history[..position], spells)
   claim tells(saved.history[..position], saved.history[position], result)
 
-  match saved.history[position].event {
-    :registered(_) => :registered(leg_entered_at(saved, position))
-    :moved(_) => :moved(leg_entered_at(saved, position))
-    :leg_withdrawn(number, reason) => :leg_withdrawn(ShownLeg(saved.legs()[number - 1]), reason)
+  entry = saved.history[position]
+  match entry.event {
+    :registered(leg) => :registered(ShownLeg(KnownLeg { number: legs.size + 1, leg }))
+    :moved(leg) => :moved(ShownLeg(KnownLeg { number: legs.size + 1, leg }))
+    :leg_withdrawn(number, reason) => :leg_withdrawn(ShownLeg(legs[number - 1]), reason)
     :recorded(spell) => :recorded(spells.size + 1, spell)
     :amended(number, amendment) => {
       was = spells[number - 1].spell
@@ -95,10 +101,6 @@ fn describe(saved: Lot, position: Size, spells: [KnownSpell]) -> Happening {
         :withdrawn(reason) => :withdrawn(number, was, reason)
       }
     }
-    :decided(_) => :decided(signature_at(saved, position) else panic("this entry is a decision"))
+    :decided(decision) => :decided(Signature(entry, decision, lot.counted(spells)))
   }
-}
-
-fn leg_entered_at(saved: Lot, position: Size) -> ShownLeg {
-  ShownLeg(saved.as_of(position + 1).legs().last() else panic("this entry added a leg"))
 }

@@ -65,13 +65,13 @@ pub fn Lot.spells(self) -> List<KnownSpell> {
   for done, entry in @history {
     invariant are_spells_of(@history[..done], spells)
 
-    apply(edit spells, entry)
+    apply_to_spells(edit spells, entry)
   }
 
   spells
 }
 
-pub fn apply(edit spells: List<KnownSpell>, entry: Entry) {
+pub fn apply_to_spells(edit spells: List<KnownSpell>, entry: Entry) {
   match entry.event {
     :recorded(spell) =>
       spells.push(KnownSpell { number: spells.size + 1, spell, recorder: entry.author })
@@ -105,7 +105,11 @@ pub fn Lot.spell(self, number: Int) -> KnownSpell? {
 pub fn Lot.counted_spells(self) -> List<Spell> {
   claim every spell: Spell { result.has(spell) == counts(@history, spell) }
 
-  @spells().filter(known => not known.is_withdrawn).map(known => known.spell)
+  counted(@spells())
+}
+
+pub fn counted(spells: [KnownSpell]) -> List<Spell> {
+  spells.filter(known => not known.is_withdrawn).map(known => known.spell)
 }
 
 // ## The journey
@@ -117,15 +121,16 @@ pub fn Lot.legs(self) -> List<KnownLeg> {
   claim are_legs_of(@history, result)
 
   var legs = List<KnownLeg>()
-  for entry in @history {
-    match entry.event {
-      :registered(leg) | :moved(leg) => legs.push(KnownLeg { number: legs.size + 1, leg })
-      :leg_withdrawn(number, _) if 1 <= number <= legs.size => legs[number - 1].is_withdrawn = true
-      else => {}
-    }
-  }
-
+  for entry in @history { apply_to_legs(edit legs, entry) }
   legs
+}
+
+pub fn apply_to_legs(edit legs: List<KnownLeg>, entry: Entry) {
+  match entry.event {
+    :registered(leg) | :moved(leg) => legs.push(KnownLeg { number: legs.size + 1, leg })
+    :leg_withdrawn(number, _) if 1 <= number <= legs.size => legs[number - 1].is_withdrawn = true
+    else => {}
+  }
 }
 
 // The legs that haven't been withdrawn, in the order that the lot traveled them.

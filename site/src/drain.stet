@@ -1,6 +1,6 @@
 // Lays out the chart of an allowance draining along a journey. Every leg gets the same width, so
 // that a week in a cold room doesn't squeeze out an hour on a truck. Positions are percentages.
-import ../../share/warm_time { Minute, Span, all_time, minute_of, warm_minutes }
+import ../../share/warm_time { Minute, Span, all_time, minute_of }
 import ../../src/summary { ShownLeg }
 
 // `leg` is none for the time before the first leg.
@@ -25,24 +25,45 @@ pub fn stretches(journey: [ShownLeg], spans: [Span], now: Moment) -> List<Stretc
 }
 
 pub fn position(cut: [Stretch], minute: Minute) -> F64 {
-  i = cut.find_where(stretch => minute < stretch.window.to) else return 100.0
+  i = cut.partition_point(stretch => stretch.window.to <= minute)
+  if i == cut.size { return 100.0 }
   Span { from, to } = cut[i].window
   100.0 * (F64(i) + F64(minute - from) / F64(to - from)) / F64(cut.size)
+}
+
+// The warm time so far at each minute where a spell or a leg begins or ends, in order of time.
+fn running_totals(cut: [Stretch], spans: [Span]) -> Map<Minute, Int> {
+  // Each has a minute, and the change then in the number of spells that are running.
+  var edges = List<(Minute, Int)>()
+  for stretch in cut {
+    edges.extend([(stretch.window.from, 0), (stretch.window.to, 0)])
+  }
+
+  for span in spans { edges.extend([(span.from, 1), (span.to, -1)]) }
+
+  var totals = Map<Minute, Int>(), used = 0, running = 0, previous = all_time.from
+  for (minute, change) in edges.sorted() {
+    if running > 0 { used += minute - previous }
+    totals[minute] = used
+    running += change
+    previous = minute
+  }
+
+  totals
+}
+
+// The warm time within each stretch.
+pub fn spending(cut: [Stretch], spans: [Span]) -> List<Int> {
+  totals = running_totals(cut, spans)
+  cut.map(stretch => totals[stretch.window.to] - totals[stretch.window.from])
 }
 
 pub data Corner { x: F64, used: Int }
 
 // The line only bends where a spell or a leg begins or ends.
 pub fn corners(cut: [Stretch], spans: [Span]) -> List<Corner> {
-  var edges = Set<Minute>()
-  for span in cut.map(stretch => stretch.window) + spans.list() {
-    edges.add(span.from)
-    edges.add(span.to)
-  }
-
   var line: List<Corner> = [Corner { x: 0.0, used: 0 }]
-  for minute in edges.keys().sorted() {
-    used = warm_minutes(spans, window: Span { from: all_time.from, to: minute })
+  for minute, used in running_totals(cut, spans) {
     corner = Corner { x: position(cut, minute), used }
     if line.last() != corner { line.push(corner) }
   }

@@ -1,3 +1,5 @@
+import ../../share/warm_time { warm_minutes }
+
 fn at_minute(minute: Int) -> Moment { Moment.epoch() + 1m * minute }
 
 fn leg_from(minute: Int) -> ShownLeg {
@@ -22,6 +24,10 @@ test "the legs' minutes add up to the total, and the line runs from edge to edge
   spans = pairs.map(((from, length)) => Span { from, to: Int(from) + length + 1 })
   cut = stretches(journey_from(starts), spans, at_minute(now))
   expect cut.sum(it => warm_minutes(spans, window: it.window)) == warm_minutes(spans)
+  expect spending(cut, spans) == cut.map(it => Int(warm_minutes(spans, window: it.window)))
+  for minute, used in running_totals(cut, spans) {
+    expect used == warm_minutes(spans, window: Span { from: all_time.from, to: minute })
+  }
 
   line = corners(cut, spans)
   expect line.last() == Corner { x: 100.0, used: warm_minutes(spans) }
@@ -41,4 +47,5 @@ test "a lot with thousands of spells or legs doesn't freeze the control room" {
   journey = List.filled_by(each(1, 200_000), i => leg_from(2 * i))
   cut = stretches(journey, spans, at_minute(0))
   expect corners(cut, spans).last()?.used == spans.size
+  expect spending(cut, spans).sum() == spans.size
 }

@@ -11,6 +11,7 @@ pub view DrainChart(lot: Summary, now: Moment, is_large: Bool = false) {
   live signed_spans = (lot.signed_spells else []).map(spell => spell.span(now))
   live cut = drain.stretches(lot.journey, @spans + @signed_spans, now)
   live used = warm_minutes(@spans)
+  live spending = drain.spending(@cut, @spans)
 
   // The foot of the chart is the end of the allowance, unless a line goes past that.
   live depth: Int = max(@allowed, max(@used, warm_minutes(@signed_spans)))
@@ -42,7 +43,7 @@ pub view DrainChart(lot: Summary, now: Moment, is_large: Bool = false) {
     if is_large { <SpellBars cut={@cut} spans={@spans}/> }
     <ol class="stretches">
       for i, stretch in @cut key i {
-        spent = warm_minutes(@spans, window: stretch.window)
+        spent = @spending[i]
         <li>
           <span>{stretch.leg?.place else "No leg entered"}</span>
           <span class="spent" class.nothing={spent == 0}>
