@@ -43,6 +43,8 @@ view SpellFacts(shown: ShownSpell) {
     </p>
     <p>{details_text(shown.spell)}</p>
     <small class="muted">"Spell {shown.number}, recorded by {shown.recorder}"</small>
-    if shown.since_signed is :changed(was) | :withdrawn(was) and was != shown.spell { <SpellChanges was={was} now={shown.spell}/> }
+    if shown.since_signed is :changed(was) | :withdrawn(was) and was != shown.spell {
+      <SpellChanges was={was} now={shown.spell}/>
+    }
   </div>
 }
