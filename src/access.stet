@@ -45,7 +45,7 @@ pub fn permit(user: User, duty: Duty) {
 
 // Returns none if the user may not see this lot.
 pub fn open(user: User, stored: Private<Lot>) -> Lot? {
-  claim if result is some(seen) and user.role == Role.driver.rank() {
+  claim if result is some(seen) and role_of(user) is :driver {
     has_carried(seen.history, user.id)
   }
 

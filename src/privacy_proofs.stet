@@ -42,7 +42,7 @@ pub fn a_hidden_lot_is_like_none(
   beside = outcome(() => reply_to(db, user, code, request))
   prove without is :refused(_)
   proof_only(
-    user.role != Role.driver.rank()
+    access.role_of(user) is not :driver
       or has_carried(hidden.history, user.id)
       or identical(without, beside)
   )

@@ -117,6 +117,12 @@ test "a driver only reports on lots that they carried, and only amends their own
   }
 }
 
+test "an admin makes no entries" {
+  was = lot_after([:recorded(warm(clock(6, 0), clock(6, 30)))])
+  now = with_entry(was, entry_by("ada", :admin, :amended(1, :withdrawn("Wrong lot"))))
+  expect broken_by("ada", :admin, was, now).contains("an admin makes no entries")
+}
+
 test "only a quality lead releases or rejects a lot" {
   (was, decision) =
     (lot_after([]), verdict_on(1, verdict: each(Verdict.released, Verdict.rejected)))

@@ -63,7 +63,7 @@ pub State is saved_state.Stored {
     proved require kept_times
 
     drivers_keep_to_own = all_new_entries(before, after, (was, entry) => {
-      tx.role != Role.driver.rank() or is_drivers_own(was, entry, tx.user_id)
+      roles.with_rank(tx.role) is not :driver or is_drivers_own(was, entry, tx.user_id)
     })
 
     kept_drivers = tx.keeps_rule(
@@ -79,6 +79,10 @@ pub State is saved_state.Stored {
     kept_deciders =
       tx.keeps_rule("only a quality lead releases or rejects a lot", only_leads_decide)
     proved require kept_deciders
+
+    admins_only_read = all_new_entries(before, after, (_, _) => not is_admin)
+    kept_admins = tx.keeps_rule("an admin makes no entries", admins_only_read)
+    proved require kept_admins
 
     saw_everything = all_new_entries(before, after, (was, entry) => {
       :decided(decision) = entry.event else return true
