@@ -100,6 +100,21 @@ test "no spell or leg is more than a minute in the future" {
   }
 }
 
+test "only what stands is amended, and a spell ends once" {
+  report = Event.recorded(warm(clock(6, 0), clock(6, 30)))
+  was = lot_after([report, report, :amended(2, :withdrawn("Twice")), :leg_withdrawn(1, "Wrong")])
+  for event in [
+    Event.amended(1, :ended(clock(6, 5))),
+    Event.amended(2, :corrected(warm(clock(6, 0), none), "Misread")),
+    Event.amended(3, :withdrawn("Wrong lot")),
+    Event.leg_withdrawn(1, "Wrong truck"),
+    Event.leg_withdrawn(2, "Wrong truck"),
+  ] {
+    now = with_entry(was, entry_by("omar", :dock, event))
+    expect broken_by("omar", :dock, was, now).contains("only what stands is amended")
+  }
+}
+
 test "a driver only reports on lots that they carried, and only amends their own spells" {
   report = Event.recorded(warm(clock(6, 0), clock(6, 30)))
   withdrawal = Event.amended(1, :withdrawn("Wrong lot"))

@@ -62,6 +62,10 @@ pub State is saved_state.Stored {
     kept_times = tx.keeps_rule("no spell or leg is more than a minute in the future", are_past)
     proved require kept_times
 
+    all_follow = all_new_entries(before, after, (was, entry) => can_follow(was, entry.event))
+    kept_order = tx.keeps_rule("only what stands is amended, and a spell ends once", all_follow)
+    proved require kept_order
+
     drivers_keep_to_own = all_new_entries(before, after, (was, entry) => {
       roles.with_rank(tx.role) is not :driver or is_drivers_own(was, entry, tx.user_id)
     })
@@ -154,6 +158,17 @@ fn is_all_by(event: Event, latest: Moment) -> Bool {
       spell.from <= latest and (spell.until else latest) <= latest
     :amended(_, :ended(until)) => until <= latest
     :amended(_, :withdrawn(_)) | :leg_withdrawn(_, _) | :decided(_) => true
+  }
+}
+
+// An ending gives no reason and shows no old value, so it mustn't serve as a correction.
+fn can_follow(was: Lot, event: Event) -> Bool {
+  match event {
+    :amended(number, amendment) => was.spell(number) is some(known)
+      and not known.is_withdrawn
+      and (amendment is not :ended(_) or known.spell.until is none)
+    :leg_withdrawn(number, _) => was.journey().any(known => known.number == number)
+    :registered(_) | :moved(_) | :recorded(_) | :decided(_) => true
   }
 }
 
