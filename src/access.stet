@@ -45,9 +45,7 @@ pub fn permit(user: User, duty: Duty) {
 
 // Returns none if the user may not see this lot.
 pub fn open(user: User, stored: Private<Lot>) -> Lot? {
-  claim if result is some(seen) and role_of(user) is :driver {
-    has_carried(seen.history, user.id)
-  }
+  claim if result is some(seen) and role_of(user) is :driver { has_carried(seen.history, user.id) }
 
   found = try stored.read(private_rows.read_as(stored.owner))
   if may(user, :see_everything) or found.was_carried_by(user.id) { found } else { none }

@@ -3,7 +3,7 @@ import ../share/roles { Role }
 import ../share/spell { Spell, used_minutes }
 import ../share/standing { Verdict }
 import ./lot { Decision, Entry, KnownLeg, KnownSpell, Lot }
-import ./lot_meaning { are_spells_of }
+import ./lot_meaning { are_legs_of, are_spells_of }
 import ./sheet_meaning { shows_entry, tells }
 import ./summary { ShownLeg }
 
@@ -64,6 +64,7 @@ pub fn shown_entries(saved: Lot, reader_id: Str) -> List<ShownEntry> {
   var shown = List<ShownEntry>(), spells = List<KnownSpell>(), legs = List<KnownLeg>()
   for position, entry in saved.history {
     invariant shown.size == position and are_spells_of(saved.history[..position], spells)
+    invariant are_legs_of(saved.history[..position], legs)
 
     shown.push(ShownEntry {
       number: position + 1,
@@ -85,6 +86,7 @@ pub fn shown_entries(saved: Lot, reader_id: Str) -> List<ShownEntry> {
 // `spells` and `legs` are as they stood just before this entry.
 fn describe(saved: Lot, position: Size, spells: [KnownSpell], legs: [KnownLeg]) -> Happening {
   proved require position < saved.history.size and are_spells_of(saved.history[..position], spells)
+  proved require are_legs_of(saved.history[..position], legs)
   claim tells(saved.history[..position], saved.history[position], result)
 
   entry = saved.history[position]

@@ -1,9 +1,10 @@
 // What a sheet has to say about a history, for the claims in sheet.stet and history.stet.
 import ../share/spell { Spell }
 import ./history { Happening, ShownEntry }
-import ./lot { Entry }
-import ./lot_meaning { is_spell_withdrawn, latest_spell, reports }
+import ./lot { Entry, Leg }
+import ./lot_meaning { is_spell_withdrawn, latest_spell, leg_in, moves, reports }
 import ./sheet { ShownSpell, SinceSigned }
+import ./summary { ShownLeg }
 
 // ## Spells
 
@@ -68,13 +69,22 @@ pub spec fn tells(earlier: [Entry], entry: Entry, what: Happening) -> Bool {
       :corrected(now, reason) => what == :corrected(number, was, now, reason)
       :withdrawn(reason) => what == :withdrawn(number, was, reason)
     }
-    :registered(_) => what is :registered(_)
-    :moved(_) => what is :moved(_)
-    :leg_withdrawn(_, reason) => what is :leg_withdrawn(_, shown) and shown == reason
+    :registered(leg) => what is :registered(shown) and shows_leg(leg, shown)
+    :moved(leg) => what is :moved(shown) and shows_leg(leg, shown)
+    :leg_withdrawn(number, reason) => what is :leg_withdrawn(shown, why)
+      and why == reason
+      and moves(earlier).get(number - 1) is some(move)
+      and leg_in(move) is some(leg)
+      and shows_leg(leg, shown)
     :decided(decision) => what is :decided(signature)
       and signature.verdict == decision.verdict
       and signature.by == entry.author.name
+      and signature.at == entry.at
       and signature.note == decision.note
       and signature.entries_seen == decision.entries_seen
   }
+}
+
+spec fn shows_leg(leg: Leg, shown: ShownLeg) -> Bool {
+  shown.place == leg.place and shown.since == leg.since and shown.driver == leg.driver?.name
 }

@@ -4,7 +4,7 @@ import ../share/product { Product }
 import ../share/spell { Spell }
 import ../share/standing { Standing }
 import ./lot { KnownLeg, Lot }
-import ./lot_meaning { counts, is_released }
+import ./lot_meaning { counts, is_released, was_last_released }
 
 pub data ShownLeg { key number: Int, place: Text, since: Moment, driver: Text? }
 
@@ -29,6 +29,7 @@ pub data Summary {
 pub fn Summary.new(code: Str, saved: Lot) -> Summary {
   claim result.code == code and result.product == saved.product
   claim (result.standing is :released) == is_released(saved.history)
+  claim (result.standing is :released | :back_on_hold) == was_last_released(saved.history)
   claim every spell: Spell { result.spells.has(spell) == counts(saved.history, spell) }
 
   Summary {
