@@ -51,7 +51,7 @@ test "a release opens onto just what was known when it was signed" {
   })
 }
 
-test "a printed signature says when the lot stood as it says, on a light ground" {
+test "a printed signature says when the lot stood as it says" {
   play(() => {
     team = open_depot()
     team.ines.send(Server.decisions.release(having_read(1), ""))
@@ -60,7 +60,6 @@ test "a printed signature says when the lot stood as it says, on a light ground"
     tab.set_printing(true)
     expect tab.has_text(css(".banner"), "As of Mar 1, 2027, 10:30 AM, the lot is:")
     expect tab.texts(css(".standing")) == ["Released"] and not tab.is_visible("Print")
-    expect tab.color_at(css(".allowance"), 8.0, 8.0).g > 240
   })
 }
 

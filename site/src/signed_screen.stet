@@ -2,6 +2,7 @@
 import icons { Icon }
 import locale
 import ../../src/sheet
+import ./clock
 import ./gauge { StandingBadge }
 import ./history_list { HistoryList }
 import ./journey_list { JourneyList }
@@ -31,7 +32,7 @@ view SignedScreen(code: Text, entry: Size) at "/lots/{code}/signed/{entry}" in S
       </p>
     </div>
     <p class="row">
-      "{@later.with_noun("entry", "entries")} since. The lot is now:"
+      "{@later.with_noun("entry", "entries")} since. As of {locale.date_time(clock.now)}, the lot is:"
       <StandingBadge standing={@current.summary.standing}/>
     </p>
   </div>
