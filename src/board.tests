@@ -65,7 +65,13 @@ test "a decided lot leaves the board after two days, and a late report brings it
     wait(2h)
     expect team.ines.send(Server.board.lots()).map(it => it.code) == ["L-2"]
     team.dev.send(Server.spells.record("L-1", warm(clock(6, 0), clock(6, 5))))
-    expect team.ines.open_tab("/").texts(css(".standing")) == ["Back on hold", "Awaiting release"]
+    tab = team.ines.open_tab("/")
+    expect tab.texts(css(".standing")) == ["Back on hold", "Awaiting release"]
+    tab.close()
+
+    // It then stays for as long as it's on hold.
+    wait(49h)
+    expect team.ines.send(Server.board.lots()).size == 2
   })
 }
 

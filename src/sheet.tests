@@ -71,6 +71,19 @@ test "a lot keeps the allowance that it was registered with" {
   })
 }
 
+test "a lot gets the allowance of the goods that were chosen" {
+  play(() => {
+    (team, leg) = (open_depot(), NewLeg { place: "Bay 1", since: clock(8, 0) })
+    var cod = copy goods.salmon
+    (cod.name, cod.allowance) = ("Cod", 600)
+    cod_id = team.ines.send(Server.goods.add(cod))
+    _ = team.omar.send(Server.journeys.register("L-2", cod_id, "", leg))
+    team.register("L-3")
+    expect team.ines.send(Server.sheet.current("L-2")).summary.product == cod
+    expect team.ines.send(Server.sheet.current("L-3")).summary.product == goods.salmon
+  })
+}
+
 test "if a release races two reports, both are kept and the lot isn't left released" {
   play(() => {
     team = open_depot()

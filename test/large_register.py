@@ -1,11 +1,11 @@
 #!/usr/bin/env python3
-"""Runs the built server with thousands of lots and one very long history, then kills and restarts it."""
+"""Runs the built server with thousands of lots, a very long history and some races, then kills and restarts it."""
 import http.client, json, os, subprocess, tempfile, time, uuid
 from concurrent.futures import ThreadPoolExecutor
 
 PORT = int(os.environ["PORT"])
 PASSWORD = "only-for-this-script"
-LOTS, SPELLS = 3000, 400
+LOTS, SPELLS, RACES = 3000, 400, 150
 
 
 def start(folder):
@@ -64,12 +64,39 @@ def check(lead):
     print(f"A search and the longest history took {time.monotonic() - began:.3f} s.")
 
 
+def race(lead, dock, product_id):
+    """Two releases and a report that spends the allowance arrive together, on several cores."""
+
+    def release(code):
+        try:
+            lead("decisions/release", seen={"code": code, "entry_count": 1}, note="")
+            return 1
+        except AssertionError as refusal:
+            assert "changed while you were reading" in str(refusal), refusal
+            return 0
+
+    def report(code):
+        dock("spells/record", code=code, spell={"from": minute(0), "until": minute(900), "cause": "Left out"})
+        return 0
+
+    with ThreadPoolExecutor(3) as pool:
+        for i in range(RACES):
+            code, calls = f"RACE-{i}", [release, release]
+            calls.insert(i % 3, report)
+            add_lot(lead, product_id, code, 0)
+            releases = sum(pool.map(lambda call: call(code), calls))
+            shown = lead("sheet/current", code=code)
+            outcome = (releases, shown["summary"]["standing"], len(shown["entries"]))
+            assert outcome in [(0, "undecided", 2), (1, "back_on_hold", 3)], outcome
+
+
 def fill():
     sign_in("admin@example.com")("sample/load", password=PASSWORD)
     lead = sign_in("ines@depot.example")
     product_id = lead("goods/list")[0]["id"]
     with ThreadPoolExecutor(8) as pool:
         list(pool.map(lambda i: add_lot(lead, product_id, f"BIG-{i}", SPELLS if i == 0 else 1), range(LOTS)))
+    race(lead, sign_in("omar@depot.example"), product_id)
 
 
 with tempfile.TemporaryDirectory() as folder:
