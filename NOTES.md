@@ -3,13 +3,19 @@
 ## Open questions about the spec
 The brief is silent on these, so each says what the app does today.
 
+- **May a driver undo a lead's correction?** Yes, if the spell is one that they recorded. They can correct it back or withdraw it, which can bring a lot back within its allowance, though the lead sees that before she signs. The alternative is that a spell stops being theirs once someone else has corrected it.
+- **Should a lot's history have a limit?** It has none, so no report is ever refused for that. But each entry saves its whole lot again, and one driver's 4,000 long reports on a lot wrote 10 GB in 90 seconds. That lot's own screen then takes several seconds to open. The alternative is a daily limit for each person and lot.
+- **May two people have the same name?** Yes, and neither the history nor the list of drivers tells them apart. So the dock could hand a lot to the wrong one, and a lead could invite an account of her own in a driver's name. The alternative is to refuse a name that's in use. Two kinds of goods can look alike too, if their names differ by an invisible character.
+- **May a lead enable someone whom an admin disabled?** Yes, if they're a driver or dock staff. The alternative is that only an admin enables people.
+- **Does a reload count as reading?** Yes. It opens each lot afresh, and nothing is then marked as unread. The alternative is for the server to save how far each lead has read.
+- **Whose time zone are times typed in?** The device's. If that's wrong, a spell can land on top of another and add no warm time. The alternative is one zone for the whole depot.
 - **May dock staff correct other people's spells?** Yes, and so may a quality lead. The brief limits only drivers, and every correction carries a name and a reason. A lead may release a lot that she has corrected.
 - **Is the admin a quality lead?** No. An admin gives out roles and can read every lot, but can't record, correct or release. An admin could still invite a second account of their own as a lead.
-- **Does a late report that adds no warm time put a lot back on hold?** Yes. Any new, corrected or withdrawn spell does, since she didn't see it. A new leg of the journey doesn't, or no released lot could leave.
+- **Does a late report that adds no warm time put a lot back on hold?** Yes. Any new, corrected or withdrawn spell does, since she didn't see it. A new leg of the journey doesn't, or no released lot could leave. Nor does withdrawing a leg that she signed for, which is in the history but isn't marked as a change.
 - **Is a lot that has used exactly its allowance over it?** No. It can be released.
 - **What becomes of a lot that can't ship?** A quality lead rejects it, with a reason. It stays rejected, whatever is reported later, unless a lead releases it.
 - **What if a lot is registered with the wrong code or goods?** Those never change, since the allowance depends on them. A lead rejects it, and it's registered again under another code.
-- **Which time is meant when the clocks show it twice?** Whichever makes the spell longer, unless the person picks the other on the form. Someone who ignores the question may overcount by an hour.
+- **Which time is meant when the clocks show it twice?** Whichever makes the spell longer, unless the person picks the other on the form. Someone who ignores the question may overcount by an hour. They may also undercount by nearly an hour, if they type the end from a watch that's over a minute fast, since the second time then hasn't come. The alternative is to make them choose.
 
 ## Rules that must always hold
 1. A minute out of cold counts once, however many spells cover it.
@@ -32,11 +38,11 @@ The brief is silent on these, so each says what the app does today.
 | Release or reject a lot | | | Yes | |
 | Set goods and allowances | | | Yes | |
 | Invite people | | | Drivers | Anyone |
-| Disable people | | | Drivers and dock staff | Anyone else |
+| Disable or enable people, and withdraw their invitations | | | Drivers and dock staff | Anyone else |
 | Give roles, and load the sample depot | | | | Yes |
 
 ## Other rules that a user would notice
-- Nobody joins without an invitation.
+- Nobody joins without an invitation. Inviting someone again sends a new link, and only an admin can change their role that way.
 - Time is counted in whole minutes, as a clock shows them. A spell lasts at least a minute.
 - A spell with no end is still running, and drains the allowance until someone ends it. It can't be ended while the server's clock is before its start.
 - No spell or leg can be more than a minute in the future, or before the year 2000. A report is never refused for being late, or for coming before the journey's first leg.

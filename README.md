@@ -19,7 +19,9 @@ For real use, start with an empty data folder and leave the sample out, since lo
 
 These are proved of every mutation, and checked again at each save. The entries that a sample lot is loaded with are left out, and it's proved that only an admin can load those, into an empty register.
 - A lot is never removed, and only changes by one more entry at the end of its history.
-- An entry has its real author's name and role, and the server's time.
+- An entry has its real author's name and role, and the server's time. An admin makes none.
+- No spell or leg is given a time more than a minute in the future.
+- Only a spell or a leg that still stands is amended or withdrawn, and only a running spell is ended.
 - Only a quality lead sets an allowance, apart from the sample's, and a lot keeps the one that it began with.
 - Only a quality lead releases or rejects, and the count of entries that she signs for is all that there are.
 - No lot is released while it's over its allowance or still out of cold.
@@ -32,20 +34,18 @@ These are proved too.
 - A lot counts as released just when it has a release that no change to a spell, and no other decision, has followed. If a change has, but no decision, it's back on hold.
 - A lead's release is accepted if the lot is fit, isn't already released, and has just the entries that she signs for.
 - A signature opens onto the spells, the journey, the allowance and the warm time that the server showed at those entries, and no later entry changes any of its sheet.
-- A spell is marked just when it differs from how it stood at the latest decision. Every entry is listed with its author and time, and a correction with its old values, its new ones and its reason.
-- Queries and mutations can open a saved lot through only one function, and that gives a driver just the lots that they carried. Asking for any other's sheet is refused in the same words as if it didn't exist.
-- The page finds nothing left to read only if each entry was there when she opened the lot, has been marked as read, or was made on that screen. That it counts its own saves, holds back her buttons and sends the count from when her dialog opened is only tested.
+- A spell is marked just when it differs from how it stood at the latest decision, and the mark has the values that were signed. Every entry is listed with its author and time, a leg as it was entered, and a correction with its old values, its new ones and its reason.
+- Queries and mutations can open a saved lot through only one function, and that gives a driver just the lots that they carried. Asking for any other's sheet is refused in the same words as if it didn't exist. A lot's code, the time of its last entry and whether it's decided can be read without opening it, so hiding those is only tested.
+- The page finds nothing left to read only if each entry was there when she first opened the lot after loading the page, has been marked as read, or was made on that screen. That it counts its own saves, keeps her place while she's on other screens, holds back her buttons and sends the count from when her dialog opened is only tested.
 
-The proofs say nothing of a call that panics, of how long a reply takes, or of what a screen draws. They take Stet's store on trust, and can't stop someone who can edit the server's files. That only a lead or an admin sets someone else's name is checked at each save, and not proved.
+The proofs say nothing of a call that panics, of how long a reply takes, or of what a screen draws. They take Stet's store and the server's clock on trust, and can't stop someone who can edit the server's files. That only an admin gives a role, and that only a lead or an admin sets someone else's name, are checked at each save, and not proved.
 
 Everything else is only tested.
-- That other fair requests succeed, and the other limits on each role. src/model.tests compares the server with a plain model.
-- That no list, search or other reply tells a driver of another lot.
-- What the screens show and draw, and the order of a journey.
-- That a device's wrong clock, or a change of the clocks, doesn't shorten a spell. Nothing can catch a plausible time that's typed from a wrong watch, or on a device that's set to the wrong zone.
+- That other fair requests succeed, that an entry holds what was sent, that a lot gets the goods that were chosen, and the other limits on each role. src/model.tests compares the server with a plain model.
+- That no list, search or other reply tells a driver of another lot. The timing of live updates can tell them that someone has saved something.
+- What the screens show, draw and print, the order of a journey, each leg's share of the warm time, and the signed totals in a lot's history and on its card.
+- That a device's wrong clock, or a change of the clocks, doesn't shorten a spell, apart from the case in NOTES.md. Nothing can catch a plausible time that's typed from a wrong watch, or on a device that's set to the wrong zone.
 - What happens in races, lost replies, crashes and restarts.
-
-Printing is allowed for but not tested.
 
 ## Reading the code
 - src/lot.stet is a lot and its history. src/state_rules.stet has the rules for every change, and src/access.stet says who may see and do what.
