@@ -1,6 +1,7 @@
 // The people and the lot that most scenes begin with.
 import calls { Seen }
 import server/scenarios { TestClient }
+import ../share/product { Allowance, Product }
 import ./decisions { Reading }
 import ./goods { salmon }
 import ./journeys { NewLeg }
@@ -18,11 +19,11 @@ pub data Depot {
   salmon_id: Text,
 }
 
-// There's one lot, L-1, of salmon, with an allowance of two hours. Dev has carried it since 05:00.
-pub fn open_depot() -> Depot {
+// There's one lot, L-1, of salmon. Dev has carried it since 05:00.
+pub fn open_depot(allowance: Allowance = 120) -> Depot {
   ((ines, _), (omar, _)) = (invited("Ines", :lead), invited("Omar", :dock))
   ((dev, dev_id), (mia, mia_id)) = (invited("Dev"), invited("Mia"))
-  salmon_id = ines.send(Server.goods.add(salmon))
+  salmon_id = ines.send(Server.goods.add(Product { ..salmon, allowance }))
   opened = Depot { ines, omar, dev, mia, dev_id, mia_id, salmon_id }
   opened.register("L-1")
   opened

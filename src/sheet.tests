@@ -1,6 +1,7 @@
 import calls { Edit, Seen }
 import tasks
 import server/scenarios { TestClient, kill, start }
+import ../share/spell { used_minutes }
 import ./decisions
 import ./depot { having_read, open_depot }
 import ./journeys { NewLeg }
@@ -12,6 +13,10 @@ import ./goods
 with scenarios
 
 pub fn read_sheet(person: TestClient) -> Sheet { person.send(Server.sheet.current("L-1")) }
+
+pub fn minutes_used(person: TestClient, code: Str = "L-1") -> Int {
+  used_minutes(person.send(Server.sheet.current(code)).summary.spells, clock(9, 0))
+}
 
 test "a release keeps what she saw, and the lot shows what has changed since" {
   play(() => {

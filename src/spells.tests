@@ -1,10 +1,11 @@
 import test_tabs { BrowserTab, css, open_blank_tab }
 import server/scenarios { anonymous, move_clock, wait }
 import ./account { sign_in_by_form, signed_in }
-import ./depot { open_depot }
+import ./decisions
+import ./depot { having_read, open_depot }
 import ./lot { clock, warm }
 import ./main { play }
-import ./sheet { read_sheet }
+import ./sheet { minutes_used, read_sheet }
 
 with scenarios
 
@@ -30,6 +31,50 @@ test "a driver can't end, correct or withdraw someone else's spell, but dock sta
     expect team.dev.send(correction) fails e and e.kind is :forbidden
     expect team.dev.send(withdrawal) fails e and e.kind is :forbidden
     expect team.omar.send(correction) == ended
+  })
+}
+
+test "a driver can't undo someone else's correction, even once it has been put back" {
+  play(() => {
+    team = open_depot(allowance: 60)
+    (reported, logged) = (warm(clock(6, 0), clock(6, 20)), warm(clock(6, 0), clock(7, 30)))
+    team.dev.send(Server.spells.record("L-1", reported))
+    _ = team.ines.send(Server.spells.correct("L-1", 1, Edit.of(reported, logged), "The logger"))
+
+    putting_back = Server.spells.correct("L-1", 1, Edit.of(logged, reported), "It was quick")
+    expect team.dev.send(putting_back) fails e
+      and e.message == "Ines corrected this spell, so you can't correct or withdraw it."
+    expect team.dev.send(Server.spells.withdraw("L-1", 1, Seen.of(logged), "No")) fails e
+      and e.kind is :forbidden
+    expect read_sheet(team.ines).entries.size == 3 and minutes_used(team.ines) == 90
+    expect team.ines.send(Server.decisions.release(having_read(3), "")) fails e
+      and e.message.contains("30 min over its allowance")
+
+    team.dev.send(Server.spells.record("L-1", warm(clock(8, 0), clock(8, 5))))
+    expect minutes_used(team.ines) == 95
+    _ = team.omar.send(putting_back)
+    expect minutes_used(team.ines) == 25
+    expect team.dev.send(Server.spells.correct("L-1", 1, Edit.of(reported, logged), "Oops")) fails e
+      and e.message == "Omar corrected this spell, so you can't correct or withdraw it."
+  })
+}
+
+test "a driver can end a spell that someone else corrected, and correct one that they only ended" {
+  play(() => {
+    (team, running) = (open_depot(allowance: 60), warm(clock(8, 30), none))
+    team.register("L-2")
+    for code in ["L-1", "L-2"] { team.dev.send(Server.spells.record(code, running)) }
+
+    earlier = Edit.of(running, warm(clock(8, 20), none))
+    _ = team.ines.send(Server.spells.correct("L-1", 1, earlier, "The logger"))
+    team.dev.send(Server.spells.end("L-1", 1))
+    expect minutes_used(team.ines) == 40
+
+    team.omar.send(Server.spells.end("L-2", 1))
+    expect minutes_used(team.ines, code: "L-2") == 30
+    later = Edit.of(warm(clock(8, 30), clock(9, 0)), warm(clock(8, 35), clock(9, 0)))
+    _ = team.dev.send(Server.spells.correct("L-2", 1, later, "Misread"))
+    expect minutes_used(team.ines, code: "L-2") == 25
   })
 }
 
@@ -147,6 +192,28 @@ test "the dock starts the clock and stops it, and a driver gets no buttons for t
     wait(5m)
     expect tab.texts(css(".period")) == ["9:00 AM to 9:12 AM"]
     expect tab.texts(css(".time-left")) == ["1 h 48 min left"]
+  })
+}
+
+test "a driver is told who corrected their spell, and is only offered to end it" with test_tabs {
+  play(() => {
+    (team, running) = (open_depot(), warm(clock(8, 30), none))
+    for spell in [warm(clock(6, 0), clock(6, 5)), running] {
+      team.dev.send(Server.spells.record("L-1", spell))
+    }
+
+    earlier = Edit.of(running, warm(clock(8, 20), none))
+    _ = team.ines.send(Server.spells.correct("L-1", 2, earlier, "The logger"))
+    (driver, dock) = (team.dev.open_tab("/lots/L-1"), team.omar.open_tab("/lots/L-1"))
+    expect not driver.is_visible("Correct spell 2") and not driver.is_visible("Withdraw spell 2")
+    expect driver.texts(css(".overruled"))
+      == ["Ines corrected this spell, so you can't correct or withdraw it."]
+    expect driver.is_visible("Correct spell 1") and driver.is_visible("Withdraw spell 1")
+    expect dock.count(css(".spell-buttons")) == 2 and dock.count(css(".overruled")) == 0
+
+    driver.click("Back in cold, spell 2")
+    expect driver.texts(css(".length")) == ["5 min", "40 min"]
+    expect driver.count(css(".spell-buttons")) == 1
   })
 }
 
