@@ -6,7 +6,7 @@ import ../share/spell { Reason, Spell }
 import ../share/standing { Standing, Verdict }
 import ./lot_meaning {
   are_legs_of, are_spells_of, counts, has_carried, is_released, was_last_released,
-  is_spell_withdrawn, latest_spell, reports,
+  is_spell_withdrawn, last_other_corrector, latest_spell, reports,
 }
 
 pub type Load = Text where it.char_count() <= 100, "Keep this to 100 characters."
@@ -54,7 +54,15 @@ pub fn Lot.as_of(self, count: Size) -> Lot {
 // ## Spells
 
 // Spells are numbered from 1, in the order that they were recorded.
-pub data KnownSpell { number: Int, spell: Spell, recorder: Person, is_withdrawn: Bool = false }
+pub data KnownSpell {
+  number: Int,
+  spell: Spell,
+  recorder: Person,
+  is_withdrawn: Bool = false,
+
+  // The last person to have corrected it, other than its recorder.
+  overruled_by: Person? = none,
+}
 
 pub fn Entry.is_about_a_spell(self) -> Bool { @event is :recorded(_) | :amended(_, _) }
 
@@ -75,18 +83,21 @@ pub fn apply_to_spells(edit spells: List<KnownSpell>, entry: Entry) {
   match entry.event {
     :recorded(spell) =>
       spells.push(KnownSpell { number: spells.size + 1, spell, recorder: entry.author })
-    :amended(number, amendment) if 1 <= number <= spells.size => spells[number - 1].amend(amendment)
+    :amended(number, amendment) if 1 <= number <= spells.size => spells[number - 1].amend(amendment, entry.author)
     else => {}
   }
 }
 
-fn KnownSpell.amend(edit self, amendment: Amendment) {
+fn KnownSpell.amend(edit self, amendment: Amendment, author: Person) {
   // Correcting a spell doesn't make it the corrector's.
   claim @recorder == old @recorder
 
   match amendment {
     :ended(until) => @spell.until = until
-    :corrected(spell, _) => @spell = spell
+    :corrected(spell, _) => {
+      @spell = spell
+      if author.id != @recorder.id { @overruled_by = author }
+    }
     :withdrawn(_) => @is_withdrawn = true
   }
 }
@@ -96,6 +107,7 @@ pub fn Lot.spell(self, number: Int) -> KnownSpell? {
   claim if result is some(known) {
     known.recorder == reports(@history)[number - 1].author
       and known.is_withdrawn == is_spell_withdrawn(@history, number)
+      and known.overruled_by == last_other_corrector(@history, number)
   }
 
   @spells().first_where(known => known.number == number)

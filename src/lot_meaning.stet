@@ -1,7 +1,7 @@
 // What a history means, for the claims in lot.stet. The mutations and the store's rules both read
 // histories through that file, so this one calls none of its code. It's never run.
 import ../share/spell { Spell }
-import ./lot { Decision, Entry, KnownLeg, KnownSpell, Leg }
+import ./lot { Decision, Entry, KnownLeg, KnownSpell, Leg, Person }
 
 // ## Spells
 
@@ -33,12 +33,30 @@ pub spec fn is_spell_withdrawn(history: [Entry], number: Int) -> Bool {
   }
 }
 
+// Who last corrected a spell that they hadn't recorded, whatever has happened to it since.
+pub spec fn last_other_corrector(history: [Entry], number: Int) -> Person? {
+  claim if result is not none { 1 <= number <= reports(history).size }
+  decreases history.size
+
+  last = try history.last()
+  earlier = history[..history.size - 1]
+  if last.event is :amended(which, :corrected(_, _))
+      and which == number
+      and reports(earlier).get(number - 1) is some(report)
+      and report.author.id != last.author.id {
+    return last.author
+  }
+
+  last_other_corrector(earlier, number)
+}
+
 pub spec fn are_spells_of(history: [Entry], spells: [KnownSpell]) -> Bool {
   spells.size == reports(history).size and every i, known in spells {
     known.number == i + 1
       and known.recorder == reports(history)[i].author
       and known.spell == latest_spell(history, i + 1)
       and known.is_withdrawn == is_spell_withdrawn(history, i + 1)
+      and known.overruled_by == last_other_corrector(history, i + 1)
   }
 }
 

@@ -44,9 +44,11 @@ type Action =
 
 data ModelSpell { spell: Spell, recorder: Who, is_withdrawn: Bool = false }
 
-// A leg is its driver, or none once it's withdrawn. `signed` has the spells at the last decision.
+// `corrections` has who made each, and to which spell. A leg is its driver, or none once it's
+// withdrawn. `signed` has the spells at the last decision.
 data Model {
   spells: List<ModelSpell> = [],
+  corrections: List<(Who, Number)> = [],
   legs: List<Who?> = [some(Who.dev)],
   standing: Standing = :undecided,
   signed: List<ModelSpell>? = none,
@@ -71,12 +73,17 @@ fn Model.amendable(self, who: Who, number: Number) -> Spell? {
   found.spell
 }
 
+fn Model.correctable(self, who: Who, number: Number) -> Spell? {
+  is_taken = @corrections.any(((by, which)) => which == number and by != who)
+  if who is :dev | :mia and is_taken { none } else { @amendable(who, number) }
+}
+
 fn Model.accepts(self, who: Who, action: Action) -> Bool {
   who is not :admin and @is_seen_by(who) and match action {
     :record(_) => true
-    :correct(number, period) => @amendable(who, number) is some(was) and was != period.spell()
+    :correct(number, period) => @correctable(who, number) is some(was) and was != period.spell()
     :end(number) => @amendable(who, number) is some(was) and was.until is none
-    :withdraw(number) => @amendable(who, number) is not none
+    :withdraw(number) => @correctable(who, number) is not none
     :hand_to_mia => who is :ines | :omar
     :withdraw_leg(number) =>
       who is :ines | :omar and number <= @legs.size and @legs[number - 1] is not none
@@ -92,7 +99,10 @@ fn Model.accepts(self, who: Who, action: Action) -> Bool {
 fn Model.apply(edit self, who: Who, action: Action) {
   match action {
     :record(period) => @spells.push(ModelSpell { spell: period.spell(), recorder: who })
-    :correct(number, period) => @spells[number - 1].spell = period.spell()
+    :correct(number, period) => {
+      @spells[number - 1].spell = period.spell()
+      @corrections.push((who, number))
+    }
     :end(number) => @spells[number - 1].spell.until = clock(9, 0)
     :withdraw(number) => @spells[number - 1].is_withdrawn = true
     :hand_to_mia => @legs.push(Who.mia)
@@ -165,6 +175,19 @@ type Steps = List<(Who, Action)> where 8 <= it.size <= 16
 test "the server accepts, refuses and shows just what a plain model does" (steps: Steps)
     with scenarios {
   set_time_limit(5m)
+  play_beside_model(steps)
+}
+
+// Drawn steps seldom have several people amend one spell.
+test "whoever has amended a driver's spell, the driver may do just what the model says"
+    with scenarios {
+  set_time_limit(5m)
+  first = (each(Who.dev, Who.omar), each(Action.end(1), Action.correct(1, :early)))
+  second = each(Action.correct(1, :late), Action.withdraw(1))
+  play_beside_model([(Who.dev, Action.record(:running)), first, (Who.dev, second)])
+}
+
+fn play_beside_model(steps: [(Who, Action)]) {
   play(() => {
     team = open_depot()
     clients = [copy team.ines, copy team.omar, copy team.dev, copy team.mia, signed_in("admin")]

@@ -132,6 +132,24 @@ test "a driver only reports on lots that they carried, and only amends their own
   }
 }
 
+test "a driver never corrects or withdraws a spell that someone else has corrected" {
+  running = warm(clock(6, 0), none)
+  correction = Event.amended(1, :corrected(running, "Misread"))
+  corrector = each("dev", "ines")
+  corrected = with_entry(lot_after([:recorded(running)]), entry_by(corrector, :lead, correction))
+
+  // An earlier build would have let Dev correct it back.
+  was = each(corrected, with_entry(corrected, entry_by("dev", :driver, correction)))
+  for event in [correction, Event.amended(1, :withdrawn("Wrong lot"))] {
+    broken = broken_by("dev", :driver, was, with_entry(was, entry_by("dev", :driver, event)))
+    expect if corrector == "dev" { broken == "" } else { broken.contains("someone else has") }
+    expect broken_by("omar", :dock, was, with_entry(was, entry_by("omar", :dock, event))) == ""
+  }
+
+  ending = entry_by("dev", :driver, :amended(1, :ended(clock(7, 0))))
+  expect broken_by("dev", :driver, was, with_entry(was, ending)) == ""
+}
+
 test "an admin makes no entries" {
   was = lot_after([:recorded(warm(clock(6, 0), clock(6, 30)))])
   now = with_entry(was, entry_by("ada", :admin, :amended(1, :withdrawn("Wrong lot"))))

@@ -76,6 +76,17 @@ pub State is saved_state.Stored {
     )
     proved require kept_drivers
 
+    corrections_stand = all_new_entries(before, after, (was, entry) => {
+      :amended(number, :corrected(_, _) | :withdrawn(_)) = entry.event else return true
+      roles.with_rank(tx.role) is not :driver or was.spell(number)?.overruled_by is none
+    })
+
+    kept_corrections = tx.keeps_rule(
+      "a driver never corrects or withdraws a spell that someone else has corrected",
+      corrections_stand,
+    )
+    proved require kept_corrections
+
     only_leads_decide = all_new_entries(before, after, (_, entry) => {
       entry.event is not :decided(_) or tx.role == Role.lead.rank()
     })
