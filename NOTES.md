@@ -3,7 +3,6 @@
 ## Open questions about the spec
 The brief is silent on these, so each says what the app does today.
 
-- **May a driver undo a lead's correction?** Yes, if the spell is one that they recorded. They can correct it back or withdraw it, which can bring a lot back within its allowance, though the lead sees that before she signs. The alternative is that a spell stops being theirs once someone else has corrected it.
 - **Should a lot's history have a limit?** It has none, so no report is ever refused for that. But each entry saves its whole lot again, and one driver's 4,000 long reports on a lot wrote 10 GB in 90 seconds. That lot's own screen then takes several seconds to open. The alternative is a daily limit for each person and lot.
 - **May two people have the same name?** Yes, and neither the history nor the list of drivers tells them apart. So the dock could hand a lot to the wrong one, and a lead could invite an account of her own in a driver's name. The alternative is to refuse a name that's in use. Two kinds of goods can look alike too, if their names differ by an invisible character.
 - **May a lead enable someone whom an admin disabled?** Yes, if they're a driver or dock staff. The alternative is that only an admin enables people.
@@ -28,12 +27,14 @@ The brief is silent on these, so each says what the app does today.
 8. A driver sees only the lots that they carried, and can't tell that any other exists.
 9. A driver records spells only on those lots, and ends, corrects or withdraws only the spells that they recorded.
 10. Only a quality lead sets an allowance, apart from the samples', and a lot keeps the one that it was registered with.
+11. A driver never corrects or withdraws a spell that someone else has corrected, whenever that was.
 
 | | Driver | Dock staff | Quality lead | Admin |
 |-|-|-|-|-|
 | See a lot and its history | If they carried it | Yes | Yes | Yes |
 | Record a spell | If they carried the lot | Yes | Yes | |
-| End, correct or withdraw a spell | Their own | Yes | Yes | |
+| End a spell | Their own | Yes | Yes | |
+| Correct or withdraw a spell | Their own, until someone else corrects it | Yes | Yes | |
 | Register a lot, and keep its journey | | Yes | Yes | |
 | Release or reject a lot | | | Yes | |
 | Set goods and allowances | | | Yes | |
@@ -46,6 +47,7 @@ The brief is silent on these, so each says what the app does today.
 - Time is counted in whole minutes, as a clock shows them. A spell lasts at least a minute.
 - A spell with no end is still running, and drains the allowance until someone ends it. It can't be ended while the server's clock is before its start.
 - No spell or leg can be more than a minute in the future, or before the year 2000. A report is never refused for being late, or for coming before the journey's first leg.
+- Once someone else has corrected a driver's spell, the driver's screen names the last person who did, in place of Correct and Withdraw. Putting the old values back doesn't return it to the driver. Someone else merely ending it doesn't take it from them.
 - A withdrawn spell can't be amended, so it's reported again if it was right after all. A correction has to change something.
 - A lead can take back a release by rejecting the lot.
 - If an entry comes after a lead has opened a lot, she has to mark it as read before she can sign, unless she made it on that screen. That lasts through visits to other screens, until the page is reloaded. Once one of hers has come from another tab or device, she has to mark all of hers.

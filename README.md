@@ -25,12 +25,12 @@ These are proved of every mutation, and checked again at each save. The entries 
 - Only a quality lead sets an allowance, apart from the sample's, and a lot keeps the one that it began with.
 - Only a quality lead releases or rejects, and the count of entries that she signs for is all that there are.
 - No lot is released while it's over its allowance or still out of cold.
-- A driver reports only on lots that they carried, and amends only their own spells.
+- A driver reports only on lots that they carried, and amends only their own spells. They never correct or withdraw one that someone else has corrected.
 - Every saved lot that stands released is in the cold and within its allowance, and every signature is for all the entries before it. For the samples, and for rows that another build saved, this one is checked and not proved: the save or the start is refused if it's false.
 
 These are proved too.
 - The warm time is exactly the number of minutes that at least one spell covers.
-- A history is read rightly. Each spell is as it was last amended, belongs to whoever recorded it, and counts unless it was withdrawn. A driver has carried a lot just when a leg that still stands names them.
+- A history is read rightly. Each spell is as it was last amended, belongs to whoever recorded it, and counts unless it was withdrawn. It's known who else last corrected it, if anyone did. A driver has carried a lot just when a leg that still stands names them.
 - A lot counts as released just when it has a release that no change to a spell, and no other decision, has followed. If a change has, but no decision, it's back on hold.
 - A lead's release is accepted if the lot is fit, isn't already released, and has just the entries that she signs for.
 - A signature opens onto the spells, the journey, the allowance and the warm time that the server showed at those entries, and no later entry changes any of its sheet.

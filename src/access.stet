@@ -4,7 +4,7 @@ import calls
 import server/backend { User }
 import server/private_rows { Private }
 import ../share/roles { Role }
-import ./lot { KnownSpell, Lot }
+import ./lot { KnownSpell, Lot, Person }
 import ./lot_meaning { has_carried }
 import ./state { State }
 
@@ -64,4 +64,10 @@ pub fn lot_to_report_on(db: State, user: User, code: Str) -> Lot {
 
 pub fn may_amend(user: User, known: KnownSpell) -> Bool {
   may(user, :report_spells) and (role_of(user) is not :driver or known.recorder.id == user.id)
+}
+
+// Returns the person whose correction has taken a driver's own spell from them. The driver can
+// still end that spell, but can't correct or withdraw it.
+pub fn overruled_by(user: User, known: KnownSpell) -> Person? {
+  if role_of(user) is :driver and known.recorder.id == user.id { known.overruled_by } else { none }
 }

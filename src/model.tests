@@ -165,7 +165,9 @@ fn compare(client: TestClient, who: Who, model: Model) {
     is_changed = model.signed is some(signed) and signed.get(i) != model.spells[i]
     expect (spell.since_signed is not :same) == is_changed
     if Number.of(i + 1) is some(number) {
-      expect spell.may_amend == model.accepts(who, :withdraw(number))
+      expect spell.may_amend == (who is not :admin and model.amendable(who, number) is not none)
+      expect (spell.may_amend and spell.overruled_by is none)
+        == model.accepts(who, :withdraw(number))
     }
   }
 }

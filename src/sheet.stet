@@ -24,6 +24,9 @@ pub data ShownSpell {
   is_withdrawn: Bool,
   since_signed: SinceSigned,
   may_amend: Bool,
+
+  // If someone else has corrected a driver's spell, the driver is told who, and can only end it.
+  overruled_by: Text?,
 }
 
 // How a spell differs from what the lead saw at the latest decision.
@@ -60,6 +63,7 @@ fn sheet_for(user: User, code: Str, saved: Lot) -> Sheet {
       is_withdrawn: known.is_withdrawn,
       since_signed: if signed_spells is some(signed) { compare(known, signed) } else { :same },
       may_amend: not known.is_withdrawn and access.may_amend(user, known),
+      overruled_by: access.overruled_by(user, known)?.name,
     }),
     entries: history.shown_entries(saved, user.id),
     signature: if saved.last_decision_at() is some(at) {

@@ -1,11 +1,11 @@
 // Recording warm spells, and amending them. An amendment is a new entry, so the old values stay.
 import calls { Edit, Seen }
 import server/backend { Tx, User }
-import ../share/spell { Cause, Reason, Spell }
+import ../share/spell { Cause, Reason, Spell, overruled_text }
 import ../share/warm_time { minute_of }
 import ./access
 import ./entries
-import ./lot { Lot }
+import ./lot { KnownSpell, Lot }
 import ./state { State }
 
 export mutation record(user: User, edit db: State, edit tx: Tx, code: Text, spell: Spell) {
@@ -16,7 +16,7 @@ export mutation record(user: User, edit db: State, edit tx: Tx, code: Text, spel
 
 // Ends a running spell, by the server's clock.
 export mutation end(user: User, edit db: State, edit tx: Tx, code: Text, number: Int) {
-  (found, saved) = find_spell(db, user, code, number)
+  (found, KnownSpell { spell: saved, .. }) = find_spell(db, user, code, number)
   if saved.until is not none { fail calls.invalid("That spell has already been ended.") }
   if saved.from > tx.now {
     fail calls.invalid("By the server's clock, that spell hasn't begun. Check when it started.")
@@ -35,7 +35,7 @@ export mutation correct(
   change: Edit<Spell>,
   reason: Reason,
 ) -> Spell {
-  (found, saved) = find_spell(db, user, code, number)
+  (found, saved) = find_spell_to_change(db, user, code, number)
   corrected = change.over(saved)
 
   // An entry that changed nothing would still put a released lot back on hold.
@@ -54,13 +54,13 @@ export mutation withdraw(
   seen: Seen<Spell>,
   reason: Reason,
 ) {
-  (found, saved) = find_spell(db, user, code, number)
+  (found, saved) = find_spell_to_change(db, user, code, number)
   seen.check_unchanged(saved)
   entries.append(edit db, tx, code, found, :amended(number, :withdrawn(reason)))
 }
 
 // Returns a spell that the user may amend, with its lot.
-fn find_spell(db: State, user: User, code: Str, number: Int) -> (Lot, Spell) {
+fn find_spell(db: State, user: User, code: Str, number: Int) -> (Lot, KnownSpell) {
   found = access.lot_to_report_on(db, user, code)
   known = found.spell(number) else fail calls.not_found("This lot has no such spell.")
   if not access.may_amend(user, known) {
@@ -68,6 +68,16 @@ fn find_spell(db: State, user: User, code: Str, number: Int) -> (Lot, Spell) {
   }
 
   if known.is_withdrawn { fail calls.invalid("That spell has been withdrawn.") }
+  (found, known)
+}
+
+// Returns a spell that the user may also correct or withdraw.
+fn find_spell_to_change(db: State, user: User, code: Str, number: Int) -> (Lot, Spell) {
+  (found, known) = find_spell(db, user, code, number)
+  if access.overruled_by(user, known) is some(corrector) {
+    fail calls.forbidden(overruled_text(corrector.name))
+  }
+
   (found, known.spell)
 }
 

@@ -1,4 +1,5 @@
 // One lot, as it stands now.
+import ../../share/spell { overruled_text }
 import ../../src/account
 import ../../src/sheet
 import ./bookmark { Bookmark }
@@ -49,7 +50,10 @@ view LotScreen(code: Text) at "/lots/{code}" in Shell {
     <div>
       <SpellList spells={@shown.spells} as_of={clock.now}>
         view actions(spell) {
-          if spell.may_amend {
+          if not spell.may_amend { return }
+          if spell.overruled_by is some(corrector) {
+            <small class="muted overruled">{overruled_text(corrector)}</small>
+          } else {
             <SpellButtons
               code={code}
               shown={spell}
