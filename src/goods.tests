@@ -27,8 +27,11 @@ test "goods need a name of their own, and a range that's the right way up" {
   play(() => {
     (lead, _) = invited("ines", :lead)
     _ = lead.send(Server.goods.add(salmon))
-    expect lead.send(Server.goods.add(Product { ..salmon, name: "SALMON" })) fails e
-      and e.message == "There are already goods with that name."
+    for name in ["SALMON", "S\u{200b}almon", "Sal mon"] {
+      expect lead.send(Server.goods.add(Product { ..salmon, name })) fails e
+        and e.message == "There are already goods with that name."
+    }
+
     expect lead.send(Server.goods.add(Product { ..salmon, name: "Cod", coldest: 2 })) fails e
       and e.message == "The warmest temperature has to be above the coldest."
   })

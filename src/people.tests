@@ -1,9 +1,10 @@
-import test_tabs { open_tab }
-import server/scenarios { TestClient, anonymous, checkpoint, kill, start }
+import test_tabs { css, open_tab }
+import server/scenarios { TestClient, anonymous, checkpoint, kill, start, wait }
 import ./account { mailed_code, signed_in }
 import ./main { play }
 import ./people
 import ./reset
+import ./sample { as_character, load_sample }
 import ../share/roles { Role }
 
 // Returns someone whom the admin has invited, and their account's id.
@@ -84,5 +85,67 @@ test "a new ADMIN_EMAIL adds another admin to a register that's in use" with sce
     kill()
     start(["ADMIN_EMAIL=second@example.com"])
     expect signed_in("second").send(Server.people.list()).count(it => it.role is :admin) == 2
+  })
+}
+
+// ## Names
+
+fn is_refused_as_a_twin(staff: TestClient, name: Str, email: Str) -> Bool {
+  staff.send(Server.people.invite(name, email, :driver)) catch e {
+    return e.field == "name" and e.message.contains("Add something that tells them apart")
+  }
+
+  false
+}
+
+test "nobody is invited in the name of someone who works here, or who is disabled" with scenarios {
+  play(() => {
+    load_sample()
+    (lead, since) = (as_character(:ines), checkpoint())
+    dev = lead.send(Server.people.list()).filter(it => it.name == "Dev Patel")[0]
+    for is_disabled in [false, true] {
+      if is_disabled { lead.send(Server.people.set_disabled(dev.id, true)) }
+      for name in ["Dev Patel", "dev  patel", "DevPatel", "D\u{200b}ev Patel"] {
+        expect is_refused_as_a_twin(lead, name, "new@example.com")
+      }
+    }
+
+    wait(1m)
+    expect since.outgoing_calls("MAIL").is_empty()
+    expect not lead.send(Server.people.list()).any(it => it.is_invited)
+  })
+}
+
+test "an invitation holds its name for its address, until it's withdrawn" with scenarios {
+  play(() => {
+    load_sample()
+    (lead, name) = (as_character(:ines), "Dev Patel (nights)")
+    for _ in 0..2 {
+      lead.send(Server.people.invite(name, "nights@example.com", :driver))
+    }
+
+    expect is_refused_as_a_twin(lead, name, "other@example.com")
+
+    // Being refused another's name leaves them their own.
+    expect is_refused_as_a_twin(lead, "Dev Patel", "nights@example.com")
+    expect is_refused_as_a_twin(lead, name, "other@example.com")
+
+    lead.send(Server.people.withdraw(id_of(lead, "nights")))
+    lead.send(Server.people.invite(name, "other@example.com", :driver))
+  })
+}
+
+test "the form says how to invite a second Dev" with scenarios, test_tabs {
+  play(() => {
+    _ = invited("Dev")
+    tab = invited("Ines", :lead).0.open_tab("/people")
+    tab.click("Invite someone")
+    tab.type("Their name", "Dev")
+    tab.type("Their email", "nights@example.com")
+    tab.click("Invite")
+    expect tab.has_text(css("dialog"), "Add something that tells them apart")
+    tab.type("Their name", "Dev (nights)")
+    tab.click("Invite")
+    expect tab.count(css("dialog")) == 0 and tab.is_visible("Dev (nights)")
   })
 }

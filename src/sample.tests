@@ -33,6 +33,14 @@ test "the sample can't be mixed into a real register" with scenarios {
   })
 }
 
+test "the sample doesn't add a second person of one name" with scenarios {
+  play(() => {
+    signed_in("admin").send(Server.people.invite("dev patel", "dev@example.com", :driver))
+    expect load_sample() fails e
+      and e.message == "The sample has a Dev Patel, and someone here already has that name."
+  })
+}
+
 test "the rules would have let its author make each of the sample's later entries" {
   scene = Scene { now: lot.clock(9, 0), ids: Map.of(Character.all, it => (it, Text(it.full_name))) }
   for story in sample_lots.stories {
