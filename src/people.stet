@@ -21,7 +21,7 @@ pub fn add_first_admin() {
     "ADMIN_PASSWORD",
     database,
     Role.admin.rank(),
-    (draft, admin) => { draft.state.names.insert(admin.id, "Admin") },
+    (draft, _) => { draft.state.names.insert(draft.tx.user_id, "Admin") },
   )
 }
 

@@ -9,6 +9,7 @@ import server/store
 import ../share/product { Product }
 import ../share/roles { Role }
 import ./lot { Entry, Event, Lot }
+import ./naming
 import ./soundness { is_fit_to_ship, is_sound, passes_inspection }
 
 // A form shows the message that follows each `where`.

@@ -5,8 +5,12 @@ import ./goods { salmon }
 import ./lot { Person, clock, driven_by, entry_by, lot_after, verdict_on, warm }
 
 // Returns whether the rules let `user_id` make this edit.
-fn is_allowed(user_id: Str, role: Int = 0, make_edit: fn(edit State)) -> Bool {
-  before = State {}
+fn is_allowed(
+  user_id: Str,
+  role: Int = 0,
+  before: State = State {},
+  make_edit: fn(edit State),
+) -> Bool {
   var after = copy before, tx = saved_state.fake_tx(user_id, Moment.epoch(), role)
   make_edit(edit after)
   saved_state.run_rules(before, after, edit tx)
@@ -17,6 +21,41 @@ test "only a lead or an admin can set someone else's name" {
   expect is_allowed("ann", current => current.names.put("ann", "Ann"))
   expect not is_allowed("bo", current => current.names.put("ann", "Ann"))
   expect is_allowed("bo", Role.lead.rank(), current => current.names.put("ann", "Ann"))
+}
+
+// An earlier build could have saved these.
+pub fn with_twins() -> State {
+  var saved = State {}
+  for (id, name) in [("ada", "Admin"), ("dev", "Dev"), ("twin", "dev"), ("mia", "Mia")] {
+    saved.names.put(id, name)
+  }
+
+  for (id, name) in [("1", "Sea bass"), ("2", "Seabass"), ("3", "Cod")] {
+    saved.goods.put(id, SavedProduct { product: Product { ..salmon, name }, set_by: "Ines" })
+  }
+
+  saved
+}
+
+test "nobody is given a name that someone else has, but saved twins keep theirs" {
+  (id, name, is_fair) = each(
+    ("new", "D ev", false),
+    ("new", "Admin", false),
+    ("mia", "Dev", false),
+    ("ada", "Dev", false),
+    ("new", "Dev 2", true),
+    ("twin", "Dev", true),
+  )
+
+  expect is_allowed("ada", Role.admin.rank(), with_twins(), it => it.names.put(id, name)) == is_fair
+}
+
+test "no goods are given a name that others have, but saved twins keep theirs" {
+  (id, name, is_fair) =
+    each(("4", "C od", false), ("3", "Seabass", false), ("4", "Hake", true), ("2", "Seabass", true))
+  saved = SavedProduct { product: Product { ..salmon, name, allowance: 5 }, set_by: "Ines" }
+  expect is_allowed("ines", Role.lead.rank(), with_twins(), it => it.goods.put(id, saved))
+    == is_fair
 }
 
 test "only a quality lead sets an allowance" {

@@ -22,6 +22,20 @@ pub State is saved_state.Stored {
     is_admin = tx.role == Role.admin.rank()
     tx.guard_rule("only an admin gives a role", is_admin or tx.members.new_roles().is_empty())
 
+    people_differ = names.all_changes(before.names, (id, was, now) => {
+      name = now else return true
+
+      // ADMIN_EMAIL adds an admin in a change of their own, and each of those is called Admin.
+      if was is none and id == tx.user_id and name == "Admin" { return true }
+      (was is some(old_name) and naming.key(old_name) == naming.key(name))
+        or names.all()
+          .to_list()
+          .all(((other_id, other)) => { other_id == id or naming.key(other) != naming.key(name) })
+    })
+
+    kept_people = tx.keeps_rule("nobody is given a name that someone else has", people_differ)
+    proved require kept_people
+
     // The sample depot is invented, so its goods and its lots' past entries have no real author.
     is_loading_samples = is_admin and before.is_empty() and lots.size() > 0
 
@@ -31,6 +45,20 @@ pub State is saved_state.Stored {
       only_leads_set_goods or is_loading_samples,
     )
     proved require kept_goods
+
+    goods_differ = goods.all_changes(before.goods, (id, was, now) => {
+      name = now?.product.name else return true
+      (was is some(saved) and naming.key(saved.product.name) == naming.key(name))
+        or goods.all().to_list().all(((other_id, other)) => {
+          other_id == id or naming.key(other.product.name) != naming.key(name)
+        })
+    })
+
+    kept_kinds = tx.keeps_rule(
+      "no goods are given a name that others have",
+      goods_differ or is_loading_samples,
+    )
+    proved require kept_kinds
 
     only_grows = lots.all_changes(before.lots, (_, old_row, new_row) => {
       was = open(old_row) else return true
