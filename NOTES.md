@@ -4,7 +4,6 @@
 The brief is silent on these, so each says what the app does today.
 
 - **Should a lot's history have a limit?** It has none, so no report is ever refused for that. But each entry saves its whole lot again, and one driver's 4,000 long reports on a lot wrote 10 GB in 90 seconds. That lot's own screen then takes several seconds to open. The alternative is a daily limit for each person and lot.
-- **May two people have the same name?** Yes, and neither the history nor the list of drivers tells them apart. So the dock could hand a lot to the wrong one, and a lead could invite an account of her own in a driver's name. The alternative is to refuse a name that's in use. Two kinds of goods can look alike too, if their names differ by an invisible character.
 - **May a lead enable someone whom an admin disabled?** Yes, if they're a driver or dock staff. The alternative is that only an admin enables people.
 - **Does a reload count as reading?** Yes. It opens each lot afresh, and nothing is then marked as unread. The alternative is for the server to save how far each lead has read.
 - **Whose time zone are times typed in?** The device's. If that's wrong, a spell can land on top of another and add no warm time. The alternative is one zone for the whole depot.
@@ -28,6 +27,7 @@ The brief is silent on these, so each says what the app does today.
 9. A driver records spells only on those lots, and ends, corrects or withdraws only the spells that they recorded.
 10. Only a quality lead sets an allowance, apart from the samples', and a lot keeps the one that it was registered with.
 11. A driver never corrects or withdraws a spell that someone else has corrected, whenever that was.
+12. No invitation gives two people one name.
 
 | | Driver | Dock staff | Quality lead | Admin |
 |-|-|-|-|-|
@@ -44,6 +44,9 @@ The brief is silent on these, so each says what the app does today.
 
 ## Other rules that a user would notice
 - Nobody joins without an invitation. Inviting someone again sends a new link, and only an admin can change their role that way.
+- An invitation is refused in a name that anyone else has, whether they're working, invited or disabled, and no mail goes. The same address can be invited again under its own name, and withdrawing an invitation frees its name.
+- Names, of people and of goods, are compared ignoring case, spaces and invisible characters. Twins that were saved before that keep their names and keep working, and every admin that ADMIN_EMAIL adds is called Admin.
+- The sample depot is refused if someone already has the name of one of its people.
 - Time is counted in whole minutes, as a clock shows them. A spell lasts at least a minute.
 - A spell with no end is still running, and drains the allowance until someone ends it. It can't be ended while the server's clock is before its start.
 - No spell or leg can be more than a minute in the future, or before the year 2000. A report is never refused for being late, or for coming before the journey's first leg.

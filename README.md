@@ -23,6 +23,7 @@ These are proved of every mutation, and checked again at each save. The entries 
 - No spell or leg is given a time more than a minute in the future.
 - Only a spell or a leg that still stands is amended or withdrawn, and only a running spell is ended.
 - Only a quality lead sets an allowance, apart from the sample's, and a lot keeps the one that it began with.
+- Nobody is given a name that someone else has, apart from an admin that ADMIN_EMAIL adds, and nor are any goods. The sample is left out of the proof, though its people are checked as they're saved. Which names count as the same is only tested.
 - Only a quality lead releases or rejects, and the count of entries that she signs for is all that there are.
 - No lot is released while it's over its allowance or still out of cold.
 - A driver reports only on lots that they carried, and amends only their own spells. They never correct or withdraw one that someone else has corrected.
@@ -46,6 +47,9 @@ Everything else is only tested.
 - What the screens show, draw and print, the order of a journey, each leg's share of the warm time, and the signed totals in a lot's history and on its card.
 - That a device's wrong clock, or a change of the clocks, doesn't shorten a spell, apart from the case in NOTES.md. Nothing can catch a plausible time that's typed from a wrong watch, or on a device that's set to the wrong zone.
 - What happens in races, lost replies, crashes and restarts.
+
+## Limits
+- Names are compared ignoring case, spaces and invisible characters. Look-alike letters from other alphabets aren't caught, such as a Cyrillic е in "Dev", and nor is a name that's typed backward and turned round by an invisible mark.
 
 ## Reading the code
 - src/lot.stet is a lot and its history. src/state_rules.stet has the rules for every change, and src/access.stet says who may see and do what.

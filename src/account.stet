@@ -1,15 +1,27 @@
 // Joining, signing in, and a user's own account.
 import calls
+import error
 import server/backend { Password, Session, User }
 import ../share/joining { anyone_may_join }
 import ./access { Duty }
 import ./account_mail
+import ./naming
 import ../share/roles { Role }
 import ./state { database, State }
 
 pub type UserName = state.UserName
 
 pub fn name_of(db: State, user_id: Str) -> Text { db.names.get(user_id) else "" }
+
+// With two of one name, a lot could go to the wrong driver, and a history wouldn't say who wrote in
+// it. Earlier builds allowed that, so anyone may keep the name that they have.
+pub fn is_name_taken(db: State, user_id: Str, name: Str) -> Bool {
+  wanted = naming.key(name)
+  if db.names.get(user_id) is some(own) and naming.key(own) == wanted { return false }
+  db.names.all().values().any(other => naming.key(other) == wanted)
+}
+
+pub const name_is_taken = "Someone here already has that name. Add something that tells them apart."
 
 // `duties` tells the page what to offer, so that it doesn't test roles itself.
 pub data Me { name: Text, role: Role, duties: List<Duty> }
@@ -40,6 +52,7 @@ export mutation join(
   if not anyone_may_join { fail calls.forbidden("You need an invitation to join.") }
   account_mail.check_can_send()
   backend.sign_up_with_code(edit session, email, password, code, database, (draft, user) => {
+    if is_name_taken(draft.state, user.id, name) { fail error.conflict(name_is_taken) }
     draft.state.names.insert(user.id, name)
   })
 }

@@ -5,6 +5,7 @@ import server/backend { Tx, User }
 import ../share/product { Product }
 import ./access
 import ./account
+import ./naming
 import ./state { SavedProduct, State }
 
 pub data ListedProduct { key id: Text, product: Product, set_by: Text }
@@ -41,11 +42,11 @@ fn check_product(db: State, id: Str, product: Product) {
     fail calls.invalid("The warmest temperature has to be above the coldest.")
   }
 
-  // With two of one name, a lot could be given the wrong allowance.
-  name = unicode.name_key(product.name)
-  for row in db.goods.all() {
-    if row.key() != id and unicode.name_key(row.value().product.name) == name {
-      fail calls.invalid("There are already goods with that name.")
-    }
+  // With two of one name, a lot could be given the wrong allowance. Earlier builds let some such
+  // pairs through, so goods may keep the name that they have.
+  wanted = naming.key(product.name)
+  if db.goods.get(id) is some(own) and naming.key(own.product.name) == wanted { return }
+  if db.goods.all().values().any(other => naming.key(other.product.name) == wanted) {
+    fail calls.invalid("There are already goods with that name.")
   }
 }

@@ -37,6 +37,12 @@ test "goods need a name of their own, and a range that's the right way up" {
   })
 }
 
+test "goods that were saved as twins can still be changed, but others can't join them" {
+  saved = state.with_twins()
+  expect check_product(saved, "2", Product { ..salmon, name: "Seabass" }) succeeds
+  expect check_product(saved, "3", Product { ..salmon, name: "Seabass" }) fails _
+}
+
 test "a lead adds goods and changes their allowance, which the dock can only read" with test_tabs {
   play(() => {
     tab = invited("Ines", :lead).0.open_tab("/goods")

@@ -4,6 +4,7 @@
 //
 // Nothing here sets a password or an address, since whoever can do that can sign in as anyone, and
 // read what's private to them. People choose their own passwords, by a link that's mailed to them.
+import calls
 import server/backend { After, Staff, Tx }
 import server/members
 import server/password_reset
@@ -64,6 +65,10 @@ Invitation is backend.Change {
 
     // A new member starts as a driver, but someone who was invited before has a role already.
     if member.role != @role.rank() { give_role(staff, edit tx, member.id, @role) }
+    if account.is_name_taken(db, member.id, @name) {
+      fail calls.invalid(account.name_is_taken, field: "name")  // This takes back the mail too.
+    }
+
     db.names.put(member.id, @name)
   }
 }

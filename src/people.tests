@@ -1,3 +1,4 @@
+import tasks
 import test_tabs { css, open_tab }
 import server/scenarios { TestClient, anonymous, checkpoint, kill, start, wait }
 import ./account { mailed_code, signed_in }
@@ -132,6 +133,20 @@ test "an invitation holds its name for its address, until it's withdrawn" with s
 
     lead.send(Server.people.withdraw(id_of(lead, "nights")))
     lead.send(Server.people.invite(name, "other@example.com", :driver))
+  })
+}
+
+test "if three people invite one name at once, only one gets it" with scenarios {
+  play(() => {
+    staff = [invited("Ines", :lead).0, invited("Ada", :lead).0, signed_in("admin")]
+    simulate(only: [], () => {
+      statuses = tasks.map_index(3, i => {
+        staff[i].post_call(Server.people.invite("Dev", "dev{i}@example.com", :driver)).status()
+      })
+
+      expect statuses.sorted() == [200, 400, 400]
+      expect staff[0].send(Server.people.list()).count(it => it.is_invited) == 1
+    })
   })
 }
 

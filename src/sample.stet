@@ -5,6 +5,7 @@ import server/members
 import server/private_rows { Private }
 import ../share/roles { Role }
 import ./access
+import ./account
 import ./sample_lots
 import ./sample_story { Character, Scene }
 import ./state { SavedProduct, State, database }
@@ -38,6 +39,12 @@ Loading is backend.Change {
       id = copy members.add_account(edit tx, character.email(), @password, database).id
       members.confirm_address(edit tx, id, character.email(), members.as_staff(staff), database)
       members.set_role(edit tx, id, character.role.rank(), members.as_staff(staff), database)
+      if account.is_name_taken(db, id, character.full_name) {
+        fail calls.invalid(
+          "The sample has a {character.full_name}, and someone here already has that name."
+        )
+      }
+
       db.names.put(id, character.full_name)
       scene.ids[character] = id
     }

@@ -22,6 +22,9 @@ pub State is saved_state.Stored {
     is_admin = tx.role == Role.admin.rank()
     tx.guard_rule("only an admin gives a role", is_admin or tx.members.new_roles().is_empty())
 
+    // The sample depot is invented, so its goods and its lots' past entries have no real author.
+    is_loading_samples = is_admin and before.is_empty() and lots.size() > 0
+
     people_differ = names.all_changes(before.names, (id, was, now) => {
       name = now else return true
 
@@ -33,11 +36,12 @@ pub State is saved_state.Stored {
           .all(((other_id, other)) => { other_id == id or naming.key(other) != naming.key(name) })
     })
 
-    kept_people = tx.keeps_rule("nobody is given a name that someone else has", people_differ)
+    kept_people = tx.keeps_rule(
+      "nobody is given a name that someone else has",
+      people_differ or is_loading_samples,
+    )
     proved require kept_people
-
-    // The sample depot is invented, so its goods and its lots' past entries have no real author.
-    is_loading_samples = is_admin and before.is_empty() and lots.size() > 0
+    tx.guard_rule("the sample adds no second person of one name", people_differ)
 
     only_leads_set_goods = goods.all_changes(before.goods, (_, _, _) => tx.role == Role.lead.rank())
     kept_goods = tx.keeps_rule(
