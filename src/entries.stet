@@ -5,12 +5,24 @@ import server/private_rows { Private }
 import ../share/roles
 import ./account
 import ./lot { Entry, Event, Lot, Person }
+import ./lot_meaning { counted_times, is_counted }
 import ./soundness
 import ./state { State }
 
 // The author and the time come from the transaction, and never from the browser.
 pub fn append(edit db: State, tx: Tx, code: Str, take changed: Lot, event: Event) {
   proved require soundness.is_fair(changed, event)
+
+  // Only a person's own entries hold them up, and never when they end a spell or decide.
+  spec times = counted_times((old changed).history, tx.user_id)
+  claim fails == (is_counted(event) and times.count(at => tx.now - at < 24h) >= 100)
+
+  // Any 24 hours that this entry falls in had room for it, even if the clock has been set back.
+  claim every start: Moment {
+    if succeeds and is_counted(event) and 0s <= tx.now - start < 24h {
+      times.count(at => 0s <= at - start < 24h) < 100
+    }
+  }
 
   author = Person { id: tx.user_id, name: account.name_of(db, tx.user_id) }
   changed.history.push(Entry { at: tx.now, author, role: roles.with_rank(tx.role), event })

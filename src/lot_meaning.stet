@@ -1,7 +1,7 @@
 // What a history means, for the claims in lot.stet. The mutations and the store's rules both read
 // histories through that file, so this one calls none of its code. It's never run.
 import ../share/spell { Spell }
-import ./lot { Decision, Entry, KnownLeg, KnownSpell, Leg, Person }
+import ./lot { Decision, Entry, Event, KnownLeg, KnownSpell, Leg, Person }
 
 // ## Spells
 
@@ -126,4 +126,17 @@ pub spec fn was_last_released(history: [Entry]) -> Bool {
     history[i].event is :decided(Decision { verdict: :released, .. })
       and every j in i + 1..history.size { history[j].event is not :decided(_) }
   }
+}
+
+// ## The limit on entries
+
+// Everything counts, apart from ending a spell, releasing and rejecting.
+pub spec fn is_counted(event: Event) -> Bool {
+  event is :registered(_) | :moved(_) | :leg_withdrawn(_, _) | :recorded(_)
+    | :amended(_, :corrected(_, _) | :withdrawn(_))
+}
+
+// The times of this person's counted entries.
+pub spec fn counted_times(history: [Entry], author_id: Str) -> [Moment] {
+  history.filter(entry => entry.author.id == author_id and is_counted(entry.event)).map(entry => entry.at)
 }

@@ -42,6 +42,8 @@ type Action =
   | stale_release
   | reject
 
+fn Action.is_counted(self) -> Bool { self is not :end(_) | :release | :stale_release | :reject }
+
 data ModelSpell { spell: Spell, recorder: Who, is_withdrawn: Bool = false }
 
 // `corrections` has who made each, and to which spell. A leg is its driver, or none once it's
@@ -53,6 +55,9 @@ data Model {
   standing: Standing = :undecided,
   signed: List<ModelSpell>? = none,
   entry_count: Int = 1,
+
+  // Who made each entry that counts toward their limit. A scene is over within a day.
+  counted_by: List<Who> = [Who.omar],
 }
 
 fn Model.is_seen_by(self, who: Who) -> Bool { who is not :dev | :mia or @legs.has(who) }
@@ -79,6 +84,7 @@ fn Model.correctable(self, who: Who, number: Number) -> Spell? {
 }
 
 fn Model.accepts(self, who: Who, action: Action) -> Bool {
+  if action.is_counted() and @counted_by.count(by => by == who) >= 100 { return false }
   who is not :admin and @is_seen_by(who) and match action {
     :record(_) => true
     :correct(number, period) => @correctable(who, number) is some(was) and was != period.spell()
@@ -112,6 +118,7 @@ fn Model.apply(edit self, who: Who, action: Action) {
   }
 
   @entry_count += 1
+  if action.is_counted() { @counted_by.push(who) }
   if action is :release | :reject { @signed = @spells }
   if @standing is :released and @signed != @spells { @standing = :back_on_hold }
 }
@@ -167,7 +174,7 @@ fn compare(client: TestClient, who: Who, model: Model) {
     if Number.of(i + 1) is some(number) {
       expect spell.may_amend == (who is not :admin and model.amendable(who, number) is not none)
       expect (spell.may_amend and spell.overruled_by is none)
-        == model.accepts(who, :withdraw(number))
+        == (who is not :admin and model.correctable(who, number) is not none)
     }
   }
 }
@@ -189,11 +196,30 @@ test "whoever has amended a driver's spell, the driver may do just what the mode
   play_beside_model([(Who.dev, Action.record(:running)), first, (Who.dev, second)])
 }
 
-fn play_beside_model(steps: [(Who, Action)]) {
+test "the server agrees with the model when someone is at their limit of entries" with scenarios {
+  set_time_limit(5m)
+  flooder = each(Who.ines, Who.omar, Who.dev)
+  actions: List<Action> = [
+    :record(:running), :correct(1, :early), :withdraw(2), :hand_to_mia, :withdraw_leg(2),
+    :correct(3, :running), :end(3), :reject, :record(:late),
+  ]
+
+  play_beside_model(actions.map(action => (flooder, action)), flooder: flooder)
+}
+
+// A `flooder` makes 98 reports before the steps begin.
+fn play_beside_model(steps: [(Who, Action)], flooder: Who? = none) {
   play(() => {
     team = open_depot()
     clients = [copy team.ines, copy team.omar, copy team.dev, copy team.mia, signed_in("admin")]
     var model = Model {}
+    if flooder is some(who) {
+      for _ in 0..98 {
+        expect send(team, clients[Int(who)], model, :record(:brief)) < 300
+        model.apply(who, :record(:brief))
+      }
+    }
+
     for (first, action) in steps {
       // If it's refused, Ines tries it too, so that the history gets somewhere.
       for who in [first, Who.ines] {

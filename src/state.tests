@@ -189,6 +189,28 @@ test "a driver never corrects or withdraws a spell that someone else has correct
   expect broken_by("dev", :driver, was, with_entry(was, ending)) == ""
 }
 
+test "nobody makes more than 100 counted entries on a lot in 24 hours" {
+  report = Event.recorded(warm(clock(6, 0), none))
+
+  // An earlier build could have saved far more than 100.
+  count = each(99, 100, 500)
+  was = lot_after(List.filled(count, report))
+  for (name, event, later, is_limited) in [
+    ("dev", report, 0s, true),
+    ("dev", report, 24h - 1ms, true),
+    ("dev", report, -1h, true),
+    ("dev", report, 24h, false),
+    ("dev", Event.amended(1, :withdrawn("Twice")), 0s, true),
+    ("dev", Event.amended(1, :ended(clock(7, 0))), 0s, false),
+    ("dev", verdict_on(count + 1, verdict: :rejected), 0s, false),
+    ("ines", report, 0s, false),
+  ] {
+    entry = Entry { ..entry_by(name, :lead, event), at: clock(9, 0) + later }
+    broken = broken_by(name, :lead, was, with_entry(was, entry), at: entry.at)
+    expect if is_limited and count >= 100 { broken.contains("more than 100") } else { broken == "" }
+  }
+}
+
 test "an admin makes no entries" {
   was = lot_after([:recorded(warm(clock(6, 0), clock(6, 30)))])
   now = with_entry(was, entry_by("ada", :admin, :amended(1, :withdrawn("Wrong lot"))))
