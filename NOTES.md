@@ -3,7 +3,6 @@
 ## Open questions about the spec
 The brief is silent on these, so each says what the app does today.
 
-- **Should a lot's history have a limit?** It has none, so no report is ever refused for that. But each entry saves its whole lot again, and one driver's 4,000 long reports on a lot wrote 10 GB in 90 seconds. That lot's own screen then takes several seconds to open. The alternative is a daily limit for each person and lot.
 - **May a lead enable someone whom an admin disabled?** Yes, if they're a driver or dock staff. The alternative is that only an admin enables people.
 - **Does a reload count as reading?** Yes. It opens each lot afresh, and nothing is then marked as unread. The alternative is for the server to save how far each lead has read.
 - **Whose time zone are times typed in?** The device's. If that's wrong, a spell can land on top of another and add no warm time. The alternative is one zone for the whole depot.
@@ -28,6 +27,7 @@ The brief is silent on these, so each says what the app does today.
 10. Only a quality lead sets an allowance, apart from the samples', and a lot keeps the one that it was registered with.
 11. A driver never corrects or withdraws a spell that someone else has corrected, whenever that was.
 12. No invitation gives two people one name.
+13. Nobody makes more than 100 counted entries on a lot in 24 hours. That limit never stops anyone else's entry, the ending of a spell, or a decision.
 
 | | Driver | Dock staff | Quality lead | Admin |
 |-|-|-|-|-|
@@ -52,6 +52,7 @@ The brief is silent on these, so each says what the app does today.
 - No spell or leg can be more than a minute in the future, or before the year 2000. A report is never refused for being late, or for coming before the journey's first leg.
 - Once someone else has corrected a driver's spell, the driver's screen names the last person who did, in place of Correct and Withdraw. Putting the old values back doesn't return it to the driver. Someone else merely ending it doesn't take it from them.
 - A withdrawn spell can't be amended, so it's reported again if it was right after all. A correction has to change something.
+- Every entry counts toward its author's 100, even registering the lot, apart from ending a running spell with Back in cold, releasing and rejecting. It stops counting when it's exactly 24 hours old by the server's clock. The refusal says that nothing was saved, and to ask a colleague. Longer histories that were saved before the limit still open.
 - A lead can take back a release by rejecting the lot.
 - If an entry comes after a lead has opened a lot, she has to mark it as read before she can sign, unless she made it on that screen. That lasts through visits to other screens, until the page is reloaded. Once one of hers has come from another tab or device, she has to mark all of hers.
 - Any entry that comes while her signing dialog is open, even her own, gets that signature refused.

@@ -27,6 +27,7 @@ These are proved of every mutation, and checked again at each save. The entries 
 - Only a quality lead releases or rejects, and the count of entries that she signs for is all that there are.
 - No lot is released while it's over its allowance or still out of cold.
 - A driver reports only on lots that they carried, and amends only their own spells. They never correct or withdraw one that someone else has corrected.
+- Nobody makes more than 100 counted entries on a lot in 24 hours.
 - Every saved lot that stands released is in the cold and within its allowance, and every signature is for all the entries before it. For the samples, and for rows that another build saved, this one is checked and not proved: the save or the start is refused if it's false.
 
 These are proved too.
@@ -34,6 +35,7 @@ These are proved too.
 - A history is read rightly. Each spell is as it was last amended, belongs to whoever recorded it, and counts unless it was withdrawn. It's known who else last corrected it, if anyone did. A driver has carried a lot just when a leg that still stands names them.
 - A lot counts as released just when it has a release that no change to a spell, and no other decision, has followed. If a change has, but no decision, it's back on hold.
 - A lead's release is accepted if the lot is fit, isn't already released, and has just the entries that she signs for.
+- The limit refuses an entry only if it counts, and its own author already has 100 that do on that lot. So it never stops anyone else's entry, the ending of a spell, or a decision.
 - A signature opens onto the spells, the journey, the allowance and the warm time that the server showed at those entries, and no later entry changes any of its sheet.
 - A spell is marked just when it differs from how it stood at the latest decision, and the mark has the values that were signed. Every entry is listed with its author and time, a leg as it was entered, and a correction with its old values, its new ones and its reason.
 - Queries and mutations can open a saved lot through only one function, and that gives a driver just the lots that they carried. Asking for any other's sheet is refused in the same words as if it didn't exist. A lot's code, the time of its last entry and whether it's decided can be read without opening it, so hiding those is only tested.
@@ -50,6 +52,7 @@ Everything else is only tested.
 
 ## Limits
 - Names are compared ignoring case, spaces and invisible characters. Look-alike letters from other alphabets aren't caught, such as a Cyrillic е in "Dev", and nor is a name that's typed backward and turned round by an invisible mark.
+- The limit on entries is for each person, lot and day, so a history can still grow long, and a lead's decisions aren't limited at all. Each entry saves its whole lot again, and a lot with thousands takes several seconds to open.
 
 ## Reading the code
 - src/lot.stet is a lot and its history. src/state_rules.stet has the rules for every change, and src/access.stet says who may see and do what.

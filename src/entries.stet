@@ -5,23 +5,25 @@ import server/private_rows { Private }
 import ../share/roles
 import ./account
 import ./lot { Entry, Event, Lot, Person }
-import ./lot_meaning { counted_times, is_counted }
+import ./lot_meaning { counted_in_last_day, is_counted }
 import ./soundness
 import ./state { State }
+
+// For each person and lot. An entry saves its whole lot again, and can never be erased.
+const daily_limit = 100
 
 // The author and the time come from the transaction, and never from the browser.
 pub fn append(edit db: State, tx: Tx, code: Str, take changed: Lot, event: Event) {
   proved require soundness.is_fair(changed, event)
 
   // Only a person's own entries hold them up, and never when they end a spell or decide.
-  spec times = counted_times((old changed).history, tx.user_id)
-  claim fails == (is_counted(event) and times.count(at => tx.now - at < 24h) >= 100)
+  claim fails
+    == (is_counted(event) and counted_in_last_day((old changed).history, tx.user_id, tx.now) >= 100)
 
-  // Any 24 hours that this entry falls in had room for it, even if the clock has been set back.
-  claim every start: Moment {
-    if succeeds and is_counted(event) and 0s <= tx.now - start < 24h {
-      times.count(at => 0s <= at - start < 24h) < 100
-    }
+  if event.counts_toward_limit() and changed.recent_entries(tx.user_id, tx.now) >= daily_limit {
+    fail calls.invalid(
+      "Nothing was saved. You've made {daily_limit} entries on this lot in 24 hours. Ask a colleague to enter this one."
+    )
   }
 
   author = Person { id: tx.user_id, name: account.name_of(db, tx.user_id) }

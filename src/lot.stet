@@ -5,7 +5,7 @@ import ../share/roles { Role }
 import ../share/spell { Reason, Spell }
 import ../share/standing { Standing, Verdict }
 import ./lot_meaning {
-  are_legs_of, are_spells_of, counts, has_carried, is_released, was_last_released,
+  are_legs_of, are_spells_of, counted_in_last_day, counts, has_carried, is_counted, is_released, was_last_released,
   is_spell_withdrawn, last_other_corrector, latest_spell, reports,
 }
 
@@ -175,4 +175,22 @@ pub fn Lot.standing(self) -> Standing {
   at = @last_decision_at() else return :undecided
   if not @history[at].is_release() { return :rejected }
   if @history[at + 1..].any(entry => entry.is_about_a_spell()) { :back_on_hold } else { :released }
+}
+
+// ## The limit on entries
+
+// A clock can always be stopped, and a lot can always be decided.
+pub fn Event.counts_toward_limit(self) -> Bool {
+  claim result == is_counted(self)
+
+  self is not :amended(_, :ended(_)) | :decided(_)
+}
+
+// How many of this person's entries still count toward their limit.
+pub fn Lot.recent_entries(self, author_id: Str, now: Moment) -> Int {
+  claim result == counted_in_last_day(@history, author_id, now)
+
+  @history.count(entry => {
+    entry.author.id == author_id and entry.event.counts_toward_limit() and now - entry.at < 24h
+  })
 }

@@ -136,7 +136,20 @@ pub spec fn is_counted(event: Event) -> Bool {
     | :amended(_, :corrected(_, _) | :withdrawn(_))
 }
 
-// The times of this person's counted entries.
-pub spec fn counted_times(history: [Entry], author_id: Str) -> [Moment] {
-  history.filter(entry => entry.author.id == author_id and is_counted(entry.event)).map(entry => entry.at)
+spec fn is_counted_for(entry: Entry, author_id: Str) -> Bool {
+  entry.author.id == author_id and is_counted(entry.event)
+}
+
+// An entry stops counting when it's exactly 24 hours old.
+pub spec fn counted_in_last_day(history: [Entry], author_id: Str, now: Moment) -> Int {
+  opaque
+
+  history.count(entry => is_counted_for(entry, author_id) and now - entry.at < 24h)
+}
+
+// Looking back from a new entry is enough for any 24 hours that it falls in, even if the clock has
+// been set back.
+pub proof fn any_day_has_room(history: [Entry], author_id: Str, now: Moment, start: Moment) {
+  require counted_in_last_day(history, author_id, now) < 100 and 0s <= now - start < 24h
+  claim history.count(entry => is_counted_for(entry, author_id) and 0s <= entry.at - start < 24h) < 100
 }

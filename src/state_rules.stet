@@ -120,12 +120,7 @@ pub State is saved_state.Stored {
     proved require kept_corrections
 
     nobody_floods = all_new_entries(before, after, (was, entry) => {
-      is_unlimited(entry.event)
-        or was.history.count(earlier => {
-          earlier.author.id == entry.author.id
-            and not is_unlimited(earlier.event)
-            and entry.at - earlier.at < 24h
-        }) < 100
+      not entry.event.counts_toward_limit() or was.recent_entries(entry.author.id, entry.at) < 100
     })
 
     kept_pace = tx.keeps_rule(
@@ -229,8 +224,6 @@ fn can_follow(was: Lot, event: Event) -> Bool {
     :registered(_) | :moved(_) | :recorded(_) | :decided(_) => true
   }
 }
-
-fn is_unlimited(event: Event) -> Bool { event is :amended(_, :ended(_)) | :decided(_) }
 
 fn is_drivers_own(was: Lot, entry: Entry, driver_id: Str) -> Bool {
   was.was_carried_by(driver_id) and match entry.event {

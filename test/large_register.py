@@ -46,11 +46,31 @@ def minute(number):
     return time.strftime("%Y-%m-%dT%H:%M:00Z", time.gmtime(1_700_000_040 + 60 * number))
 
 
+def record(person, code, i):
+    person("spells/record", code=code, spell={"from": minute(i), "until": minute(i + 2), "cause": "Doors open"})
+
+
 def add_lot(lead, product_id, code, spell_count):
     leg = {"place": "Bay 1", "since": minute(0)}
     lead("journeys/register", code=code, product_id=product_id, load="", first_leg=leg)
     for i in range(spell_count):
-        lead("spells/record", code=code, spell={"from": minute(i), "until": minute(i + 2), "cause": "Doors open"})
+        record(lead, code, i)
+
+
+def flood(people, code):
+    """Each person sends 150 reports, several at a time, and just 100 of theirs are saved."""
+
+    def is_saved(person, i):
+        try:
+            record(person, code, i)
+            return True
+        except AssertionError as refusal:
+            assert "Ask a colleague" in str(refusal), refusal
+            return False
+
+    with ThreadPoolExecutor(8) as pool:
+        for person in people:
+            assert sum(pool.map(lambda i: is_saved(person, i), range(150))) == 100
 
 
 def check(lead):
@@ -61,7 +81,8 @@ def check(lead):
     # Each spell lasts two minutes, and overlaps the one before by one.
     assert [(row["code"], row["used"]) for row in found["rows"][:1]] == [("BIG-0", SPELLS + 1)]
     assert len(lead("sheet/current", code="BIG-0")["entries"]) == SPELLS + 1
-    print(f"A search and the longest history took {time.monotonic() - began:.3f} s.")
+    assert len(lead("sheet/current", code="FLOOD")["entries"]) == 501
+    print(f"A search and the longest histories took {time.monotonic() - began:.3f} s.")
 
 
 def race(lead, dock, product_id):
@@ -91,12 +112,24 @@ def race(lead, dock, product_id):
 
 
 def fill():
-    sign_in("admin@example.com")("sample/load", password=PASSWORD)
+    admin = sign_in("admin@example.com")
+    admin("sample/load", password=PASSWORD)
     lead = sign_in("ines@depot.example")
     product_id = lead("goods/list")[0]["id"]
     with ThreadPoolExecutor(8) as pool:
-        list(pool.map(lambda i: add_lot(lead, product_id, f"BIG-{i}", SPELLS if i == 0 else 1), range(LOTS)))
-    race(lead, sign_in("omar@depot.example"), product_id)
+        list(pool.map(lambda i: add_lot(lead, product_id, f"BIG-{i}", 0 if i == 0 else 1), range(LOTS)))
+
+    # It takes several people to make a long history in a day, so the drivers join the dock.
+    for person in admin("people/list"):
+        if person["role"] == "driver":
+            admin("people/set_role", id=person["id"], role="dock")
+    dock = [sign_in(f"{name}@depot.example") for name in ["omar", "lena", "dev", "mia", "tom"]]
+    for i in range(SPELLS):
+        record(dock[i % len(dock)], "BIG-0", i)
+
+    add_lot(lead, product_id, "FLOOD", 0)
+    flood(dock, "FLOOD")
+    race(lead, dock[0], product_id)
 
 
 with tempfile.TemporaryDirectory() as folder:
