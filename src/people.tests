@@ -2,6 +2,7 @@ import tasks
 import test_tabs { css, open_tab }
 import server/scenarios { TestClient, anonymous, checkpoint, kill, start, wait }
 import ./account { mailed_code, signed_in }
+import ./depot { open_depot }
 import ./main { play }
 import ./people
 import ./reset
@@ -86,6 +87,58 @@ test "a new ADMIN_EMAIL adds another admin to a register that's in use" with sce
     kill()
     start(["ADMIN_EMAIL=second@example.com"])
     expect signed_in("second").send(Server.people.list()).count(it => it.role is :admin) == 2
+  })
+}
+
+// ## Enabling
+
+fn can_sign_in(name: Str) -> Bool {
+  anonymous().post_call(Server.account.sign_in("{name}@example.com", "a-password")).status() < 300
+}
+
+test "only an admin enables someone, whoever disabled them" with scenarios {
+  play(() => {
+    (team, admin) = (open_depot(), signed_in("admin"))
+    admin.send(Server.people.set_disabled(team.mia_id, true))
+    team.ines.send(Server.people.set_disabled(team.dev_id, true))
+    for (name, id) in [("mia", team.mia_id), ("dev", team.dev_id)] {
+      expect team.ines.send(Server.people.set_disabled(id, false)) fails e
+        and e.message == "Only an admin can enable someone."
+      expect not can_sign_in(name)
+      admin.send(Server.people.set_disabled(id, false))
+      expect can_sign_in(name)
+    }
+  })
+}
+
+test "a lead can't let a disabled person in by inviting them afresh" with scenarios {
+  play(() => {
+    ((lead, _), admin) = (invited("Ines", :lead), signed_in("admin"))
+    invitation = Server.people.invite("Tom", "tom@example.com", :driver)
+    lead.send(invitation)
+    id = id_of(admin, "Tom")
+    admin.send(Server.people.set_disabled(id, true))
+    expect lead.send(Server.people.withdraw(id)) fails e and e.kind is :forbidden
+    expect lead.send(invitation) fails _
+
+    admin.send(Server.people.withdraw(id))
+    lead.send(invitation)
+  })
+}
+
+test "a lead's screen offers to disable someone, and only an admin's to enable them"
+    with scenarios, test_tabs {
+  play(() => {
+    (team, email) = (open_depot(), each("dev@example.com", "omar@example.com"))
+    lead = team.ines.open_tab("/people")
+    lead.click("Manage {email}")
+    lead.click("Disable")
+    expect lead.is_visible("Disabled") and not lead.is_visible("Manage {email}")
+
+    office = signed_in("admin").open_tab("/people")
+    office.click("Manage {email}")
+    office.click("Enable")
+    expect not office.is_visible("Disabled")
   })
 }
 
