@@ -5,8 +5,8 @@ import ../share/roles { Role }
 import ../share/spell { Reason, Spell }
 import ../share/standing { Standing, Verdict }
 import ./lot_meaning {
-  are_legs_of, are_spells_of, counted_in_last_day, counts, has_carried, is_counted, is_released, was_last_released,
-  is_spell_withdrawn, last_other_corrector, latest_spell, reports,
+  are_legs_of, are_spells_of, counted_in_last_day, counts, has_carried, is_counted, is_released,
+  was_last_released, is_spell_withdrawn, last_other_corrector, latest_spell, reports,
 }
 
 pub type Load = Text where it.char_count() <= 100, "Keep this to 100 characters."
@@ -83,7 +83,8 @@ pub fn apply_to_spells(edit spells: List<KnownSpell>, entry: Entry) {
   match entry.event {
     :recorded(spell) =>
       spells.push(KnownSpell { number: spells.size + 1, spell, recorder: entry.author })
-    :amended(number, amendment) if 1 <= number <= spells.size => spells[number - 1].amend(amendment, entry.author)
+    :amended(number, amendment) if 1 <= number <= spells.size =>
+      spells[number - 1].amend(amendment, entry.author)
     else => {}
   }
 }

@@ -132,7 +132,10 @@ pub spec fn was_last_released(history: [Entry]) -> Bool {
 
 // Everything counts, apart from ending a spell, releasing and rejecting.
 pub spec fn is_counted(event: Event) -> Bool {
-  event is :registered(_) | :moved(_) | :leg_withdrawn(_, _) | :recorded(_)
+  event is :registered(_)
+    | :moved(_)
+    | :leg_withdrawn(_, _)
+    | :recorded(_)
     | :amended(_, :corrected(_, _) | :withdrawn(_))
 }
 
@@ -151,5 +154,6 @@ pub spec fn counted_in_last_day(history: [Entry], author_id: Str, now: Moment) -
 // been set back.
 pub proof fn any_day_has_room(history: [Entry], author_id: Str, now: Moment, start: Moment) {
   require counted_in_last_day(history, author_id, now) < 100 and 0s <= now - start < 24h
-  claim history.count(entry => is_counted_for(entry, author_id) and 0s <= entry.at - start < 24h) < 100
+  claim history.count(entry => is_counted_for(entry, author_id) and 0s <= entry.at - start < 24h)
+    < 100
 }
