@@ -10,6 +10,7 @@ import server/compression
 import server/config
 import server/earlier_pages
 import server/http
+import server/members
 import server/private_rows
 import server/saved_state
 import ./access
@@ -27,6 +28,10 @@ claim never uses private_rows.read_as except [
 ]
 
 claim never uses private_rows.Private.read_for_index except [state.LotIndexes.add_keys]
+
+// These are the two ways to undo disabling someone, and each function claims who may use it so.
+claim never uses members.enable except [people.set_disabled]
+claim never uses members.withdraw_invitation except [people.withdraw]
 
 fn main() {
   system.private_file_modes()  // so that this machine's other users can't read what it saves
