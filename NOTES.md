@@ -3,7 +3,6 @@
 ## Open questions about the spec
 The brief is silent on these, so each says what the app does today.
 
-- **May a lead enable someone whom an admin disabled?** Yes, if they're a driver or dock staff. The alternative is that only an admin enables people.
 - **Does a reload count as reading?** Yes. It opens each lot afresh, and nothing is then marked as unread. The alternative is for the server to save how far each lead has read.
 - **Whose time zone are times typed in?** The device's. If that's wrong, a spell can land on top of another and add no warm time. The alternative is one zone for the whole depot.
 - **May dock staff correct other people's spells?** Yes, and so may a quality lead. The brief limits only drivers, and every correction carries a name and a reason. A lead may release a lot that she has corrected.
@@ -28,6 +27,7 @@ The brief is silent on these, so each says what the app does today.
 11. A driver never corrects or withdraws a spell that someone else has corrected, whenever that was.
 12. No invitation gives two people one name.
 13. Nobody makes more than 100 counted entries on a lot in 24 hours. That limit never stops anyone else's entry, the ending of a spell, or a decision.
+14. Only an admin enables a person, whoever disabled them.
 
 | | Driver | Dock staff | Quality lead | Admin |
 |-|-|-|-|-|
@@ -39,7 +39,9 @@ The brief is silent on these, so each says what the app does today.
 | Release or reject a lot | | | Yes | |
 | Set goods and allowances | | | Yes | |
 | Invite people | | | Drivers | Anyone |
-| Disable or enable people, and withdraw their invitations | | | Drivers and dock staff | Anyone else |
+| Disable people | | | Drivers and dock staff | Anyone else |
+| Enable people | | | | Anyone else |
+| Withdraw an invitation | | | A driver's or dock staff's, unless they're disabled | Anyone else's |
 | Give roles, and load the sample depot | | | | Yes |
 
 ## Other rules that a user would notice

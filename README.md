@@ -38,6 +38,7 @@ These are proved too.
 - The limit refuses an entry only if it counts, and its own author already has 100 that do on that lot. So it never stops anyone else's entry, the ending of a spell, or a decision.
 - A signature opens onto the spells, the journey, the allowance and the warm time that the server showed at those entries, and no later entry changes any of its sheet.
 - A spell is marked just when it differs from how it stood at the latest decision, and the mark has the values that were signed. Every entry is listed with its author and time, a leg as it was entered, and a correction with its old values, its new ones and its reason.
+- Only an admin enables a person, or withdraws the invitation of one who is disabled.
 - Queries and mutations can open a saved lot through only one function, and that gives a driver just the lots that they carried. Asking for any other's sheet is refused in the same words as if it didn't exist. A lot's code, the time of its last entry and whether it's decided can be read without opening it, so hiding those is only tested.
 - The page finds nothing left to read only if each entry was there when she first opened the lot after loading the page, has been marked as read, or was made on that screen. That it counts its own saves, keeps her place while she's on other screens, holds back her buttons and sends the count from when her dialog opened is only tested.
 

@@ -15,6 +15,7 @@ pub type Duty =
   | decide
   | set_goods
   | manage_people
+  | enable_people
   | load_samples
 
 // The first row that matches wins.
@@ -31,6 +32,8 @@ table refusal(duty: Duty, role: Role) -> Text? {
   :set_goods      | _               => "Only a quality lead can set goods and their allowances."
   :manage_people  | :lead or :admin => none
   :manage_people  | _               => "Only a quality lead or an admin can manage people."
+  :enable_people  | :admin          => none
+  :enable_people  | _               => "Only an admin can enable someone."
   :load_samples   | :admin          => none
   :load_samples   | _               => "Only an admin can load the sample depot."
 }

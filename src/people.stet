@@ -1,13 +1,14 @@
 // What leads and admins do to other people's accounts. Each can change those of a lower rank, and
 // admins can also demote or disable each other. Nobody can change their own, so an admin is always
-// left.
+// left. Only an admin can change one that's disabled.
 //
 // Nothing here sets a password or an address, since whoever can do that can sign in as anyone, and
 // read what's private to them. People choose their own passwords, by a link that's mailed to them.
 import calls
-import server/backend { After, Staff, Tx }
+import server/backend { After, Staff, Tx, User }
 import server/members
 import server/password_reset
+import ./access
 import ./account
 import ./account { UserName }
 import ./account_mail
@@ -44,9 +45,14 @@ export query list(staff: Staff) -> List<Person> {
     role: roles.with_rank(member.role),
     is_invited: member.invited,
     is_disabled: member.disabled,
-    may_change: member.role < staff.role
-      or (member.role == staff.role and staff.role >= Role.admin.rank() and member.id != staff.id),
+    may_change: may_change(staff, member),
   })
+}
+
+fn may_change(staff: Staff, member: members.Member) -> Bool {
+  if member.disabled and not access.may(User.of_staff(staff), :enable_people) { return false }
+  member.role < staff.role
+    or (member.role == staff.role and staff.role >= Role.admin.rank() and member.id != staff.id)
 }
 
 // Adds a member, and mails them a link. Until they've used it, inviting them again sends a new one.
@@ -80,6 +86,10 @@ export mutation withdraw(staff: Staff, edit db: State, edit tx: Tx, id: Text) {
     staff.role == Role.admin.rank()
   }
 
+  if tx.members.get(id)?.disabled == true and not access.may(User.of_staff(staff), :enable_people) {
+    fail calls.forbidden("Only an admin can withdraw the invitation of someone who is disabled.")
+  }
+
   members.withdraw_invitation(edit tx, id, members.as_staff(staff), database)
   db.names.remove(id)
 }
@@ -106,6 +116,7 @@ export mutation set_disabled(
   if is_disabled {
     members.disable(edit tx, id, members.as_staff(staff), database)
   } else {
+    access.permit(User.of_staff(staff), :enable_people)
     members.enable(edit tx, id, members.as_staff(staff), database)
   }
 }
