@@ -318,3 +318,23 @@ test "wherever she goes in between, she's asked to read just what she hasn't" wi
     expect read_sheet(team.ines).signature?.entries_seen == 4
   })
 }
+
+test "a lot's address in small letters opens the same lot, with the same bookmark" with test_tabs {
+  play(() => {
+    team = open_depot(allowance: 60)
+    tab = team.ines.open_tab("/lots/l-1")
+    expect tab.is_visible("L-1 · Salmon")
+    tab.click("Control room")
+    team.dev.send(Server.spells.record("L-1", warm(clock(7, 0), clock(7, 10))))
+    tab.click("L-1")
+    wait(3s)
+    expect tab.is_disabled("Release")
+      and tab.texts(css(".unread strong")) == ["Dev recorded spell 1"]
+    for label in ["I've read this", "Release", "Sign and release"] { tab.click(label) }
+    expect read_sheet(team.ines).summary.standing is :released
+
+    (hidden, missing) = (team.mia.open_tab("/lots/l-1"), team.mia.open_tab("/lots/no-such"))
+    expect hidden.is_visible("There's no such lot among those that you can see.")
+    expect hidden.screen() == missing.screen()
+  })
+}
