@@ -1,10 +1,14 @@
+import calls { Edit, Seen }
 import test_tabs { css }
 import server/scenarios { becomes_true }
 import ./account { signed_in }
-import ./depot { open_depot }
-import ./lot { clock }
+import ./board
+import ./decisions
+import ./depot { having_read, open_depot }
+import ./lot { clock, warm }
 import ./main { play }
 import ./people { invited }
+import ./spells
 
 with scenarios
 
@@ -14,6 +18,35 @@ test "two lots can't share a code, whatever its case" {
     leg = NewLeg { place: "Bay 1", since: clock(8, 0) }
     expect team.omar.send(Server.journeys.register("l-2", team.salmon_id, "", leg)) == "L-2"
     expect team.register("l-1") fails e and e.message == "L-1 is already registered."
+  })
+}
+
+test "a code in any case reaches the one lot, through every call and at every address"
+    with test_tabs {
+  play(() => {
+    (team, code) = (open_depot(), each("sal-9x", "Sal-9X", "SAL-9X"))
+    team.register("sAl-9x")
+    (running, ended) = (warm(clock(8, 30), none), warm(clock(8, 30), clock(9, 0)))
+    shorter = warm(clock(8, 40), clock(9, 0))
+    team.dev.send(Server.spells.record(code, running))
+    team.dev.send(Server.spells.end(code, 1))
+    _ = team.dev.send(Server.spells.correct(code, 1, Edit.of(ended, shorter), "Misread"))
+    team.dev.send(Server.spells.withdraw(code, 1, Seen.of(shorter), "Wrong lot"))
+    team.omar.send(Server.journeys.add_leg(code, NewLeg { place: "Bay 1", since: clock(8, 0) }))
+    team.omar.send(Server.journeys.withdraw_leg(code, 2, "Wrong bay"))
+    team.ines.send(Server.decisions.reject(having_read(7, code: code), "Spoiled"))
+    team.ines.send(Server.decisions.release(having_read(8, code: code), ""))
+    expect team.ines.send(Server.board.lots()).map(it => it.code) == ["L-1", "SAL-9X"]
+
+    tab = team.ines.open_tab("/lots/{code}/signed/9")
+    expect tab.is_visible("SAL-9X · Salmon") and tab.count(css(".history li")) == 9
+    expect tab.title() == "SAL-9X as signed · Time Out of Cold"
+    expect tab.attribute("See the lot as it is now", "href") == "/lots/SAL-9X"
+
+    tab.visit("/lots/{code}")
+    expect tab.is_visible("SAL-9X · Salmon") and tab.title() == "SAL-9X · Time Out of Cold"
+    tab.click("Add a leg")
+    expect tab.is_visible("SAL-9X has moved")
   })
 }
 

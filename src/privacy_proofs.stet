@@ -36,9 +36,10 @@ pub fn a_hidden_lot_is_like_none(
 ) -> ProofOnly<Bool> fails nothing {
   claim result
 
-  db.lots.remove(code)
+  key = code.upper_ascii()
+  db.lots.remove(key)
   without = outcome(() => reply_to(db, user, code, request))
-  db.lots.put(code, Private(code, hidden))
+  db.lots.put(key, Private(key, hidden))
   beside = outcome(() => reply_to(db, user, code, request))
   prove without is :refused(_)
   proof_only(
@@ -48,12 +49,13 @@ pub fn a_hidden_lot_is_like_none(
   )
 }
 
-// A server that showed nobody anything would pass that too.
+// A server that showed nobody anything would pass that too. The code may be in either case.
 pub fn others_get_the_lot(edit db: State, user: User, code: Text, saved: Lot) -> ProofOnly<Bool>
     fails nothing {
   claim result
 
-  db.lots.put(code, Private(code, saved))
+  key = code.upper_ascii()
+  db.lots.put(key, Private(key, saved))
   found = outcome(() => access.find_lot(db, user, code))
   is_staff = [Role.dock, Role.lead, Role.admin].any(role => role.rank() == user.role)
   proof_only(

@@ -33,11 +33,15 @@ pub data ShownSpell {
 pub type SinceSigned = same | added | changed(was: Spell) | withdrawn(was: Spell)
 
 export query current(user: User, db: State, code: Text) -> Sheet {
+  claim if succeeds { result.summary.code == code.upper_ascii() }
+
   sheet_for(user, code, access.find_lot(db, user, code))
 }
 
 // The lot just as it was when the decision in this entry was signed, whatever has happened since.
 export query as_signed(user: User, db: State, code: Text, entry_number: Size) -> Sheet {
+  claim if succeeds { result.summary.code == code.upper_ascii() }
+
   found = access.find_lot(db, user, code)
   if entry_number == 0 or history.signature_at(found, entry_number - 1) is none {
     fail calls.not_found("That entry isn't a release or a rejection.")
