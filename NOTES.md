@@ -62,7 +62,8 @@ The brief is silent on these, so each says what the app does today.
 - A lot is nearly spent, and glows amber, once a quarter or less of its allowance is left.
 - A driver has carried a lot if a leg of its journey names them. Withdrawing that leg takes the lot from their sight, and their spells still count.
 - The highest temperature of a spell is there for the lead to read. It doesn't change the count.
-- Two lots can't share a code, whatever its case, and two kinds of goods can't share a name.
+- A code ignores case. Two lots can't share one, and a lot's address and its signatures' addresses open it in either case, with the code shown in capitals.
+- Two kinds of goods can't share a name.
 - The page goes by the server's clock, and not the device's. A form suggests the time only once the server has confirmed it, and otherwise leaves it blank.
 - Times are shown and typed in the time zone of the reader's device.
 - When the clocks go back, a spell's or a leg's time that came twice is shown with which it was. A spell's end isn't taken as the second until that has come, and a leg's typed time is taken as the first.

@@ -39,7 +39,7 @@ These are proved too.
 - A signature opens onto the spells, the journey, the allowance and the warm time that the server showed at those entries, and no later entry changes any of its sheet.
 - A spell is marked just when it differs from how it stood at the latest decision, and the mark has the values that were signed. Every entry is listed with its author and time, a leg as it was entered, and a correction with its old values, its new ones and its reason.
 - Only an admin enables a person, or withdraws the invitation of one who is disabled.
-- Queries and mutations can open a saved lot through only one function, and that gives a driver just the lots that they carried. Asking for any other's sheet is refused in the same words as if it didn't exist. A lot's code, the time of its last entry and whether it's decided can be read without opening it, so hiding those is only tested.
+- Queries and mutations can open a saved lot through only one function, and that gives a driver just the lots that they carried, whatever the case of the code. Asking for any other's sheet is refused in the same words as if it didn't exist. A lot's code, the time of its last entry and whether it's decided can be read without opening it, so hiding those is only tested.
 - The page finds nothing left to read only if each entry was there when she first opened the lot after loading the page, has been marked as read, or was made on that screen. That it counts its own saves, keeps her place while she's on other screens, holds back her buttons and sends the count from when her dialog opened is only tested.
 
 The proofs say nothing of a call that panics, of how long a reply takes, or of what a screen draws. They take Stet's store and the server's clock on trust, and can't stop someone who can edit the server's files. That only an admin gives a role, and that only a lead or an admin sets someone else's name, are checked at each save, and not proved.

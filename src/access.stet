@@ -3,6 +3,7 @@
 import calls
 import server/backend { User }
 import server/private_rows { Private }
+import ../share/lot_code
 import ../share/roles { Role }
 import ./lot { KnownSpell, Lot, Person }
 import ./lot_meaning { has_carried }
@@ -56,7 +57,10 @@ pub fn open(user: User, stored: Private<Lot>) -> Lot? {
 
 // A lot that the user may not see gets the same answer as one that doesn't exist.
 pub fn find_lot(db: State, user: User, code: Str) -> Lot {
-  if db.lots.get(code) is some(stored) and open(user, stored) is some(found) { return found }
+  if db.lots.get(lot_code.as_saved(code)) is some(stored) and open(user, stored) is some(found) {
+    return found
+  }
+
   fail calls.not_found("There's no such lot among those that you can see.")
 }
 

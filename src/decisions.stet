@@ -2,6 +2,7 @@
 import calls { Seen }
 import server/backend { Tx, User }
 import ../share/allowance { obstacle_to_release }
+import ../share/lot_code
 import ../share/roles { Role }
 import ../share/spell { Reason }
 import ./access
@@ -16,6 +17,12 @@ pub data Reading { code: Text, entry_count: Int }
 
 export mutation release(user: User, edit db: State, edit tx: Tx, seen: Seen<Reading>, note: Note) {
   claim if succeeds and state.are_all_sound((old db).lots) { state.are_all_sound(db.lots) }
+
+  // It saves her decision on that lot, and touches no other.
+  claim if succeeds {
+    db.lots.differs_only_at((old db).lots, lot_code.as_saved(seen.value.code))
+      and state.ends_with_decision(db.lots, lot_code.as_saved(seen.value.code))
+  }
 
   // It's refused for these reasons, and no others.
   claim if access.find_lot(old db, user, seen.value.code) returns was {

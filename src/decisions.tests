@@ -335,6 +335,6 @@ test "a lot's address in small letters opens the same lot, with the same bookmar
 
     (hidden, missing) = (team.mia.open_tab("/lots/l-1"), team.mia.open_tab("/lots/no-such"))
     expect hidden.is_visible("There's no such lot among those that you can see.")
-    expect hidden.screen() == missing.screen()
+    expect hidden.screen().replace("/lots/l-1", "/lots/no-such") == missing.screen()
   })
 }

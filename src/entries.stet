@@ -2,6 +2,7 @@
 import calls
 import server/backend { Tx }
 import server/private_rows { Private }
+import ../share/lot_code
 import ../share/roles
 import ./account
 import ./lot { Entry, Event, Lot, Person }
@@ -29,7 +30,8 @@ pub fn append(edit db: State, tx: Tx, code: Str, take changed: Lot, event: Event
   author = Person { id: tx.user_id, name: account.name_of(db, tx.user_id) }
   changed.history.push(Entry { at: tx.now, author, role: roles.with_rank(tx.role), event })
   proof soundness.stays_sound(old changed, changed)
-  db.lots.put(code, Private(code, changed))
+  key = lot_code.as_saved(code)
+  db.lots.put(key, Private(key, changed))
 }
 
 const year_2000 = Moment.from_seconds(946_684_800)

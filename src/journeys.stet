@@ -34,7 +34,7 @@ export mutation register(
   first_leg: NewLeg,
 ) -> Text {
   access.permit(user, :keep_journeys)
-  key = code.upper_ascii()
+  key = lot_code.as_saved(code)
   if db.lots.has(key) {
     fail calls.invalid("{key} is already registered.", field: "code")
   }
@@ -45,7 +45,7 @@ export mutation register(
   entries.append(
     edit db,
     tx,
-    key,
+    code,
     Lot { product: chosen.product, load, history: [] },
     :registered(leg),
   )

@@ -1,6 +1,7 @@
 // All that's shown when someone opens a lot.
 import calls
 import server/backend { User }
+import ../share/lot_code
 import ../share/spell { Spell }
 import ./access
 import ./history { ShownEntry, Signature }
@@ -59,7 +60,7 @@ fn sheet_for(user: User, code: Str, saved: Lot) -> Sheet {
 
   signed_spells = saved.as_last_signed()?.spells()
   Sheet {
-    summary: Summary(code, saved),
+    summary: Summary(lot_code.as_saved(code), saved),
     spells: saved.spells().map(known => ShownSpell {
       number: known.number,
       spell: known.spell,

@@ -193,6 +193,10 @@ pub spec fn are_all_sound(lots: Lots) -> Bool {
   }
 }
 
+pub spec fn ends_with_decision(lots: Lots, code: Str) -> Bool {
+  open(lots.row(code))?.history.last()?.event is some(:decided(_))
+}
+
 pub proof fn a_new_register_is_sound() { claim are_all_sound(State {}.lots) }
 
 fn is_one_entry_on(was: Lot, now: Lot) -> Bool {

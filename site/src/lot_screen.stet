@@ -17,28 +17,29 @@ import ./standing_banner { StandingBanner }
 // By code. A lead may look at other screens before she signs, and returning isn't reading again.
 var bookmarks = Map<Text, Bookmark>()
 
-view LotScreen(code: Text) at "/lots/{code}" in Shell {
+view LotScreen(typed_code: Text) at "/lots/{typed_code}" in Shell {
   live me = await Server.account.me()
-  live shown = await Server.sheet.current(code)
+  live shown = await Server.sheet.current(typed_code)
+  live code = @shown.summary.code
   live may_move = @me.duties.has(:keep_journeys)
   live is_released = @shown.summary.standing is :released
-  var bookmark = @bookmarks.get(code) else Bookmark(@shown.entries.size)
+  var bookmark = @bookmarks.get(@code) else Bookmark(@shown.entries.size)
 
   task keep_bookmark {
     restart on @bookmark
 
-    @bookmarks[code] = @bookmark
+    @bookmarks[@code] = @bookmark
   }
 
-  <title>"{code} · Time Out of Cold"</title>
+  <title>"{@code} · Time Out of Cold"</title>
   <header>
     <LotHeading lot={@shown.summary}/>
     if @me.duties.has(:report_spells) {
-      <ReportButtons code={code} is_released={@is_released} on.save={@bookmark.count_save()}/>
+      <ReportButtons code={@code} is_released={@is_released} on.save={@bookmark.count_save()}/>
     }
   </header>
   for spell in @shown.spells if spell.spell.until is none and not spell.is_withdrawn {
-    <RunningSpell code={code} shown={spell} on.save={@bookmark.count_save()}/>
+    <RunningSpell code={@code} shown={spell} on.save={@bookmark.count_save()}/>
   }
   <StandingBanner shown={@shown}>
     if @me.duties.has(:decide) {
@@ -55,7 +56,7 @@ view LotScreen(code: Text) at "/lots/{code}" in Shell {
             <small class="muted overruled">{overruled_text(corrector)}</small>
           } else {
             <SpellButtons
-              code={code}
+              code={@code}
               shown={spell}
               is_released={@is_released}
               on.save={@bookmark.count_save()}
@@ -66,14 +67,14 @@ view LotScreen(code: Text) at "/lots/{code}" in Shell {
       <JourneyList journey={@shown.summary.journey}>
         view actions(leg) {
           if @may_move {
-            <WithdrawLegButton code={code} leg={leg} on.save={@bookmark.count_save()}/>
+            <WithdrawLegButton code={@code} leg={leg} on.save={@bookmark.count_save()}/>
           }
         }
         if @may_move {
-          <AddLegButton code={code} on.save={@bookmark.count_save()}/>
+          <AddLegButton code={@code} on.save={@bookmark.count_save()}/>
         }
       </JourneyList>
     </div>
-    <HistoryList code={code} entries={@shown.entries}/>
+    <HistoryList code={@code} entries={@shown.entries}/>
   </div>
 }

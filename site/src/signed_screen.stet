@@ -10,17 +10,18 @@ import ./layout { Shell }
 import ./lot_overview { AllowancePanel, LotHeading }
 import ./spell_list { SpellList }
 
-view SignedScreen(code: Text, entry: Size) at "/lots/{code}/signed/{entry}" in Shell {
-  live signed = await Server.sheet.as_signed(code, entry)
-  live current = await Server.sheet.current(code)
+view SignedScreen(typed_code: Text, entry: Size) at "/lots/{typed_code}/signed/{entry}" in Shell {
+  live signed = await Server.sheet.as_signed(typed_code, entry)
+  live current = await Server.sheet.current(typed_code)
+  live code = @current.summary.code
   live later = @current.entries.size - entry
 
   signature = @signed.signature else return
 
-  <title>"{code} as signed · Time Out of Cold"</title>
+  <title>"{@code} as signed · Time Out of Cold"</title>
   <header>
     <LotHeading lot={@signed.summary}/>
-    <a class="button" href="/lots/{code}">"See the lot as it is now"</a>
+    <a class="button" href="/lots/{@code}">"See the lot as it is now"</a>
     <button on.click={Window.print()}><Icon name={icons.printer}/>"Print"</button>
   </header>
   <div class="banner">
@@ -42,6 +43,6 @@ view SignedScreen(code: Text, entry: Size) at "/lots/{code}/signed/{entry}" in S
       <SpellList spells={@signed.spells} as_of={signature.at}/>
       <JourneyList journey={@signed.summary.journey}/>
     </div>
-    <HistoryList code={code} entries={@signed.entries}/>
+    <HistoryList code={@code} entries={@signed.entries}/>
   </div>
 }
