@@ -1,4 +1,4 @@
-import test_tabs { css }
+import test_tabs { BrowserTab, css }
 import server/scenarios { becomes_true, wait }
 import ./account { signed_in }
 import ./decisions
@@ -89,5 +89,37 @@ test "a card draws the allowance along the journey, beside the line that she sig
       == "0.0,0.0 8.3,0.0 16.7,25.0 37.5,25.0 50.0,62.5 62.5,75.0 100.0,75.0"
     expect tab.attribute(css("polyline.signed"), "points")
       == "0.0,0.0 8.3,0.0 16.7,25.0 50.0,25.0 100.0,25.0"
+  })
+}
+
+// ## Long journeys
+
+fn is_any_label_cut(tab: BrowserTab) -> Bool {
+  tab.overflows_horizontally(css("html, .lot-card, .lot-card header *, .stretches, .stretches *"))
+}
+
+test "with ten legs, a card names the last and cuts no figure, and the lot's screen gives each" {
+  set_time_limit(2m)
+  play(() => {
+    team = open_depot(allowance: 60)
+    var labels: List<Text> = ["Truck 7", "No spells"]
+    for hub in 1..=9 {
+      since = clock(5, 20 * hub)
+      team.omar.send(Server.journeys.add_leg("L-1", NewLeg { place: "Hub {hub}", since }))
+      team.omar.send(Server.spells.record("L-1", warm(since + 1m, since + 12m)))
+      labels.extend(["Hub {hub}", "−11 min"])
+    }
+
+    tab = team.ines.open_tab("/")
+    for width in [1440, 390] {
+      tab.resize(width, 900)
+      tab.visit("/")
+      expect tab.is_visible("1 h 39 min used of 1 h") and tab.is_visible("Hub 9")
+      expect not is_any_label_cut(tab)
+
+      tab.click("L-1")
+      expect tab.texts(css(".stretches span")) == labels
+      expect not is_any_label_cut(tab)
+    }
   })
 }
