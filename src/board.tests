@@ -123,3 +123,33 @@ test "with ten legs, a card names the last and cuts no figure, and the lot's scr
     }
   })
 }
+
+// The first leg's spell has run for decades, and each later one's for a minute.
+test "no journey, place or figure is long enough to be cut short, on any screen" {
+  set_time_limit(5m)
+  play(() => {
+    team = open_depot(allowance: 525_599)
+    team.dev.send(Server.spells.record("L-1", warm(clock(-230_000, 1), clock(5, 1))))
+    place = each("Cold room at the north end of the Harbor Road depot, bay ", "W".repeat(58))
+    var legs = 1, tab = team.ines.open_tab("/")
+    for goal in [2, 3, 4, 7, 30] {
+      while legs < goal {
+        legs += 1
+        (here, since) = ("{place}{legs}", clock(5, 5 * legs))
+        team.omar.send(Server.journeys.add_leg("L-1", NewLeg { place: here, since }))
+        team.omar.send(Server.spells.record("L-1", warm(since, since + 1m)))
+      }
+
+      // The time before the first leg has a label too.
+      for (address, least_labels) in [("/", 1), ("/lots/L-1", legs + 1)] {
+        tab.visit(address)
+        expect tab.count(css(".stretches li")) >= least_labels
+        expect tab.texts(css(".stretches li:last-child span")) == ["{place}{legs}", "−1 min"]
+        for width in [360, 800, 1440] {
+          tab.resize(width, 900)
+          expect not is_any_label_cut(tab)
+        }
+      }
+    }
+  })
+}
