@@ -60,6 +60,7 @@ The brief is silent on these, so each says what the app does today.
 - Any entry that comes while her signing dialog is open, even her own, gets that signature refused.
 - A released or rejected lot leaves the control room 48 hours after its last entry. It's always under All lots.
 - A lot is nearly spent, and glows amber, once a quarter or less of its allowance is left.
+- A card always names where the lot is now, and never cuts a figure or a place short. It has up to three labels, so on a longer journey it sums all but the last two legs. The lot's own screen gives each leg in full, as a list if they don't fit under the chart.
 - A driver has carried a lot if a leg of its journey names them. Withdrawing that leg takes the lot from their sight, and their spells still count.
 - The highest temperature of a spell is there for the lead to read. It doesn't change the count.
 - A code ignores case. Two lots can't share one, and a lot's address and its signatures' addresses open it in either case, with the code shown in capitals.

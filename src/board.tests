@@ -114,7 +114,9 @@ test "with ten legs, a card names the last and cuts no figure, and the lot's scr
     for width in [1440, 390] {
       tab.resize(width, 900)
       tab.visit("/")
-      expect tab.is_visible("1 h 39 min used of 1 h") and tab.is_visible("Hub 9")
+      expect tab.is_visible("1 h 39 min used of 1 h")
+      expect tab.texts(css(".stretches span"))
+        == ["Earlier legs", "−1 h 17 min", "Hub 8", "−11 min", "Hub 9", "−11 min"]
       expect not is_any_label_cut(tab)
 
       tab.click("L-1")

@@ -3,8 +3,7 @@
 import ../../share/warm_time { Minute, Span, all_time, minute_of }
 import ../../src/summary { ShownLeg }
 
-// `leg` is none for the time before the first leg.
-pub data Stretch { leg: ShownLeg?, window: Span }
+pub data Stretch { label: Text, window: Span }
 
 // Cuts time into one stretch for each leg. Between them, they cover all of `spans`.
 pub fn stretches(journey: [ShownLeg], spans: [Span], now: Moment) -> List<Stretch> {
@@ -14,14 +13,29 @@ pub fn stretches(journey: [ShownLeg], spans: [Span], now: Moment) -> List<Stretc
 
   var cut = List<Stretch>()
   if starts.first() != first {
-    cut.push(Stretch { leg: none, window: Span { from: first, to: starts.first() else last } })
+    cut.push(Stretch {
+      label: "No leg entered",
+      window: Span { from: first, to: starts.first() else last },
+    })
   }
 
   for i, leg in journey {
-    cut.push(Stretch { leg, window: Span { from: starts[i], to: starts.get(i + 1) else last } })
+    cut.push(Stretch {
+      label: leg.place,
+      window: Span { from: starts[i], to: starts.get(i + 1) else last },
+    })
   }
 
   cut
+}
+
+// A card has room for three labels. So it keeps the last two stretches, and joins any others.
+pub fn for_card(cut: [Stretch]) -> List<Stretch> {
+  claim result.size <= 3 and result.last() == cut.last()
+
+  if cut.size <= 3 { return cut }
+  window = Span { from: cut[0].window.from, to: cut[cut.size - 3].window.to }
+  [Stretch { label: "Earlier legs", window }, cut[cut.size - 2], cut[cut.size - 1]]
 }
 
 pub fn position(cut: [Stretch], minute: Minute) -> F64 {

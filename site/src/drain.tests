@@ -22,7 +22,8 @@ test "the legs' minutes add up to the total, and the line runs from edge to edge
   now: u8,
 ) {
   spans = pairs.map(((from, length)) => Span { from, to: Int(from) + length + 1 })
-  cut = stretches(journey_from(starts), spans, at_minute(now))
+  each_leg = stretches(journey_from(starts), spans, at_minute(now))
+  cut = each(each_leg, for_card(each_leg))
   expect cut.sum(it => warm_minutes(spans, window: it.window)) == warm_minutes(spans)
   expect spending(cut, spans) == cut.map(it => Int(warm_minutes(spans, window: it.window)))
   for minute, used in running_totals(cut, spans) {

@@ -27,9 +27,14 @@ polyline { fill: none; stroke-width: 2; stroke-linejoin: round; vector-effect: n
 .bars { display: grid; grid-template-columns: 100%; gap: 3px; margin-top: 0.6rem }
 .bars div { grid-column: 1; min-width: 3px; height: 6px; border-radius: 3px; background: var(--level); print-color-adjust: exact }
 
-.stretches { display: grid; grid-auto-flow: column; grid-auto-columns: minmax(0, 1fr); margin: 0.5rem 0 0; padding: 0; list-style: none }
-.stretches li { margin: 0; padding-inline: 0.5rem 0.2rem; border-inline-start: 1px solid var(--input); line-height: 1.35; overflow: hidden }
-.stretches span { display: block; overflow: hidden; text-overflow: ellipsis; white-space: nowrap }
-.large .stretches span { white-space: normal }
+/* Labels wrap, and are never cut short. */
+.stretches { display: flex; flex-wrap: wrap; row-gap: 0.5rem; margin: 0.5rem 0 0; padding: 0; list-style: none }
+.stretches li { flex: 1 1 0; min-width: 0; margin: 0; padding-inline: 0.5rem 0.2rem; border-inline-start: 1px solid var(--input); line-height: 1.35 }
+.stretches span { display: block }
+.stretches span:not(.spent) { overflow-wrap: anywhere }
+
+/* If there isn't room for each label under its stretch, this basis is huge, and they become a list. */
+.large .stretches li { flex-basis: calc((var(--count) * 5.5rem - 100%) * 9999) }
+
 .spent { color: var(--level); font-weight: 600 }
 .spent.nothing { color: var(--muted-foreground); font-weight: 400 }

@@ -4,12 +4,13 @@ import ../../share/warm_time { Span, warm_minutes }
 import ../../src/summary { Summary }
 import ./drain { Stretch }
 
-// `is_large` adds the scale, and a bar for each spell.
+// `is_large` adds the scale and a bar for each spell, and labels every leg.
 pub view DrainChart(lot: Summary, now: Moment, is_large: Bool = false) {
   live allowed = lot.product.allowance
   live spans = lot.spells.map(spell => spell.span(now))
   live signed_spans = (lot.signed_spells else []).map(spell => spell.span(now))
-  live cut = drain.stretches(lot.journey, @spans + @signed_spans, now)
+  live each_leg = drain.stretches(lot.journey, @spans + @signed_spans, now)
+  live cut = if is_large { @each_leg } else { drain.for_card(@each_leg) }
   live used = warm_minutes(@spans)
   live spending = drain.spending(@cut, @spans)
 
@@ -41,11 +42,11 @@ pub view DrainChart(lot: Summary, now: Moment, is_large: Bool = false) {
       <div class="tip" style.top="{height(@used, @depth)}%"></div>
     </div>
     if is_large { <SpellBars cut={@cut} spans={@spans}/> }
-    <ol class="stretches">
+    <ol class="stretches" style.--count="{@cut.size}">
       for i, stretch in @cut key i {
         spent = @spending[i]
         <li>
-          <span>{stretch.leg?.place else "No leg entered"}</span>
+          <span>{stretch.label}</span>
           <span class="spent" class.nothing={spent == 0}>
             if spent == 0 { "No spells" } else { "−{minutes_text(spent)}" }
           </span>
