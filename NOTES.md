@@ -1,26 +1,19 @@
 # Notes
 
 ## Open questions about the spec
-The brief is silent on these, so each says what the app does today.
+Each says what the app does today.
 
-- **Does a reload count as reading?** Yes. It opens each lot afresh, and nothing is then marked as unread. The alternative is for the server to save how far each lead has read.
-- **Whose time zone are times typed in?** The device's. If that's wrong, a spell can land on top of another and add no warm time. The alternative is one zone for the whole depot.
-- **May dock staff correct other people's spells?** Yes, and so may a quality lead. The brief limits only drivers, and every correction carries a name and a reason. A lead may release a lot that she has corrected.
-- **Is the admin a quality lead?** No. An admin gives out roles and can read every lot, but can't record, correct or release. An admin could still invite a second account of their own as a lead.
-- **Does a late report that adds no warm time put a lot back on hold?** Yes. Any new, corrected or withdrawn spell does, since she didn't see it. A new leg of the journey doesn't, or no released lot could leave. Nor does withdrawing a leg that she signed for, which is in the history but isn't marked as a change.
-- **Is a lot that has used exactly its allowance over it?** No. It can be released.
-- **What becomes of a lot that can't ship?** A quality lead rejects it, with a reason. It stays rejected, whatever is reported later, unless a lead releases it.
-- **What if a lot is registered with the wrong code or goods?** Those never change, since the allowance depends on them. A lead rejects it, and it's registered again under another code.
-- **Which time is meant when the clocks show it twice?** Whichever makes the spell longer, unless the person picks the other on the form. Someone who ignores the question may overcount by an hour. They may also undercount by nearly an hour, if they type the end from a watch that's over a minute fast, since the second time then hasn't come. The alternative is to make them choose.
+- **May a lead withdraw the invitation of someone who is disabled?** No, since she could then invite them afresh, and only an admin may let them back in. An admin can withdraw it.
+- **May the sample depot add a second person of one name?** No. It's refused if someone already has the name of one of its people.
 
 ## Rules that must always hold
 1. A minute out of cold counts once, however many spells cover it.
 2. Nothing in a lot's history is ever changed or erased, and nor is a lot. A mistake is put right by a new entry, which says why.
 3. Each entry carries the name and role of the person who made it, and the server's time. The only exception is the sample lots, which an admin can load into an empty register, and which are marked as samples for good.
-4. Only a quality lead releases or rejects a lot.
+4. Only a quality lead releases or rejects a lot. An admin isn't one, and makes no entries.
 5. A lot isn't released while it's over its allowance, or while it's still out of cold. No lot that stands released is either.
 6. A release is tied to the entries that the lead saw. If there's been another since, it's refused.
-7. A spell that's reported, corrected or withdrawn after a release puts the lot back on hold.
+7. A spell that's reported, corrected or withdrawn after a release puts the lot back on hold, even if it adds no warm time.
 8. A driver sees only the lots that they carried, and can't tell that any other exists.
 9. A driver records spells only on those lots, and ends, corrects or withdraws only the spells that they recorded.
 10. Only a quality lead sets an allowance, apart from the samples', and a lot keeps the one that it was registered with.
@@ -48,15 +41,18 @@ The brief is silent on these, so each says what the app does today.
 - Nobody joins without an invitation. Inviting someone again sends a new link, and only an admin can change their role that way.
 - An invitation is refused in a name that anyone else has, whether they're working, invited or disabled, and no mail goes. The same address can be invited again under its own name, and withdrawing an invitation frees its name.
 - Names, of people and of goods, are compared ignoring case, spaces and invisible characters. Twins that were saved before that keep their names and keep working, and every admin that ADMIN_EMAIL adds is called Admin.
-- The sample depot is refused if someone already has the name of one of its people.
 - Time is counted in whole minutes, as a clock shows them. A spell lasts at least a minute.
 - A spell with no end is still running, and drains the allowance until someone ends it. It can't be ended while the server's clock is before its start.
 - No spell or leg can be more than a minute in the future, or before the year 2000. A report is never refused for being late, or for coming before the journey's first leg.
 - Once someone else has corrected a driver's spell, the driver's screen names the last person who did, in place of Correct and Withdraw. Putting the old values back doesn't return it to the driver. Someone else merely ending it doesn't take it from them.
 - A withdrawn spell can't be amended, so it's reported again if it was right after all. A correction has to change something.
 - Every entry counts toward its author's 100, even registering the lot, apart from ending a running spell with Back in cold, releasing and rejecting. It stops counting when it's exactly 24 hours old by the server's clock. The refusal says that nothing was saved, and to ask a colleague. Longer histories that were saved before the limit still open.
-- A lead can take back a release by rejecting the lot.
-- If an entry comes after a lead has opened a lot, she has to mark it as read before she can sign, unless she made it on that screen. That lasts through visits to other screens, until the page is reloaded. Once one of hers has come from another tab or device, she has to mark all of hers.
+- Dock staff and leads may correct anyone's spell, with their name and a reason. A lead may release a lot that she has corrected.
+- A lot that has used exactly its allowance isn't over it, and can be released.
+- A lead rejects a lot that can't ship, with a reason. It stays rejected, whatever is reported later, unless a lead releases it. She can take back a release by rejecting the lot.
+- Adding or withdrawing a leg after a release doesn't put the lot back on hold. It's in the history, but isn't marked as a change.
+- A lot's code and goods never change. If either is wrong, a lead rejects the lot, and it's registered again under another code.
+- If an entry comes after a lead has opened a lot, she has to mark it as read before she can sign, unless she made it on that screen. That lasts through visits to other screens. A reload counts as reading, and opens each lot afresh. Once one of hers has come from another tab or device, she has to mark all of hers.
 - Any entry that comes while her signing dialog is open, even her own, gets that signature refused.
 - A released or rejected lot leaves the control room 48 hours after its last entry. It's always under All lots.
 - A lot is nearly spent, and glows amber, once a quarter or less of its allowance is left.
@@ -67,5 +63,5 @@ The brief is silent on these, so each says what the app does today.
 - Two kinds of goods can't share a name.
 - The page goes by the server's clock, and not the device's. A form suggests the time only once the server has confirmed it, and otherwise leaves it blank.
 - Times are shown and typed in the time zone of the reader's device.
-- When the clocks go back, a spell's or a leg's time that came twice is shown with which it was. A spell's end isn't taken as the second until that has come, and a leg's typed time is taken as the first.
+- When the clocks go back, a spell's or a leg's time that came twice is shown with which it was. A spell's typed time is taken as whichever makes the spell longer, unless the person picks the other on the form. Its end isn't taken as the second until that has come, and a leg's typed time is taken as the first.
 - When the clocks go forward, a spell's time that they skipped is refused.

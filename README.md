@@ -47,13 +47,18 @@ The proofs say nothing of a call that panics, of how long a reply takes, or of w
 Everything else is only tested.
 - That other fair requests succeed, that an entry holds what was sent, that a lot gets the goods that were chosen, and the other limits on each role. src/model.tests compares the server with a plain model.
 - That no list, search or other reply tells a driver of another lot. The timing of live updates can tell them that someone has saved something.
-- What the screens show, draw and print, the order of a journey, each leg's share of the warm time, and the signed totals in a lot's history and on its card.
-- That a device's wrong clock, or a change of the clocks, doesn't shorten a spell, apart from the case in NOTES.md. Nothing can catch a plausible time that's typed from a wrong watch, or on a device that's set to the wrong zone.
+- What the screens show, offer, draw and print, that no label is cut short, the order of a journey, each leg's share of the warm time, and the signed totals in a lot's history and on its card.
+- That a device's wrong clock, or a change of the clocks, doesn't shorten a spell, apart from the cases under Limits.
 - What happens in races, lost replies, crashes and restarts.
 
 ## Limits
 - Names are compared ignoring case, spaces and invisible characters. Look-alike letters from other alphabets aren't caught, such as a Cyrillic е in "Dev", and nor is a name that's typed backward and turned round by an invisible mark.
 - The limit on entries is for each person, lot and day, so a history can still grow long, and a lead's decisions aren't limited at all. Each entry saves its whole lot again, and a lot with thousands takes several seconds to open.
+- A reload opens each lot afresh, so nothing is then marked as unread. The server doesn't save how far a lead has read.
+- Times are typed in the device's zone. If that's wrong, a spell can land on top of another and add no warm time. Nor can anything catch a plausible time from a wrong watch.
+- When the clocks go back, someone who ignores the form's question about the hour that comes twice may overcount by an hour. They may also undercount by nearly an hour, if they type the end from a watch that's over a minute fast, since the second time then hasn't come.
+- Withdrawing a leg after a release neither holds the lot nor is marked as a change, so a lead sees it only in the history.
+- An admin can't release a lot, but could invite a second account of their own as a lead. Likewise, a lead could invite someone who is disabled under another name and address.
 
 ## Reading the code
 - src/lot.stet is a lot and its history. src/state_rules.stet has the rules for every change, and src/access.stet says who may see and do what.
