@@ -92,3 +92,4 @@ fieldset[name=code] { display: contents }
 }
 
 .spell-buttons { --gap: 0.3rem }
+.overruled { min-width: 0; overflow-wrap: anywhere }
