@@ -23,7 +23,7 @@ These are proved of every mutation, and checked again at each save. The entries 
 - No spell or leg is given a time more than a minute in the future.
 - Only a spell or a leg that still stands is amended or withdrawn, and only a running spell is ended.
 - Only a quality lead sets an allowance, apart from the sample's, and a lot keeps the one that it began with.
-- Nobody is given a name that someone else has, apart from an admin that ADMIN_EMAIL adds, and nor are any goods. The sample is left out of the proof, though its people are checked as they're saved. Which names count as the same is only tested.
+- Nobody is given a name that someone else has, and nor are any goods. The exception is a new account that names itself Admin, as each that ADMIN_EMAIL adds does. The sample is left out of the proof, though its people are checked as they're saved. Which names count as the same is only tested.
 - Only a quality lead releases or rejects, and the count of entries that she signs for is all that there are.
 - No lot is released while it's over its allowance or still out of cold.
 - A driver reports only on lots that they carried, and amends only their own spells. They never correct or withdraw one that someone else has corrected.
