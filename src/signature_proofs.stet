@@ -3,6 +3,7 @@
 import server/backend { User }
 import ../share/spell { used_minutes }
 import ./access
+import ./history
 import ./lot { Lot }
 import ./sheet { Sheet }
 import ./state { State }
@@ -76,6 +77,8 @@ pub fn ignores_later_entries(
   if now.as_of(was.history.size) != was { return true }
 
   first = sheet.as_signed(reader, then, code, entry_number) catch _ { return true }
+  prove now.as_of(entry_number) == was.as_of(entry_number)
+  prove history.signature_at(now, entry_number - 1) is not none
   sheet.as_signed(reader, later, code, entry_number) == first
 }
 
