@@ -89,7 +89,7 @@ pub fn apply_to_spells(edit spells: List<KnownSpell>, entry: Entry) {
   }
 }
 
-fn KnownSpell.amend(edit self, amendment: Amendment, author: Person) {
+pub fn KnownSpell.amend(edit self, amendment: Amendment, author: Person) {
   // Correcting a spell doesn't make it the corrector's.
   claim @recorder == old @recorder
 

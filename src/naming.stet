@@ -1,4 +1,4 @@
-// When two names, of people or of goods, count as the same.
+// When two names, of people, goods or places, count as the same.
 import unicode
 
 // Names have the same key if they differ only in case, spaces and invisible characters.
