@@ -15,7 +15,7 @@ const daily_limit = 100
 
 // The author and the time come from the transaction, and never from the browser.
 pub fn append(edit db: State, tx: Tx, code: Str, take changed: Lot, event: Event) {
-  proved require soundness.is_fair(changed, event)
+  proved require soundness.is_fair(changed, event, [])
 
   // Only a person's own entries hold them up, and never when they end a spell or decide.
   claim fails

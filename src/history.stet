@@ -2,7 +2,7 @@
 import ../share/roles { Role }
 import ../share/spell { Spell, used_minutes }
 import ../share/standing { Verdict }
-import ./lot { Decision, Entry, KnownLeg, KnownSpell, Lot }
+import ./lot { Decision, Entry, KnownLeg, KnownSpell, Lot, Shares }
 import ./lot_meaning { are_legs_of, are_spells_of }
 import ./sheet_meaning { shows_entry, tells }
 import ./summary { ShownLeg }
@@ -27,6 +27,10 @@ pub type Happening =
   | corrected(number: Int, was: Spell, now: Spell, reason: Text)
   | withdrawn(number: Int, spell: Spell, reason: Text)
   | decided(Signature)
+  | incident_reported
+  | incident_ended
+  | incident_corrected(reason: Text)
+  | incident_withdrawn(reason: Text)
 
 // `used` is the warm time, in minutes, that the entries she saw added up to.
 pub data Signature {
@@ -62,6 +66,7 @@ pub fn shown_entries(saved: Lot, reader_id: Str) -> List<ShownEntry> {
 
   signed_up_to = saved.last_decision_at() else saved.history.size
   var shown = List<ShownEntry>(), spells = List<KnownSpell>(), legs = List<KnownLeg>()
+  var shares = Shares()
   for position, entry in saved.history {
     invariant shown.size == position and are_spells_of(saved.history[..position], spells)
     invariant are_legs_of(saved.history[..position], legs)
@@ -71,20 +76,21 @@ pub fn shown_entries(saved: Lot, reader_id: Str) -> List<ShownEntry> {
       at: entry.at,
       author: entry.author.name,
       role: entry.role,
-      what: describe(saved, position, spells, legs),
+      what: describe(saved, position, spells, legs, shares),
       is_unsigned: position > signed_up_to and entry.is_about_a_spell(),
       is_mine: entry.author.id == reader_id,
     })
 
     lot.apply_to_spells(edit spells, entry)
     lot.apply_to_legs(edit legs, entry)
+    lot.apply_to_shares(edit shares, entry)
   }
 
   shown
 }
 
-// `spells` and `legs` are as they stood just before this entry.
-fn describe(saved: Lot, position: Size, spells: [KnownSpell], legs: [KnownLeg]) -> Happening {
+// `spells`, `legs` and `shares` are as they stood just before this entry.
+fn describe(saved: Lot, position: Size, spells: [KnownSpell], legs: [KnownLeg], shares: Shares) -> Happening {
   proved require position < saved.history.size and are_spells_of(saved.history[..position], spells)
   proved require are_legs_of(saved.history[..position], legs)
   claim tells(saved.history[..position], saved.history[position], result)
@@ -103,6 +109,10 @@ fn describe(saved: Lot, position: Size, spells: [KnownSpell], legs: [KnownLeg]) 
         :withdrawn(reason) => :withdrawn(number, was, reason)
       }
     }
-    :decided(decision) => :decided(Signature(entry, decision, lot.counted(spells)))
+    :decided(decision) => :decided(Signature(entry, decision, lot.counted(spells, shares)))
+    :incident_reported => :incident_reported
+    :incident_amended(:ended(_)) => :incident_ended
+    :incident_amended(:corrected(_, reason)) => :incident_corrected(reason)
+    :incident_amended(:withdrawn(reason)) => :incident_withdrawn(reason)
   }
 }

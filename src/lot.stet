@@ -6,7 +6,7 @@ import ../share/spell { Reason, Spell }
 import ../share/standing { Standing, Verdict }
 import ./lot_meaning {
   are_legs_of, are_spells_of, counted_in_last_day, counts, has_carried, is_counted, is_released,
-  was_last_released, is_spell_withdrawn, last_other_corrector, latest_spell, reports,
+  was_last_released, is_spell_withdrawn, last_other_corrector, latest_share, latest_spell, reports,
 }
 
 pub type Load = Text where it.char_count() <= 100, "Keep this to 100 characters."
@@ -18,8 +18,9 @@ pub type Place = Text
 // `product` is a copy, so a later change to the goods leaves this lot's allowance alone.
 pub data Lot { product: Product, load: Load, history: List<Entry>, is_sample: Bool = false }
 
-// The author's name and role are kept as they were then.
-pub data Entry { at: Moment, author: Person, role: Role, event: Event }
+// The author's name and role are kept as they were then. `shares` are those that the event
+// changed, with their new values, so one action makes one entry.
+pub data Entry { at: Moment, author: Person, role: Role, event: Event, shares: List<Share> = [] }
 pub data Person { id: Text, name: Text }
 
 pub type Event =
@@ -29,11 +30,16 @@ pub type Event =
   | recorded(Spell)
   | amended(number: Int, amendment: Amendment)
   | decided(Decision)
+  | incident_reported
+  | incident_amended(Amendment)
 
 // A leg lasts until the next one begins.
 pub data Leg { place: Place, since: Moment, driver: Person? }
 
 pub type Amendment = ended(Moment) | corrected(spell: Spell, reason: Reason) | withdrawn(Reason)
+
+// The lot's part of the incident with this id. It has a spell for each stay, or none if it's gone.
+pub data Share { incident: Text, place: Place, reporter: Person, spells: List<Spell> }
 
 // The lead had read the first `entries_seen` entries, and those never change.
 pub data Decision { verdict: Verdict, entries_seen: Int, note: Note }
@@ -64,7 +70,10 @@ pub data KnownSpell {
   overruled_by: Person? = none,
 }
 
-pub fn Entry.is_about_a_spell(self) -> Bool { @event is :recorded(_) | :amended(_, _) }
+pub fn Entry.is_about_a_spell(self) -> Bool {
+  @event is not :registered(_) | :moved(_) | :leg_withdrawn(_, _) | :decided(_)
+    or not @shares.is_empty()
+}
 
 pub fn Lot.spells(self) -> List<KnownSpell> {
   claim are_spells_of(@history, result)
@@ -114,15 +123,37 @@ pub fn Lot.spell(self, number: Int) -> KnownSpell? {
   @spells().first_where(known => known.number == number)
 }
 
-// The spells that drain the allowance.
+// The spells that drain the allowance, both its own and its shares'.
 pub fn Lot.counted_spells(self) -> List<Spell> {
   claim every spell: Spell { result.has(spell) == counts(@history, spell) }
 
-  counted(@spells())
+  counted(@spells(), @shares())
 }
 
-pub fn counted(spells: [KnownSpell]) -> List<Spell> {
+pub fn counted(spells: [KnownSpell], shares: Shares) -> List<Spell> {
   spells.filter(known => not known.is_withdrawn).map(known => known.spell)
+    + shares.values().flat_map(share => share.spells)
+}
+
+// ## Shares
+
+// By the incident's id.
+pub type Shares = Map<Text, Share>
+
+pub fn Lot.shares(self) -> Shares {
+  claim every id: Text { result.get(id) == latest_share(@history, id) }
+
+  var shares = Shares()
+  for entry in @history { apply_to_shares(edit shares, entry) }
+  shares
+}
+
+pub fn apply_to_shares(edit shares: Shares, entry: Entry) {
+  for share in entry.shares { shares[share.incident] = share }
+}
+
+pub fn spells_from(shares: Shares, incident_id: Str) -> List<Spell> {
+  shares.get(incident_id)?.spells else []
 }
 
 // ## The journey
@@ -184,7 +215,7 @@ pub fn Lot.standing(self) -> Standing {
 pub fn Event.counts_toward_limit(self) -> Bool {
   claim result == is_counted(self)
 
-  self is not :amended(_, :ended(_)) | :decided(_)
+  self is not :amended(_, :ended(_)) | :incident_amended(:ended(_)) | :decided(_)
 }
 
 // How many of this person's entries still count toward their limit.

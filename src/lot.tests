@@ -64,3 +64,31 @@ test "a change to the spells undoes a release, but not a rejection" {
   expect lot_after([release, late, release]).standing() is :released
   expect lot_after([release, rejection, late]).standing() is :rejected
 }
+
+// Omar's entry, which leaves the lot with these spells from one of his incidents.
+pub fn sharing(event: Event, incident: Str, spells: List<Spell>) -> Entry {
+  entry = entry_by("omar", :dock, event)
+  Entry { ..entry, shares: [Share { incident, place: "Room A", reporter: entry.author, spells }] }
+}
+
+test "each share counts as it last stood, beside the lot's own spells" {
+  (own, first, second) =
+    (warm(clock(5, 0), clock(5, 9)), warm(clock(6, 0), clock(6, 30)), warm(clock(7, 0), none))
+  var lot = lot_after([:recorded(own)])
+  lot.history.extend([
+    sharing(:incident_reported, "a", [first]),
+    sharing(:incident_reported, "b", [first]),
+    sharing(:moved(driven_by("mia")), "a", [first, second]),
+    sharing(:incident_amended(:withdrawn("Twice")), "b", []),
+  ])
+
+  expect lot.counted_spells() == [own, first, second]
+  expect lot.as_of(4).counted_spells() == [own, first, first]
+}
+
+test "a change to a share undoes a release, even if a leg made it" {
+  event = each(Event.incident_reported, Event.moved(driven_by("mia")))
+  var lot = lot_after([verdict_on(1)])
+  lot.history.push(sharing(event, "a", [warm(clock(6, 0), clock(6, 30))]))
+  expect lot.standing() is :back_on_hold
+}

@@ -1,7 +1,7 @@
 // What a history means, for the claims in lot.stet. The mutations and the store's rules both read
 // histories through that file, so this one calls none of its code. It's never run.
 import ../share/spell { Spell }
-import ./lot { Decision, Entry, Event, KnownLeg, KnownSpell, Leg, Person }
+import ./lot { Decision, Entry, Event, KnownLeg, KnownSpell, Leg, Person, Share }
 
 // ## Spells
 
@@ -60,17 +60,39 @@ pub spec fn are_spells_of(history: [Entry], spells: [KnownSpell]) -> Bool {
   }
 }
 
+// A share is as the last entry that names its incident left it.
+pub spec fn latest_share(history: [Entry], incident_id: Str) -> Share? {
+  decreases history.size
+
+  last = try history.last()
+  if last.shares.last_where(share => share.incident == incident_id) is some(share) { return share }
+  latest_share(history[..history.size - 1], incident_id)
+}
+
+pub spec fn shared_spells(history: [Entry], incident_id: Str) -> [Spell] {
+  latest_share(history, incident_id)?.spells else []
+}
+
 // Whether this spell drains the allowance.
 pub spec fn counts(history: [Entry], spell: Spell) -> Bool {
+  is_own_spell(history, spell) or any id: Text { shared_spells(history, id).has(spell) }
+}
+
+spec fn is_own_spell(history: [Entry], spell: Spell) -> Bool {
   any number in 1..=reports(history).size {
     latest_spell(history, number) == spell and not is_spell_withdrawn(history, number)
   }
 }
 
-// A leg or a decision leaves the spells as they were.
+pub spec fn changes_spells(entry: Entry) -> Bool {
+  entry.event is :recorded(_) | :amended(_, _) | :incident_reported | :incident_amended(_)
+    or entry.shares.size > 0
+}
+
+// A decision, or a leg that changes no share, leaves the spells as they were.
 pub proof fn other_entries_leave_spells(history: [Entry], longer: [Entry]) {
   require longer.size == history.size + 1 and longer[..history.size] == history
-  require longer[history.size].event is not :recorded(_) | :amended(_, _)
+  require not changes_spells(longer[history.size])
   claim every spell: Spell { counts(longer, spell) == counts(history, spell) }
 }
 
@@ -110,12 +132,13 @@ pub spec fn are_legs_of(history: [Entry], legs: [KnownLeg]) -> Bool {
 
 // ## Decisions
 
-// A lot is released just when it has a release that no spell or other decision has followed.
+// A lot is released just when it has a release that no spell, share or decision has followed.
 pub spec fn is_released(history: [Entry]) -> Bool {
   any i in 0..history.size {
     history[i].event is :decided(Decision { verdict: :released, .. })
       and every j in i + 1..history.size {
         history[j].event is :registered(_) | :moved(_) | :leg_withdrawn(_, _)
+          and history[j].shares.is_empty()
       }
   }
 }
@@ -130,13 +153,15 @@ pub spec fn was_last_released(history: [Entry]) -> Bool {
 
 // ## The limit on entries
 
-// Everything counts, apart from ending a spell, releasing and rejecting.
+// Everything counts, apart from ending a spell or an incident, releasing and rejecting.
 pub spec fn is_counted(event: Event) -> Bool {
   event is :registered(_)
     | :moved(_)
     | :leg_withdrawn(_, _)
     | :recorded(_)
     | :amended(_, :corrected(_, _) | :withdrawn(_))
+    | :incident_reported
+    | :incident_amended(:corrected(_, _) | :withdrawn(_))
 }
 
 spec fn is_counted_for(entry: Entry, author_id: Str) -> Bool {

@@ -2,7 +2,7 @@
 import ../share/spell { Spell }
 import ./history { Happening, ShownEntry }
 import ./lot { Entry, Leg }
-import ./lot_meaning { is_spell_withdrawn, latest_spell, leg_in, moves, reports }
+import ./lot_meaning { changes_spells, is_spell_withdrawn, latest_spell, leg_in, moves, reports }
 import ./sheet { ShownSpell, SinceSigned }
 import ./summary { ShownLeg }
 
@@ -55,7 +55,7 @@ pub spec fn shows_entry(entries: [Entry], at: Int, shown: ShownEntry, reader_id:
     and shown.author == entry.author.name
     and shown.role == entry.role
     and shown.is_mine == (entry.author.id == reader_id)
-    and shown.is_unsigned == (is_since_signed and entry.event is :recorded(_) | :amended(_, _))
+    and shown.is_unsigned == (is_since_signed and changes_spells(entry))
     and tells(entries[..at], entry, shown.what)
 }
 
@@ -82,6 +82,10 @@ pub spec fn tells(earlier: [Entry], entry: Entry, what: Happening) -> Bool {
       and signature.at == entry.at
       and signature.note == decision.note
       and signature.entries_seen == decision.entries_seen
+    :incident_reported => what is :incident_reported
+    :incident_amended(:ended(_)) => what is :incident_ended
+    :incident_amended(:corrected(_, reason)) => what == :incident_corrected(reason)
+    :incident_amended(:withdrawn(reason)) => what == :incident_withdrawn(reason)
   }
 }
 

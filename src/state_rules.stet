@@ -211,10 +211,13 @@ fn State.is_newly_registered(self, added: Lot) -> Bool {
 fn is_all_by(event: Event, latest: Moment) -> Bool {
   match event {
     :registered(leg) | :moved(leg) => leg.since <= latest
-    :recorded(spell) | :amended(_, :corrected(spell, _)) =>
-      spell.from <= latest and (spell.until else latest) <= latest
-    :amended(_, :ended(until)) => until <= latest
+    :recorded(spell)
+      | :amended(_, :corrected(spell, _))
+      | :incident_amended(:corrected(spell, _)) =>
+        spell.from <= latest and (spell.until else latest) <= latest
+    :amended(_, :ended(until)) | :incident_amended(:ended(until)) => until <= latest
     :amended(_, :withdrawn(_)) | :leg_withdrawn(_, _) | :decided(_) => true
+    :incident_reported | :incident_amended(:withdrawn(_)) => true
   }
 }
 
@@ -226,6 +229,7 @@ fn can_follow(was: Lot, event: Event) -> Bool {
       and (amendment is not :ended(_) or known.spell.until is none)
     :leg_withdrawn(number, _) => was.journey().any(known => known.number == number)
     :registered(_) | :moved(_) | :recorded(_) | :decided(_) => true
+    :incident_reported | :incident_amended(_) => true
   }
 }
 

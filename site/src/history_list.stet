@@ -37,6 +37,10 @@ pub fn deed(what: Happening) -> Text {
     :corrected(number, _, _, _) => "corrected spell {number}"
     :withdrawn(number, _, _) => "withdrew spell {number}"
     :decided(signature) => "{signature.verdict.name} the lot"
+    :incident_reported => "reported an incident"
+    :incident_ended => "ended an incident"
+    :incident_corrected(_) => "corrected an incident"
+    :incident_withdrawn(_) => "withdrew an incident"
   }
 }
 
@@ -64,6 +68,8 @@ pub view Particulars(code: Str, entry: ShownEntry) {
       </p>
       if not signature.note.is_blank() { <blockquote>{signature.note}</blockquote> }
     }
+    :incident_reported | :incident_ended => {}
+    :incident_corrected(reason) | :incident_withdrawn(reason) => <blockquote>{reason}</blockquote>
   }
 }
 
