@@ -31,6 +31,6 @@ pub fn used_minutes(spells: [Spell], now: Moment) -> Size {
 pub fn is_any_running(spells: [Spell]) -> Bool { spells.any(spell => spell.until is none) }
 
 // The server refuses in these words, and the page shows them in place of a spell's buttons.
-pub fn overruled_text(corrector: Str) -> Text {
-  "{corrector} corrected this spell, so you can't correct or withdraw it."
+pub fn overruled_text(corrector: Str, noun: Str) -> Text {
+  "{corrector} corrected this {noun}, so you can't correct or withdraw it."
 }

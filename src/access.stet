@@ -5,6 +5,7 @@ import server/backend { User }
 import server/private_rows { Private }
 import ../share/lot_code
 import ../share/roles { Role }
+import ./incident { Incident }
 import ./lot { KnownSpell, Lot, Person }
 import ./lot_meaning { has_carried }
 import ./state { State }
@@ -77,4 +78,24 @@ pub fn may_amend(user: User, known: KnownSpell) -> Bool {
 // still end that spell, but can't correct or withdraw it.
 pub fn overruled_by(user: User, known: KnownSpell) -> Person? {
   if role_of(user) is :driver and known.recorder.id == user.id { known.overruled_by } else { none }
+}
+
+// ## Incidents
+
+pub fn may_see_incident(user: User, reporter: Person) -> Bool {
+  may(user, :see_everything) or reporter.id == user.id
+}
+
+// An incident that the user may not see gets the same answer as one that doesn't exist.
+pub fn find_incident(db: State, user: User, id: Str) -> Incident {
+  if db.incidents.get(id) is some(found) and may_see_incident(user, found.report.author) {
+    return found
+  }
+
+  fail calls.not_found("There's no such incident among those that you can see.")
+}
+
+// One that a driver reported while they were staff covers lots that they didn't carry.
+pub fn may_amend_incident(user: User, found: Incident) -> Bool {
+  may(user, :report_spells) and (role_of(user) is not :driver or found.driver()?.id == user.id)
 }

@@ -7,6 +7,7 @@ import ./account { signed_in }
 import ./decisions
 import ./depot { having_read, open_depot }
 import ./goods { salmon }
+import ./incidents
 import ./journeys { NewLeg }
 import ./lot { clock, warm }
 import ./main { play }
@@ -79,7 +80,8 @@ const not_for_the_dock = """
   """
 
 const not_for_admins = """
-  /_calls/decisions/* /_calls/goods/* /_calls/journeys/* /_calls/spells/* except /_calls/goods/list
+  /_calls/decisions/* /_calls/goods/* /_calls/incidents/* /_calls/journeys/* /_calls/spells/*
+  except /_calls/goods/list
   """
 
 // This is called for each of two drivers, on one server.
@@ -107,7 +109,8 @@ fn set_up_users(name: Str) -> Customer {
   }
 }
 
-// The lot ends up with a release behind it and a running spell, so that each route has work to do.
+// The lot ends up with a release behind it, a running spell and a running incident, so that each
+// route has work to do.
 fn give_a_lot(name: Str, driver: TestClient, driver_id: Str, lead: TestClient) {
   product_id = lead.send(Server.goods.add(Product { ..salmon, name: "{name} fillets" }))
   leg = NewLeg { place: "{name} truck", since: clock(5, 0), driver_id }
@@ -120,4 +123,9 @@ fn give_a_lot(name: Str, driver: TestClient, driver_id: Str, lead: TestClient) {
   _ = driver.send(Server.spells.correct(code, 1, Edit.of(first, second), "{name} misread"))
   driver.send(Server.spells.withdraw(code, 2, Seen.of(first), "{name} repeated"))
   driver.send(Server.spells.end(code, 3))
+
+  ids = List.filled_by(3, _ => driver.send(Server.incidents.report(leg.place, first)))
+  _ = driver.send(Server.incidents.correct(ids[0], Edit.of(first, second), "{name} misread"))
+  driver.send(Server.incidents.withdraw(ids[1], Seen.of(first), "{name} repeated"))
+  driver.send(Server.incidents.end(ids[2]))
 }

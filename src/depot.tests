@@ -21,12 +21,16 @@ pub data Depot {
 
 // There's one lot, L-1, of salmon. Dev has carried it since 05:00.
 pub fn open_depot(allowance: Allowance = 120) -> Depot {
+  opened = without_lots(allowance)
+  opened.register("L-1")
+  opened
+}
+
+pub fn without_lots(allowance: Allowance) -> Depot {
   ((ines, _), (omar, _)) = (invited("Ines", :lead), invited("Omar", :dock))
   ((dev, dev_id), (mia, mia_id)) = (invited("Dev"), invited("Mia"))
   salmon_id = ines.send(Server.goods.add(Product { ..salmon, allowance }))
-  opened = Depot { ines, omar, dev, mia, dev_id, mia_id, salmon_id }
-  opened.register("L-1")
-  opened
+  Depot { ines, omar, dev, mia, dev_id, mia_id, salmon_id }
 }
 
 pub fn Depot.register(self, code: Str) {

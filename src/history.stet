@@ -90,7 +90,13 @@ pub fn shown_entries(saved: Lot, reader_id: Str) -> List<ShownEntry> {
 }
 
 // `spells`, `legs` and `shares` are as they stood just before this entry.
-fn describe(saved: Lot, position: Size, spells: [KnownSpell], legs: [KnownLeg], shares: Shares) -> Happening {
+fn describe(
+  saved: Lot,
+  position: Size,
+  spells: [KnownSpell],
+  legs: [KnownLeg],
+  shares: Shares,
+) -> Happening {
   proved require position < saved.history.size and are_spells_of(saved.history[..position], spells)
   proved require are_legs_of(saved.history[..position], legs)
   claim tells(saved.history[..position], saved.history[position], result)

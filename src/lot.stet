@@ -160,6 +160,10 @@ pub fn spells_from(shares: Shares, incident_id: Str) -> List<Spell> {
 
 pub data KnownLeg { number: Int, leg: Leg, is_withdrawn: Bool = false }
 
+pub fn Event.is_about_a_leg(self) -> Bool {
+  self is :registered(_) | :moved(_) | :leg_withdrawn(_, _)
+}
+
 // Legs are numbered from 1, in the order that they were entered.
 pub fn Lot.legs(self) -> List<KnownLeg> {
   claim are_legs_of(@history, result)

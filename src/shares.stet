@@ -1,8 +1,9 @@
 // Works out a lot's share of an incident from its journey.
 import ../share/spell { Spell }
 import ./incident { Incident }
-import ./lot { KnownLeg, Leg }
+import ./lot { KnownLeg, Leg, Share, Shares }
 import ./naming
+import ./state { Incidents }
 
 // Which of the legs at a place are meant, by the id of the driver that they name.
 pub type Carriers = anyone | only(Text) | all_but(Text)
@@ -13,6 +14,23 @@ fn Carriers.include(self, leg: Leg) -> Bool {
     :only(id) => leg.driver?.id == id
     :all_but(id) => leg.driver?.id != id
   }
+}
+
+// The shares that have to change, now that a lot has this journey.
+pub fn all_changed(journey: [KnownLeg], carried: Shares, incidents: Incidents) -> List<Share> {
+  var changed = List<Share>()
+  for row in incidents.all() {
+    if if_changed(journey, carried, row.key(), row.value()) is some(share) { changed.push(share) }
+  }
+
+  changed
+}
+
+// Returns a lot's share of an incident, unless it already carries just that.
+pub fn if_changed(journey: [KnownLeg], carried: Shares, id: Str, incident: Incident) -> Share? {
+  spells = share_of(journey, incident)
+  if spells == lot.spells_from(carried, id) { return none }
+  Share { incident: id, place: incident.place, reporter: incident.report.author, spells }
 }
 
 pub fn share_of(journey: [KnownLeg], incident: Incident) -> List<Spell> {

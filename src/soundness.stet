@@ -69,7 +69,9 @@ pub fn passes_inspection(saved: Lot) -> Bool {
 
 pub spec fn is_fair(was: Lot, event: Event, shares: [Share]) -> Bool {
   :decided(decision) = event else return true
-  decision.entries_seen == was.history.size and shares.is_empty() and (decision.verdict is :rejected or is_fit(was))
+  decision.entries_seen == was.history.size
+    and shares.is_empty()
+    and (decision.verdict is :rejected or is_fit(was))
 }
 
 // Testing a lot at its release is enough, since no later entry leaves it released but unfit.

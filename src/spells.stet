@@ -10,19 +10,14 @@ import ./state { State }
 
 export mutation record(user: User, edit db: State, edit tx: Tx, code: Text, spell: Spell) {
   found = access.lot_to_report_on(db, user, code)
-  check_spell(spell, tx.now)
+  check_spell(spell, tx.now, "spell")
   entries.append(edit db, tx, code, found, :recorded(spell))
 }
 
 // Ends a running spell, by the server's clock.
 export mutation end(user: User, edit db: State, edit tx: Tx, code: Text, number: Int) {
   (found, KnownSpell { spell: saved, .. }) = find_spell(db, user, code, number)
-  if saved.until is not none { fail calls.invalid("That spell has already been ended.") }
-  if saved.from > tx.now {
-    fail calls.invalid("By the server's clock, that spell hasn't begun. Check when it started.")
-  }
-
-  until = max(saved.from + 1m, tx.now.round_down(1m))
+  until = end_for(saved, tx.now, "spell")
   entries.append(edit db, tx, code, found, :amended(number, :ended(until)))
 }
 
@@ -40,7 +35,7 @@ export mutation correct(
 
   // An entry that changed nothing would still put a released lot back on hold.
   if corrected == saved { fail calls.invalid("You haven't changed anything.") }
-  check_spell(corrected, tx.now)
+  check_spell(corrected, tx.now, "spell")
   entries.append(edit db, tx, code, found, :amended(number, :corrected(corrected, reason)))
   corrected
 }
@@ -75,16 +70,27 @@ fn find_spell(db: State, user: User, code: Str, number: Int) -> (Lot, KnownSpell
 fn find_spell_to_change(db: State, user: User, code: Str, number: Int) -> (Lot, Spell) {
   (found, known) = find_spell(db, user, code, number)
   if access.overruled_by(user, known) is some(corrector) {
-    fail calls.forbidden(overruled_text(corrector.name))
+    fail calls.forbidden(overruled_text(corrector.name, "spell"))
   }
 
   (found, known.spell)
 }
 
-fn check_spell(spell: Spell, now: Moment) {
-  entries.check_is_past(spell.from, now, "The start of the spell")
+// ## Rules that an incident follows too. A refusal calls it by `noun`.
+
+pub fn end_for(saved: Spell, now: Moment, noun: Str) -> Moment {
+  if saved.until is not none { fail calls.invalid("That {noun} has already been ended.") }
+  if saved.from > now {
+    fail calls.invalid("By the server's clock, that {noun} hasn't begun. Check when it started.")
+  }
+
+  max(saved.from + 1m, now.round_down(1m))
+}
+
+pub fn check_spell(spell: Spell, now: Moment, noun: Str) {
+  entries.check_is_past(spell.from, now, "The start of the {noun}")
   if spell.until is some(until) {
-    entries.check_is_past(until, now, "The end of the spell")
+    entries.check_is_past(until, now, "The end of the {noun}")
     if minute_of(until) <= minute_of(spell.from) {
       fail calls.invalid("A spell has to end at least a minute after it starts.")
     }

@@ -8,6 +8,7 @@ import server/saved_state
 import server/store
 import ../share/product { Product }
 import ../share/roles { Role }
+import ./incident { Incident }
 import ./lot { Entry, Event, Lot }
 import ./naming
 import ./soundness { is_fit_to_ship, is_sound, passes_inspection }
@@ -20,6 +21,8 @@ pub type UserName = Text
 pub data SavedProduct { product: Product, set_by: Text }
 
 pub type Lots = store.Table<Text, Private<Lot>, store.InMemory, LotIndexes>
+
+pub type Incidents = store.Table<Text, Incident>
 
 // A lot is in one of these, by the time of its last entry.
 pub data LotIndexes { waiting: store.Index<Moment>, settled: store.Index<Moment> }
@@ -39,11 +42,16 @@ pub type State {
 
   // By code, in capitals. Each row's owner is that code, and only access.stet can open one.
   pub lots: Lots = store.Table(),
+
+  // By id, which is in the order that they were reported.
+  pub incidents: Incidents = store.Table(),
 }
 
 pub State is store.Tables
 
-pub fn State.is_empty(self) -> Bool { @goods.size() == 0 and @lots.size() == 0 }
+pub fn State.is_empty(self) -> Bool {
+  @goods.size() == 0 and @lots.size() == 0 and @incidents.size() == 0
+}
 
 pub const database = saved_state.Database<State>.new()
 

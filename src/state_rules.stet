@@ -11,7 +11,7 @@ pub State is saved_state.Stored {
   // nothing is saved. Each `proved require` has the prover show that no mutation breaks one.
   fn rules(before: State, after: State, edit tx: saved_state.Tx) {
     // A new table won't compile until it's listed here. Give it a rule, or write `name: _`.
-    State { names, goods, lots } = after
+    State { names, goods, lots, incidents: _ } = after
 
     only_own_name = names.all_changes(before.names, (member_id, _, _) => member_id == tx.user_id)
     tx.guard_rule(
@@ -236,6 +236,8 @@ fn can_follow(was: Lot, event: Event) -> Bool {
 fn is_drivers_own(was: Lot, entry: Entry, driver_id: Str) -> Bool {
   was.was_carried_by(driver_id) and match entry.event {
     :recorded(_) => true
+    :incident_reported | :incident_amended(_) =>
+      entry.shares.all(share => share.reporter.id == driver_id)
     :amended(number, _) => was.spell(number)?.recorder.id == driver_id
     else => false
   }

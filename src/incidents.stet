@@ -1,0 +1,120 @@
+// Reporting incidents, and amending them. Each change reaches every lot's share in the same save.
+import calls { Edit, Seen }
+import server/backend { Tx, User }
+import ../share/roles
+import ../share/spell { Reason, Spell, overruled_text }
+import ./access
+import ./entries
+import ./incident { Change, Incident, Report }
+import ./lot { Amendment, Event, Place }
+import ./shares
+import ./spells
+import ./state { State }
+
+// Returns its id.
+export mutation report(
+  user: User,
+  edit db: State,
+  edit tx: Tx,
+  place: Place,
+  spell: Spell,
+) -> Text {
+  access.permit(user, :report_spells)
+  spells.check_spell(spell, tx.now, "incident")
+  id = tx.new_id()
+  report = Report {
+    at: tx.now,
+    author: entries.author(db, tx),
+    role: roles.with_rank(tx.role),
+    spell,
+  }
+
+  reported = Incident { place, report }
+  db.incidents.insert(id, reported)
+  reach_lots(edit db, tx, user, id, reported, :incident_reported)
+  id
+}
+
+// Ends a running incident, by the server's clock.
+export mutation end(user: User, edit db: State, edit tx: Tx, id: Text) {
+  found = find_to_amend(db, user, id)
+  until = spells.end_for(found.known().spell, tx.now, "incident")
+  amend(edit db, tx, user, id, found, :ended(until))
+}
+
+export mutation correct(
+  user: User,
+  edit db: State,
+  edit tx: Tx,
+  id: Text,
+  change: Edit<Spell>,
+  reason: Reason,
+) -> Spell {
+  (found, saved) = find_to_change(db, user, id)
+  corrected = change.over(saved)
+  if corrected == saved { fail calls.invalid("You haven't changed anything.") }
+  spells.check_spell(corrected, tx.now, "incident")
+  amend(edit db, tx, user, id, found, :corrected(corrected, reason))
+  corrected
+}
+
+export mutation withdraw(
+  user: User,
+  edit db: State,
+  edit tx: Tx,
+  id: Text,
+  seen: Seen<Spell>,
+  reason: Reason,
+) {
+  (found, saved) = find_to_change(db, user, id)
+  seen.check_unchanged(saved)
+  amend(edit db, tx, user, id, found, :withdrawn(reason))
+}
+
+fn find_to_amend(db: State, user: User, id: Str) -> Incident {
+  access.permit(user, :report_spells)
+  found = access.find_incident(db, user, id)
+  if not access.may_amend_incident(user, found) {
+    fail calls.forbidden("A driver can't change an incident that covers the whole place.")
+  }
+
+  if found.known().is_withdrawn { fail calls.invalid("That incident has been withdrawn.") }
+  found
+}
+
+// Returns an incident that the user may also correct or withdraw, with its spell.
+fn find_to_change(db: State, user: User, id: Str) -> (Incident, Spell) {
+  found = find_to_amend(db, user, id)
+  known = found.known()
+  if access.overruled_by(user, known) is some(corrector) {
+    fail calls.forbidden(overruled_text(corrector.name, "incident"))
+  }
+
+  (found, known.spell)
+}
+
+fn amend(
+  edit db: State,
+  tx: Tx,
+  user: User,
+  id: Str,
+  take changed: Incident,
+  amendment: Amendment,
+) {
+  author = entries.author(db, tx)
+  changed.changes.push(Change { at: tx.now, author, role: roles.with_rank(tx.role), amendment })
+  db.incidents.put(id, changed)
+  reach_lots(edit db, tx, user, id, changed, :incident_amended(amendment))
+}
+
+// Gives an entry to each lot whose share has changed. If one is refused, nothing is saved.
+fn reach_lots(edit db: State, tx: Tx, user: User, id: Str, changed: Incident, event: Event) {
+  for code in db.lots.keys_in(:all) {
+    row = db.lots.get(code) else continue
+
+    // A driver's incident gives no share to a lot that's hidden from them.
+    found = access.open(user, row) else continue
+    share = shares.if_changed(found.journey(), found.shares(), id, changed) else continue
+    entries.append_share(edit db, tx, code, found, event, share)
+  }
+}

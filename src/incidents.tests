@@ -1,0 +1,310 @@
+import calls { Edit, Seen }
+import server/scenarios { anonymous, move_clock, wait }
+import ../share/spell { used_minutes }
+import ../share/standing { Standing }
+import ./account { signed_in }
+import ./board
+import ./decisions
+import ./depot { Depot, having_read }
+import ./journeys { NewLeg }
+import ./lot { clock, warm }
+import ./main { play }
+import ./people { invited }
+import ./sheet { Sheet }
+
+with scenarios
+
+const codes: List<Text> = ["L-1", "L-2", "L-3", "L-4"]
+
+// Four lots, each allowed 60 minutes, move between Room A and Truck 7.
+pub fn open_rooms() -> Depot {
+  team = depot.without_lots(60)
+  for (code, place, driver_id) in [
+    ("L-1", "Room A", none),
+    ("L-2", "Room A", none),
+    ("L-3", "Truck 7", some(copy team.dev_id)),
+    ("L-4", "Truck 7", none),
+  ] {
+    leg = NewLeg { place, since: clock(5, 0), driver_id }
+    _ = team.omar.send(Server.journeys.register(code, team.salmon_id, "", leg))
+  }
+
+  move(team, "L-2", "Truck 7", clock(6, 20), driver_id: team.dev_id)
+  move(team, "L-3", "room a", clock(6, 30))
+  team
+}
+
+pub fn move(team: Depot, code: Str, place: Str, since: Moment, driver_id: Text? = none) {
+  team.omar.send(Server.journeys.add_leg(code, NewLeg { place, since, driver_id }))
+}
+
+pub fn sheet_of(team: Depot, code: Str) -> Sheet { team.ines.send(Server.sheet.current(code)) }
+
+pub fn release(team: Depot, code: Str) {
+  reading = having_read(sheet_of(team, code).entries.size, code: code)
+  team.ines.send(Server.decisions.release(reading, ""))
+}
+
+pub fn release_all(team: Depot) {
+  for code in codes { release(team, code) }
+}
+
+pub fn used(team: Depot) -> List<Int> {
+  now = team.ines.send(Server.board.time())
+  team.ines.send(Server.board.lots())
+    .sorted_by(it => it.code)
+    .map(it => used_minutes(it.spells, now))
+}
+
+fn standings(team: Depot) -> List<Standing> {
+  codes.map(code => sheet_of(team, code).summary.standing)
+}
+
+fn entry_counts(team: Depot) -> List<Int> { codes.map(code => sheet_of(team, code).entries.size) }
+
+fn marked_entries(team: Depot) -> List<Int> {
+  codes.map(code => sheet_of(team, code).entries.count(it => it.is_unsigned))
+}
+
+pub fn failure() -> Spell { warm(clock(6, 0), clock(6, 50), cause: "Chiller failed") }
+
+test "one report warms each lot that was there, and holds just those" {
+  play(() => {
+    team = open_rooms()
+    team.omar.send(Server.spells.record("L-1", warm(clock(6, 40), clock(7, 0))))
+    release_all(team)
+    _ = team.omar.send(Server.incidents.report("Room A", failure()))
+    expect used(team) == [60, 20, 20, 0]
+    expect standings(team) == [:back_on_hold, :back_on_hold, :back_on_hold, :released]
+    expect marked_entries(team) == [1, 1, 1, 0] and entry_counts(team) == [4, 4, 4, 2]
+
+    signed = team.ines.send(Server.sheet.as_signed("L-1", 3))
+    expect signed.signature?.used == 20 and used_minutes(signed.summary.spells, clock(9, 0)) == 20
+    release(team, "L-1")
+    expect sheet_of(team, "L-1").entries.last()?.what is some(:decided(it)) and it.used == 60
+  })
+}
+
+test "a correction or a withdrawal reaches just the lots whose shares it changes" {
+  play(() => {
+    team = open_rooms()
+    id = team.omar.send(Server.incidents.report("Room A", failure()))
+    release_all(team)
+    logged = Spell { ..failure(), until: clock(7, 10) }
+    _ = team.ines.send(Server.incidents.correct(id, Edit.of(failure(), logged), "From the logger"))
+    expect used(team) == [70, 20, 40, 0] and entry_counts(team) == [4, 4, 5, 2]
+    expect standings(team) == [:back_on_hold, :released, :back_on_hold, :released]
+    expect release(team, "L-1") fails e and e.message.contains("10 min over its allowance")
+
+    // A share has no number, so the calls for one lot can't reach it.
+    for number in [0, 1] {
+      expect team.ines.send(
+        Server.spells.correct("L-1", number, Edit.of(logged, failure()), "No")
+      ) fails e and e.kind is :not_found
+      expect team.ines.send(Server.spells.withdraw("L-1", number, Seen.of(logged), "No")) fails e
+        and e.kind is :not_found
+    }
+
+    earlier = codes.map(code => sheet_of(team, code).entries)
+    team.omar.send(Server.incidents.withdraw(id, Seen.of(logged), "It was Room B"))
+    expect used(team) == [0, 0, 0, 0] and entry_counts(team) == [5, 5, 6, 2]
+    expect standings(team) == [:back_on_hold, :back_on_hold, :back_on_hold, :released]
+    for i, code in codes {
+      expect sheet_of(team, code).entries[..earlier[i].size] == earlier[i]
+    }
+  })
+}
+
+test "a new cause or temperature changes a share, but other seconds of the same minutes don't" {
+  play(() => {
+    team = open_rooms()
+    id = team.omar.send(Server.incidents.report("Room A", failure()))
+    (corrected, counts) = each(
+      (Spell { ..failure(), cause: "Door open" }, [3, 4, 4, 1]),
+      (Spell { ..failure(), peak: 9.5 }, [3, 4, 4, 1]),
+      (Spell { ..failure(), from: clock(6, 0) + 30s }, [2, 3, 3, 1]),
+    )
+    _ = team.omar.send(Server.incidents.correct(id, Edit.of(failure(), corrected), "Looked"))
+    expect entry_counts(team) == counts
+  })
+}
+
+test "a lot is out of cold while it's at a running incident's place" {
+  play(() => {
+    team = open_rooms()
+    id = team.omar.send(Server.incidents.report("Room A", warm(clock(8, 30), none)))
+    expect used(team) == [30, 0, 30, 0]
+    for code in ["L-1", "L-3"] {
+      expect release(team, code) fails e and e.message.contains("still out of cold")
+    }
+
+    expect team.omar.send(Server.spells.end("L-1", 1)) fails e and e.kind is :not_found
+    move(team, "L-3", "Room B", clock(8, 45))
+    release(team, "L-3")
+    wait(10m)
+    team.omar.send(Server.incidents.end(id))
+    wait(5m)
+    expect used(team) == [40, 0, 15, 0] and entry_counts(team) == [3, 2, 5, 1]
+    release(team, "L-1")
+    expect standings(team) == [:released, :undecided, :released, :undecided]
+  })
+}
+
+test "shares follow a lot's registration and its legs" {
+  play(() => {
+    team = open_rooms()
+    _ = team.omar.send(Server.incidents.report("Room A", failure()))
+    release_all(team)
+    leg = NewLeg { place: "Room A", since: clock(6, 10) }
+    _ = team.omar.send(Server.journeys.register("L-5", team.salmon_id, "", leg))
+    move(team, "L-4", "Room A", clock(6, 45))
+    team.omar.send(Server.journeys.withdraw_leg("L-2", 2, "It stayed"))
+    move(team, "L-1", "Room B", clock(8, 0))
+    expect used(team) == [50, 50, 20, 5, 40] and marked_entries(team) == [0, 1, 0, 1]
+    expect standings(team) == [:released, :back_on_hold, :released, :back_on_hold]
+
+    move(team, "L-1", "Bay 2", clock(6, 10))
+    expect used(team)[0] == 10 and standings(team)[0] is :back_on_hold
+    move(team, "L-1", "Room A", clock(6, 40))
+    expect used(team)[0] == 20
+
+    // It's the same minutes, though they're now on two legs.
+    move(team, "L-3", "ROOM A", clock(6, 40))
+    expect standings(team)[2] is :released
+  })
+}
+
+test "a driver's incident covers only their legs, and stops being theirs once it's corrected" {
+  play(() => {
+    team = open_rooms()
+    (reported, logged) = (warm(clock(6, 0), clock(7, 0)), warm(clock(6, 0), clock(7, 10)))
+    id = team.dev.send(Server.incidents.report("Truck 7", reported))
+    expect used(team) == [0, 40, 30, 0]
+    correction = Server.incidents.correct(id, Edit.of(reported, logged), "From the logger")
+    expect team.mia.send(correction) fails e and e.kind is :not_found
+    _ = team.ines.send(correction)
+    expect used(team) == [0, 50, 30, 0]
+
+    expect team.dev.send(Server.incidents.correct(id, Edit.of(logged, reported), "No")) fails e
+      and e.message == "Ines corrected this incident, so you can't correct or withdraw it."
+    expect team.dev.send(Server.incidents.withdraw(id, Seen.of(logged), "No")) fails e
+      and e.kind is :forbidden
+
+    report = Server.incidents.report("Truck 7", reported)
+    expect signed_in("admin").send(report) fails e and e.kind is :forbidden
+    expect anonymous().send(report) fails e and e.kind is :signed_out
+  })
+}
+
+test "a driver can end their incident after someone else has corrected it" {
+  play(() => {
+    (team, running) = (open_rooms(), warm(clock(8, 30), none))
+    id = team.dev.send(Server.incidents.report("Truck 7", running))
+    earlier = Edit.of(running, warm(clock(8, 20), none))
+    _ = team.ines.send(Server.incidents.correct(id, earlier, "From the logger"))
+    team.dev.send(Server.incidents.end(id))
+    expect sheet_of(team, "L-2").summary.spells == [warm(clock(8, 20), clock(9, 0))]
+  })
+}
+
+test "someone who has become a driver can't amend what they reported for a whole place" {
+  play(() => {
+    (team, running) = (open_rooms(), warm(clock(8, 30), none))
+    (lena, lena_id) = invited("Lena", :dock)
+    id = lena.send(Server.incidents.report("Room A", running))
+    signed_in("admin").send(Server.people.set_role(lena_id, :driver))
+    expect lena.send(Server.incidents.end(id)) fails e and e.kind is :forbidden
+    expect lena.send(Server.incidents.correct(id, Edit.of(running, failure()), "No")) fails e
+      and e.kind is :forbidden
+    expect lena.send(Server.incidents.withdraw(id, Seen.of(running), "No")) fails e
+      and e.kind is :forbidden
+  })
+}
+
+test "a share stops a signature that hasn't seen it, and an incident may come before its legs" {
+  play(() => {
+    team = open_rooms()
+    _ = team.omar.send(Server.incidents.report("Room A", warm(clock(6, 20), clock(6, 30))))
+    expect used(team) == [10, 0, 0, 0] and entry_counts(team) == [2, 2, 2, 1]
+    expect team.ines.send(Server.decisions.release(having_read(1), "")) fails e
+      and e.message.contains("changed while you were reading")
+    team.ines.send(Server.decisions.release(having_read(2, code: "L-2"), ""))
+
+    _ = team.omar.send(Server.incidents.report("Room Z", warm(clock(7, 0), clock(7, 25))))
+    move(team, "L-4", "ROOMZ", clock(7, 10))
+    expect used(team) == [10, 0, 0, 15]
+  })
+}
+
+test "an incident follows a spell's rules on times, and on screens that are out of date" {
+  play(() => {
+    (team, running) = (open_rooms(), warm(clock(8, 40), none))
+    id = team.omar.send(Server.incidents.report("Room A", running))
+    for (mistake, words) in [
+      (warm(clock(9, 2), none), "The start of the incident is in the future."),
+      (warm(clock(8, 0), clock(9, 2)), "The end of the incident is in the future."),
+      (warm(clock(8, 0), clock(8, 0) + 30s), "at least a minute"),
+      (warm(Moment.epoch(), clock(7, 0)), "too long ago"),
+      (Spell { ..running, peak: 112.0 }, "Enter a temperature"),
+    ] {
+      expect team.omar.send(Server.incidents.report("Room A", mistake)) fails e
+        and e.message.contains(words)
+      expect team.omar.send(Server.incidents.correct(id, Edit.of(running, mistake), "Oops")) fails e
+        and e.message.contains(words)
+    }
+
+    move_clock(-30m)
+    expect team.omar.send(Server.incidents.end(id)) fails e and e.message.contains("hasn't begun")
+    move_clock(30m)
+    team.omar.send(Server.incidents.end(id))
+    expect team.omar.send(Server.incidents.end(id)) fails e
+      and e.message == "That incident has already been ended."
+
+    ended = warm(clock(8, 40), clock(9, 0))
+    expect team.omar.send(Server.incidents.correct(id, Edit.of(running, failure()), "Oops")) fails e
+      and e.code == "changed_elsewhere"
+    expect team.omar.send(Server.incidents.withdraw(id, Seen.of(running), "Oops")) fails e
+      and e.code == "changed_elsewhere"
+    expect team.omar.send(Server.incidents.correct(id, Edit.of(ended, ended), "Same")) fails e
+      and e.message == "You haven't changed anything."
+    team.omar.send(Server.incidents.withdraw(id, Seen.of(ended), "Wrong room"))
+    expect team.omar.send(Server.incidents.correct(id, Edit.of(ended, running), "Oops")) fails e
+      and e.message == "That incident has been withdrawn."
+  })
+}
+
+test "one lot at its author's limit refuses a whole action, apart from ending" {
+  set_time_limit(2m)
+  play(() => {
+    (team, brief) = (open_rooms(), warm(clock(5, 0), clock(5, 1)))
+    for _ in 0..98 { team.omar.send(Server.spells.record("L-3", brief)) }
+    expect team.omar.send(Server.incidents.report("Room A", failure())) fails e
+      and e.message
+        == "Nothing was saved. You've made 100 entries on L-3 in 24 hours. Ask a colleague to enter this one."
+    expect entry_counts(team) == [1, 2, 100, 1]
+
+    running = warm(clock(8, 30), none)
+    id = team.ines.send(Server.incidents.report("Room A", running))
+    expect team.omar.send(Server.incidents.withdraw(id, Seen.of(running), "No")) fails e
+      and e.message.contains("100 entries on L-3")
+    team.omar.send(Server.incidents.end(id))
+    share = warm(clock(8, 30), clock(9, 0))
+    expect ["L-1", "L-3"].all(code => sheet_of(team, code).summary.spells.last() == share)
+
+    // L-3 hadn't come yet, so this doesn't change it.
+    _ = team.omar.send(Server.incidents.report("Room A", warm(clock(6, 0), clock(6, 30))))
+    expect entry_counts(team) == [4, 3, 102, 1]
+  })
+}
+
+test "each action counts once on a lot, however many shares it changes" {
+  set_time_limit(2m)
+  play(() => {
+    team = open_rooms()
+    report = Server.incidents.report("Room B", failure())
+    for _ in 0..3 { _ = team.omar.send(report) }
+    move(team, "L-1", "Room B", clock(6, 0))
+    for _ in 0..98 { _ = team.omar.send(report) }
+    expect team.omar.send(report) fails e and e.message.contains("100 entries on L-1")
+  })
+}
