@@ -8,8 +8,8 @@ import server/saved_state
 import server/store
 import ../share/product { Product }
 import ../share/roles { Role }
-import ./incident { Incident }
-import ./lot { Entry, Event, Lot }
+import ./incident { Change, Incident, Report }
+import ./lot { Amendment, Entry, Event, KnownSpell, Lot, Person }
 import ./naming
 import ./soundness { is_fit_to_ship, is_sound, passes_inspection }
 

@@ -2,7 +2,8 @@
 // would notice if a rule were weakened or removed.
 import ../share/standing { Verdict }
 import ./goods { salmon }
-import ./lot { Person, clock, driven_by, entry_by, lot_after, verdict_on, warm }
+import ./lot { clock, driven_by, entry_by, lot_after, sharing, verdict_on, warm }
+import ./shares { amended_by, incident_by }
 
 // Returns whether the rules let `user_id` make this edit.
 fn is_allowed(
@@ -258,4 +259,112 @@ test "no saved lot is released but unfit, even a sample" {
 
 test "every saved signature is for all the entries before it, even a sample's" {
   expect broken_by_sample([verdict_on(each(0, 2)), verdict_on(2)]).contains("no signature skips")
+}
+
+// ## Incidents
+
+test "only a leg or an incident changes a share, and an entry has only shares that changed" {
+  (first, second) = (warm(clock(6, 0), clock(6, 30)), warm(clock(6, 0), clock(6, 40)))
+  was = with_entry(lot_after([]), sharing(:incident_reported, "a", [first]))
+  leg = Event.moved(driven_by("mia"))
+  expect broken_by("omar", :dock, was, with_entry(was, sharing(leg, "a", [second]))) == ""
+  for entry in [
+    sharing(leg, "a", [first]),
+    sharing(:incident_reported, "b", []),
+    sharing(:recorded(first), "a", []),
+    entry_by("omar", :dock, :incident_reported),
+  ] {
+    expect broken_by("omar", :dock, was, with_entry(was, entry))
+      .contains("only shares that changed")
+  }
+}
+
+test "a driver's entry changes only their own incident's share, of a lot that they carried" {
+  (name, reporter, is_fair) =
+    each(("dev", "dev", true), ("dev", "omar", false), ("mia", "mia", false))
+  var entry = sharing(:incident_reported, "a", [warm(clock(6, 0), clock(6, 30))])
+  (entry.author, entry.role) = (Person { id: name, name }, :driver)
+  entry.shares[0].reporter = Person { id: reporter, name: reporter }
+  broken = broken_by(name, :driver, lot_after([]), with_entry(lot_after([]), entry))
+  expect if is_fair { broken == "" } else { broken.contains("a driver only") }
+}
+
+// Returns the rule that's broken if this person changes an incident from `was` to `now`, or "".
+fn broken_by_incident(name: Str, role: Role, was: Incident?, now: Incident?) -> Text {
+  var before = State {}
+  before.names.put(name, name)
+  if was is some(saved) { before.incidents.put("a", saved) }
+
+  var after = copy before, tx = saved_state.fake_tx(name, clock(9, 0), role.rank())
+  match now {
+    some(changed) => after.incidents.put("a", changed)
+    none => after.incidents.remove("a")
+  }
+
+  saved_state.run_rules(before, after, edit tx)
+  if tx.broken_rule is some(rule) { "{rule.text()}" } else { "" }
+}
+
+fn running_since(name: Str, role: Role, from: Moment = clock(6, 0)) -> Incident {
+  incident_by(name, role, "Room A", warm(from, none))
+}
+
+test "an incident only changes by a new entry in its history" {
+  was = running_since("omar", :dock)
+  grown = amended_by(was, "omar", :dock, :ended(clock(7, 0)))
+  expect broken_by_incident("omar", :dock, none, was) == ""
+  expect broken_by_incident("omar", :dock, was, grown) == ""
+  tamperings: List<(Incident?, Incident?)> = [
+    (was, none),
+    (grown, was),
+    (was, Incident { ..grown, place: "Room B" }),
+    (was, Incident { ..grown, report: running_since("lena", :dock).report }),
+    (none, grown),
+    (none, Incident { ..was, is_sample: true }),
+  ]
+
+  for (from, to) in tamperings {
+    expect broken_by_incident("omar", :dock, from, to).contains("only changes by a new entry")
+  }
+}
+
+test "an incident's entry says who really made it, and is neither an admin's nor in the future" {
+  (real_role, name, role, at, time) = each(
+    (Role.dock, "lena", Role.dock, clock(9, 0), clock(7, 0)),
+    (Role.dock, "omar", Role.lead, clock(9, 0), clock(7, 0)),
+    (Role.dock, "omar", Role.dock, clock(8, 0), clock(7, 0)),
+    (Role.dock, "omar", Role.dock, clock(9, 0), clock(9, 2)),
+    (Role.admin, "omar", Role.admin, clock(9, 0), clock(7, 0)),
+  )
+
+  was = running_since("ines", :lead)
+  var reported = running_since(name, role, from: time)
+  var ended = amended_by(was, name, role, :ended(time))
+  (reported.report.at, ended.changes[0].at) = (at, at)
+  expect broken_by_incident("omar", real_role, none, reported).contains("who really made it")
+  expect broken_by_incident("omar", real_role, was, ended).contains("who really made it")
+}
+
+test "only an incident that stands is amended, and it ends once" {
+  first = each(Amendment.withdrawn("Twice"), Amendment.ended(clock(7, 0)))
+  was = amended_by(running_since("omar", :dock), "omar", :dock, first)
+  expect broken_by_incident("omar", :dock, was, amended_by(was, "omar", :dock, first))
+    .contains("only an incident that stands")
+}
+
+test "a driver only amends an incident for their own legs, until someone else corrects it" {
+  (own, ending) = (running_since("dev", :driver), Amendment.ended(clock(7, 0)))
+  correction = Amendment.corrected(warm(clock(6, 5), none), "Misread")
+  overruled = amended_by(own, "ines", :lead, correction)
+  for (was, amendment, is_fair) in [
+    (own, correction, true),
+    (overruled, ending, true),
+    (overruled, correction, false),
+    (overruled, Amendment.withdrawn("No"), false),
+    (running_since("mia", :driver), ending, false),
+    (running_since("dev", :dock), ending, false),
+  ] {
+    broken = broken_by_incident("dev", :driver, was, amended_by(was, "dev", :driver, amendment))
+    expect if is_fair { broken == "" } else { broken.contains("a driver only amends") }
+  }
 }

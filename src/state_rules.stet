@@ -11,7 +11,7 @@ pub State is saved_state.Stored {
   // nothing is saved. Each `proved require` has the prover show that no mutation breaks one.
   fn rules(before: State, after: State, edit tx: saved_state.Tx) {
     // A new table won't compile until it's listed here. Give it a rule, or write `name: _`.
-    State { names, goods, lots, incidents: _ } = after
+    State { names, goods, lots, incidents } = after
 
     only_own_name = names.all_changes(before.names, (member_id, _, _) => member_id == tx.user_id)
     tx.guard_rule(
@@ -159,6 +159,72 @@ pub State is saved_state.Stored {
     )
     proved require kept_releases
 
+    shares_differ = all_new_entries(before, after, (was, entry) => has_only_news(was, entry))
+    kept_shares = tx.keeps_rule(
+      "only a leg or an incident changes a share, and an entry has only shares that changed",
+      shares_differ,
+    )
+    proved require kept_shares
+
+    incidents_grow = incidents.all_changes(before.incidents, (_, was, now) => match (was, now) {
+      (none, some(added)) => if added.is_sample {
+        is_loading_samples
+      } else {
+        added.changes.is_empty()
+      }
+      (some(saved), some(grown)) => is_one_change_on(saved, grown)
+      (_, none) => was is none
+    })
+
+    kept_incidents =
+      tx.keeps_rule("an incident only changes by a new entry in its history", incidents_grow)
+    proved require kept_incidents
+
+    author = Person { id: tx.user_id, name: before.names.get(tx.user_id) else "" }
+    role = roles.with_rank(tx.role)
+    reports_are_fair = incidents.all_changes(before.incidents, (_, was, now) => {
+      (none, some(added)) = (was, now) else return true
+      Report { at, spell, .. } = added.report
+      added.is_sample
+        or (added.report.author == author
+          and added.report.role == role
+          and at == tx.now
+          and not is_admin
+          and is_all_by(:recorded(spell), tx.now + 1m))
+    })
+
+    changes_are_fair = all_new_changes(before, after, (_, change) => {
+      change.author == author
+        and change.role == role
+        and change.at == tx.now
+        and not is_admin
+        and is_all_by(:incident_amended(change.amendment), tx.now + 1m)
+    })
+
+    kept_reports = tx.keeps_rule(
+      "an incident's entry says who really made it and when, and is neither an admin's nor in the future",
+      reports_are_fair and changes_are_fair,
+    )
+    proved require kept_reports
+
+    changes_follow =
+      all_new_changes(before, after, (was, change) => can_amend(was.known(), change.amendment))
+    kept_changes =
+      tx.keeps_rule("only an incident that stands is amended, and it ends once", changes_follow)
+    proved require kept_changes
+
+    drivers_amend_own = all_new_changes(before, after, (was, change) => {
+      role is not :driver
+        or (was.driver()?.id == tx.user_id
+          and (change.amendment is :ended(_) or was.known().overruled_by is none))
+    })
+
+    kept_owners = tx.keeps_rule(
+      "a driver only amends an incident for their own legs, and only ends one that someone else has corrected",
+      drivers_amend_own,
+    )
+    proved require kept_owners
+
     // No mutation makes a lot unsound. The samples are left to the guard in `invariants`.
     if not tx.skips_proof and not is_loading_samples {
       proved require if are_all_sound(before.lots) { are_all_sound(lots) }
@@ -203,6 +269,11 @@ fn is_one_entry_on(was: Lot, now: Lot) -> Bool {
   now.history.size == was.history.size + 1 and now.as_of(was.history.size) == was
 }
 
+fn is_one_change_on(was: Incident, now: Incident) -> Bool {
+  now.changes.size == was.changes.size + 1
+    and Incident { ..now, changes: now.changes.first_items(was.changes.size) } == was
+}
+
 fn State.is_newly_registered(self, added: Lot) -> Bool {
   added.history is [Entry { event: :registered(_), .. }]
     and @goods.all().values().any(saved => saved.product == added.product)
@@ -221,16 +292,28 @@ fn is_all_by(event: Event, latest: Moment) -> Bool {
   }
 }
 
-// An ending gives no reason and shows no old value, so it mustn't serve as a correction.
 fn can_follow(was: Lot, event: Event) -> Bool {
   match event {
-    :amended(number, amendment) => was.spell(number) is some(known)
-      and not known.is_withdrawn
-      and (amendment is not :ended(_) or known.spell.until is none)
+    :amended(number, amendment) => was.spell(number) is some(known) and can_amend(known, amendment)
     :leg_withdrawn(number, _) => was.journey().any(known => known.number == number)
     :registered(_) | :moved(_) | :recorded(_) | :decided(_) => true
     :incident_reported | :incident_amended(_) => true
   }
+}
+
+// An ending gives no reason and shows no old value, so it mustn't serve as a correction.
+fn can_amend(known: KnownSpell, amendment: Amendment) -> Bool {
+  not known.is_withdrawn and (amendment is not :ended(_) or known.spell.until is none)
+}
+
+fn has_only_news(was: Lot, entry: Entry) -> Bool {
+  if entry.shares.is_empty() {
+    return entry.event is not :incident_reported | :incident_amended(_)
+  }
+
+  carried = was.shares()
+  entry.event is not :recorded(_) | :amended(_, _) | :decided(_)
+    and entry.shares.all(share => share.spells != lot.spells_from(carried, share.incident))
 }
 
 fn is_drivers_own(was: Lot, entry: Entry, driver_id: Str) -> Bool {
@@ -251,5 +334,13 @@ fn all_new_entries(before: State, after: State, rule: fn(Lot, Entry) -> Bool) ->
     if old_row is none and now.is_sample { return true }
     entry = now.history.last() else return true
     rule(open(old_row) else now.as_of(0), entry)
+  })
+}
+
+// Tests each amendment of an incident, along with the incident as it was just before.
+fn all_new_changes(before: State, after: State, rule: fn(Incident, Change) -> Bool) -> Bool {
+  after.incidents.all_changes(before.incidents, (_, old_row, new_row) => {
+    (some(was), some(change)) = (old_row, new_row?.changes.last()) else return true
+    rule(was, change)
   })
 }
