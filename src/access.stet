@@ -8,6 +8,7 @@ import ../share/roles { Role }
 import ./incident { Incident }
 import ./lot { KnownSpell, Lot, Person }
 import ./lot_meaning { has_carried }
+import ./shares { Carriers }
 import ./state { State }
 
 pub type Duty =
@@ -98,4 +99,9 @@ pub fn find_incident(db: State, user: User, id: Str) -> Incident {
 // One that a driver reported while they were staff covers lots that they didn't carry.
 pub fn may_amend_incident(user: User, found: Incident) -> Bool {
   may(user, :report_spells) and (role_of(user) is not :driver or found.driver()?.id == user.id)
+}
+
+// The legs that an incident would cover if this user reported it.
+pub fn carriers_for(user: User) -> Carriers {
+  if role_of(user) is :driver { :only(user.id) } else { :anyone }
 }

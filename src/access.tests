@@ -7,6 +7,7 @@ import ./account { signed_in }
 import ./decisions
 import ./depot { having_read, open_depot }
 import ./goods { salmon }
+import ./incident_sheet
 import ./incidents
 import ./journeys { NewLeg }
 import ./lot { clock, warm }
@@ -56,6 +57,31 @@ test "a driver whose leg was withdrawn can't tell what has happened to the lot s
   })
 }
 
+test "an incident doesn't tell a driver of other lots, or of anyone else's incidents"
+    with scenarios {
+  set_time_limit(5m)
+  two_worlds.run(play, worlds => {
+    (team, spell) = (open_depot(), warm(clock(6, 0), none))
+    id = team.dev.send(Server.incidents.report("Truck 7", spell))
+    _ = worlds.secretly(owner: team.omar, outsiders: [team.dev], () => {
+      for (code, place) in [("L-2", "TRUCK 7"), ("L-3", "Room A")] {
+        leg = NewLeg { place, since: clock(5, 0) }
+        _ = team.omar.send(Server.journeys.register(code, team.salmon_id, "", leg))
+      }
+
+      team.omar.post_call(Server.incidents.report("Room A", spell))
+    })
+
+    for place in ["Truck 7", "Room A"] {
+      _ = team.dev.send(Server.incident_sheet.preview(place, clock(6, 0), none))
+      _ = team.dev.send(Server.incidents.report(place, spell))
+    }
+
+    team.dev.send(Server.incidents.end(id))
+    _ = team.dev.send(Server.incident_sheet.current(id))
+  })
+}
+
 test "only staff can tell what a member's email address is" with scenarios {
   set_time_limit(5m)
   two_worlds.run(play, worlds => {
@@ -81,7 +107,7 @@ const not_for_the_dock = """
 
 const not_for_admins = """
   /_calls/decisions/* /_calls/goods/* /_calls/incidents/* /_calls/journeys/* /_calls/spells/*
-  except /_calls/goods/list
+  /_calls/incident_sheet/preview except /_calls/goods/list
   """
 
 // This is called for each of two drivers, on one server.

@@ -1,8 +1,9 @@
-// A lot's history as it's shown, with the old values beside the new.
+// A lot's or an incident's history as it's shown, with the old values beside the new.
 import ../share/roles { Role }
 import ../share/spell { Spell, used_minutes }
 import ../share/standing { Verdict }
-import ./lot { Decision, Entry, KnownLeg, KnownSpell, Lot, Shares }
+import ./incident { Incident }
+import ./lot { Amendment, Decision, Entry, KnownLeg, KnownSpell, Lot, Shares }
 import ./lot_meaning { are_legs_of, are_spells_of }
 import ./sheet_meaning { shows_entry, tells }
 import ./summary { ShownLeg }
@@ -107,18 +108,51 @@ fn describe(
     :moved(leg) => :moved(ShownLeg(KnownLeg { number: legs.size + 1, leg }))
     :leg_withdrawn(number, reason) => :leg_withdrawn(ShownLeg(legs[number - 1]), reason)
     :recorded(spell) => :recorded(spells.size + 1, spell)
-    :amended(number, amendment) => {
-      was = spells[number - 1].spell
-      match amendment {
-        :ended(until) => :ended(number, Spell { ..was, until })
-        :corrected(now, reason) => :corrected(number, was, now, reason)
-        :withdrawn(reason) => :withdrawn(number, was, reason)
-      }
-    }
+    :amended(number, amendment) => describe_amendment(number, spells[number - 1].spell, amendment)
     :decided(decision) => :decided(Signature(entry, decision, lot.counted(spells, shares)))
     :incident_reported => :incident_reported
     :incident_amended(:ended(_)) => :incident_ended
     :incident_amended(:corrected(_, reason)) => :incident_corrected(reason)
     :incident_amended(:withdrawn(reason)) => :incident_withdrawn(reason)
   }
+}
+
+fn describe_amendment(number: Int, was: Spell, amendment: Amendment) -> Happening {
+  match amendment {
+    :ended(until) => :ended(number, Spell { ..was, until })
+    :corrected(now, reason) => :corrected(number, was, now, reason)
+    :withdrawn(reason) => :withdrawn(number, was, reason)
+  }
+}
+
+// An incident's history is told as that of its one spell.
+pub fn of_incident(saved: Incident, reader_id: Str) -> List<ShownEntry> {
+  var known = saved.as_reported()
+  var shown: List<ShownEntry> = [
+    ShownEntry {
+      number: 1,
+      at: saved.report.at,
+      author: known.recorder.name,
+      role: saved.report.role,
+      what: :recorded(known.number, known.spell),
+      is_unsigned: false,
+      is_mine: known.recorder.id == reader_id,
+    },
+  ]
+
+  for change in saved.changes {
+    shown.push(ShownEntry {
+      number: shown.size + 1,
+      at: change.at,
+      author: change.author.name,
+      role: change.role,
+      what: describe_amendment(known.number, known.spell, change.amendment),
+      is_unsigned: false,
+      is_mine: change.author.id == reader_id,
+    })
+
+    known.amend(change.amendment, change.author)
+  }
+
+  shown
 }

@@ -14,9 +14,13 @@ pub data Incident {
 pub data Report { at: Moment, author: Person, role: Role, spell: Spell }
 pub data Change { at: Moment, author: Person, role: Role, amendment: Amendment }
 
+pub fn Incident.as_reported(self) -> KnownSpell {
+  KnownSpell { number: 1, spell: @report.spell, recorder: @report.author }
+}
+
 // The incident's spell, as it was last amended.
 pub fn Incident.known(self) -> KnownSpell {
-  var known = KnownSpell { number: 1, spell: @report.spell, recorder: @report.author }
+  var known = @as_reported()
   for change in @changes { known.amend(change.amendment, change.author) }
   known
 }

@@ -22,8 +22,6 @@ pub data SavedProduct { product: Product, set_by: Text }
 
 pub type Lots = store.Table<Text, Private<Lot>, store.InMemory, LotIndexes>
 
-pub type Incidents = store.Table<Text, Incident>
-
 // A lot is in one of these, by the time of its last entry.
 pub data LotIndexes { waiting: store.Index<Moment>, settled: store.Index<Moment> }
 
@@ -32,6 +30,18 @@ pub LotIndexes is store.Indexes<Text, Private<Lot>> {
     saved = row.read_for_index(@waiting)
     last = saved.history.last() else return
     if saved.standing().is_settled() { @settled.add(last.at) } else { @waiting.add(last.at) }
+  }
+}
+
+pub type Incidents = store.Table<Text, Incident, store.InMemory, IncidentIndexes>
+
+// An incident that's still running is in this, by when it began.
+pub data IncidentIndexes { running: store.Index<Moment> }
+
+pub IncidentIndexes is store.Indexes<Text, Incident> {
+  fn add_keys(edit self, _id: Text, saved: Incident) {
+    known = saved.known()
+    if known.spell.until is none and not known.is_withdrawn { @running.add(known.spell.from) }
   }
 }
 

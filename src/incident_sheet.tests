@@ -1,0 +1,104 @@
+import calls { Edit, Seen }
+import server/scenarios { TestClient }
+import ../share/spell { used_minutes }
+import ./account { signed_in }
+import ./incidents { failure, move, open_rooms }
+import ./lot { clock, warm }
+import ./main { play }
+import ./people { invited }
+
+with scenarios
+
+fn minutes(lots: [WarmedLot]) -> List<Text> {
+  lots.map(it => "{it.summary.code} {used_minutes(it.share, clock(9, 0))}")
+}
+
+fn listed(person: TestClient, search: Str = "") -> List<Text> {
+  person.send(Server.incident_sheet.page(Query { search })).rows.map(it => it.place)
+}
+
+test "an incident warms the lots that its preview listed" {
+  play(() => {
+    team = open_rooms()
+    (person, place, lots) = each(
+      (copy team.omar, "Room A", "L-1 50, L-2 20, L-3 20"),
+      (copy team.omar, "truck7", "L-2 30, L-3 30, L-4 50"),
+      (copy team.omar, "Room Z", ""),
+      (copy team.dev, "Truck 7", "L-2 30, L-3 30"),
+      (copy team.dev, "Room A", ""),
+      (copy team.mia, "Truck 7", ""),
+    )
+
+    preview = person.send(Server.incident_sheet.preview(place, clock(6, 0), clock(6, 50)))
+    id = person.send(Server.incidents.report(place, failure()))
+    expect minutes(preview).join(", ") == lots
+    expect minutes(team.ines.send(Server.incident_sheet.current(id)).lots) == minutes(preview)
+  })
+}
+
+test "everyone but drivers is shown what a driver's incident doesn't cover" {
+  play(() => {
+    (team, spell) = (open_rooms(), warm(clock(6, 0), clock(7, 0)))
+    id = team.dev.send(Server.incidents.report("Truck 7", spell))
+    move(team, "L-2", "Truck 7", clock(6, 45), driver_id: team.mia_id)
+    asking = Server.incident_sheet.current(id)
+    for person in [copy team.omar, copy team.ines, signed_in("admin")] {
+      expect minutes(person.send(asking).lots) == ["L-2 25", "L-3 30"]
+      expect minutes(person.send(asking).uncovered) == ["L-2 15", "L-4 60"]
+    }
+
+    expect minutes(team.dev.send(asking).lots) == ["L-2 25", "L-3 30"]
+    expect team.dev.send(asking).uncovered.is_empty()
+    expect team.mia.send(asking) fails e and e.kind is :not_found
+    expect not signed_in("admin").send(asking).incident.may_amend
+  })
+}
+
+test "incidents are listed newest first, and a driver has only their own" {
+  play(() => {
+    (team, running) = (open_rooms(), warm(clock(8, 0), none))
+    _ = team.dev.send(Server.incidents.report("Truck 7", warm(clock(8, 30), none)))
+    _ = team.omar.send(Server.incidents.report("Room A", running))
+    _ = team.omar.send(Server.incidents.report("Room B", failure()))
+    mistake = team.omar.send(Server.incidents.report("Room C", running))
+    team.omar.send(Server.incidents.withdraw(mistake, Seen.of(running), "Wrong room"))
+
+    expect listed(team.ines) == ["Room C", "Room B", "Room A", "Truck 7"]
+    expect listed(team.ines, search: "room chiller") == ["Room B"]
+    expect listed(team.dev) == ["Truck 7"] and listed(team.mia).is_empty()
+    asking = Server.incident_sheet.running()
+    expect team.ines.send(asking).map(it => it.place) == ["Room A", "Truck 7"]
+    expect team.dev.send(asking).map(it => it.place) == ["Truck 7"]
+  })
+}
+
+test "an incident's history has who did what, the old and new values, and why" {
+  play(() => {
+    (team, running, ended) = (open_rooms(), warm(clock(8, 0), none), warm(clock(8, 0), clock(9, 0)))
+    id = team.omar.send(Server.incidents.report("Room A", running))
+    team.omar.send(Server.incidents.end(id))
+    _ = team.ines.send(Server.incidents.correct(id, Edit.of(ended, failure()), "From the logger"))
+    team.omar.send(Server.incidents.withdraw(id, Seen.of(failure()), "Wrong room"))
+
+    sheet = team.ines.send(Server.incident_sheet.current(id))
+    expect sheet.entries.map(it => it.author) == ["Omar", "Omar", "Ines", "Omar"]
+    expect sheet.entries.map(it => it.what) == [
+      :recorded(1, running),
+      :ended(1, ended),
+      :corrected(1, ended, failure(), "From the logger"),
+      :withdrawn(1, failure(), "Wrong room"),
+    ]
+    expect sheet.lots.is_empty() and not sheet.incident.may_amend
+  })
+}
+
+test "someone who has become a driver sees only their own lots in what they reported" {
+  play(() => {
+    (team, (lena, lena_id)) = (open_rooms(), invited("Lena", :dock))
+    id = lena.send(Server.incidents.report("Room A", failure()))
+    signed_in("admin").send(Server.people.set_role(lena_id, :driver))
+    move(team, "L-3", "Van 2", clock(8, 0), driver_id: lena_id)
+    sheet = lena.send(Server.incident_sheet.current(id))
+    expect minutes(sheet.lots) == ["L-3 20"] and not sheet.incident.may_amend
+  })
+}
