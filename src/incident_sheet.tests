@@ -1,4 +1,5 @@
 import calls { Edit, Seen }
+import test_tabs { css }
 import server/scenarios { TestClient }
 import ../share/spell { used_minutes }
 import ./account { signed_in }
@@ -6,6 +7,7 @@ import ./incidents { failure, move, open_rooms }
 import ./lot { clock, warm }
 import ./main { play }
 import ./people { invited }
+import ./spells
 
 with scenarios
 
@@ -100,5 +102,49 @@ test "someone who has become a driver sees only their own lots in what they repo
     move(team, "L-3", "Van 2", clock(8, 0), driver_id: lena_id)
     sheet = lena.send(Server.incident_sheet.current(id))
     expect minutes(sheet.lots) == ["L-3 20"] and not sheet.incident.may_amend
+  })
+}
+
+// ## Through the page
+
+test "an incident opens onto its history, and each lot's share, time left and standing"
+    with test_tabs {
+  play(() => {
+    team = open_rooms()
+    tab = signed_in("admin").open_tab("/incidents")
+    expect tab.is_visible("There are no incidents.")
+    team.omar.send(Server.spells.record("L-3", warm(clock(5, 0), clock(5, 5))))
+    id = team.omar.send(Server.incidents.report("Room A", failure()))
+    incidents.release_all(team)
+    logged = Spell { ..failure(), until: clock(7, 10) }
+    _ = team.ines.send(Server.incidents.correct(id, Edit.of(failure(), logged), "From the logger"))
+    _ = team.omar.send(Server.incidents.report("Room B", warm(clock(5, 0), none)))
+
+    tab.reload()
+    expect tab.texts(css(".row-link")) == ["Room B", "Room A"]
+    expect tab.is_visible("Running") and tab.is_visible("1 h 10 min")
+    tab.click("Room A")
+    expect tab.is_visible("6:00 AM to 7:10 AM · 1 h 10 min")
+    expect tab.texts(css(".row-link")) == ["L-1", "L-2", "L-3"]
+    expect tab.texts(css(".share")) == ["1 h 10 min", "20 min", "40 min"]
+    expect tab.texts(css(".time-left")) == ["10 min over", "40 min left", "15 min left"]
+    expect tab.texts(css(".standing")) == ["Back on hold", "Released", "Back on hold"]
+    expect tab.texts(css(".headline"))
+      == ["Ines corrected the incident", "Omar reported the incident"]
+    expect tab.texts(css(".changes dd")) == ["6:50 AM → 7:10 AM", "50 min → 1 h 10 min"]
+    expect tab.is_visible("From the logger")
+  })
+}
+
+test "a driver's incident shows the dock which lots it doesn't cover" with test_tabs {
+  play(() => {
+    team = open_rooms()
+    id = team.dev.send(Server.incidents.report("Truck 7", warm(clock(6, 0), clock(7, 0))))
+    (dock, driver) = (team.omar.open_tab("/incidents/{id}"), team.dev.open_tab("/incidents/{id}"))
+    expect dock.texts(css(".uncovered-lots :is(.row-link, .share)")) == ["L-4", "1 h"]
+    expect driver.texts(css(".row-link, .share")) == ["L-2", "40 min", "L-3", "30 min"]
+    expect driver.count(css(".uncovered-lots")) == 0
+    expect team.mia.open_tab("/incidents/{id}")
+      .is_visible("There's no such incident among those that you can see.")
   })
 }

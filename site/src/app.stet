@@ -7,6 +7,8 @@ import ./account_screen
 import ./board_screen
 import ./clock { BrowserClock, DeviceClock }
 import ./goods_screen
+import ./incident_screen
+import ./incidents_screen
 import ./lot_screen
 import ./people_screen
 import ./register_screen

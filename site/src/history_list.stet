@@ -1,4 +1,4 @@
-// Every entry in a lot's history, newest first.
+// Every entry in a lot's or an incident's history, newest first.
 import locale
 import ../../share/allowance { minutes_text }
 import ../../share/spell { Spell }
@@ -8,7 +8,7 @@ import ./clock
 import ./journey_list { leg_text }
 import ./spell_text { SpellChanges, details_text, period_text }
 
-pub view HistoryList(code: Str, entries: [ShownEntry]) {
+pub view HistoryList(code: Str, entries: [ShownEntry], is_of_incident: Bool = false) {
   <section>
     <h2>"History"</h2>
     <ol class="history" reversed>
@@ -16,7 +16,8 @@ pub view HistoryList(code: Str, entries: [ShownEntry]) {
         <li class.unsigned={entry.is_unsigned} class.decision={entry.what is :decided(_)}>
           <span class="entry-number">"{entry.number}"</span>
           <div>
-            <p class="headline"><strong>{entry.author}</strong>" {deed(entry.what)}"</p>
+            did = if is_of_incident { incident_deed(entry.what) } else { deed(entry.what) }
+            <p class="headline"><strong>{entry.author}</strong>" {did}"</p>
             <small class="muted">"{entry.role.title()} · {locale.date_time(entry.at)}"</small>
             if entry.is_unsigned { <small class="since">" · since signed"</small> }
             <Particulars code={code} entry={entry}/>
@@ -42,6 +43,13 @@ pub fn deed(what: Happening) -> Text {
     :incident_corrected(_) => "corrected an incident"
     :incident_withdrawn(_) => "withdrew an incident"
   }
+}
+
+table incident_deed(what: Happening) -> Text {
+  :ended(_, _)           => "ended the incident"
+  :corrected(_, _, _, _) => "corrected the incident"
+  :withdrawn(_, _, _)    => "withdrew the incident"
+  else                   => "reported the incident"
 }
 
 pub view Particulars(code: Str, entry: ShownEntry) {

@@ -46,6 +46,9 @@ pub view Shell(children: view()) in Layout {
       <nav>
         <NavLink section="" href="/"><Icon name={icons.gauge}/>{board_title(@me)}</NavLink>
         <NavLink section="lots" href="/lots"><Icon name={icons.list}/>"All lots"</NavLink>
+        <NavLink section="incidents" href="/incidents">
+          <Icon name={icons.thermometer_sun}/>"Incidents"
+        </NavLink>
         if @me.duties.has(:see_everything) {
           <NavLink section="goods" href="/goods"><Icon name={icons.package}/>"Goods"</NavLink>
         }

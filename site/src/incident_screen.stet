@@ -1,0 +1,112 @@
+// One incident, with its lots and its history.
+import fields
+import icons { Icon }
+import extra/data_table { DataTable }
+import ../../share/allowance { level, minutes_text }
+import ../../share/spell { used_minutes }
+import ../../share/standing { Standing }
+import ../../src/incident_sheet { ShownIncident, WarmedLot }
+import ./clock
+import ./gauge { Gauge, StandingBadge, TimeLeft }
+import ./history_list { HistoryList }
+import ./layout { Shell }
+import ./spell_text { details_text, minutes_of, period_text }
+
+view IncidentScreen(id: Text) at "/incidents/{id}" in Shell {
+  live shown = await Server.incident_sheet.current(id)
+  live incident = @shown.incident
+
+  <title>"Incident at {@incident.place} · Time Out of Cold"</title>
+  <header>
+    <hgroup>
+      <h1>"Incident at {@incident.place}"</h1>
+      <p>
+        "Reported by {@incident.reporter}"
+        if @incident.is_by_driver { " · It covers only the legs that name this driver" }
+        if @incident.is_sample { " · A sample, with an invented history" }
+      </p>
+    </hgroup>
+  </header>
+  <IncidentBanner incident={@incident}/>
+  <div class="lot-columns">
+    <div>
+      <section class="warmed-lots">
+        <h2>"Lots"</h2>
+        <LotTable
+          lots={@shown.lots}
+          label="Lots"
+          minutes_label="Share"
+          empty="No lot has a share of this incident."
+        />
+      </section>
+      if not @shown.uncovered.is_empty() {
+        <section class="uncovered-lots">
+          <h2>"Also there, and not covered"</h2>
+          <p class="alert warning">
+            "These lots were at {@incident.place} on legs that don't name {@incident.reporter}. This incident doesn't count that time."
+          </p>
+          <LotTable lots={@shown.uncovered} label="Lots not covered" minutes_label="Not covered"/>
+        </section>
+      }
+    </div>
+    <HistoryList code="" entries={@shown.entries} is_of_incident={true}/>
+  </div>
+}
+
+view IncidentBanner(incident: ShownIncident) {
+  length = minutes_text(minutes_of(incident.spell, clock.now))
+
+  <div class="banner">
+    <Icon name={icons.thermometer_sun}/>
+    <div>
+      <h2>
+        "{period_text(incident.spell, clock.now)} · "
+        if incident.is_withdrawn { "Withdrawn" } else { "{length}" }
+      </h2>
+      <p>{details_text(incident.spell)}</p>
+    </div>
+  </div>
+}
+
+// `share`, `used` and `left` are in minutes.
+data Row { code: Text, goods: Text, share: Int, used: Int, left: Int, standing: Standing }
+
+Row is fields.Fields
+
+fn Row.new(lot: WarmedLot, now: Moment) -> Row {
+  Gauge { used, left, .. } = Gauge(lot.summary, now)
+  Row {
+    code: lot.summary.code,
+    goods: lot.summary.product.name,
+    share: used_minutes(lot.share, now),
+    used,
+    left,
+    standing: lot.summary.standing,
+  }
+}
+
+view LotTable(lots: [WarmedLot], label: Str, minutes_label: Str, empty: Str = "") {
+  live rows = lots.map(lot => Row(lot, clock.now))
+  live columns = [
+    data_table.column("code", "Lot"),
+    data_table.column("goods", "Goods", cell_class: "wrap"),
+    data_table.column("share", minutes_label),
+    data_table.column("left", "Allowance"),
+    data_table.column("standing", "Status"),
+  ]
+  live table = data_table.table(@rows, row => row.code, @columns)
+
+  <DataTable table={@table} label={label} empty={empty}>
+    view cell(row, field) {
+      match field {
+        "code" => <a class="row-link" href="/lots/{row.code}">{row.code}</a>
+        "goods" => "{row.goods}"
+        "share" => <span class="share">{minutes_text(row.share)}</span>
+        "standing" => <StandingBadge standing={row.standing}/>
+        else => <div class="level-{level(row.used, row.used + row.left).name}">
+          <TimeLeft left={row.left}/>
+        </div>
+      }
+    }
+  </DataTable>
+}
