@@ -83,13 +83,20 @@ pub fn overruled_by(user: User, known: KnownSpell) -> Person? {
 
 // ## Incidents
 
-pub fn may_see_incident(user: User, reporter: Person) -> Bool {
-  may(user, :see_everything) or reporter.id == user.id
+// As much of a user as a history needs, to mark their entries and to link to their incidents.
+pub data Viewer { id: Text, sees_everything: Bool }
+
+pub fn viewer(user: User) -> Viewer {
+  Viewer { id: user.id, sees_everything: may(user, :see_everything) }
+}
+
+pub fn Viewer.may_see_incident(self, reporter: Person) -> Bool {
+  @sees_everything or reporter.id == @id
 }
 
 // An incident that the user may not see gets the same answer as one that doesn't exist.
 pub fn find_incident(db: State, user: User, id: Str) -> Incident {
-  if db.incidents.get(id) is some(found) and may_see_incident(user, found.report.author) {
+  if db.incidents.get(id) is some(found) and viewer(user).may_see_incident(found.report.author) {
     return found
   }
 

@@ -2,8 +2,9 @@
 import ../share/roles { Role }
 import ../share/spell { Spell, used_minutes }
 import ../share/standing { Verdict }
+import ./access { Viewer }
 import ./incident { Incident }
-import ./lot { Amendment, Decision, Entry, KnownLeg, KnownSpell, Lot, Shares }
+import ./lot { Amendment, Decision, Entry, KnownLeg, KnownSpell, Lot, Share, Shares }
 import ./lot_meaning { are_legs_of, are_spells_of }
 import ./sheet_meaning { shows_entry, tells }
 import ./summary { ShownLeg }
@@ -15,6 +16,7 @@ pub data ShownEntry {
   author: Text,
   role: Role,
   what: Happening,
+  shares: List<ShownShare> = [],
   is_unsigned: Bool,
   is_mine: Bool,
 }
@@ -32,6 +34,25 @@ pub type Happening =
   | incident_ended
   | incident_corrected(reason: Text)
   | incident_withdrawn(reason: Text)
+
+// A share's old spells beside its new ones. `incident` is its id, if the viewer may open it.
+pub data ShownShare {
+  incident: Text?,
+  place: Text,
+  reporter: Text,
+  was: List<Spell>,
+  now: List<Spell>,
+}
+
+pub fn ShownShare.new(share: Share, earlier: Shares, viewer: Viewer) -> ShownShare {
+  ShownShare {
+    incident: if viewer.may_see_incident(share.reporter) { share.incident } else { none },
+    place: share.place,
+    reporter: share.reporter.name,
+    was: lot.spells_from(earlier, share.incident),
+    now: share.spells,
+  }
+}
 
 // `used` is the warm time, in minutes, that the entries she saw added up to.
 pub data Signature {
@@ -61,9 +82,9 @@ fn Signature.new(entry: Entry, decision: Decision, spells: [Spell]) -> Signature
   }
 }
 
-pub fn shown_entries(saved: Lot, reader_id: Str) -> List<ShownEntry> {
+pub fn shown_entries(saved: Lot, viewer: Viewer) -> List<ShownEntry> {
   claim result.size == saved.history.size
-  claim every at, entry in result { shows_entry(saved.history, at, entry, reader_id) }
+  claim every at, entry in result { shows_entry(saved.history, at, entry, viewer.id) }
 
   signed_up_to = saved.last_decision_at() else saved.history.size
   var shown = List<ShownEntry>(), spells = List<KnownSpell>(), legs = List<KnownLeg>()
@@ -78,8 +99,9 @@ pub fn shown_entries(saved: Lot, reader_id: Str) -> List<ShownEntry> {
       author: entry.author.name,
       role: entry.role,
       what: describe(saved, position, spells, legs, shares),
+      shares: entry.shares.map(share => ShownShare(share, shares, viewer)),
       is_unsigned: position > signed_up_to and entry.is_about_a_spell(),
-      is_mine: entry.author.id == reader_id,
+      is_mine: entry.author.id == viewer.id,
     })
 
     lot.apply_to_spells(edit spells, entry)

@@ -3,6 +3,7 @@ import test_tabs { css }
 import server/scenarios { wait }
 import ./decisions
 import ./depot { having_read, open_depot }
+import ./incidents { failure, move, open_rooms, release, release_all }
 import ./journeys { NewLeg }
 import ./lot { clock, warm }
 import ./main { play }
@@ -132,6 +133,85 @@ test "a rejection's record stops the clock of a spell that was still running" {
     // The spell was the last of the journey's four hours.
     bar = tab.attribute(css(".bars div"), "style") else ""
     expect bar.contains("margin-left: 75") and bar.contains("width: 25")
+  })
+}
+
+test "a lot's screen says which spells come from incidents, and who changed them and why" {
+  play(() => {
+    team = open_rooms()
+    team.omar.send(Server.spells.record("L-1", warm(clock(5, 0), clock(5, 5))))
+    id = team.omar.send(Server.incidents.report("Room A", failure()))
+    release_all(team)
+    logged = Spell { ..failure(), until: clock(7, 10) }
+    _ = team.ines.send(Server.incidents.correct(id, Edit.of(failure(), logged), "From the logger"))
+
+    tab = team.ines.open_tab("/lots/L-1")
+    expect tab.texts(css(".spells .length")) == ["5 min", "1 h 10 min"]
+    expect tab.texts(css(".spells .badge")) == ["From an incident", "Changed since signed"]
+    expect tab.count(css(".spell-buttons")) == 1 and tab.count(css(".from-incident button")) == 0
+    expect tab.texts(css(".history .unsigned :is(p, dd, blockquote)")) == [
+      "Ines corrected an incident",
+      "From the logger",
+      "Incident at Room A",
+      "6:50 AM → 7:10 AM",
+      "50 min → 1 h 10 min",
+    ]
+    expect tab.attribute(css(".from-incident a"), "href") == "/incidents/{id}"
+
+    team.omar.send(Server.incidents.withdraw(id, Seen.of(logged), "Wrong room"))
+    tab.reload()
+    expect tab.texts(css(".withdrawn :is(.length, .held)")) == ["50 min", "Gone since signed"]
+    expect tab.texts(css(".history .changes dd"))[0]
+      == "6:00 AM to 7:10 AM · 1 h 10 min · Chiller failed → No share"
+
+    tab.click("Signed on 3 entries, with 55 min used")
+    expect tab.texts(css(".spells .length")) == ["5 min", "50 min"]
+      and tab.count(css(".unsigned")) == 0
+  })
+}
+
+test "a leg's entry has the shares that it changed, and a driver gets no link to others' incidents" {
+  play(() => {
+    team = open_rooms()
+    _ = team.omar.send(Server.incidents.report("Room A", warm(clock(6, 0), none)))
+    release(team, "L-2")
+    move(team, "L-2", "Room A", clock(8, 30))
+
+    tab = team.dev.open_tab("/lots/L-2")
+    expect tab.is_visible("Out of cold since 8:30 AM")
+      and tab.count(css(".running-spell button")) == 0
+    expect tab.texts(css(".spells :is(.length, .period)"))
+      == ["50 min", "6:00 AM to 6:20 AM; Since 8:30 AM"]
+    expect tab.texts(css(".history .unsigned :is(p, dd)")) == [
+      "Omar added a leg",
+      "Room A · From 8:30 AM",
+      "Incident at Room A",
+      "6:00 AM to 6:20 AM · 20 min · On the bay → 6:00 AM to 6:20 AM; Since 8:30 AM · On the bay",
+    ]
+    expect tab.count(css("main a[href^='/incidents']")) == 0
+  })
+}
+
+test "a lead has to read a share that came after she opened the lot, but not her own leg's" {
+  play(() => {
+    team = open_rooms()
+    for _ in 0..2 {
+      _ = team.omar.send(Server.incidents.report("Room B", failure()))
+    }
+
+    tab = team.ines.open_tab("/lots/L-1")
+    tab.click("Add a leg")
+    tab.type("Vehicle or place", "Room B")
+    tab.type("There since", "2027-03-01T06:40")
+    tab.click("Add it")
+    expect tab.texts(css(".spells .length")) == ["10 min", "10 min"]
+      and not tab.is_disabled("Release")
+
+    _ = team.omar.send(Server.incidents.report("Room A", failure()))
+    wait(15s)
+    expect tab.is_disabled("Release")
+    expect tab.texts(css(".unread :is(strong, dd)"))
+      == ["Omar reported an incident", "No share → 6:00 AM to 6:40 AM · 40 min · Chiller failed"]
   })
 }
 

@@ -46,7 +46,11 @@ fn shown(user: User, id: Str, saved: Incident) -> ShownIncident {
 }
 
 fn shown_if_visible(user: User, id: Str, saved: Incident) -> ShownIncident? {
-  if access.may_see_incident(user, saved.report.author) { shown(user, id, saved) } else { none }
+  if access.viewer(user).may_see_incident(saved.report.author) {
+    shown(user, id, saved)
+  } else {
+    none
+  }
 }
 
 // Newest first.

@@ -4,16 +4,17 @@ import server/backend { User }
 import ../share/lot_code
 import ../share/spell { Spell }
 import ./access
-import ./history { ShownEntry, Signature }
+import ./history { ShownEntry, ShownShare, Signature }
 import ./lot { KnownSpell, Lot }
 import ./sheet_meaning { marks_changes, shows_entry, shows_spells }
 import ./state { State }
 import ./summary { Summary }
 
-// `signature` is the latest decision.
+// `signature` is the latest decision. Each share is beside what was signed then, if anything was.
 pub data Sheet {
   summary: Summary,
   spells: List<ShownSpell>,
+  shares: List<ShownShare>,
   entries: List<ShownEntry>,
   signature: Signature?,
 }
@@ -70,13 +71,22 @@ fn sheet_for(user: User, code: Str, saved: Lot) -> Sheet {
       may_amend: not known.is_withdrawn and access.may_amend(user, known),
       overruled_by: access.overruled_by(user, known)?.name,
     }),
-    entries: history.shown_entries(saved, user.id),
+    shares: shown_shares(saved, access.viewer(user)),
+    entries: history.shown_entries(saved, access.viewer(user)),
     signature: if saved.last_decision_at() is some(at) {
       history.signature_at(saved, at)
     } else {
       none
     },
   }
+}
+
+// A share that has gone is left out, unless it was signed for.
+fn shown_shares(saved: Lot, viewer: access.Viewer) -> List<ShownShare> {
+  carried = saved.shares()
+  signed = saved.as_last_signed()?.shares() else copy carried
+  shown = carried.values().map(share => ShownShare(share, signed, viewer))
+  shown.filter(share => not share.now.is_empty() or not share.was.is_empty())
 }
 
 fn compare(known: KnownSpell, signed: [KnownSpell]) -> SinceSigned {

@@ -136,5 +136,6 @@ test "a history with thousands of any kind of entry is quick to show" {
   )
 
   saved = lot_after([Event.recorded(spell)] + List.filled(100_000, event))
-  expect history.shown_entries(saved, "dev").size == saved.history.size
+  viewer = access.Viewer { id: "dev", sees_everything: false }
+  expect history.shown_entries(saved, viewer).size == saved.history.size
 }

@@ -20,5 +20,6 @@ li:not(:last-child)::before { content: ""; position: absolute; inset: 1.9rem aut
 }
 .decision .entry-number { color: var(--background); background: var(--foreground) }
 .unsigned .entry-number { color: var(--background); background: var(--held) }
+.share-change { margin-top: 0.4rem }
 .since { color: var(--held) }
 blockquote { margin: 0.4rem 0 0; padding-inline-start: 0.7rem; border-inline-start: 2px solid var(--input); font-style: italic; color: var(--foreground) }

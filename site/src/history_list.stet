@@ -6,6 +6,7 @@ import ../../src/history { Happening, ShownEntry }
 import ../../src/summary { ShownLeg }
 import ./clock
 import ./journey_list { leg_text }
+import ./share_text { IncidentName, ShareChanges }
 import ./spell_text { SpellChanges, details_text, period_text }
 
 pub view HistoryList(code: Str, entries: [ShownEntry], is_of_incident: Bool = false) {
@@ -78,6 +79,12 @@ pub view Particulars(code: Str, entry: ShownEntry) {
     }
     :incident_reported | :incident_ended => {}
     :incident_corrected(reason) | :incident_withdrawn(reason) => <blockquote>{reason}</blockquote>
+  }
+  for i, share in entry.shares key i {
+    <div class="share-change">
+      <p><IncidentName share={share}/></p>
+      <ShareChanges share={share}/>
+    </div>
   }
 }
 

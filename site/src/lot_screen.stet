@@ -10,6 +10,7 @@ import ./journey_forms { AddLegButton, WithdrawLegButton }
 import ./journey_list { JourneyList }
 import ./layout { Shell }
 import ./lot_overview { AllowancePanel, LotHeading }
+import ./share_text { RunningShare }
 import ./spell_forms { ReportButtons, RunningSpell, SpellButtons }
 import ./spell_list { SpellList }
 import ./standing_banner { StandingBanner }
@@ -41,6 +42,7 @@ view LotScreen(typed_code: Text) at "/lots/{typed_code}" in Shell {
   for spell in @shown.spells if spell.spell.until is none and not spell.is_withdrawn {
     <RunningSpell code={@code} shown={spell} on.save={@bookmark.count_save()}/>
   }
+  for i, share in @shown.shares key i { <RunningShare share={share}/> }
   <StandingBanner shown={@shown}>
     if @me.duties.has(:decide) {
       <DecisionControls shown={@shown} bookmark={edit @bookmark}/>
@@ -49,7 +51,7 @@ view LotScreen(typed_code: Text) at "/lots/{typed_code}" in Shell {
   <AllowancePanel lot={@shown.summary} as_of={clock.now}/>
   <div class="lot-columns">
     <div>
-      <SpellList spells={@shown.spells} as_of={clock.now}>
+      <SpellList spells={@shown.spells} shares={@shown.shares} as_of={clock.now}>
         view actions(spell) {
           if not spell.may_amend { return }
           if spell.overruled_by is some(corrector) {

@@ -40,7 +40,7 @@ view SignedScreen(typed_code: Text, entry: Size) at "/lots/{typed_code}/signed/{
   <AllowancePanel lot={@signed.summary} as_of={signature.at}/>
   <div class="lot-columns">
     <div>
-      <SpellList spells={@signed.spells} as_of={signature.at}/>
+      <SpellList spells={@signed.spells} shares={@signed.shares} as_of={signature.at}/>
       <JourneyList journey={@signed.summary.journey}/>
     </div>
     <HistoryList code={@code} entries={@signed.entries}/>
