@@ -1,4 +1,5 @@
 import calls { Edit, Seen }
+import test_tabs { BrowserTab, css }
 import server/scenarios { anonymous, move_clock, wait }
 import ../share/spell { used_minutes }
 import ../share/standing { Standing }
@@ -306,5 +307,65 @@ test "each action counts once on a lot, however many shares it changes" {
     move(team, "L-1", "Room B", clock(6, 0))
     for _ in 0..98 { _ = team.omar.send(report) }
     expect team.omar.send(report) fails e and e.message.contains("100 entries on L-1")
+  })
+}
+
+// ## Through the page
+
+pub fn fill_in_incident(tab: BrowserTab, place: Str, from: Str, until: Str?) {
+  tab.click("Report an incident")
+  tab.type("Vehicle or place", place)
+  tab.type("Out of cold from", "2027-03-01T{from}")
+  if until is some(time) { tab.type("Back in cold at", "2027-03-01T{time}") }
+  tab.type("What happened", "Chiller failed")
+}
+
+test "the form lists the lots that an incident would warm, and saves it once" with test_tabs {
+  play(() => {
+    team = open_rooms()
+    release(team, "L-2")
+    expect not signed_in("admin").open_tab("/incidents").is_visible("Report an incident")
+    tab = team.omar.open_tab("/incidents")
+    fill_in_incident(tab, "Room A", "06:00", "06:50")
+    expect tab.texts(css(".preview li span")) == ["L-1", "50 min", "L-2", "20 min", "L-3", "20 min"]
+    expect tab.texts(css(".preview small")) == ["Salmon", "Salmon · goes back on hold", "Salmon"]
+    expect used(team) == [0, 0, 0, 0]
+
+    tab.set_network(each(:ok, :lost_reply(1), :repeat(5s)))
+    tab.click("Report it")
+    wait(45s)
+    expect tab.texts(css("h1")) == ["Incident at Room A"]
+    expect used(team) == [50, 20, 20, 0] and entry_counts(team) == [2, 4, 3, 1]
+  })
+}
+
+test "the form warns if no lot was there, and still saves" with test_tabs {
+  play(() => {
+    team = open_rooms()
+    (person, place, warning) = each(
+      (copy team.omar, "Room Z", "No lot was there at that time."),
+      (copy team.mia, "Room Z", "You had no lot there at that time."),
+      (copy team.mia, "Truck 7", "You had no lot there at that time."),
+    )
+
+    tab = person.open_tab("/incidents")
+    fill_in_incident(tab, place, "07:00", "07:25")
+    expect tab.texts(css(".preview")) == [
+      "{warning} Check the place and the times. You can still report it, and it will reach any leg that's entered later.",
+    ]
+    tab.click("Report it")
+    expect tab.is_visible("No lot has a share of this incident.")
+  })
+}
+
+test "the dock reports a driver's incident again for the whole place" with test_tabs {
+  play(() => {
+    team = open_rooms()
+    id = team.dev.send(Server.incidents.report("Truck 7", warm(clock(6, 0), clock(7, 0))))
+    tab = team.omar.open_tab("/incidents/{id}")
+    tab.click("Report for the whole place")
+    expect tab.texts(css(".preview li span")) == ["L-2", "40 min", "L-3", "30 min", "L-4", "1 h"]
+    tab.click("Report it")
+    expect used(team) == [0, 40, 30, 60] and tab.count(css("dialog")) == 0
   })
 }

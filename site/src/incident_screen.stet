@@ -5,14 +5,17 @@ import extra/data_table { DataTable }
 import ../../share/allowance { level, minutes_text }
 import ../../share/spell { used_minutes }
 import ../../share/standing { Standing }
+import ../../src/account
 import ../../src/incident_sheet { ShownIncident, WarmedLot }
 import ./clock
 import ./gauge { Gauge, StandingBadge, TimeLeft }
 import ./history_list { HistoryList }
+import ./incident_report { ReportIncidentButton }
 import ./layout { Shell }
 import ./spell_text { details_text, minutes_of, period_text }
 
 view IncidentScreen(id: Text) at "/incidents/{id}" in Shell {
+  live me = await Server.account.me()
   live shown = await Server.incident_sheet.current(id)
   live incident = @shown.incident
 
@@ -46,6 +49,11 @@ view IncidentScreen(id: Text) at "/incidents/{id}" in Shell {
             "These lots were at {@incident.place} on legs that don't name {@incident.reporter}. This incident doesn't count that time."
           </p>
           <LotTable lots={@shown.uncovered} label="Lots not covered" minutes_label="Not covered"/>
+          if @me.duties.has(:report_spells) {
+            <div>
+              <ReportIncidentButton label="Report for the whole place" like={@incident} key={id}/>
+            </div>
+          }
         </section>
       }
     </div>

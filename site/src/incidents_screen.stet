@@ -2,8 +2,10 @@
 import locale
 import extra/data_table { DataTable, Query }
 import ../../share/allowance { minutes_text }
+import ../../src/account
 import ../../src/incident_sheet { ShownIncident }
 import ./clock
+import ./incident_report { ReportIncidentButton }
 import ./layout { Shell }
 import ./spell_text { details_text, minutes_of, period_text }
 
@@ -12,6 +14,7 @@ view IncidentsScreen(
   edit page: Int = 1,
   edit page_size: Int = 25,
 ) at "/incidents" in Shell {
+  live me = await Server.account.me()
   live found =
     await Server.incident_sheet.page(Query { search: @search, page: @page, page_size: @page_size })
   live query = Query { search: @search, page: @page, page_size: @page_size }
@@ -37,6 +40,7 @@ view IncidentsScreen(
     <hgroup>
       <h1>"Incidents"</h1><p>"When a room or a truck warms, one report covers the lots in it."</p>
     </hgroup>
+    if @me.duties.has(:report_spells) { <ReportIncidentButton label="Report an incident"/> }
   </header>
   <DataTable table={@table} label="Incidents" empty="There are no incidents.">
     view cell(line, field) { <Cell line={line} field={field}/> }

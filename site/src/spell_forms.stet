@@ -175,14 +175,14 @@ view CorrectionDialog(code: Str, shown: ShownSpell, is_released: Bool, on.save, 
   </dialog.AlertDialog>
 }
 
-view SpellFields(edit draft: Draft<Spell>, end: EndField) {
+pub view SpellFields(edit draft: Draft<Spell>, end: EndField, subject: Str = "lot") {
   <SpellTimes draft={edit @draft} end={end}/>
   match (@draft.from.value(), @draft.until.value()) {
     (some(from), some(until)) if from < until => <output>
       "That's {minutes_text(minute_of(until) - minute_of(from))}."
     </output>
     (_, none) if end is :optional => <output>
-      "With no end, the lot counts as still out of cold."
+      "With no end, the {subject} counts as still out of cold."
     </output>
     else => {}
   }
