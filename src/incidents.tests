@@ -369,3 +369,53 @@ test "the dock reports a driver's incident again for the whole place" with test_
     expect used(team) == [0, 40, 30, 60] and tab.count(css("dialog")) == 0
   })
 }
+
+test "the control room shows a running incident, with Back in cold for those who may end it"
+    with test_tabs {
+  play(() => {
+    team = open_rooms()
+    (dock, admin, driver) =
+      (team.omar.open_tab("/incidents"), signed_in("admin").open_tab("/"), team.dev.open_tab("/"))
+    fill_in_incident(dock, "Room A", "08:30", none)
+    dock.click("Report it")
+    dock.click("Control room")
+    wait(10m)
+    for tab in [copy dock, copy admin] {
+      expect tab.texts(css(".running-incident h2")) == ["Room A has been out of cold since 8:30 AM"]
+      expect tab.texts(css(".lot-card:has(.running) :is(h3, .time-left)"))
+        == ["L-1", "20 min left", "L-3", "20 min left"]
+    }
+
+    expect not admin.is_visible("Back in cold, Room A")
+      and driver.count(css(".running-incident")) == 0
+    dock.click("Back in cold, Room A")
+    wait(5m)
+    expect dock.count(css(".running-incident, .running")) == 0 and used(team) == [40, 0, 40, 0]
+  })
+}
+
+test "an incident is corrected and withdrawn from its screen, but not by an overruled driver"
+    with test_tabs {
+  play(() => {
+    team = open_rooms()
+    id = team.dev.send(Server.incidents.report("Truck 7", warm(clock(6, 0), clock(7, 0))))
+    (lead, driver) = (team.ines.open_tab("/incidents/{id}"), team.dev.open_tab("/incidents/{id}"))
+    expect driver.is_visible("Correct the incident") and driver.is_visible("Withdraw the incident")
+    lead.click("Correct the incident")
+    lead.type("Back in cold at", "2027-03-01T07:10")
+    lead.type("Reason", "From the logger")
+    lead.click("Save the correction")
+    expect lead.texts(css(".share")) == ["50 min", "30 min", "1 h 10 min"]
+
+    driver.reload()
+    expect driver.count(css(".spell-buttons")) == 0
+    expect driver.is_visible("Ines corrected this incident, so you can't correct or withdraw it.")
+
+    lead.click("Withdraw the incident")
+    lead.type("Reason", "Another truck")
+    lead.click("Withdraw it")
+    expect lead.is_visible("6:00 AM to 7:10 AM · Withdrawn")
+      and lead.count(css(".spell-buttons, .share")) == 0
+    expect used(team) == [0, 0, 0, 0]
+  })
+}

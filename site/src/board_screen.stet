@@ -3,17 +3,20 @@ import icons { Icon }
 import locale
 import ../../src/account
 import ../../src/board
+import ../../src/incident_sheet
 import ../../src/summary { Summary }
 import ./clock
 import ./gauge { Gauge }
 import ./journey_forms { RegisterButton }
 import ./layout { Shell, board_title }
 import ./lot_card { LotCard }
+import ./running_incident { RunningIncident }
 import ./sample_offer { SampleOffer }
 
 view BoardScreen() at "/" in Shell {
   live me = await Server.account.me()
   live lots = await Server.board.lots()
+  live running = await Server.incident_sheet.running()
   live in_order = @lots.sorted_by(lot => urgency(lot, clock.now))
   live waiting = @in_order.filter(lot => not lot.standing.is_settled())
   live settled = @in_order.filter(lot => lot.standing.is_settled())
@@ -26,6 +29,7 @@ view BoardScreen() at "/" in Shell {
     </hgroup>
     if @me.duties.has(:keep_journeys) { <RegisterButton/> }
   </header>
+  for incident in @running { <RunningIncident incident={incident} is_link={true}/> }
   if @lots.is_empty() {
     <div class="empty">
       <Icon name={icons.snowflake}/>

@@ -42,7 +42,7 @@ view ReportDialog(like: ShownIncident?, on.close) {
     >
       <h2>"A place has been out of cold"</h2>
       <Field label="Vehicle or place" name="place" value={edit @place} required/>
-      <SpellFields draft={edit @draft} end={:optional} subject="place"/>
+      <SpellFields draft={edit @draft} end={:optional} what="place"/>
       until = @draft.until.value()
       if not @place.is_blank()
           and @draft.from.value() is some(from)

@@ -3,7 +3,7 @@ import fields
 import icons { Icon }
 import extra/data_table { DataTable }
 import ../../share/allowance { level, minutes_text }
-import ../../share/spell { used_minutes }
+import ../../share/spell { overruled_text, used_minutes }
 import ../../share/standing { Standing }
 import ../../src/account
 import ../../src/incident_sheet { ShownIncident, WarmedLot }
@@ -12,6 +12,8 @@ import ./gauge { Gauge, StandingBadge, TimeLeft }
 import ./history_list { HistoryList }
 import ./incident_report { ReportIncidentButton }
 import ./layout { Shell }
+import ./running_incident { RunningIncident }
+import ./spell_forms { SpellButtons }
 import ./spell_text { details_text, minutes_of, period_text }
 
 view IncidentScreen(id: Text) at "/incidents/{id}" in Shell {
@@ -29,8 +31,19 @@ view IncidentScreen(id: Text) at "/incidents/{id}" in Shell {
         if @incident.is_sample { " · A sample, with an invented history" }
       </p>
     </hgroup>
+    if @incident.may_amend {
+      if @incident.overruled_by is some(corrector) {
+        <small class="muted overruled">{overruled_text(corrector, "incident")}</small>
+      } else {
+        <SpellButtons subject={:incident(id)} spell={@incident.spell} key={id}/>
+      }
+    }
   </header>
-  <IncidentBanner incident={@incident}/>
+  if @incident.spell.until is none and not @incident.is_withdrawn {
+    <RunningIncident incident={@incident}/>
+  } else {
+    <IncidentBanner incident={@incident}/>
+  }
   <div class="lot-columns">
     <div>
       <section class="warmed-lots">

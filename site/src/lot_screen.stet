@@ -58,9 +58,8 @@ view LotScreen(typed_code: Text) at "/lots/{typed_code}" in Shell {
             <small class="muted overruled">{overruled_text(corrector, "spell")}</small>
           } else {
             <SpellButtons
-              code={@code}
-              shown={spell}
-              is_released={@is_released}
+              subject={:spell(@code, spell.number, @is_released)}
+              spell={spell.spell}
               on.save={@bookmark.count_save()}
             />
           }

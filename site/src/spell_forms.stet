@@ -1,4 +1,4 @@
-// The buttons and dialogs for recording a spell and amending one.
+// The buttons and dialogs for recording a spell, and for amending a spell or an incident.
 import calls
 import editing { Draft }
 import icons { Icon }
@@ -7,6 +7,7 @@ import widgets/toasts
 import ../../share/allowance { minutes_text }
 import ../../share/spell { Spell }
 import ../../share/warm_time { minute_of }
+import ../../src/incidents
 import ../../src/sheet { ShownSpell }
 import ../../src/spells
 import ./clock
@@ -91,22 +92,29 @@ pub view RunningSpell(code: Str, shown: ShownSpell, on.save) {
   </div>
 }
 
+// What's being amended. `is_released` is about the spell's lot.
+pub type Subject = spell(code: Text, number: Int, is_released: Bool) | incident(id: Text)
+
+fn Subject.label(self) -> Text {
+  if self is :spell(_, number, _) { "spell {number}" } else { "the incident" }
+}
+
+fn Subject.kind(self) -> Text {
+  if self is :incident(_) { "an incident" } else { "a spell" }
+}
+
 type Amending = correction | withdrawal
 
-pub view SpellButtons(code: Str, shown: ShownSpell, is_released: Bool, on.save) {
+pub view SpellButtons(subject: Subject, spell: Spell, on.save) {
   var amending: Amending? = none
 
   <div class="row spell-buttons">
-    <button
-      class="small"
-      aria-label="Correct spell {shown.number}"
-      on.click={@amending = :correction}
-    >
+    <button class="small" aria-label="Correct {subject.label()}" on.click={@amending = :correction}>
       "Correct"
     </button>
     <button
       class="ghost small"
-      aria-label="Withdraw spell {shown.number}"
+      aria-label="Withdraw {subject.label()}"
       on.click={@amending = :withdrawal}
     >
       "Withdraw"
@@ -114,75 +122,84 @@ pub view SpellButtons(code: Str, shown: ShownSpell, is_released: Bool, on.save) 
   </div>
   if @amending == :correction {
     <CorrectionDialog
-      code={code}
-      shown={shown}
-      is_released={is_released}
+      subject={subject}
+      spell={spell}
       on.save={on.save()}
       on.close={@amending = none}
     />
   }
   if @amending == :withdrawal {
     <WithdrawalDialog
-      code={code}
-      shown={shown}
-      is_released={is_released}
+      subject={subject}
+      spell={spell}
       on.save={on.save()}
       on.close={@amending = none}
     />
   }
 }
 
-view WithdrawalDialog(code: Str, shown: ShownSpell, is_released: Bool, on.save, on.close) {
-  live decision = calls.deciding_on(shown.spell)
+view WithdrawalDialog(subject: Subject, spell: Spell, on.save, on.close) {
+  live decision = calls.deciding_on(spell)
 
-  <dialog.AlertDialog aria-label="Withdraw a spell" on.close={on.close()}>
+  <dialog.AlertDialog aria-label="Withdraw {subject.kind()}" on.close={on.close()}>
     <form
       on.submit={
-        await Server.spells.withdraw(code, shown.number, @decision.seen, form)
+        match subject {
+          :spell(code, number, _) =>
+            await Server.spells.withdraw(code, number, @decision.seen, form)
+          :incident(id) => await Server.incidents.withdraw(id, @decision.seen, form)
+        }
         await on.save()
         on.close()
       }
     >
-      <h2>"Withdraw spell {shown.number}?"</h2>
-      <p>"{period_text(shown.spell, clock.now)} · {details_text(shown.spell)}"</p>
+      <h2>"Withdraw {subject.label()}?"</h2>
+      <p>"{period_text(spell, clock.now)} · {details_text(spell)}"</p>
       <p class="muted">"It will stop counting, but it stays in the history."</p>
       <ReasonField/>
-      if is_released { <HoldWarning/> }
+      <AmendmentWarning subject={subject}/>
       <FormButtons label="Withdraw it" is_destructive={true} on.cancel={on.close()}/>
     </form>
   </dialog.AlertDialog>
 }
 
-view CorrectionDialog(code: Str, shown: ShownSpell, is_released: Bool, on.save, on.close) {
-  var draft = Draft.of(shown.spell)
+view CorrectionDialog(subject: Subject, spell: Spell, on.save, on.close) {
+  var draft = Draft.of(spell)
 
-  <dialog.AlertDialog aria-label="Correct a spell" on.close={on.close()}>
+  <dialog.AlertDialog aria-label="Correct {subject.kind()}" on.close={on.close()}>
     <form
       edits={edit @draft}
-      key={shown.number}
+      key={subject.label()}
       on.submit={
-        await Server.spells.correct(code, shown.number, form)
+        match subject {
+          :spell(code, number, _) => await Server.spells.correct(code, number, form)
+          :incident(id) => await Server.incidents.correct(id, form)
+        }
         await on.save()
         on.close()
       }
     >
-      <h2>"Correct spell {shown.number}"</h2>
-      <SpellFields draft={edit @draft} end={:optional}/>
+      <h2>"Correct {subject.label()}"</h2>
+      <SpellFields
+        draft={edit @draft}
+        end={:optional}
+        what={if subject is :incident(_) { "place" } else { "lot" }}
+      />
       <ReasonField/>
-      if is_released { <HoldWarning/> }
+      <AmendmentWarning subject={subject}/>
       <FormButtons label="Save the correction" on.cancel={on.close()}/>
     </form>
   </dialog.AlertDialog>
 }
 
-pub view SpellFields(edit draft: Draft<Spell>, end: EndField, subject: Str = "lot") {
+pub view SpellFields(edit draft: Draft<Spell>, end: EndField, what: Str = "lot") {
   <SpellTimes draft={edit @draft} end={end}/>
   match (@draft.from.value(), @draft.until.value()) {
     (some(from), some(until)) if from < until => <output>
       "That's {minutes_text(minute_of(until) - minute_of(from))}."
     </output>
     (_, none) if end is :optional => <output>
-      "With no end, the {subject} counts as still out of cold."
+      "With no end, the {what} counts as still out of cold."
     </output>
     else => {}
   }
@@ -193,6 +210,13 @@ pub view SpellFields(edit draft: Draft<Spell>, end: EndField, subject: Str = "lo
     step="0.1"
     value={edit @draft.peak}
   />
+}
+
+view AmendmentWarning(subject: Subject) {
+  match subject {
+    :spell(_, _, is_released) => if is_released { <HoldWarning/> }
+    :incident(_) => <p class="muted">"Any released lot whose share changes goes back on hold."</p>
+  }
 }
 
 view HoldWarning() {
