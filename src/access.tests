@@ -13,6 +13,7 @@ import ./journeys { NewLeg }
 import ./lot { clock, warm }
 import ./main { play }
 import ./people { invited }
+import ./places
 import ./sheet
 import ./spells
 
@@ -62,19 +63,20 @@ test "an incident doesn't tell a driver of other lots, or of anyone else's incid
   set_time_limit(5m)
   two_worlds.run(play, worlds => {
     (team, spell) = (open_depot(), warm(clock(6, 0), none))
-    id = team.dev.send(Server.incidents.report("Truck 7", spell))
+    id = team.dev.send(Server.incidents.report(spell, "Truck 7"))
     _ = worlds.secretly(owner: team.omar, outsiders: [team.dev], () => {
       for (code, place) in [("L-2", "TRUCK 7"), ("L-3", "Room A")] {
         leg = NewLeg { place, since: clock(5, 0) }
         _ = team.omar.send(Server.journeys.register(code, team.salmon_id, "", leg))
       }
 
-      team.omar.post_call(Server.incidents.report("Room A", spell))
+      team.omar.post_call(Server.incidents.report(spell, "Room A"))
     })
 
+    _ = team.dev.send(Server.places.matching(""))
     for place in ["Truck 7", "Room A"] {
       _ = team.dev.send(Server.incident_sheet.preview(place, clock(6, 0), none))
-      _ = team.dev.send(Server.incidents.report(place, spell))
+      _ = team.dev.send(Server.incidents.report(spell, place))
     }
 
     team.dev.send(Server.incidents.end(id))
@@ -150,7 +152,7 @@ fn give_a_lot(name: Str, driver: TestClient, driver_id: Str, lead: TestClient) {
   driver.send(Server.spells.withdraw(code, 2, Seen.of(first), "{name} repeated"))
   driver.send(Server.spells.end(code, 3))
 
-  ids = List.filled_by(3, _ => driver.send(Server.incidents.report(leg.place, first)))
+  ids = List.filled_by(3, _ => driver.send(Server.incidents.report(first, leg.place)))
   _ = driver.send(Server.incidents.correct(ids[0], Edit.of(first, second), "{name} misread"))
   driver.send(Server.incidents.withdraw(ids[1], Seen.of(first), "{name} repeated"))
   driver.send(Server.incidents.end(ids[2]))

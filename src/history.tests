@@ -140,7 +140,7 @@ test "a lot's screen says which spells come from incidents, and who changed them
   play(() => {
     team = open_rooms()
     team.omar.send(Server.spells.record("L-1", warm(clock(5, 0), clock(5, 5))))
-    id = team.omar.send(Server.incidents.report("Room A", failure()))
+    id = team.omar.send(Server.incidents.report(failure(), "Room A"))
     release_all(team)
     logged = Spell { ..failure(), until: clock(7, 10) }
     _ = team.ines.send(Server.incidents.correct(id, Edit.of(failure(), logged), "From the logger"))
@@ -173,7 +173,7 @@ test "a lot's screen says which spells come from incidents, and who changed them
 test "a leg's entry has the shares that it changed, and a driver gets no link to others' incidents" {
   play(() => {
     team = open_rooms()
-    _ = team.omar.send(Server.incidents.report("Room A", warm(clock(6, 0), none)))
+    _ = team.omar.send(Server.incidents.report(warm(clock(6, 0), none), "Room A"))
     release(team, "L-2")
     move(team, "L-2", "Room A", clock(8, 30))
 
@@ -196,7 +196,7 @@ test "a lead has to read a share that came after she opened the lot, but not her
   play(() => {
     team = open_rooms()
     for _ in 0..2 {
-      _ = team.omar.send(Server.incidents.report("Room B", failure()))
+      _ = team.omar.send(Server.incidents.report(failure(), "Room B"))
     }
 
     tab = team.ines.open_tab("/lots/L-1")
@@ -207,7 +207,7 @@ test "a lead has to read a share that came after she opened the lot, but not her
     expect tab.texts(css(".spells .length")) == ["10 min", "10 min"]
       and not tab.is_disabled("Release")
 
-    _ = team.omar.send(Server.incidents.report("Room A", failure()))
+    _ = team.omar.send(Server.incidents.report(failure(), "Room A"))
     wait(15s)
     expect tab.is_disabled("Release")
     expect tab.texts(css(".unread :is(strong, dd)"))

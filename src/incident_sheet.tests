@@ -32,7 +32,7 @@ test "an incident warms the lots that its preview listed" {
     )
 
     preview = person.send(Server.incident_sheet.preview(place, clock(6, 0), clock(6, 50)))
-    id = person.send(Server.incidents.report(place, failure()))
+    id = person.send(Server.incidents.report(failure(), place))
     expect minutes(preview).join(", ") == lots
     expect minutes(team.ines.send(Server.incident_sheet.current(id)).lots) == minutes(preview)
   })
@@ -41,7 +41,7 @@ test "an incident warms the lots that its preview listed" {
 test "everyone but drivers is shown what a driver's incident doesn't cover" {
   play(() => {
     (team, spell) = (open_rooms(), warm(clock(6, 0), clock(7, 0)))
-    id = team.dev.send(Server.incidents.report("Truck 7", spell))
+    id = team.dev.send(Server.incidents.report(spell, "Truck 7"))
     move(team, "L-2", "Truck 7", clock(6, 45), driver_id: team.mia_id)
     asking = Server.incident_sheet.current(id)
     for person in [copy team.omar, copy team.ines, signed_in("admin")] {
@@ -59,10 +59,10 @@ test "everyone but drivers is shown what a driver's incident doesn't cover" {
 test "incidents are listed newest first, and a driver has only their own" {
   play(() => {
     (team, running) = (open_rooms(), warm(clock(8, 0), none))
-    _ = team.dev.send(Server.incidents.report("Truck 7", warm(clock(8, 30), none)))
-    _ = team.omar.send(Server.incidents.report("Room A", running))
-    _ = team.omar.send(Server.incidents.report("Room B", failure()))
-    mistake = team.omar.send(Server.incidents.report("Room C", running))
+    _ = team.dev.send(Server.incidents.report(warm(clock(8, 30), none), "Truck 7"))
+    _ = team.omar.send(Server.incidents.report(running, "Room A"))
+    _ = team.omar.send(Server.incidents.report(failure(), "Room B"))
+    mistake = team.omar.send(Server.incidents.report(running, "Room C"))
     team.omar.send(Server.incidents.withdraw(mistake, Seen.of(running), "Wrong room"))
 
     expect listed(team.ines) == ["Room C", "Room B", "Room A", "Truck 7"]
@@ -77,7 +77,7 @@ test "incidents are listed newest first, and a driver has only their own" {
 test "an incident's history has who did what, the old and new values, and why" {
   play(() => {
     (team, running, ended) = (open_rooms(), warm(clock(8, 0), none), warm(clock(8, 0), clock(9, 0)))
-    id = team.omar.send(Server.incidents.report("Room A", running))
+    id = team.omar.send(Server.incidents.report(running, "Room A"))
     team.omar.send(Server.incidents.end(id))
     _ = team.ines.send(Server.incidents.correct(id, Edit.of(ended, failure()), "From the logger"))
     team.omar.send(Server.incidents.withdraw(id, Seen.of(failure()), "Wrong room"))
@@ -97,7 +97,7 @@ test "an incident's history has who did what, the old and new values, and why" {
 test "someone who has become a driver sees only their own lots in what they reported" {
   play(() => {
     (team, (lena, lena_id)) = (open_rooms(), invited("Lena", :dock))
-    id = lena.send(Server.incidents.report("Room A", failure()))
+    id = lena.send(Server.incidents.report(failure(), "Room A"))
     signed_in("admin").send(Server.people.set_role(lena_id, :driver))
     move(team, "L-3", "Van 2", clock(8, 0), driver_id: lena_id)
     sheet = lena.send(Server.incident_sheet.current(id))
@@ -114,11 +114,11 @@ test "an incident opens onto its history, and each lot's share, time left and st
     tab = signed_in("admin").open_tab("/incidents")
     expect tab.is_visible("There are no incidents.")
     team.omar.send(Server.spells.record("L-3", warm(clock(5, 0), clock(5, 5))))
-    id = team.omar.send(Server.incidents.report("Room A", failure()))
+    id = team.omar.send(Server.incidents.report(failure(), "Room A"))
     incidents.release_all(team)
     logged = Spell { ..failure(), until: clock(7, 10) }
     _ = team.ines.send(Server.incidents.correct(id, Edit.of(failure(), logged), "From the logger"))
-    _ = team.omar.send(Server.incidents.report("Room B", warm(clock(5, 0), none)))
+    _ = team.omar.send(Server.incidents.report(warm(clock(5, 0), none), "Room B"))
 
     tab.reload()
     expect tab.texts(css(".row-link")) == ["Room B", "Room A"]
@@ -139,7 +139,7 @@ test "an incident opens onto its history, and each lot's share, time left and st
 test "a driver's incident shows the dock which lots it doesn't cover" with test_tabs {
   play(() => {
     team = open_rooms()
-    id = team.dev.send(Server.incidents.report("Truck 7", warm(clock(6, 0), clock(7, 0))))
+    id = team.dev.send(Server.incidents.report(warm(clock(6, 0), clock(7, 0)), "Truck 7"))
     (dock, driver) = (team.omar.open_tab("/incidents/{id}"), team.dev.open_tab("/incidents/{id}"))
     expect dock.texts(css(".uncovered-lots :is(.row-link, .share)")) == ["L-4", "1 h"]
     expect driver.texts(css(".row-link, .share")) == ["L-2", "40 min", "L-3", "30 min"]

@@ -16,8 +16,8 @@ export mutation report(
   user: User,
   edit db: State,
   edit tx: Tx,
-  place: Place,
   spell: Spell,
+  place: Place,
 ) -> Text {
   access.permit(user, :report_spells)
   spells.check_spell(spell, tx.now, "incident")

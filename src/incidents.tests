@@ -74,7 +74,7 @@ test "one report warms each lot that was there, and holds just those" {
     team = open_rooms()
     team.omar.send(Server.spells.record("L-1", warm(clock(6, 40), clock(7, 0))))
     release_all(team)
-    _ = team.omar.send(Server.incidents.report("Room A", failure()))
+    _ = team.omar.send(Server.incidents.report(failure(), "Room A"))
     expect used(team) == [60, 20, 20, 0]
     expect standings(team) == [:back_on_hold, :back_on_hold, :back_on_hold, :released]
     expect marked_entries(team) == [1, 1, 1, 0] and entry_counts(team) == [4, 4, 4, 2]
@@ -89,7 +89,7 @@ test "one report warms each lot that was there, and holds just those" {
 test "a correction or a withdrawal reaches just the lots whose shares it changes" {
   play(() => {
     team = open_rooms()
-    id = team.omar.send(Server.incidents.report("Room A", failure()))
+    id = team.omar.send(Server.incidents.report(failure(), "Room A"))
     release_all(team)
     logged = Spell { ..failure(), until: clock(7, 10) }
     _ = team.ines.send(Server.incidents.correct(id, Edit.of(failure(), logged), "From the logger"))
@@ -119,7 +119,7 @@ test "a correction or a withdrawal reaches just the lots whose shares it changes
 test "a new cause or temperature changes a share, but other seconds of the same minutes don't" {
   play(() => {
     team = open_rooms()
-    id = team.omar.send(Server.incidents.report("Room A", failure()))
+    id = team.omar.send(Server.incidents.report(failure(), "Room A"))
     (corrected, counts) = each(
       (Spell { ..failure(), cause: "Door open" }, [3, 4, 4, 1]),
       (Spell { ..failure(), peak: 9.5 }, [3, 4, 4, 1]),
@@ -133,7 +133,7 @@ test "a new cause or temperature changes a share, but other seconds of the same 
 test "a lot is out of cold while it's at a running incident's place" {
   play(() => {
     team = open_rooms()
-    id = team.omar.send(Server.incidents.report("Room A", warm(clock(8, 30), none)))
+    id = team.omar.send(Server.incidents.report(warm(clock(8, 30), none), "Room A"))
     expect used(team) == [30, 0, 30, 0]
     for code in ["L-1", "L-3"] {
       expect release(team, code) fails e and e.message.contains("still out of cold")
@@ -154,7 +154,7 @@ test "a lot is out of cold while it's at a running incident's place" {
 test "shares follow a lot's registration and its legs" {
   play(() => {
     team = open_rooms()
-    _ = team.omar.send(Server.incidents.report("Room A", failure()))
+    _ = team.omar.send(Server.incidents.report(failure(), "Room A"))
     release_all(team)
     leg = NewLeg { place: "Room A", since: clock(6, 10) }
     _ = team.omar.send(Server.journeys.register("L-5", team.salmon_id, "", leg))
@@ -179,7 +179,7 @@ test "a driver's incident covers only their legs, and stops being theirs once it
   play(() => {
     team = open_rooms()
     (reported, logged) = (warm(clock(6, 0), clock(7, 0)), warm(clock(6, 0), clock(7, 10)))
-    id = team.dev.send(Server.incidents.report("Truck 7", reported))
+    id = team.dev.send(Server.incidents.report(reported, "Truck 7"))
     expect used(team) == [0, 40, 30, 0]
     correction = Server.incidents.correct(id, Edit.of(reported, logged), "From the logger")
     expect team.mia.send(correction) fails e and e.kind is :not_found
@@ -191,7 +191,7 @@ test "a driver's incident covers only their legs, and stops being theirs once it
     expect team.dev.send(Server.incidents.withdraw(id, Seen.of(logged), "No")) fails e
       and e.kind is :forbidden
 
-    report = Server.incidents.report("Truck 7", reported)
+    report = Server.incidents.report(reported, "Truck 7")
     expect signed_in("admin").send(report) fails e and e.kind is :forbidden
     expect anonymous().send(report) fails e and e.kind is :signed_out
   })
@@ -200,7 +200,7 @@ test "a driver's incident covers only their legs, and stops being theirs once it
 test "a driver can end their incident after someone else has corrected it" {
   play(() => {
     (team, running) = (open_rooms(), warm(clock(8, 30), none))
-    id = team.dev.send(Server.incidents.report("Truck 7", running))
+    id = team.dev.send(Server.incidents.report(running, "Truck 7"))
     earlier = Edit.of(running, warm(clock(8, 20), none))
     _ = team.ines.send(Server.incidents.correct(id, earlier, "From the logger"))
     team.dev.send(Server.incidents.end(id))
@@ -212,7 +212,7 @@ test "someone who has become a driver can't amend what they reported for a whole
   play(() => {
     (team, running) = (open_rooms(), warm(clock(8, 30), none))
     (lena, lena_id) = invited("Lena", :dock)
-    id = lena.send(Server.incidents.report("Room A", running))
+    id = lena.send(Server.incidents.report(running, "Room A"))
     signed_in("admin").send(Server.people.set_role(lena_id, :driver))
     expect lena.send(Server.incidents.end(id)) fails e and e.kind is :forbidden
     expect lena.send(Server.incidents.correct(id, Edit.of(running, failure()), "No")) fails e
@@ -225,13 +225,13 @@ test "someone who has become a driver can't amend what they reported for a whole
 test "a share stops a signature that hasn't seen it, and an incident may come before its legs" {
   play(() => {
     team = open_rooms()
-    _ = team.omar.send(Server.incidents.report("Room A", warm(clock(6, 20), clock(6, 30))))
+    _ = team.omar.send(Server.incidents.report(warm(clock(6, 20), clock(6, 30)), "Room A"))
     expect used(team) == [10, 0, 0, 0] and entry_counts(team) == [2, 2, 2, 1]
     expect team.ines.send(Server.decisions.release(having_read(1), "")) fails e
       and e.message.contains("changed while you were reading")
     team.ines.send(Server.decisions.release(having_read(2, code: "L-2"), ""))
 
-    _ = team.omar.send(Server.incidents.report("Room Z", warm(clock(7, 0), clock(7, 25))))
+    _ = team.omar.send(Server.incidents.report(warm(clock(7, 0), clock(7, 25)), "Room Z"))
     move(team, "L-4", "ROOMZ", clock(7, 10))
     expect used(team) == [10, 0, 0, 15]
   })
@@ -240,7 +240,7 @@ test "a share stops a signature that hasn't seen it, and an incident may come be
 test "an incident follows a spell's rules on times, and on screens that are out of date" {
   play(() => {
     (team, running) = (open_rooms(), warm(clock(8, 40), none))
-    id = team.omar.send(Server.incidents.report("Room A", running))
+    id = team.omar.send(Server.incidents.report(running, "Room A"))
     for (mistake, words) in [
       (warm(clock(9, 2), none), "The start of the incident is in the future."),
       (warm(clock(8, 0), clock(9, 2)), "The end of the incident is in the future."),
@@ -248,7 +248,7 @@ test "an incident follows a spell's rules on times, and on screens that are out 
       (warm(Moment.epoch(), clock(7, 0)), "too long ago"),
       (Spell { ..running, peak: 112.0 }, "Enter a temperature"),
     ] {
-      expect team.omar.send(Server.incidents.report("Room A", mistake)) fails e
+      expect team.omar.send(Server.incidents.report(mistake, "Room A")) fails e
         and e.message.contains(words)
       expect team.omar.send(Server.incidents.correct(id, Edit.of(running, mistake), "Oops")) fails e
         and e.message.contains(words)
@@ -279,13 +279,13 @@ test "one lot at its author's limit refuses a whole action, apart from ending" {
   play(() => {
     (team, brief) = (open_rooms(), warm(clock(5, 0), clock(5, 1)))
     for _ in 0..98 { team.omar.send(Server.spells.record("L-3", brief)) }
-    expect team.omar.send(Server.incidents.report("Room A", failure())) fails e
+    expect team.omar.send(Server.incidents.report(failure(), "Room A")) fails e
       and e.message
         == "Nothing was saved. You've made 100 entries on L-3 in 24 hours. Ask a colleague to enter this one."
     expect entry_counts(team) == [1, 2, 100, 1]
 
     running = warm(clock(8, 30), none)
-    id = team.ines.send(Server.incidents.report("Room A", running))
+    id = team.ines.send(Server.incidents.report(running, "Room A"))
     expect team.omar.send(Server.incidents.withdraw(id, Seen.of(running), "No")) fails e
       and e.message.contains("100 entries on L-3")
     team.omar.send(Server.incidents.end(id))
@@ -293,7 +293,7 @@ test "one lot at its author's limit refuses a whole action, apart from ending" {
     expect ["L-1", "L-3"].all(code => sheet_of(team, code).summary.spells.last() == share)
 
     // L-3 hadn't come yet, so this doesn't change it.
-    _ = team.omar.send(Server.incidents.report("Room A", warm(clock(6, 0), clock(6, 30))))
+    _ = team.omar.send(Server.incidents.report(warm(clock(6, 0), clock(6, 30)), "Room A"))
     expect entry_counts(team) == [4, 3, 102, 1]
   })
 }
@@ -302,7 +302,7 @@ test "each action counts once on a lot, however many shares it changes" {
   set_time_limit(2m)
   play(() => {
     team = open_rooms()
-    report = Server.incidents.report("Room B", failure())
+    report = Server.incidents.report(failure(), "Room B")
     for _ in 0..3 { _ = team.omar.send(report) }
     move(team, "L-1", "Room B", clock(6, 0))
     for _ in 0..98 { _ = team.omar.send(report) }
@@ -361,7 +361,7 @@ test "the form warns if no lot was there, and still saves" with test_tabs {
 test "the dock reports a driver's incident again for the whole place" with test_tabs {
   play(() => {
     team = open_rooms()
-    id = team.dev.send(Server.incidents.report("Truck 7", warm(clock(6, 0), clock(7, 0))))
+    id = team.dev.send(Server.incidents.report(warm(clock(6, 0), clock(7, 0)), "Truck 7"))
     tab = team.omar.open_tab("/incidents/{id}")
     tab.click("Report for the whole place")
     expect tab.texts(css(".preview li span")) == ["L-2", "40 min", "L-3", "30 min", "L-4", "1 h"]
@@ -398,7 +398,7 @@ test "an incident is corrected and withdrawn from its screen, but not by an over
     with test_tabs {
   play(() => {
     team = open_rooms()
-    id = team.dev.send(Server.incidents.report("Truck 7", warm(clock(6, 0), clock(7, 0))))
+    id = team.dev.send(Server.incidents.report(warm(clock(6, 0), clock(7, 0)), "Truck 7"))
     (lead, driver) = (team.ines.open_tab("/incidents/{id}"), team.dev.open_tab("/incidents/{id}"))
     expect driver.is_visible("Correct the incident") and driver.is_visible("Withdraw the incident")
     lead.click("Correct the incident")

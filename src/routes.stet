@@ -10,6 +10,7 @@ import ./incident_sheet
 import ./incidents
 import ./journeys
 import ./people
+import ./places
 import ./register
 import ./reset
 import ./sample
@@ -34,6 +35,7 @@ pub fn add(edit router: backend.Router) {
   incidents.add_routes(edit router)
   journeys.add_routes(edit router)
   people.add_routes(edit router)
+  places.add_routes(edit router)
   register.add_routes(edit router)
   reset.add_routes(edit router)
   sample.add_routes(edit router)

@@ -9,7 +9,8 @@ import ../../src/account
 import ../../src/incident_sheet { ShownIncident }
 import ../../src/incidents
 import ./clock
-import ./layout { Field, FormButtons }
+import ./layout { FormButtons }
+import ./place_field { PlaceField }
 import ./spell_forms { SpellFields }
 
 // The form starts as a copy of `like`, if that's given.
@@ -41,7 +42,7 @@ view ReportDialog(like: ShownIncident?, on.close) {
       }
     >
       <h2>"A place has been out of cold"</h2>
-      <Field label="Vehicle or place" name="place" value={edit @place} required/>
+      <PlaceField place={edit @place}/>
       <SpellFields draft={edit @draft} end={:optional} what="place"/>
       until = @draft.until.value()
       if not @place.is_blank()

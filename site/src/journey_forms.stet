@@ -8,6 +8,7 @@ import ../../src/journeys
 import ../../src/summary { ShownLeg }
 import ./clock
 import ./layout { Field, FormButtons, ReasonField }
+import ./place_field { PlaceField }
 
 pub view RegisterButton() {
   var is_open = false
@@ -105,13 +106,14 @@ pub view WithdrawLegButton(code: Str, leg: ShownLeg, on.save) {
 
 view LegFields() {
   live drivers = Server.journeys.drivers()
+  var place = ""
 
   // This doesn't follow the clock, or the field would change while the form was being filled in.
   var opened_at: Moment? = none
 
   task suggest_time { @opened_at = clock.confirmed_now() }
 
-  <Field label="Vehicle or place" name="place" required/>
+  <PlaceField place={edit @place}/>
   <div class="pair">
     <Field label="There since" name="since" type="datetime-local" value={@opened_at} required/>
     <div>
