@@ -24,7 +24,7 @@ test "the control room shows each allowance, with the most urgent lots first" {
       "SAL-2033",
     ]
     expect tab.texts(css(".time-left")) == [
-      "23 min left", "15 min over", "18 min left", "33 min left", "3 h 5 min left",
+      "23 min left", "15 min over", "6 min left", "33 min left", "2 h 53 min left",
       "2 h 45 min left", "2 h 50 min left", "1 h 25 min over",
     ]
     expect tab.texts(css(".figure small"))[0] == "1 h 37 min used of 2 h"

@@ -69,7 +69,7 @@ test "a withdrawn spell stays in view, but isn't counted" {
     load_sample()
     tab = as_character(:mia).open_tab("/lots/YOG-1186")
     expect tab.texts(css(".withdrawn .length")) == ["50 min"]
-    expect tab.texts(css(".sums dd")) == ["4 h", "55 min", "0 min", "55 min"]
+    expect tab.texts(css(".sums dd")) == ["4 h", "1 h 7 min", "0 min", "1 h 7 min"]
     expect tab.is_visible("Lena Novak withdrew spell 2")
 
     tab.visit("/lots/SAL-2041")
@@ -227,6 +227,22 @@ test "each screen fits a phone" {
       tab.visit(address)
       expect not tab.overflows_horizontally(css("html"))
     }
+
+    tab.visit("/incidents")
+    for target in ["Cold room 3", "CHK-5530", "Incidents", "Report an incident"] {
+      tab.click(target)
+      expect not tab.overflows_horizontally(css("html, nav, dialog"))
+    }
+  })
+}
+
+test "clicking and typing at random never breaks an incident's screen" {
+  set_time_limit(2m)
+  play(() => {
+    load_sample()
+    tab = as_character(:lena).open_tab("/incidents")
+    tab.click("Cold room 3")
+    tab.run_random_steps(60)
   })
 }
 

@@ -6,6 +6,7 @@ import server/private_rows { Private }
 import ../share/roles { Role }
 import ./access
 import ./account
+import ./incident { Incident }
 import ./sample_lots
 import ./sample_story { Character, Scene }
 import ./state { SavedProduct, State, database }
@@ -53,17 +54,21 @@ Loading is backend.Change {
       db.goods.insert(tx.new_id(), SavedProduct { product, set_by: Character.ines.full_name })
     }
 
-    add_lots(edit db.lots, scene)
+    (incident_id, reported) = (tx.new_id(), scene.incident())
+    db.incidents.insert(incident_id, reported)
+    add_lots(edit db.lots, scene, incident_id, reported)
   }
 }
 
-fn add_lots(edit lots: state.Lots, scene: Scene) {
+fn add_lots(edit lots: state.Lots, scene: Scene, incident_id: Str, reported: Incident) {
   require lots.size() == 0
   claim lots.size() > 0 and state.are_all_samples(lots)
 
   for done, story in sample_lots.stories {
     invariant lots.size() == done and state.are_all_samples(lots)
 
-    lots.insert(story.code, Private(story.code, story.play(scene)))
+    var told = story.play(scene)
+    sample_story.add_share(edit told, incident_id, reported)
+    lots.insert(story.code, Private(story.code, told))
   }
 }

@@ -1,9 +1,13 @@
+import extra/data_table { Query }
 import server/scenarios { TestClient, anonymous, as_user }
 import ./account { signed_in }
 import ./depot { open_depot }
+import ./incident_sheet
+import ./incidents { failure }
 import ./main { play }
 import ./people { invited }
 import ./lot
+import ./sheet
 
 pub fn load_sample() { signed_in("admin").send(Server.sample.load("a-password")) }
 
@@ -27,9 +31,31 @@ test "an admin loads the sample once, and its people can sign in" with scenarios
 
 test "the sample can't be mixed into a real register" with scenarios {
   play(() => {
-    _ = open_depot()
+    if each(true, false) {
+      _ = open_depot()
+    } else {
+      _ = invited("Omar", :dock).0.send(Server.incidents.report(failure(), "Cold room 1"))
+    }
+
     expect signed_in("admin").send(Server.sample.offer()) is none
     expect load_sample() fails e and e.message == "The sample can only go in an empty register."
+  })
+}
+
+test "the sample's incident is marked as one, and is the last entry of each lot that was there"
+    with scenarios {
+  play(() => {
+    load_sample()
+    ines = as_character(:ines)
+    [listed] = ines.send(Server.incident_sheet.page(Query {})).rows else panic("it has one")
+    lots = ines.send(Server.incident_sheet.current(listed.id)).lots
+    expect listed.is_sample
+    expect lots.map(it => it.summary.code) == ["CHK-5530", "YOG-1186"]
+    for warmed in lots {
+      expect warmed.share == [listed.spell]
+      times = ines.send(Server.sheet.current(warmed.summary.code)).entries.map(it => it.at)
+      expect times.last() == listed.reported and times == times.sorted()
+    }
   })
 }
 

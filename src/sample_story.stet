@@ -3,7 +3,9 @@ import ../share/product { Product }
 import ../share/roles { Role }
 import ../share/spell { Cause, Degrees, Reason, Spell }
 import ../share/standing { Verdict }
+import ./incident { Incident, Report }
 import ./lot { Decision, Entry, Event, Leg, Load, Lot, Note, Person, Place }
+import ./shares
 
 pub table Character | full_name: Str | role: Role {
   ines              | "Ines Duarte"  | :lead
@@ -56,6 +58,23 @@ pub fn Story.play(self, scene: Scene) -> Lot {
   }
 
   told
+}
+
+// It warms two lots, and comes after their last steps.
+pub fn Scene.incident(self) -> Incident {
+  claim result.is_sample
+
+  spell = Spell { from: @time(130), until: @time(118), cause: "The compressor tripped", peak: 6.2 }
+  report = Report { at: @time(110), author: @person(:lena), role: Character.lena.role, spell }
+  Incident { place: "Cold room 3", report, is_sample: true }
+}
+
+pub fn add_share(edit told: Lot, id: Str, reported: Incident) {
+  claim told.is_sample == old told.is_sample
+
+  share = shares.if_changed(told.journey(), told.shares(), id, reported) else return
+  Report { at, author, role, .. } = reported.report
+  told.history.push(Entry { at, author, role, event: :incident_reported, shares: [share] })
 }
 
 fn Scene.event(self, so_far: Lot, ago: Ago, step: Step) -> Event {

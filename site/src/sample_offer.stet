@@ -20,7 +20,7 @@ pub view SampleOffer() {
     >
       <h2>"Try it with a sample depot"</h2>
       <p>
-        "This adds invented goods and lots, and these accounts. Lots can never be erased, so don't load it into a register that you mean to use for real."
+        "This adds invented goods and lots, an incident, and these accounts. Lots can never be erased, so don't load it into a register that you mean to use for real."
       </p>
       <ul class="list">
         for account in accounts {
