@@ -1,12 +1,15 @@
 import calls { Edit, Seen }
+import tasks
 import test_tabs { BrowserTab, css }
-import server/scenarios { anonymous, move_clock, wait }
+import extra/data_table { Query }
+import server/scenarios { anonymous, kill, move_clock, start, wait }
 import ../share/spell { used_minutes }
 import ../share/standing { Standing }
 import ./account { signed_in }
 import ./board
 import ./decisions
 import ./depot { Depot, having_read }
+import ./incident_sheet
 import ./journeys { NewLeg }
 import ./lot { clock, warm }
 import ./main { play }
@@ -283,6 +286,7 @@ test "one lot at its author's limit refuses a whole action, apart from ending" {
       and e.message
         == "Nothing was saved. You've made 100 entries on L-3 in 24 hours. Ask a colleague to enter this one."
     expect entry_counts(team) == [1, 2, 100, 1]
+    expect team.ines.send(Server.incident_sheet.page(Query {})).total == 0
 
     running = warm(clock(8, 30), none)
     id = team.ines.send(Server.incidents.report(running, "Room A"))
@@ -307,6 +311,36 @@ test "each action counts once on a lot, however many shares it changes" {
     move(team, "L-1", "Room B", clock(6, 0))
     for _ in 0..98 { _ = team.omar.send(report) }
     expect team.omar.send(report) fails e and e.message.contains("100 entries on L-1")
+  })
+}
+
+test "if a report races a leg and a release, the lot gets its share and isn't left released" {
+  play(() => {
+    team = open_rooms()
+    simulate(only: [], () => {
+      leg = NewLeg { place: "Room A", since: clock(6, 45) }
+      statuses = tasks.map_index(3, i => match i {
+        0 => team.ines.post_call(Server.decisions.release(having_read(1), "")).status()
+        1 => team.omar.post_call(Server.journeys.add_leg("L-4", leg)).status()
+        else => team.omar.post_call(Server.incidents.report(failure(), "Room A")).status()
+      })
+
+      expect used(team) == [50, 20, 20, 5]
+      expect sheet_of(team, "L-1").summary.standing
+        == if statuses[0] < 300 { :back_on_hold } else { :undecided }
+    })
+  })
+}
+
+test "through crashes and failing disks, an incident is saved with all of its shares or none" {
+  set_time_limit(2m)
+  play(() => {
+    team = open_rooms()
+    _ = simulate(() => team.omar.post_call(Server.incidents.report(failure(), "Room A")))
+    kill()
+    start([])
+    listed = team.ines.send(Server.incident_sheet.page(Query {})).total
+    expect listed <= 1 and used(team) == [50, 20, 20, 0].map(minutes => minutes * listed)
   })
 }
 

@@ -1,0 +1,211 @@
+// Compares the server with a plain model of incidents. The model saves no shares. It looks up where
+// each lot was at each minute, so its answers can't depend on the order that things were entered.
+import calls { Edit, Seen }
+import server/scenarios { TestClient }
+import ../share/spell { Spell, used_minutes }
+import ../share/standing { Standing }
+import ./board
+import ./decisions
+import ./depot { Depot, having_read }
+import ./incidents { sheet_of }
+import ./journeys { NewLeg }
+import ./lot { clock, warm }
+import ./main { play }
+
+type Who = omar | ines | dev | mia
+type Pick = Int where 0 <= it <= 2
+
+// The model counts tens of minutes from 08:00, and it's now 09:00.
+type Slot = Int where 0 <= it <= 5
+
+const now = 6
+
+table Where | spelled: Str | is_room: Bool {
+  room      | "Room A"     | true
+  respelled | "rooma"      | true
+  truck     | "Truck 7"    | false
+}
+
+data Warming { from: Slot, last: Slot?, is_door: Bool }
+
+fn moment(slot: Int) -> Moment { clock(8, 10 * slot) }
+
+fn Warming.spell(self) -> Spell {
+  until = @last.map(last => moment(max(@from, last) + 1))
+  warm(moment(@from), until, cause: if @is_door { "Door" } else { "Chiller" })
+}
+
+type Carrier = nobody | dev | mia
+
+data ModelLeg { at: Where, since: Slot, carrier: Carrier }
+
+// A leg is none once it's withdrawn.
+data ModelLot { legs: List<ModelLeg?>, standing: Standing = :undecided, entry_count: Int = 1 }
+
+data ModelIncident {
+  id: Text,
+  at: Where,
+  spell: Spell,
+  reporter: Who,
+  is_withdrawn: Bool = false,
+  is_overruled: Bool = false,
+}
+
+// Each slot has its cause, if the lot was warm then. The last is for the time still to come.
+fn ModelLot.share(self, incident: ModelIncident) -> List<Text?> {
+  List.filled_by(now + 1, slot => {
+    begun = @legs.filter_map(leg => copy leg).filter(leg => leg.since <= slot)
+    latest = begun.map(leg => leg.since).max()
+    is_warm = begun.last_where(leg => leg.since == latest) is some(leg)
+      and leg.at.is_room == incident.at.is_room
+      and (incident.reporter is :omar | :ines or leg.carrier.name == incident.reporter.name)
+      and incident.spell.from <= moment(slot) < (incident.spell.until else moment(99))
+      and not incident.is_withdrawn
+
+    if is_warm { some(Text(incident.spell.cause)) } else { none }
+  })
+}
+
+data Model { lots: List<ModelLot> = [], incidents: List<ModelIncident> = [] }
+
+// Which incident warmed the lot in which slot, and why.
+fn Model.warmings(self, lot: ModelLot) -> List<(Text, Int, Text)> {
+  var found = List<(Text, Int, Text)>()
+  for incident in @incidents {
+    for slot, cause in lot.share(incident) {
+      if cause is some(text) { found.push((incident.id, slot, text)) }
+    }
+  }
+
+  found
+}
+
+fn Model.used(self, lot: ModelLot) -> Int {
+  10 * Set.of(@warmings(lot).map(it => it.1).filter(slot => slot < now)).size
+}
+
+fn Model.is_out(self, lot: ModelLot) -> Bool { @warmings(lot).any(it => it.1 == now) }
+
+type Action =
+  | report(Who, Where, Warming)
+  | correct(Who, Pick, Warming)
+  | end(Who, Pick)
+  | withdraw(Who, Pick)
+  | move(Pick, ModelLeg)
+  | withdraw_leg(Pick, Pick)
+
+fn client(team: Depot, who: Who) -> TestClient {
+  match who {
+    :omar => team.omar
+    :ines => team.ines
+    :dev => team.dev
+    :mia => team.mia
+  }
+}
+
+// A pick wraps round to something that exists, so that few steps are wasted.
+fn Model.play(edit self, team: Depot, action: Action) {
+  match action {
+    :report(who, at, warming) => {
+      id = client(team, who).send(Server.incidents.report(warming.spell(), at.spelled))
+      @incidents.push(ModelIncident { id, at, spell: warming.spell(), reporter: who })
+    }
+    :correct(who, pick, _)
+      | :end(who, pick)
+      | :withdraw(who, pick) => if not @incidents.is_empty() {
+        at = pick % @incidents.size
+        @incidents[at].amend(client(team, who), who, action)
+      }
+    :move(pick, leg) => @move(team, pick, leg)
+    :withdraw_leg(pick, leg) => if @lots.get(pick)?.legs.get(leg) is some(some(_)) {
+      team.omar.send(Server.journeys.withdraw_leg("L-{pick}", leg + 1, "Wrong"))
+      @lots[pick].legs[leg] = none
+    }
+  }
+}
+
+// The next lot that doesn't exist yet is registered.
+fn Model.move(edit self, team: Depot, pick: Pick, leg: ModelLeg) {
+  driver_id: Text? = match leg.carrier {
+    :nobody => none
+    :dev => team.dev_id
+    :mia => team.mia_id
+  }
+
+  sent = NewLeg { place: leg.at.spelled, since: moment(leg.since), driver_id }
+  if pick < @lots.size {
+    team.omar.send(Server.journeys.add_leg("L-{pick}", sent))
+    @lots[pick].legs.push(leg)
+  } else {
+    _ = team.omar.send(Server.journeys.register("L-{@lots.size}", team.salmon_id, "", sent))
+    @lots.push(ModelLot { legs: [some(leg)] })
+  }
+}
+
+fn ModelIncident.amend(edit self, person: TestClient, who: Who, action: Action) {
+  may_end = not @is_withdrawn and (who is :omar | :ines or who == @reporter)
+  may_change = may_end and (who is :omar | :ines or not @is_overruled)
+  var next = copy self
+  (reply, is_fair) = match action {
+    :correct(_, _, warming) => {
+      (next.spell, next.is_overruled) = (warming.spell(), @is_overruled or who != @reporter)
+      correction = Server.incidents.correct(@id, Edit.of(@spell, next.spell), "Misread")
+      (person.post_call(correction), may_change and next.spell != @spell)
+    }
+    :end(_, _) => {
+      next.spell.until = moment(now)
+      (person.post_call(Server.incidents.end(@id)), may_end and @spell.until is none)
+    }
+    else => {
+      next.is_withdrawn = true
+      (person.post_call(Server.incidents.withdraw(@id, Seen.of(@spell), "Wrong")), may_change)
+    }
+  }
+
+  expect reply.status() < 500 and (reply.status() < 300) == is_fair
+  if is_fair { self = next }
+}
+
+// Ines releases whatever she can after each step, so that every change meets a release.
+fn Model.follow(edit self, team: Depot, was: Model) {
+  for i in 0..@lots.size {
+    var lot = copy @lots[i]
+    if was.lots.get(i) is some(earlier) {
+      has_changed = was.warmings(earlier) != @warmings(lot)
+      lot.entry_count += Int(has_changed or earlier.legs != lot.legs)
+      if has_changed and lot.standing is :released { lot.standing = :back_on_hold }
+    }
+
+    shown = sheet_of(team, "L-{i}")
+    expect (shown.summary.standing, Int(shown.entries.size)) == (lot.standing, lot.entry_count)
+    expect used_minutes(shown.summary.spells, moment(now)) == @used(lot)
+
+    reply =
+      team.ines.post_call(Server.decisions.release(having_read(lot.entry_count, code: "L-{i}"), ""))
+    expect (reply.status() < 300)
+      == (lot.standing is not :released and @used(lot) <= 40 and not @is_out(lot))
+    if reply.status() < 300 {
+      (lot.standing, lot.entry_count) = (:released, lot.entry_count + 1)
+    }
+
+    @lots[i] = lot
+  }
+}
+
+type Steps = List<Action> where 10 <= it.size <= 20
+
+test "each lot's warm time, entries and standing are what a plain model says" (
+  first: ModelLeg,
+  steps: Steps,
+) with scenarios {
+  set_time_limit(5m)
+  play(() => {
+    team = depot.without_lots(40)
+    var model = Model {}
+    for action in [Action.move(0, first)] + steps {
+      was = copy model
+      model.play(team, action)
+      model.follow(team, was)
+    }
+  })
+}
