@@ -1,11 +1,12 @@
 #!/usr/bin/env python3
-"""Runs the built server with thousands of lots, a very long history and some races, then kills and restarts it."""
+"""Runs the built server with thousands of lots, a very long history, large incidents and some races, then kills and restarts it."""
 import http.client, json, os, subprocess, tempfile, time, uuid
 from concurrent.futures import ThreadPoolExecutor
 
 PORT = int(os.environ["PORT"])
 PASSWORD = "only-for-this-script"
 LOTS, SPELLS, RACES = 3000, 400, 150
+IN_ROOM_A = range(1, 301)
 
 
 def start(folder):
@@ -43,15 +44,15 @@ def sign_in(email):
 
 
 def minute(number):
-    return time.strftime("%Y-%m-%dT%H:%M:00Z", time.gmtime(1_700_000_040 + 60 * number))
+    return time.strftime("%Y-%m-%dT%H:%M:00.000Z", time.gmtime(1_700_000_040 + 60 * number))
 
 
 def record(person, code, i):
     person("spells/record", code=code, spell={"from": minute(i), "until": minute(i + 2), "cause": "Doors open"})
 
 
-def add_lot(lead, product_id, code, spell_count):
-    leg = {"place": "Bay 1", "since": minute(0)}
+def add_lot(lead, product_id, code, spell_count, place="Bay 1"):
+    leg = {"place": place, "since": minute(0)}
     lead("journeys/register", code=code, product_id=product_id, load="", first_leg=leg)
     for i in range(spell_count):
         record(lead, code, i)
@@ -111,13 +112,75 @@ def race(lead, dock, product_id):
             assert outcome in [(0, "undecided", 2), (1, "back_on_hold", 3)], outcome
 
 
+def report_incident(person, place, start, length):
+    spell = {"from": minute(start), "until": minute(start + length), "cause": "Chiller failed"}
+    return person("incidents/report", place=place, spell=spell)
+
+
+def race_legs(lead, dock, product_id):
+    """A lot is registered and moved while an incident is reported, and gets its share in any order."""
+
+    def arrive(code):
+        add_lot(lead, product_id, code, 0, place=f"Yard {code}")
+        lead("journeys/add_leg", code=code, leg={"place": "Bay 2", "since": minute(20)})
+
+    with ThreadPoolExecutor(2) as pool:
+        for code in [f"LEG-{i}" for i in range(30)]:
+            calls = [pool.submit(arrive, code), pool.submit(report_incident, dock, f"Yard {code}", 10, 30)]
+            for call in calls:
+                call.result()
+            [spell] = lead("sheet/current", code=code)["summary"]["spells"]
+            assert (spell["from"], spell["until"]) == (minute(10), minute(20)), spell
+
+
+def used_in_room_a(lead):
+    """Returns the minutes that each of its lots has used, once it's sure that they all agree."""
+    incidents = lead("incident_sheet/page", query={"search": "room chiller"})["total"]
+    lots = {lot["code"]: lot for lot in lead("board/lots")}
+    assert {len(lots[f"BIG-{i}"]["spells"]) for i in IN_ROOM_A} == {incidents}
+    assert len(lots[f"BIG-{IN_ROOM_A.stop}"]["spells"]) == 1
+    [line] = lead("register/page", query={"search": "big-299", "sort": "code", "page_size": 1})["rows"]
+    return line["used"]
+
+
+def warm_room_a(dock):
+    """Returns how many seconds the save took."""
+    began = time.monotonic()
+    incident_id = report_incident(dock, "Room A", 60, 50)
+    took = time.monotonic() - began
+    print(f"An incident for {len(IN_ROOM_A)} of {LOTS} lots took {took:.3f} s.")
+    assert took < 5
+    shares = [lot["share"] for lot in dock("incident_sheet/current", id=incident_id)["lots"]]
+    assert [[(part["from"], part["until"]) for part in share] for share in shares] == [[(minute(60), minute(110))]] * 300
+    assert used_in_room_a(dock) == 50
+    return took
+
+
+def kill_while_saving(server, dock, start, delay):
+    """Reports one more minute in Room A, and returns whether that was confirmed."""
+    with ThreadPoolExecutor(1) as pool:
+        saving = pool.submit(report_incident, dock, "Room A", start, 1)
+        time.sleep(delay)
+        server.kill()
+        server.wait()
+        assert not isinstance(saving.exception(), AssertionError), saving.exception()
+        return saving.exception() is None
+
+
 def fill():
     admin = sign_in("admin@example.com")
     admin("sample/load", password=PASSWORD)
     lead = sign_in("ines@depot.example")
     product_id = lead("goods/list")[0]["id"]
+
+    def add_big(i):
+        if i in IN_ROOM_A:
+            add_lot(lead, product_id, f"BIG-{i}", 0, place="Room A")
+        else:
+            add_lot(lead, product_id, f"BIG-{i}", 0 if i == 0 else 1)
+
     with ThreadPoolExecutor(8) as pool:
-        list(pool.map(lambda i: add_lot(lead, product_id, f"BIG-{i}", 0 if i == 0 else 1), range(LOTS)))
+        list(pool.map(add_big, range(LOTS)))
 
     # It takes several people to make a long history in a day, so the drivers join the dock.
     for person in admin("people/list"):
@@ -130,15 +193,24 @@ def fill():
     add_lot(lead, product_id, "FLOOD", 0)
     flood(dock, "FLOOD")
     race(lead, dock[0], product_id)
+    race_legs(lead, dock[0], product_id)
 
 
 with tempfile.TemporaryDirectory() as folder:
-    for is_first_start in [True, False]:
-        server = start(folder)
-        try:
-            if is_first_start:
-                fill()
-            check(sign_in("ines@depot.example"))
-        finally:
-            server.kill()
-            server.wait()
+    server = start(folder)
+    try:
+        fill()
+        lead, dock = sign_in("ines@depot.example"), sign_in("omar@depot.example")
+        check(lead)
+        took, used = warm_room_a(dock), 50
+        for step in range(7):
+            is_confirmed = kill_while_saving(server, dock, 200 + step, took * step / 4)
+            server = start(folder)
+            gained = used_in_room_a(lead) - used
+            print(f"Killed after {step}/4 of that time, each lot gained {gained} min.")
+            assert gained == 1 or (gained == 0 and not is_confirmed)
+            used += gained
+        check(sign_in("ines@depot.example"))
+    finally:
+        server.kill()
+        server.wait()
