@@ -6,7 +6,8 @@ import ../share/lot_code
 import ../share/roles
 import ./account
 import ./lot { Entry, Event, Lot, Person, Share }
-import ./lot_meaning { counted_in_last_day, is_counted }
+import ./lot_meaning { counted_in_last_day, is_counted, shared_spells }
+import ./share_meaning { carries_shares }
 import ./shares
 import ./soundness
 import ./state { State }
@@ -25,17 +26,34 @@ fn new_entry(db: State, tx: Tx, event: Event) -> Entry {
 
 // For an action on one lot. If that changes its journey, its shares change in the same entry.
 pub fn append(edit db: State, tx: Tx, code: Str, take changed: Lot, event: Event) {
-  proved require soundness.is_fair(changed, event, [])
+  proved require soundness.is_fair(changed, event)
+  proved require event is not :incident_reported | :incident_amended(_)
 
   // Only a person's own entries hold them up, and never when they end a spell or decide.
   claim fails == is_over_limit((old changed).history, tx, event)
 
+  claim db.lots.differs_only_at((old db).lots, lot_code.as_saved(code))
+  claim if succeeds {
+    state.lot_at(db.lots, lot_code.as_saved(code)) is some(saved)
+      and has_entry(old changed, saved, (old db).names.row(tx.user_id) else "", tx, event)
+  }
+
+  // The lot still carries just its shares, whatever has happened to its journey.
+  claim if succeeds
+      and (carries_shares((old changed).history, db.incidents)
+        or ((old changed).history.is_empty() and event.is_about_a_leg())) {
+    state.lot_at(db.lots, lot_code.as_saved(code)) is some(saved)
+      and carries_shares(saved.history, db.incidents)
+  }
+
   check_limit(changed, tx, event, "this lot")
-  var entry = new_entry(db, tx, event)
+  bare = new_entry(db, tx, event)
+  var entry = copy bare
   if event.is_about_a_leg() {
-    var moved = copy changed
-    moved.history.push(entry)
-    entry.shares = shares.all_changed(moved.journey(), changed.shares(), db.incidents)
+    entry.shares = shares.changed_by(changed, bare, db.incidents)
+    proof share_meaning.legs_keep_shares(changed.history, bare, entry, db.incidents)
+  } else {
+    proof share_meaning.other_entries_keep_shares(changed.history, entry, db.incidents)
   }
 
   save(edit db, lot_code.as_saved(code), changed, entry)
@@ -51,10 +69,45 @@ pub fn append_share(
   share: Share,
 ) {
   proved require event is :incident_reported | :incident_amended(_)
+  proved require share.spells != shared_spells(changed.history, share.incident)
   claim fails == is_over_limit((old changed).history, tx, event)
 
+  claim db.lots.differs_only_at((old db).lots, key)
+
+  // Its journey is the same, so only that one share has changed.
+  claim if succeeds {
+    state.lot_at(db.lots, key) is some(saved)
+      and has_entry(old changed, saved, (old db).names.row(tx.user_id) else "", tx, event)
+      and saved.history.last()?.shares is some([only])
+      and only == share
+      and share_meaning.takes_share((old changed).history, saved.history, share)
+  }
+
   check_limit(changed, tx, event, key)
-  save(edit db, key, changed, Entry { ..new_entry(db, tx, event), shares: [share] })
+  entry = Entry { ..new_entry(db, tx, event), shares: [share] }
+  proof share_meaning.other_entries_leave_legs(changed.history, changed.history + [entry])
+  save(edit db, key, changed, entry)
+}
+
+// The lot has gained this event, in the way that the store's rules ask for.
+pub spec fn has_entry(was: Lot, now: Lot, name: Str, tx: Tx, event: Event) -> Bool {
+  now.history.last() is some(entry)
+    and is_grown(was, now, entry)
+    and entry.author.id == tx.user_id
+    and entry.author.name == name
+    and entry.role == roles.with_rank(tx.role)
+    and entry.at == tx.now
+    and entry.event == event
+    and share_meaning.is_news(was.history, entry)
+    and not is_over_limit(was.history, tx, event)
+}
+
+spec fn is_grown(was: Lot, now: Lot, entry: Entry) -> Bool {
+  now.history == was.history + [entry]
+    and now.product == was.product
+    and now.load == was.load
+    and now.is_sample == was.is_sample
+    and if was.history.is_empty() or soundness.is_sound(was) { soundness.is_sound(now) }
 }
 
 spec fn is_over_limit(history: [Entry], tx: Tx, event: Event) -> Bool {
@@ -70,7 +123,9 @@ fn check_limit(found: Lot, tx: Tx, event: Event, which_lot: Str) {
 }
 
 fn save(edit db: State, key: Str, take changed: Lot, entry: Entry) {
-  proved require soundness.is_fair(changed, entry.event, entry.shares)
+  proved require soundness.is_fair(changed, entry.event)
+  claim db.lots.differs_only_at((old db).lots, key)
+  claim state.lot_at(db.lots, key) is some(saved) and is_grown(old changed, saved, entry)
 
   changed.history.push(entry)
   proof soundness.stays_sound(old changed, changed)

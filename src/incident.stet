@@ -2,6 +2,7 @@
 import ../share/roles { Role }
 import ../share/spell { Spell }
 import ./lot { Amendment, KnownSpell, Person, Place }
+import ./share_meaning { is_known_as }
 
 pub data Incident {
   place: Place,
@@ -20,8 +21,15 @@ pub fn Incident.as_reported(self) -> KnownSpell {
 
 // The incident's spell, as it was last amended.
 pub fn Incident.known(self) -> KnownSpell {
+  claim is_known_as(result, @report, @changes)
+
   var known = @as_reported()
-  for change in @changes { known.amend(change.amendment, change.author) }
+  for done, change in @changes {
+    invariant is_known_as(known, @report, @changes[..done])
+
+    known.amend(change.amendment, change.author)
+  }
+
   known
 }
 

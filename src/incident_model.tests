@@ -4,7 +4,6 @@ import calls { Edit, Seen }
 import server/scenarios { TestClient }
 import ../share/spell { Spell, used_minutes }
 import ../share/standing { Standing }
-import ./board
 import ./decisions
 import ./depot { Depot, having_read }
 import ./incidents { sheet_of }

@@ -6,8 +6,8 @@ import ../share/spell { Reason, Spell, overruled_text }
 import ./access
 import ./entries
 import ./incident { Change, Incident, Report }
-import ./lot { Amendment, Event, Place }
-import ./shares
+import ./incident_saves { Action }
+import ./lot { Amendment, Place }
 import ./spells
 import ./state { State }
 
@@ -29,9 +29,8 @@ export mutation report(
     spell,
   }
 
-  reported = Incident { place, report }
-  db.incidents.insert(id, reported)
-  reach_lots(edit db, tx, user, id, reported, :incident_reported)
+  action = Action { id, incident: Incident { place, report }, event: :incident_reported }
+  incident_saves.save(edit db, tx, user, action)
   id
 }
 
@@ -103,18 +102,6 @@ fn amend(
 ) {
   author = entries.author(db, tx)
   changed.changes.push(Change { at: tx.now, author, role: roles.with_rank(tx.role), amendment })
-  db.incidents.put(id, changed)
-  reach_lots(edit db, tx, user, id, changed, :incident_amended(amendment))
-}
-
-// Gives an entry to each lot whose share has changed. If one is refused, nothing is saved.
-fn reach_lots(edit db: State, tx: Tx, user: User, id: Str, changed: Incident, event: Event) {
-  for code in db.lots.keys_in(:all) {
-    row = db.lots.get(code) else continue
-
-    // A driver's incident gives no share to a lot that's hidden from them.
-    found = access.open(user, row) else continue
-    share = shares.if_changed(found.journey(), found.shares(), id, changed) else continue
-    entries.append_share(edit db, tx, code, found, event, share)
-  }
+  action = Action { id, incident: changed, event: :incident_amended(amendment) }
+  incident_saves.save(edit db, tx, user, action)
 }

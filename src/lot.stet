@@ -5,9 +5,11 @@ import ../share/roles { Role }
 import ../share/spell { Reason, Spell }
 import ../share/standing { Standing, Verdict }
 import ./lot_meaning {
-  are_legs_of, are_spells_of, counted_in_last_day, counts, has_carried, is_counted, is_released,
-  was_last_released, is_spell_withdrawn, last_other_corrector, latest_share, latest_spell, reports,
+  are_legs_of, are_shares_of, are_spells_of, counted_in_last_day, counts, has_carried, is_counted,
+  is_released, was_last_released, is_spell_withdrawn, last_other_corrector, share_in, incidents_in,
+  with_incidents, latest_spell, reports,
 }
+import ./share_meaning { is_journey_of }
 
 pub type Load = Text where it.char_count() <= 100, "Keep this to 100 characters."
 pub type Note = Text where it.char_count() <= 500, "Keep this to 500 characters."
@@ -21,6 +23,8 @@ pub data Lot { product: Product, load: Load, history: List<Entry>, is_sample: Bo
 // The author's name and role are kept as they were then. `shares` are those that the event
 // changed, with their new values, so one action makes one entry.
 pub data Entry { at: Moment, author: Person, role: Role, event: Event, shares: List<Share> = [] }
+  where event is not :decided(_) or shares.is_empty()
+
 pub data Person { id: Text, name: Text }
 
 pub type Event =
@@ -131,6 +135,12 @@ pub fn Lot.counted_spells(self) -> List<Spell> {
 }
 
 pub fn counted(spells: [KnownSpell], shares: Shares) -> List<Spell> {
+  claim every spell: Spell {
+    result.has(spell)
+      == ((any known in spells { not known.is_withdrawn and known.spell == spell })
+        or any _, share in shares { share.spells.has(spell) })
+  }
+
   spells.filter(known => not known.is_withdrawn).map(known => known.spell)
     + shares.values().flat_map(share => share.spells)
 }
@@ -141,14 +151,26 @@ pub fn counted(spells: [KnownSpell], shares: Shares) -> List<Spell> {
 pub type Shares = Map<Text, Share>
 
 pub fn Lot.shares(self) -> Shares {
-  claim every id: Text { result.get(id) == latest_share(@history, id) }
+  claim are_shares_of(@history, result) and result.keys() == incidents_in(@history)
 
   var shares = Shares()
-  for entry in @history { apply_to_shares(edit shares, entry) }
+  for done, entry in @history {
+    invariant are_shares_of(@history[..done], shares)
+    invariant shares.keys() == incidents_in(@history[..done])
+
+    apply_to_shares(edit shares, entry)
+  }
+
   shares
 }
 
 pub fn apply_to_shares(edit shares: Shares, entry: Entry) {
+  claim shares.keys() == with_incidents((old shares).keys(), entry.shares)
+  claim every id: Text {
+    shares.get(id)
+      == if share_in(entry.shares, id) is some(share) { share } else { (old shares).get(id) }
+  }
+
   for share in entry.shares { shares[share.incident] = share }
 }
 
@@ -183,6 +205,8 @@ pub fn apply_to_legs(edit legs: List<KnownLeg>, entry: Entry) {
 
 // The legs that haven't been withdrawn, in the order that the lot traveled them.
 pub fn Lot.journey(self) -> List<KnownLeg> {
+  claim is_journey_of(@history, result)
+
   @legs().filter(known => not known.is_withdrawn).sorted_by(known => known.leg.since)
 }
 

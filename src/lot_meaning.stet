@@ -1,7 +1,7 @@
 // What a history means, for the claims in lot.stet. The mutations and the store's rules both read
 // histories through that file, so this one calls none of its code. It's never run.
 import ../share/spell { Spell }
-import ./lot { Decision, Entry, Event, KnownLeg, KnownSpell, Leg, Person, Share }
+import ./lot { Decision, Entry, Event, KnownLeg, KnownSpell, Leg, Person, Share, Shares }
 
 // ## Spells
 
@@ -60,17 +60,41 @@ pub spec fn are_spells_of(history: [Entry], spells: [KnownSpell]) -> Bool {
   }
 }
 
+pub spec fn share_in(shares: [Share], incident_id: Str) -> Share? {
+  shares.last_where(share => share.incident == incident_id)
+}
+
 // A share is as the last entry that names its incident left it.
 pub spec fn latest_share(history: [Entry], incident_id: Str) -> Share? {
   decreases history.size
 
   last = try history.last()
-  if last.shares.last_where(share => share.incident == incident_id) is some(share) { return share }
+  if share_in(last.shares, incident_id) is some(share) { return share }
   latest_share(history[..history.size - 1], incident_id)
 }
 
 pub spec fn shared_spells(history: [Entry], incident_id: Str) -> [Spell] {
   latest_share(history, incident_id)?.spells else []
+}
+
+// The incidents that have given the lot a share, in the order that each first did.
+pub spec fn incidents_in(history: [Entry]) -> [Text] {
+  decreases history.size
+
+  last = history.last() else return []
+  with_incidents(incidents_in(history[..history.size - 1]), last.shares)
+}
+
+pub spec fn with_incidents(ids: [Text], shares: [Share]) -> [Text] {
+  decreases shares.size
+
+  last = shares.last() else return ids
+  earlier = with_incidents(ids, shares[..shares.size - 1])
+  if earlier.has(last.incident) { earlier } else { earlier + [last.incident] }
+}
+
+pub spec fn are_shares_of(history: [Entry], shares: Shares) -> Bool {
+  every id: Text { shares.get(id) == latest_share(history, id) }
 }
 
 // Whether this spell drains the allowance.

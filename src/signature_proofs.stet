@@ -88,4 +88,5 @@ proof fn decisions_change_nothing(was: Lot, now: Lot) {
   require now.history[was.history.size].event is :decided(_)
   claim now.spells() == was.spells()
   claim now.legs() == was.legs()
+  claim now.shares().values() == was.shares().values()
 }

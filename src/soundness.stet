@@ -2,7 +2,7 @@
 // every mutation.
 import ../share/spell { Spell, used_minutes }
 import ../share/warm_time { Span, all_time, is_warm, minute_of, tally }
-import ./lot { Decision, Entry, Event, Lot, Share }
+import ./lot { Decision, Entry, Event, Lot }
 import ./lot_meaning { counts, is_released }
 
 pub spec fn is_sound(saved: Lot) -> Bool {
@@ -67,18 +67,16 @@ pub fn passes_inspection(saved: Lot) -> Bool {
 
 // ## Lemmas
 
-pub spec fn is_fair(was: Lot, event: Event, shares: [Share]) -> Bool {
+pub spec fn is_fair(was: Lot, event: Event) -> Bool {
   :decided(decision) = event else return true
-  decision.entries_seen == was.history.size
-    and shares.is_empty()
-    and (decision.verdict is :rejected or is_fit(was))
+  decision.entries_seen == was.history.size and (decision.verdict is :rejected or is_fit(was))
 }
 
 // Testing a lot at its release is enough, since no later entry leaves it released but unfit.
 pub proof fn stays_sound(was: Lot, now: Lot) {
   require now.product == was.product and now.history.size == was.history.size + 1
   require now.history[..was.history.size] == was.history
-  require is_fair(was, now.history[was.history.size].event, now.history[was.history.size].shares)
+  require is_fair(was, now.history[was.history.size].event)
   claim if was.history.is_empty() or is_sound(was) { is_sound(now) }
 
   if is_released(now.history) {

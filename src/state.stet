@@ -11,6 +11,7 @@ import ../share/roles { Role }
 import ./incident { Change, Incident, Report }
 import ./lot { Amendment, Entry, Event, KnownSpell, Lot, Person }
 import ./naming
+import ./share_meaning { carries_shares, is_news }
 import ./soundness { is_fit_to_ship, is_sound, passes_inspection }
 
 // A form shows the message that follows each `where`.

@@ -225,9 +225,13 @@ pub State is saved_state.Stored {
     )
     proved require kept_owners
 
-    // No mutation makes a lot unsound. The samples are left to the guard in `invariants`.
+    // No mutation makes a lot unsound, or leaves it with a wrong share. The samples' soundness is
+    // left to the guard in `invariants`, and their shares to a test.
     if not tx.skips_proof and not is_loading_samples {
       proved require if are_all_sound(before.lots) { are_all_sound(lots) }
+      proved require if are_shares_exact(before.lots, before.incidents) {
+        are_shares_exact(lots, incidents)
+      }
     }
   }
 
@@ -259,11 +263,31 @@ pub spec fn are_all_sound(lots: Lots) -> Bool {
   }
 }
 
+// Every lot carries exactly its share of every incident.
+pub spec fn are_shares_exact(lots: Lots, incidents: Incidents) -> Bool {
+  every code: Text {
+    if open(lots.row(code)) is some(saved) { carries_shares(saved.history, incidents) }
+  }
+}
+
+pub spec fn lot_at(lots: Lots, code: Str) -> Lot? { open(lots.row(code)) }
+
 pub spec fn ends_with_decision(lots: Lots, code: Str) -> Bool {
   open(lots.row(code))?.history.last()?.event is some(:decided(_))
 }
 
 pub proof fn a_new_register_is_sound() { claim are_all_sound(State {}.lots) }
+
+// That's so of a new register, and of one that was saved before there were incidents.
+pub proof fn shares_start_exact(lots: Lots) {
+  require every code: Text {
+    if open(lots.row(code)) is some(saved) {
+      every entry in saved.history { entry.shares.is_empty() }
+    }
+  }
+
+  claim are_shares_exact(lots, State {}.incidents)
+}
 
 fn is_one_entry_on(was: Lot, now: Lot) -> Bool {
   now.history.size == was.history.size + 1 and now.as_of(was.history.size) == was
@@ -307,12 +331,14 @@ fn can_amend(known: KnownSpell, amendment: Amendment) -> Bool {
 }
 
 fn has_only_news(was: Lot, entry: Entry) -> Bool {
+  claim result == is_news(was.history, entry)
+
   if entry.shares.is_empty() {
     return entry.event is not :incident_reported | :incident_amended(_)
   }
 
   carried = was.shares()
-  entry.event is not :recorded(_) | :amended(_, _) | :decided(_)
+  entry.event is not :recorded(_) | :amended(_, _)
     and entry.shares.all(share => share.spells != lot.spells_from(carried, share.incident))
 }
 
