@@ -17,6 +17,7 @@ import ./access
 import ./people
 import ./privacy_proofs
 import ./routes
+import ./share_proofs
 import ./signature_proofs
 import ./state { database }
 

@@ -118,6 +118,19 @@ pub spec fn are_parts_of(whole: Spell, parts: [Spell]) -> Bool {
   }
 }
 
+pub spec fn is_whole_minute(moment: Moment) -> Bool { moment.round_down(1m) == moment }
+
+// They're in whole minutes and in order, with a gap after each but the last.
+pub spec fn are_tidy(parts: [Spell]) -> Bool {
+  every j, part in parts {
+    is_whole_minute(part.from)
+      and (if part.until is some(until) { is_whole_minute(until) })
+      and every i in 0..j {
+        parts[i].until is some(end) and minute_of(end) < minute_of(part.from)
+      }
+  }
+}
+
 pub spec fn any_takes_in(spells: [Spell], minute: Int) -> Bool {
   any spell in spells { takes_in(spell, minute) }
 }
@@ -127,6 +140,7 @@ pub spec fn is_share_of(incident: Incident, history: [Entry], spells: [Spell]) -
   opaque
 
   are_parts_of(amended_spell(incident.report.spell, incident.changes), spells)
+    and are_tidy(spells)
     and every minute: Int {
       any_takes_in(spells, minute) == warms(incident, history, minute)
     }

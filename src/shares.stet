@@ -1,12 +1,13 @@
 // Works out a lot's share of an incident from its journey.
 import ../share/spell { Spell }
+import ../share/warm_time { minute_of }
 import ./incident { Incident }
 import ./lot { Entry, KnownLeg, Leg, Lot, Share, Shares }
 import ./lot_meaning { share_in, shared_spells }
 import ./naming
 import ./share_meaning {
-  any_takes_in, are_parts_of, is_during, is_journey_of, is_mended, is_same_place, is_share_of,
-  takes_in,
+  any_takes_in, are_parts_of, are_tidy, is_during, is_journey_of, is_mended, is_same_place,
+  is_share_of, takes_in,
 }
 import ./state { Incidents }
 
@@ -63,6 +64,7 @@ pub fn share_of(journey: [KnownLeg], incident: Incident) -> List<Spell> {
 // stays that touch are joined, so that the same minutes always give the same list.
 pub fn parts_at(journey: [KnownLeg], place: Str, carriers: Carriers, spell: Spell) -> List<Spell> {
   claim are_parts_of(spell, result)
+  claim if is_in_order(journey) { are_tidy(result) }
   claim every minute: Int {
     any_takes_in(result, minute)
       == (takes_in(spell, minute) and is_there(journey, journey.size, place, carriers, minute))
@@ -71,6 +73,13 @@ pub fn parts_at(journey: [KnownLeg], place: Str, carriers: Carriers, spell: Spel
   var parts = List<Spell>()
   for i, known in journey {
     invariant are_parts_of(spell, parts)
+    invariant if is_in_order(journey) {
+      are_tidy(parts)
+        and if i < journey.size and parts.last() is some(last) {
+          last.until is some(end) and minute_of(end) <= minute_of(journey[i].leg.since)
+        }
+    }
+
     invariant every minute: Int {
       any_takes_in(parts, minute)
         == (takes_in(spell, minute) and is_there(journey, i, place, carriers, minute))
@@ -91,6 +100,10 @@ pub fn parts_at(journey: [KnownLeg], place: Str, carriers: Carriers, spell: Spel
   }
 
   parts
+}
+
+spec fn is_in_order(journey: [KnownLeg]) -> Bool {
+  every i in 1..journey.size { journey[i - 1].leg.since <= journey[i].leg.since }
 }
 
 // Whether one of the first `count` legs has the lot there.
