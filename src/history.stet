@@ -5,7 +5,7 @@ import ../share/standing { Verdict }
 import ./access { Viewer }
 import ./incident { Incident }
 import ./lot { Amendment, Decision, Entry, KnownLeg, KnownSpell, Lot, Share, Shares }
-import ./lot_meaning { are_legs_of, are_spells_of }
+import ./lot_meaning { are_legs_of, are_shares_of, are_spells_of }
 import ./sheet_meaning { shows_entry, tells }
 import ./summary { ShownLeg }
 
@@ -92,6 +92,7 @@ pub fn shown_entries(saved: Lot, viewer: Viewer) -> List<ShownEntry> {
   for position, entry in saved.history {
     invariant shown.size == position and are_spells_of(saved.history[..position], spells)
     invariant are_legs_of(saved.history[..position], legs)
+    invariant are_shares_of(saved.history[..position], shares)
 
     shown.push(ShownEntry {
       number: position + 1,

@@ -66,6 +66,7 @@ pub spec fn share_in(shares: [Share], incident_id: Str) -> Share? {
 
 // A share is as the last entry that names its incident left it.
 pub spec fn latest_share(history: [Entry], incident_id: Str) -> Share? {
+  claim if result is some(share) { share.incident == incident_id }
   decreases history.size
 
   last = try history.last()

@@ -6,7 +6,7 @@ import ../share/spell { Spell }
 import ./access
 import ./history { ShownEntry, ShownShare, Signature }
 import ./lot { KnownSpell, Lot }
-import ./sheet_meaning { marks_changes, shows_entry, shows_spells }
+import ./sheet_meaning { marks_changes, shows_entry, shows_shares, shows_spells }
 import ./state { State }
 import ./summary { Summary }
 
@@ -56,6 +56,7 @@ export query as_signed(user: User, db: State, code: Text, entry_number: Size) ->
 
 fn sheet_for(user: User, code: Str, saved: Lot) -> Sheet {
   claim shows_spells(saved.history, result.spells) and marks_changes(saved.history, result.spells)
+  claim shows_shares(saved.history, result.shares)
   claim result.entries.size == saved.history.size
   claim every at, entry in result.entries { shows_entry(saved.history, at, entry, user.id) }
 
@@ -83,6 +84,8 @@ fn sheet_for(user: User, code: Str, saved: Lot) -> Sheet {
 
 // A share that has gone is left out, unless it was signed for.
 fn shown_shares(saved: Lot, viewer: access.Viewer) -> List<ShownShare> {
+  claim shows_shares(saved.history, result)
+
   carried = saved.shares()
   signed = saved.as_last_signed()?.shares() else copy carried
   shown = carried.values().map(share => ShownShare(share, signed, viewer))

@@ -1,8 +1,11 @@
 // What a sheet has to say about a history, for the claims in sheet.stet and history.stet.
 import ../share/spell { Spell }
-import ./history { Happening, ShownEntry }
-import ./lot { Entry, Leg }
-import ./lot_meaning { changes_spells, is_spell_withdrawn, latest_spell, leg_in, moves, reports }
+import ./history { Happening, ShownEntry, ShownShare }
+import ./lot { Entry, Leg, Share }
+import ./lot_meaning {
+  changes_spells, is_spell_withdrawn, latest_share, shared_spells, latest_spell, leg_in, moves,
+  reports,
+}
 import ./sheet { ShownSpell, SinceSigned }
 import ./summary { ShownLeg }
 
@@ -44,6 +47,35 @@ pub spec fn is_fair_mark(
   }
 }
 
+// ## Shares
+
+// Its old spells are those that it had after the `earlier` entries.
+pub spec fn shows_share(earlier: [Entry], share: Share, shown: ShownShare) -> Bool {
+  (shown.incident is none or shown.incident == share.incident)
+    and shown.place == share.place
+    and shown.reporter == share.reporter.name
+    and shown.was == shared_spells(earlier, share.incident)
+    and shown.now == share.spells
+}
+
+// Each share is beside how it stood at the latest decision, if there has been one. None that counts
+// or was signed for is left out.
+pub spec fn shows_shares(entries: [Entry], shares: [ShownShare]) -> Bool {
+  signed =
+    entries[..(entries.find_last_where(entry => entry.event is :decided(_)) else entries.size)]
+  (every shown in shares {
+    any id: Text {
+      latest_share(entries, id) is some(share) and shows_share(signed, share, shown)
+    }
+  })
+    and every id: Text {
+      if latest_share(entries, id) is some(share)
+          and share.spells.size + shared_spells(signed, id).size > 0 {
+        any shown in shares { shows_share(signed, share, shown) }
+      }
+    }
+}
+
 // ## Entries
 
 pub spec fn shows_entry(entries: [Entry], at: Int, shown: ShownEntry, reader_id: Str) -> Bool {
@@ -57,6 +89,8 @@ pub spec fn shows_entry(entries: [Entry], at: Int, shown: ShownEntry, reader_id:
     and shown.is_mine == (entry.author.id == reader_id)
     and shown.is_unsigned == (is_since_signed and changes_spells(entry))
     and tells(entries[..at], entry, shown.what)
+    and shown.shares.size == entry.shares.size
+    and every i, share in entry.shares { shows_share(entries[..at], share, shown.shares[i]) }
 }
 
 // An amendment is shown with the spell's old values, its new ones and the reason.
