@@ -25,6 +25,11 @@ fieldset[name=code] { display: contents }
 .me { display: flex; align-items: center; gap: 0.6rem; color: inherit; text-decoration: none; line-height: 1.2 }
 .me small { display: block; color: var(--muted-foreground) }
 
+/* A tablet's top bar has no room for five links with icons, and a name beside them. */
+@media (48rem < width < 62rem) {
+  .shell > header nav svg, .me > .wide-only { display: none }
+}
+
 /* Two fields side by side, where there's room. */
 .pair { display: grid; grid-template-columns: repeat(auto-fit, minmax(13rem, 1fr)); gap: 1rem; align-items: start }
 

@@ -148,3 +148,29 @@ test "a driver's incident shows the dock which lots it doesn't cover" with test_
       .is_visible("There's no such incident among those that you can see.")
   })
 }
+
+test "the longest place and cause fit each screen that shows an incident, at any width"
+    with test_tabs {
+  set_time_limit(5m)
+  play(() => {
+    (team, place) = (open_rooms(), "W".repeat(60))
+    move(team, "L-2", place, clock(7, 0), driver_id: team.dev_id)
+    move(team, "L-4", place, clock(7, 0))
+    id = team.dev.send(
+      Server.incidents.report(warm(clock(8, 0), none, cause: "W".repeat(200)), place)
+    )
+    tab = team.ines.open_tab("/")
+    for address in ["/", "/incidents", "/lots/L-2", "/incidents/{id}"] {
+      tab.visit(address)
+      for width in [360, 770, 1000, 1440] {
+        tab.resize(width, 900)
+        expect not tab.overflows_horizontally(css("html, nav, h1, .banner, .alert"))
+      }
+    }
+
+    tab.resize(360, 740)
+    tab.click("Report for the whole place")
+    expect tab.count(css(".preview li")) == 2
+      and not tab.overflows_horizontally(css("html, dialog"))
+  })
+}

@@ -1,0 +1,1 @@
+h1, .alert { overflow-wrap: anywhere }
