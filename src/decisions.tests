@@ -158,7 +158,7 @@ test "she can't sign for an entry that a second sign-in of hers made behind her 
     load_sample()
     (tab, second) = (as_character(:ines).open_tab("/lots/YOG-1186"), as_character(:ines))
     tab.click("Release")
-    expect tab.is_visible("You're signing on 6 entries, with 55 min used of 4 h.")
+    expect tab.is_visible("You're signing on 7 entries, with 1 h 7 min used of 4 h.")
     spell = second.send(Server.sheet.current("YOG-1186")).spells[0].spell
     second.send(Server.spells.withdraw("YOG-1186", 1, Seen.of(spell), "Wrong lot"))
     wait(15s)
@@ -169,7 +169,7 @@ test "she can't sign for an entry that a second sign-in of hers made behind her 
     tab.click("Cancel")
     expect tab.texts(css(".unread strong")) == ["Ines Duarte withdrew spell 1"]
     for label in ["I've read this", "Release", "Sign and release"] { tab.click(label) }
-    expect tab.is_visible("Signed on 7 entries, with 30 min used")
+    expect tab.is_visible("Signed on 8 entries, with 42 min used")
   })
 }
 
