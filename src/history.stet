@@ -132,7 +132,7 @@ fn describe(
     :leg_withdrawn(number, reason) => :leg_withdrawn(ShownLeg(legs[number - 1]), reason)
     :recorded(spell) => :recorded(spells.size + 1, spell)
     :amended(number, amendment) => describe_amendment(number, spells[number - 1].spell, amendment)
-    :decided(decision) => :decided(Signature(entry, decision, lot.counted(spells, shares)))
+    :decided(decision) => :decided(Signature(entry, decision, lot.counted(spells, shares.values())))
     :incident_reported => :incident_reported
     :incident_amended(:ended(_)) => :incident_ended
     :incident_amended(:corrected(_, reason)) => :incident_corrected(reason)

@@ -131,18 +131,18 @@ pub fn Lot.spell(self, number: Int) -> KnownSpell? {
 pub fn Lot.counted_spells(self) -> List<Spell> {
   claim every spell: Spell { result.has(spell) == counts(@history, spell) }
 
-  counted(@spells(), @shares())
+  counted(@spells(), @shares().values())
 }
 
-pub fn counted(spells: [KnownSpell], shares: Shares) -> List<Spell> {
+pub fn counted(spells: [KnownSpell], shares: [Share]) -> List<Spell> {
   claim every spell: Spell {
     result.has(spell)
       == ((any known in spells { not known.is_withdrawn and known.spell == spell })
-        or any _, share in shares { share.spells.has(spell) })
+        or any share in shares { share.spells.has(spell) })
   }
 
   spells.filter(known => not known.is_withdrawn).map(known => known.spell)
-    + shares.values().flat_map(share => share.spells)
+    + shares.flat_map(share => share.spells)
 }
 
 // ## Shares

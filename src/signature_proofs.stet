@@ -89,4 +89,5 @@ proof fn decisions_change_nothing(was: Lot, now: Lot) {
   claim now.spells() == was.spells()
   claim now.legs() == was.legs()
   claim now.shares().values() == was.shares().values()
+  claim now.counted_spells() == was.counted_spells()
 }
