@@ -3,8 +3,7 @@
 ## Open questions about the spec
 Each says what the app does today.
 
-- **May someone who reported an incident as staff amend it once they've become a driver?** No, since it covers the whole place, and so lots that they didn't carry. They can still read it, with only their own lots.
-- **Should anything limit incidents that warm no lot?** Nothing does, since the limit of 100 is for each lot. One person can report or correct any number of them, and none can be erased.
+- **What should Release again do with a lot that gets an entry while its dialog is open?** The ticket doesn't say, and rule 6 forbids releasing it. That lot stays on hold and is named afterwards, and the rest are released. The other choice is to refuse them all.
 
 ## Rules that must always hold
 1. A minute out of cold counts once, however many spells cover it.
@@ -24,6 +23,7 @@ Each says what the app does today.
 15. Every lot carries exactly its share of every incident, in whatever order incidents and legs were entered. An action reaches all of its lots or none.
 16. Apart from the clock running, no share changes without an entry in that lot's history, or leaves it released.
 17. An incident never lets a driver change, or learn of, a lot that they didn't carry.
+18. Release again touches only lots that are back on hold, and whose share of that incident has changed since their last release. Rules 4 to 6 hold for each of them.
 
 | | Driver | Dock staff | Quality lead | Admin |
 |-|-|-|-|-|
@@ -36,6 +36,7 @@ Each says what the app does today.
 | End, correct or withdraw an incident | As for a spell | Yes | Yes | |
 | Register a lot, and keep its journey | | Yes | Yes | |
 | Release or reject a lot | | | Yes | |
+| Release an incident's lots again | | | Yes | |
 | Set goods and allowances | | | Yes | |
 | Invite people | | | Drivers | Anyone |
 | Disable people | | | Drivers and dock staff | Anyone else |
@@ -60,7 +61,7 @@ Each says what the app does today.
 - A lead rejects a lot that can't ship, with a reason. It stays rejected, whatever is reported later, unless a lead releases it. She can take back a release by rejecting the lot.
 - Adding or withdrawing a leg after a release doesn't put the lot back on hold, unless it changes a share. Otherwise it's in the history, but isn't marked as a change.
 - A lot's code and goods never change. If either is wrong, a lead rejects the lot, and it's registered again under another code.
-- If an entry comes after a lead has opened a lot, she has to mark it as read before she can sign, unless she made it on that screen. That lasts through visits to other screens. A reload counts as reading, and opens each lot afresh. Once one of hers has come from another tab or device, she has to mark all of hers.
+- If an entry comes after a lead has opened a lot, she has to mark it as read before she can sign on its screen, unless she made it there. That lasts through visits to other screens. A reload counts as reading, and opens each lot afresh. Once one of hers has come from another tab or device, she has to mark all of hers.
 - Any entry that comes while her signing dialog is open, even her own, gets that signature refused.
 - A released or rejected lot leaves the control room 48 hours after its last entry. It's always under All lots.
 - A lot is nearly spent, and glows amber, once a quarter or less of its allowance is left.
@@ -81,7 +82,17 @@ Each says what the app does today.
 - A share changes when its minutes, cause or temperature do. That puts a released lot back on hold, is marked, and stops a signature that hasn't seen it. A lot whose share is the same gets no entry from the incident.
 - An action makes one entry on each lot that it changes, however many shares that is. If its author is at the limit on any of them, nothing is saved, and the refusal names that lot.
 - An incident that a driver reported covers only the legs that name them, whoever corrects it and whatever role they're given later. Everyone but drivers is shown which lots were there on other legs, even one that it covers in part.
+- Someone who reported an incident as staff can't amend it once they've become a driver. They can still read it, with only their own lots.
+- Nothing limits incidents that warm no lot, since the limit of 100 is for each lot.
 - A driver sees every share on a lot that they carried, with its incident's place and reporter, but can open only their own incidents.
 - The form lists the lots that an incident would warm. If there are none it warns, and still saves.
 - The forms for incidents and legs suggest the places of the standing legs and incidents that the person can see.
 - Incidents are listed by when they were reported, newest first. An incident lists the lots that have a share of it now, so a withdrawn one has none.
+
+### Release again
+- A lead has the button on any incident, even a running or a withdrawn one, while there's a lot that rule 18 describes. A share has changed if any entry since the release changed it, even a leg, and even if it has since gone or been put back.
+- The dialog lists those lots as they stood when it opened, in order of code, with their goods, the time used at the last release, the time used now and the time left. The figures take in all of a lot's spells and shares, and she signs for them all, with no entries to mark as read.
+- A lot that's over its allowance or still out of cold is listed as staying on hold, with why. She can't confirm if they all are.
+- Confirming gives each of the others an ordinary release with her one note, all in one save. A lot that stays on hold gets no entry, and nor does the incident.
+- A lot also stays on hold if it has had any entry since the dialog opened, or has only since come to belong on the list.
+- The screen then says how many were released, and names those that stayed on hold, with why. It also names any listed lot that was released or rejected in the meantime, which is left alone. That lasts until she leaves the screen or opens the dialog again.
