@@ -104,12 +104,13 @@ const not_for_leads = """
   """
 
 const not_for_the_dock = """
-  /_calls/decisions/* /_calls/goods/* /_calls/people/* /_calls/sample/* except /_calls/goods/list
+  /_calls/decisions/* /_calls/goods/* /_calls/incident_releases/* /_calls/people/* /_calls/sample/*
+  except /_calls/goods/list
   """
 
 const not_for_admins = """
   /_calls/decisions/* /_calls/goods/* /_calls/incidents/* /_calls/journeys/* /_calls/spells/*
-  /_calls/incident_sheet/preview except /_calls/goods/list
+  /_calls/incident_releases/* /_calls/incident_sheet/preview except /_calls/goods/list
   """
 
 // This is called for each of two drivers, on one server.
@@ -124,8 +125,8 @@ fn set_up_users(name: Str) -> Customer {
     people: [driver],
     staff: [copy admin, copy lead, copy dock],  // They may see every lot.
     staff_only: [
-      "/_calls/decisions/*", "/_calls/goods/*", "/_calls/journeys/*", "/_calls/people/*",
-      "/_calls/sample/*",
+      "/_calls/decisions/*", "/_calls/goods/*", "/_calls/incident_releases/*",
+      "/_calls/journeys/*", "/_calls/people/*", "/_calls/sample/*",
     ],
     leavers: [(leaver, admin.new_call(Server.people.set_disabled(leaver_id, true)))],
     refused: [

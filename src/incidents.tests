@@ -60,11 +60,11 @@ pub fn used(team: Depot) -> List<Int> {
     .map(it => used_minutes(it.spells, now))
 }
 
-fn standings(team: Depot) -> List<Standing> {
+pub fn standings(team: Depot) -> List<Standing> {
   codes.map(code => sheet_of(team, code).summary.standing)
 }
 
-fn entry_counts(team: Depot) -> List<Int> { codes.map(code => sheet_of(team, code).entries.size) }
+pub fn entry_counts(team: Depot) -> List<Int> { codes.map(code => sheet_of(team, code).entries.size) }
 
 fn marked_entries(team: Depot) -> List<Int> {
   codes.map(code => sheet_of(team, code).entries.count(it => it.is_unsigned))

@@ -237,6 +237,13 @@ pub fn Lot.standing(self) -> Standing {
   if @history[at + 1..].any(entry => entry.is_about_a_spell()) { :back_on_hold } else { :released }
 }
 
+// Whether it's back on hold, and its share of this incident has changed since it was released.
+pub fn Lot.is_held_by(self, incident_id: Str) -> Bool {
+  at = @last_decision_at() else return false
+  @history[at].is_release()
+    and @history[at + 1..].any(entry => entry.shares.any(share => share.incident == incident_id))
+}
+
 // ## The limit on entries
 
 // A clock can always be stopped, and a lot can always be decided.

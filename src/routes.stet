@@ -6,6 +6,7 @@ import ./account_mail
 import ./board
 import ./decisions
 import ./goods
+import ./incident_releases
 import ./incident_sheet
 import ./incidents
 import ./journeys
@@ -31,6 +32,7 @@ pub fn add(edit router: backend.Router) {
   board.add_routes(edit router)
   decisions.add_routes(edit router)
   goods.add_routes(edit router)
+  incident_releases.add_routes(edit router)
   incident_sheet.add_routes(edit router)
   incidents.add_routes(edit router)
   journeys.add_routes(edit router)
