@@ -1,6 +1,8 @@
 import calls { Edit, Seen }
 import tasks
-import server/scenarios { anonymous, kill, start }
+import test_tabs { BrowserTab, css }
+import server/scenarios { anonymous, kill, start, wait }
+import ../share/product { Product }
 import ../share/spell { Spell, used_minutes }
 import ./account { signed_in }
 import ./decisions
@@ -12,6 +14,7 @@ import ./main { play }
 import ./people { invited }
 import ./spells
 import ./sheet
+import ./goods { salmon }
 import ./incident_sheet
 
 with scenarios
@@ -256,5 +259,209 @@ test "through crashes and failing disks, all of the lots are released or none" {
     kill()
     start([])
     expect entry_counts(team) == [4, 5, 5, 2]
+  })
+}
+
+// ## Through the page
+
+fn open_dialog(team: Depot, id: Str) -> BrowserTab {
+  tab = team.ines.open_tab("/incidents/{id}")
+  tab.click("Release again")
+  tab
+}
+
+// Each row of the dialog, with bars between its cells.
+fn rows(tab: BrowserTab) -> List<Text> {
+  tab.texts(css("dialog tbody :is(td, th)")).chunks(6).map(cells => cells.join(" | "))
+}
+
+fn told(tab: BrowserTab) -> List<Text> { tab.texts(css(".release-outcome :is(h2, li, p)")) }
+
+test "she releases three lots with one note, and again after a correction" with test_tabs {
+  set_time_limit(2m)
+  play(() => {
+    team = released_rooms()
+    id = report(team, trip(10))
+    tab = open_dialog(team, id)
+    expect tab.texts(css(".release-offer h2, dialog h2"))
+      == ["3 lots are back on hold", "Release 3 lots again?"]
+    expect rows(tab) == [
+      "L-1 | Salmon | 0 min | 10 min | 50 min left | Will be released",
+      "L-2 | Salmon | 30 min | 40 min | 20 min left | Will be released",
+      "L-3 | Salmon | 45 min | 55 min | 5 min left | Will be released",
+    ]
+    tab.type("Note, if any", "Probes read 2 °C")
+    tab.set_network(each(:ok, :lost_reply(1), :repeat(5s)))
+    tab.click("Sign and release")
+    wait(45s)
+    expect told(tab) == ["3 lots were released"] and entry_counts(team) == [4, 5, 5, 2]
+    expect sheet_of(team, "L-3").signature?.note == "Probes read 2 °C"
+    expect not tab.is_visible("Release again") and tab.count(css("dialog")) == 0
+
+    tab.set_network(:ok)
+    correct(team, id, trip(10), trip(20))
+    wait(15s)
+    expect standings(team) == [:back_on_hold, :back_on_hold, :back_on_hold, :released]
+    tab.click("Release again")
+    expect told(tab).is_empty()
+      and rows(tab) == [
+        "L-1 | Salmon | 10 min | 20 min | 40 min left | Will be released",
+        "L-2 | Salmon | 40 min | 50 min | 10 min left | Will be released",
+        "L-3 | Salmon | 55 min | 1 h 5 min | 5 min over | Stays on hold. {over_by(5)}",
+      ]
+  })
+}
+
+fn over_by(minutes: Int) -> Text {
+  "This lot is {minutes} min over its allowance, so it can't be released."
+}
+
+test "a lot that's over is listed as staying on hold, and is named afterwards" with test_tabs {
+  play(() => {
+    team = released_rooms()
+    tab = open_dialog(team, report(team, trip(30)))
+    staying = "L-3 | Salmon | 45 min | 1 h 15 min | 15 min over | Stays on hold. {over_by(15)}"
+    expect tab.texts(css("dialog :is(h2, .alert)"))
+      == ["Release 2 lots again?", "1 lot stays on hold."]
+    expect rows(tab) == [
+      "L-1 | Salmon | 0 min | 30 min | 30 min left | Will be released",
+      "L-2 | Salmon | 30 min | 1 h | 0 min left | Will be released",
+      staying,
+    ]
+    tab.click("Sign and release")
+    expect told(tab) == ["2 lots were released", "L-3 stayed on hold. {over_by(15)}"]
+    expect entry_counts(team) == [4, 5, 4, 2]
+
+    tab.click("Release again")
+    expect rows(tab) == [staying] and tab.is_disabled("Sign and release")
+  })
+}
+
+test "she can't confirm while the incident is running, and can once it has ended" with test_tabs {
+  play(() => {
+    team = released_rooms()
+    id = report(team, warm(clock(8, 50), none))
+    tab = open_dialog(team, id)
+    staying = "Stays on hold. This lot is still out of cold, so it can't be released yet."
+    expect tab.is_disabled("Sign and release")
+      and rows(tab) == [
+        "L-1 | Salmon | 0 min | 10 min | 50 min left | {staying}",
+        "L-2 | Salmon | 30 min | 40 min | 20 min left | {staying}",
+        "L-3 | Salmon | 45 min | 55 min | 5 min left | {staying}",
+      ]
+    tab.click("Cancel")
+    team.omar.send(Server.incidents.end(id))
+    tab.click("Release again")
+    tab.click("Sign and release")
+    expect told(tab) == ["3 lots were released"]
+    expect ["L-1", "L-2", "L-3"].filter_map(code => sheet_of(team, code).signature?.used)
+      == [10, 40, 55]
+  })
+}
+
+test "a false alarm's lots are released again once it's withdrawn, with no note" with test_tabs {
+  play(() => {
+    team = released_rooms()
+    id = report(team, trip(90))
+    team.omar.send(Server.incidents.withdraw(id, Seen.of(trip(90)), "Faulty sensor"))
+    tab = open_dialog(team, id)
+    expect rows(tab) == [
+      "L-1 | Salmon | 0 min | 0 min | 1 h left | Will be released",
+      "L-2 | Salmon | 30 min | 30 min | 30 min left | Will be released",
+      "L-3 | Salmon | 45 min | 45 min | 15 min left | Will be released",
+    ]
+    tab.click("Sign and release")
+    expect told(tab) == ["3 lots were released"] and standings(team).all(it => it is :released)
+  })
+}
+
+test "lots that are decided, were never released or are held by another incident are left alone"
+    with test_tabs {
+  play(() => {
+    team = released_rooms()
+    register(team, "L-5", "Room A")
+    (id, _) = (report(team, trip(10)), report(team, trip(10), place: "Room B"))
+    incidents.release(team, "L-2")
+    reject(team, "L-3")
+    tab = open_dialog(team, id)
+    expect rows(tab) == ["L-1 | Salmon | 0 min | 10 min | 50 min left | Will be released"]
+    tab.click("Sign and release")
+    expect told(tab) == ["1 lot was released"] and entry_counts(team) == [4, 5, 5, 3]
+    expect standings(team) == [:released, :released, :rejected, :back_on_hold]
+    waiting = sheet_of(team, "L-5")
+    expect waiting.summary.standing is :undecided and waiting.entries.size == 2
+  })
+}
+
+test "only a quality lead has the button" with test_tabs {
+  play(() => {
+    team = released_rooms()
+    move(team, "L-1", "Room A", clock(5, 30), driver_id: team.dev_id)
+    id = team.dev.send(Server.incidents.report(trip(10), "Room A"))
+    expect team.ines.open_tab("/incidents/{id}").is_visible("Release again")
+    for person in [copy team.omar, signed_in("admin"), copy team.dev] {
+      tab = person.open_tab("/incidents/{id}")
+      expect tab.is_visible("Incident at Room A") and not tab.is_visible("Release again")
+    }
+  })
+}
+
+test "she doesn't sign for what comes behind her dialog, or overtakes her press" with test_tabs {
+  play(() => {
+    (team, is_after_press) = (released_rooms(), each(false, true))
+    tab = open_dialog(team, report(team, trip(10)))
+    if is_after_press {
+      tab.set_network(:late_request(3s))
+      tab.click("Sign and release")
+    }
+
+    team.omar.send(Server.spells.record("L-2", warm(clock(7, 0), clock(7, 5))))
+    reject(team, "L-3")
+    move(team, "L-4", "Room A", clock(6, 5))
+    wait(15s)
+    if not is_after_press { tab.click("Sign and release") }
+    expect told(tab) == [
+      "1 lot was released",
+      "L-2 stayed on hold. {changed("L-2").why}",
+      "L-4 stayed on hold. {changed("L-4").why}",
+      "Already released or rejected, and left alone: L-3.",
+    ]
+    expect standings(team) == [:released, :back_on_hold, :rejected, :back_on_hold]
+  })
+}
+
+test "a long list with the longest names fits a phone, and scrolls to its last lot" with test_tabs {
+  set_time_limit(5m)
+  play(() => {
+    team = released_rooms()
+    long_id =
+      team.ines.send(Server.goods.add(Product { ..salmon, name: "W".repeat(80), allowance: 5 }))
+    last = "W".repeat(24)
+    _ = team.omar.send(Server.journeys.register(last, long_id, "", NewLeg {
+      place: "Room A",
+      since: clock(5, 0),
+    }))
+
+    incidents.release(team, last)
+    for number in 10..46 {
+      register(team, "M-{number}", "Room A")
+      incidents.release(team, "M-{number}")
+    }
+
+    tab = open_dialog(team, report(team, trip(10)))
+    for (width, height) in [(1440, 900), (770, 900), (360, 740)] {
+      tab.resize(width, height)
+      for _ in 0..3 { tab.scroll_by(css(".held-lots"), 0.0, 20_000.0) }
+      expect rows(tab).last()?.starts_with(last) == true
+      expect not tab.overflows_horizontally(
+        css("html, dialog, .held-lots, .held-lots tbody :is(td, th)")
+      )
+      button = tab.bounding_box("Sign and release")
+      expect button.y + button.height < F64(height)
+    }
+
+    tab.click("Sign and release")
+    expect told(tab) == ["39 lots were released", "{last} stayed on hold. {over_by(5)}"]
+    expect not tab.overflows_horizontally(css("html, .banner"))
   })
 }

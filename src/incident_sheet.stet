@@ -81,6 +81,9 @@ pub data IncidentSheet {
   entries: List<ShownEntry>,
   lots: List<WarmedLot>,
   uncovered: List<WarmedLot>,
+
+  // How many lots Release again would list. It's 0 for anyone who may not release.
+  held_count: Int,
 }
 
 export query current(user: User, db: State, id: Text) -> IncidentSheet {
@@ -90,7 +93,18 @@ export query current(user: User, db: State, id: Text) -> IncidentSheet {
     entries: history.of_incident(found, user.id),
     lots: warmed(user, db, saved => lot.spells_from(saved.shares(), id)),
     uncovered: uncovered(user, db, found),
+    held_count: held_count(user, db, id),
   }
+}
+
+fn held_count(user: User, db: State, id: Str) -> Int {
+  if not access.may(user, :decide) { return 0 }
+  var count = 0
+  for row in db.lots.all() {
+    if access.open(user, row.value()) is some(saved) and saved.is_held_by(id) { count += 1 }
+  }
+
+  count
 }
 
 fn uncovered(user: User, db: State, found: Incident) -> List<WarmedLot> {

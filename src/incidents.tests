@@ -64,7 +64,9 @@ pub fn standings(team: Depot) -> List<Standing> {
   codes.map(code => sheet_of(team, code).summary.standing)
 }
 
-pub fn entry_counts(team: Depot) -> List<Int> { codes.map(code => sheet_of(team, code).entries.size) }
+pub fn entry_counts(team: Depot) -> List<Int> {
+  codes.map(code => sheet_of(team, code).entries.size)
+}
 
 fn marked_entries(team: Depot) -> List<Int> {
   codes.map(code => sheet_of(team, code).entries.count(it => it.is_unsigned))

@@ -12,6 +12,7 @@ import ./gauge { Gauge, StandingBadge, TimeLeft }
 import ./history_list { HistoryList }
 import ./incident_report { ReportIncidentButton }
 import ./layout { Shell }
+import ./release_again { ReleaseAgain }
 import ./running_incident { RunningIncident }
 import ./spell_forms { SpellButtons }
 import ./spell_text { details_text, minutes_of, period_text }
@@ -44,6 +45,7 @@ view IncidentScreen(id: Text) at "/incidents/{id}" in Shell {
   } else {
     <IncidentBanner incident={@incident}/>
   }
+  <ReleaseAgain id={id} held_count={@shown.held_count}/>
   <div class="lot-columns">
     <div>
       <section class="warmed-lots">

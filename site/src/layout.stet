@@ -84,10 +84,15 @@ view NavLink(section: Str, children: view(), ...a) {
 pub view Field(label: Str, ...input) {<div><label>{label} <input .../></label></div>}
 
 // The foot of a form in a dialog.
-pub view FormButtons(label: Str, is_destructive: Bool = false, on.cancel) {
+pub view FormButtons(
+  label: Str,
+  is_destructive: Bool = false,
+  is_disabled: Bool = false,
+  on.cancel,
+) {
   <footer>
     <button type="button" on.click={on.cancel()}>"Cancel"</button>
-    <button class={if is_destructive { "danger" } else { "primary" }}>
+    <button class={if is_destructive { "danger" } else { "primary" }} disabled={is_disabled}>
       {label}
     </button>
   </footer>
