@@ -6,10 +6,12 @@ import ../share/spell { Spell, used_minutes }
 import ../share/standing { Standing }
 import ./decisions
 import ./depot { Depot, having_read }
+import ./incident_releases
 import ./incidents { sheet_of }
 import ./journeys { NewLeg }
 import ./lot { clock, warm }
 import ./main { play }
+import ./incident_sheet
 
 type Who = omar | ines | dev | mia
 type Pick = Int where 0 <= it <= 2
@@ -38,8 +40,18 @@ type Carrier = nobody | dev | mia
 
 data ModelLeg { at: Where, since: Slot, carrier: Carrier }
 
-// A leg is none once it's withdrawn.
-data ModelLot { legs: List<ModelLeg?>, standing: Standing = :undecided, entry_count: Int = 1 }
+// A leg is none once it's withdrawn. `changed_by` has the incidents whose shares have changed since
+// the lot was last released.
+data ModelLot {
+  legs: List<ModelLeg?>,
+  standing: Standing = :undecided,
+  entry_count: Int = 1,
+  changed_by: List<Text> = [],
+}
+
+fn ModelLot.release(edit self) {
+  (@standing, @entry_count, @changed_by) = (:released, @entry_count + 1, [])
+}
 
 data ModelIncident {
   id: Text,
@@ -165,30 +177,60 @@ fn ModelIncident.amend(edit self, person: TestClient, who: Who, action: Action) 
   if is_fair { self = next }
 }
 
-// Ines releases whatever she can after each step, so that every change meets a release.
-fn Model.follow(edit self, team: Depot, was: Model) {
-  for i in 0..@lots.size {
+// Gives each lot the entry and the standing that the last action should have.
+fn Model.follow(edit self, was: Model) {
+  for i, earlier in was.lots {
     var lot = copy @lots[i]
-    if was.lots.get(i) is some(earlier) {
-      has_changed = was.warmings(earlier) != @warmings(lot)
-      lot.entry_count += Int(has_changed or earlier.legs != lot.legs)
-      if has_changed and lot.standing is :released { lot.standing = :back_on_hold }
-    }
-
-    shown = sheet_of(team, "L-{i}")
-    expect (shown.summary.standing, Int(shown.entries.size)) == (lot.standing, lot.entry_count)
-    expect used_minutes(shown.summary.spells, moment(now)) == @used(lot)
-
-    reply =
-      team.ines.post_call(Server.decisions.release(having_read(lot.entry_count, code: "L-{i}"), ""))
-    expect (reply.status() < 300)
-      == (lot.standing is not :released and @used(lot) <= 40 and not @is_out(lot))
-    if reply.status() < 300 {
-      (lot.standing, lot.entry_count) = (:released, lot.entry_count + 1)
+    (before, after) = (was.warmings(earlier), @warmings(lot))
+    lot.entry_count += Int(before != after or earlier.legs != lot.legs)
+    if before != after and lot.standing is :released { lot.standing = :back_on_hold }
+    for incident in @incidents {
+      if before.filter(it => it.0 == incident.id) != after.filter(it => it.0 == incident.id) {
+        lot.changed_by.push(incident.id)
+      }
     }
 
     @lots[i] = lot
   }
+}
+
+fn Model.compare(self, team: Depot) {
+  for i, lot in @lots {
+    shown = sheet_of(team, "L-{i}")
+    expect (shown.summary.standing, Int(shown.entries.size)) == (lot.standing, lot.entry_count)
+    expect used_minutes(shown.summary.spells, moment(now)) == @used(lot)
+  }
+}
+
+fn Model.is_fit(self, lot: ModelLot) -> Bool { @used(lot) <= 40 and not @is_out(lot) }
+
+fn Model.release_each(edit self, team: Depot) {
+  for i in 0..@lots.size {
+    reading = having_read(@lots[i].entry_count, code: "L-{i}")
+    is_released = team.ines.post_call(Server.decisions.release(reading, "")).status() < 300
+    expect is_released == (@lots[i].standing is not :released and @is_fit(@lots[i]))
+    if is_released { @lots[i].release() }
+  }
+}
+
+// The request names every lot, and not just those that were listed.
+fn Model.release_again(edit self, team: Depot, id: Str) {
+  var readings = Map<Text, Int>(), held = List<Text>(), released = List<Text>()
+  for i in 0..@lots.size {
+    readings["L-{i}"] = @lots[i].entry_count
+    if @lots[i].standing is not :back_on_hold or not @lots[i].changed_by.has(id) { continue }
+    held.push("L-{i}")
+    if @is_fit(@lots[i]) {
+      released.push("L-{i}")
+      @lots[i].release()
+    }
+  }
+
+  expect team.ines.send(Server.incident_sheet.current(id)).held_count == held.size
+  expect team.ines.send(Server.incident_releases.held_lots(id)).map(it => it.summary.code) == held
+  outcome = team.ines.send(Server.incident_releases.release(id, readings, ""))
+  expect outcome.released == released
+  expect outcome.stayed.map(it => it.code) == held.filter(code => not released.has(code))
 }
 
 type Steps = List<Action> where 10 <= it.size <= 20
@@ -204,7 +246,51 @@ test "each lot's warm time, entries and standing are what a plain model says" (
     for action in [Action.move(0, first)] + steps {
       was = copy model
       model.play(team, action)
-      model.follow(team, was)
+      model.follow(was)
+      model.compare(team)
+
+      // Ines releases whatever she can after each step, so that every change meets a release.
+      model.release_each(team)
     }
+  })
+}
+
+// What Ines does after a step.
+type Response = nothing | release_each | release_again(Pick) | reject(Pick)
+type Rounds = List<(Action, Response)> where 10 <= it.size <= 20
+
+test "Release again lists and releases the lots that a plain model says" (
+  legs: [ModelLeg; 3],
+  rounds: Rounds,
+) with scenarios {
+  set_time_limit(5m)
+  play(() => {
+    team = depot.without_lots(40)
+    var model = Model {}
+    for leg in legs { model.move(team, 2, leg) }
+    model.release_each(team)
+    for (action, response) in rounds {
+      was = copy model
+      model.play(team, action)
+      model.follow(was)
+      match response {
+        :release_each => model.release_each(team)
+        :release_again(pick) if not model.incidents.is_empty() =>
+          model.release_again(team, copy model.incidents[pick % model.incidents.size].id)
+        :reject(pick) if model.lots[pick].standing is not :rejected => {
+          edit lot = model.lots[pick]
+          team.ines.send(
+            Server.decisions.reject(having_read(lot.entry_count, code: "L-{pick}"), "No")
+          )
+          (lot.standing, lot.entry_count) = (:rejected, lot.entry_count + 1)
+        }
+        else => {}
+      }
+
+      model.compare(team)
+    }
+
+    for incident in copy model.incidents { model.release_again(team, incident.id) }
+    model.compare(team)
   })
 }
