@@ -1,5 +1,5 @@
 #!/usr/bin/env python3
-"""Runs the built server with thousands of lots, a very long history, large incidents and some races, then kills and restarts it."""
+"""Runs the built server with thousands of lots, a very long history, large incidents, their releases and some races, then kills and restarts it."""
 import http.client, json, os, subprocess, tempfile, time, uuid
 from concurrent.futures import ThreadPoolExecutor
 
@@ -25,9 +25,9 @@ def start(folder):
     raise SystemExit("The server didn't start.")
 
 
-def post(export, arguments, cookie=""):
+def post(export, arguments, cookie="", key=None):
     connection = http.client.HTTPConnection("127.0.0.1", PORT, timeout=60)
-    headers = {"content-type": "application/json", "cookie": cookie, "idempotency-key": str(uuid.uuid4())}
+    headers = {"content-type": "application/json", "cookie": cookie, "idempotency-key": key or str(uuid.uuid4())}
     connection.request("POST", f"/_calls/{export}", json.dumps(arguments), headers)
     reply = connection.getresponse()
     body = reply.read()
@@ -37,10 +37,10 @@ def post(export, arguments, cookie=""):
 
 
 def sign_in(email):
-    """Returns a function that calls an export as this person."""
+    """Returns a function that calls an export as this person. Calls that share a `key` are repeats."""
     reply, _ = post("account/sign_in", {"email": email, "password": PASSWORD})
     cookie = reply.getheader("set-cookie").split(";")[0]
-    return lambda export, **arguments: post(export, arguments, cookie)[1]
+    return lambda export, key=None, **arguments: post(export, arguments, cookie, key)[1]
 
 
 def minute(number):
@@ -167,6 +167,46 @@ def kill_while_saving(server, dock, start, delay):
         return saving.exception() is None
 
 
+def release_again(lead, place, codes, spent=()):
+    """Releases these lots one by one, holds them by a ten-minute incident, and releases them in one go.
+
+    The lots in `spent` are there too, back on hold and over their allowance.
+    """
+
+    def entry_count(code):
+        return len(lead("sheet/current", code=code)["entries"])
+
+    def release(code):
+        count = entry_count(code)
+        lead("decisions/release", seen={"code": code, "entry_count": count}, note="")
+        return count + 1
+
+    with ThreadPoolExecutor(8) as pool:
+        counts = list(pool.map(release, codes))
+        incident_id = report_incident(lead, place, 300, 10)
+        began = time.monotonic()
+        held_count = lead("incident_sheet/current", id=incident_id)["held_count"]
+        opened = time.monotonic()
+        readings = {lot["summary"]["code"]: lot["entry_count"] for lot in lead("incident_releases/held_lots", id=incident_id)}
+        listed = time.monotonic()
+        request = {"key": str(uuid.uuid4()), "id": incident_id, "readings": readings, "note": "é" * 500}
+        outcome = lead("incident_releases/release", **request)
+        saved = time.monotonic()
+        print(
+            f"For {len(codes)} of {LOTS} lots, the screen took {opened - began:.3f} s,"
+            f" the list {listed - opened:.3f} s and the release {saved - listed:.3f} s."
+        )
+        assert saved - listed < 5
+        assert list(readings) == sorted([*codes, *spent]) and held_count == len(readings)
+        assert outcome["released"] == sorted(codes) and outcome["decided"] == []
+        assert [stay["code"] for stay in outcome["stayed"]] == sorted(spent)
+
+        # The page sends it again if the reply is lost.
+        assert lead("incident_releases/release", **request) == outcome
+        assert list(pool.map(entry_count, codes)) == [count + 2 for count in counts]
+        assert lead("incident_sheet/current", id=incident_id)["held_count"] == len(spent)
+
+
 def fill():
     admin = sign_in("admin@example.com")
     admin("sample/load", password=PASSWORD)
@@ -211,6 +251,10 @@ with tempfile.TemporaryDirectory() as folder:
             assert gained == 1 or (gained == 0 and not is_confirmed)
             used += gained
         check(sign_in("ines@depot.example"))
+        release_again(lead, "Room A", [f"BIG-{i}" for i in IN_ROOM_A])
+        held = [lot["code"] for lot in lead("board/lots") if lot["standing"] == "back_on_hold"]
+        raced = [code for code in held if code.startswith("RACE-")]
+        release_again(lead, "Bay 1", [f"BIG-{i}" for i in range(IN_ROOM_A.stop, LOTS)], spent=raced)
     finally:
         server.kill()
         server.wait()
