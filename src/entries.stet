@@ -24,17 +24,25 @@ fn new_entry(db: State, tx: Tx, event: Event) -> Entry {
   Entry { at: tx.now, author: author(db, tx), role: roles.with_rank(tx.role), event }
 }
 
-// For an action on one lot. If that changes its journey, its shares change in the same entry.
+// For an action on one lot, whose code may be in either case.
 pub fn append(edit db: State, tx: Tx, code: Str, take changed: Lot, event: Event) {
+  proved require soundness.is_fair(changed, event)
+  proved require event is not :incident_reported | :incident_amended(_)
+
+  append_at(edit db, tx, lot_code.as_saved(code), changed, event)
+}
+
+// If the event changes the journey of the lot with this key, its shares change in the same entry.
+pub fn append_at(edit db: State, tx: Tx, key: Str, take changed: Lot, event: Event) {
   proved require soundness.is_fair(changed, event)
   proved require event is not :incident_reported | :incident_amended(_)
 
   // Only a person's own entries hold them up, and never when they end a spell or decide.
   claim fails == is_over_limit((old changed).history, tx, event)
 
-  claim db.lots.differs_only_at((old db).lots, lot_code.as_saved(code))
+  claim db.lots.differs_only_at((old db).lots, key)
   claim if succeeds {
-    state.lot_at(db.lots, lot_code.as_saved(code)) is some(saved)
+    state.lot_at(db.lots, key) is some(saved)
       and has_entry(old changed, saved, (old db).names.row(tx.user_id) else "", tx, event)
   }
 
@@ -42,8 +50,7 @@ pub fn append(edit db: State, tx: Tx, code: Str, take changed: Lot, event: Event
   claim if succeeds
       and (carries_shares((old changed).history, db.incidents)
         or ((old changed).history.is_empty() and event.is_about_a_leg())) {
-    state.lot_at(db.lots, lot_code.as_saved(code)) is some(saved)
-      and carries_shares(saved.history, db.incidents)
+    state.lot_at(db.lots, key) is some(saved) and carries_shares(saved.history, db.incidents)
   }
 
   check_limit(changed, tx, event, "this lot")
@@ -56,7 +63,7 @@ pub fn append(edit db: State, tx: Tx, code: Str, take changed: Lot, event: Event
     proof share_meaning.other_entries_keep_shares(changed.history, entry, db.incidents)
   }
 
-  save(edit db, lot_code.as_saved(code), changed, entry)
+  save(edit db, key, changed, entry)
 }
 
 // For an action on an incident, which has changed its share of the lot with this key.

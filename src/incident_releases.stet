@@ -1,10 +1,14 @@
 // Releasing again, in one go, the lots that an incident has put back on hold.
 import server/backend { Tx, User }
 import ../share/allowance { obstacle_to_release }
+import ../share/roles { Role }
 import ./access
 import ./entries
-import ./lot { Decision, Note }
-import ./state { State }
+import ./lot { Decision, Lot, Note }
+import ./lot_meaning { is_held_by, is_released, was_last_released }
+import ./share_meaning { carries_shares }
+import ./soundness { is_fit }
+import ./state { Lots, State }
 import ./summary { Summary }
 
 // A history only grows, so `entry_count` says all that the summary was worked out from.
@@ -41,10 +45,41 @@ export mutation release(
   readings: Readings,
   note: Note,
 ) -> Outcome {
+  claim succeeds == (user.role == Role.lead.rank() and (old db).incidents.row(id) is not none)
+  claim identical(db.incidents, (old db).incidents)
+
+  // Just the lots that are due are released, and she's told of just those.
+  claim if succeeds {
+    every code: Text {
+      is_dealt_with(old db, db.lots, tx, id, code, readings.get(code), note)
+        and result.released.has(code) == is_due((old db).lots, id, code, readings.get(code))
+    }
+  }
+
+  // Whatever is sent, it never ships a lot that's spoiled, rejected or yet to be looked at.
+  claim every code: Text {
+    if not identical(db.lots.row(code), (old db).lots.row(code)) {
+      state.lot_at((old db).lots, code) is some(was)
+        and is_fit(was)
+        and was_last_released(was.history)
+        and not is_released(was.history)
+    }
+  }
+
   access.permit(user, :decide)
   _ = access.find_incident(db, user, id)
   var outcome = Outcome {}
-  for code in db.lots.keys_in(:all) {
+  codes = db.lots.keys_in(:all)
+  for done, code in codes {
+    invariant every other: Text {
+      if codes[..done].has(other) {
+        is_dealt_with(old db, db.lots, tx, id, other, readings.get(other), note)
+          and outcome.released.has(other) == is_due((old db).lots, id, other, readings.get(other))
+      } else {
+        identical(db.lots.row(other), (old db).lots.row(other)) and not outcome.released.has(other)
+      }
+    }
+
     match release_lot(edit db, tx, user, id, code, readings.get(code), note) {
       :released => outcome.released.push(code)
       :stayed(why) => outcome.stayed.push(Stay { code, why })
@@ -68,6 +103,11 @@ fn release_lot(
   entries_seen: Int?,
   note: Note,
 ) -> Fate {
+  proved require user.role == Role.lead.rank()
+  claim db.lots.differs_only_at((old db).lots, code)
+  claim is_dealt_with(old db, db.lots, tx, id, code, entries_seen, note)
+  claim succeeds and (result is :released) == is_due((old db).lots, id, code, entries_seen)
+
   row = db.lots.get(code) else return :unconcerned
   found = access.open(user, row) else return :unconcerned
   is_held = found.is_held_by(id)
@@ -78,11 +118,43 @@ fn release_lot(
 
   if not is_held { return :unconcerned }
   spells = found.counted_spells()
+  proof soundness.counting_decides_fitness(found, spells, tx.now)
   if obstacle_to_release(spells, found.product.allowance, tx.now) is some(why) {
     return :stayed(why)
   }
 
   decision = Decision { verdict: :released, entries_seen: found.history.size, note }
-  entries.append(edit db, tx, code, found, :decided(decision))
+  entries.append_at(edit db, tx, code, found, :decided(decision))
   :released
+}
+
+// The incident holds the lot, it's fit to ship, and she has seen all of its entries.
+spec fn is_due(lots: Lots, id: Str, code: Str, entries_seen: Int?) -> Bool {
+  state.lot_at(lots, code) is some(was)
+    and is_held_by(was.history, id)
+    and is_fit(was)
+    and entries_seen == was.history.size
+}
+
+// A lot that's due has gained her release, and keeps its shares. Any other is untouched.
+spec fn is_dealt_with(
+  before: State,
+  lots: Lots,
+  tx: Tx,
+  id: Str,
+  code: Str,
+  entries_seen: Int?,
+  note: Note,
+) -> Bool {
+  if not is_due(before.lots, id, code, entries_seen) {
+    return identical(lots.row(code), before.lots.row(code))
+  }
+
+  (some(was), some(now)) =
+    (state.lot_at(before.lots, code), state.lot_at(lots, code)) else return false
+  decision = Decision { verdict: :released, entries_seen: was.history.size, note }
+  entries.has_entry(was, now, before.names.row(tx.user_id) else "", tx, :decided(decision))
+    and if carries_shares(was.history, before.incidents) {
+      carries_shares(now.history, before.incidents)
+    }
 }

@@ -239,6 +239,8 @@ pub fn Lot.standing(self) -> Standing {
 
 // Whether it's back on hold, and its share of this incident has changed since it was released.
 pub fn Lot.is_held_by(self, incident_id: Str) -> Bool {
+  claim result == lot_meaning.is_held_by(@history, incident_id)
+
   at = @last_decision_at() else return false
   @history[at].is_release()
     and @history[at + 1..].any(entry => entry.shares.any(share => share.incident == incident_id))

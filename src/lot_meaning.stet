@@ -176,6 +176,15 @@ pub spec fn was_last_released(history: [Entry]) -> Bool {
   }
 }
 
+// Its latest decision was a release, and its share of this incident has changed since then.
+pub spec fn is_held_by(history: [Entry], incident_id: Str) -> Bool {
+  any i in 0..history.size {
+    history[i].event is :decided(Decision { verdict: :released, .. })
+      and (every j in i + 1..history.size { history[j].event is not :decided(_) })
+      and any j in i + 1..history.size { share_in(history[j].shares, incident_id) is not none }
+  }
+}
+
 // ## The limit on entries
 
 // Everything counts, apart from ending a spell or an incident, releasing and rejecting.
