@@ -2,7 +2,7 @@
 
 A chilled goods depot's shared register of how much warm time each lot has used, who recorded or corrected it, and what was known when it was released.
 
-Drivers and dock staff report warm spells, or start a clock when a lot leaves the cold. When a chiller fails, one incident covers the room or the truck, and each lot gets its share of that from its journey. The control room shows each allowance draining along its journey, and nearly spent lots glow amber. A quality lead signs each release on the entries that she has read. A late report puts the lot back on hold, with what has changed marked in violet, and each signature opens onto the lot as she saw it. NOTES.md has the rules, and who may do what.
+Drivers and dock staff report warm spells, or start a clock when a lot leaves the cold. When a chiller fails, one incident covers the room or the truck, and each lot gets its share of that from its journey. The control room shows each allowance draining along its journey, and nearly spent lots glow amber. A quality lead signs each release on the entries that she has read. A late report puts the lot back on hold, with what has changed marked in violet, and each signature opens onto the lot as she saw it. When an incident puts many lots back on hold, she can release them again in one go from its screen. NOTES.md has the rules, and who may do what.
 
 ## Trying it
 It's written in Stet. Its tests and `stet run --watch` need Node 22.15 or later, and the scripts in test/ need Chromium and Python 3.
@@ -39,6 +39,7 @@ These are proved too.
 - A history is read rightly. Each spell is as it was last amended, belongs to whoever recorded it, and counts unless it was withdrawn. It's known who else last corrected it, if anyone did. A driver has carried a lot just when a leg that still stands names them.
 - A lot counts as released just when it has a release that no change to a spell or a share, and no other decision, has followed. If a change has, but no decision, it's back on hold.
 - A lead's release is accepted if the lot is fit, isn't already released, and has just the entries that she signs for.
+- Release again succeeds just for a quality lead, on an incident that exists. It releases exactly the lots that are back on hold, have had their share of that incident changed since their last release, are in the cold and within their allowance, and have just the entries that she signs for. Each gets one release with her name, the time and her note, and the reply lists just those as released. No other lot changes, and no incident does.
 - The limit refuses an entry only if it counts, and its own author already has 100 that do on that lot. So it never stops anyone else's entry, the ending of a spell or an incident, or a decision.
 - A signature opens onto the spells, the journey, the allowance and the warm time that the server showed at those entries, and no later entry changes any of its sheet.
 - A spell is marked just when it differs from how it stood at the latest decision, and the mark has the values that were signed. Every entry is listed with its author and time, a leg as it was entered, and a correction with its old values, its new ones and its reason.
@@ -52,6 +53,7 @@ The proofs say nothing of a call that panics, of how long a reply takes, or of w
 Everything else is only tested.
 - That other fair requests succeed, that an entry holds what was sent, that a lot gets the goods that were chosen, and the other limits on each role. src/model.tests and src/incident_model.tests compare the server with plain models.
 - An incident's own history and its lists of lots, the form's list, the suggested places, which incidents a driver can open, and that a lot's entry gives the incident's own reason.
+- When Release again is offered, the lots and figures in its dialog, that the page sends the counts of entries from when that opened, and which lots are named as staying on hold, and why.
 - That no list, search or other reply tells a driver of another lot. The timing of live updates can tell them that someone has saved something.
 - What the screens show, offer, draw and print, that no label is cut short, the order of a journey, each leg's share of the warm time, and the signed totals in a lot's history and on its card.
 - That a device's wrong clock, or a change of the clocks, doesn't shorten a spell, apart from the cases under Limits.
@@ -62,6 +64,8 @@ Everything else is only tested.
 - A lot which left without a new leg still counts as there, even if it's released or rejected. So enter a leg when a lot ships, or each later incident at its last place will put it back on hold.
 - A driver who carried a lot reads its shares' causes and reasons as they were typed, even if those name another lot.
 - An action on an incident looks at every lot, and a leg looks at every incident. Warming 2,850 of 3,000 lots took a tenth of a second, and a leg took 7 ms beside 3,000 incidents. The store saves at most 64 MiB at once, so it would refuse an action whose lots' histories add up to more.
+- Release again shows totals, and not entries. If a lot has also had a late spell or another incident, that's in its time used now, and she signs for it too. Its cause and temperature are only on the lot's own screen.
+- Release again looks at every lot too. Releasing 300 of 3,000 took 40 ms, and 2,699 took 0.2 s.
 - Names and places are compared ignoring case, spaces and invisible characters. Look-alike letters from other alphabets aren't caught, such as a Cyrillic е in "Dev", and nor is a name that's typed backward and turned round by an invisible mark.
 - The limit on entries is for each person, lot and day, so a history can still grow long, and a lead's decisions aren't limited at all. Each entry saves its whole lot again, and a lot with thousands takes several seconds to open.
 - A reload opens each lot afresh, so nothing is then marked as unread. The server doesn't save how far a lead has read.
@@ -74,6 +78,7 @@ Everything else is only tested.
 - src/lot.stet is a lot and its history. src/state_rules.stet has the rules for every change, and src/access.stet says who may see and do what.
 - src/journeys.stet, src/spells.stet and src/decisions.stet add entries. src/board.stet, src/register.stet and src/sheet.stet read them.
 - src/incident.stet is an incident, src/incidents.stet changes one, and src/incident_sheet.stet reads them. src/shares.stet works out a lot's share. That's saved in the lot's own history, by src/incident_saves.stet when the incident changes, and by src/entries.stet when the journey does.
+- src/incident_releases.stet releases an incident's lots again, and site/src/release_again.stet is its dialog.
 - src/lot_meaning.stet, src/share_meaning.stet, src/sheet_meaning.stet and src/soundness.stet define what the claims mean, apart from the code that they judge. src/signature_proofs.stet and src/privacy_proofs.stet compare two replies, and src/share_proofs.stet two histories.
 - share/ is what both sides use, such as the counting in share/warm_time.stet.
 - site/src/ is the page, which starts in app.stet.
