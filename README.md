@@ -17,53 +17,63 @@ For real use, start with an empty data folder and leave the sample out, since lo
     stet prove --thorough
     stet test --thorough --scripts
 
-These are proved of every mutation, and checked again at each save. The entries that the sample's lots and incident are loaded with are left out, and it's proved that only an admin can load those, into an empty register.
-- A lot or an incident is never removed, and only changes by one more entry at the end of its history.
+An *entry* is one line of a lot's or an incident's history. A *leg* is one step of a lot's journey, and a *share* is the part of an incident that the lot was there for. Each rule below is proved, apart from any part that says otherwise.
+
+**History**
+- A lot or an incident is never removed, and only changes by a new entry at the end of its history.
 - An entry has its real author's name and role, and the server's time. An admin makes none.
 - No spell, incident or leg is given a time more than a minute in the future.
-- Only a spell, an incident or a leg that still stands is amended or withdrawn, and only what's running is ended.
-- Only a leg or an incident changes a share. An entry has only shares that it changes, and an incident makes no entry without one.
-- Only a quality lead sets an allowance, apart from the sample's, and a lot keeps the one that it began with.
-- Nobody is given a name that someone else has, and nor are any goods. The exception is a new account that names itself Admin, as each that ADMIN_EMAIL adds does. The sample is left out of the proof, though its people are checked as they're saved. Which names count as the same is only tested.
-- Only a quality lead releases or rejects, and the count of entries that she signs for is all that there are.
-- No lot is released while it's over its allowance or still out of cold.
-- A driver reports only on lots that they carried, and amends only their own spells. They never correct or withdraw one that someone else has corrected.
-- A driver's incident changes only lots that they carried. They amend only incidents that they reported as a driver, and can only end one that someone else has corrected.
-- Nobody makes more than 100 counted entries on a lot in 24 hours.
-- Every saved lot that stands released is in the cold and within its allowance, and every signature is for all the entries before it. For the samples, and for rows that another build saved, this one is checked and not proved: the save or the start is refused if it's false.
+- No spell, incident or leg is changed once it's withdrawn, and only what's running can be ended.
+- A lot's history lists every entry with its author and time, and each leg as it was entered. A correction has its old values, its new ones and its reason, and a changed share has its old and new values.
+- Nobody makes more than 100 entries on a lot in 24 hours. Ending a spell or an incident, releasing and rejecting don't count, and that limit never stops them, or anyone else's entry.
 
-These are proved too.
-- After every mutation, every lot carries exactly its share of every incident, in whatever order they and the legs were entered. That's the minutes in which its standing legs put it there, and for a driver's incident only on legs that name them, with the incident's cause and temperature. This starts from a new register, or one that was saved before there were incidents. The sample's shares, and which places count as the same, are only tested.
-- A lot gets an entry about an incident just when its share changes in its minutes, cause or temperature, and that entry leaves it not released.
-- The warm time is exactly the number of minutes that at least one spell or share covers.
-- A history is read rightly. Each spell is as it was last amended, belongs to whoever recorded it, and counts unless it was withdrawn. It's known who else last corrected it, if anyone did. A driver has carried a lot just when a leg that still stands names them.
-- A lot counts as released just when it has a release that no change to a spell or a share, and no other decision, has followed. If a change has, but no decision, it's back on hold.
-- A lead's release is accepted if the lot is fit, isn't already released, and has just the entries that she signs for.
-- Release again succeeds just for a quality lead, on an incident that exists. It releases exactly the lots that are back on hold, have had their share of that incident changed since their last release, are in the cold and within their allowance, and have just the entries that she signs for. Each gets one release with her name, the time and her note, and the reply lists just those as released. No other lot changes, and no incident does.
-- The limit refuses an entry only if it counts, and its own author already has 100 that do on that lot. So it never stops anyone else's entry, the ending of a spell or an incident, or a decision.
-- A signature opens onto the spells, the journey, the allowance and the warm time that the server showed at those entries, and no later entry changes any of its sheet.
-- A spell is marked just when it differs from how it stood at the latest decision, and the mark has the values that were signed. Every entry is listed with its author and time, a leg as it was entered, and a correction with its old values, its new ones and its reason.
-- A lot's sheet has every share that counts or was signed for, beside its values at the latest decision. Each entry has the old and new values of the shares that it changed.
+**Warm time**
+- A lot's warm time is the number of minutes that at least one of its spells or shares covers. A spell counts as it was last corrected or ended, unless it was withdrawn.
+- Every lot carries exactly its share of every incident, in whatever order the incidents and legs were entered. That's the minutes in which its journey puts it at that place, with the incident's cause and temperature. A driver's incident covers only the legs that name them.
+- Only a leg or an incident changes a share. The lot gets an entry about it just when the share's minutes, cause or temperature change.
+- Only a quality lead sets an allowance, and a lot keeps the one that it began with.
+
+**Releases**
+- Only a quality lead releases or rejects a lot.
+- No lot is released, or stays released, while it's over its allowance or still out of cold.
+- A release is refused if the lot has had an entry since the ones that she signs for, or is already released. Otherwise a lead can release any lot that's in the cold and within its allowance. That a new entry stops a rejection too is only tested.
+- A release stands until there's another decision, or a spell or a share is added or changed. Such a change puts the lot back on hold.
+- A spell is marked as changed just when it differs from how it stood at the last decision, and comes with the values that were signed. Every share that counts or was signed for comes with its signed values too.
+- A signature opens onto the lot's spells, journey, allowance and warm time as they stood when it was signed. No later entry changes that.
+- On a lot's screen, an entry counts as read only if it was there when she first opened the lot after loading the page, she has marked it as read, or she made it on that screen. That the screen keeps track of those, and holds back her buttons until she has read them all, is only tested.
+- Only a quality lead can use Release again. It releases exactly the lots that are back on hold, have had their share of that incident changed since their last release, are in the cold and within their allowance, and have had no entry since the ones that she signs for. It doesn't show her those entries, as Limits explains.
+- Each of those lots gets one release, with her name, the time and her note, and she's told of just those as released. No other lot changes, and no incident does.
+
+**People**
+- A driver can open just the lots that they carried, which are those with a leg that names them and hasn't been withdrawn. Any other is refused in the same words as if it didn't exist. That no list, search or other reply gives one away is only tested.
+- A driver's spells and incidents change only lots that they carried.
+- A driver ends, corrects or withdraws only their own spells, and the incidents that they reported as a driver. Once someone else has corrected one, they can only end it.
+- Nobody is given a name that someone else has, and nor are any goods. The exception is that every admin whom ADMIN_EMAIL adds is called Admin.
 - Only an admin enables a person, or withdraws the invitation of one who is disabled.
-- Queries and mutations can open a saved lot through only one function, and that gives a driver just the lots that they carried, whatever the case of the code. Asking for any other's sheet is refused in the same words as if it didn't exist. A lot's code, the time of its last entry and whether it's decided can be read without opening it, so hiding those is only tested.
-- The page finds nothing left to read only if each entry was there when she first opened the lot after loading the page, has been marked as read, or was made on that screen. That it counts its own saves, keeps her place while she's on other screens, holds back her buttons and sends the count from when her dialog opened is only tested.
+- Only an admin gives a role, and only a lead or an admin sets someone else's name. These two are checked at each save, and not proved.
 
-The proofs say nothing of a call that panics, of how long a reply takes, or of what a screen draws. They take Stet's store and the server's clock on trust, and can't stop someone who can edit the server's files. That only an admin gives a role, and that only a lead or an admin sets someone else's name, are checked at each save, and not proved.
+**What the proofs leave out**
+- They start from what's saved. That a report or a correction is saved at all, with the values that were typed, is only tested. So is that a lot gets the goods that were chosen.
+- They end at what the server sends, apart from the rule on what she has read. What a screen draws is only tested, including the time left and the amber glow. So is that the page signs for just the entries that there were when her dialog opened.
+- Which names, and which places, count as the same is only tested.
+- Any save can still fail, as one does that's too large (see Limits). The proofs also say nothing of a call that panics, or of how long a reply takes.
+- The sample's goods, names and past entries are invented, so they're left out, and its shares are only tested. It's proved that only an admin can load it, into an empty register.
+- For the sample, and for data that another build saved, it's checked and not proved that released lots are fit to ship and that no signature skips an entry. The save or the start is refused if not. The proof about shares starts from a new register, or one from before there were incidents.
+- They trust Stet's store and the server's clock, and can't stop someone who can edit the server's files.
 
-Everything else is only tested.
-- That other fair requests succeed, that an entry holds what was sent, that a lot gets the goods that were chosen, and the other limits on each role. src/model.tests and src/incident_model.tests compare the server with plain models.
+**Everything else is only tested**
+- That other fair requests succeed, and the other limits on each role. src/model.tests and src/incident_model.tests compare the server with plain models.
+- Which lots the control room lists, the figures under All lots, the warm time on each leg, and the signed totals in a lot's history and on its card.
 - An incident's own history and its lists of lots, the form's list, the suggested places, which incidents a driver can open, and that a lot's entry gives the incident's own reason.
-- When Release again is offered, the lots and figures in its dialog, that the page sends the counts of entries from when that opened, and which lots are named as staying on hold, and why.
-- That no list, search or other reply tells a driver of another lot. The timing of live updates can tell them that someone has saved something.
-- What the screens show, offer, draw and print, that no label is cut short, the order of a journey, each leg's share of the warm time, and the signed totals in a lot's history and on its card.
-- That a device's wrong clock, or a change of the clocks, doesn't shorten a spell, apart from the cases under Limits.
+- When Release again is offered, the lots and figures in its dialog, and which lots are named as staying on hold, and why.
+- That a device's wrong clock, or a change of the clocks, doesn't shorten a spell or a share, apart from the cases under Limits.
 - What happens in races, lost replies, crashes and restarts, including a kill while an incident is being saved for 300 of 3,000 lots.
 
 ## Limits
 - A misspelled place is another place. An incident at "Room A" reaches "rooma", but not "Rom A". Check the form's list of lots, and put a leg right by withdrawing it and adding another.
 - A lot which left without a new leg still counts as there, even if it's released or rejected. So enter a leg when a lot ships, or each later incident at its last place will put it back on hold.
-- A driver who carried a lot reads its shares' causes and reasons as they were typed, even if those name another lot.
-- An action on an incident looks at every lot, and a leg looks at every incident. Warming 2,850 of 3,000 lots took a tenth of a second, and a leg took 7 ms beside 3,000 incidents. The store saves at most 64 MiB at once, so it would refuse an action whose lots' histories add up to more.
+- A driver who carried a lot reads its shares' causes and reasons as they were typed, even if those name another lot. The timing of live updates can also tell a driver that someone has saved something.
+- An action on an incident looks at every lot, and a leg looks at every incident. Warming 2,850 of 3,000 lots took a tenth of a second, and a leg took 7 ms beside 3,000 incidents. The store saves at most 64 MiB at once, so it refuses an action whose lots' histories add up to more, even ending an incident or Release again. With 3,000 lots left at one place, and released again after each incident, the 70th incident there was refused.
 - Release again shows totals, and not entries. If a lot has also had a late spell or another incident, that's in its time used now, and she signs for it too. Its cause and temperature are only on the lot's own screen.
 - Release again looks at every lot too. Releasing 300 of 3,000 took 40 ms, and 2,699 took 0.2 s.
 - Names and places are compared ignoring case, spaces and invisible characters. Look-alike letters from other alphabets aren't caught, such as a Cyrillic е in "Dev", and nor is a name that's typed backward and turned round by an invisible mark.
@@ -71,6 +81,7 @@ Everything else is only tested.
 - A reload opens each lot afresh, so nothing is then marked as unread. The server doesn't save how far a lead has read.
 - Times are typed in the device's zone. If that's wrong, a spell can land on top of another and add no warm time. Nor can anything catch a plausible time from a wrong watch.
 - When the clocks go back, someone who ignores the form's question about the hour that comes twice may overcount by an hour. They may also undercount by nearly an hour, if they type the end from a watch that's over a minute fast, since the second time then hasn't come.
+- A leg's form doesn't ask about the hour that comes twice, and takes a typed time as the first. So a lot that left a warm place in the second can lose an hour of its share.
 - Unless it changes a share, withdrawing a leg after a release neither holds the lot nor is marked as a change, so a lead sees it only in the history.
 - An admin can't release a lot, but could invite a second account of their own as a lead. Likewise, a lead could invite someone who is disabled under another name and address.
 
