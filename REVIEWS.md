@@ -25,3 +25,29 @@ I saw each of these. Every lot is allowed 60 minutes, apart from those in 3.
 6. **An admin can release a lot,** by inviting a second address of their own as a lead. A lead could also invite the disabled Tom Okafor as "Tom O", and a second "Dev Patel" with a Cyrillic е.
 7. **One driver can bury the control room.** 2,000 running incidents at a place with no lots took under a second to send, and each put a banner above the lots. The next leg there that named her gave its lot 2,000 shares. Should incidents have a daily limit too?
 8. **Two changes can get past a lead.** A reload clears "1 entry came in after you opened this lot" and enables Release. Withdrawing a released lot's only leg leaves it released.
+
+## 2027-01-08, a second review, at 0bf1743
+
+**I found no bug.** I looked where the first review didn't, and its eight gaps are still open.
+
+### What I tried
+I read the server and the page, and ran the built program by HTTP and in Chromium.
+- **Figures on the page:** 900 random steps, with tied, late and withdrawn legs, beside a minute-by-minute model of my own. It agreed with all 626 cards that I read, 52 Release again dialogs and a driver's list of lots.
+- **The page:** double clicks and taps, two people correcting one spell, a withdrawal during a correction, and goods or drivers that changed behind a form. Also ten tabs, a session that ended on the control room, a frozen server, a printed signature, clock changes in three more zones, and Report for the whole place in the hour that comes twice.
+- **Accounts and mail:** old links, a disabled invitation, addresses that were taken, and ADMIN_EMAIL set to a member's or a disabled admin's. Refused and slow mail held up no other, and a queued invitation outlasted a kill.
+- **Stored data:** an upgrade from the build before incidents and back, a second server through a link, a folder replaced while in use, and damaged files. A journal that was cut short was refused after a clean stop. After a kill it opened without its last entries, and the log said that it had dropped an incomplete line.
+- **Size:** with 36,000 lots, a search, an incident and Release again each took about 0.1 s, and a restart 1.1 s. With up to 3,000 codes of 24 characters and a lost reply, Release again still showed the right outcome.
+
+### For the owner to decide, worst first
+I saw each of these. Every lot is allowed 60 minutes, apart from the one in 3.
+
+1. **Back in cold can end the wrong incident, and nothing says which it ended.** Two rooms have running incidents. Omar aims at the first one's button in the control room, and Lena ends that incident half a second before he presses. The second banner moves under his pointer, so he ends that one, and its lot can then be released while the room is still warm. On a phone, a second tap half a second after his own first does the same. A quicker double click is ignored. Should it ask first, or name what it ended?
+2. **Report for the whole place makes a copy, which later corrections don't reach.** Dev reports 10 minutes for Truck 6, Omar reports it for the whole place, and a lot on a leg with no driver is released. Dev then corrects his to 90 minutes. His own lot is 30 minutes over, while the other lot on that truck stays released with 10 used. Should the copy follow, or be flagged?
+3. **A mistyped allowance stays with a lot, and leaves no trace under Goods.** Ines sets Hake to 600 minutes, a lot is registered, and she puts it back to 60. The lot keeps 600, as rule 10 says, and was released with 190 used. Nothing on its screen says that Hake now has 60, and Goods shows only the last value and who set it. Should goods have a history, and such a lot a warning?
+4. **A lot that's entered late can seem to have left a warm room.** Omar registers it on a truck, leaving the suggested time, which is now. He then adds Room P from an hour ago, where it really is. The truck becomes its last leg with no warning, so a running incident at Room P gave it a closed share, and it was released. Should the form warn when a new leg isn't the last?
+5. **A control room that has lost the server can look live.** The page says that it's out of date, but once that notice was dismissed, it didn't come back in a further 90 seconds with no server. Should a wall screen keep a sign until it has caught up?
+6. **Invitations can go wrong without a sign.**
+   - One that the mail relay refuses for good is still listed as Invited. Only the server's log says so.
+   - An admin who invites a lead again, to send a new link, makes them a driver unless they choose the role again.
+   - A lead can invite Sam's address again as "Bo", and then another address as "Sam". A leg that named the first still reads "Sam".
+   - By calling the server directly, a lead can invite a dock worker again who hasn't yet accepted, and rename them. NOTES.md's table has her inviting only drivers, though she may withdraw that invitation.
