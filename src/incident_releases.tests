@@ -7,7 +7,7 @@ import ../share/spell { Spell, used_minutes }
 import ./account { signed_in }
 import ./decisions
 import ./depot { Depot, having_read }
-import ./incidents { entry_counts, move, release_all, sheet_of, standings }
+import ./incidents { entry_counts, move, release_all, sheet_of, six_released, standings }
 import ./journeys { NewLeg }
 import ./lot { clock, warm }
 import ./main { play }
@@ -463,5 +463,101 @@ test "a long list with the longest names fits a phone, and scrolls to its last l
     tab.click("Sign and release")
     expect told(tab) == ["39 lots were released", "{last} stayed on hold. {over_by(5)}"]
     expect not tab.overflows_horizontally(css("html, .banner"))
+  })
+}
+
+// ## Other changes since the release
+
+const changed_otherwise = "Another spell or share on this lot has changed since its release. It has to be signed on its own screen."
+
+// L-1 gets a spell inside the incident's minutes, and a correction brings L-2 within its allowance.
+fn report_with_late_entries(team: Depot) -> (Text, Spell) {
+  id = report(team, trip(20))
+  late = Spell { ..trip(10), cause: "Left by the heater, seal broken", peak: 31.0 }
+  team.omar.send(Server.spells.record("L-1", late))
+  shorter = Edit.of(warm(clock(5, 0), clock(5, 50)), warm(clock(5, 0), clock(5, 35)))
+  _ = team.omar.send(Server.spells.correct("L-2", 1, shorter, "From the logger"))
+  (id, late)
+}
+
+test "a request for a lot whose own spells have changed doesn't release it" {
+  play(() => {
+    team = six_released()
+    (id, late) = report_with_late_entries(team)
+    if each(false, true) {
+      team.omar.send(Server.spells.withdraw("L-1", 1, Seen.of(late), "Wrong lot"))
+    }
+
+    expect confirm(team, id, read_list(team, id)) == Outcome {
+      released: ["L-3"],
+      stayed: ["L-1", "L-2"].map(code => Stay { code, why: changed_otherwise }),
+    }
+
+    for (code, used) in [("L-1", 20), ("L-2", 55)] {
+      incidents.release(team, code)
+      expect sheet_of(team, code).signature?.used == used
+    }
+  })
+}
+
+test "a lot whose own spells have changed is listed as staying on hold" with test_tabs {
+  play(() => {
+    team = six_released()
+    tab = open_dialog(team, report_with_late_entries(team).0)
+    expect rows(tab) == [
+      "L-1 | Salmon | 0 min | 20 min | 40 min left | Stays on hold. {changed_otherwise}",
+      "L-2 | Salmon | 50 min | 55 min | 5 min left | Stays on hold. {changed_otherwise}",
+      "L-3 | Salmon | 0 min | 20 min | 40 min left | Will be released",
+    ]
+    tab.click("Sign and release")
+    expect standings(team) == [:back_on_hold, :back_on_hold, :released, :released]
+  })
+}
+
+test "a leg is shown and doesn't hold a lot, but another incident's share does" with test_tabs {
+  play(() => {
+    team = six_released()
+    room_a = report(team, warm(clock(8, 40), none))
+    move(team, "L-1", "Room B", clock(8, 50))
+    move(team, "L-3", "Room C", clock(8, 50))
+    room_c = report(team, warm(clock(8, 55), clock(9, 0)), place: "Room C")
+    team.omar.send(Server.incidents.end(room_a))
+    tab = open_dialog(team, room_a)
+    staying = "L-3 | Salmon | 0 min | 15 min | 45 min left | Stays on hold. {changed_otherwise} Omar added a leg: Room C · From 8:50 AM"
+    expect rows(tab) == [
+      "L-1 | Salmon | 0 min | 10 min | 50 min left | Will be released Omar added a leg: Room B · From 8:50 AM",
+      "L-2 | Salmon | 50 min | 1 h 10 min | 10 min over | Stays on hold. {over_by(10)}",
+      staying,
+    ]
+    tab.click("Sign and release")
+    expect standings(team) == [:released, :back_on_hold, :back_on_hold, :released]
+
+    tab.visit("/incidents/{room_c}")
+    tab.click("Release again")
+    expect rows(tab) == [staying] and tab.is_disabled("Sign and release")
+  })
+}
+
+test "a row gives each leg that was added or withdrawn since the last release, and no other"
+    with test_tabs {
+  play(() => {
+    team = six_released()
+    move(team, "L-1", "Bay 1", clock(7, 0))
+    id = report(team, trip(10))
+    incidents.release(team, "L-1")
+    correct(team, id, trip(10), trip(15))
+    move(team, "L-1", "Truck 7", clock(8, 0), driver_id: team.dev_id)
+    for number in [2, 3] {
+      team.ines.send(Server.journeys.withdraw_leg("L-1", number, "Wrong"))
+    }
+
+    tab = open_dialog(team, id)
+    expect tab.texts(css("dialog .leg-change")) == [
+      "Omar added a leg: Truck 7 · From 8:00 AM, carried by Dev",
+      "Ines withdrew a leg: Bay 1 · From 7:00 AM",
+      "Ines withdrew a leg: Truck 7 · From 8:00 AM, carried by Dev",
+    ]
+    tab.click("Sign and release")
+    expect sheet_of(team, "L-1").summary.standing is :released
   })
 }

@@ -38,6 +38,27 @@ pub fn open_rooms() -> Depot {
   team
 }
 
+// Six lots, each allowed 60 minutes, have been released. L-1 to L-3 are in Room A, and L-2 has used
+// 50 minutes. L-4 to L-6 are on Truck 7, with Dev, with Mia and with no driver named.
+pub fn six_released() -> Depot {
+  team = depot.without_lots(60)
+  for (code, place, driver_id) in [
+    ("L-1", "Room A", none),
+    ("L-2", "Room A", none),
+    ("L-3", "Room A", none),
+    ("L-4", "Truck 7", some(copy team.dev_id)),
+    ("L-5", "Truck 7", some(copy team.mia_id)),
+    ("L-6", "Truck 7", none),
+  ] {
+    leg = NewLeg { place, since: clock(5, 0), driver_id }
+    _ = team.omar.send(Server.journeys.register(code, team.salmon_id, "", leg))
+  }
+
+  team.omar.send(Server.spells.record("L-2", warm(clock(5, 0), clock(5, 50))))
+  for number in 1..=6 { release(team, "L-{number}") }
+  team
+}
+
 pub fn move(team: Depot, code: Str, place: Str, since: Moment, driver_id: Text? = none) {
   team.omar.send(Server.journeys.add_leg(code, NewLeg { place, since, driver_id }))
 }
