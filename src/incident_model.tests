@@ -12,6 +12,7 @@ import ./journeys { NewLeg }
 import ./lot { clock, warm }
 import ./main { play }
 import ./incident_sheet
+import ./spells
 
 type Who = omar | ines | dev | mia
 type Pick = Int where 0 <= it <= 2
@@ -20,6 +21,7 @@ type Pick = Int where 0 <= it <= 2
 type Slot = Int where 0 <= it <= 5
 
 const now = 6
+const past_slots: List<Int> = [0, 1, 2, 3, 4, 5]
 
 table Where | spelled: Str | is_room: Bool {
   room      | "Room A"     | true
@@ -36,14 +38,19 @@ fn Warming.spell(self) -> Spell {
   warm(moment(@from), until, cause: if @is_door { "Door" } else { "Chiller" })
 }
 
+fn is_during(spell: Spell, slot: Int) -> Bool {
+  spell.from <= moment(slot) < (spell.until else moment(99))
+}
+
 type Carrier = nobody | dev | mia
 
 data ModelLeg { at: Where, since: Slot, carrier: Carrier }
 
-// A leg is none once it's withdrawn. `changed_by` has the incidents whose shares have changed since
-// the lot was last released.
+// A leg or a spell is none once it's withdrawn. `changed_by` has the incidents whose shares have
+// changed since the lot was last released, and "a spell" if one of its own has.
 data ModelLot {
   legs: List<ModelLeg?>,
+  spells: List<Spell?> = [],
   standing: Standing = :undecided,
   entry_count: Int = 1,
   changed_by: List<Text> = [],
@@ -70,7 +77,7 @@ fn ModelLot.share(self, incident: ModelIncident) -> List<Text?> {
     is_warm = begun.last_where(leg => leg.since == latest) is some(leg)
       and leg.at.is_room == incident.at.is_room
       and (incident.reporter is :omar | :ines or leg.carrier.name == incident.reporter.name)
-      and incident.spell.from <= moment(slot) < (incident.spell.until else moment(99))
+      and is_during(incident.spell, slot)
       and not incident.is_withdrawn
 
     if is_warm { some(Text(incident.spell.cause)) } else { none }
@@ -91,11 +98,14 @@ fn Model.warmings(self, lot: ModelLot) -> List<(Text, Int, Text)> {
   found
 }
 
-fn Model.used(self, lot: ModelLot) -> Int {
-  10 * Set.of(@warmings(lot).map(it => it.1).filter(slot => slot < now)).size
+fn Model.is_warm(self, lot: ModelLot, slot: Int) -> Bool {
+  @warmings(lot).any(it => it.1 == slot)
+    or lot.spells.any(own => own is some(spell) and is_during(spell, slot))
 }
 
-fn Model.is_out(self, lot: ModelLot) -> Bool { @warmings(lot).any(it => it.1 == now) }
+fn Model.used(self, lot: ModelLot) -> Int { 10 * past_slots.count(slot => @is_warm(lot, slot)) }
+
+fn Model.is_out(self, lot: ModelLot) -> Bool { @is_warm(lot, now) }
 
 type Action =
   | report(Who, Where, Warming)
@@ -104,6 +114,8 @@ type Action =
   | withdraw(Who, Pick)
   | move(Pick, ModelLeg)
   | withdraw_leg(Pick, Pick)
+  | record_spell(Pick, Warming)
+  | withdraw_spell(Pick, Pick)
 
 fn client(team: Depot, who: Who) -> TestClient {
   match who {
@@ -131,6 +143,14 @@ fn Model.play(edit self, team: Depot, action: Action) {
     :withdraw_leg(pick, leg) => if @lots.get(pick)?.legs.get(leg) is some(some(_)) {
       team.omar.send(Server.journeys.withdraw_leg("L-{pick}", leg + 1, "Wrong"))
       @lots[pick].legs[leg] = none
+    }
+    :record_spell(pick, warming) => if pick < @lots.size {
+      team.omar.send(Server.spells.record("L-{pick}", warming.spell()))
+      @lots[pick].spells.push(warming.spell())
+    }
+    :withdraw_spell(pick, at) => if @lots.get(pick)?.spells.get(at) is some(some(spell)) {
+      team.omar.send(Server.spells.withdraw("L-{pick}", at + 1, Seen.of(spell), "Wrong"))
+      @lots[pick].spells[at] = none
     }
   }
 }
@@ -182,8 +202,10 @@ fn Model.follow(edit self, was: Model) {
   for i, earlier in was.lots {
     var lot = copy @lots[i]
     (before, after) = (was.warmings(earlier), @warmings(lot))
-    lot.entry_count += Int(before != after or earlier.legs != lot.legs)
-    if before != after and lot.standing is :released { lot.standing = :back_on_hold }
+    is_changed = before != after or earlier.spells != lot.spells
+    lot.entry_count += Int(is_changed or earlier.legs != lot.legs)
+    if is_changed and lot.standing is :released { lot.standing = :back_on_hold }
+    if earlier.spells != lot.spells { lot.changed_by.push("a spell") }
     for incident in @incidents {
       if before.filter(it => it.0 == incident.id) != after.filter(it => it.0 == incident.id) {
         lot.changed_by.push(incident.id)
@@ -220,7 +242,7 @@ fn Model.release_again(edit self, team: Depot, id: Str) {
     readings["L-{i}"] = @lots[i].entry_count
     if @lots[i].standing is not :back_on_hold or not @lots[i].changed_by.has(id) { continue }
     held.push("L-{i}")
-    if @is_fit(@lots[i]) {
+    if @is_fit(@lots[i]) and @lots[i].changed_by.all(other => other == id) {
       released.push("L-{i}")
       @lots[i].release()
     }
@@ -291,6 +313,35 @@ test "Release again lists and releases the lots that a plain model says" (
     }
 
     for incident in copy model.incidents { model.release_again(team, incident.id) }
+    model.compare(team)
+  })
+}
+
+// Among those steps, it's rare for an incident to hold a lot that's fit to ship. Here every run
+// begins with that, and a few things then happen before she signs.
+type Interlude = List<Action> where 1 <= it.size <= 4
+
+test "whatever follows an incident, Release again releases just the lots that a plain model says" (
+  carriers: [Carrier; 3],
+  interlude: Interlude,
+) with scenarios {
+  set_time_limit(5m)
+  play(() => {
+    team = depot.without_lots(40)
+    var model = Model {}
+    for carrier in carriers {
+      model.move(team, 2, ModelLeg { at: :room, since: 0, carrier })
+    }
+
+    model.release_each(team)
+    trip = Action.report(:omar, :room, Warming { from: 1, last: 2, is_door: false })
+    for action in [trip] + interlude {
+      was = copy model
+      model.play(team, action)
+      model.follow(was)
+    }
+
+    model.release_again(team, copy model.incidents[0].id)
     model.compare(team)
   })
 }

@@ -5,7 +5,7 @@ import ../share/roles { Role }
 import ./access
 import ./entries
 import ./lot { Decision, Lot, Note }
-import ./lot_meaning { is_held_by, is_released, was_last_released }
+import ./lot_meaning { is_held_by, is_otherwise_as_signed, is_released, was_last_released }
 import ./share_meaning { carries_shares }
 import ./soundness { is_fit }
 import ./state { Lots, State }
@@ -63,6 +63,14 @@ export mutation release(
         and is_fit(was)
         and was_last_released(was.history)
         and not is_released(was.history)
+    }
+  }
+
+  // She never signs for a spell, or for another incident's share, that she hasn't signed for
+  // before.
+  claim every code: Text {
+    if not identical(db.lots.row(code), (old db).lots.row(code)) {
+      state.lot_at((old db).lots, code) is some(was) and is_otherwise_as_signed(was.history, id)
     }
   }
 

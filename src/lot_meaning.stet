@@ -185,6 +185,26 @@ pub spec fn is_held_by(history: [Entry], incident_id: Str) -> Bool {
   }
 }
 
+// At every point since its latest decision, each of its spells has been as it is now, and so has
+// its share of every incident but this one.
+pub spec fn is_otherwise_as_signed(history: [Entry], incident_id: Str) -> Bool {
+  every count in 0..history.size {
+    if every j in count..history.size { history[j].event is not :decided(_) } {
+      differs_only_in_share(history[..count], history, incident_id)
+    }
+  }
+}
+
+spec fn differs_only_in_share(was: [Entry], now: [Entry], incident_id: Str) -> Bool {
+  (every number: Int {
+    latest_spell(was, number) == latest_spell(now, number)
+      and is_spell_withdrawn(was, number) == is_spell_withdrawn(now, number)
+  })
+    and every other: Text {
+      if other != incident_id { shared_spells(was, other) == shared_spells(now, other) }
+    }
+}
+
 // ## The limit on entries
 
 // Everything counts, apart from ending a spell or an incident, releasing and rejecting.
