@@ -1,9 +1,7 @@
 # Notes
 
 ## Open questions about the spec
-Each says what the app does today.
-
-- **What should Release again do with a lot that gets an entry while its dialog is open?** The ticket doesn't say, and rule 6 forbids releasing it. That lot stays on hold and is named afterwards, and the rest are released. The other choice is to refuse them all.
+There are none.
 
 ## Rules that must always hold
 1. A minute out of cold counts once, however many spells cover it.
@@ -24,6 +22,7 @@ Each says what the app does today.
 16. Apart from the clock running, no share changes without an entry in that lot's history, or leaves it released.
 17. An incident never lets a driver change, or learn of, a lot that they didn't carry.
 18. Release again touches only lots that are back on hold, and whose share of that incident has changed since their last release. Rules 4 to 6 hold for each of them.
+19. Release again never releases a lot on which another spell or share has changed since its last release.
 
 | | Driver | Dock staff | Quality lead | Admin |
 |-|-|-|-|-|
@@ -91,8 +90,9 @@ Each says what the app does today.
 
 ### Release again
 - A lead has the button on any incident, even a running or a withdrawn one, while there's a lot that rule 18 describes. A share has changed if any entry since the release changed it, even a leg, and even if it has since gone or been put back.
-- The dialog lists those lots as they stood when it opened, in order of code, with their goods, the time used at the last release, the time used now and the time left. The figures take in all of a lot's spells and shares, and she signs for them all, with no entries to mark as read.
-- A lot that's over its allowance or still out of cold is listed as staying on hold, with why. She can't confirm if they all are.
+- The dialog lists those lots as they stood when it opened, in order of code, with their goods, the time used at the last release, the time used now and the time left. The figures take in all of a lot's spells and shares. A row also gives each leg that was added or withdrawn since that release, and by whom.
+- A lot that's over its allowance or still out of cold is listed as staying on hold, with why. She can't confirm if they all stay.
+- So is a lot on which another spell or share has changed, whoever did it, and even if that has since been withdrawn or put back. It has to be signed on its own screen. A leg holds a lot only if it changes another incident's share.
 - Confirming gives each of the others an ordinary release with her one note, all in one save. A lot that stays on hold gets no entry, and nor does the incident.
-- A lot also stays on hold if it has had any entry since the dialog opened, or has only since come to belong on the list.
+- A lot also stays on hold if it has had any entry since the dialog opened, or has only since come to belong on the list. The rest are still released.
 - The screen then says how many were released, and names those that stayed on hold, with why. It also names any listed lot that was released or rejected in the meantime, which is left alone. That lasts until she leaves the screen or opens the dialog again.

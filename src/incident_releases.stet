@@ -1,18 +1,29 @@
 // Releasing again, in one go, the lots that an incident has put back on hold.
 import server/backend { Tx, User }
-import ../share/allowance { obstacle_to_release }
 import ../share/roles { Role }
+import ../share/staying { why_it_stays }
 import ./access
 import ./entries
 import ./lot { Decision, Lot, Note }
-import ./lot_meaning { is_held_by, is_otherwise_as_signed, is_released, was_last_released }
+import ./lot_meaning {
+  has_changes_besides, is_held_by, is_otherwise_as_signed, is_released, was_last_released,
+}
 import ./share_meaning { carries_shares }
 import ./soundness { is_fit }
 import ./state { Lots, State }
-import ./summary { Summary }
+import ./summary { ShownLeg, Summary }
 
 // A history only grows, so `entry_count` says all that the summary was worked out from.
-pub data HeldLot { summary: Summary, entry_count: Int }
+pub data HeldLot {
+  summary: Summary,
+  entry_count: Int,
+
+  // What has happened since its release, apart from this incident.
+  has_other_changes: Bool,
+  leg_changes: List<LegChange>,
+}
+
+pub data LegChange { author: Text, leg: ShownLeg, is_withdrawal: Bool }
 
 // In order of code. It includes those that can't be released.
 export query held_lots(user: User, db: State, id: Text) -> List<HeldLot> {
@@ -22,11 +33,35 @@ export query held_lots(user: User, db: State, id: Text) -> List<HeldLot> {
   for row in db.lots.all() {
     saved = access.open(user, row.value()) else continue
     if saved.is_held_by(id) {
-      held.push(HeldLot { summary: Summary(row.key(), saved), entry_count: saved.history.size })
+      held.push(HeldLot {
+        summary: Summary(row.key(), saved),
+        entry_count: saved.history.size,
+        has_other_changes: saved.has_changes_besides(id),
+        leg_changes: leg_changes(saved),
+      })
     }
   }
 
   held
+}
+
+// Each leg that has been added or withdrawn since the lot's release, in the order of those entries.
+fn leg_changes(held: Lot) -> List<LegChange> {
+  signed = held.as_last_signed() else panic("a held lot has been released")
+  var legs = signed.legs(), changes = List<LegChange>()
+  for entry in held.history[signed.history.size..] {
+    if not entry.event.is_about_a_leg() { continue }
+    lot.apply_to_legs(edit legs, entry)
+    number = if entry.event is :leg_withdrawn(withdrawn, _) { withdrawn } else { legs.size }
+    known = legs[number - 1]
+    changes.push(LegChange {
+      author: entry.author.name,
+      leg: ShownLeg(known),
+      is_withdrawal: known.is_withdrawn,
+    })
+  }
+
+  changes
 }
 
 // What the lead had in front of her, which is each listed lot's `entry_count`, by its code.
@@ -71,6 +106,10 @@ export mutation release(
   claim every code: Text {
     if not identical(db.lots.row(code), (old db).lots.row(code)) {
       state.lot_at((old db).lots, code) is some(was) and is_otherwise_as_signed(was.history, id)
+    }
+  } by {
+    if state.lot_at((old db).lots, code) is some(was) {
+      lot_meaning.the_rest_stays_as_signed(was.history, id)
     }
   }
 
@@ -127,7 +166,8 @@ fn release_lot(
   if not is_held { return :unconcerned }
   spells = found.counted_spells()
   proof soundness.counting_decides_fitness(found, spells, tx.now)
-  if obstacle_to_release(spells, found.product.allowance, tx.now) is some(why) {
+  if why_it_stays(spells, found.product.allowance, found.has_changes_besides(id), tx.now)
+      is some(why) {
     return :stayed(why)
   }
 
@@ -136,10 +176,11 @@ fn release_lot(
   :released
 }
 
-// The incident holds the lot, it's fit to ship, and she has seen all of its entries.
+// That incident alone holds the lot, it's fit to ship, and it has had no entry since she listed it.
 spec fn is_due(lots: Lots, id: Str, code: Str, entries_seen: Int?) -> Bool {
   state.lot_at(lots, code) is some(was)
     and is_held_by(was.history, id)
+    and not has_changes_besides(was.history, id)
     and is_fit(was)
     and entries_seen == was.history.size
 }

@@ -246,6 +246,16 @@ pub fn Lot.is_held_by(self, incident_id: Str) -> Bool {
     and @history[at + 1..].any(entry => entry.shares.any(share => share.incident == incident_id))
 }
 
+// Whether any entry since the latest decision has changed a spell, or another incident's share.
+pub fn Lot.has_changes_besides(self, incident_id: Str) -> Bool {
+  claim result == lot_meaning.has_changes_besides(@history, incident_id)
+
+  @history[(@last_decision_at() else 0)..].any(entry => {
+    entry.event is :recorded(_) | :amended(_, _)
+      or entry.shares.any(share => share.incident != incident_id)
+  })
+}
+
 // ## The limit on entries
 
 // A clock can always be stopped, and a lot can always be decided.

@@ -185,6 +185,15 @@ pub spec fn is_held_by(history: [Entry], incident_id: Str) -> Bool {
   }
 }
 
+// An entry that no decision has followed is about a spell, or has another incident's share.
+pub spec fn has_changes_besides(history: [Entry], incident_id: Str) -> Bool {
+  any i in 0..history.size {
+    (every j in i..history.size { history[j].event is not :decided(_) })
+      and (history[i].event is :recorded(_) | :amended(_, _)
+        or any share in history[i].shares { share.incident != incident_id })
+  }
+}
+
 // At every point since its latest decision, each of its spells has been as it is now, and so has
 // its share of every incident but this one.
 pub spec fn is_otherwise_as_signed(history: [Entry], incident_id: Str) -> Bool {
@@ -203,6 +212,13 @@ spec fn differs_only_in_share(was: [Entry], now: [Entry], incident_id: Str) -> B
     and every other: Text {
       if other != incident_id { shared_spells(was, other) == shared_spells(now, other) }
     }
+}
+
+pub proof fn the_rest_stays_as_signed(history: [Entry], incident_id: Str) {
+  claim has_changes_besides(history, incident_id) or is_otherwise_as_signed(history, incident_id)
+  decreases history.size
+
+  if history.size > 0 { the_rest_stays_as_signed(history[..history.size - 1], incident_id) }
 }
 
 // ## The limit on entries

@@ -3,11 +3,13 @@ import fields
 import icons { Icon }
 import extra/data_table
 import widgets/dialog
-import ../../share/allowance { level, minutes_text, obstacle_to_release }
+import ../../share/allowance { level, minutes_text }
 import ../../share/spell { used_minutes }
-import ../../src/incident_releases { HeldLot, Outcome }
+import ../../share/staying { why_it_stays }
+import ../../src/incident_releases { HeldLot, LegChange, Outcome }
 import ./clock
 import ./gauge { Gauge, TimeLeft }
+import ./journey_list { leg_text }
 import ./layout { FormButtons }
 
 pub view ReleaseAgain(id: Text, held_count: Int) {
@@ -37,7 +39,7 @@ pub view ReleaseAgain(id: Text, held_count: Int) {
 }
 
 // `signed`, `used` and `left` are in minutes. `obstacle` is why the lot stays on hold, if it does.
-data Row { code: Text, goods: Text, signed: Int, used: Int, left: Int, obstacle: Text? }
+data Row { code: Text, goods: Text, signed: Int, used: Int, left: Int, obstacle: Text?, leg_changes: List<LegChange> }
 
 Row is fields.Fields
 
@@ -50,7 +52,8 @@ fn Row.new(held: HeldLot, now: Moment) -> Row {
     signed: used_minutes(lot.signed_spells else panic("a listed lot is back on hold"), now),
     used,
     left,
-    obstacle: obstacle_to_release(lot.spells, lot.product.allowance, now),
+    obstacle: why_it_stays(lot.spells, lot.product.allowance, held.has_other_changes, now),
+    leg_changes: held.leg_changes,
   }
 }
 
@@ -113,14 +116,26 @@ view HeldTable(rows: List<Row>) {
         "left" => <div class="level-{level(row.used, row.used + row.left).name}">
           <TimeLeft left={row.left}/>
         </div>
-        else => if row.obstacle is some(why) {
-          <div><strong class="stays">"Stays on hold. "</strong>{why}</div>
-        } else {
-          "Will be released"
-        }
+        else => <Prospect row={row}/>
       }
     }
   </data_table.Table>
+}
+
+view Prospect(row: Row) {
+  <div class="prospect">
+    if row.obstacle is some(why) {
+      <p><strong class="stays">"Stays on hold. "</strong>{why}</p>
+    } else {
+      <p>"Will be released"</p>
+    }
+    for i, change in row.leg_changes key i {
+      deed = if change.is_withdrawal { "withdrew" } else { "added" }
+      <p class="leg-change muted">
+        "{change.author} {deed} a leg: {change.leg.place} · {leg_text(change.leg, clock.now)}"
+      </p>
+    }
+  </div>
 }
 
 view OutcomeBanner(outcome: Outcome) {
