@@ -30,21 +30,21 @@ fn released_rooms() -> Depot {
   team
 }
 
-fn register(team: Depot, code: Str, place: Str) {
+pub fn register(team: Depot, code: Str, place: Str) {
   leg = NewLeg { place, since: clock(5, 0) }
   _ = team.omar.send(Server.journeys.register(code, team.salmon_id, "", leg))
 }
 
 // It begins at 06:00.
-fn trip(minutes: Int) -> Spell {
+pub fn trip(minutes: Int) -> Spell {
   warm(clock(6, 0), clock(6, minutes), cause: "Chiller tripped")
 }
 
-fn report(team: Depot, spell: Spell, place: Str = "Room A") -> Text {
+pub fn report(team: Depot, spell: Spell, place: Str = "Room A") -> Text {
   team.omar.send(Server.incidents.report(spell, place))
 }
 
-fn correct(team: Depot, id: Str, was: Spell, now: Spell) {
+pub fn correct(team: Depot, id: Str, was: Spell, now: Spell) {
   _ = team.omar.send(Server.incidents.correct(id, Edit.of(was, now), "From the logger"))
 }
 
@@ -95,12 +95,12 @@ test "a share has changed even if a leg changed it, or it has since gone or been
 
 // ## Releasing
 
-fn read_list(team: Depot, id: Str) -> Readings {
+pub fn read_list(team: Depot, id: Str) -> Readings {
   lots = team.ines.send(Server.incident_releases.held_lots(id))
   Map.of(lots, it => (it.summary.code, it.entry_count))
 }
 
-fn confirm(team: Depot, id: Str, readings: Readings, note: Note = "") -> Outcome {
+pub fn confirm(team: Depot, id: Str, readings: Readings, note: Note = "") -> Outcome {
   team.ines.send(Server.incident_releases.release(id, readings, note))
 }
 
@@ -264,18 +264,18 @@ test "through crashes and failing disks, all of the lots are released or none" {
 
 // ## Through the page
 
-fn open_dialog(team: Depot, id: Str) -> BrowserTab {
+pub fn open_dialog(team: Depot, id: Str) -> BrowserTab {
   tab = team.ines.open_tab("/incidents/{id}")
   tab.click("Release again")
   tab
 }
 
 // Each row of the dialog, with bars between its cells.
-fn rows(tab: BrowserTab) -> List<Text> {
+pub fn rows(tab: BrowserTab) -> List<Text> {
   tab.texts(css("dialog tbody :is(td, th)")).chunks(6).map(cells => cells.join(" | "))
 }
 
-fn told(tab: BrowserTab) -> List<Text> { tab.texts(css(".release-outcome :is(h2, li, p)")) }
+pub fn told(tab: BrowserTab) -> List<Text> { tab.texts(css(".release-outcome :is(h2, li, p)")) }
 
 test "she releases three lots with one note, and again after a correction" with test_tabs {
   set_time_limit(2m)
