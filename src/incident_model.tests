@@ -69,12 +69,16 @@ data ModelIncident {
   is_overruled: Bool = false,
 }
 
+fn ModelLot.leg_in(self, slot: Int) -> ModelLeg? {
+  begun = @legs.filter_map(leg => copy leg).filter(leg => leg.since <= slot)
+  latest = begun.map(leg => leg.since).max()
+  begun.last_where(leg => leg.since == latest)
+}
+
 // Each slot has its cause, if the lot was warm then. The last is for the time still to come.
 fn ModelLot.share(self, incident: ModelIncident) -> List<Text?> {
   List.filled_by(now + 1, slot => {
-    begun = @legs.filter_map(leg => copy leg).filter(leg => leg.since <= slot)
-    latest = begun.map(leg => leg.since).max()
-    is_warm = begun.last_where(leg => leg.since == latest) is some(leg)
+    is_warm = @leg_in(slot) is some(leg)
       and leg.at.is_room == incident.at.is_room
       and (incident.reporter is :omar | :ines or leg.carrier.name == incident.reporter.name)
       and is_during(incident.spell, slot)
@@ -106,6 +110,19 @@ fn Model.is_warm(self, lot: ModelLot, slot: Int) -> Bool {
 fn Model.used(self, lot: ModelLot) -> Int { 10 * past_slots.count(slot => @is_warm(lot, slot)) }
 
 fn Model.is_out(self, lot: ModelLot) -> Bool { @is_warm(lot, now) }
+
+fn Model.is_uncounted(self, lot: ModelLot, slot: Int) -> Bool {
+  not @is_warm(lot, slot) and @incidents.any(incident => {
+    incident.reporter is :dev | :mia
+      and not incident.is_withdrawn
+      and is_during(incident.spell, slot)
+      and lot.leg_in(slot)?.at.is_room == incident.at.is_room
+  })
+}
+
+fn Model.uncounted(self, lot: ModelLot) -> Int {
+  10 * past_slots.count(slot => @is_uncounted(lot, slot))
+}
 
 type Action =
   | report(Who, Where, Warming)
@@ -226,6 +243,13 @@ fn Model.compare(self, team: Depot) {
 
 fn Model.is_fit(self, lot: ModelLot) -> Bool { @used(lot) <= 40 and not @is_out(lot) }
 
+fn Model.may_release_again(self, lot: ModelLot, id: Str) -> Bool {
+  @is_fit(lot)
+    and lot.changed_by.all(other => other == id)
+    and @uncounted(lot) == 0
+    and not @is_uncounted(lot, now)
+}
+
 fn Model.release_each(edit self, team: Depot) {
   for i in 0..@lots.size {
     reading = having_read(@lots[i].entry_count, code: "L-{i}")
@@ -242,7 +266,7 @@ fn Model.release_again(edit self, team: Depot, id: Str) {
     readings["L-{i}"] = @lots[i].entry_count
     if @lots[i].standing is not :back_on_hold or not @lots[i].changed_by.has(id) { continue }
     held.push("L-{i}")
-    if @is_fit(@lots[i]) and @lots[i].changed_by.all(other => other == id) {
+    if @may_release_again(@lots[i], id) {
       released.push("L-{i}")
       @lots[i].release()
     }

@@ -12,6 +12,7 @@ import ./share_meaning { carries_shares }
 import ./soundness { is_fit }
 import ./state { Lots, State }
 import ./summary { ShownLeg, Summary }
+import ./warning_meaning { has_uncounted_minutes }
 
 // A history only grows, so `entry_count` says all that the summary was worked out from.
 pub data HeldLot {
@@ -110,6 +111,14 @@ export mutation release(
   } by {
     if state.lot_at((old db).lots, code) is some(was) {
       lot_meaning.the_rest_stays_as_signed(was.history, id)
+    }
+  }
+
+  // Nor does it ship a lot that was warmer for longer than its figures say.
+  claim every code: Text {
+    if not identical(db.lots.row(code), (old db).lots.row(code)) {
+      state.lot_at((old db).lots, code) is some(was)
+        and not has_uncounted_minutes(db.incidents, was.history)
     }
   }
 

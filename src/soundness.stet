@@ -34,7 +34,7 @@ spec fn minutes_out(history: [Entry], to: Int) -> Int {
   minutes_out(history, to - 1) + Int(was_out(history, to - 1))
 }
 
-spec fn was_out(history: [Entry], minute: Int) -> Bool {
+pub spec fn was_out(history: [Entry], minute: Int) -> Bool {
   any spell: Spell { counts(history, spell) and covers(spell, minute) }
 }
 
