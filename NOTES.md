@@ -23,6 +23,7 @@ There are none.
 17. An incident never lets a driver change, or learn of, a lot that they didn't carry.
 18. Release again touches only lots that are back on hold, and whose share of that incident has changed since their last release. Rules 4 to 6 hold for each of them.
 19. Release again never releases a lot on which another spell or share has changed since its last release.
+20. No warning tells a driver of a lot or an incident that they couldn't see before.
 
 | | Driver | Dock staff | Quality lead | Admin |
 |-|-|-|-|-|
@@ -87,6 +88,10 @@ There are none.
 - The form lists the lots that an incident would warm. If there are none it warns, and still saves.
 - The forms for incidents and legs suggest the places of the standing legs and incidents that the person can see.
 - Incidents are listed by when they were reported, newest first. An incident lists the lots that have a share of it now, so a withdrawn one has none.
+
+### Warnings
+- Everyone but drivers sees a lot's warnings on its card, its screen and its signing dialogs. A warning makes no entry, and changes no count, standing or signature, nor which lots the control room lists. A lead can still release the lot on its own screen.
+- A lot has a warning for the minutes that it spent at the place of a driver's standing incident, and that none of its spells or shares counts. Each such minute is counted once, and they grow while the incident runs. Its screen links to each incident that has any.
 
 ### Release again
 - A lead has the button on any incident, even a running or a withdrawn one, while there's a lot that rule 18 describes. A share has changed if any entry since the release changed it, even a leg, and even if it has since gone or been put back.

@@ -16,6 +16,7 @@ import ./people { invited }
 import ./places
 import ./sheet
 import ./spells
+import ./board
 
 // This fails if a driver can see or change another's lots, or if any role can use what isn't meant
 // for it. It finds each export by itself.
@@ -81,6 +82,20 @@ test "an incident doesn't tell a driver of other lots, or of anyone else's incid
 
     team.dev.send(Server.incidents.end(id))
     _ = team.dev.send(Server.incident_sheet.current(id))
+  })
+}
+
+test "a warning doesn't tell a driver of another's incident, on a truck that they shared"
+    with scenarios {
+  set_time_limit(5m)
+  two_worlds.run(play, worlds => {
+    team = open_depot()
+    _ = worlds.secretly(owner: team.mia, outsiders: [team.dev], () => {
+      team.mia.post_call(Server.incidents.report(warm(clock(6, 0), clock(7, 40)), "Truck 7"))
+    })
+
+    _ = team.dev.send(Server.sheet.current("L-1"))
+    _ = team.dev.send(Server.board.lots())
   })
 }
 

@@ -3,13 +3,18 @@ import server/backend { Now, User }
 import ./access
 import ./state { State }
 import ./summary { Summary }
+import ./warnings { Lookout }
 
 const stays_for = 48h
 
 export query lots(user: User, db: State, now: Now) -> List<Summary> {
   waiting = db.lots.all_by(it => it.waiting).values()
   recent = db.lots.all_by(it => it.settled).from(now - stays_for).values()
-  (waiting + recent).filter_map(row => Summary(row.owner, try access.open(user, row)))
+  lookout = Lookout(db, user)
+  (waiting + recent).filter_map(row => {
+    saved = try access.open(user, row)
+    Summary(row.owner, saved, warnings: lookout.warnings(saved))
+  })
 }
 
 // The page counts running spells by this, since a device's own clock may be wrong.

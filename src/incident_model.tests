@@ -4,6 +4,7 @@ import calls { Edit, Seen }
 import server/scenarios { TestClient }
 import ../share/spell { Spell, used_minutes }
 import ../share/standing { Standing }
+import ../share/warning { uncounted_minutes }
 import ./decisions
 import ./depot { Depot, having_read }
 import ./incident_releases
@@ -238,6 +239,8 @@ fn Model.compare(self, team: Depot) {
     shown = sheet_of(team, "L-{i}")
     expect (shown.summary.standing, Int(shown.entries.size)) == (lot.standing, lot.entry_count)
     expect used_minutes(shown.summary.spells, moment(now)) == @used(lot)
+    expect uncounted_minutes(shown.summary.warnings.exposed(), shown.summary.spells, moment(now))
+      == @uncounted(lot)
   }
 }
 

@@ -9,6 +9,7 @@ import ./lot { KnownSpell, Lot }
 import ./sheet_meaning { marks_changes, shows_entry, shows_shares, shows_spells }
 import ./state { State }
 import ./summary { Summary }
+import ./warnings { Lookout }
 
 // `signature` is the latest decision. Each share is beside what was signed then, if anything was.
 pub data Sheet {
@@ -37,7 +38,10 @@ pub type SinceSigned = same | added | changed(was: Spell) | withdrawn(was: Spell
 export query current(user: User, db: State, code: Text) -> Sheet {
   claim if succeeds { result.summary.code == code.upper_ascii() }
 
-  sheet_for(user, code, access.find_lot(db, user, code))
+  found = access.find_lot(db, user, code)
+  var shown = sheet_for(user, code, found)
+  shown.summary.warnings = Lookout(db, user).warnings(found)
+  shown
 }
 
 // The lot just as it was when the decision in this entry was signed, whatever has happened since.

@@ -121,7 +121,7 @@ test "a minute that two incidents miss is warned of once, and a running one keep
     _ = team.mia.send(Server.incidents.report(warm(clock(8, 30), clock(8, 50)), "TRUCK 7"))
     tab = team.ines.open_tab("/lots/L-6")
     expect warnings_in(tab, "main") == [uncounted("30 min")]
-    expect tab.texts(css(".lot-warnings li"))
+    expect tab.texts(css(".warning-box li"))
       == ["Incident at truck7, reported by Dev", "Incident at TRUCK 7, reported by Mia"]
 
     wait(5m + 5s)

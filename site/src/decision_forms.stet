@@ -11,6 +11,7 @@ import ./bookmark { Bookmark }
 import ./clock
 import ./history_list { Particulars, deed }
 import ./layout { FormButtons, ReasonField }
+import ./lot_warnings { LotWarnings }
 import ./standing_banner { obstacle }
 
 // What she's about to sign. It's fixed as the dialog opens, so the server refuses it if any entry
@@ -111,4 +112,5 @@ view WhatIsSigned(shown: Sheet, reading: Reading) {
       "You're signing on {entries}, with {used} used of {minutes_text(shown.summary.product.allowance)}."
     </p>
   }
+  <LotWarnings lot={shown.summary}/>
 }

@@ -5,6 +5,7 @@ import ../../src/summary { Summary }
 import ./clock
 import ./drain_chart { DrainChart }
 import ./gauge { Gauge, LevelBadges, StandingBadge, TimeLeft }
+import ./lot_warnings { LotWarnings }
 
 pub view LotCard(lot: Summary) {
   live reading = Gauge(lot, clock.now)
@@ -31,5 +32,6 @@ pub view LotCard(lot: Summary) {
         <small>"Signed at {minutes_text(used_minutes(signed, clock.now))} used"</small>
       }
     </footer>
+    <LotWarnings lot={lot}/>
   </li>
 }

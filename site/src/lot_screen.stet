@@ -10,6 +10,7 @@ import ./journey_forms { AddLegButton, WithdrawLegButton }
 import ./journey_list { JourneyList }
 import ./layout { Shell }
 import ./lot_overview { AllowancePanel, LotHeading }
+import ./lot_warnings { LotWarnings }
 import ./share_text { RunningShare }
 import ./spell_forms { ReportButtons, RunningSpell, SpellButtons }
 import ./spell_list { SpellList }
@@ -48,6 +49,7 @@ view LotScreen(typed_code: Text) at "/lots/{typed_code}" in Shell {
       <DecisionControls shown={@shown} bookmark={edit @bookmark}/>
     }
   </StandingBanner>
+  <LotWarnings lot={@shown.summary} links_incidents={true}/>
   <AllowancePanel lot={@shown.summary} as_of={clock.now}/>
   <div class="lot-columns">
     <div>

@@ -1,0 +1,34 @@
+// The warnings on a lot, for its card, its screen and the dialogs that sign for it.
+import icons { Icon }
+import ../../share/warning { uncounted_minutes, uncounted_text }
+import ../../src/summary { Summary }
+import ./clock
+
+pub view LotWarnings(lot: Summary, links_incidents: Bool = false) {
+  live uncounted = uncounted_minutes(lot.warnings.exposed(), lot.spells, clock.now)
+
+  if @uncounted > 0 {
+    <Warning text={uncounted_text(@uncounted)}>
+      if links_incidents { <MissedIncidents lot={lot}/> }
+    </Warning>
+  }
+}
+
+view Warning(text: Str, children: view()) {
+  <div class="warning-box">
+    <Icon name={icons.triangle_alert}/>
+    <div><p class="lot-warning">{text}</p> children()</div>
+  </div>
+}
+
+view MissedIncidents(lot: Summary) {
+  <ul>
+    for exposure in lot.warnings.exposures
+        if uncounted_minutes(exposure.spells, lot.spells, clock.now) > 0 {
+      <li>
+        <a href="/incidents/{exposure.incident}">"Incident at {exposure.place}"</a>
+        ", reported by {exposure.reporter}"
+      </li>
+    }
+  </ul>
+}
