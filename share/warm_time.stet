@@ -82,3 +82,15 @@ pub proof fn reports_never_lower_it(spans: [Span], more: [Span], from: Int, to: 
 
   if from < to { reports_never_lower_it(spans, more, from, to - 1) }
 }
+
+pub proof fn only_new_minutes_raise_it(spans: [Span], more: [Span], from: Int, to: Int) {
+  require every span in spans { more.has(span) }
+  claim (tally(more, from, to) > tally(spans, from, to))
+    == any minute in from..to { is_warm(more, minute) and not is_warm(spans, minute) }
+  decreases max(0, to - from)
+
+  if from < to {
+    reports_never_lower_it(spans, more, from, to - 1)
+    only_new_minutes_raise_it(spans, more, from, to - 1)
+  }
+}

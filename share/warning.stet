@@ -1,7 +1,7 @@
 // What a lot's own figures leave out. A warning changes no count, and drivers are sent none.
 import ./allowance { minutes_text }
 import ./spell { Spell }
-import ./warm_time { Span, all_time, is_warm, warm_minutes }
+import ./warm_time { Span, all_time, warm_minutes }
 
 // The time that a lot spent at the place of a driver's standing incident, whoever was driving.
 pub data Exposure { key incident: Text, place: Text, reporter: Text, spells: List<Spell> }
@@ -13,13 +13,32 @@ pub fn Warnings.exposed(self) -> List<Spell> { @exposures.flat_map(exposure => e
 
 // How many of the minutes in `exposed` no spell in `counted` covers.
 pub fn uncounted_minutes(exposed: [Spell], counted: [Spell], now: Moment) -> Int {
+  claim if every spell in counted { spell.until is not none } {
+    (result > 0) == any minute: Int {
+      is_spent(exposed, now, minute) and not is_spent(counted, now, minute)
+    }
+  }
+
   // A counted spell that's running will cover even a minute that has only just begun.
   covered = counted.map(spell => {
     span = spell.span(now)
     if spell.until is none { Span { ..span, to: all_time.to } } else { span }
   })
 
-  warm_minutes(covered + exposed.map(spell => spell.span(now))) - warm_minutes(covered)
+  both = covered + exposed.map(spell => spell.span(now))
+  proof warm_time.only_new_minutes_raise_it(covered, both, all_time.from, all_time.to)
+  warm_minutes(both) - warm_minutes(covered)
+}
+
+spec fn is_spent(spells: [Spell], now: Moment, minute: Int) -> Bool {
+  any spell in spells { spell.span(now).from <= minute < spell.span(now).to }
+}
+
+// Some minute is uncounted, or soon will be.
+pub spec fn leaves_some_out(exposed: [Spell], counted: [Spell], now: Moment) -> Bool {
+  (any spell in exposed { spell.until is none }) or any minute: Int {
+    is_spent(exposed, now, minute) and not is_spent(counted, now, minute)
+  }
 }
 
 pub fn uncounted_text(minutes: Int) -> Text {

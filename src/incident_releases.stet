@@ -10,9 +10,10 @@ import ./lot_meaning {
 }
 import ./share_meaning { carries_shares }
 import ./soundness { is_fit }
-import ./state { Lots, State }
+import ./state { Incidents, Lots, State }
 import ./summary { ShownLeg, Summary }
 import ./warning_meaning { has_uncounted_minutes }
+import ./warnings { Lookout }
 
 // A history only grows, so `entry_count` says all that the summary was worked out from.
 pub data HeldLot {
@@ -30,12 +31,13 @@ pub data LegChange { author: Text, leg: ShownLeg, is_withdrawal: Bool }
 export query held_lots(user: User, db: State, id: Text) -> List<HeldLot> {
   access.permit(user, :decide)
   _ = access.find_incident(db, user, id)
+  lookout = Lookout(db, user)
   var held = List<HeldLot>()
   for row in db.lots.all() {
     saved = access.open(user, row.value()) else continue
     if saved.is_held_by(id) {
       held.push(HeldLot {
-        summary: Summary(row.key(), saved),
+        summary: Summary(row.key(), saved, warnings: lookout.warnings(saved)),
         entry_count: saved.history.size,
         has_other_changes: saved.has_changes_besides(id),
         leg_changes: leg_changes(saved),
@@ -72,7 +74,9 @@ pub type Readings = Map<Text, Int>
 pub data Outcome { released: List<Text> = [], stayed: List<Stay> = [], decided: List<Text> = [] }
 pub data Stay { key code: Text, why: Text }
 
-// The server finds the lots for itself, so `readings` can hold one back, but can't add one.
+// The server finds the lots for itself, so the request can hold one back, but can't add one.
+// `staying` has those that the dialog listed as staying on hold. A warning can go without an entry,
+// so `readings` alone wouldn't keep them back.
 export mutation release(
   user: User,
   edit db: State,
@@ -80,6 +84,7 @@ export mutation release(
   id: Text,
   readings: Readings,
   note: Note,
+  staying: List<Text> = [],
 ) -> Outcome {
   claim succeeds == (user.role == Role.lead.rank() and (old db).incidents.row(id) is not none)
   claim identical(db.incidents, (old db).incidents)
@@ -87,8 +92,9 @@ export mutation release(
   // Just the lots that are due are released, and she's told of just those.
   claim if succeeds {
     every code: Text {
-      is_dealt_with(old db, db.lots, tx, id, code, readings.get(code), note)
-        and result.released.has(code) == is_due((old db).lots, id, code, readings.get(code))
+      is_dealt_with(old db, db.lots, tx, Request { id, readings, note, staying }, code)
+        and result.released.has(code)
+          == is_due(old db, Request { id, readings, note, staying }, code)
     }
   }
 
@@ -124,19 +130,20 @@ export mutation release(
 
   access.permit(user, :decide)
   _ = access.find_incident(db, user, id)
+  (request, lookout) = (Request { id, readings, note, staying }, Lookout(db, user))
   var outcome = Outcome {}
   codes = db.lots.keys_in(:all)
   for done, code in codes {
     invariant every other: Text {
       if codes[..done].has(other) {
-        is_dealt_with(old db, db.lots, tx, id, other, readings.get(other), note)
-          and outcome.released.has(other) == is_due((old db).lots, id, other, readings.get(other))
+        is_dealt_with(old db, db.lots, tx, request, other)
+          and outcome.released.has(other) == is_due(old db, request, other)
       } else {
         identical(db.lots.row(other), (old db).lots.row(other)) and not outcome.released.has(other)
       }
     }
 
-    match release_lot(edit db, tx, user, id, code, readings.get(code), note) {
+    match release_lot(edit db, tx, user, lookout, request, code) {
       :released => outcome.released.push(code)
       :stayed(why) => outcome.stayed.push(Stay { code, why })
       :decided => outcome.decided.push(code)
@@ -147,70 +154,83 @@ export mutation release(
   outcome
 }
 
+data Request { id: Text, readings: Readings, note: Note, staying: List<Text> }
+
 type Fate = released | stayed(why: Text) | decided | unconcerned
 
-// `entries_seen` is none if the lot wasn't on her list.
 fn release_lot(
   edit db: State,
   tx: Tx,
   user: User,
-  id: Str,
+  lookout: Lookout,
+  request: Request,
   code: Str,
-  entries_seen: Int?,
-  note: Note,
 ) -> Fate {
-  proved require user.role == Role.lead.rank()
+  proved require user.role == Role.lead.rank() and lookout.watches(db.incidents)
   claim db.lots.differs_only_at((old db).lots, code)
-  claim is_dealt_with(old db, db.lots, tx, id, code, entries_seen, note)
-  claim succeeds and (result is :released) == is_due((old db).lots, id, code, entries_seen)
+  claim is_dealt_with(old db, db.lots, tx, request, code)
+  claim succeeds and (result is :released) == is_due(old db, request, code)
 
   row = db.lots.get(code) else return :unconcerned
   found = access.open(user, row) else return :unconcerned
-  is_held = found.is_held_by(id)
+
+  // `entries_seen` is none if the lot wasn't on her list.
+  (is_held, entries_seen) = (found.is_held_by(request.id), request.readings.get(code))
   if entries_seen != found.history.size and (is_held or entries_seen is not none) {
     if found.standing().is_settled() { return :decided }
     return :stayed("This lot's entries changed while you were reading, so it wasn't released.")
   }
 
   if not is_held { return :unconcerned }
-  spells = found.counted_spells()
-  proof soundness.counting_decides_fitness(found, spells, tx.now)
-  if why_it_stays(spells, found.product.allowance, found.has_changes_besides(id), tx.now)
-      is some(why) {
-    return :stayed(why)
+  if reason_to_stay(db, lookout, found, request.id, tx.now) is some(why) { return :stayed(why) }
+  if request.staying.has(code) {
+    return :stayed("It was listed as staying on hold, so you didn't sign for it.")
   }
 
-  decision = Decision { verdict: :released, entries_seen: found.history.size, note }
+  decision = Decision { verdict: :released, entries_seen: found.history.size, note: request.note }
   entries.append_at(edit db, tx, code, found, :decided(decision))
   :released
 }
 
-// That incident alone holds the lot, it's fit to ship, and it has had no entry since she listed it.
-spec fn is_due(lots: Lots, id: Str, code: Str, entries_seen: Int?) -> Bool {
-  state.lot_at(lots, code) is some(was)
-    and is_held_by(was.history, id)
-    and not has_changes_besides(was.history, id)
-    and is_fit(was)
-    and entries_seen == was.history.size
+fn reason_to_stay(db: State, lookout: Lookout, held: Lot, id: Str, now: Moment) -> Text? {
+  proved require lookout.watches(db.incidents)
+  claim (result is none) == is_clear(db.incidents, held, id)
+
+  (spells, found) = (held.counted_spells(), lookout.warnings(held))
+  proof soundness.counting_decides_fitness(held, spells, now)
+  proof warning_meaning.counting_finds_them(
+    db.incidents,
+    held.history,
+    found.exposed(),
+    spells,
+    now,
+  )
+  why_it_stays(spells, held.product.allowance, held.has_changes_besides(id), found, now)
+}
+
+// It's fit to ship, and has nothing for her to look at but this incident.
+spec fn is_clear(incidents: Incidents, held: Lot, id: Str) -> Bool {
+  is_fit(held)
+    and not has_changes_besides(held.history, id)
+    and not has_uncounted_minutes(incidents, held.history)
+}
+
+// The incident holds the lot, it's clear, and she has signed for it as it is now.
+spec fn is_due(before: State, request: Request, code: Str) -> Bool {
+  state.lot_at(before.lots, code) is some(was)
+    and is_held_by(was.history, request.id)
+    and is_clear(before.incidents, was, request.id)
+    and request.readings.get(code) == was.history.size
+    and not request.staying.has(code)
 }
 
 // A lot that's due has gained her release, and keeps its shares. Any other is untouched.
-spec fn is_dealt_with(
-  before: State,
-  lots: Lots,
-  tx: Tx,
-  id: Str,
-  code: Str,
-  entries_seen: Int?,
-  note: Note,
-) -> Bool {
-  if not is_due(before.lots, id, code, entries_seen) {
-    return identical(lots.row(code), before.lots.row(code))
-  }
+spec fn is_dealt_with(before: State, lots: Lots, tx: Tx, request: Request, code: Str) -> Bool {
+  if not is_due(before, request, code) { return identical(lots.row(code), before.lots.row(code)) }
 
   (some(was), some(now)) =
     (state.lot_at(before.lots, code), state.lot_at(lots, code)) else return false
-  decision = Decision { verdict: :released, entries_seen: was.history.size, note }
+  decision = Decision { verdict: :released, entries_seen: was.history.size, note: request.note }
   entries.has_entry(was, now, before.names.row(tx.user_id) else "", tx, :decided(decision))
     and if carries_shares(was.history, before.incidents) {
       carries_shares(now.history, before.incidents)

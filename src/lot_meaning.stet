@@ -218,7 +218,9 @@ pub proof fn the_rest_stays_as_signed(history: [Entry], incident_id: Str) {
   claim has_changes_besides(history, incident_id) or is_otherwise_as_signed(history, incident_id)
   decreases history.size
 
-  if history.size > 0 { the_rest_stays_as_signed(history[..history.size - 1], incident_id) }
+  if history.size > 0 {
+    the_rest_stays_as_signed(history[..history.size - 1], incident_id)
+  }
 }
 
 // ## The limit on entries

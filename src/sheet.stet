@@ -3,6 +3,7 @@ import calls
 import server/backend { User }
 import ../share/lot_code
 import ../share/spell { Spell }
+import ../share/warning { Warnings }
 import ./access
 import ./history { ShownEntry, ShownShare, Signature }
 import ./lot { KnownSpell, Lot }
@@ -37,6 +38,7 @@ pub type SinceSigned = same | added | changed(was: Spell) | withdrawn(was: Spell
 
 export query current(user: User, db: State, code: Text) -> Sheet {
   claim if succeeds { result.summary.code == code.upper_ascii() }
+  claim if succeeds and access.role_of(user) is :driver { result.summary.warnings == Warnings {} }
 
   found = access.find_lot(db, user, code)
   var shown = sheet_for(user, code, found)

@@ -1,8 +1,12 @@
 // What a lot's warnings are about, for the claims on them. It's never run.
+import ../share/spell { Spell }
+import ../share/warning { Warnings, leaves_some_out }
+import ../share/warm_time { all_time, minute_of }
 import ./incident { Incident }
 import ./lot { Entry }
+import ./lot_meaning { counts }
 import ./share_meaning {
-  amended_spell, is_on_leg, is_same_place, is_withdrawn, standing_leg, takes_in,
+  amended_spell, any_takes_in, is_on_leg, is_same_place, is_withdrawn, standing_leg, takes_in,
 }
 import ./soundness { was_out }
 import ./state { Incidents }
@@ -11,12 +15,12 @@ pub spec fn is_drivers_and_stands(incident: Incident) -> Bool {
   incident.report.role is :driver and not is_withdrawn(incident.changes)
 }
 
-// The lot spent this minute of the incident at its place, whoever was driving.
-pub spec fn was_there(incident: Incident, history: [Entry], minute: Int) -> Bool {
-  takes_in(amended_spell(incident.report.spell, incident.changes), minute) and any number: Int {
+// The lot spent this minute of the spell at that place, whoever was driving.
+pub spec fn was_at(history: [Entry], place: Str, spell: Spell, minute: Int) -> Bool {
+  takes_in(spell, minute) and any number: Int {
     is_on_leg(history, number, minute)
       and standing_leg(history, number) is some(leg)
-      and is_same_place(leg.place, incident.place)
+      and is_same_place(leg.place, place)
   }
 }
 
@@ -24,11 +28,56 @@ pub spec fn was_exposed(incidents: Incidents, history: [Entry], minute: Int) -> 
   any id: Text {
     incidents.row(id) is some(incident)
       and is_drivers_and_stands(incident)
-      and was_there(incident, history, minute)
+      and was_at(
+        history,
+        incident.place,
+        amended_spell(incident.report.spell, incident.changes),
+        minute,
+      )
   }
 }
 
 // This takes in the minutes still to come, if the lot is at an incident that's running.
 pub spec fn has_uncounted_minutes(incidents: Incidents, history: [Entry]) -> Bool {
-  any minute: Int { was_exposed(incidents, history, minute) and not was_out(history, minute) }
+  any minute: Int {
+    was_exposed(incidents, history, minute) and not was_out(history, minute)
+  }
+}
+
+// The warnings have just the minutes that the lot spent at drivers' incidents, and no empty spell.
+pub spec fn tells_exposure(warnings: Warnings, incidents: Incidents, history: [Entry]) -> Bool {
+  (every exposure in warnings.exposures {
+    every spell in exposure.spells { takes_in(spell, minute_of(spell.from)) }
+  })
+    and every minute: Int {
+      (any exposure in warnings.exposures { any_takes_in(exposure.spells, minute) })
+        == was_exposed(incidents, history, minute)
+    }
+}
+
+// ## Lemmas
+
+// For a lot that's in the cold, the page's count finds the uncounted minutes, or else the incident
+// is still running.
+pub proof fn counting_finds_them(
+  incidents: Incidents,
+  history: [Entry],
+  exposed: [Spell],
+  counted: [Spell],
+  now: Moment,
+) {
+  require every spell: Spell { counted.has(spell) == counts(history, spell) }
+  require every spell in exposed { takes_in(spell, minute_of(spell.from)) }
+  require every minute: Int {
+    any_takes_in(exposed, minute) == was_exposed(incidents, history, minute)
+  }
+
+  claim if every spell in counted { spell.until is not none } {
+    has_uncounted_minutes(incidents, history) == leaves_some_out(exposed, counted, now)
+  }
+
+  if (any spell in exposed { spell.until is none })
+      and every spell in counted { spell.until is not none } {
+    prove was_exposed(incidents, history, all_time.to) and not was_out(history, all_time.to)
+  }
 }

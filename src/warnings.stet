@@ -3,56 +3,109 @@ import server/backend { User }
 import ../share/spell { Spell }
 import ../share/warning { Exposure, Warnings }
 import ./access
-import ./lot { Lot }
+import ./incident { Incident }
+import ./lot { Entry, KnownLeg, Lot }
 import ./naming
+import ./share_meaning { amended_spell, any_takes_in, are_parts_of, is_journey_of }
 import ./shares
-import ./state { State }
-
-// A driver's incident that stands.
-data Watched { id: Text, place: Text, place_key: Text, reporter: Text, spell: Spell }
+import ./state { Incidents, State }
+import ./warning_meaning { is_drivers_and_stands, tells_exposure, was_at }
 
 // What lots are compared with. It's gathered once, however many lots a reply has.
 pub type Lookout { incidents: List<Watched> = [] }
 
 // A driver's is empty, since a warning would tell them of other people's incidents.
 pub fn Lookout.new(db: State, user: User) -> Lookout {
-  var lookout = Lookout {}
-  if not access.may(user, :see_everything) { return lookout }
-  for row in db.incidents.all() {
-    saved = row.value()
-    known = saved.known()
-    if saved.driver() is none or known.is_withdrawn { continue }
-    lookout.incidents.push(Watched {
-      id: row.key(),
-      place: saved.place,
-      place_key: naming.key(saved.place),
-      reporter: known.recorder.name,
-      spell: known.spell,
-    })
+  claim if access.role_of(user) is :driver {
+    result.is_empty()
+  } else {
+    result.watches(db.incidents)
   }
 
-  lookout
+  if not access.may(user, :see_everything) { return Lookout {} }
+  Lookout { incidents: db.incidents.all().to_list().filter_map(((id, saved)) => watch(id, saved)) }
 }
 
-pub fn Lookout.warnings(self, saved: Lot) -> Warnings { Warnings { exposures: @exposures(saved) } }
+pub spec fn Lookout.is_empty(self) -> Bool { @incidents.is_empty() }
 
-fn Lookout.exposures(self, saved: Lot) -> List<Exposure> {
+// It has every driver's incident that stands, and no other.
+pub spec fn Lookout.watches(self, incidents: Incidents) -> Bool {
+  (every watched in @incidents {
+    incidents.row(watched.id) is some(saved)
+      and is_drivers_and_stands(saved)
+      and watched.tells(saved)
+  })
+    and every id: Text {
+      if incidents.row(id) is some(saved) and is_drivers_and_stands(saved) {
+        any watched in @incidents { watched.id == id }
+      }
+    }
+}
+
+pub fn Lookout.warnings(self, saved: Lot) -> Warnings {
+  claim if @is_empty() { result == Warnings {} }
+  claim every incidents: Incidents {
+    if @watches(incidents) { tells_exposure(result, incidents, saved.history) }
+  }
+
   journey = saved.journey()
+  place_keys = journey.map(known => naming.key(known.leg.place))
+  var found = Warnings {}
+  for done, watched in @incidents {
+    invariant every minute: Int {
+      (any exposure in found.exposures { any_takes_in(exposure.spells, minute) })
+        == any it in @incidents[..done] { was_at(saved.history, it.place, it.spell, minute) }
+    }
 
-  // Most incidents were somewhere else, and this rules those out cheaply.
-  visited = journey.map(known => naming.key(known.leg.place))
-  var found = List<Exposure>()
-  for watched in @incidents {
-    if not visited.has(watched.place_key) { continue }
-    spells = shares.parts_at(journey, watched.place, :anyone, watched.spell)
-    if spells.is_empty() { continue }
-    found.push(Exposure {
-      incident: watched.id,
-      place: watched.place,
-      reporter: watched.reporter,
-      spells,
-    })
+    if watched.exposure(journey, place_keys) is some(exposure) { found.exposures.push(exposure) }
   }
 
   found
+}
+
+// ## Drivers' incidents
+
+type Watched { id: Text, place: Text, place_key: Text, reporter: Text, spell: Spell }
+  claim has_key(@place, @place_key)
+
+spec fn has_key(place: Str, key: Str) -> Bool {
+  naming.key(place) returns _ and naming.key(place) == key
+}
+
+fn watch(id: Str, saved: Incident) -> Watched? {
+  claim (result is not none) == is_drivers_and_stands(saved)
+  claim if result is some(watched) { watched.id == id and watched.tells(saved) }
+
+  (driver, known) = (try saved.driver(), saved.known())
+  if known.is_withdrawn { return none }
+  place = saved.place
+  Watched { id, place, place_key: naming.key(place), reporter: driver.name, spell: known.spell }
+}
+
+spec fn Watched.tells(self, saved: Incident) -> Bool {
+  @place == saved.place and @spell == amended_spell(saved.report.spell, saved.changes)
+}
+
+fn Watched.exposure(self, journey: [KnownLeg], place_keys: [Text]) -> Exposure? {
+  proved require every known in journey {
+    any key in place_keys { has_key(known.leg.place, key) }
+  }
+
+  claim if result is some(found) { are_parts_of(@spell, found.spells) }
+  claim every history: List<Entry> {
+    if is_journey_of(history, journey) {
+      every minute: Int {
+        (result is some(found) and any_takes_in(found.spells, minute))
+          == was_at(history, @place, @spell, minute)
+      }
+    }
+  } by {
+    share_meaning.journey_says_where(history, journey)
+  }
+
+  // Most incidents were somewhere else, and this rules those out cheaply.
+  if not place_keys.has(@place_key) { return none }
+  spells = shares.parts_at(journey, @place, :anyone, @spell)
+  if spells.is_empty() { return none }
+  Exposure { incident: @id, place: @place, reporter: @reporter, spells }
 }

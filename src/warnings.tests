@@ -2,7 +2,6 @@ import calls { Edit, Seen }
 import test_tabs { BrowserTab, becomes_true, css }
 import server/scenarios { TestClient, wait }
 import ./account { signed_in }
-import ./depot { Depot }
 import ./incident_releases { confirm, correct, open_dialog, read_list, report, rows, told, trip }
 import ./incidents { move, sheet_of, six_released, used }
 import ./lot { clock, warm }
@@ -128,5 +127,18 @@ test "a minute that two incidents miss is warned of once, and a running one keep
     expect warnings_in(tab, "main") == [uncounted("35 min")]
     expect warned_cards(team.omar)
       == ["L-4", uncounted("10 min"), "L-6", uncounted("35 min"), "L-5", uncounted("10 min")]
+  })
+}
+
+test "a lot stays on hold while a driver's incident is running there, with no minute missed yet" {
+  play(() => {
+    (team, running) = (six_released(), warm(clock(8, 40), none))
+    _ = team.dev.send(Server.incidents.report(running, "Room A"))
+    id = report(team, running)
+    team.omar.send(Server.incidents.end(id))
+    expect confirm(team, id, read_list(team, id)).stayed[0].why
+      == "A driver's incident is still running where this lot is. It has to be signed on its own screen."
+    wait(1m)
+    expect warnings_in(team.ines.open_tab("/lots/L-1"), "main") == [uncounted("1 min")]
   })
 }

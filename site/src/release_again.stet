@@ -39,7 +39,15 @@ pub view ReleaseAgain(id: Text, held_count: Int) {
 }
 
 // `signed`, `used` and `left` are in minutes. `obstacle` is why the lot stays on hold, if it does.
-data Row { code: Text, goods: Text, signed: Int, used: Int, left: Int, obstacle: Text?, leg_changes: List<LegChange> }
+data Row {
+  code: Text,
+  goods: Text,
+  signed: Int,
+  used: Int,
+  left: Int,
+  obstacle: Text?,
+  leg_changes: List<LegChange>,
+}
 
 Row is fields.Fields
 
@@ -52,21 +60,24 @@ fn Row.new(held: HeldLot, now: Moment) -> Row {
     signed: used_minutes(lot.signed_spells else panic("a listed lot is back on hold"), now),
     used,
     left,
-    obstacle: why_it_stays(lot.spells, lot.product.allowance, held.has_other_changes, now),
+    obstacle: why_it_stays(
+      lot.spells, lot.product.allowance, held.has_other_changes, lot.warnings, now,
+    ),
     leg_changes: held.leg_changes,
   }
 }
 
 view ReleaseDialog(id: Text, lots: [HeldLot], on.save: Outcome, on.close) {
   live rows = lots.map(held => Row(held, clock.now))
-  live fit_count = @rows.count(row => row.obstacle is none)
   live readings = Map.of(lots, held => (held.summary.code, held.entry_count))
+  live staying = @rows.filter(row => row.obstacle is not none).map(row => row.code)
+  live fit_count = @rows.size - @staying.size
 
   <dialog.AlertDialog class="release-dialog" aria-label="Release lots again" on.close={on.close()}>
     <form
       on.submit={
         // allow(unchecked-edit): the readings were fixed as this dialog opened.
-        outcome = await Server.incident_releases.release(id, @readings, form)
+        outcome = await Server.incident_releases.release(id, @readings, form, staying: @staying)
         await on.save(outcome)
         on.close()
       }
@@ -78,10 +89,8 @@ view ReleaseDialog(id: Text, lots: [HeldLot], on.save: Outcome, on.close) {
           "Release {@fit_count.with_noun("lot", "lots")} again?"
         }
       </h2>
-      if @fit_count < @rows.size {
-        <p class="alert warning">
-          "{(@rows.size - @fit_count).with_noun("lot stays", "lots stay")} on hold."
-        </p>
+      if not @staying.is_empty() {
+        <p class="alert warning">"{@staying.size.with_noun("lot stays", "lots stay")} on hold."</p>
       }
       <HeldTable rows={@rows}/>
       <div><label>"Note, if any" <textarea name="note"></textarea></label></div>
