@@ -2,6 +2,9 @@
 // import that file here.
 import calls { CallError }
 import site
+import widgets/dialog
+import ../../src/incidents
+import ../../src/spells
 import ./layout { Doorway, Layout }
 import ./account_screen
 import ./board_screen
@@ -15,6 +18,10 @@ import ./register_screen
 import ./reset_screens
 import ./sign_in { SignInForm }
 import ./signed_screen
+
+// Someone else's change can put another button under the pointer, so no one press stops a clock.
+claim before Server.incidents.end() { dialog.confirm returned true }
+claim before Server.spells.end() { dialog.confirm returned true }
 
 with DeviceClock = BrowserClock {}
 
