@@ -53,6 +53,7 @@ There are none.
 - Names, of people, goods and places, are compared ignoring case, spaces and invisible characters. Twins that were saved before that keep their names and keep working, and every admin that ADMIN_EMAIL adds is called Admin.
 - Time is counted in whole minutes, as a clock shows them. A spell lasts at least a minute.
 - A spell with no end is still running, and drains the allowance until someone ends it. It can't be ended while the server's clock is before its start.
+- Back in cold asks first, naming the lot or the place, the cause and the start, and ends just that spell or incident. If it has been ended or withdrawn meanwhile, the person is told and nothing is saved, even if a correction has since set it running again.
 - No spell or leg can be more than a minute in the future, or before the year 2000. A report is never refused for being late, or for coming before the journey's first leg.
 - Once someone else has corrected a driver's spell, the driver's screen names the last person who did, in place of Correct and Withdraw. Putting the old values back doesn't return it to the driver. Someone else merely ending it doesn't take it from them.
 - A withdrawn spell can't be amended, so it's reported again if it was right after all. A correction has to change something.

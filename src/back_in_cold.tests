@@ -142,3 +142,15 @@ test "on a phone, a second tap on the same spot doesn't end the next one" {
     expect scene.running() == ["Doors open"]
   })
 }
+
+test "an incident's own screen asks too, and says if it has been ended meanwhile" {
+  play(() => {
+    scene = Scene(true)
+    scene.tab.click("Room A")
+    scene.tab.click(scene.first_button())
+    scene.interfere(:end)
+    wait(5s)
+    scene.tab.click(yes)
+    expect scene.tab.is_visible("That incident has already been ended.")
+  })
+}

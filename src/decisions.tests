@@ -193,6 +193,7 @@ test "she can't sign for a save of her own that lands behind her dialog" with te
     tab = team.ines.open_tab("/lots/L-1")
     tab.set_network(:late_request(3s))
     tab.click("Back in cold, spell 1")
+    tab.click("Yes, it's back in cold")
     tab.click("Reject")
     tab.type("Reason", "It's still out")
     wait(15s)
@@ -209,6 +210,7 @@ test "no kind of entry needs reading if she made it on this screen" with test_ta
     tab.type("What happened", "Probing")
     tab.click("Record")
     tab.click("Back in cold, spell 1")
+    tab.click("Yes, it's back in cold")
     tab.click("Correct spell 1")
     tab.type("What happened", "Weighing")
     tab.type("Reason", "Wrong word")

@@ -27,6 +27,7 @@ test "spells are timed by the server's clock, whether the device's is slow or fa
     wait(7m + 5s)
     expect tab.texts(css(".time-left")) == ["1 h 53 min left"]
     tab.click("Back in cold, spell 1")
+    tab.click("Yes, it's back in cold")
 
     tab.click("Report a spell")
     tab.type("Out of cold from", "2027-03-01T08:30")

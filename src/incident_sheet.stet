@@ -21,6 +21,7 @@ pub data ShownIncident {
   is_by_driver: Bool,
   is_withdrawn: Bool,
   is_sample: Bool,
+  change_count: Size,
   may_amend: Bool,
 
   // If someone else has corrected a driver's incident, the driver is told who, and can only end it.
@@ -40,6 +41,7 @@ fn shown(user: User, id: Str, saved: Incident) -> ShownIncident {
     is_by_driver: saved.driver() is not none,
     is_withdrawn: known.is_withdrawn,
     is_sample: saved.is_sample,
+    change_count: saved.changes.size,
     may_amend: not known.is_withdrawn and access.may_amend_incident(user, saved),
     overruled_by: access.overruled_by(user, known)?.name,
   }

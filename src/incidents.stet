@@ -34,10 +34,12 @@ export mutation report(
   id
 }
 
-// Ends a running incident, by the server's clock.
-export mutation end(user: User, edit db: State, edit tx: Tx, id: Text) {
+// Ends a running incident, by the server's clock. It had `changes_seen` when the person was asked.
+export mutation end(user: User, edit db: State, edit tx: Tx, id: Text, changes_seen: Size? = none) {
   found = find_to_amend(db, user, id)
   until = spells.end_for(found.known().spell, tx.now, "incident")
+  last_end_at = found.changes.find_last_where(change => change.amendment.gives_an_end())
+  spells.check_not_restarted(last_end_at, changes_seen, "incident")
   amend(edit db, tx, user, id, found, :ended(until))
 }
 

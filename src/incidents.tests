@@ -446,6 +446,7 @@ test "the control room shows a running incident, with Back in cold for those who
     expect not admin.is_visible("Back in cold, Room A")
       and driver.count(css(".running-incident")) == 0
     dock.click("Back in cold, Room A")
+    dock.click("Yes, it's back in cold")
     wait(5m)
     expect dock.count(css(".running-incident, .running")) == 0 and used(team) == [40, 0, 40, 0]
   })

@@ -42,6 +42,10 @@ pub data Leg { place: Place, since: Moment, driver: Person? }
 
 pub type Amendment = ended(Moment) | corrected(spell: Spell, reason: Reason) | withdrawn(Reason)
 
+pub fn Amendment.gives_an_end(self) -> Bool {
+  self is :ended(_) | :corrected(Spell { until: some(_), .. }, _)
+}
+
 // The lot's part of the incident with this id. It has a spell for each stay, or none if it's gone.
 pub data Share { incident: Text, place: Place, reporter: Person, spells: List<Spell> }
 

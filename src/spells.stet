@@ -14,10 +14,23 @@ export mutation record(user: User, edit db: State, edit tx: Tx, code: Text, spel
   entries.append(edit db, tx, code, found, :recorded(spell))
 }
 
-// Ends a running spell, by the server's clock.
-export mutation end(user: User, edit db: State, edit tx: Tx, code: Text, number: Int) {
+// Ends a running spell, by the server's clock. The lot had `entries_seen` when the person was
+// asked.
+export mutation end(
+  user: User,
+  edit db: State,
+  edit tx: Tx,
+  code: Text,
+  number: Int,
+  entries_seen: Size? = none,
+) {
   (found, KnownSpell { spell: saved, .. }) = find_spell(db, user, code, number)
   until = end_for(saved, tx.now, "spell")
+  last_end_at = found.history.find_last_where(entry => {
+    entry.event is :amended(which, amendment) and which == number and amendment.gives_an_end()
+  })
+
+  check_not_restarted(last_end_at, entries_seen, "spell")
   entries.append(edit db, tx, code, found, :amended(number, :ended(until)))
 }
 
@@ -85,6 +98,16 @@ pub fn end_for(saved: Spell, now: Moment, noun: Str) -> Moment {
   }
 
   max(saved.from + 1m, now.round_down(1m))
+}
+
+// A correction can take an end away, and a late Back in cold mustn't undo that. `last_end_at` is a
+// position in the history, of which the person had seen `count_seen`.
+pub fn check_not_restarted(last_end_at: Size?, count_seen: Size?, noun: Str) {
+  if (last_end_at, count_seen) is (some(at), some(seen)) and at >= seen {
+    fail calls.invalid(
+      "That {noun} was ended meanwhile and is running again, so nothing was saved."
+    )
+  }
 }
 
 pub fn check_spell(spell: Spell, now: Moment, noun: Str) {

@@ -189,6 +189,7 @@ test "the dock starts the clock and stops it, and a driver gets no buttons for t
     expect driver.count(css(".spell-buttons, .running-spell button")) == 0
 
     tab.click("Back in cold, spell 1")
+    tab.click("Yes, it's back in cold")
     wait(5m)
     expect tab.texts(css(".period")) == ["9:00 AM to 9:12 AM"]
     expect tab.texts(css(".time-left")) == ["1 h 48 min left"]
@@ -212,6 +213,7 @@ test "a driver is told who corrected their spell, and is only offered to end it"
     expect dock.count(css(".spell-buttons")) == 2 and dock.count(css(".overruled")) == 0
 
     driver.click("Back in cold, spell 2")
+    driver.click("Yes, it's back in cold")
     expect driver.texts(css(".length")) == ["5 min", "40 min"]
     expect driver.count(css(".spell-buttons")) == 1
   })

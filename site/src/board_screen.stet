@@ -5,6 +5,7 @@ import ../../src/account
 import ../../src/board
 import ../../src/incident_sheet
 import ../../src/summary { Summary }
+import ./back_in_cold { Ending, EndingQuestion }
 import ./clock
 import ./gauge { Gauge }
 import ./journey_forms { RegisterButton }
@@ -20,6 +21,7 @@ view BoardScreen() at "/" in Shell {
   live in_order = @lots.sorted_by(lot => urgency(lot, clock.now))
   live waiting = @in_order.filter(lot => not lot.standing.is_settled())
   live settled = @in_order.filter(lot => lot.standing.is_settled())
+  var ending: Ending? = none
 
   <title>"{board_title(@me)} · Time Out of Cold"</title>
   <header>
@@ -29,7 +31,10 @@ view BoardScreen() at "/" in Shell {
     </hgroup>
     if @me.duties.has(:keep_journeys) { <RegisterButton/> }
   </header>
-  for incident in @running { <RunningIncident incident={incident} is_link={true}/> }
+  for incident in @running {
+    <RunningIncident incident={incident} is_link={true} on.end={@ending = :incident(incident)}/>
+  }
+  <EndingQuestion ending={edit @ending}/>
   if @lots.is_empty() {
     <div class="empty">
       <Icon name={icons.snowflake}/>

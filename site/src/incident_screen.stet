@@ -7,6 +7,7 @@ import ../../share/spell { overruled_text, used_minutes }
 import ../../share/standing { Standing }
 import ../../src/account
 import ../../src/incident_sheet { ShownIncident, WarmedLot }
+import ./back_in_cold { Ending, EndingQuestion }
 import ./clock
 import ./gauge { Gauge, StandingBadge, TimeLeft }
 import ./history_list { HistoryList }
@@ -21,6 +22,7 @@ view IncidentScreen(id: Text) at "/incidents/{id}" in Shell {
   live me = await Server.account.me()
   live shown = await Server.incident_sheet.current(id)
   live incident = @shown.incident
+  var ending: Ending? = none
 
   <title>"Incident at {@incident.place} · Time Out of Cold"</title>
   <header>
@@ -41,10 +43,11 @@ view IncidentScreen(id: Text) at "/incidents/{id}" in Shell {
     }
   </header>
   if @incident.spell.until is none and not @incident.is_withdrawn {
-    <RunningIncident incident={@incident}/>
+    <RunningIncident incident={@incident} on.end={@ending = :incident(@incident)}/>
   } else {
     <IncidentBanner incident={@incident}/>
   }
+  <EndingQuestion ending={edit @ending}/>
   <ReleaseAgain id={id} held_count={@shown.held_count}/>
   <div class="lot-columns">
     <div>

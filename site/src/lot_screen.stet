@@ -2,6 +2,7 @@
 import ../../share/spell { overruled_text }
 import ../../src/account
 import ../../src/sheet
+import ./back_in_cold { Ending, EndingQuestion }
 import ./bookmark { Bookmark }
 import ./clock
 import ./decision_forms { DecisionControls }
@@ -26,6 +27,7 @@ view LotScreen(typed_code: Text) at "/lots/{typed_code}" in Shell {
   live may_move = @me.duties.has(:keep_journeys)
   live is_released = @shown.summary.standing is :released
   var bookmark = @bookmarks.get(@code) else Bookmark(@shown.entries.size)
+  var ending: Ending? = none
 
   task keep_bookmark {
     restart on @bookmark
@@ -41,8 +43,9 @@ view LotScreen(typed_code: Text) at "/lots/{typed_code}" in Shell {
     }
   </header>
   for spell in @shown.spells if spell.spell.until is none and not spell.is_withdrawn {
-    <RunningSpell code={@code} shown={spell} on.save={@bookmark.count_save()}/>
+    <RunningSpell shown={spell} on.end={@ending = :spell(@code, spell, @shown.entries.size)}/>
   }
+  <EndingQuestion ending={edit @ending} on.save={@bookmark.count_save()}/>
   for i, share in @shown.shares key i { <RunningShare share={share}/> }
   <StandingBanner shown={@shown}>
     if @me.duties.has(:decide) {

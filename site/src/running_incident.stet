@@ -1,11 +1,10 @@
 // An incident that's still running. It goes at the top of a screen, since stopping it is urgent.
 import icons { Icon }
 import ../../src/incident_sheet { ShownIncident }
-import ../../src/incidents
 import ./clock
 import ./spell_text { details_text }
 
-pub view RunningIncident(incident: ShownIncident, is_link: Bool = false) {
+pub view RunningIncident(incident: ShownIncident, is_link: Bool = false, on.end) {
   <div class="banner running-spell running-incident">
     <Icon name={icons.timer}/>
     <div>
@@ -23,11 +22,7 @@ pub view RunningIncident(incident: ShownIncident, is_link: Bool = false) {
       </p>
     </div>
     if incident.may_amend {
-      <button
-        class="primary"
-        aria-label="Back in cold, {incident.place}"
-        on.click={await Server.incidents.end(incident.id)}
-      >
+      <button class="primary" aria-label="Back in cold, {incident.place}" on.click={on.end()}>
         "Back in cold"
       </button>
     }

@@ -70,7 +70,7 @@ view ReportDialog(code: Str, report: Report, is_released: Bool, on.save, on.clos
 }
 
 // This goes at the top of the screen, since stopping the clock is urgent.
-pub view RunningSpell(code: Str, shown: ShownSpell, on.save) {
+pub view RunningSpell(shown: ShownSpell, on.end) {
   <div class="banner running-spell">
     <Icon name={icons.timer}/>
     <div>
@@ -78,14 +78,7 @@ pub view RunningSpell(code: Str, shown: ShownSpell, on.save) {
       <p>"{shown.spell.cause} · {shown.recorder}"</p>
     </div>
     if shown.may_amend {
-      <button
-        class="primary"
-        aria-label="Back in cold, spell {shown.number}"
-        on.click={
-          await Server.spells.end(code, shown.number)
-          await on.save()
-        }
-      >
+      <button class="primary" aria-label="Back in cold, spell {shown.number}" on.click={on.end()}>
         "Back in cold"
       </button>
     }
