@@ -1,8 +1,13 @@
 import calls { Edit, Seen }
 import test_tabs { BrowserTab, becomes_true, css }
 import server/scenarios { TestClient, wait }
+import ../share/product { Product }
 import ./account { signed_in }
-import ./incident_releases { confirm, correct, open_dialog, read_list, report, rows, told, trip }
+import ./depot { Depot }
+import ./goods { salmon }
+import ./incident_releases {
+  confirm, correct, open_dialog, read_list, register, report, rows, told, trip,
+}
 import ./incidents { move, sheet_of, six_released, used }
 import ./lot { clock, warm }
 import ./main { play }
@@ -140,5 +145,92 @@ test "a lot stays on hold while a driver's incident is running there, with no mi
       == "A driver's incident is still running where this lot is. It has to be signed on its own screen."
     wait(1m)
     expect warnings_in(team.ines.open_tab("/lots/L-1"), "main") == [uncounted("1 min")]
+  })
+}
+
+// ## An allowance that's more than its goods'
+
+const generous = "This lot is allowed 10 h, but its goods now allow 1 h."
+
+fn change_salmon(team: Depot, name: Str, allowance: Int) {
+  was = team.ines.send(Server.goods.list()).first_where(it => it.id == team.salmon_id)?.product
+  change = Edit.of(was else panic("it's gone"), Product { ..salmon, name, allowance })
+  _ = team.ines.send(Server.goods.update(team.salmon_id, change))
+}
+
+// L-7 is registered in Room B while Salmon is allowed 600 minutes, which is then put back to 60.
+fn with_mistyped_lot() -> Depot {
+  team = six_released()
+  change_salmon(team, "Salmon", 600)
+  register(team, "L-7", "Room B")
+  change_salmon(team, "Salmon", 60)
+  team
+}
+
+test "a lot that's allowed more than its goods shows both figures to all but drivers" {
+  set_time_limit(2m)
+  play(() => {
+    team = with_mistyped_lot()
+    move(team, "L-7", "Truck 7", clock(8, 0), driver_id: team.dev_id)
+    for person in [copy team.ines, copy team.omar, signed_in("admin")] {
+      expect warned_cards(person) == ["L-7", generous]
+      expect warnings_in(person.open_tab("/lots/L-7"), "main") == [generous]
+    }
+
+    expect warned_cards(team.dev).is_empty()
+    expect warnings_in(team.dev.open_tab("/lots/L-7"), "main").is_empty()
+
+    tab = team.ines.open_tab("/lots/L-7")
+    tab.click("Reject")
+    expect warnings_in(tab, "dialog") == [generous]
+    tab.click("Cancel")
+    tab.click("Release")
+    expect warnings_in(tab, "dialog") == [generous]
+    tab.click("Sign and release")
+    expect sheet_of(team, "L-7").summary.standing is :released
+
+    // The other lots are now allowed less than their goods, which needs no warning.
+    change_salmon(team, "Salmon", 600)
+    expect warned_cards(team.ines).is_empty()
+  })
+}
+
+test "Release again leaves a lot on hold once it has used more than its goods now allow" {
+  set_time_limit(2m)
+  play(() => {
+    (team, hour) = (with_mistyped_lot(), warm(clock(5, 0), clock(6, 0)))
+    incidents.release(team, "L-7")
+    id = report(team, hour, place: "Room B")
+    tab = open_dialog(team, id)
+    expect rows(tab) == ["L-7 | Salmon | 0 min | 1 h | 9 h left | Will be released {generous}"]
+    tab.click("Sign and release")
+    expect sheet_of(team, "L-7").signature?.used == 60
+
+    correct(team, id, hour, warm(clock(5, 0), clock(8, 10)))
+    why = "This lot is allowed 10 h, but has used more than the 1 h that its goods now allow. It has to be signed on its own screen."
+    expect confirm(team, id, read_list(team, id)).stayed.map(it => (it.code, it.why))
+      == [("L-7", why)]
+    tab.reload()
+    tab.click("Release again")
+    expect rows(tab) == ["L-7 | Salmon | 1 h | 3 h 10 min | 6 h 50 min left | Stays on hold. {why}"]
+      and tab.is_disabled("Sign and release")
+
+    tab.visit("/lots/L-7")
+    tab.click("Release")
+    expect tab.is_visible("You're signing on 5 entries, with 3 h 10 min used of 10 h.")
+    tab.click("Sign and release")
+    expect sheet_of(team, "L-7").summary.standing is :released
+  })
+}
+
+test "a lot's goods are whichever have its name now, however that's spelled" {
+  play(() => {
+    team = with_mistyped_lot()
+    change_salmon(team, "SAL MON", 60)
+    expect warned_cards(team.ines) == ["L-7", generous]
+    change_salmon(team, "Trout", 60)
+    expect warned_cards(team.ines).is_empty()
+    _ = team.ines.send(Server.goods.add(Product { ..salmon, allowance: 60 }))
+    expect warned_cards(team.ines) == ["L-7", generous]
   })
 }
