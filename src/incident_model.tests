@@ -2,11 +2,13 @@
 // each lot was at each minute, so its answers can't depend on the order that things were entered.
 import calls { Edit, Seen }
 import server/scenarios { TestClient }
+import ../share/product { Allowance, Product }
 import ../share/spell { Spell, used_minutes }
 import ../share/standing { Standing }
 import ../share/warning { uncounted_minutes }
 import ./decisions
 import ./depot { Depot, having_read }
+import ./goods { salmon }
 import ./incident_releases
 import ./incidents { sheet_of }
 import ./journeys { NewLeg }
@@ -50,6 +52,7 @@ data ModelLeg { at: Where, since: Slot, carrier: Carrier }
 // A leg or a spell is none once it's withdrawn. `changed_by` has the incidents whose shares have
 // changed since the lot was last released, and "a spell" if one of its own has.
 data ModelLot {
+  allowance: Allowance,
   legs: List<ModelLeg?>,
   spells: List<Spell?> = [],
   standing: Standing = :undecided,
@@ -89,7 +92,12 @@ fn ModelLot.share(self, incident: ModelIncident) -> List<Text?> {
   })
 }
 
-data Model { lots: List<ModelLot> = [], incidents: List<ModelIncident> = [] }
+// `allowance` is what Salmon is allowed now.
+data Model {
+  lots: List<ModelLot> = [],
+  incidents: List<ModelIncident> = [],
+  allowance: Allowance = 40,
+}
 
 // Which incident warmed the lot in which slot, and why.
 fn Model.warmings(self, lot: ModelLot) -> List<(Text, Int, Text)> {
@@ -134,6 +142,7 @@ type Action =
   | withdraw_leg(Pick, Pick)
   | record_spell(Pick, Warming)
   | withdraw_spell(Pick, Pick)
+  | set_allowance(Slot)
 
 fn client(team: Depot, who: Who) -> TestClient {
   match who {
@@ -170,6 +179,13 @@ fn Model.play(edit self, team: Depot, action: Action) {
       team.omar.send(Server.spells.withdraw("L-{pick}", at + 1, Seen.of(spell), "Wrong"))
       @lots[pick].spells[at] = none
     }
+    :set_allowance(slot) => {
+      (was, next) = (
+        Product { ..salmon, allowance: @allowance },
+        Product { ..salmon, allowance: 10 * (slot + 1) },
+      )
+      @allowance = team.ines.send(Server.goods.update(team.salmon_id, Edit.of(was, next))).allowance
+    }
   }
 }
 
@@ -187,7 +203,7 @@ fn Model.move(edit self, team: Depot, pick: Pick, leg: ModelLeg) {
     @lots[pick].legs.push(leg)
   } else {
     _ = team.omar.send(Server.journeys.register("L-{@lots.size}", team.salmon_id, "", sent))
-    @lots.push(ModelLot { legs: [some(leg)] })
+    @lots.push(ModelLot { allowance: @allowance, legs: [some(leg)] })
   }
 }
 
@@ -244,11 +260,12 @@ fn Model.compare(self, team: Depot) {
   }
 }
 
-fn Model.is_fit(self, lot: ModelLot) -> Bool { @used(lot) <= 40 and not @is_out(lot) }
+fn Model.is_fit(self, lot: ModelLot) -> Bool { @used(lot) <= lot.allowance and not @is_out(lot) }
 
 fn Model.may_release_again(self, lot: ModelLot, id: Str) -> Bool {
   @is_fit(lot)
     and lot.changed_by.all(other => other == id)
+    and @used(lot) <= @allowance
     and @uncounted(lot) == 0
     and not @is_uncounted(lot, now)
 }

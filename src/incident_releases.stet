@@ -12,7 +12,7 @@ import ./share_meaning { carries_shares }
 import ./soundness { is_fit }
 import ./state { Incidents, Lots, State }
 import ./summary { ShownLeg, Summary }
-import ./warning_meaning { has_uncounted_minutes }
+import ./warning_meaning { has_uncounted_minutes, is_within_goods }
 import ./warnings { Lookout }
 
 // A history only grows, so `entry_count` says all that the summary was worked out from.
@@ -120,11 +120,13 @@ export mutation release(
     }
   }
 
-  // Nor does it ship a lot that was warmer for longer than its figures say.
+  // Nor does it ship a lot that was warmer for longer than its figures say, or than its goods
+  // allow.
   claim every code: Text {
     if not identical(db.lots.row(code), (old db).lots.row(code)) {
       state.lot_at((old db).lots, code) is some(was)
         and not has_uncounted_minutes(db.incidents, was.history)
+        and is_within_goods(db.goods, was)
     }
   }
 

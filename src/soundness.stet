@@ -27,7 +27,7 @@ pub spec fn is_fit(saved: Lot) -> Bool {
 }
 
 // Looks at each minute before `to` in turn.
-spec fn minutes_out(history: [Entry], to: Int) -> Int {
+pub spec fn minutes_out(history: [Entry], to: Int) -> Int {
   decreases max(0, to - all_time.from)
 
   if to <= all_time.from { return 0 }

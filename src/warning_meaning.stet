@@ -1,15 +1,19 @@
 // What a lot's warnings are about, for the claims on them. It's never run.
+import server/store
 import ../share/spell { Spell }
 import ../share/warning { Warnings, leaves_some_out }
 import ../share/warm_time { all_time, minute_of }
 import ./incident { Incident }
-import ./lot { Entry }
+import ./lot { Entry, Lot }
 import ./lot_meaning { counts }
+import ./naming
 import ./share_meaning {
   amended_spell, any_takes_in, is_on_leg, is_same_place, is_withdrawn, standing_leg, takes_in,
 }
-import ./soundness { was_out }
-import ./state { Incidents }
+import ./soundness { minutes_out, was_out }
+import ./state { Incidents, SavedProduct }
+
+// ## Drivers' incidents
 
 pub spec fn is_drivers_and_stands(incident: Incident) -> Bool {
   incident.report.role is :driver and not is_withdrawn(incident.changes)
@@ -53,6 +57,25 @@ pub spec fn tells_exposure(warnings: Warnings, incidents: Incidents, history: [E
       (any exposure in warnings.exposures { any_takes_in(exposure.spells, minute) })
         == was_exposed(incidents, history, minute)
     }
+}
+
+// ## Goods
+
+pub type Goods = store.Table<Text, SavedProduct>
+
+pub spec fn is_same_name(one: Str, other: Str) -> Bool {
+  opaque
+
+  naming.key(one) returns _ and naming.key(other) returns _ and naming.key(one) == naming.key(other)
+}
+
+// It has used no more than any goods of its name now allow.
+pub spec fn is_within_goods(goods: Goods, checked: Lot) -> Bool {
+  every id: Text {
+    if goods.row(id) is some(saved) and is_same_name(saved.product.name, checked.product.name) {
+      minutes_out(checked.history, all_time.to) <= saved.product.allowance
+    }
+  }
 }
 
 // ## Lemmas
