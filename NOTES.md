@@ -23,7 +23,7 @@ There are none.
 17. An incident never lets a driver change, or learn of, a lot that they didn't carry.
 18. Release again touches only lots that are back on hold, and whose share of that incident has changed since their last release. Rules 4 to 6 hold for each of them.
 19. Release again never releases a lot on which another spell or share has changed since its last release.
-20. Release again never releases a lot with uncounted minutes from a driver's incident.
+20. Release again never releases a lot with uncounted minutes from a driver's incident, or one that has used more than its goods now allow.
 21. No warning tells a driver of a lot or an incident that they couldn't see before.
 
 | | Driver | Dock staff | Quality lead | Admin |
@@ -94,13 +94,14 @@ There are none.
 ### Warnings
 - Everyone but drivers sees a lot's warnings on its card, its screen and its signing dialogs. A warning makes no entry, and changes no count, standing or signature, nor which lots the control room lists. A lead can still release the lot on its own screen.
 - A lot has a warning for the minutes that it spent at the place of a driver's standing incident, and that none of its spells or shares counts. Each such minute is counted once, and they grow while the incident runs. Its screen links to each incident that has any.
+- A lot has a warning, with both figures, while its goods allow less than it does. If twins that were saved long ago share its goods' name, the least that they allow is taken.
 
 ### Release again
 - A lead has the button on any incident, even a running or a withdrawn one, while there's a lot that rule 18 describes. A share has changed if any entry since the release changed it, even a leg, and even if it has since gone or been put back.
 - The dialog lists those lots as they stood when it opened, in order of code, with their goods, the time used at the last release, the time used now and the time left. The figures take in all of a lot's spells and shares. A row also gives each leg that was added or withdrawn since that release, and by whom.
 - A lot that's over its allowance or still out of cold is listed as staying on hold, with why. She can't confirm if they all stay.
 - So is a lot on which another spell or share has changed, whoever did it, and even if that has since been withdrawn or put back. It has to be signed on its own screen. A leg holds a lot only if it changes another incident's share.
-- So is a lot with uncounted minutes, or that's still at the place of a driver's running incident. A lot that's listed as staying does, even if its warning goes while the dialog is open.
-- Confirming gives each of the others an ordinary release with her one note, all in one save. A lot that stays on hold gets no entry, and nor does the incident.
+- So is a lot with uncounted minutes, or that's still at the place of a driver's running incident, or that has used more than its goods now allow. A lot that's listed as staying does, even if its warning goes while the dialog is open.
+- The row of a lot that will be released shows any warning about its allowance. Confirming gives each such lot an ordinary release with her one note, all in one save. A lot that stays on hold gets no entry, and nor does the incident.
 - A lot also stays on hold if it has had any entry since the dialog opened, or has only since come to belong on the list. The rest are still released.
 - The screen then says how many were released, and names those that stayed on hold, with why. It also names any listed lot that was released or rejected in the meantime, which is left alone. That lasts until she leaves the screen or opens the dialog again.

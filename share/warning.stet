@@ -1,13 +1,19 @@
 // What a lot's own figures leave out. A warning changes no count, and drivers are sent none.
 import ./allowance { minutes_text }
+import ./product { Allowance }
 import ./spell { Spell }
 import ./warm_time { Span, all_time, warm_minutes }
 
 // The time that a lot spent at the place of a driver's standing incident, whoever was driving.
 pub data Exposure { key incident: Text, place: Text, reporter: Text, spells: List<Spell> }
 
-// It has spells and not a total, since the page keeps counting while an incident is running.
-pub data Warnings { exposures: List<Exposure> = [] }
+pub data Warnings {
+  // These have spells and not a total, since the page keeps counting while an incident is running.
+  exposures: List<Exposure> = [],
+
+  // What the lot's goods now allow, if that's less than its own allowance.
+  goods_allowance: Allowance? = none,
+}
 
 pub fn Warnings.exposed(self) -> List<Spell> { @exposures.flat_map(exposure => exposure.spells) }
 

@@ -257,6 +257,8 @@ fn Model.compare(self, team: Depot) {
     expect used_minutes(shown.summary.spells, moment(now)) == @used(lot)
     expect uncounted_minutes(shown.summary.warnings.exposed(), shown.summary.spells, moment(now))
       == @uncounted(lot)
+    expect shown.summary.warnings.goods_allowance
+      == if @allowance < lot.allowance { some(@allowance) } else { none }
   }
 }
 

@@ -10,7 +10,7 @@ import ./lot_meaning {
 }
 import ./share_meaning { carries_shares }
 import ./soundness { is_fit }
-import ./state { Incidents, Lots, State }
+import ./state { Lots, State }
 import ./summary { ShownLeg, Summary }
 import ./warning_meaning { has_uncounted_minutes, is_within_goods }
 import ./warnings { Lookout }
@@ -168,7 +168,9 @@ fn release_lot(
   request: Request,
   code: Str,
 ) -> Fate {
-  proved require user.role == Role.lead.rank() and lookout.watches(db.incidents)
+  proved require user.role == Role.lead.rank()
+    and lookout.watches(db.incidents)
+    and lookout.knows(db.goods)
   claim db.lots.differs_only_at((old db).lots, code)
   claim is_dealt_with(old db, db.lots, tx, request, code)
   claim succeeds and (result is :released) == is_due(old db, request, code)
@@ -195,8 +197,8 @@ fn release_lot(
 }
 
 fn reason_to_stay(db: State, lookout: Lookout, held: Lot, id: Str, now: Moment) -> Text? {
-  proved require lookout.watches(db.incidents)
-  claim (result is none) == is_clear(db.incidents, held, id)
+  proved require lookout.watches(db.incidents) and lookout.knows(db.goods)
+  claim (result is none) == is_clear(db, held, id)
 
   (spells, found) = (held.counted_spells(), lookout.warnings(held))
   proof soundness.counting_decides_fitness(held, spells, now)
@@ -211,17 +213,18 @@ fn reason_to_stay(db: State, lookout: Lookout, held: Lot, id: Str, now: Moment) 
 }
 
 // It's fit to ship, and has nothing for her to look at but this incident.
-spec fn is_clear(incidents: Incidents, held: Lot, id: Str) -> Bool {
+spec fn is_clear(db: State, held: Lot, id: Str) -> Bool {
   is_fit(held)
     and not has_changes_besides(held.history, id)
-    and not has_uncounted_minutes(incidents, held.history)
+    and not has_uncounted_minutes(db.incidents, held.history)
+    and is_within_goods(db.goods, held)
 }
 
 // The incident holds the lot, it's clear, and she has signed for it as it is now.
 spec fn is_due(before: State, request: Request, code: Str) -> Bool {
   state.lot_at(before.lots, code) is some(was)
     and is_held_by(was.history, request.id)
-    and is_clear(before.incidents, was, request.id)
+    and is_clear(before, was, request.id)
     and request.readings.get(code) == was.history.size
     and not request.staying.has(code)
 }

@@ -89,6 +89,9 @@ pub proof fn counting_decides_fitness(checked: Lot, spells: [Spell], now: Moment
 
   spec have_ended = every spell in spells { spell.until is not none }
   claim is_fit(checked) == (have_ended and used_minutes(spells, now) <= checked.product.allowance)
+  claim if have_ended {
+    used_minutes(spells, now) == minutes_out(checked.history, all_time.to)
+  }
 
   if have_ended {
     tallies_agree(checked.history, spells.map(spell => spell.span(now)), all_time.to)

@@ -1,5 +1,6 @@
 // What a lot's warnings are about, for the claims on them. It's never run.
 import server/store
+import ../share/product { Allowance, Product }
 import ../share/spell { Spell }
 import ../share/warning { Warnings, leaves_some_out }
 import ../share/warm_time { all_time, minute_of }
@@ -76,6 +77,22 @@ pub spec fn is_within_goods(goods: Goods, checked: Lot) -> Bool {
       minutes_out(checked.history, all_time.to) <= saved.product.allowance
     }
   }
+}
+
+// The warning has the least that any goods of its name allow, just when that's less than its own.
+pub spec fn tells_allowance(lower: Allowance?, goods: Goods, own: Product) -> Bool {
+  (every id: Text {
+    if goods.row(id) is some(saved) and is_same_name(saved.product.name, own.name) {
+      (lower else own.allowance) <= saved.product.allowance
+    }
+  })
+    and if lower is some(least) {
+      least < own.allowance and any id: Text {
+        goods.row(id) is some(saved)
+          and is_same_name(saved.product.name, own.name)
+          and saved.product.allowance == least
+      }
+    }
 }
 
 // ## Lemmas

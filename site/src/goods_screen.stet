@@ -106,7 +106,9 @@ view ChangeProduct(listed: ListedProduct, on.close) {
       }
     >
       <h2>"Change goods"</h2>
-      <p class="muted">"This applies only to lots that are registered from now on."</p>
+      <p class="muted">
+        "This applies only to lots that are registered from now on. Any other lot of these goods gets a warning if it's allowed more."
+      </p>
       <ProductFields draft={edit @draft}/>
       <FormButtons label="Save" on.cancel={on.close()}/>
     </form>

@@ -1,5 +1,6 @@
 // The warnings on a lot, for its card, its screen and the dialogs that sign for it.
 import icons { Icon }
+import ../../share/allowance { minutes_text }
 import ../../share/warning { uncounted_minutes, uncounted_text }
 import ../../src/summary { Summary }
 import ./clock
@@ -11,6 +12,10 @@ pub view LotWarnings(lot: Summary, links_incidents: Bool = false) {
     <Warning text={uncounted_text(@uncounted)}>
       if links_incidents { <MissedIncidents lot={lot}/> }
     </Warning>
+  }
+  if lot.warnings.goods_allowance is some(lower) {
+    own = minutes_text(lot.product.allowance)
+    <Warning text="This lot is allowed {own}, but its goods now allow {minutes_text(lower)}."/>
   }
 }
 

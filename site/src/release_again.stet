@@ -6,11 +6,12 @@ import widgets/dialog
 import ../../share/allowance { level, minutes_text }
 import ../../share/spell { used_minutes }
 import ../../share/staying { why_it_stays }
-import ../../src/incident_releases { HeldLot, LegChange, Outcome }
+import ../../src/incident_releases { HeldLot, Outcome }
 import ./clock
 import ./gauge { Gauge, TimeLeft }
 import ./journey_list { leg_text }
 import ./layout { FormButtons }
+import ./lot_warnings { LotWarnings }
 
 pub view ReleaseAgain(id: Text, held_count: Int) {
   // The list is fixed as the dialog opens, so she can't sign for an entry that comes behind it.
@@ -46,7 +47,7 @@ data Row {
   used: Int,
   left: Int,
   obstacle: Text?,
-  leg_changes: List<LegChange>,
+  held: HeldLot,
 }
 
 Row is fields.Fields
@@ -63,7 +64,7 @@ fn Row.new(held: HeldLot, now: Moment) -> Row {
     obstacle: why_it_stays(
       lot.spells, lot.product.allowance, held.has_other_changes, lot.warnings, now,
     ),
-    leg_changes: held.leg_changes,
+    held,
   }
 }
 
@@ -137,8 +138,9 @@ view Prospect(row: Row) {
       <p><strong class="stays">"Stays on hold. "</strong>{why}</p>
     } else {
       <p>"Will be released"</p>
+      <LotWarnings lot={row.held.summary}/>
     }
-    for i, change in row.leg_changes key i {
+    for i, change in row.held.leg_changes key i {
       deed = if change.is_withdrawal { "withdrew" } else { "added" }
       <p class="leg-change muted">
         "{change.author} {deed} a leg: {change.leg.place} · {leg_text(change.leg, clock.now)}"
