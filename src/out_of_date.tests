@@ -1,8 +1,11 @@
 // A screen that has lost the server says so, until it has caught up.
+import test_server
 import test_tabs { BrowserTab, becomes_true, css }
-import server/scenarios { wait }
+import server/scenarios { kill, start, wait }
+import ./depot { Depot }
 import ./incident_releases { report, trip }
 import ./incidents { six_released }
+import ./lot { clock, warm }
 import ./main { play }
 
 with scenarios, test_tabs
@@ -53,5 +56,97 @@ test "a screen that stays connected through a quiet hour never has the sign" {
       wait(5s)
       expect signs(tab).is_empty()
     }
+  })
+}
+
+// ## Every screen, and every way to lose the server
+
+type Outage =
+  | offline
+  | server_down
+  | calls_lost
+  | streams_cut
+  | streams_silent
+  | lots_lost
+  | hidden
+  | mid_save
+
+fn begin(tab: BrowserTab, outage: Outage) {
+  match outage {
+    :offline | :mid_save => tab.set_network(:offline)
+    :server_down => kill()
+    :calls_lost => tab.set_network(:lost_request(test_server.every_time), only: "/_calls/")
+    :streams_cut => tab.set_network(:cut_streams)
+    :streams_silent => tab.set_network(:hold_streams)
+    :lots_lost =>
+      tab.set_network(:lost_request(test_server.every_time), only: "board/lots", optional: true)
+    :hidden => {
+      tab.hide()
+      tab.set_network(:offline)
+      wait(10m)
+      tab.show()
+    }
+  }
+
+  if outage is :mid_save {
+    tab.click("Back in cold, Truck 7")
+    tab.click("Yes, it's back in cold")
+  }
+}
+
+fn is_like_a_new_tab(team: Depot, tab: BrowserTab) -> Bool {
+  shown = tab.texts(css("main"))
+  new = team.ines.open_tab(tab.address())
+  is_same = shown == new.texts(css("main"))
+  new.close()
+  is_same
+}
+
+// Two minutes on, the screen either has the sign or is up to date. It is once the sign has gone.
+fn is_honest(team: Depot, tab: BrowserTab, outage: Outage) -> Bool {
+  begin(tab, outage)
+  if outage is not :server_down { _ = report(team, trip(20)) }
+  wait(1m)
+  dismiss_all(tab)
+  wait(1m)
+  dismiss_all(tab)
+  is_cut_off = outage is not :streams_cut | :streams_silent | :lots_lost
+  if signs(tab) != since("9:00 AM") and (is_cut_off or not is_like_a_new_tab(team, tab)) {
+    return false
+  }
+
+  if outage is :server_down { start([]) }
+  tab.set_network(:ok)
+  if signs(tab).is_empty() { return true }
+  becomes_true(2m, () => signs(tab).is_empty()) and is_like_a_new_tab(team, tab)
+}
+
+test "however the control room loses the server, it doesn't look live" {
+  set_time_limit(5m)
+  play(() => {
+    team = six_released()
+    _ = report(team, warm(clock(8, 50), none), place: "Truck 7")
+    tab = team.ines.open_tab("/")
+    wait(each(5s, 50s))
+    expect is_honest(team, tab, Outage.all[each(0..Outage.all.size)])
+  })
+}
+
+test "nor does any other screen" {
+  set_time_limit(5m)
+  play(() => {
+    team = six_released()
+    id = report(team, trip(5))
+    addresses: List<Text> = [
+      "/lots",
+      "/lots/L-1",
+      "/lots/L-1/signed/2",
+      "/incidents",
+      "/incidents/{id}",
+      "/goods",
+      "/people",
+      "/account",
+    ]
+    expect is_honest(team, team.ines.open_tab(addresses[each(0..addresses.size)]), :offline)
   })
 }
