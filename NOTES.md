@@ -73,6 +73,7 @@ There are none.
 - A code ignores case. Two lots can't share one, and a lot's address and its signatures' addresses open it in either case, with the code shown in capitals.
 - Two kinds of goods can't share a name.
 - The page goes by the server's clock, and not the device's. A form suggests the time only once the server has confirmed it, and otherwise leaves it blank.
+- Within two minutes of losing the server, every signed-in screen says that it's out of date, and since which minute. The sign stays in view, can't be dismissed, and goes once the screen has caught up. A hidden tab finds out when it's shown.
 - Times are shown and typed in the time zone of the reader's device.
 - When the clocks go back, a spell's or a leg's time that came twice is shown with which it was. A spell's typed time is taken as whichever makes the spell longer, unless the person picks the other on the form. Its end isn't taken as the second until that has come, and a leg's typed time is taken as the first.
 - When the clocks go forward, a spell's time that they skipped is refused.

@@ -19,3 +19,6 @@ export query lots(user: User, db: State, now: Now) -> List<Summary> {
 
 // The page counts running spells by this, since a device's own clock may be wrong.
 export query time(_user: User, now: Now) -> Moment { now }
+
+// Every screen follows this, so that it hears from the server even when nothing is happening.
+export query minute(_user: User, now: Now) -> Moment { now.round_down(1m) }

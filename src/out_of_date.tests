@@ -59,14 +59,49 @@ test "a screen that stays connected through a quiet hour never has the sign" {
   })
 }
 
+test "nor does one that's hidden for an hour, and then shown" {
+  play(() => {
+    tab = six_released().ines.open_tab("/")
+    tab.hide()
+    wait(1h)
+    tab.show()
+    expect not becomes_true(2m, () => not signs(tab).is_empty())
+  })
+}
+
+test "dismissing the notice in a dialog leaves the sign, until the network is back" {
+  play(() => {
+    tab = six_released().ines.open_tab("/lots/L-1")
+    tab.click("Report a spell")
+    tab.set_network(:offline)
+    wait(10s)
+    tab.click("Dismiss")
+    expect not becomes_true(20s, () => signs(tab) != since("9:00 AM"))
+    tab.set_network(:ok)
+    expect becomes_true(1m, () => signs(tab).is_empty())
+  })
+}
+
+test "the sign stays in view on a phone, however far the screen is scrolled" {
+  play(() => {
+    tab = six_released().ines.open_tab("/")
+    tab.resize(360, 740)
+    tab.set_network(:offline)
+    wait(10s)
+    tab.scroll_by(css("main"), 0.0, 2000.0)
+    expect tab.bounding_box(css("h1")).y < 0.0 and tab.bounding_box(css(".out-of-date")).y == 0.0
+    expect not tab.overflows_horizontally(css("html")) and not tab.is_visible("Dismiss")
+  })
+}
+
 // ## Every screen, and every way to lose the server
 
 type Outage =
   | offline
   | server_down
   | calls_lost
-  | streams_cut
-  | streams_silent
+  | news_lost
+  | news_held
   | lots_lost
   | hidden
   | mid_save
@@ -76,10 +111,14 @@ fn begin(tab: BrowserTab, outage: Outage) {
     :offline | :mid_save => tab.set_network(:offline)
     :server_down => kill()
     :calls_lost => tab.set_network(:lost_request(test_server.every_time), only: "/_calls/")
-    :streams_cut => tab.set_network(:cut_streams)
-    :streams_silent => tab.set_network(:hold_streams)
-    :lots_lost =>
-      tab.set_network(:lost_request(test_server.every_time), only: "board/lots", optional: true)
+    :news_lost => tab.set_network(:lost_request(test_server.every_time), only: "/_calls/live")
+    :news_held => tab.set_network(:late_reply(10m), only: "/_calls/live")
+    :lots_lost => {
+      // The network is soon back, but not for the one query that matters.
+      tab.set_network(:offline)
+      wait(5s)
+      tab.set_network(:lost_request(test_server.every_time), only: "board/lots")
+    }
     :hidden => {
       tab.hide()
       tab.set_network(:offline)
@@ -110,7 +149,7 @@ fn is_honest(team: Depot, tab: BrowserTab, outage: Outage) -> Bool {
   dismiss_all(tab)
   wait(1m)
   dismiss_all(tab)
-  is_cut_off = outage is not :streams_cut | :streams_silent | :lots_lost
+  is_cut_off = outage is not :news_lost | :news_held | :lots_lost
   if signs(tab) != since("9:00 AM") and (is_cut_off or not is_like_a_new_tab(team, tab)) {
     return false
   }

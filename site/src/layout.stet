@@ -5,7 +5,9 @@ import router
 import widgets/dialog
 import widgets/toasts
 import ../../src/account
+import ../../src/board
 import ./clock
+import ./out_of_date { OutOfDateSign }
 import ./sign_in { SignInAgain }
 
 // Goes around every screen.
@@ -36,11 +38,13 @@ pub view Doorway(children: view()) {
 // Goes around the screens that need an account.
 pub view Shell(children: view()) in Layout {
   live me = await Server.account.me()
+  live minute = await Server.board.minute()
 
   task live { await Server.follow_changes() }
   task keep_time { await clock.tick() }
   task check_time { await clock.follow_server() }
 
+  <OutOfDateSign minute={@minute}/>
   <div class="shell">
     <header>
       <a class="brand" href="/"><Icon name={icons.snowflake}/>"Time Out of Cold"</a>
