@@ -96,5 +96,8 @@ fieldset[name=code] { display: contents }
   main > header :is(button, .button) { display: none }
 }
 
+/* A question may quote a long place or cause. */
+dialog :is(h2, p) { overflow-wrap: anywhere }
+
 .spell-buttons { --gap: 0.3rem }
 .overruled { min-width: 0; overflow-wrap: anywhere }

@@ -154,3 +154,14 @@ test "an incident's own screen asks too, and says if it has been ended meanwhile
     expect scene.tab.is_visible("That incident has already been ended.")
   })
 }
+
+test "the question fits a phone, with the longest place and cause" {
+  play(() => {
+    (team, place) = (six_released(), "W".repeat(60))
+    _ = team.omar.send(Server.incidents.report(Spell { ..first(), cause: "W".repeat(200) }, place))
+    tab = team.omar.open_tab("/")
+    tab.resize(360, 740)
+    tab.click("Back in cold, {place}")
+    expect not tab.overflows_horizontally(css("dialog, dialog :is(h2, p)"))
+  })
+}
