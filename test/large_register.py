@@ -207,6 +207,31 @@ def release_again(lead, place, codes, spent=()):
         assert lead("incident_sheet/current", id=incident_id)["held_count"] == len(spent)
 
 
+def release_past_late_spells(lead, dock, admin):
+    """Drivers have reported 300 incidents elsewhere, and ten of Room A's 300 held lots get a late spell."""
+    [tom] = [person for person in admin("people/list") if person["email"] == "tom@depot.example"]
+    admin("people/set_role", id=tom["id"], role="driver")
+    driver = sign_in(tom["email"])
+    for i in range(300):
+        report_incident(driver, f"Van {i}", 400, 10)
+
+    codes = sorted(f"BIG-{i}" for i in IN_ROOM_A)
+    incident_id = report_incident(dock, "Room A", 400, 10)
+    for code in codes[:10]:
+        record(dock, code, 402)
+
+    began = time.monotonic()
+    lots = [lot for lot in lead("board/lots") if lot["code"].startswith("BIG-")]
+    opened = time.monotonic()
+    assert len(lots) == LOTS and not any(lot["warnings"]["exposures"] for lot in lots)
+    readings = {lot["summary"]["code"]: lot["entry_count"] for lot in lead("incident_releases/held_lots", id=incident_id)}
+    outcome = lead("incident_releases/release", id=incident_id, readings=readings, note="")
+    saved = time.monotonic()
+    print(f"Beside 300 drivers' incidents, the board took {opened - began:.3f} s, and releasing 290 lots {saved - opened:.3f} s.")
+    assert opened - began < 5 and saved - opened < 5
+    assert outcome["released"] == codes[10:] and [stay["code"] for stay in outcome["stayed"]] == codes[:10]
+
+
 def fill():
     admin = sign_in("admin@example.com")
     admin("sample/load", password=PASSWORD)
@@ -255,6 +280,7 @@ with tempfile.TemporaryDirectory() as folder:
         held = [lot["code"] for lot in lead("board/lots") if lot["standing"] == "back_on_hold"]
         raced = [code for code in held if code.startswith("RACE-")]
         release_again(lead, "Bay 1", [f"BIG-{i}" for i in range(IN_ROOM_A.stop, LOTS)], spent=raced)
+        release_past_late_spells(lead, dock, sign_in("admin@example.com"))
     finally:
         server.kill()
         server.wait()
