@@ -11,11 +11,19 @@ pub data Warnings {
   // These have spells and not a total, since the page keeps counting while an incident is running.
   exposures: List<Exposure> = [],
 
+  // A card is sent its uncounted minutes in place of those, of which each lot may have hundreds.
+  summed: Int = 0,
+
   // What the lot's goods now allow, if that's less than its own allowance.
   goods_allowance: Allowance? = none,
 }
 
 pub fn Warnings.exposed(self) -> List<Spell> { @exposures.flat_map(exposure => exposure.spells) }
+
+// `counted` is the lot's spells and shares.
+pub fn Warnings.uncounted(self, counted: [Spell], now: Moment) -> Int {
+  @summed + uncounted_minutes(@exposed(), counted, now)
+}
 
 // How many of the minutes in `exposed` no spell in `counted` covers.
 pub fn uncounted_minutes(exposed: [Spell], counted: [Spell], now: Moment) -> Int {

@@ -1,5 +1,6 @@
 // The lots that are in play: those that wait for a decision, and any with a recent entry.
 import server/backend { Now, User }
+import ../share/warning { Warnings }
 import ./access
 import ./state { State }
 import ./summary { Summary }
@@ -13,7 +14,10 @@ export query lots(user: User, db: State, now: Now) -> List<Summary> {
   lookout = Lookout(db, user)
   (waiting + recent).filter_map(row => {
     saved = try access.open(user, row)
-    Summary(row.owner, saved, warnings: lookout.warnings(saved))
+    var card = Summary(row.owner, saved)
+    found = lookout.warnings(saved)
+    card.warnings = Warnings { ..found, exposures: [], summed: found.uncounted(card.spells, now) }
+    card
   })
 }
 

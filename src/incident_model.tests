@@ -5,7 +5,7 @@ import server/scenarios { TestClient }
 import ../share/product { Allowance, Product }
 import ../share/spell { Spell, used_minutes }
 import ../share/standing { Standing }
-import ../share/warning { uncounted_minutes }
+import ./board
 import ./decisions
 import ./depot { Depot, having_read }
 import ./goods { salmon }
@@ -251,14 +251,16 @@ fn Model.follow(edit self, was: Model) {
 }
 
 fn Model.compare(self, team: Depot) {
+  cards = team.ines.send(Server.board.lots()).sorted_by(card => card.code)
   for i, lot in @lots {
     shown = sheet_of(team, "L-{i}")
     expect (shown.summary.standing, Int(shown.entries.size)) == (lot.standing, lot.entry_count)
     expect used_minutes(shown.summary.spells, moment(now)) == @used(lot)
-    expect uncounted_minutes(shown.summary.warnings.exposed(), shown.summary.spells, moment(now))
-      == @uncounted(lot)
-    expect shown.summary.warnings.goods_allowance
-      == if @allowance < lot.allowance { some(@allowance) } else { none }
+    for summary in [copy shown.summary, copy cards[i]] {
+      expect summary.warnings.uncounted(summary.spells, moment(now)) == @uncounted(lot)
+      expect summary.warnings.goods_allowance
+        == if @allowance < lot.allowance { some(@allowance) } else { none }
+    }
   }
 }
 

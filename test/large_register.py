@@ -207,11 +207,15 @@ def release_again(lead, place, codes, spent=()):
         assert lead("incident_sheet/current", id=incident_id)["held_count"] == len(spent)
 
 
-def release_past_late_spells(lead, dock, admin):
-    """Drivers have reported 300 incidents elsewhere, and ten of Room A's 300 held lots get a late spell."""
+def tom_as_driver():
+    admin = sign_in("admin@example.com")
     [tom] = [person for person in admin("people/list") if person["email"] == "tom@depot.example"]
     admin("people/set_role", id=tom["id"], role="driver")
-    driver = sign_in(tom["email"])
+    return sign_in(tom["email"])
+
+
+def release_past_late_spells(lead, dock, driver):
+    """Drivers have reported 300 incidents elsewhere, and ten of Room A's 300 held lots get a late spell."""
     for i in range(300):
         report_incident(driver, f"Van {i}", 400, 10)
 
@@ -223,13 +227,23 @@ def release_past_late_spells(lead, dock, admin):
     began = time.monotonic()
     lots = [lot for lot in lead("board/lots") if lot["code"].startswith("BIG-")]
     opened = time.monotonic()
-    assert len(lots) == LOTS and not any(lot["warnings"]["exposures"] for lot in lots)
+    assert len(lots) == LOTS and not any(lot["warnings"]["summed"] for lot in lots)
     readings = {lot["summary"]["code"]: lot["entry_count"] for lot in lead("incident_releases/held_lots", id=incident_id)}
     outcome = lead("incident_releases/release", id=incident_id, readings=readings, note="")
     saved = time.monotonic()
     print(f"Beside 300 drivers' incidents, the board took {opened - began:.3f} s, and releasing 290 lots {saved - opened:.3f} s.")
     assert opened - began < 5 and saved - opened < 5
     assert outcome["released"] == codes[10:] and [stay["code"] for stay in outcome["stayed"]] == codes[:10]
+
+
+def warn_of_many(lead, driver):
+    """A driver reports 300 incidents where 2,700 lots are, and the control room still opens."""
+    for i in range(300):
+        report_incident(driver, "Bay 1", 1000 + 3 * i, 2)
+    began = time.monotonic()
+    lots = {lot["code"]: lot for lot in lead("board/lots")}
+    print(f"With 300 incidents missing each of 2,700 lots, the board took {time.monotonic() - began:.3f} s.")
+    assert {lots[f"BIG-{i}"]["warnings"]["summed"] for i in range(IN_ROOM_A.stop, LOTS)} == {600}
 
 
 def fill():
@@ -280,7 +294,9 @@ with tempfile.TemporaryDirectory() as folder:
         held = [lot["code"] for lot in lead("board/lots") if lot["standing"] == "back_on_hold"]
         raced = [code for code in held if code.startswith("RACE-")]
         release_again(lead, "Bay 1", [f"BIG-{i}" for i in range(IN_ROOM_A.stop, LOTS)], spent=raced)
-        release_past_late_spells(lead, dock, sign_in("admin@example.com"))
+        driver = tom_as_driver()
+        release_past_late_spells(lead, dock, driver)
+        warn_of_many(lead, driver)
     finally:
         server.kill()
         server.wait()

@@ -6,7 +6,7 @@ import ../../src/summary { Summary }
 import ./clock
 
 pub view LotWarnings(lot: Summary, links_incidents: Bool = false) {
-  live uncounted = uncounted_minutes(lot.warnings.exposed(), lot.spells, clock.now)
+  live uncounted = lot.warnings.uncounted(lot.spells, clock.now)
 
   if @uncounted > 0 {
     <Warning text={uncounted_text(@uncounted)}>
