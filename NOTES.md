@@ -1,7 +1,9 @@
 # Notes
 
 ## Open questions about the spec
-There are none.
+Each says what the app does today.
+
+- **Should Release again release a lot that's still at a driver's running incident, if no minute has gone uncounted yet?** That's so in the minute when the incident for the whole place is ended and the driver's isn't. The lot stays on hold, since its next minute would be uncounted, and she can still sign on its own screen.
 
 ## Rules that must always hold
 1. A minute out of cold counts once, however many spells cover it.
@@ -102,7 +104,7 @@ There are none.
 - The dialog lists those lots as they stood when it opened, in order of code, with their goods, the time used at the last release, the time used now and the time left. The figures take in all of a lot's spells and shares. A row also gives each leg that was added or withdrawn since that release, and by whom.
 - A lot that's over its allowance or still out of cold is listed as staying on hold, with why. She can't confirm if they all stay.
 - So is a lot on which another spell or share has changed, whoever did it, and even if that has since been withdrawn or put back. It has to be signed on its own screen. A leg holds a lot only if it changes another incident's share.
-- So is a lot with uncounted minutes, or that's still at the place of a driver's running incident, or that has used more than its goods now allow. A lot that's listed as staying does, even if its warning goes while the dialog is open.
+- So is a lot with uncounted minutes, or that has used more than its goods now allow. A lot that's listed as staying does, even if its warning goes while the dialog is open.
 - The row of a lot that will be released shows any warning about its allowance. Confirming gives each such lot an ordinary release with her one note, all in one save. A lot that stays on hold gets no entry, and nor does the incident.
 - A lot also stays on hold if it has had any entry since the dialog opened, or has only since come to belong on the list. The rest are still released.
 - The screen then says how many were released, and names those that stayed on hold, with why. It also names any listed lot that was released or rejected in the meantime, which is left alone. That lasts until she leaves the screen or opens the dialog again.

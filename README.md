@@ -2,7 +2,7 @@
 
 A chilled goods depot's shared register of how much warm time each lot has used, who recorded or corrected it, and what was known when it was released.
 
-Drivers and dock staff report warm spells, or start a clock when a lot leaves the cold. When a chiller fails, one incident covers the room or the truck, and each lot gets its share of that from its journey. The control room shows each allowance draining along its journey, and nearly spent lots glow amber. A quality lead signs each release on the entries that she has read. A late report puts the lot back on hold, with what has changed marked in violet, and each signature opens onto the lot as she saw it. When an incident puts many lots back on hold, she can release them again in one go from its screen. NOTES.md has the rules, and who may do what.
+Drivers and dock staff report warm spells, or start a clock when a lot leaves the cold. When a chiller fails, one incident covers the room or the truck, and each lot gets its share of that from its journey. The control room shows each allowance draining along its journey, and nearly spent lots glow amber. A quality lead signs each release on the entries that she has read. A late report puts the lot back on hold, with what has changed marked in violet, and each signature opens onto the lot as she saw it. When an incident puts many lots back on hold, she can release them again in one go from its screen, apart from any that need a closer look. A lot has a warning if a driver's incident has missed it, or if its goods now allow less than it does, and a screen that has lost the server says so. NOTES.md has the rules, and who may do what.
 
 ## Trying it
 It's written in Stet. Its tests and `stet run --watch` need Node 22.15 or later, and the scripts in test/ need Chromium and Python 3.
@@ -32,6 +32,7 @@ An *entry* is one line of a lot's or an incident's history. A *leg* is one step 
 - Every lot carries exactly its share of every incident, in whatever order the incidents and legs were entered. That's the minutes in which its journey puts it at that place, with the incident's cause and temperature. A driver's incident covers only the legs that name them.
 - Only a leg or an incident changes a share. The lot gets an entry about it just when the share's minutes, cause or temperature change.
 - Only a quality lead sets an allowance, and a lot keeps the one that it began with.
+- The page ends a spell or an incident only after a yes to a question. That the question names the one that's ended, and that nothing is saved if it was ended and restarted meanwhile, is only tested.
 
 **Releases**
 - Only a quality lead releases or rejects a lot.
@@ -41,11 +42,14 @@ An *entry* is one line of a lot's or an incident's history. A *leg* is one step 
 - A spell is marked as changed just when it differs from how it stood at the last decision, and comes with the values that were signed. Every share that counts or was signed for comes with its signed values too.
 - A signature opens onto the lot's spells, journey, allowance and warm time as they stood when it was signed. No later entry changes that.
 - On a lot's screen, an entry counts as read only if it was there when she first opened the lot after loading the page, she has marked it as read, or she made it on that screen. That the screen keeps track of those, and holds back her buttons until she has read them all, is only tested.
-- Only a quality lead can use Release again. It releases exactly the lots that are back on hold, have had their share of that incident changed since their last release, are in the cold and within their allowance, and have had no entry since the ones that she signs for. It doesn't show her those entries, as Limits explains.
+- Release again never releases a lot on which another spell or share has changed since its last release, even if that was put back.
+- Nor does it release one that has uncounted minutes, or that has used more than any goods of its name now allow. A minute is *uncounted* if the lot spent it at the place of a driver's standing incident, and none of its spells or shares covers it. A lot that's still at such an incident while it runs stays on hold too.
+- Only a quality lead can use it. Apart from those, it releases exactly the lots that are back on hold, have had their share of that incident changed since their last release, are in the cold and within their allowance, have had no entry since the ones that she signs for, and weren't sent as staying on hold.
 - Each of those lots gets one release, with her name, the time and her note, and she's told of just those as released. No other lot changes, and no incident does.
 
 **People**
 - A driver can open just the lots that they carried, which are those with a leg that names them and hasn't been withdrawn. Any other is refused in the same words as if it didn't exist. That no list, search or other reply gives one away is only tested.
+- A driver is sent no warning when they open a lot. That their cards have none is only tested.
 - A driver's spells and incidents change only lots that they carried.
 - A driver ends, corrects or withdraws only their own spells, and the incidents that they reported as a driver. Once someone else has corrected one, they can only end it.
 - Nobody is given a name that someone else has, and nor are any goods. The exception is that every admin whom ADMIN_EMAIL adds is called Admin.
@@ -65,32 +69,45 @@ An *entry* is one line of a lot's or an incident's history. A *leg* is one step 
 - That other fair requests succeed, and the other limits on each role. src/model.tests and src/incident_model.tests compare the server with plain models.
 - Which lots the control room lists, the figures under All lots, the warm time on each leg, and the signed totals in a lot's history and on its card.
 - An incident's own history and its lists of lots, the form's list, the suggested places, which incidents a driver can open, and that a lot's entry gives the incident's own reason.
-- When Release again is offered, the lots and figures in its dialog, and which lots are named as staying on hold, and why.
+- When Release again is offered, the lots, figures and legs in its dialog, and which lots are named as staying on hold, and why.
+- The warnings on a lot's card, its screen and its signing dialogs, and their figures.
+- The sign on a screen that has lost the server. src/out_of_date.tests tries every screen offline, and the control room in eight kinds of outage.
 - That a device's wrong clock, or a change of the clocks, doesn't shorten a spell or a share, apart from the cases under Limits.
 - What happens in races, lost replies, crashes and restarts, including a kill while an incident is being saved for 300 of 3,000 lots.
 
 ## Limits
-- A misspelled place is another place. An incident at "Room A" reaches "rooma", but not "Rom A". Check the form's list of lots, and put a leg right by withdrawing it and adding another.
+- A misspelled place is another place. An incident at "Room A" reaches "rooma", but not "Rom A" or "Room-A", and such a lot has no warning. Check the form's list of lots, and put a leg right by withdrawing it and adding another.
 - A lot which left without a new leg still counts as there, even if it's released or rejected. So enter a leg when a lot ships, or each later incident at its last place will put it back on hold.
+- Nothing warns when a new leg isn't the last. If a lot is registered on a truck at the suggested time, and its real room is then added from an hour ago, it seems to have left that room, and a running incident there stops counting.
+- A leg names a person, and not a name. If a driver's invitation is withdrawn and they're invited afresh, their old legs still read the same, but they can't open those lots. Their incidents then give those lots a warning, and no share.
+- Report for the whole place makes a copy, which doesn't follow later corrections to the driver's incident. Any minutes that this leaves out are a warning, and aren't counted.
+- A lot's goods are those of the same name. So renaming goods takes the warning from their lots, and Release again then goes by each lot's own allowance. Other goods that are given the old name become those lots' goods.
+- Goods have no history, and show only their last values and who set them.
+- A warning holds no lot. One that's already released stays so, and if it has left the control room, the warning is only on its own screen.
+- Incidents have no daily limit, so one driver can bury the control room under thousands of running ones, and a leg that then names them there gets a share of each.
 - A driver who carried a lot reads its shares' causes and reasons as they were typed, even if those name another lot. The timing of live updates can also tell a driver that someone has saved something.
-- An action on an incident looks at every lot, and a leg looks at every incident. Warming 2,850 of 3,000 lots took a tenth of a second, and a leg took 7 ms beside 3,000 incidents. The store saves at most 64 MiB at once, so it refuses an action whose lots' histories add up to more, even ending an incident or Release again. With 3,000 lots left at one place, and released again after each incident, the 70th incident there was refused.
-- Release again shows totals, and not entries. If a lot has also had a late spell or another incident, that's in its time used now, and she signs for it too. Its cause and temperature are only on the lot's own screen.
+- An action on an incident looks at every lot, and a leg looks at every incident. Warming 2,850 of 3,000 lots took a tenth of a second, and a leg took 7 ms beside 3,000 incidents. The store saves at most 64 MiB at once, so it refuses an action whose lots' histories add up to more, even ending an incident or Release again. With 3,000 lots left at one place, and released again after each incident, the 70th incident there was refused, which leaves even a newly arrived lot without its share.
 - Release again looks at every lot too. Releasing 300 of 3,000 took 40 ms, and 2,699 took 0.2 s.
+- Warnings compare each lot with every driver's incident. The server answered for a control room of 3,000 lots in under 0.1 s with 300 of those elsewhere, and in 0.4 s when they all missed each of 2,700 lots.
 - Names and places are compared ignoring case, spaces and invisible characters. Look-alike letters from other alphabets aren't caught, such as a Cyrillic е in "Dev", and nor is a name that's typed backward and turned round by an invisible mark.
 - The limit on entries is for each person, lot and day, so a history can still grow long, and a lead's decisions aren't limited at all. Each entry saves its whole lot again, and a lot with thousands takes several seconds to open.
 - A reload opens each lot afresh, so nothing is then marked as unread. The server doesn't save how far a lead has read.
 - Times are typed in the device's zone. If that's wrong, a spell can land on top of another and add no warm time. Nor can anything catch a plausible time from a wrong watch.
 - When the clocks go back, someone who ignores the form's question about the hour that comes twice may overcount by an hour. They may also undercount by nearly an hour, if they type the end from a watch that's over a minute fast, since the second time then hasn't come.
 - A leg's form doesn't ask about the hour that comes twice, and takes a typed time as the first. So a lot that left a warm place in the second can lose an hour of its share.
-- Unless it changes a share, withdrawing a leg after a release neither holds the lot nor is marked as a change, so a lead sees it only in the history.
+- Unless it changes a share, withdrawing a leg after a release neither holds the lot nor is marked as a change, even if it was the only leg. A lead sees it only in the history, and in any later Release again.
 - An admin can't release a lot, but could invite a second account of their own as a lead. Likewise, a lead could invite someone who is disabled under another name and address.
+- An invitation that the mail relay refuses for good is still listed as Invited, and only the server's log says so.
+- An admin who invites someone again, to send a new link, makes them a driver unless they choose the role again.
+- Inviting an address again can rename its person, and another can then take the old name, which their legs still show. By calling the server directly, a lead can do that to dock staff who haven't yet accepted, as well as to drivers.
 
 ## Reading the code
 - src/lot.stet is a lot and its history. src/state_rules.stet has the rules for every change, and src/access.stet says who may see and do what.
 - src/journeys.stet, src/spells.stet and src/decisions.stet add entries. src/board.stet, src/register.stet and src/sheet.stet read them.
 - src/incident.stet is an incident, src/incidents.stet changes one, and src/incident_sheet.stet reads them. src/shares.stet works out a lot's share. That's saved in the lot's own history, by src/incident_saves.stet when the incident changes, and by src/entries.stet when the journey does.
-- src/incident_releases.stet releases an incident's lots again, and site/src/release_again.stet is its dialog.
-- src/lot_meaning.stet, src/share_meaning.stet, src/sheet_meaning.stet and src/soundness.stet define what the claims mean, apart from the code that they judge. src/signature_proofs.stet and src/privacy_proofs.stet compare two replies, and src/share_proofs.stet two histories.
+- src/incident_releases.stet releases an incident's lots again, and site/src/release_again.stet is its dialog. Both ask share/staying.stet which lots stay on hold.
+- src/warnings.stet finds a lot's warnings, and share/warning.stet counts the uncounted minutes.
+- src/lot_meaning.stet, src/share_meaning.stet, src/sheet_meaning.stet, src/warning_meaning.stet and src/soundness.stet define what the claims mean, apart from the code that they judge. src/signature_proofs.stet and src/privacy_proofs.stet compare two replies, and src/share_proofs.stet two histories.
 - share/ is what both sides use, such as the counting in share/warm_time.stet.
 - site/src/ is the page, which starts in app.stet.
 

@@ -42,7 +42,9 @@ pub view OutOfDateSign(minute: Moment) {
     <div class="out-of-date" role="alert">
       <Icon name={icons.wifi_off}/>
       <p>
-        <strong>"This screen has been out of date since {clock.time_text(@heard_at, clock.now)}."</strong>
+        <strong>
+          "This screen has been out of date since {clock.time_text(@heard_at, clock.now)}."
+        </strong>
         " It can't get news from the server."
       </p>
     </div>
