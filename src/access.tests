@@ -96,6 +96,10 @@ test "a warning doesn't tell a driver of another's incident, on a truck that the
 
     _ = team.dev.send(Server.sheet.current("L-1"))
     _ = team.dev.send(Server.board.lots())
+    (first, second) = (warm(clock(6, 0), clock(6, 10)), warm(clock(6, 0), clock(6, 20)))
+    id = team.dev.send(Server.incidents.report(first, "Truck 7"))
+    _ = team.dev.send(Server.incidents.correct(id, Edit.of(first, second), "Misread"))
+    team.dev.send(Server.incidents.withdraw(id, Seen.of(second), "Another truck"))
   })
 }
 
