@@ -15,7 +15,7 @@ import ./summary { ShownLeg, Summary }
 import ./warning_meaning { has_uncounted_minutes, is_within_goods }
 import ./warnings { Lookout }
 
-// A history only grows, so `entry_count` says all that the summary was worked out from.
+// A history only grows, so `entry_count` says all that her figures were worked out from.
 pub data HeldLot {
   summary: Summary,
   entry_count: Int,

@@ -38,6 +38,7 @@ pub fn a_hidden_lot_is_like_none(
 
   key = code.upper_ascii()
   db.lots.remove(key)
+  prove access.find_lot(db, user, code) fails _
   without = outcome(() => reply_to(db, user, code, request))
   db.lots.put(key, Private(key, hidden))
   beside = outcome(() => reply_to(db, user, code, request))
