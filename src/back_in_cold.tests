@@ -3,9 +3,9 @@ import calls { Edit, Seen }
 import test_tabs { BrowserTab, css }
 import server/scenarios { wait }
 import ../share/spell { Spell }
-import ./depot { Depot }
+import ./depot { Depot, six_released }
 import ./incident_sheet
-import ./incidents { sheet_of, six_released }
+import ./incidents { sheet_of }
 import ./lot { clock, warm }
 import ./main { play }
 import ./spells

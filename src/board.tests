@@ -58,7 +58,7 @@ test "a running spell drains the allowance as she watches, through amber to red"
 test "a decided lot leaves the board after two days, and a late report brings it back" {
   play(() => {
     team = open_depot()
-    team.register("L-2")
+    team.register("L-2", "Truck 7", driver_id: team.dev_id)
     team.ines.send(Server.decisions.release(having_read(1), ""))
     wait(47h)
     expect team.ines.send(Server.board.lots()).size == 2

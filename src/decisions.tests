@@ -288,7 +288,7 @@ test "wherever she goes in between, she's asked to read just what she hasn't" wi
   set_time_limit(2m)
   play(() => {
     team = open_depot()
-    team.register("L-2")
+    team.register("L-2", "Truck 7", driver_id: team.dev_id)
     detour = each("Control room", "All lots", "Control room,L-2,All lots").split(',').list()
     (comes_before_she_leaves, returns_by_link) = (each(true, false), each(true, false))
     entry = Server.spells.record("L-1", warm(clock(7, 0), clock(7, 30)))

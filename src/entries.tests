@@ -20,7 +20,7 @@ test "a driver's 101st entry on a lot waits a day, and holds up nothing else" {
   set_time_limit(2m)
   play(() => {
     (team, brief) = (open_depot(allowance: 60), warm(clock(6, 0), clock(6, 1)))
-    team.register("L-2")
+    team.register("L-2", "Truck 7", driver_id: team.dev_id)
     report = Server.spells.record("L-1", brief)
     for _ in 0..99 { team.dev.send(report) }
     team.dev.send(Server.spells.record("L-1", warm(clock(8, 50), none)))

@@ -2,10 +2,10 @@ import calls { Edit, Seen }
 import test_tabs { css }
 import server/scenarios { wait }
 import ./decisions
-import ./depot { having_read, open_depot }
-import ./incidents { failure, move, open_rooms, release, release_all }
+import ./depot { having_read, open_depot, open_rooms }
+import ./incidents
 import ./journeys { NewLeg }
-import ./lot { clock, warm }
+import ./lot { clock, failure, warm }
 import ./main { play }
 import ./sample { as_character, load_sample }
 import ./spells
@@ -141,7 +141,7 @@ test "a lot's screen says which spells come from incidents, and who changed them
     team = open_rooms()
     team.omar.send(Server.spells.record("L-1", warm(clock(5, 0), clock(5, 5))))
     id = team.omar.send(Server.incidents.report(failure(), "Room A"))
-    release_all(team)
+    team.release_all()
     logged = Spell { ..failure(), until: clock(7, 10) }
     _ = team.ines.send(Server.incidents.correct(id, Edit.of(failure(), logged), "From the logger"))
 
@@ -174,8 +174,8 @@ test "a leg's entry has the shares that it changed, and a driver gets no link to
   play(() => {
     team = open_rooms()
     _ = team.omar.send(Server.incidents.report(warm(clock(6, 0), none), "Room A"))
-    release(team, "L-2")
-    move(team, "L-2", "Room A", clock(8, 30))
+    team.release("L-2")
+    team.move("L-2", "Room A", clock(8, 30))
 
     tab = team.dev.open_tab("/lots/L-2")
     expect tab.is_visible("Out of cold since 8:30 AM")

@@ -5,11 +5,10 @@ import server/scenarios { anonymous, kill, start, wait }
 import ../share/product { Product }
 import ../share/spell { Spell, used_minutes }
 import ./account { signed_in }
-import ./decisions
-import ./depot { Depot, having_read }
-import ./incidents { entry_counts, move, release_all, sheet_of, six_released, standings }
+import ./depot { Depot, having_read, released_rooms, six_released }
+import ./incidents { entry_counts, sheet_of, standings }
 import ./journeys { NewLeg }
-import ./lot { clock, warm }
+import ./lot { clock, trip, warm }
 import ./main { play }
 import ./people { invited }
 import ./spells
@@ -19,40 +18,6 @@ import ./incident_sheet
 
 with scenarios
 
-// Four lots, each allowed 60 minutes, have been released with 0, 30, 45 and 0 of them used.
-fn released_rooms() -> Depot {
-  team = depot.without_lots(60)
-  for code in ["L-3", "L-1", "L-2"] { register(team, code, "Room A") }
-  register(team, "L-4", "Room B")
-  team.omar.send(Server.spells.record("L-2", warm(clock(5, 0), clock(5, 30))))
-  team.omar.send(Server.spells.record("L-3", warm(clock(5, 0), clock(5, 45))))
-  release_all(team)
-  team
-}
-
-pub fn register(team: Depot, code: Str, place: Str) {
-  leg = NewLeg { place, since: clock(5, 0) }
-  _ = team.omar.send(Server.journeys.register(code, team.salmon_id, "", leg))
-}
-
-// It begins at 06:00.
-pub fn trip(minutes: Int) -> Spell {
-  warm(clock(6, 0), clock(6, minutes), cause: "Chiller tripped")
-}
-
-pub fn report(team: Depot, spell: Spell, place: Str = "Room A") -> Text {
-  team.omar.send(Server.incidents.report(spell, place))
-}
-
-pub fn correct(team: Depot, id: Str, was: Spell, now: Spell) {
-  _ = team.omar.send(Server.incidents.correct(id, Edit.of(was, now), "From the logger"))
-}
-
-fn reject(team: Depot, code: Str) {
-  reading = having_read(sheet_of(team, code).entries.size, code: code)
-  team.ines.send(Server.decisions.reject(reading, "Crushed"))
-}
-
 fn listed(team: Depot, id: Str) -> List<Text> {
   team.ines.send(Server.incident_releases.held_lots(id)).map(it => it.summary.code)
 }
@@ -60,18 +25,18 @@ fn listed(team: Depot, id: Str) -> List<Text> {
 test "the list has only lots that are back on hold, and that this incident has changed" {
   play(() => {
     team = released_rooms()
-    register(team, "L-5", "Room A")
-    (room_a, room_b) = (report(team, trip(10)), report(team, trip(10), place: "Room B"))
+    team.register("L-5", "Room A")
+    (room_a, room_b) = (team.report(trip(10)), team.report(trip(10), place: "Room B"))
     expect listed(team, room_a) == ["L-1", "L-2", "L-3"] and listed(team, room_b) == ["L-4"]
 
-    incidents.release(team, "L-2")
-    reject(team, "L-3")
+    team.release("L-2")
+    team.reject("L-3")
     expect listed(team, room_a) == ["L-1"]
 
     // It's on hold for a spell of its own, and she has already signed for its share.
     team.omar.send(Server.spells.record("L-2", warm(clock(7, 0), clock(7, 5))))
     expect listed(team, room_a) == ["L-1"]
-    correct(team, room_a, trip(10), trip(15))
+    team.correct(room_a, trip(10), trip(15))
     expect listed(team, room_a) == ["L-1", "L-2"]
     expect listed(team, "no-such") fails e and e.kind is :not_found
   })
@@ -80,15 +45,15 @@ test "the list has only lots that are back on hold, and that this incident has c
 test "a share has changed even if a leg changed it, or it has since gone or been put back" {
   play(() => {
     team = released_rooms()
-    id = report(team, trip(10))
-    for code in ["L-1", "L-2", "L-3"] { incidents.release(team, code) }
-    move(team, "L-1", "Room B", clock(5, 30))
-    move(team, "L-2", "Room B", clock(8, 0))
-    move(team, "L-4", "Room A", clock(6, 5))
+    id = team.report(trip(10))
+    for code in ["L-1", "L-2", "L-3"] { team.release(code) }
+    team.move("L-1", "Room B", clock(5, 30))
+    team.move("L-2", "Room B", clock(8, 0))
+    team.move("L-4", "Room A", clock(6, 5))
     expect listed(team, id) == ["L-1", "L-4"]
 
-    correct(team, id, trip(10), trip(20))
-    correct(team, id, trip(20), trip(10))
+    team.correct(id, trip(10), trip(20))
+    team.correct(id, trip(20), trip(10))
     expect listed(team, id) == ["L-1", "L-2", "L-3", "L-4"]
   })
 }
@@ -111,7 +76,7 @@ fn changed(code: Str) -> Stay {
 test "each lot gets an ordinary release, and nothing else gets an entry" {
   play(() => {
     team = released_rooms()
-    id = report(team, trip(10))
+    id = team.report(trip(10))
     expect entry_counts(team) == [3, 4, 4, 2]
     expect confirm(team, id, read_list(team, id), note: "Probes read 2 °C")
       == Outcome { released: ["L-1", "L-2", "L-3"] }
@@ -135,7 +100,7 @@ test "each lot gets an ordinary release, and nothing else gets an entry" {
 test "a lot that's over its allowance or still out of cold doesn't stop the rest" {
   play(() => {
     team = released_rooms()
-    id = report(team, trip(30))
+    id = team.report(trip(30))
     team.omar.send(Server.spells.record("L-1", warm(clock(8, 55), none)))
     expect confirm(team, id, read_list(team, id)) == Outcome {
       released: ["L-2"],
@@ -155,10 +120,10 @@ test "a lot that's over its allowance or still out of cold doesn't stop the rest
 test "naming other lots in the request doesn't release them" {
   play(() => {
     team = released_rooms()
-    register(team, "L-5", "Room A")
-    (id, _) = (report(team, trip(10)), report(team, trip(10), place: "Room B"))
-    incidents.release(team, "L-2")
-    reject(team, "L-3")
+    team.register("L-5", "Room A")
+    (id, _) = (team.report(trip(10)), team.report(trip(10), place: "Room B"))
+    team.release("L-2")
+    team.reject("L-3")
     var readings = Map.of(
       ["L-1", "L-2", "L-3", "L-4", "L-5"],
       code => (Text(code), Int(sheet_of(team, code).entries.size)),
@@ -176,18 +141,18 @@ test "naming other lots in the request doesn't release them" {
 test "a lot that has had any entry since she read the list isn't released" {
   play(() => {
     team = released_rooms()
-    id = report(team, trip(10))
+    id = team.report(trip(10))
     readings = read_list(team, id)
-    move(team, "L-2", "Bay 1", clock(8, 0))
-    reject(team, "L-3")
-    move(team, "L-4", "Room A", clock(6, 5))
+    team.move("L-2", "Bay 1", clock(8, 0))
+    team.reject("L-3")
+    team.move("L-4", "Room A", clock(6, 5))
     expect confirm(team, id, readings)
       == Outcome { released: ["L-1"], stayed: [changed("L-2"), changed("L-4")], decided: ["L-3"] }
     expect entry_counts(team) == [4, 5, 5, 3]
 
     // The same request can't sign for a later change, or sign twice.
     expect confirm(team, id, readings).decided == ["L-1", "L-3"]
-    correct(team, id, trip(10), trip(15))
+    team.correct(id, trip(10), trip(15))
     expect confirm(team, id, readings).stayed == [changed("L-1"), changed("L-2"), changed("L-4")]
     expect standings(team) == [:back_on_hold, :back_on_hold, :rejected, :back_on_hold]
   })
@@ -198,11 +163,8 @@ test "only a quality lead gets the list or releases it, even on a driver's own i
     (team, admin, (former, former_id)) =
       (released_rooms(), signed_in("admin"), invited("Ada", :lead))
     admin.send(Server.people.set_role(former_id, :dock))
-    move(team, "L-4", "Truck 7", clock(5, 30), driver_id: team.dev_id)
-    for id in [
-      report(team, trip(10)),
-      team.dev.send(Server.incidents.report(trip(10), "Truck 7")),
-    ] {
+    team.move("L-4", "Truck 7", clock(5, 30), driver_id: team.dev_id)
+    for id in [team.report(trip(10)), team.dev.send(Server.incidents.report(trip(10), "Truck 7"))] {
       request = Server.incident_releases.release(id, read_list(team, id), "")
       for person in [copy team.omar, copy admin, copy team.dev, copy former] {
         expect person.send(request) fails e
@@ -220,7 +182,7 @@ test "only a quality lead gets the list or releases it, even on a driver's own i
 test "if two leads and a late report race, no lot is signed twice or for a spell that nobody read" {
   play(() => {
     (team, (ada, _)) = (released_rooms(), invited("Ada", :lead))
-    id = report(team, trip(10))
+    id = team.report(trip(10))
     request = Server.incident_releases.release(id, read_list(team, id), "")
     late = Server.spells.record("L-2", warm(clock(7, 0), clock(7, 5)))
     simulate(only: [], () => {
@@ -247,7 +209,7 @@ test "through crashes and failing disks, all of the lots are released or none" {
   set_time_limit(2m)
   play(() => {
     team = released_rooms()
-    id = report(team, trip(10))
+    id = team.report(trip(10))
     request = Server.incident_releases.release(id, read_list(team, id), "")
     same_call = team.ines.with_header("idempotency-key", "release-again")
     _ = simulate(() => same_call.post_call(request))
@@ -281,7 +243,7 @@ test "she releases three lots with one note, and again after a correction" with 
   set_time_limit(2m)
   play(() => {
     team = released_rooms()
-    id = report(team, trip(10))
+    id = team.report(trip(10))
     tab = open_dialog(team, id)
     expect tab.texts(css(".release-offer h2, dialog h2"))
       == ["3 lots are back on hold", "Release 3 lots again?"]
@@ -299,7 +261,7 @@ test "she releases three lots with one note, and again after a correction" with 
     expect not tab.is_visible("Release again") and tab.count(css("dialog")) == 0
 
     tab.set_network(:ok)
-    correct(team, id, trip(10), trip(20))
+    team.correct(id, trip(10), trip(20))
     wait(15s)
     expect standings(team) == [:back_on_hold, :back_on_hold, :back_on_hold, :released]
     tab.click("Release again")
@@ -319,7 +281,7 @@ fn over_by(minutes: Int) -> Text {
 test "a lot that's over is listed as staying on hold, and is named afterwards" with test_tabs {
   play(() => {
     team = released_rooms()
-    tab = open_dialog(team, report(team, trip(30)))
+    tab = open_dialog(team, team.report(trip(30)))
     staying = "L-3 | Salmon | 45 min | 1 h 15 min | 15 min over | Stays on hold. {over_by(15)}"
     expect tab.texts(css("dialog :is(h2, .alert)"))
       == ["Release 2 lots again?", "1 lot stays on hold."]
@@ -340,7 +302,7 @@ test "a lot that's over is listed as staying on hold, and is named afterwards" w
 test "she can't confirm while the incident is running, and can once it has ended" with test_tabs {
   play(() => {
     team = released_rooms()
-    id = report(team, warm(clock(8, 50), none))
+    id = team.report(warm(clock(8, 50), none))
     tab = open_dialog(team, id)
     staying = "Stays on hold. This lot is still out of cold, so it can't be released yet."
     expect tab.is_disabled("Sign and release")
@@ -362,7 +324,7 @@ test "she can't confirm while the incident is running, and can once it has ended
 test "a false alarm's lots are released again once it's withdrawn, with no note" with test_tabs {
   play(() => {
     team = released_rooms()
-    id = report(team, trip(90))
+    id = team.report(trip(90))
     team.omar.send(Server.incidents.withdraw(id, Seen.of(trip(90)), "Faulty sensor"))
     tab = open_dialog(team, id)
     expect rows(tab) == [
@@ -379,10 +341,10 @@ test "lots that are decided, were never released or are held by another incident
     with test_tabs {
   play(() => {
     team = released_rooms()
-    register(team, "L-5", "Room A")
-    (id, _) = (report(team, trip(10)), report(team, trip(10), place: "Room B"))
-    incidents.release(team, "L-2")
-    reject(team, "L-3")
+    team.register("L-5", "Room A")
+    (id, _) = (team.report(trip(10)), team.report(trip(10), place: "Room B"))
+    team.release("L-2")
+    team.reject("L-3")
     tab = open_dialog(team, id)
     expect rows(tab) == ["L-1 | Salmon | 0 min | 10 min | 50 min left | Will be released"]
     tab.click("Sign and release")
@@ -396,7 +358,7 @@ test "lots that are decided, were never released or are held by another incident
 test "only a quality lead has the button" with test_tabs {
   play(() => {
     team = released_rooms()
-    move(team, "L-1", "Room A", clock(5, 30), driver_id: team.dev_id)
+    team.move("L-1", "Room A", clock(5, 30), driver_id: team.dev_id)
     id = team.dev.send(Server.incidents.report(trip(10), "Room A"))
     expect team.ines.open_tab("/incidents/{id}").is_visible("Release again")
     for person in [copy team.omar, signed_in("admin"), copy team.dev] {
@@ -409,15 +371,15 @@ test "only a quality lead has the button" with test_tabs {
 test "she doesn't sign for what comes behind her dialog, or overtakes her press" with test_tabs {
   play(() => {
     (team, is_after_press) = (released_rooms(), each(false, true))
-    tab = open_dialog(team, report(team, trip(10)))
+    tab = open_dialog(team, team.report(trip(10)))
     if is_after_press {
       tab.set_network(:late_request(3s))
       tab.click("Sign and release")
     }
 
     team.omar.send(Server.spells.record("L-2", warm(clock(7, 0), clock(7, 5))))
-    reject(team, "L-3")
-    move(team, "L-4", "Room A", clock(6, 5))
+    team.reject("L-3")
+    team.move("L-4", "Room A", clock(6, 5))
     wait(15s)
     if not is_after_press { tab.click("Sign and release") }
     expect told(tab) == [
@@ -442,13 +404,13 @@ test "a long list with the longest names fits a phone, and scrolls to its last l
       since: clock(5, 0),
     }))
 
-    incidents.release(team, last)
+    team.release(last)
     for number in 10..46 {
-      register(team, "M-{number}", "Room A")
-      incidents.release(team, "M-{number}")
+      team.register("M-{number}", "Room A")
+      team.release("M-{number}")
     }
 
-    tab = open_dialog(team, report(team, trip(10)))
+    tab = open_dialog(team, team.report(trip(10)))
     for (width, height) in [(1440, 900), (770, 900), (360, 740)] {
       tab.resize(width, height)
       for _ in 0..3 { tab.scroll_by(css(".held-lots"), 0.0, 20_000.0) }
@@ -472,7 +434,7 @@ const changed_otherwise = "Another spell or share on this lot has changed since 
 
 // L-1 gets a spell inside the incident's minutes, and a correction brings L-2 within its allowance.
 fn report_with_late_entries(team: Depot) -> (Text, Spell) {
-  id = report(team, trip(20))
+  id = team.report(trip(20))
   late = Spell { ..trip(10), cause: "Left by the heater, seal broken", peak: 31.0 }
   team.omar.send(Server.spells.record("L-1", late))
   shorter = Edit.of(warm(clock(5, 0), clock(5, 50)), warm(clock(5, 0), clock(5, 35)))
@@ -494,7 +456,7 @@ test "a request for a lot whose own spells have changed doesn't release it" {
     }
 
     for (code, used) in [("L-1", 20), ("L-2", 55)] {
-      incidents.release(team, code)
+      team.release(code)
       expect sheet_of(team, code).signature?.used == used
     }
   })
@@ -517,10 +479,10 @@ test "a lot whose own spells have changed is listed as staying on hold" with tes
 test "a leg is shown and doesn't hold a lot, but another incident's share does" with test_tabs {
   play(() => {
     team = six_released()
-    room_a = report(team, warm(clock(8, 40), none))
-    move(team, "L-1", "Room B", clock(8, 50))
-    move(team, "L-3", "Room C", clock(8, 50))
-    room_c = report(team, warm(clock(8, 55), clock(9, 0)), place: "Room C")
+    room_a = team.report(warm(clock(8, 40), none))
+    team.move("L-1", "Room B", clock(8, 50))
+    team.move("L-3", "Room C", clock(8, 50))
+    room_c = team.report(warm(clock(8, 55), clock(9, 0)), place: "Room C")
     team.omar.send(Server.incidents.end(room_a))
     tab = open_dialog(team, room_a)
     staying = "L-3 | Salmon | 0 min | 15 min | 45 min left | Stays on hold. {changed_otherwise} Omar added a leg: Room C · From 8:50 AM"
@@ -542,11 +504,11 @@ test "a row gives each leg that was added or withdrawn since the last release, a
     with test_tabs {
   play(() => {
     team = six_released()
-    move(team, "L-1", "Bay 1", clock(7, 0))
-    id = report(team, trip(10))
-    incidents.release(team, "L-1")
-    correct(team, id, trip(10), trip(15))
-    move(team, "L-1", "Truck 7", clock(8, 0), driver_id: team.dev_id)
+    team.move("L-1", "Bay 1", clock(7, 0))
+    id = team.report(trip(10))
+    team.release("L-1")
+    team.correct(id, trip(10), trip(15))
+    team.move("L-1", "Truck 7", clock(8, 0), driver_id: team.dev_id)
     for number in [2, 3] {
       team.ines.send(Server.journeys.withdraw_leg("L-1", number, "Wrong"))
     }

@@ -3,8 +3,9 @@ import test_tabs { css }
 import server/scenarios { TestClient }
 import ../share/spell { used_minutes }
 import ./account { signed_in }
-import ./incidents { failure, move, open_rooms }
-import ./lot { clock, warm }
+import ./depot { open_rooms }
+import ./incidents
+import ./lot { clock, failure, warm }
 import ./main { play }
 import ./people { invited }
 import ./spells
@@ -42,7 +43,7 @@ test "everyone but drivers is shown what a driver's incident doesn't cover" {
   play(() => {
     (team, spell) = (open_rooms(), warm(clock(6, 0), clock(7, 0)))
     id = team.dev.send(Server.incidents.report(spell, "Truck 7"))
-    move(team, "L-2", "Truck 7", clock(6, 45), driver_id: team.mia_id)
+    team.move("L-2", "Truck 7", clock(6, 45), driver_id: team.mia_id)
     asking = Server.incident_sheet.current(id)
     for person in [copy team.omar, copy team.ines, signed_in("admin")] {
       expect minutes(person.send(asking).lots) == ["L-2 25", "L-3 30"]
@@ -99,7 +100,7 @@ test "someone who has become a driver sees only their own lots in what they repo
     (team, (lena, lena_id)) = (open_rooms(), invited("Lena", :dock))
     id = lena.send(Server.incidents.report(failure(), "Room A"))
     signed_in("admin").send(Server.people.set_role(lena_id, :driver))
-    move(team, "L-3", "Van 2", clock(8, 0), driver_id: lena_id)
+    team.move("L-3", "Van 2", clock(8, 0), driver_id: lena_id)
     sheet = lena.send(Server.incident_sheet.current(id))
     expect minutes(sheet.lots) == ["L-3 20"] and not sheet.incident.may_amend
   })
@@ -115,7 +116,7 @@ test "an incident opens onto its history, and each lot's share, time left and st
     expect tab.is_visible("There are no incidents.")
     team.omar.send(Server.spells.record("L-3", warm(clock(5, 0), clock(5, 5))))
     id = team.omar.send(Server.incidents.report(failure(), "Room A"))
-    incidents.release_all(team)
+    team.release_all()
     logged = Spell { ..failure(), until: clock(7, 10) }
     _ = team.ines.send(Server.incidents.correct(id, Edit.of(failure(), logged), "From the logger"))
     _ = team.omar.send(Server.incidents.report(warm(clock(5, 0), none), "Room B"))
@@ -154,8 +155,8 @@ test "the longest place and cause fit each screen that shows an incident, at any
   set_time_limit(5m)
   play(() => {
     (team, place) = (open_rooms(), "W".repeat(60))
-    move(team, "L-2", place, clock(7, 0), driver_id: team.dev_id)
-    move(team, "L-4", place, clock(7, 0))
+    team.move("L-2", place, clock(7, 0), driver_id: team.dev_id)
+    team.move("L-4", place, clock(7, 0))
     id = team.dev.send(
       Server.incidents.report(warm(clock(8, 0), none, cause: "W".repeat(200)), place)
     )

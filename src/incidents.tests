@@ -8,10 +8,10 @@ import ../share/standing { Standing }
 import ./account { signed_in }
 import ./board
 import ./decisions
-import ./depot { Depot, having_read }
+import ./depot { Depot, having_read, open_rooms }
 import ./incident_sheet
 import ./journeys { NewLeg }
-import ./lot { clock, warm }
+import ./lot { clock, failure, warm }
 import ./main { play }
 import ./people { invited }
 import ./sheet { Sheet }
@@ -20,59 +20,7 @@ with scenarios
 
 const codes: List<Text> = ["L-1", "L-2", "L-3", "L-4"]
 
-// Four lots, each allowed 60 minutes, move between Room A and Truck 7.
-pub fn open_rooms() -> Depot {
-  team = depot.without_lots(60)
-  for (code, place, driver_id) in [
-    ("L-1", "Room A", none),
-    ("L-2", "Room A", none),
-    ("L-3", "Truck 7", some(copy team.dev_id)),
-    ("L-4", "Truck 7", none),
-  ] {
-    leg = NewLeg { place, since: clock(5, 0), driver_id }
-    _ = team.omar.send(Server.journeys.register(code, team.salmon_id, "", leg))
-  }
-
-  move(team, "L-2", "Truck 7", clock(6, 20), driver_id: team.dev_id)
-  move(team, "L-3", "room a", clock(6, 30))
-  team
-}
-
-// Six lots, each allowed 60 minutes, have been released. L-1 to L-3 are in Room A, and L-2 has used
-// 50 minutes. L-4 to L-6 are on Truck 7, with Dev, with Mia and with no driver named.
-pub fn six_released() -> Depot {
-  team = depot.without_lots(60)
-  for (code, place, driver_id) in [
-    ("L-1", "Room A", none),
-    ("L-2", "Room A", none),
-    ("L-3", "Room A", none),
-    ("L-4", "Truck 7", some(copy team.dev_id)),
-    ("L-5", "Truck 7", some(copy team.mia_id)),
-    ("L-6", "Truck 7", none),
-  ] {
-    leg = NewLeg { place, since: clock(5, 0), driver_id }
-    _ = team.omar.send(Server.journeys.register(code, team.salmon_id, "", leg))
-  }
-
-  team.omar.send(Server.spells.record("L-2", warm(clock(5, 0), clock(5, 50))))
-  for number in 1..=6 { release(team, "L-{number}") }
-  team
-}
-
-pub fn move(team: Depot, code: Str, place: Str, since: Moment, driver_id: Text? = none) {
-  team.omar.send(Server.journeys.add_leg(code, NewLeg { place, since, driver_id }))
-}
-
 pub fn sheet_of(team: Depot, code: Str) -> Sheet { team.ines.send(Server.sheet.current(code)) }
-
-pub fn release(team: Depot, code: Str) {
-  reading = having_read(sheet_of(team, code).entries.size, code: code)
-  team.ines.send(Server.decisions.release(reading, ""))
-}
-
-pub fn release_all(team: Depot) {
-  for code in codes { release(team, code) }
-}
 
 pub fn used(team: Depot) -> List<Int> {
   now = team.ines.send(Server.board.time())
@@ -93,13 +41,11 @@ fn marked_entries(team: Depot) -> List<Int> {
   codes.map(code => sheet_of(team, code).entries.count(it => it.is_unsigned))
 }
 
-pub fn failure() -> Spell { warm(clock(6, 0), clock(6, 50), cause: "Chiller failed") }
-
 test "one report warms each lot that was there, and holds just those" {
   play(() => {
     team = open_rooms()
     team.omar.send(Server.spells.record("L-1", warm(clock(6, 40), clock(7, 0))))
-    release_all(team)
+    team.release_all()
     _ = team.omar.send(Server.incidents.report(failure(), "Room A"))
     expect used(team) == [60, 20, 20, 0]
     expect standings(team) == [:back_on_hold, :back_on_hold, :back_on_hold, :released]
@@ -107,7 +53,7 @@ test "one report warms each lot that was there, and holds just those" {
 
     signed = team.ines.send(Server.sheet.as_signed("L-1", 3))
     expect signed.signature?.used == 20 and used_minutes(signed.summary.spells, clock(9, 0)) == 20
-    release(team, "L-1")
+    team.release("L-1")
     expect sheet_of(team, "L-1").entries.last()?.what is some(:decided(it)) and it.used == 60
   })
 }
@@ -116,12 +62,12 @@ test "a correction or a withdrawal reaches just the lots whose shares it changes
   play(() => {
     team = open_rooms()
     id = team.omar.send(Server.incidents.report(failure(), "Room A"))
-    release_all(team)
+    team.release_all()
     logged = Spell { ..failure(), until: clock(7, 10) }
     _ = team.ines.send(Server.incidents.correct(id, Edit.of(failure(), logged), "From the logger"))
     expect used(team) == [70, 20, 40, 0] and entry_counts(team) == [4, 4, 5, 2]
     expect standings(team) == [:back_on_hold, :released, :back_on_hold, :released]
-    expect release(team, "L-1") fails e and e.message.contains("10 min over its allowance")
+    expect team.release("L-1") fails e and e.message.contains("10 min over its allowance")
 
     // A share has no number, so the calls for one lot can't reach it.
     for number in [0, 1] {
@@ -162,17 +108,17 @@ test "a lot is out of cold while it's at a running incident's place" {
     id = team.omar.send(Server.incidents.report(warm(clock(8, 30), none), "Room A"))
     expect used(team) == [30, 0, 30, 0]
     for code in ["L-1", "L-3"] {
-      expect release(team, code) fails e and e.message.contains("still out of cold")
+      expect team.release(code) fails e and e.message.contains("still out of cold")
     }
 
     expect team.omar.send(Server.spells.end("L-1", 1)) fails e and e.kind is :not_found
-    move(team, "L-3", "Room B", clock(8, 45))
-    release(team, "L-3")
+    team.move("L-3", "Room B", clock(8, 45))
+    team.release("L-3")
     wait(10m)
     team.omar.send(Server.incidents.end(id))
     wait(5m)
     expect used(team) == [40, 0, 15, 0] and entry_counts(team) == [3, 2, 5, 1]
-    release(team, "L-1")
+    team.release("L-1")
     expect standings(team) == [:released, :undecided, :released, :undecided]
   })
 }
@@ -181,22 +127,22 @@ test "shares follow a lot's registration and its legs" {
   play(() => {
     team = open_rooms()
     _ = team.omar.send(Server.incidents.report(failure(), "Room A"))
-    release_all(team)
+    team.release_all()
     leg = NewLeg { place: "Room A", since: clock(6, 10) }
     _ = team.omar.send(Server.journeys.register("L-5", team.salmon_id, "", leg))
-    move(team, "L-4", "Room A", clock(6, 45))
+    team.move("L-4", "Room A", clock(6, 45))
     team.omar.send(Server.journeys.withdraw_leg("L-2", 2, "It stayed"))
-    move(team, "L-1", "Room B", clock(8, 0))
+    team.move("L-1", "Room B", clock(8, 0))
     expect used(team) == [50, 50, 20, 5, 40] and marked_entries(team) == [0, 1, 0, 1]
     expect standings(team) == [:released, :back_on_hold, :released, :back_on_hold]
 
-    move(team, "L-1", "Bay 2", clock(6, 10))
+    team.move("L-1", "Bay 2", clock(6, 10))
     expect used(team)[0] == 10 and standings(team)[0] is :back_on_hold
-    move(team, "L-1", "Room A", clock(6, 40))
+    team.move("L-1", "Room A", clock(6, 40))
     expect used(team)[0] == 20
 
     // It's the same minutes, though they're now on two legs.
-    move(team, "L-3", "ROOM A", clock(6, 40))
+    team.move("L-3", "ROOM A", clock(6, 40))
     expect standings(team)[2] is :released
   })
 }
@@ -258,7 +204,7 @@ test "a share stops a signature that hasn't seen it, and an incident may come be
     team.ines.send(Server.decisions.release(having_read(2, code: "L-2"), ""))
 
     _ = team.omar.send(Server.incidents.report(warm(clock(7, 0), clock(7, 25)), "Room Z"))
-    move(team, "L-4", "ROOMZ", clock(7, 10))
+    team.move("L-4", "ROOMZ", clock(7, 10))
     expect used(team) == [10, 0, 0, 15]
   })
 }
@@ -331,7 +277,7 @@ test "each action counts once on a lot, however many shares it changes" {
     team = open_rooms()
     report = Server.incidents.report(failure(), "Room B")
     for _ in 0..3 { _ = team.omar.send(report) }
-    move(team, "L-1", "Room B", clock(6, 0))
+    team.move("L-1", "Room B", clock(6, 0))
     for _ in 0..98 { _ = team.omar.send(report) }
     expect team.omar.send(report) fails e and e.message.contains("100 entries on L-1")
   })
@@ -380,7 +326,7 @@ pub fn fill_in_incident(tab: BrowserTab, place: Str, from: Str, until: Str?) {
 test "the form lists the lots that an incident would warm, and saves it once" with test_tabs {
   play(() => {
     team = open_rooms()
-    release(team, "L-2")
+    team.release("L-2")
     expect not signed_in("admin").open_tab("/incidents").is_visible("Report an incident")
     tab = team.omar.open_tab("/incidents")
     fill_in_incident(tab, "Room A", "06:00", "06:50")

@@ -17,7 +17,8 @@ test "two lots can't share a code, whatever its case" {
     team = open_depot()
     leg = NewLeg { place: "Bay 1", since: clock(8, 0) }
     expect team.omar.send(Server.journeys.register("l-2", team.salmon_id, "", leg)) == "L-2"
-    expect team.register("l-1") fails e and e.message == "L-1 is already registered."
+    expect team.register("l-1", "Truck 7", driver_id: team.dev_id) fails e
+      and e.message == "L-1 is already registered."
   })
 }
 
@@ -25,7 +26,7 @@ test "a code in any case reaches the one lot, through every call and at every ad
     with test_tabs {
   play(() => {
     (team, code) = (open_depot(), each("sal-9x", "Sal-9X", "SAL-9X"))
-    team.register("sAl-9x")
+    team.register("sAl-9x", "Truck 7", driver_id: team.dev_id)
     (running, ended) = (warm(clock(8, 30), none), warm(clock(8, 30), clock(9, 0)))
     shorter = warm(clock(8, 40), clock(9, 0))
     team.dev.send(Server.spells.record(code, running))

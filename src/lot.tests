@@ -9,6 +9,13 @@ pub fn warm(from: Moment, until: Moment?, cause: Text = "On the bay") -> Spell {
   Spell { from, until, cause }
 }
 
+pub fn failure() -> Spell { warm(clock(6, 0), clock(6, 50), cause: "Chiller failed") }
+
+// It begins at 06:00.
+pub fn trip(minutes: Int) -> Spell {
+  warm(clock(6, 0), clock(6, minutes), cause: "Chiller tripped")
+}
+
 pub fn entry_by(name: Str, role: Role, event: Event) -> Entry {
   Entry { at: clock(9, 0), author: Person { id: name, name }, role, event }
 }

@@ -2,10 +2,8 @@
 import test_server
 import test_tabs { BrowserTab, becomes_true, css }
 import server/scenarios { kill, start, wait }
-import ./depot { Depot }
-import ./incident_releases { report, trip }
-import ./incidents { six_released }
-import ./lot { clock, warm }
+import ./depot { Depot, six_released }
+import ./lot { clock, trip, warm }
 import ./main { play }
 
 with scenarios, test_tabs
@@ -33,7 +31,7 @@ test "a screen that's offline says since when, whatever is dismissed, until it h
 
     tab = team.ines.open_tab(address)
     tab.set_network(:offline)
-    _ = report(team, trip(20))
+    _ = team.report(trip(20))
     wait(115s)
     expect signs(tab) == since("9:00 AM")
     dismiss_all(tab)
@@ -144,7 +142,7 @@ fn is_like_a_new_tab(team: Depot, tab: BrowserTab) -> Bool {
 // Two minutes on, the screen either has the sign or is up to date. It is once the sign has gone.
 fn is_honest(team: Depot, tab: BrowserTab, outage: Outage) -> Bool {
   begin(tab, outage)
-  if outage is not :server_down { _ = report(team, trip(20)) }
+  if outage is not :server_down { _ = team.report(trip(20)) }
   wait(1m)
   dismiss_all(tab)
   wait(1m)
@@ -164,7 +162,7 @@ test "however the control room loses the server, it doesn't look live" {
   set_time_limit(5m)
   play(() => {
     team = six_released()
-    _ = report(team, warm(clock(8, 50), none), place: "Truck 7")
+    _ = team.report(warm(clock(8, 50), none), place: "Truck 7")
     tab = team.ines.open_tab("/")
     wait(each(5s, 50s))
     expect is_honest(team, tab, Outage.all[each(0..Outage.all.size)])
@@ -175,7 +173,7 @@ test "nor does any other screen" {
   set_time_limit(5m)
   play(() => {
     team = six_released()
-    id = report(team, trip(5))
+    id = team.report(trip(5))
     addresses: List<Text> = [
       "/lots",
       "/lots/L-1",

@@ -1,9 +1,10 @@
 import calls { Seen }
 import test_tabs { css }
 import server/scenarios { TestClient }
-import ./incidents { failure, move, open_rooms, sheet_of }
+import ./depot { open_rooms }
+import ./incidents { sheet_of }
 import ./journeys
-import ./lot { clock }
+import ./lot { clock, failure }
 import ./main { play }
 
 with scenarios
@@ -15,8 +16,8 @@ fn offered(person: TestClient, typed: Str = "") -> List<Text> {
 test "each place is suggested once, and to a driver only from what they can see" {
   play(() => {
     team = open_rooms()
-    move(team, "L-1", "Bay 2", clock(8, 0))
-    move(team, "L-4", "Rom A", clock(8, 0))
+    team.move("L-1", "Bay 2", clock(8, 0))
+    team.move("L-4", "Rom A", clock(8, 0))
     team.omar.send(Server.journeys.withdraw_leg("L-4", 2, "Misspelled"))
     _ = team.omar.send(Server.incidents.report(failure(), "Room Z"))
     _ = team.dev.send(Server.incidents.report(failure(), "Van 9"))

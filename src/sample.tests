@@ -3,10 +3,10 @@ import server/scenarios { TestClient, anonymous, as_user }
 import ./account { signed_in }
 import ./depot { open_depot }
 import ./incident_sheet
-import ./incidents { failure }
+import ./incidents
 import ./main { play }
 import ./people { invited }
-import ./lot
+import ./lot { failure }
 import ./sheet
 
 pub fn load_sample() { signed_in("admin").send(Server.sample.load("a-password")) }

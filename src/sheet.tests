@@ -70,7 +70,7 @@ test "a lot keeps the allowance that it was registered with" {
     var longer = copy goods.salmon
     longer.allowance = 600
     _ = team.ines.send(Server.goods.update(team.salmon_id, Edit.of(goods.salmon, longer)))
-    team.register("L-2")
+    team.register("L-2", "Truck 7", driver_id: team.dev_id)
     expect read_sheet(team.ines).summary.product.allowance == 120
     expect team.ines.send(Server.sheet.current("L-2")).summary.product.allowance == 600
   })
@@ -83,7 +83,7 @@ test "a lot gets the allowance of the goods that were chosen" {
     (cod.name, cod.allowance) = ("Cod", 600)
     cod_id = team.ines.send(Server.goods.add(cod))
     _ = team.omar.send(Server.journeys.register("L-2", cod_id, "", leg))
-    team.register("L-3")
+    team.register("L-3", "Truck 7", driver_id: team.dev_id)
     expect team.ines.send(Server.sheet.current("L-2")).summary.product == cod
     expect team.ines.send(Server.sheet.current("L-3")).summary.product == goods.salmon
   })

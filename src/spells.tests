@@ -62,7 +62,7 @@ test "a driver can't undo someone else's correction, even once it has been put b
 test "a driver can end a spell that someone else corrected, and correct one that they only ended" {
   play(() => {
     (team, running) = (open_depot(allowance: 60), warm(clock(8, 30), none))
-    team.register("L-2")
+    team.register("L-2", "Truck 7", driver_id: team.dev_id)
     for code in ["L-1", "L-2"] { team.dev.send(Server.spells.record(code, running)) }
 
     earlier = Edit.of(running, warm(clock(8, 20), none))

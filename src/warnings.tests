@@ -3,13 +3,11 @@ import test_tabs { BrowserTab, becomes_true, css }
 import server/scenarios { TestClient, wait }
 import ../share/product { Product }
 import ./account { signed_in }
-import ./depot { Depot }
+import ./depot { Depot, six_released }
 import ./goods { salmon }
-import ./incident_releases {
-  confirm, correct, open_dialog, read_list, register, report, rows, told, trip,
-}
-import ./incidents { move, sheet_of, six_released, used }
-import ./lot { clock, warm }
+import ./incident_releases { confirm, open_dialog, read_list, rows, told }
+import ./incidents { sheet_of, used }
+import ./lot { clock, trip, warm }
 import ./main { play }
 import ./spells
 
@@ -72,7 +70,7 @@ test "a driver's correction behind Release again keeps the other lots on that tr
   play(() => {
     (team, longer) = (six_released(), warm(clock(6, 0), clock(7, 30)))
     devs = team.dev.send(Server.incidents.report(trip(10), "Truck 7"))
-    omars = report(team, trip(10), place: "Truck 7")
+    omars = team.report(trip(10), place: "Truck 7")
     expect used(team) == [0, 50, 0, 10, 10, 10] and warned_cards(team.ines).is_empty()
     tab = open_dialog(team, omars)
     _ = team.dev.send(Server.incidents.correct(devs, Edit.of(trip(10), longer), "Misread"))
@@ -91,7 +89,7 @@ test "a driver's correction behind Release again keeps the other lots on that tr
       and rows(tab)[1]
         == "L-5 | Salmon | 0 min | 10 min | 50 min left | Stays on hold. {warning} It has to be signed on its own screen."
 
-    correct(team, omars, trip(10), longer)
+    team.correct(omars, trip(10), longer)
     expect warned_cards(team.ines).is_empty() and used(team) == [0, 50, 0, 90, 90, 90]
   })
 }
@@ -99,10 +97,10 @@ test "a driver's correction behind Release again keeps the other lots on that tr
 test "a lot that was listed as staying on hold does, even if its warning goes behind the dialog" {
   play(() => {
     team = six_released()
-    move(team, "L-1", "Truck 7", clock(5, 30))
-    move(team, "L-1", "Room A", clock(6, 10))
+    team.move("L-1", "Truck 7", clock(5, 30))
+    team.move("L-1", "Room A", clock(6, 10))
     devs = team.dev.send(Server.incidents.report(trip(10), "Truck 7"))
-    tab = open_dialog(team, report(team, warm(clock(7, 0), clock(7, 5))))
+    tab = open_dialog(team, team.report(warm(clock(7, 0), clock(7, 5))))
     team.dev.send(Server.incidents.withdraw(devs, Seen.of(trip(10)), "Another truck"))
     wait(5s)
     expect tab.is_visible("Release 2 lots again?")
@@ -118,7 +116,7 @@ test "a minute that two incidents miss is warned of once, and a running one keep
   set_time_limit(2m)
   play(() => {
     team = six_released()
-    move(team, "L-5", "Room A", clock(8, 45))
+    team.move("L-5", "Room A", clock(8, 45))
     team.omar.send(Server.spells.record("L-6", warm(clock(6, 0), clock(6, 30))))
     _ = team.dev.send(Server.incidents.report(trip(10), "Truck 7"))
     _ = team.dev.send(Server.incidents.report(warm(clock(8, 40), none), "truck7"))
@@ -139,7 +137,7 @@ test "a lot stays on hold while a driver's incident is running there, with no mi
   play(() => {
     (team, running) = (six_released(), warm(clock(8, 40), none))
     _ = team.dev.send(Server.incidents.report(running, "Room A"))
-    id = report(team, running)
+    id = team.report(running)
     team.omar.send(Server.incidents.end(id))
     expect confirm(team, id, read_list(team, id)).stayed[0].why
       == "A driver's incident is still running where this lot is. It has to be signed on its own screen."
@@ -162,7 +160,7 @@ fn change_salmon(team: Depot, name: Str, allowance: Int) {
 fn with_mistyped_lot() -> Depot {
   team = six_released()
   change_salmon(team, "Salmon", 600)
-  register(team, "L-7", "Room B")
+  team.register("L-7", "Room B")
   change_salmon(team, "Salmon", 60)
   team
 }
@@ -171,7 +169,7 @@ test "a lot that's allowed more than its goods shows both figures to all but dri
   set_time_limit(2m)
   play(() => {
     team = with_mistyped_lot()
-    move(team, "L-7", "Truck 7", clock(8, 0), driver_id: team.dev_id)
+    team.move("L-7", "Truck 7", clock(8, 0), driver_id: team.dev_id)
     for person in [copy team.ines, copy team.omar, signed_in("admin")] {
       expect warned_cards(person) == ["L-7", generous]
       expect warnings_in(person.open_tab("/lots/L-7"), "main") == [generous]
@@ -199,14 +197,14 @@ test "Release again leaves a lot on hold once it has used more than its goods no
   set_time_limit(2m)
   play(() => {
     (team, hour) = (with_mistyped_lot(), warm(clock(5, 0), clock(6, 0)))
-    incidents.release(team, "L-7")
-    id = report(team, hour, place: "Room B")
+    team.release("L-7")
+    id = team.report(hour, place: "Room B")
     tab = open_dialog(team, id)
     expect rows(tab) == ["L-7 | Salmon | 0 min | 1 h | 9 h left | Will be released {generous}"]
     tab.click("Sign and release")
     expect sheet_of(team, "L-7").signature?.used == 60
 
-    correct(team, id, hour, warm(clock(5, 0), clock(8, 10)))
+    team.correct(id, hour, warm(clock(5, 0), clock(8, 10)))
     why = "This lot is allowed 10 h, but has used more than the 1 h that its goods now allow. It has to be signed on its own screen."
     expect confirm(team, id, read_list(team, id)).stayed.map(it => (it.code, it.why))
       == [("L-7", why)]
