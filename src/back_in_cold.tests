@@ -3,9 +3,9 @@ import calls { Edit, Seen }
 import test_tabs { BrowserTab, css }
 import server/scenarios { wait }
 import ../share/spell { Spell }
-import ./depot { Depot, six_released }
+import ./depot { Depot, sheet_of, six_released }
 import ./incident_sheet
-import ./incidents { sheet_of }
+import ./incidents
 import ./lot { clock, warm }
 import ./main { play }
 import ./spells
@@ -42,14 +42,14 @@ fn Scene.noun(self) -> Text {
 // The causes of what's still running.
 fn Scene.running(self) -> List<Text> {
   if @incident_id is none {
-    spells = sheet_of(@team, "L-1").summary.spells
+    spells = sheet_of(@team.ines, "L-1").summary.spells
     return spells.filter(spell => spell.until is none).map(spell => Text(spell.cause))
   }
 
   @team.ines.send(Server.incident_sheet.running()).map(it => Text(it.spell.cause))
 }
 
-fn Scene.entry_count(self) -> Int { sheet_of(@team, "L-1").entries.size }
+fn Scene.entry_count(self) -> Int { sheet_of(@team.ines, "L-1").entries.size }
 
 // What Ines does to the first of the two.
 type Interference = end | withdraw | end_and_restart | correct

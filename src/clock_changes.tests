@@ -4,10 +4,9 @@ import test_tabs { BrowserTab, css, open_blank_tab }
 import time
 import server/scenarios { move_clock }
 import ./account { sign_in_by_form }
-import ./depot { open_depot }
+import ./depot { open_depot, sheet_of }
 import ./lot { clock, warm }
 import ./main { play }
-import ./sheet { read_sheet }
 import ./spells
 
 with scenarios, test_tabs
@@ -70,7 +69,7 @@ test "the person can say which of the two times they meant" {
       tab.click("Record")
     }
 
-    expect read_sheet(team.ines).summary.spells == [
+    expect sheet_of(team.ines, "L-1").summary.spells == [
       warm(utc("2026-10-25T00:10"), utc("2026-10-25T00:20")),
       warm(utc("2026-10-25T01:10"), utc("2026-10-25T01:20")),
     ]
@@ -85,12 +84,13 @@ test "a correction doesn't lose the hour that came twice" {
     tab.click("Correct spell 1")
     tab.type("What happened", "In the yard")
     save_correction(tab)
-    expect read_sheet(team.ines).summary.spells == [warm(from, until, cause: "In the yard")]
+    expect sheet_of(team.ines, "L-1").summary.spells == [warm(from, until, cause: "In the yard")]
 
     tab.click("Correct spell 1")
     tab.type("Back in cold at", "2026-10-25T01:55")
     save_correction(tab)
-    expect read_sheet(team.ines).summary.spells == [warm(from, until + 5m, cause: "In the yard")]
+    expect sheet_of(team.ines, "L-1").summary.spells
+      == [warm(from, until + 5m, cause: "In the yard")]
   })
 }
 
@@ -132,7 +132,7 @@ test "a spell that's started in the second of those hours starts then" {
     tab.click("Out of cold now")
     tab.type("What happened", "On the bay")
     tab.click("Record")
-    expect read_sheet(team.ines).summary.spells == [warm(utc("2027-10-31T01:30"), none)]
+    expect sheet_of(team.ines, "L-1").summary.spells == [warm(utc("2027-10-31T01:30"), none)]
   })
 }
 
@@ -143,7 +143,7 @@ test "a time that the clocks skipped is refused, since it's from a watch that's 
     (from, until) = each(("01:30", "02:40"), ("00:30", "01:40"))
     type_report(tab, "2026-03-29T{from}", "2026-03-29T{until}")
     tab.click("Record")
-    expect read_sheet(team.ines).spells.is_empty()
+    expect sheet_of(team.ines, "L-1").spells.is_empty()
     expect tab.has_text(css("dialog"), "The clocks skipped that time.")
 
     tab.type("Out of cold from", "2026-03-29T02:30")
@@ -170,7 +170,7 @@ test "a time that's typed a key at a time is read in the same way" {
 
     tab.type("What happened", "On the bay")
     tab.click("Record")
-    expect read_sheet(team.ines).summary.spells
+    expect sheet_of(team.ines, "L-1").summary.spells
       == [warm(utc("2026-10-24T23:40"), utc("2026-10-25T01:10"))]
   })
 }

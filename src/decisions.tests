@@ -1,13 +1,13 @@
 import test_tabs { css }
 import server/scenarios { becomes_true, wait }
 import ./account { signed_in }
-import ./depot { having_read, open_depot }
+import ./depot { having_read, open_depot, sheet_of }
 import ./journeys { NewLeg }
 import ./lot { clock, warm }
 import ./main { play }
 import ./people { invited }
 import ./sample { as_character, load_sample }
-import ./sheet { read_sheet }
+import ./sheet
 import ./spells { fill_in_report }
 
 with scenarios
@@ -116,7 +116,7 @@ test "she can't sign for an entry that came behind her dialog, however often she
     wait(15s)
     for _ in 0..3 { tab.click("Sign and release") }
     expect tab.has_text(css("dialog"), "changed while you were reading")
-    expect read_sheet(team.ines).signature is none
+    expect sheet_of(team.ines, "L-1").signature is none
 
     tab.click("Cancel")
     expect tab.texts(css(".unread strong")) == ["Dev recorded spell 1"]
@@ -133,7 +133,7 @@ test "a release that a report overtakes on the network is refused" with test_tab
     team.dev.send(Server.spells.record("L-1", warm(clock(6, 0), clock(6, 5))))
     wait(15s)
     expect tab.has_text(css("dialog"), "changed while you were reading")
-    expect read_sheet(team.ines).signature is none
+    expect sheet_of(team.ines, "L-1").signature is none
   })
 }
 
@@ -198,7 +198,7 @@ test "she can't sign for a save of her own that lands behind her dialog" with te
     tab.type("Reason", "It's still out")
     wait(15s)
     tab.click("Sign and reject")
-    expect read_sheet(team.ines).signature is none
+    expect sheet_of(team.ines, "L-1").signature is none
     expect tab.has_text(css("dialog"), "changed while you were reading")
   })
 }
@@ -265,7 +265,7 @@ test "no entry from elsewhere is signed for unread, whoever makes it and wheneve
       expect arrival is :before_her_dialog and tab.count(css(".unread strong")) == 1
     }
 
-    expect read_sheet(team.ines).signature is none
+    expect sheet_of(team.ines, "L-1").signature is none
   })
 }
 
@@ -317,7 +317,7 @@ test "wherever she goes in between, she's asked to read just what she hasn't" wi
     expect tab.is_disabled("Release") and tab.is_disabled("Reject")
     expect tab.texts(css(".unread strong")) == ["Dev recorded spell 3"]
     for label in ["I've read this", "Release", "Sign and release"] { tab.click(label) }
-    expect read_sheet(team.ines).signature?.entries_seen == 4
+    expect sheet_of(team.ines, "L-1").signature?.entries_seen == 4
   })
 }
 
@@ -333,7 +333,7 @@ test "a lot's address in small letters opens the same lot, with the same bookmar
     expect tab.is_disabled("Release")
       and tab.texts(css(".unread strong")) == ["Dev recorded spell 1"]
     for label in ["I've read this", "Release", "Sign and release"] { tab.click(label) }
-    expect read_sheet(team.ines).summary.standing is :released
+    expect sheet_of(team.ines, "L-1").summary.standing is :released
 
     (hidden, missing) = (team.mia.open_tab("/lots/l-1"), team.mia.open_tab("/lots/no-such"))
     expect hidden.is_visible("There's no such lot among those that you can see.")

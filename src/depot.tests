@@ -3,14 +3,17 @@ import calls { Edit, Seen }
 import extra/data_table { Query }
 import server/scenarios { TestClient }
 import ../share/product { Allowance, Product }
-import ../share/spell { Spell }
+import ../share/spell { Spell, used_minutes }
+import ../share/standing { Standing }
+import ./board
 import ./decisions { Reading }
 import ./goods { salmon }
-import ./incidents { sheet_of }
+import ./incidents
 import ./journeys { NewLeg }
 import ./lot { clock, warm }
 import ./people { invited }
 import ./register
+import ./sheet { Sheet }
 import ./spells
 
 // Ines is the quality lead, Omar works on the dock, and Dev and Mia drive.
@@ -104,7 +107,7 @@ pub fn having_read(entry_count: Int, code: Str = "L-1") -> Seen<Reading> {
 }
 
 fn Depot.having_read_all(self, code: Str) -> Seen<Reading> {
-  having_read(sheet_of(self, code).entries.size, code: code)
+  having_read(sheet_of(@ines, code).entries.size, code: code)
 }
 
 pub fn Depot.release(self, code: Str) {
@@ -121,9 +124,24 @@ pub fn Depot.reject(self, code: Str) {
 
 // ## What the server says
 
+pub fn sheet_of(reader: TestClient, code: Str) -> Sheet { reader.send(Server.sheet.current(code)) }
+
 // Every lot's code, in order.
 pub fn Depot.codes(self) -> List<Text> {
   found = @ines.send(Server.register.page(Query { sort: "code" }))
   expect found.rows.size == found.total
   found.rows.map(line => line.code)
 }
+
+pub fn Depot.sheets(self) -> List<Sheet> { @codes().map(code => sheet_of(@ines, code)) }
+
+// The minutes that each lot has used by now. Its card and its own screen have to agree.
+pub fn Depot.used(self) -> List<Int> {
+  now = @ines.send(Server.board.time())
+  cards = @ines.send(Server.board.lots()).sorted_by(card => card.code)
+  expect cards.map(card => card.spells) == @sheets().map(shown => shown.summary.spells)
+  cards.map(card => used_minutes(card.spells, now))
+}
+
+pub fn Depot.standings(self) -> List<Standing> { @sheets().map(shown => shown.summary.standing) }
+pub fn Depot.entry_counts(self) -> List<Int> { @sheets().map(shown => shown.entries.size) }

@@ -2,10 +2,9 @@
 import test_tabs { css }
 import server/scenarios { wait }
 import ../site/src/clock { DeviceClock }
-import ./depot { open_depot }
+import ./depot { open_depot, sheet_of }
 import ./lot { warm }
 import ./main { play }
-import ./sheet { read_sheet }
 import ./spells
 
 with scenarios, test_tabs, DeviceClock = WrongClock {}
@@ -33,7 +32,7 @@ test "spells are timed by the server's clock, whether the device's is slow or fa
     tab.type("Out of cold from", "2027-03-01T08:30")
     tab.type("What happened", "On the bay")
     tab.click("Record")
-    expect read_sheet(team.ines).summary.spells
+    expect sheet_of(team.ines, "L-1").summary.spells
       == [warm(lot.clock(9, 0), lot.clock(9, 7)), warm(lot.clock(8, 30), lot.clock(9, 7))]
   })
 }

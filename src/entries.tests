@@ -3,11 +3,10 @@ import test_tabs
 import server/scenarios { move_clock }
 import ./board
 import ./decisions
-import ./depot { having_read, open_depot }
+import ./depot { having_read, open_depot, sheet_of }
 import ./journeys { NewLeg }
 import ./lot { clock, warm }
 import ./main { play }
-import ./sheet { minutes_used, read_sheet }
 import ./spells { fill_in_report }
 
 with scenarios
@@ -31,7 +30,7 @@ test "a driver's 101st entry on a lot waits a day, and holds up nothing else" {
       and is_over_the_limit(e)
     expect team.dev.send(Server.spells.withdraw("L-1", 1, Seen.of(brief), "Twice")) fails e
       and is_over_the_limit(e)
-    history = read_sheet(team.ines).entries
+    history = sheet_of(team.ines, "L-1").entries
     expect history.size == 101
 
     team.dev.send(Server.spells.end("L-1", 100))
@@ -59,7 +58,7 @@ test "a lead who has made 100 entries on a lot can't move it, but can decide on 
       and is_over_the_limit(e)
 
     ines.send(Server.decisions.release(having_read(101), ""))
-    expect read_sheet(ines).signature?.used == 1
+    expect sheet_of(ines, "L-1").signature?.used == 1
     ines.send(Server.decisions.reject(having_read(102), "Recalled"))
   })
 }
@@ -67,17 +66,17 @@ test "a lead who has made 100 entries on a lot can't move it, but can decide on 
 test "registering counts, and the form says that nothing was saved" with test_tabs {
   set_time_limit(2m)
   play(() => {
-    omar = copy open_depot().omar
+    team = open_depot()
     for _ in 0..99 {
-      omar.send(Server.spells.record("L-1", warm(clock(6, 0), clock(6, 1))))
+      team.omar.send(Server.spells.record("L-1", warm(clock(6, 0), clock(6, 1))))
     }
 
-    tab = omar.open_tab("/lots/L-1")
+    tab = team.omar.open_tab("/lots/L-1")
     fill_in_report(tab, "07:00", "07:30")
     tab.click("Record")
     expect tab.is_visible(
       "Nothing was saved. You've made 100 entries on this lot in 24 hours. Ask a colleague to enter this one."
     )
-    expect minutes_used(omar) == 1
+    expect team.used() == [1]
   })
 }

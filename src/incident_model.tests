@@ -7,10 +7,10 @@ import ../share/spell { Spell, used_minutes }
 import ../share/standing { Standing }
 import ./board
 import ./decisions
-import ./depot { Depot, having_read }
+import ./depot { Depot, having_read, sheet_of }
 import ./goods { salmon }
 import ./incident_releases
-import ./incidents { sheet_of }
+import ./incidents
 import ./journeys { NewLeg }
 import ./lot { clock, warm }
 import ./main { play }
@@ -253,7 +253,7 @@ fn Model.follow(edit self, was: Model) {
 fn Model.compare(self, team: Depot) {
   cards = team.ines.send(Server.board.lots()).sorted_by(card => card.code)
   for i, lot in @lots {
-    shown = sheet_of(team, "L-{i}")
+    shown = sheet_of(team.ines, "L-{i}")
     expect (shown.summary.standing, Int(shown.entries.size)) == (lot.standing, lot.entry_count)
     expect used_minutes(shown.summary.spells, moment(now)) == @used(lot)
     for summary in [copy shown.summary, copy cards[i]] {

@@ -5,12 +5,13 @@ import server/scenarios { anonymous, kill, start, wait }
 import ../share/product { Product }
 import ../share/spell { Spell, used_minutes }
 import ./account { signed_in }
-import ./depot { Depot, having_read, released_rooms, six_released }
-import ./incidents { entry_counts, sheet_of, standings }
+import ./depot { Depot, having_read, released_rooms, sheet_of, six_released }
+import ./incidents
 import ./journeys { NewLeg }
 import ./lot { clock, trip, warm }
 import ./main { play }
 import ./people { invited }
+import ./release_again { confirm, open_dialog, read_list, rows, told }
 import ./spells
 import ./sheet
 import ./goods { salmon }
@@ -60,15 +61,6 @@ test "a share has changed even if a leg changed it, or it has since gone or been
 
 // ## Releasing
 
-pub fn read_list(team: Depot, id: Str) -> Readings {
-  lots = team.ines.send(Server.incident_releases.held_lots(id))
-  Map.of(lots, it => (it.summary.code, it.entry_count))
-}
-
-pub fn confirm(team: Depot, id: Str, readings: Readings, note: Note = "") -> Outcome {
-  team.ines.send(Server.incident_releases.release(id, readings, note))
-}
-
 fn changed(code: Str) -> Stay {
   Stay { code, why: "This lot's entries changed while you were reading, so it wasn't released." }
 }
@@ -77,12 +69,12 @@ test "each lot gets an ordinary release, and nothing else gets an entry" {
   play(() => {
     team = released_rooms()
     id = team.report(trip(10))
-    expect entry_counts(team) == [3, 4, 4, 2]
+    expect team.entry_counts() == [3, 4, 4, 2]
     expect confirm(team, id, read_list(team, id), note: "Probes read 2 °C")
       == Outcome { released: ["L-1", "L-2", "L-3"] }
-    expect entry_counts(team) == [4, 5, 5, 2] and standings(team).all(it => it is :released)
+    expect team.entry_counts() == [4, 5, 5, 2] and team.standings().all(it => it is :released)
     for (code, used) in [("L-1", 10), ("L-2", 40), ("L-3", 55)] {
-      signature = sheet_of(team, code).signature else panic("it isn't signed")
+      signature = sheet_of(team.ines, code).signature else panic("it isn't signed")
       expect (signature.by, signature.note, signature.used) == ("Ines", "Probes read 2 °C", used)
       expect signature.at.round_down(1m) == clock(9, 0)
     }
@@ -113,7 +105,7 @@ test "a lot that's over its allowance or still out of cold doesn't stop the rest
       ],
     }
 
-    expect entry_counts(team) == [4, 5, 4, 2]
+    expect team.entry_counts() == [4, 5, 4, 2]
   })
 }
 
@@ -126,14 +118,13 @@ test "naming other lots in the request doesn't release them" {
     team.reject("L-3")
     var readings = Map.of(
       ["L-1", "L-2", "L-3", "L-4", "L-5"],
-      code => (Text(code), Int(sheet_of(team, code).entries.size)),
+      code => (Text(code), Int(sheet_of(team.ines, code).entries.size)),
     )
     readings["L-6"] = 1
 
     expect confirm(team, id, readings) == Outcome { released: ["L-1"] }
-    expect standings(team) == [:released, :released, :rejected, :back_on_hold]
-    expect entry_counts(team) == [4, 5, 5, 3]
-    expect sheet_of(team, "L-5").summary.standing is :undecided
+    expect team.standings() == [:released, :released, :rejected, :back_on_hold, :undecided]
+    expect team.entry_counts() == [4, 5, 5, 3, 2]
     expect confirm(team, "no-such", readings) fails e and e.kind is :not_found
   })
 }
@@ -148,13 +139,13 @@ test "a lot that has had any entry since she read the list isn't released" {
     team.move("L-4", "Room A", clock(6, 5))
     expect confirm(team, id, readings)
       == Outcome { released: ["L-1"], stayed: [changed("L-2"), changed("L-4")], decided: ["L-3"] }
-    expect entry_counts(team) == [4, 5, 5, 3]
+    expect team.entry_counts() == [4, 5, 5, 3]
 
     // The same request can't sign for a later change, or sign twice.
     expect confirm(team, id, readings).decided == ["L-1", "L-3"]
     team.correct(id, trip(10), trip(15))
     expect confirm(team, id, readings).stayed == [changed("L-1"), changed("L-2"), changed("L-4")]
-    expect standings(team) == [:back_on_hold, :back_on_hold, :rejected, :back_on_hold]
+    expect team.standings() == [:back_on_hold, :back_on_hold, :rejected, :back_on_hold]
   })
 }
 
@@ -175,7 +166,7 @@ test "only a quality lead gets the list or releases it, even on a driver's own i
       expect anonymous().send(request) fails e and e.kind is :signed_out
     }
 
-    expect entry_counts(team) == [3, 4, 4, 4]
+    expect team.entry_counts() == [3, 4, 4, 4]
   })
 }
 
@@ -199,8 +190,8 @@ test "if two leads and a late report race, no lot is signed twice or for a spell
 
       was_in_time = released.has("L-2")
       expect released.size == 2 + Int(was_in_time)
-      expect entry_counts(team) == [4, 5 + Int(was_in_time), 5, 2]
-      expect standings(team) == [:released, :back_on_hold, :released, :released]
+      expect team.entry_counts() == [4, 5 + Int(was_in_time), 5, 2]
+      expect team.standings() == [:released, :back_on_hold, :released, :released]
     })
   })
 }
@@ -213,31 +204,18 @@ test "through crashes and failing disks, all of the lots are released or none" {
     request = Server.incident_releases.release(id, read_list(team, id), "")
     same_call = team.ines.with_header("idempotency-key", "release-again")
     _ = simulate(() => same_call.post_call(request))
-    counts = entry_counts(team)
+    counts = team.entry_counts()
     expect counts == [3, 4, 4, 2] or counts == [4, 5, 5, 2]
 
     // Sent again, it's saved just once, and lasts.
     expect same_call.send(request) == Outcome { released: ["L-1", "L-2", "L-3"] }
     kill()
     start([])
-    expect entry_counts(team) == [4, 5, 5, 2]
+    expect team.entry_counts() == [4, 5, 5, 2]
   })
 }
 
 // ## Through the page
-
-pub fn open_dialog(team: Depot, id: Str) -> BrowserTab {
-  tab = team.ines.open_tab("/incidents/{id}")
-  tab.click("Release again")
-  tab
-}
-
-// Each row of the dialog, with bars between its cells.
-pub fn rows(tab: BrowserTab) -> List<Text> {
-  tab.texts(css("dialog tbody :is(td, th)")).chunks(6).map(cells => cells.join(" | "))
-}
-
-pub fn told(tab: BrowserTab) -> List<Text> { tab.texts(css(".release-outcome :is(h2, li, p)")) }
 
 test "she releases three lots with one note, and again after a correction" with test_tabs {
   set_time_limit(2m)
@@ -256,14 +234,14 @@ test "she releases three lots with one note, and again after a correction" with 
     tab.set_network(each(:ok, :lost_reply(1), :repeat(5s)))
     tab.click("Sign and release")
     wait(45s)
-    expect told(tab) == ["3 lots were released"] and entry_counts(team) == [4, 5, 5, 2]
-    expect sheet_of(team, "L-3").signature?.note == "Probes read 2 °C"
+    expect told(tab) == ["3 lots were released"] and team.entry_counts() == [4, 5, 5, 2]
+    expect sheet_of(team.ines, "L-3").signature?.note == "Probes read 2 °C"
     expect not tab.is_visible("Release again") and tab.count(css("dialog")) == 0
 
     tab.set_network(:ok)
     team.correct(id, trip(10), trip(20))
     wait(15s)
-    expect standings(team) == [:back_on_hold, :back_on_hold, :back_on_hold, :released]
+    expect team.standings() == [:back_on_hold, :back_on_hold, :back_on_hold, :released]
     tab.click("Release again")
     expect told(tab).is_empty()
       and rows(tab) == [
@@ -292,7 +270,7 @@ test "a lot that's over is listed as staying on hold, and is named afterwards" w
     ]
     tab.click("Sign and release")
     expect told(tab) == ["2 lots were released", "L-3 stayed on hold. {over_by(15)}"]
-    expect entry_counts(team) == [4, 5, 4, 2]
+    expect team.entry_counts() == [4, 5, 4, 2]
 
     tab.click("Release again")
     expect rows(tab) == [staying] and tab.is_disabled("Sign and release")
@@ -316,7 +294,7 @@ test "she can't confirm while the incident is running, and can once it has ended
     tab.click("Release again")
     tab.click("Sign and release")
     expect told(tab) == ["3 lots were released"]
-    expect ["L-1", "L-2", "L-3"].filter_map(code => sheet_of(team, code).signature?.used)
+    expect ["L-1", "L-2", "L-3"].filter_map(code => sheet_of(team.ines, code).signature?.used)
       == [10, 40, 55]
   })
 }
@@ -333,7 +311,7 @@ test "a false alarm's lots are released again once it's withdrawn, with no note"
       "L-3 | Salmon | 45 min | 45 min | 15 min left | Will be released",
     ]
     tab.click("Sign and release")
-    expect told(tab) == ["3 lots were released"] and standings(team).all(it => it is :released)
+    expect told(tab) == ["3 lots were released"] and team.standings().all(it => it is :released)
   })
 }
 
@@ -348,10 +326,8 @@ test "lots that are decided, were never released or are held by another incident
     tab = open_dialog(team, id)
     expect rows(tab) == ["L-1 | Salmon | 0 min | 10 min | 50 min left | Will be released"]
     tab.click("Sign and release")
-    expect told(tab) == ["1 lot was released"] and entry_counts(team) == [4, 5, 5, 3]
-    expect standings(team) == [:released, :released, :rejected, :back_on_hold]
-    waiting = sheet_of(team, "L-5")
-    expect waiting.summary.standing is :undecided and waiting.entries.size == 2
+    expect told(tab) == ["1 lot was released"] and team.entry_counts() == [4, 5, 5, 3, 2]
+    expect team.standings() == [:released, :released, :rejected, :back_on_hold, :undecided]
   })
 }
 
@@ -388,7 +364,7 @@ test "she doesn't sign for what comes behind her dialog, or overtakes her press"
       "L-4 stayed on hold. {changed("L-4").why}",
       "Already released or rejected, and left alone: L-3.",
     ]
-    expect standings(team) == [:released, :back_on_hold, :rejected, :back_on_hold]
+    expect team.standings() == [:released, :back_on_hold, :rejected, :back_on_hold]
   })
 }
 
@@ -457,7 +433,7 @@ test "a request for a lot whose own spells have changed doesn't release it" {
 
     for (code, used) in [("L-1", 20), ("L-2", 55)] {
       team.release(code)
-      expect sheet_of(team, code).signature?.used == used
+      expect sheet_of(team.ines, code).signature?.used == used
     }
   })
 }
@@ -472,7 +448,8 @@ test "a lot whose own spells have changed is listed as staying on hold" with tes
       "L-3 | Salmon | 0 min | 20 min | 40 min left | Will be released",
     ]
     tab.click("Sign and release")
-    expect standings(team) == [:back_on_hold, :back_on_hold, :released, :released]
+    expect team.standings()
+      == [:back_on_hold, :back_on_hold, :released, :released, :released, :released]
   })
 }
 
@@ -492,7 +469,8 @@ test "a leg is shown and doesn't hold a lot, but another incident's share does" 
       staying,
     ]
     tab.click("Sign and release")
-    expect standings(team) == [:released, :back_on_hold, :back_on_hold, :released]
+    expect team.standings()
+      == [:released, :back_on_hold, :back_on_hold, :released, :released, :released]
 
     tab.visit("/incidents/{room_c}")
     tab.click("Release again")
@@ -520,6 +498,6 @@ test "a row gives each leg that was added or withdrawn since the last release, a
       "Ines withdrew a leg: Truck 7 · From 8:00 AM, carried by Dev",
     ]
     tab.click("Sign and release")
-    expect sheet_of(team, "L-1").summary.standing is :released
+    expect sheet_of(team.ines, "L-1").summary.standing is :released
   })
 }

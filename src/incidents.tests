@@ -4,11 +4,9 @@ import test_tabs { BrowserTab, css }
 import extra/data_table { Query }
 import server/scenarios { anonymous, kill, move_clock, start, wait }
 import ../share/spell { used_minutes }
-import ../share/standing { Standing }
 import ./account { signed_in }
-import ./board
 import ./decisions
-import ./depot { Depot, having_read, open_rooms }
+import ./depot { Depot, having_read, open_rooms, sheet_of }
 import ./incident_sheet
 import ./journeys { NewLeg }
 import ./lot { clock, failure, warm }
@@ -18,27 +16,8 @@ import ./sheet { Sheet }
 
 with scenarios
 
-const codes: List<Text> = ["L-1", "L-2", "L-3", "L-4"]
-
-pub fn sheet_of(team: Depot, code: Str) -> Sheet { team.ines.send(Server.sheet.current(code)) }
-
-pub fn used(team: Depot) -> List<Int> {
-  now = team.ines.send(Server.board.time())
-  team.ines.send(Server.board.lots())
-    .sorted_by(it => it.code)
-    .map(it => used_minutes(it.spells, now))
-}
-
-pub fn standings(team: Depot) -> List<Standing> {
-  codes.map(code => sheet_of(team, code).summary.standing)
-}
-
-pub fn entry_counts(team: Depot) -> List<Int> {
-  codes.map(code => sheet_of(team, code).entries.size)
-}
-
 fn marked_entries(team: Depot) -> List<Int> {
-  codes.map(code => sheet_of(team, code).entries.count(it => it.is_unsigned))
+  team.sheets().map(shown => shown.entries.count(it => it.is_unsigned))
 }
 
 test "one report warms each lot that was there, and holds just those" {
@@ -47,14 +26,14 @@ test "one report warms each lot that was there, and holds just those" {
     team.omar.send(Server.spells.record("L-1", warm(clock(6, 40), clock(7, 0))))
     team.release_all()
     _ = team.omar.send(Server.incidents.report(failure(), "Room A"))
-    expect used(team) == [60, 20, 20, 0]
-    expect standings(team) == [:back_on_hold, :back_on_hold, :back_on_hold, :released]
-    expect marked_entries(team) == [1, 1, 1, 0] and entry_counts(team) == [4, 4, 4, 2]
+    expect team.used() == [60, 20, 20, 0]
+    expect team.standings() == [:back_on_hold, :back_on_hold, :back_on_hold, :released]
+    expect marked_entries(team) == [1, 1, 1, 0] and team.entry_counts() == [4, 4, 4, 2]
 
     signed = team.ines.send(Server.sheet.as_signed("L-1", 3))
     expect signed.signature?.used == 20 and used_minutes(signed.summary.spells, clock(9, 0)) == 20
     team.release("L-1")
-    expect sheet_of(team, "L-1").entries.last()?.what is some(:decided(it)) and it.used == 60
+    expect sheet_of(team.ines, "L-1").entries.last()?.what is some(:decided(it)) and it.used == 60
   })
 }
 
@@ -65,8 +44,8 @@ test "a correction or a withdrawal reaches just the lots whose shares it changes
     team.release_all()
     logged = Spell { ..failure(), until: clock(7, 10) }
     _ = team.ines.send(Server.incidents.correct(id, Edit.of(failure(), logged), "From the logger"))
-    expect used(team) == [70, 20, 40, 0] and entry_counts(team) == [4, 4, 5, 2]
-    expect standings(team) == [:back_on_hold, :released, :back_on_hold, :released]
+    expect team.used() == [70, 20, 40, 0] and team.entry_counts() == [4, 4, 5, 2]
+    expect team.standings() == [:back_on_hold, :released, :back_on_hold, :released]
     expect team.release("L-1") fails e and e.message.contains("10 min over its allowance")
 
     // A share has no number, so the calls for one lot can't reach it.
@@ -78,12 +57,12 @@ test "a correction or a withdrawal reaches just the lots whose shares it changes
         and e.kind is :not_found
     }
 
-    earlier = codes.map(code => sheet_of(team, code).entries)
+    earlier = team.sheets().map(shown => shown.entries)
     team.omar.send(Server.incidents.withdraw(id, Seen.of(logged), "It was Room B"))
-    expect used(team) == [0, 0, 0, 0] and entry_counts(team) == [5, 5, 6, 2]
-    expect standings(team) == [:back_on_hold, :back_on_hold, :back_on_hold, :released]
-    for i, code in codes {
-      expect sheet_of(team, code).entries[..earlier[i].size] == earlier[i]
+    expect team.used() == [0, 0, 0, 0] and team.entry_counts() == [5, 5, 6, 2]
+    expect team.standings() == [:back_on_hold, :back_on_hold, :back_on_hold, :released]
+    for i, code in team.codes() {
+      expect sheet_of(team.ines, code).entries[..earlier[i].size] == earlier[i]
     }
   })
 }
@@ -98,7 +77,7 @@ test "a new cause or temperature changes a share, but other seconds of the same 
       (Spell { ..failure(), from: clock(6, 0) + 30s }, [2, 3, 3, 1]),
     )
     _ = team.omar.send(Server.incidents.correct(id, Edit.of(failure(), corrected), "Looked"))
-    expect entry_counts(team) == counts
+    expect team.entry_counts() == counts
   })
 }
 
@@ -106,7 +85,7 @@ test "a lot is out of cold while it's at a running incident's place" {
   play(() => {
     team = open_rooms()
     id = team.omar.send(Server.incidents.report(warm(clock(8, 30), none), "Room A"))
-    expect used(team) == [30, 0, 30, 0]
+    expect team.used() == [30, 0, 30, 0]
     for code in ["L-1", "L-3"] {
       expect team.release(code) fails e and e.message.contains("still out of cold")
     }
@@ -117,9 +96,9 @@ test "a lot is out of cold while it's at a running incident's place" {
     wait(10m)
     team.omar.send(Server.incidents.end(id))
     wait(5m)
-    expect used(team) == [40, 0, 15, 0] and entry_counts(team) == [3, 2, 5, 1]
+    expect team.used() == [40, 0, 15, 0] and team.entry_counts() == [3, 2, 5, 1]
     team.release("L-1")
-    expect standings(team) == [:released, :undecided, :released, :undecided]
+    expect team.standings() == [:released, :undecided, :released, :undecided]
   })
 }
 
@@ -133,17 +112,17 @@ test "shares follow a lot's registration and its legs" {
     team.move("L-4", "Room A", clock(6, 45))
     team.omar.send(Server.journeys.withdraw_leg("L-2", 2, "It stayed"))
     team.move("L-1", "Room B", clock(8, 0))
-    expect used(team) == [50, 50, 20, 5, 40] and marked_entries(team) == [0, 1, 0, 1]
-    expect standings(team) == [:released, :back_on_hold, :released, :back_on_hold]
+    expect team.used() == [50, 50, 20, 5, 40] and marked_entries(team) == [0, 1, 0, 1, 0]
+    expect team.standings() == [:released, :back_on_hold, :released, :back_on_hold, :undecided]
 
     team.move("L-1", "Bay 2", clock(6, 10))
-    expect used(team)[0] == 10 and standings(team)[0] is :back_on_hold
+    expect team.used()[0] == 10 and team.standings()[0] is :back_on_hold
     team.move("L-1", "Room A", clock(6, 40))
-    expect used(team)[0] == 20
+    expect team.used()[0] == 20
 
     // It's the same minutes, though they're now on two legs.
     team.move("L-3", "ROOM A", clock(6, 40))
-    expect standings(team)[2] is :released
+    expect team.standings()[2] is :released
   })
 }
 
@@ -152,11 +131,11 @@ test "a driver's incident covers only their legs, and stops being theirs once it
     team = open_rooms()
     (reported, logged) = (warm(clock(6, 0), clock(7, 0)), warm(clock(6, 0), clock(7, 10)))
     id = team.dev.send(Server.incidents.report(reported, "Truck 7"))
-    expect used(team) == [0, 40, 30, 0]
+    expect team.used() == [0, 40, 30, 0]
     correction = Server.incidents.correct(id, Edit.of(reported, logged), "From the logger")
     expect team.mia.send(correction) fails e and e.kind is :not_found
     _ = team.ines.send(correction)
-    expect used(team) == [0, 50, 30, 0]
+    expect team.used() == [0, 50, 30, 0]
 
     expect team.dev.send(Server.incidents.correct(id, Edit.of(logged, reported), "No")) fails e
       and e.message == "Ines corrected this incident, so you can't correct or withdraw it."
@@ -176,7 +155,7 @@ test "a driver can end their incident after someone else has corrected it" {
     earlier = Edit.of(running, warm(clock(8, 20), none))
     _ = team.ines.send(Server.incidents.correct(id, earlier, "From the logger"))
     team.dev.send(Server.incidents.end(id))
-    expect sheet_of(team, "L-2").summary.spells == [warm(clock(8, 20), clock(9, 0))]
+    expect sheet_of(team.ines, "L-2").summary.spells == [warm(clock(8, 20), clock(9, 0))]
   })
 }
 
@@ -198,14 +177,14 @@ test "a share stops a signature that hasn't seen it, and an incident may come be
   play(() => {
     team = open_rooms()
     _ = team.omar.send(Server.incidents.report(warm(clock(6, 20), clock(6, 30)), "Room A"))
-    expect used(team) == [10, 0, 0, 0] and entry_counts(team) == [2, 2, 2, 1]
+    expect team.used() == [10, 0, 0, 0] and team.entry_counts() == [2, 2, 2, 1]
     expect team.ines.send(Server.decisions.release(having_read(1), "")) fails e
       and e.message.contains("changed while you were reading")
     team.ines.send(Server.decisions.release(having_read(2, code: "L-2"), ""))
 
     _ = team.omar.send(Server.incidents.report(warm(clock(7, 0), clock(7, 25)), "Room Z"))
     team.move("L-4", "ROOMZ", clock(7, 10))
-    expect used(team) == [10, 0, 0, 15]
+    expect team.used() == [10, 0, 0, 15]
   })
 }
 
@@ -254,7 +233,7 @@ test "one lot at its author's limit refuses a whole action, apart from ending" {
     expect team.omar.send(Server.incidents.report(failure(), "Room A")) fails e
       and e.message
         == "Nothing was saved. You've made 100 entries on L-3 in 24 hours. Ask a colleague to enter this one."
-    expect entry_counts(team) == [1, 2, 100, 1]
+    expect team.entry_counts() == [1, 2, 100, 1]
     expect team.ines.send(Server.incident_sheet.page(Query {})).total == 0
 
     running = warm(clock(8, 30), none)
@@ -263,11 +242,11 @@ test "one lot at its author's limit refuses a whole action, apart from ending" {
       and e.message.contains("100 entries on L-3")
     team.omar.send(Server.incidents.end(id))
     share = warm(clock(8, 30), clock(9, 0))
-    expect ["L-1", "L-3"].all(code => sheet_of(team, code).summary.spells.last() == share)
+    expect ["L-1", "L-3"].all(code => sheet_of(team.ines, code).summary.spells.last() == share)
 
     // L-3 hadn't come yet, so this doesn't change it.
     _ = team.omar.send(Server.incidents.report(warm(clock(6, 0), clock(6, 30)), "Room A"))
-    expect entry_counts(team) == [4, 3, 102, 1]
+    expect team.entry_counts() == [4, 3, 102, 1]
   })
 }
 
@@ -294,8 +273,8 @@ test "if a report races a leg and a release, the lot gets its share and isn't le
         else => team.omar.post_call(Server.incidents.report(failure(), "Room A")).status()
       })
 
-      expect used(team) == [50, 20, 20, 5]
-      expect sheet_of(team, "L-1").summary.standing
+      expect team.used() == [50, 20, 20, 5]
+      expect sheet_of(team.ines, "L-1").summary.standing
         == if statuses[0] < 300 { :back_on_hold } else { :undecided }
     })
   })
@@ -309,7 +288,7 @@ test "through crashes and failing disks, an incident is saved with all of its sh
     kill()
     start([])
     listed = team.ines.send(Server.incident_sheet.page(Query {})).total
-    expect listed <= 1 and used(team) == [50, 20, 20, 0].map(minutes => minutes * listed)
+    expect listed <= 1 and team.used() == [50, 20, 20, 0].map(minutes => minutes * listed)
   })
 }
 
@@ -332,13 +311,13 @@ test "the form lists the lots that an incident would warm, and saves it once" wi
     fill_in_incident(tab, "Room A", "06:00", "06:50")
     expect tab.texts(css(".preview li span")) == ["L-1", "50 min", "L-2", "20 min", "L-3", "20 min"]
     expect tab.texts(css(".preview small")) == ["Salmon", "Salmon · goes back on hold", "Salmon"]
-    expect used(team) == [0, 0, 0, 0]
+    expect team.used() == [0, 0, 0, 0]
 
     tab.set_network(each(:ok, :lost_reply(1), :repeat(5s)))
     tab.click("Report it")
     wait(45s)
     expect tab.texts(css("h1")) == ["Incident at Room A"]
-    expect used(team) == [50, 20, 20, 0] and entry_counts(team) == [2, 4, 3, 1]
+    expect team.used() == [50, 20, 20, 0] and team.entry_counts() == [2, 4, 3, 1]
   })
 }
 
@@ -369,7 +348,7 @@ test "the dock reports a driver's incident again for the whole place" with test_
     tab.click("Report for the whole place")
     expect tab.texts(css(".preview li span")) == ["L-2", "40 min", "L-3", "30 min", "L-4", "1 h"]
     tab.click("Report it")
-    expect used(team) == [0, 40, 30, 60] and tab.count(css("dialog")) == 0
+    expect team.used() == [0, 40, 30, 60] and tab.count(css("dialog")) == 0
   })
 }
 
@@ -394,7 +373,7 @@ test "the control room shows a running incident, with Back in cold for those who
     dock.click("Back in cold, Room A")
     dock.click("Yes, it's back in cold")
     wait(5m)
-    expect dock.count(css(".running-incident, .running")) == 0 and used(team) == [40, 0, 40, 0]
+    expect dock.count(css(".running-incident, .running")) == 0 and team.used() == [40, 0, 40, 0]
   })
 }
 
@@ -420,6 +399,6 @@ test "an incident is corrected and withdrawn from its screen, but not by an over
     lead.click("Withdraw it")
     expect lead.is_visible("6:00 AM to 7:10 AM · Withdrawn")
       and lead.count(css(".spell-buttons, .share")) == 0
-    expect used(team) == [0, 0, 0, 0]
+    expect team.used() == [0, 0, 0, 0]
   })
 }

@@ -8,12 +8,11 @@ import ../share/standing { Standing }
 import ./account { signed_in }
 import ./board
 import ./decisions
-import ./depot { Depot, having_read, open_depot }
+import ./depot { Depot, having_read, open_depot, sheet_of }
 import ./journeys { NewLeg }
 import ./lot { clock, warm }
 import ./main { play }
 import ./register
-import ./sheet { read_sheet }
 import ./spells
 
 type Who = ines | omar | dev | mia | admin
@@ -159,13 +158,13 @@ fn compare(client: TestClient, who: Who, model: Model) {
     client.send(Server.register.page(Query {})).rows.map(it => (it.standing, Int(it.used), it.left))
   if not model.is_seen_by(who) {
     expect cards.is_empty() and lines.is_empty()
-    expect read_sheet(client) fails e and e.kind is :not_found
+    expect sheet_of(client, "L-1") fails e and e.kind is :not_found
     return
   }
 
   expect cards == [(model.standing, model.counted())]
   expect lines == [(model.standing, model.used(), 120 - model.used())]
-  shown = read_sheet(client)
+  shown = sheet_of(client, "L-1")
   expect shown.entries.size == model.entry_count
   expect shown.summary.journey.size == model.legs.count(it => it is not none)
   for i, spell in shown.spells {

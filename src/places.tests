@@ -1,8 +1,8 @@
 import calls { Seen }
 import test_tabs { css }
 import server/scenarios { TestClient }
-import ./depot { open_rooms }
-import ./incidents { sheet_of }
+import ./depot { open_rooms, sheet_of }
+import ./incidents
 import ./journeys
 import ./lot { clock, failure }
 import ./main { play }
@@ -47,7 +47,7 @@ test "the forms for an incident, a leg and a new lot all suggest places" with te
     expect tab.value("Vehicle or place") == "Truck 7"
     if button == "Add a leg" {
       tab.click("Add it")
-      expect sheet_of(team, "L-1").summary.journey.map(it => it.place) == ["Room A", "Truck 7"]
+      expect sheet_of(team.ines, "L-1").summary.journey.map(it => it.place) == ["Room A", "Truck 7"]
     }
   })
 }

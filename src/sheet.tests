@@ -1,9 +1,8 @@
 import calls { Edit, Seen }
 import tasks
 import server/scenarios { TestClient, kill, start }
-import ../share/spell { used_minutes }
 import ./decisions
-import ./depot { having_read, open_depot }
+import ./depot { having_read, open_depot, sheet_of }
 import ./journeys { NewLeg }
 import ./lot { Event, clock, driven_by, lot_after, verdict_on, warm }
 import ./main { play }
@@ -11,12 +10,6 @@ import ./spells
 import ./goods
 
 with scenarios
-
-pub fn read_sheet(person: TestClient) -> Sheet { person.send(Server.sheet.current("L-1")) }
-
-pub fn minutes_used(person: TestClient, code: Str = "L-1") -> Int {
-  used_minutes(person.send(Server.sheet.current(code)).summary.spells, clock(9, 0))
-}
 
 test "a release keeps what she saw, and the lot shows what has changed since" {
   play(() => {
@@ -27,14 +20,14 @@ test "a release keeps what she saw, and the lot shows what has changed since" {
     signed = team.ines.send(Server.sheet.as_signed("L-1", 5))
 
     team.omar.send(Server.journeys.add_leg("L-1", NewLeg { place: "Van 2", since: clock(9, 0) }))
-    expect read_sheet(team.ines).summary.standing is :released
+    expect sheet_of(team.ines, "L-1").summary.standing is :released
 
     longer = Edit.of(reports[1], warm(clock(6, 0), clock(6, 45)))
     _ = team.dev.send(Server.spells.correct("L-1", 2, longer, "Read the logger"))
     team.dev.send(Server.spells.withdraw("L-1", 3, Seen.of(reports[2]), "Wrong lot"))
     team.dev.send(Server.spells.record("L-1", reports[3]))
 
-    now = read_sheet(team.ines)
+    now = sheet_of(team.ines, "L-1")
     expect now.summary.standing is :back_on_hold and now.signature?.used == 30
     expect now.spells.map(it => it.since_signed)
       == [:same, :changed(reports[1]), :withdrawn(reports[2]), :added]
@@ -50,17 +43,18 @@ test "a driver sees a lot for just as long as a leg names them" {
   play(() => {
     team = open_depot()
     team.ines.send(Server.decisions.release(having_read(1), ""))
-    expect read_sheet(team.mia) fails e and e.kind is :not_found
+    expect sheet_of(team.mia, "L-1") fails e and e.kind is :not_found
     expect team.mia.send(Server.sheet.as_signed("L-1", 2)) fails e and e.kind is :not_found
 
     leg = NewLeg { place: "Van 2", since: clock(8, 0), driver_id: team.mia_id }
     team.omar.send(Server.journeys.add_leg("L-1", leg))
     team.mia.send(Server.spells.record("L-1", warm(clock(8, 0), clock(8, 5))))
-    expect read_sheet(team.mia).spells[0].may_amend and not read_sheet(team.dev).spells[0].may_amend
+    expect sheet_of(team.mia, "L-1").spells[0].may_amend
+      and not sheet_of(team.dev, "L-1").spells[0].may_amend
 
     team.omar.send(Server.journeys.withdraw_leg("L-1", 2, "Wrong van"))
-    expect read_sheet(team.mia) fails e and e.kind is :not_found
-    expect read_sheet(team.dev).summary.spells.size == 1
+    expect sheet_of(team.mia, "L-1") fails e and e.kind is :not_found
+    expect sheet_of(team.dev, "L-1").summary.spells.size == 1
   })
 }
 
@@ -71,7 +65,7 @@ test "a lot keeps the allowance that it was registered with" {
     longer.allowance = 600
     _ = team.ines.send(Server.goods.update(team.salmon_id, Edit.of(goods.salmon, longer)))
     team.register("L-2", "Truck 7", driver_id: team.dev_id)
-    expect read_sheet(team.ines).summary.product.allowance == 120
+    expect sheet_of(team.ines, "L-1").summary.product.allowance == 120
     expect team.ines.send(Server.sheet.current("L-2")).summary.product.allowance == 600
   })
 }
@@ -100,7 +94,7 @@ test "if a release races two reports, both are kept and the lot isn't left relea
         else => team.omar.post_call(Server.spells.record("L-1", warm(clock(7, 0), none))).status()
       })
 
-      now = read_sheet(team.ines).summary
+      now = sheet_of(team.ines, "L-1").summary
       expect now.spells.size == 2
       expect now.standing == if statuses[0] < 300 { :back_on_hold } else { :undecided }
     })
@@ -116,11 +110,11 @@ test "a report is saved once through crashes and failing disks, and outlasts a r
     _ = simulate(() => same_call.post_call(report))
     same_call.send(report)
 
-    was = read_sheet(team.ines)
+    was = sheet_of(team.ines, "L-1")
     expect was.entries.size == 3 and was.summary.standing is :back_on_hold
     kill()
     start([])
-    expect read_sheet(team.ines) == was
+    expect sheet_of(team.ines, "L-1") == was
   })
 }
 

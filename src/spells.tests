@@ -2,10 +2,9 @@ import test_tabs { BrowserTab, css, open_blank_tab }
 import server/scenarios { anonymous, move_clock, wait }
 import ./account { sign_in_by_form, signed_in }
 import ./decisions
-import ./depot { having_read, open_depot }
+import ./depot { having_read, open_depot, sheet_of }
 import ./lot { clock, warm }
 import ./main { play }
-import ./sheet { minutes_used, read_sheet }
 
 with scenarios
 
@@ -46,14 +45,14 @@ test "a driver can't undo someone else's correction, even once it has been put b
       and e.message == "Ines corrected this spell, so you can't correct or withdraw it."
     expect team.dev.send(Server.spells.withdraw("L-1", 1, Seen.of(logged), "No")) fails e
       and e.kind is :forbidden
-    expect read_sheet(team.ines).entries.size == 3 and minutes_used(team.ines) == 90
+    expect sheet_of(team.ines, "L-1").entries.size == 3 and team.used() == [90]
     expect team.ines.send(Server.decisions.release(having_read(3), "")) fails e
       and e.message.contains("30 min over its allowance")
 
     team.dev.send(Server.spells.record("L-1", warm(clock(8, 0), clock(8, 5))))
-    expect minutes_used(team.ines) == 95
+    expect team.used() == [95]
     _ = team.omar.send(putting_back)
-    expect minutes_used(team.ines) == 25
+    expect team.used() == [25]
     expect team.dev.send(Server.spells.correct("L-1", 1, Edit.of(reported, logged), "Oops")) fails e
       and e.message == "Omar corrected this spell, so you can't correct or withdraw it."
   })
@@ -68,13 +67,13 @@ test "a driver can end a spell that someone else corrected, and correct one that
     earlier = Edit.of(running, warm(clock(8, 20), none))
     _ = team.ines.send(Server.spells.correct("L-1", 1, earlier, "The logger"))
     team.dev.send(Server.spells.end("L-1", 1))
-    expect minutes_used(team.ines) == 40
+    expect team.used() == [40, 30]
 
     team.omar.send(Server.spells.end("L-2", 1))
-    expect minutes_used(team.ines, code: "L-2") == 30
+    expect team.used() == [40, 30]
     later = Edit.of(warm(clock(8, 30), clock(9, 0)), warm(clock(8, 35), clock(9, 0)))
     _ = team.dev.send(Server.spells.correct("L-2", 1, later, "Misread"))
-    expect minutes_used(team.ines, code: "L-2") == 25
+    expect team.used() == [40, 25]
   })
 }
 
@@ -110,7 +109,7 @@ test "a spell isn't ended while the server's clock is before its start" {
 
     move_clock(set_back + 1m)
     team.dev.send(Server.spells.end("L-1", 1))
-    expect read_sheet(team.ines).summary.spells == [warm(from, max(from + 1m, clock(9, 1)))]
+    expect sheet_of(team.ines, "L-1").summary.spells == [warm(from, max(from + 1m, clock(9, 1)))]
   })
 }
 
@@ -231,7 +230,7 @@ test "times are typed in the device's zone, and a mistake keeps what was typed" 
     expect tab.is_visible("The end of the spell is in the future. Check its date and time.")
     tab.type("Back in cold at", "2027-03-01T17:30")
     tab.click("Record")
-    expect read_sheet(team.ines).summary.spells
+    expect sheet_of(team.ines, "L-1").summary.spells
       == [warm(clock(8, 0), clock(8, 30), cause: "Doors open")]
   })
 }
@@ -244,6 +243,6 @@ test "a spell is recorded once, whatever the network does" with test_tabs {
     tab.set_network(each(:lost_request(1), :lost_reply(1), :repeat(5s)))
     tab.click("Record")
     wait(45s)
-    expect read_sheet(team.ines).spells.size == 1 and tab.count(css("dialog")) == 0
+    expect sheet_of(team.ines, "L-1").spells.size == 1 and tab.count(css("dialog")) == 0
   })
 }

@@ -3,12 +3,12 @@ import test_tabs { BrowserTab, becomes_true, css }
 import server/scenarios { TestClient, wait }
 import ../share/product { Product }
 import ./account { signed_in }
-import ./depot { Depot, six_released }
+import ./depot { Depot, sheet_of, six_released }
 import ./goods { salmon }
-import ./incident_releases { confirm, open_dialog, read_list, rows, told }
-import ./incidents { sheet_of, used }
+import ./incidents
 import ./lot { clock, trip, warm }
 import ./main { play }
+import ./release_again { confirm, open_dialog, read_list, rows, told }
 import ./spells
 
 with scenarios, test_tabs
@@ -29,9 +29,9 @@ test "a lot that a driver's incident missed says so to all but drivers, and can 
   play(() => {
     (team, spell) = (six_released(), warm(clock(6, 0), clock(7, 40)))
     id = team.dev.send(Server.incidents.report(spell, "Truck 7"))
-    expect used(team) == [0, 50, 0, 100, 0, 0]
+    expect team.used() == [0, 50, 0, 100, 0, 0]
     for code in ["L-5", "L-6"] {
-      shown = sheet_of(team, code)
+      shown = sheet_of(team.ines, code)
       expect shown.summary.standing is :released and shown.entries.size == 2
     }
 
@@ -56,7 +56,7 @@ test "a lot that a driver's incident missed says so to all but drivers, and can 
     tab.click("Release")
     expect warnings_in(tab, "dialog") == [uncounted("1 h 10 min")]
     tab.click("Sign and release")
-    shown = sheet_of(team, "L-6")
+    shown = sheet_of(team.ines, "L-6")
     expect shown.summary.standing is :released and shown.signature?.used == 30
 
     team.dev.send(Server.incidents.withdraw(id, Seen.of(spell), "Another truck"))
@@ -71,7 +71,7 @@ test "a driver's correction behind Release again keeps the other lots on that tr
     (team, longer) = (six_released(), warm(clock(6, 0), clock(7, 30)))
     devs = team.dev.send(Server.incidents.report(trip(10), "Truck 7"))
     omars = team.report(trip(10), place: "Truck 7")
-    expect used(team) == [0, 50, 0, 10, 10, 10] and warned_cards(team.ines).is_empty()
+    expect team.used() == [0, 50, 0, 10, 10, 10] and warned_cards(team.ines).is_empty()
     tab = open_dialog(team, omars)
     _ = team.dev.send(Server.incidents.correct(devs, Edit.of(trip(10), longer), "Misread"))
     wait(5s)
@@ -90,7 +90,7 @@ test "a driver's correction behind Release again keeps the other lots on that tr
         == "L-5 | Salmon | 0 min | 10 min | 50 min left | Stays on hold. {warning} It has to be signed on its own screen."
 
     team.correct(omars, trip(10), longer)
-    expect warned_cards(team.ines).is_empty() and used(team) == [0, 50, 0, 90, 90, 90]
+    expect warned_cards(team.ines).is_empty() and team.used() == [0, 50, 0, 90, 90, 90]
   })
 }
 
@@ -185,7 +185,7 @@ test "a lot that's allowed more than its goods shows both figures to all but dri
     tab.click("Release")
     expect warnings_in(tab, "dialog") == [generous]
     tab.click("Sign and release")
-    expect sheet_of(team, "L-7").summary.standing is :released
+    expect sheet_of(team.ines, "L-7").summary.standing is :released
 
     // The other lots are now allowed less than their goods, which needs no warning.
     change_salmon(team, "Salmon", 600)
@@ -202,7 +202,7 @@ test "Release again leaves a lot on hold once it has used more than its goods no
     tab = open_dialog(team, id)
     expect rows(tab) == ["L-7 | Salmon | 0 min | 1 h | 9 h left | Will be released {generous}"]
     tab.click("Sign and release")
-    expect sheet_of(team, "L-7").signature?.used == 60
+    expect sheet_of(team.ines, "L-7").signature?.used == 60
 
     team.correct(id, hour, warm(clock(5, 0), clock(8, 10)))
     why = "This lot is allowed 10 h, but has used more than the 1 h that its goods now allow. It has to be signed on its own screen."
@@ -217,7 +217,7 @@ test "Release again leaves a lot on hold once it has used more than its goods no
     tab.click("Release")
     expect tab.is_visible("You're signing on 5 entries, with 3 h 10 min used of 10 h.")
     tab.click("Sign and release")
-    expect sheet_of(team, "L-7").summary.standing is :released
+    expect sheet_of(team.ines, "L-7").summary.standing is :released
   })
 }
 
