@@ -5,23 +5,26 @@ import ./goods { salmon }
 import ./lot { clock, driven_by, entry_by, lot_after, sharing, verdict_on, warm }
 import ./shares { amended_by, incident_by }
 
-// Returns whether the rules let `user_id` make this edit.
-fn is_allowed(
+// Returns the rule that's broken if this person makes this edit, or "".
+fn broken_by_edit(
   user_id: Str,
-  role: Int = 0,
+  role: Role,
   before: State = State {},
+  at: Moment = clock(9, 0),
   make_edit: fn(edit State),
-) -> Bool {
-  var after = copy before, tx = saved_state.fake_tx(user_id, Moment.epoch(), role)
+) -> Text {
+  var after = copy before, tx = saved_state.fake_tx(user_id, at, role.rank())
   make_edit(edit after)
   saved_state.run_rules(before, after, edit tx)
-  tx.broken_rule is none  // It's an Error, whose text() is the rule's message, or else its name.
+  if tx.broken_rule is some(rule) { "{rule.text()}" } else { "" }
 }
 
+// ## Names and goods
+
 test "only a lead or an admin can set someone else's name" {
-  expect is_allowed("ann", current => current.names.put("ann", "Ann"))
-  expect not is_allowed("bo", current => current.names.put("ann", "Ann"))
-  expect is_allowed("bo", Role.lead.rank(), current => current.names.put("ann", "Ann"))
+  expect broken_by_edit("ann", :driver, it => it.names.put("ann", "Ann")) == ""
+  expect broken_by_edit("bo", :driver, it => it.names.put("ann", "Ann")).contains("someone else's")
+  expect broken_by_edit("bo", :lead, it => it.names.put("ann", "Ann")) == ""
 }
 
 // An earlier build could have saved these.
@@ -48,22 +51,26 @@ test "nobody is given a name that someone else has, but saved twins keep theirs"
     ("twin", "Dev", true),
   )
 
-  expect is_allowed("ada", Role.admin.rank(), with_twins(), it => it.names.put(id, name)) == is_fair
+  broken = broken_by_edit("ada", :admin, with_twins(), it => it.names.put(id, name))
+  expect if is_fair { broken == "" } else { broken.contains("a name that someone else has") }
 }
 
 test "no goods are given a name that others have, but saved twins keep theirs" {
   (id, name, is_fair) =
     each(("4", "C od", false), ("3", "Seabass", false), ("4", "Hake", true), ("2", "Seabass", true))
   saved = SavedProduct { product: Product { ..salmon, name, allowance: 5 }, set_by: "Ines" }
-  expect is_allowed("ines", Role.lead.rank(), with_twins(), it => it.goods.put(id, saved))
-    == is_fair
+  broken = broken_by_edit("ines", :lead, with_twins(), it => it.goods.put(id, saved))
+  expect if is_fair { broken == "" } else { broken.contains("a name that others have") }
 }
 
 test "only a quality lead sets an allowance" {
   role = each(Role.driver, Role.dock, Role.lead, Role.admin)
   saved = SavedProduct { product: salmon, set_by: "Ann" }
-  expect is_allowed("ann", role.rank(), current => current.goods.put("1", saved)) == (role is :lead)
+  broken = broken_by_edit("ann", role, it => it.goods.put("1", saved))
+  expect if role is :lead { broken == "" } else { broken.contains("sets an allowance") }
 }
+
+// ## Lots
 
 // Returns the rule that's broken if this person changes a lot from `was` to `now`, or "".
 pub fn broken_by(name: Str, role: Role, was: Lot?, now: Lot?, at: Moment = clock(9, 0)) -> Text {
@@ -72,14 +79,10 @@ pub fn broken_by(name: Str, role: Role, was: Lot?, now: Lot?, at: Moment = clock
   before.goods.put("1", SavedProduct { product: salmon, set_by: "Ines" })
   if was is some(old_lot) { before.lots.put("L-1", Private("L-1", old_lot)) }
 
-  var after = copy before, tx = saved_state.fake_tx(name, at, role.rank())
-  match now {
-    some(new_lot) => after.lots.put("L-1", Private("L-1", new_lot))
-    none => after.lots.remove("L-1")
-  }
-
-  saved_state.run_rules(before, after, edit tx)
-  if tx.broken_rule is some(rule) { "{rule.text()}" } else { "" }
+  broken_by_edit(name, role, before, at: at, it => match now {
+    some(new_lot) => it.lots.put("L-1", Private("L-1", new_lot))
+    none => it.lots.remove("L-1")
+  })
 }
 
 fn with_entry(take grown: Lot, entry: Entry) -> Lot {
@@ -242,11 +245,8 @@ test "a lot is only released in the cold, and within its allowance" {
 
 // The rules let an admin load any samples at all, so only the invariants stand in the way.
 fn broken_by_sample(events: [Event]) -> Text {
-  before = State {}
-  var after = copy before, tx = saved_state.fake_tx("admin", clock(9, 0), Role.admin.rank())
-  after.lots.put("L-1", Private("L-1", Lot { ..lot_after(events), is_sample: true }))
-  saved_state.run_rules(before, after, edit tx)
-  if tx.broken_rule is some(rule) { "{rule.text()}" } else { "" }
+  sample = Lot { ..lot_after(events), is_sample: true }
+  broken_by_edit("admin", :admin, it => it.lots.put("L-1", Private("L-1", sample)))
 }
 
 test "no saved lot is released but unfit, even a sample" {
@@ -295,14 +295,10 @@ fn broken_by_incident(name: Str, role: Role, was: Incident?, now: Incident?) -> 
   before.names.put(name, name)
   if was is some(saved) { before.incidents.put("a", saved) }
 
-  var after = copy before, tx = saved_state.fake_tx(name, clock(9, 0), role.rank())
-  match now {
-    some(changed) => after.incidents.put("a", changed)
-    none => after.incidents.remove("a")
-  }
-
-  saved_state.run_rules(before, after, edit tx)
-  if tx.broken_rule is some(rule) { "{rule.text()}" } else { "" }
+  broken_by_edit(name, role, before, it => match now {
+    some(changed) => it.incidents.put("a", changed)
+    none => it.incidents.remove("a")
+  })
 }
 
 fn running_since(name: Str, role: Role, from: Moment = clock(6, 0)) -> Incident {
