@@ -124,6 +124,63 @@ test "if it's ended or withdrawn while he's being asked, he's told so and nothin
   })
 }
 
+test "a correction that ended it meanwhile stops him too, but the ending of another spell doesn't" {
+  play(() => {
+    (scene, ended) = (Scene(false), Spell { ..first(), until: clock(8, 50) })
+    scene.tab.click(scene.first_button())
+    scene.correct(first(), ended)
+    scene.correct(ended, first())
+    before = scene.entry_count()
+    wait(5s)
+    scene.tab.click(yes)
+    expect scene.tab.is_visible(
+      "That spell was ended meanwhile and is running again, so nothing was saved."
+    )
+    expect scene.entry_count() == before
+
+    scene.tab.click(scene.first_button())
+    scene.team.ines.send(Server.spells.end("L-1", 2))
+    wait(5s)
+    scene.tab.click(yes)
+    expect sheet_of(scene.team.ines, "L-1").summary.spells.map(spell => spell.until)
+      == [some(clock(9, 0)), some(clock(9, 0))]
+  })
+}
+
+test "a spell, a share and an incident each have their own banner, and their own words in a history" {
+  play(() => {
+    (team, failing) = (six_released(), Spell { ..first(), peak: 9.0 })
+    id = team.report(failing)
+    doors = Spell { from: clock(8, 45), until: none, cause: "Doors open", peak: 7.0 }
+    team.omar.send(Server.spells.record("L-1", doors))
+    (tab, banners) = (team.omar.open_tab("/"), css(".running-spell :is(h2, p, button)"))
+    expect tab.texts(banners) == [
+      "Room A has been out of cold since 8:40 AM",
+      "Chiller failed · reached 9.0 °C · Omar",
+      "Back in cold",
+    ]
+    tab.visit("/lots/L-1")
+    expect tab.texts(banners) == [
+      "Out of cold since 8:45 AM",
+      "Doors open · Omar",
+      "Back in cold",
+      "Out of cold since 8:40 AM",
+      "Incident at Room A · Chiller failed · Omar",
+      "This stops when the incident ends, or when a new leg takes the lot elsewhere.",
+    ]
+
+    team.omar.send(Server.incidents.end(id))
+    ended = Seen.of(Spell { ..failing, until: clock(9, 0) })
+    team.ines.send(Server.incidents.withdraw(id, ended, "Faulty sensor"))
+    tab.reload()
+    expect tab.texts(css(".headline"))[..2]
+      == ["Ines withdrew an incident", "Omar ended an incident"]
+    tab.visit("/incidents/{id}")
+    expect tab.texts(css(".headline"))[..2]
+      == ["Ines withdrew the incident", "Omar ended the incident"]
+  })
+}
+
 test "on a phone, a second tap on the same spot doesn't end the next one" {
   set_time_limit(2m)
   play(() => {

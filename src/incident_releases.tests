@@ -368,6 +368,24 @@ test "she doesn't sign for what comes behind her dialog, or overtakes her press"
   })
 }
 
+test "each of the three tables of lots colors the time left alike" with test_tabs {
+  play(() => {
+    team = six_released()
+    team.omar.send(Server.spells.record("L-3", warm(clock(5, 0), clock(5, 1))))
+    team.release("L-3")
+    id = team.report(trip(44))
+    for (tab, table) in [
+      (team.ines.open_tab("/lots?sort=code"), "tbody"),
+      (team.ines.open_tab("/incidents/{id}"), ".warmed-lots"),
+      (open_dialog(team, id), "dialog"),
+    ] {
+      expect tab.texts(css("{table} .level-ample .time-left"))[0] == "16 min left"
+      expect tab.texts(css("{table} .level-nearly_spent .time-left")) == ["15 min left"]
+      expect tab.texts(css("{table} .level-exceeded .time-left")) == ["34 min over"]
+    }
+  })
+}
+
 test "a long list with the longest names fits a phone, and scrolls to its last lot" with test_tabs {
   set_time_limit(5m)
   play(() => {

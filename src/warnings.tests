@@ -8,15 +8,18 @@ import ./goods { salmon }
 import ./incidents
 import ./lot { clock, trip, warm }
 import ./main { play }
+import ./people
 import ./release_again { confirm, open_dialog, read_list, rows, told }
 import ./spells
 
 with scenarios, test_tabs
 
 // Each card that has a warning, as its code and then its warnings.
-fn warned_cards(person: TestClient) -> List<Text> {
-  person.open_tab("/").texts(css(".lot-card:has(.lot-warning) :is(h3, .lot-warning)"))
+fn warnings_on_cards(tab: BrowserTab) -> List<Text> {
+  tab.texts(css(".lot-card:has(.lot-warning) :is(h3, .lot-warning)"))
 }
+
+fn warned_cards(person: TestClient) -> List<Text> { warnings_on_cards(person.open_tab("/")) }
 
 fn warnings_in(tab: BrowserTab, part: Str) -> List<Text> { tab.texts(css("{part} .lot-warning")) }
 
@@ -146,6 +149,47 @@ test "a lot stays on hold while a driver's incident is running there, with no mi
   })
 }
 
+test "a card that's left open keeps counting, until a running spell covers the new minutes" {
+  set_time_limit(2m)
+  play(() => {
+    team = six_released()
+    _ = team.dev.send(Server.incidents.report(warm(clock(8, 40), none), "Truck 7"))
+    tab = team.ines.open_tab("/")
+    expect warnings_on_cards(tab) == ["L-5", uncounted("20 min"), "L-6", uncounted("20 min")]
+    wait(10m + 5s)
+    expect warnings_on_cards(tab) == ["L-5", uncounted("30 min"), "L-6", uncounted("30 min")]
+    team.omar.send(Server.spells.record("L-6", warm(clock(8, 55), none)))
+    wait(10m)
+    expect warnings_on_cards(tab) == ["L-6", uncounted("15 min"), "L-5", uncounted("40 min")]
+  })
+}
+
+test "a warning doesn't bring a lot back to the control room, and isn't on its signature" {
+  play(() => {
+    team = six_released()
+    wait(49h)
+    _ = team.dev.send(Server.incidents.report(trip(40), "Truck 7"))
+    tab = team.ines.open_tab("/")
+    expect tab.texts(css(".lot-card h3")) == ["L-4"]
+    tab.visit("/lots/L-6")
+    expect tab.texts(css(".banner h2")) == ["Released"]
+    expect warnings_in(tab, "main") == [uncounted("40 min")]
+    tab.visit("/lots/L-6/signed/2")
+    expect tab.is_visible("What Ines saw") and warnings_in(tab, "main").is_empty()
+  })
+}
+
+test "a driver's incident still misses other lots once he's dock staff, and he's then warned" {
+  play(() => {
+    team = six_released()
+    id = team.dev.send(Server.incidents.report(trip(10), "Truck 7"))
+    signed_in("admin").send(Server.people.set_role(team.dev_id, :dock))
+    _ = team.dev.send(Server.incidents.correct(id, Edit.of(trip(10), trip(30)), "Misread"))
+    expect team.used() == [0, 50, 0, 30, 0, 0]
+    expect warned_cards(team.dev) == ["L-5", uncounted("30 min"), "L-6", uncounted("30 min")]
+  })
+}
+
 // ## An allowance that's more than its goods'
 
 const generous = "This lot is allowed 10 h, but its goods now allow 1 h."
@@ -218,6 +262,34 @@ test "Release again leaves a lot on hold once it has used more than its goods no
     expect tab.is_visible("You're signing on 5 entries, with 3 h 10 min used of 10 h.")
     tab.click("Sign and release")
     expect sheet_of(team.ines, "L-7").summary.standing is :released
+  })
+}
+
+test "a lot that stays on hold gives each reason in order, unless it's over its own allowance" {
+  play(() => {
+    team = six_released()
+    _ = team.dev.send(Server.incidents.report(warm(clock(7, 0), clock(7, 15)), "Room A"))
+    id = team.report(trip(20))
+    for code in ["L-1", "L-2"] {
+      team.omar.send(Server.spells.record(code, warm(clock(8, 0), clock(8, 5))))
+    }
+
+    change_salmon(team, "Salmon", 20)
+    changed = "Another spell or share on this lot has changed since its release."
+    outrun = "This lot is allowed 1 h, but has used more than the 20 min that its goods now allow."
+    own_screen = "It has to be signed on its own screen."
+    reasons: List<Text> = [
+      "{changed} {uncounted("15 min")} {outrun} {own_screen}",
+      "This lot is 15 min over its allowance, so it can't be released.",
+      "{uncounted("15 min")} {own_screen}",
+    ]
+
+    expect rows(open_dialog(team, id)) == [
+      "L-1 | Salmon | 0 min | 25 min | 35 min left | Stays on hold. {reasons[0]}",
+      "L-2 | Salmon | 50 min | 1 h 15 min | 15 min over | Stays on hold. {reasons[1]}",
+      "L-3 | Salmon | 0 min | 20 min | 40 min left | Stays on hold. {reasons[2]}",
+    ]
+    expect confirm(team, id, read_list(team, id)).stayed.map(it => it.why) == reasons
   })
 }
 
