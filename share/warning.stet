@@ -7,22 +7,27 @@ import ./warm_time { Span, all_time, warm_minutes }
 // The time that a lot spent at the place of a driver's standing incident, whoever was driving.
 pub data Exposure { key incident: Text, place: Text, reporter: Text, spells: List<Spell> }
 
+// A lot's warnings in full, which is what a decision needs.
 pub data Warnings {
   // These have spells and not a total, since the page keeps counting while an incident is running.
   exposures: List<Exposure> = [],
-
-  // A card is sent its uncounted minutes in place of those, of which each lot may have hundreds.
-  summed: Int = 0,
 
   // What the lot's goods now allow, if that's less than its own allowance.
   goods_allowance: Allowance? = none,
 }
 
+// What a lot's warnings come to at one moment, which is only enough to show them. A card is sent
+// these, since each lot may have hundreds of exposures.
+pub data WarningFigures { uncounted: Int, goods_allowance: Allowance? }
+
 pub fn Warnings.exposed(self) -> List<Spell> { @exposures.flat_map(exposure => exposure.spells) }
 
 // `counted` is the lot's spells and shares.
-pub fn Warnings.uncounted(self, counted: [Spell], now: Moment) -> Int {
-  @summed + uncounted_minutes(@exposed(), counted, now)
+pub fn Warnings.figures(self, counted: [Spell], now: Moment) -> WarningFigures {
+  WarningFigures {
+    uncounted: uncounted_minutes(@exposed(), counted, now),
+    goods_allowance: @goods_allowance,
+  }
 }
 
 // How many of the minutes in `exposed` no spell in `counted` covers.

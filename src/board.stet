@@ -1,6 +1,6 @@
 // The lots that are in play: those that wait for a decision, and any with a recent entry.
 import server/backend { Now, User }
-import ../share/warning { Warnings }
+import ../share/warning { WarningFigures }
 import ./access
 import ./state { State }
 import ./summary { Summary }
@@ -8,16 +8,17 @@ import ./warnings { Lookout }
 
 const stays_for = 48h
 
-export query lots(user: User, db: State, now: Now) -> List<Summary> {
+pub data Card { summary: Summary, warnings: WarningFigures }
+
+export query lots(user: User, db: State, now: Now) -> List<Card> {
   waiting = db.lots.all_by(it => it.waiting).values()
   recent = db.lots.all_by(it => it.settled).from(now - stays_for).values()
   lookout = Lookout(db, user)
   (waiting + recent).filter_map(row => {
     saved = try access.open(user, row)
-    var card = Summary(row.owner, saved)
-    found = lookout.warnings(saved)
-    card.warnings = Warnings { ..found, exposures: [], summed: found.uncounted(card.spells, now) }
-    card
+    summary = Summary(row.owner, saved)
+    warnings = lookout.warnings(saved).figures(summary.spells, now)
+    Card { summary, warnings }
   })
 }
 

@@ -63,7 +63,7 @@ test "a decided lot leaves the board after two days, and a late report brings it
     wait(47h)
     expect team.ines.send(Server.board.lots()).size == 2
     wait(2h)
-    expect team.ines.send(Server.board.lots()).map(it => it.code) == ["L-2"]
+    expect team.ines.send(Server.board.lots()).map(it => it.summary.code) == ["L-2"]
     team.dev.send(Server.spells.record("L-1", warm(clock(6, 0), clock(6, 5))))
     tab = team.ines.open_tab("/")
     expect tab.texts(css(".standing")) == ["Back on hold", "Awaiting release"]

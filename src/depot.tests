@@ -138,9 +138,9 @@ pub fn Depot.sheets(self) -> List<Sheet> { @codes().map(code => sheet_of(@ines, 
 // The minutes that each lot has used by now. Its card and its own screen have to agree.
 pub fn Depot.used(self) -> List<Int> {
   now = @ines.send(Server.board.time())
-  cards = @ines.send(Server.board.lots()).sorted_by(card => card.code)
-  expect cards.map(card => card.spells) == @sheets().map(shown => shown.summary.spells)
-  cards.map(card => used_minutes(card.spells, now))
+  cards = @ines.send(Server.board.lots()).map(card => card.summary).sorted_by(lot => lot.code)
+  expect cards.map(lot => lot.spells) == @sheets().map(shown => shown.summary.spells)
+  cards.map(lot => used_minutes(lot.spells, now))
 }
 
 pub fn Depot.standings(self) -> List<Standing> { @sheets().map(shown => shown.summary.standing) }

@@ -251,14 +251,14 @@ fn Model.follow(edit self, was: Model) {
 }
 
 fn Model.compare(self, team: Depot) {
-  cards = team.ines.send(Server.board.lots()).sorted_by(card => card.code)
+  cards = team.ines.send(Server.board.lots()).sorted_by(card => card.summary.code)
   for i, lot in @lots {
     shown = sheet_of(team.ines, "L-{i}")
     expect (shown.summary.standing, Int(shown.entries.size)) == (lot.standing, lot.entry_count)
     expect used_minutes(shown.summary.spells, moment(now)) == @used(lot)
-    for summary in [copy shown.summary, copy cards[i]] {
-      expect summary.warnings.uncounted(summary.spells, moment(now)) == @uncounted(lot)
-      expect summary.warnings.goods_allowance
+    for figures in [shown.warnings.figures(shown.summary.spells, moment(now)), cards[i].warnings] {
+      expect figures.uncounted == @uncounted(lot)
+      expect figures.goods_allowance
         == if @allowance < lot.allowance { some(@allowance) } else { none }
     }
   }

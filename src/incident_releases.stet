@@ -2,6 +2,7 @@
 import server/backend { Tx, User }
 import ../share/roles { Role }
 import ../share/staying { why_it_stays }
+import ../share/warning { Warnings }
 import ./access
 import ./entries
 import ./lot { Decision, Lot, Note }
@@ -18,6 +19,7 @@ import ./warnings { Lookout }
 // A history only grows, so `entry_count` says all that her figures were worked out from.
 pub data HeldLot {
   summary: Summary,
+  warnings: Warnings,
   entry_count: Int,
 
   // What has happened since its release, apart from this incident.
@@ -37,7 +39,8 @@ export query held_lots(user: User, db: State, id: Text) -> List<HeldLot> {
     saved = access.open(user, row.value()) else continue
     if saved.is_held_by(id) {
       held.push(HeldLot {
-        summary: Summary(row.key(), saved, warnings: lookout.warnings(saved)),
+        summary: Summary(row.key(), saved),
+        warnings: lookout.warnings(saved),
         entry_count: saved.history.size,
         has_other_changes: saved.has_changes_besides(id),
         leg_changes: leg_changes(saved),

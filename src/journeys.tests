@@ -37,7 +37,7 @@ test "a code in any case reaches the one lot, through every call and at every ad
     team.omar.send(Server.journeys.withdraw_leg(code, 2, "Wrong bay"))
     team.ines.send(Server.decisions.reject(having_read(7, code: code), "Spoiled"))
     team.ines.send(Server.decisions.release(having_read(8, code: code), ""))
-    expect team.ines.send(Server.board.lots()).map(it => it.code) == ["L-1", "SAL-9X"]
+    expect team.ines.send(Server.board.lots()).map(it => it.summary.code) == ["L-1", "SAL-9X"]
 
     tab = team.ines.open_tab("/lots/{code}/signed/9")
     expect tab.is_visible("SAL-9X · Salmon") and tab.count(css(".history li")) == 9

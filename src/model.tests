@@ -153,7 +153,7 @@ fn Model.spell_or_any(self, number: Number) -> Spell {
 }
 
 fn compare(client: TestClient, who: Who, model: Model) {
-  cards = client.send(Server.board.lots()).map(it => (it.standing, it.spells))
+  cards = client.send(Server.board.lots()).map(it => (it.summary.standing, it.summary.spells))
   lines =
     client.send(Server.register.page(Query {})).rows.map(it => (it.standing, Int(it.used), it.left))
   if not model.is_seen_by(who) {

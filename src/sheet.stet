@@ -15,6 +15,7 @@ import ./warnings { Lookout }
 // `signature` is the latest decision. Each share is beside what was signed then, if anything was.
 pub data Sheet {
   summary: Summary,
+  warnings: Warnings,
   spells: List<ShownSpell>,
   shares: List<ShownShare>,
   entries: List<ShownEntry>,
@@ -38,12 +39,10 @@ pub type SinceSigned = same | added | changed(was: Spell) | withdrawn(was: Spell
 
 export query current(user: User, db: State, code: Text) -> Sheet {
   claim if succeeds { result.summary.code == code.upper_ascii() }
-  claim if succeeds and access.role_of(user) is :driver { result.summary.warnings == Warnings {} }
+  claim if succeeds and access.role_of(user) is :driver { result.warnings == Warnings {} }
 
   found = access.find_lot(db, user, code)
-  var shown = sheet_for(user, code, found)
-  shown.summary.warnings = Lookout(db, user).warnings(found)
-  shown
+  sheet_for(user, code, found, Lookout(db, user).warnings(found))
 }
 
 // The lot just as it was when the decision in this entry was signed, whatever has happened since.
@@ -55,12 +54,14 @@ export query as_signed(user: User, db: State, code: Text, entry_number: Size) ->
     fail calls.not_found("That entry isn't a release or a rejection.")
   }
 
-  var signed = sheet_for(user, code, found.as_of(entry_number))
+  // Warnings are about today, so a signature has none.
+  var signed = sheet_for(user, code, found.as_of(entry_number), Warnings {})
   for edit shown in signed.spells { shown.may_amend = false }
   signed
 }
 
-fn sheet_for(user: User, code: Str, saved: Lot) -> Sheet {
+fn sheet_for(user: User, code: Str, saved: Lot, take warnings: Warnings) -> Sheet {
+  claim result.warnings == old warnings
   claim shows_spells(saved.history, result.spells) and marks_changes(saved.history, result.spells)
   claim shows_shares(saved.history, result.shares)
   claim result.entries.size == saved.history.size
@@ -69,6 +70,7 @@ fn sheet_for(user: User, code: Str, saved: Lot) -> Sheet {
   signed_spells = saved.as_last_signed()?.spells()
   Sheet {
     summary: Summary(lot_code.as_saved(code), saved),
+    warnings,
     spells: saved.spells().map(known => ShownSpell {
       number: known.number,
       spell: known.spell,

@@ -3,7 +3,6 @@
 import ../share/product { Product }
 import ../share/spell { Spell }
 import ../share/standing { Standing }
-import ../share/warning { Warnings }
 import ./lot { KnownLeg, Lot }
 import ./lot_meaning { counts, is_released, was_last_released }
 
@@ -25,13 +24,10 @@ pub data Summary {
 
   // If the lot is back on hold, these are the spells that it was released with.
   signed_spells: List<Spell>?,
-
-  // These are about today, so a signature's sheet has none. Nor has an incident's list of lots.
-  warnings: Warnings,
 }
 
-pub fn Summary.new(code: Str, saved: Lot, warnings: Warnings = Warnings {}) -> Summary {
-  claim result.code == code and result.product == saved.product and result.warnings == warnings
+pub fn Summary.new(code: Str, saved: Lot) -> Summary {
+  claim result.code == code and result.product == saved.product
   claim (result.standing is :released) == is_released(saved.history)
   claim (result.standing is :released | :back_on_hold) == was_last_released(saved.history)
   claim every spell: Spell { result.spells.has(spell) == counts(saved.history, spell) }
@@ -49,6 +45,5 @@ pub fn Summary.new(code: Str, saved: Lot, warnings: Warnings = Warnings {}) -> S
     } else {
       none
     },
-    warnings,
   }
 }

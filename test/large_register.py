@@ -136,7 +136,7 @@ def race_legs(lead, dock, product_id):
 def used_in_room_a(lead):
     """Returns the minutes that each of its lots has used, once it's sure that they all agree."""
     incidents = lead("incident_sheet/page", query={"search": "room chiller"})["total"]
-    lots = {lot["code"]: lot for lot in lead("board/lots")}
+    lots = {card["summary"]["code"]: card["summary"] for card in lead("board/lots")}
     assert {len(lots[f"BIG-{i}"]["spells"]) for i in IN_ROOM_A} == {incidents}
     assert len(lots[f"BIG-{IN_ROOM_A.stop}"]["spells"]) == 1
     [line] = lead("register/page", query={"search": "big-299", "sort": "code", "page_size": 1})["rows"]
@@ -225,9 +225,9 @@ def release_past_late_spells(lead, dock, driver):
         record(dock, code, 402)
 
     began = time.monotonic()
-    lots = [lot for lot in lead("board/lots") if lot["code"].startswith("BIG-")]
+    lots = [card for card in lead("board/lots") if card["summary"]["code"].startswith("BIG-")]
     opened = time.monotonic()
-    assert len(lots) == LOTS and not any(lot["warnings"]["summed"] for lot in lots)
+    assert len(lots) == LOTS and not any(lot["warnings"]["uncounted"] for lot in lots)
     readings = {lot["summary"]["code"]: lot["entry_count"] for lot in lead("incident_releases/held_lots", id=incident_id)}
     outcome = lead("incident_releases/release", id=incident_id, readings=readings, note="")
     saved = time.monotonic()
@@ -241,9 +241,9 @@ def warn_of_many(lead, driver):
     for i in range(300):
         report_incident(driver, "Bay 1", 1000 + 3 * i, 2)
     began = time.monotonic()
-    lots = {lot["code"]: lot for lot in lead("board/lots")}
+    lots = {card["summary"]["code"]: card for card in lead("board/lots")}
     print(f"With 300 incidents missing each of 2,700 lots, the board took {time.monotonic() - began:.3f} s.")
-    assert {lots[f"BIG-{i}"]["warnings"]["summed"] for i in range(IN_ROOM_A.stop, LOTS)} == {600}
+    assert {lots[f"BIG-{i}"]["warnings"]["uncounted"] for i in range(IN_ROOM_A.stop, LOTS)} == {600}
 
 
 def fill():
@@ -291,7 +291,7 @@ with tempfile.TemporaryDirectory() as folder:
             used += gained
         check(sign_in("ines@depot.example"))
         release_again(lead, "Room A", [f"BIG-{i}" for i in IN_ROOM_A])
-        held = [lot["code"] for lot in lead("board/lots") if lot["standing"] == "back_on_hold"]
+        held = [card["summary"]["code"] for card in lead("board/lots") if card["summary"]["standing"] == "back_on_hold"]
         raced = [code for code in held if code.startswith("RACE-")]
         release_again(lead, "Bay 1", [f"BIG-{i}" for i in range(IN_ROOM_A.stop, LOTS)], spent=raced)
         driver = tom_as_driver()

@@ -2,7 +2,7 @@
 import icons { Icon }
 import locale
 import ../../src/account
-import ../../src/board
+import ../../src/board { Card }
 import ../../src/incident_sheet
 import ../../src/summary { Summary }
 import ./back_in_cold { Ending, EndingQuestion }
@@ -16,11 +16,11 @@ import ./sample_offer { SampleOffer }
 
 view BoardScreen() at "/" in Shell {
   live me = await Server.account.me()
-  live lots = await Server.board.lots()
+  live cards = await Server.board.lots()
   live running = await Server.incident_sheet.running()
-  live in_order = @lots.sorted_by(lot => urgency(lot, clock.now))
-  live waiting = @in_order.filter(lot => not lot.standing.is_settled())
-  live settled = @in_order.filter(lot => lot.standing.is_settled())
+  live in_order = @cards.sorted_by(card => urgency(card.summary, clock.now))
+  live waiting = @in_order.filter(card => not card.summary.standing.is_settled())
+  live settled = @in_order.filter(card => card.summary.standing.is_settled())
   var ending: Ending? = none
 
   <title>"{board_title(@me)} · Time Out of Cold"</title>
@@ -35,7 +35,7 @@ view BoardScreen() at "/" in Shell {
     <RunningIncident incident={incident} is_link={true} on.end={@ending = :incident(incident)}/>
   }
   <EndingQuestion ending={edit @ending}/>
-  if @lots.is_empty() {
+  if @cards.is_empty() {
     <div class="empty">
       <Icon name={icons.snowflake}/>
       if @me.duties.has(:see_everything) {
@@ -48,8 +48,8 @@ view BoardScreen() at "/" in Shell {
   } else if @me.duties.has(:see_everything) {
     <Counts waiting={@waiting}/>
   }
-  <Cards title="Waiting for a decision" lots={@waiting}/>
-  <Cards title="Decided" lots={@settled}/>
+  <Cards title="Waiting for a decision" cards={@waiting}/>
+  <Cards title="Decided" cards={@settled}/>
 }
 
 // Lots that are back on hold come first, and then those with the least of their allowance left.
@@ -57,14 +57,14 @@ fn urgency(lot: Summary, now: Moment) -> (Int, Int, Text) {
   (Int(lot.standing), Gauge(lot, now).left * 1000 / lot.product.allowance, lot.code)
 }
 
-view Counts(waiting: [Summary]) {
-  live gauges = waiting.map(lot => Gauge(lot, clock.now))
+view Counts(waiting: [Card]) {
+  live gauges = waiting.map(card => Gauge(card.summary, clock.now))
 
   <dl class="stats">
     <Count label="Waiting" count={waiting.size} color="var(--foreground)"/>
     <Count
       label="Back on hold"
-      count={waiting.count(lot => lot.standing is :back_on_hold)}
+      count={waiting.count(card => card.summary.standing is :back_on_hold)}
       color="var(--held)"
     />
     <Count
@@ -94,12 +94,14 @@ view Count(label: Str, count: Int, color: Literal) {
   </div>
 }
 
-view Cards(title: Str, lots: [Summary]) {
-  if not lots.is_empty() {
+view Cards(title: Str, cards: [Card]) {
+  if not cards.is_empty() {
     <section>
       <h2>{title}</h2>
       <ul class="cards">
-        for lot in lots { <LotCard lot={lot}/> }
+        for card in cards key card.summary.code {
+          <LotCard lot={card.summary} warnings={card.warnings}/>
+        }
       </ul>
     </section>
   }

@@ -112,5 +112,5 @@ view WhatIsSigned(shown: Sheet, reading: Reading) {
       "You're signing on {entries}, with {used} used of {minutes_text(shown.summary.product.allowance)}."
     </p>
   }
-  <LotWarnings lot={shown.summary}/>
+  <LotWarnings lot={shown.summary} warnings={shown.warnings}/>
 }

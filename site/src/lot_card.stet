@@ -1,13 +1,14 @@
 // One lot on the board.
 import ../../share/allowance { minutes_text }
 import ../../share/spell { used_minutes }
+import ../../share/warning { WarningFigures }
 import ../../src/summary { Summary }
 import ./clock
 import ./drain_chart { DrainChart }
 import ./gauge { Gauge, LevelBadges, StandingBadge, TimeLeft }
-import ./lot_warnings { LotWarnings }
+import ./lot_warnings { WarningBoxes }
 
-pub view LotCard(lot: Summary) {
+pub view LotCard(lot: Summary, warnings: WarningFigures) {
   live reading = Gauge(lot, clock.now)
 
   <li class="lot-card level-{@reading.level.name}" class.settled={lot.standing.is_settled()}>
@@ -32,6 +33,6 @@ pub view LotCard(lot: Summary) {
         <small>"Signed at {minutes_text(used_minutes(signed, clock.now))} used"</small>
       }
     </footer>
-    <LotWarnings lot={lot}/>
+    <WarningBoxes lot={lot} figures={warnings}/>
   </li>
 }

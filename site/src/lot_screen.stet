@@ -52,7 +52,7 @@ view LotScreen(typed_code: Text) at "/lots/{typed_code}" in Shell {
       <DecisionControls shown={@shown} bookmark={edit @bookmark}/>
     }
   </StandingBanner>
-  <LotWarnings lot={@shown.summary} links_incidents={true}/>
+  <LotWarnings lot={@shown.summary} warnings={@shown.warnings} links_incidents={true}/>
   <AllowancePanel lot={@shown.summary} as_of={clock.now}/>
   <div class="lot-columns">
     <div>

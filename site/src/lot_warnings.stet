@@ -1,19 +1,24 @@
 // The warnings on a lot, for its card, its screen and the dialogs that sign for it.
 import icons { Icon }
 import ../../share/allowance { minutes_text }
-import ../../share/warning { uncounted_minutes, uncounted_text }
+import ../../share/warning { WarningFigures, Warnings, uncounted_minutes, uncounted_text }
 import ../../src/summary { Summary }
 import ./clock
 
-pub view LotWarnings(lot: Summary, links_incidents: Bool = false) {
-  live uncounted = lot.warnings.uncounted(lot.spells, clock.now)
+pub view LotWarnings(lot: Summary, warnings: Warnings, links_incidents: Bool = false) {
+  live figures = warnings.figures(lot.spells, clock.now)
 
-  if @uncounted > 0 {
-    <Warning text={uncounted_text(@uncounted)}>
-      if links_incidents { <MissedIncidents lot={lot}/> }
-    </Warning>
+  <WarningBoxes lot={lot} figures={@figures}>
+    if links_incidents { <MissedIncidents lot={lot} warnings={warnings}/> }
+  </WarningBoxes>
+}
+
+// `children` go under the uncounted minutes.
+pub view WarningBoxes(lot: Summary, figures: WarningFigures, children: view()) {
+  if figures.uncounted > 0 {
+    <Warning text={uncounted_text(figures.uncounted)}>children()</Warning>
   }
-  if lot.warnings.goods_allowance is some(lower) {
+  if figures.goods_allowance is some(lower) {
     own = minutes_text(lot.product.allowance)
     <Warning text="This lot is allowed {own}, but its goods now allow {minutes_text(lower)}."/>
   }
@@ -26,9 +31,9 @@ view Warning(text: Str, children: view()) {
   </div>
 }
 
-view MissedIncidents(lot: Summary) {
+view MissedIncidents(lot: Summary, warnings: Warnings) {
   <ul>
-    for exposure in lot.warnings.exposures
+    for exposure in warnings.exposures
         if uncounted_minutes(exposure.spells, lot.spells, clock.now) > 0 {
       <li>
         <a href="/incidents/{exposure.incident}">"Incident at {exposure.place}"</a>

@@ -62,7 +62,7 @@ fn Row.new(held: HeldLot, now: Moment) -> Row {
     used,
     left,
     obstacle: why_it_stays(
-      lot.spells, lot.product.allowance, held.has_other_changes, lot.warnings, now,
+      lot.spells, lot.product.allowance, held.has_other_changes, held.warnings, now,
     ),
     held,
   }
@@ -138,7 +138,7 @@ view Prospect(row: Row) {
       <p><strong class="stays">"Stays on hold. "</strong>{why}</p>
     } else {
       <p>"Will be released"</p>
-      <LotWarnings lot={row.held.summary}/>
+      <LotWarnings lot={row.held.summary} warnings={row.held.warnings}/>
     }
     for i, change in row.held.leg_changes key i {
       deed = if change.is_withdrawal { "withdrew" } else { "added" }
