@@ -54,7 +54,8 @@ An *entry* is one line of a lot's or an incident's history. A *leg* is one step 
 - A driver ends, corrects or withdraws only their own spells, and the incidents that they reported as a driver. Once someone else has corrected one, they can only end it.
 - Nobody is given a name that someone else has, and nor are any goods. The exception is that every admin whom ADMIN_EMAIL adds is called Admin.
 - Only an admin enables a person, or withdraws the invitation of one who is disabled.
-- Only an admin gives a role, and only a lead or an admin sets someone else's name. These two are checked at each save, and not proved.
+- Only a lead or an admin sets someone else's name.
+- That only an admin gives a role is checked at each save, and not proved.
 
 **What the proofs leave out**
 - They start from what's saved. That a report or a correction is saved at all, with the values that were typed, is only tested. So is that a lot gets the goods that were chosen.
@@ -102,7 +103,7 @@ An *entry* is one line of a lot's or an incident's history. A *leg* is one step 
 - Inviting an address again can rename its person, and another can then take the old name, which their legs still show. By calling the server directly, a lead can do that to dock staff who haven't yet accepted, as well as to drivers.
 
 ## Reading the code
-- src/lot.stet is a lot and its history. src/state_rules.stet has the rules for every change, and src/access.stet says who may see and do what.
+- src/lot.stet is a lot and its history. src/state_rules.stet has the rules for every change, with its parts src/lot_rules.stet and src/incident_rules.stet. src/access.stet says who may see and do what.
 - src/journeys.stet, src/spells.stet and src/decisions.stet add entries. src/board.stet, src/register.stet and src/sheet.stet read them.
 - src/incident.stet is an incident, src/incidents.stet changes one, and src/incident_sheet.stet reads them. src/shares.stet works out a lot's share. That's saved in the lot's own history, by src/incident_saves.stet when the incident changes, and by src/entries.stet when the journey does.
 - src/incident_releases.stet releases an incident's lots again, and site/src/release_again.stet is its dialog. Both ask share/staying.stet which lots stay on hold.
