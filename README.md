@@ -106,6 +106,7 @@ An *entry* is one line of a lot's or an incident's history. A *leg* is one step 
 - src/lot.stet is a lot and its history. src/state_rules.stet has the rules for every change, with its parts src/lot_rules.stet and src/incident_rules.stet. src/access.stet says who may see and do what.
 - src/journeys.stet, src/spells.stet and src/decisions.stet add entries. src/board.stet, src/register.stet and src/sheet.stet read them.
 - src/incident.stet is an incident, src/incidents.stet changes one, and src/incident_sheet.stet reads them. src/shares.stet works out a lot's share. That's saved in the lot's own history, by src/incident_saves.stet when the incident changes, and by src/entries.stet when the journey does.
+- src/spell_checks.stet has what a spell and an incident both have to pass, when either is reported or amended.
 - src/incident_releases.stet releases an incident's lots again, and site/src/release_again.stet is its dialog. Both ask share/staying.stet which lots stay on hold.
 - src/warnings.stet finds a lot's warnings, and share/warning.stet counts the uncounted minutes.
 - src/lot_meaning.stet, src/share_meaning.stet, src/sheet_meaning.stet, src/warning_meaning.stet and src/soundness.stet define what the claims mean, apart from the code that they judge. src/signature_proofs.stet and src/privacy_proofs.stet compare two replies, and src/share_proofs.stet two histories.

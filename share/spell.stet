@@ -30,7 +30,10 @@ pub fn used_minutes(spells: [Spell], now: Moment) -> Size {
 
 pub fn is_any_running(spells: [Spell]) -> Bool { spells.any(spell => spell.until is none) }
 
+// An incident is a spell for a place, so most messages differ only in this word.
+pub type Kind = spell | incident
+
 // The server refuses in these words, and the page shows them in place of a spell's buttons.
-pub fn overruled_text(corrector: Str, noun: Str) -> Text {
-  "{corrector} corrected this {noun}, so you can't correct or withdraw it."
+pub fn overruled_text(corrector: Str, kind: Kind) -> Text {
+  "{corrector} corrected this {kind.name}, so you can't correct or withdraw it."
 }

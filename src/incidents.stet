@@ -2,13 +2,13 @@
 import calls { Edit, Seen }
 import server/backend { Tx, User }
 import ../share/roles
-import ../share/spell { Reason, Spell, overruled_text }
+import ../share/spell { Reason, Spell }
 import ./access
 import ./entries
 import ./incident { Change, Incident, Report }
 import ./incident_saves { Action }
 import ./lot { Amendment, Place }
-import ./spells
+import ./spell_checks
 import ./state { State }
 
 // Returns its id.
@@ -20,7 +20,7 @@ export mutation report(
   place: Place,
 ) -> Text {
   access.permit(user, :report_spells)
-  spells.check_spell(spell, tx.now, "incident")
+  spell_checks.check_spell(spell, tx.now, :incident)
   id = tx.new_id()
   report = Report {
     at: tx.now,
@@ -37,9 +37,9 @@ export mutation report(
 // Ends a running incident, by the server's clock. It had `changes_seen` when the person was asked.
 export mutation end(user: User, edit db: State, edit tx: Tx, id: Text, changes_seen: Size? = none) {
   found = find_to_amend(db, user, id)
-  until = spells.end_for(found.known().spell, tx.now, "incident")
+  until = spell_checks.checked_end(found.known(), tx.now, :incident)
   last_end_at = found.changes.find_last_where(change => change.amendment.gives_an_end())
-  spells.check_not_restarted(last_end_at, changes_seen, "incident")
+  spell_checks.check_not_restarted(last_end_at, changes_seen, :incident)
   amend(edit db, tx, user, id, found, :ended(until))
 }
 
@@ -51,10 +51,8 @@ export mutation correct(
   change: Edit<Spell>,
   reason: Reason,
 ) -> Spell {
-  (found, saved) = find_to_change(db, user, id)
-  corrected = change.over(saved)
-  if corrected == saved { fail calls.invalid("You haven't changed anything.") }
-  spells.check_spell(corrected, tx.now, "incident")
+  found = find_to_amend(db, user, id)
+  corrected = spell_checks.checked_correction(user, found.known(), change, tx.now, :incident)
   amend(edit db, tx, user, id, found, :corrected(corrected, reason))
   corrected
 }
@@ -67,8 +65,8 @@ export mutation withdraw(
   seen: Seen<Spell>,
   reason: Reason,
 ) {
-  (found, saved) = find_to_change(db, user, id)
-  seen.check_unchanged(saved)
+  found = find_to_amend(db, user, id)
+  spell_checks.check_withdrawal(user, found.known(), seen, :incident)
   amend(edit db, tx, user, id, found, :withdrawn(reason))
 }
 
@@ -79,19 +77,7 @@ fn find_to_amend(db: State, user: User, id: Str) -> Incident {
     fail calls.forbidden("A driver can't change an incident that covers the whole place.")
   }
 
-  if found.known().is_withdrawn { fail calls.invalid("That incident has been withdrawn.") }
   found
-}
-
-// Returns an incident that the user may also correct or withdraw, with its spell.
-fn find_to_change(db: State, user: User, id: Str) -> (Incident, Spell) {
-  found = find_to_amend(db, user, id)
-  known = found.known()
-  if access.overruled_by(user, known) is some(corrector) {
-    fail calls.forbidden(overruled_text(corrector.name, "incident"))
-  }
-
-  (found, known.spell)
 }
 
 fn amend(

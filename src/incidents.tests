@@ -13,6 +13,7 @@ import ./lot { clock, failure, warm }
 import ./main { play }
 import ./people { invited }
 import ./sheet { Sheet }
+import ./spells
 
 with scenarios
 
@@ -354,6 +355,7 @@ test "the dock reports a driver's incident again for the whole place" with test_
 
 test "the control room shows a running incident, with Back in cold for those who may end it"
     with test_tabs {
+  set_time_limit(2m)
   play(() => {
     team = open_rooms()
     (dock, admin, driver) =

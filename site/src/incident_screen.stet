@@ -36,7 +36,7 @@ view IncidentScreen(id: Text) at "/incidents/{id}" in Shell {
     </hgroup>
     if @incident.may_amend {
       if @incident.overruled_by is some(corrector) {
-        <small class="muted overruled">{overruled_text(corrector, "incident")}</small>
+        <small class="muted overruled">{overruled_text(corrector, :incident)}</small>
       } else {
         <SpellButtons subject={:incident(id)} spell={@incident.spell} key={id}/>
       }

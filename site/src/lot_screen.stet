@@ -60,7 +60,7 @@ view LotScreen(typed_code: Text) at "/lots/{typed_code}" in Shell {
         view actions(spell) {
           if not spell.may_amend { return }
           if spell.overruled_by is some(corrector) {
-            <small class="muted overruled">{overruled_text(corrector, "spell")}</small>
+            <small class="muted overruled">{overruled_text(corrector, :spell)}</small>
           } else {
             <SpellButtons
               subject={:spell(@code, spell.number, @is_released)}
