@@ -1,27 +1,20 @@
 // The question that Back in cold asks.
 import widgets/dialog
-import ../../src/incident_sheet { ShownIncident }
 import ../../src/incidents
-import ../../src/sheet { ShownSpell }
 import ../../src/spells
 import ./clock
+import ./subject { Subject }
 
-// What's to be ended, as it was shown when its button was pressed.
-pub type Ending = incident(ShownIncident) | spell(code: Text, shown: ShownSpell, entry_count: Size)
-
-// Asks about each ending that it's given. A banner's own handler can't, since its question would go
-// with the banner if someone else got there first, and the person wouldn't be told what happened.
-pub view EndingQuestion(edit ending: Ending?, on.save) {
-  action ask(asked: Ending) {
+// Asks about each subject that it's given, as that was shown when its button was pressed. A
+// banner's own handler can't, since its question would go with the banner if someone else got there
+// first, and the person wouldn't be told what happened.
+pub view EndingQuestion(edit ending: Subject?, on.save) {
+  action ask(asked: Subject) {
     overlap if running
 
-    (subject, spell) = match asked {
-      :incident(shown) => (shown.place, shown.spell)
-      :spell(code, shown, _) => (code, shown.spell)
-    }
-
+    spell = asked.values()
     is_confirmed = await dialog.confirm(
-      "Is {subject} back in cold?",
+      "Is {asked.what_warmed()} back in cold?",
       detail: "This ends “{spell.cause}”, which began at {clock.time_text(spell.from, clock.now)}.",
       accept: "Yes, it's back in cold",
     )
@@ -29,7 +22,8 @@ pub view EndingQuestion(edit ending: Ending?, on.save) {
     if not is_confirmed { return }
     match asked {
       :incident(shown) => await Server.incidents.end(shown.id, changes_seen: shown.change_count)
-      :spell(code, shown, count) => await Server.spells.end(code, shown.number, entries_seen: count)
+      :spell(lot, shown) =>
+        await Server.spells.end(lot.code, shown.number, entries_seen: lot.entry_count)
     }
 
     await on.save()

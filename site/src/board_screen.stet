@@ -5,14 +5,15 @@ import ../../src/account
 import ../../src/board { Card }
 import ../../src/incident_sheet
 import ../../src/summary { Summary }
-import ./back_in_cold { Ending, EndingQuestion }
+import ./back_in_cold { EndingQuestion }
 import ./clock
 import ./gauge { Gauge }
 import ./journey_forms { RegisterButton }
 import ./layout { Shell, board_title }
 import ./lot_card { LotCard }
-import ./running_incident { RunningIncident }
+import ./running_banners { RunningIncident }
 import ./sample_offer { SampleOffer }
+import ./subject { Subject }
 
 view BoardScreen() at "/" in Shell {
   live me = await Server.account.me()
@@ -21,7 +22,7 @@ view BoardScreen() at "/" in Shell {
   live in_order = @cards.sorted_by(card => urgency(card.summary, clock.now))
   live waiting = @in_order.filter(card => not card.summary.standing.is_settled())
   live settled = @in_order.filter(card => card.summary.standing.is_settled())
-  var ending: Ending? = none
+  var ending: Subject? = none
 
   <title>"{board_title(@me)} · Time Out of Cold"</title>
   <header>

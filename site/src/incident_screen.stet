@@ -3,26 +3,27 @@ import fields
 import icons { Icon }
 import extra/data_table { DataTable }
 import ../../share/allowance { level, minutes_text }
-import ../../share/spell { overruled_text, used_minutes }
+import ../../share/spell { used_minutes }
 import ../../share/standing { Standing }
 import ../../src/account
 import ../../src/incident_sheet { ShownIncident, WarmedLot }
-import ./back_in_cold { Ending, EndingQuestion }
+import ./amendment_forms { AmendmentControls }
+import ./back_in_cold { EndingQuestion }
 import ./clock
 import ./gauge { Gauge, StandingBadge, TimeLeft }
 import ./history_list { HistoryList }
 import ./incident_report { ReportIncidentButton }
 import ./layout { Shell }
 import ./release_again { ReleaseAgain }
-import ./running_incident { RunningIncident }
-import ./spell_forms { SpellButtons }
+import ./running_banners { RunningIncident }
 import ./spell_text { details_text, minutes_of, period_text }
+import ./subject { Subject }
 
 view IncidentScreen(id: Text) at "/incidents/{id}" in Shell {
   live me = await Server.account.me()
   live shown = await Server.incident_sheet.current(id)
   live incident = @shown.incident
-  var ending: Ending? = none
+  var ending: Subject? = none
 
   <title>"Incident at {@incident.place} · Time Out of Cold"</title>
   <header>
@@ -34,13 +35,7 @@ view IncidentScreen(id: Text) at "/incidents/{id}" in Shell {
         if @incident.is_sample { " · A sample, with an invented history" }
       </p>
     </hgroup>
-    if @incident.may_amend {
-      if @incident.overruled_by is some(corrector) {
-        <small class="muted overruled">{overruled_text(corrector, :incident)}</small>
-      } else {
-        <SpellButtons subject={:incident(id)} spell={@incident.spell} key={id}/>
-      }
-    }
+    <AmendmentControls subject={:incident(@incident)} key={id}/>
   </header>
   if @incident.spell.until is none and not @incident.is_withdrawn {
     <RunningIncident incident={@incident} on.end={@ending = :incident(@incident)}/>

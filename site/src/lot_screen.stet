@@ -1,8 +1,8 @@
 // One lot, as it stands now.
-import ../../share/spell { overruled_text }
 import ../../src/account
 import ../../src/sheet
-import ./back_in_cold { Ending, EndingQuestion }
+import ./amendment_forms { AmendmentControls }
+import ./back_in_cold { EndingQuestion }
 import ./bookmark { Bookmark }
 import ./clock
 import ./decision_forms { DecisionControls }
@@ -12,10 +12,11 @@ import ./journey_list { JourneyList }
 import ./layout { Shell }
 import ./lot_overview { AllowancePanel, LotHeading }
 import ./lot_warnings { LotWarnings }
-import ./share_text { RunningShare }
-import ./spell_forms { ReportButtons, RunningSpell, SpellButtons }
+import ./running_banners { RunningShare, RunningSpell }
+import ./spell_forms { ReportButtons }
 import ./spell_list { SpellList }
 import ./standing_banner { StandingBanner }
+import ./subject { ItsLot, Subject }
 
 // By code. A lead may look at other screens before she signs, and returning isn't reading again.
 var bookmarks = Map<Text, Bookmark>()
@@ -25,9 +26,9 @@ view LotScreen(typed_code: Text) at "/lots/{typed_code}" in Shell {
   live shown = await Server.sheet.current(typed_code)
   live code = @shown.summary.code
   live may_move = @me.duties.has(:keep_journeys)
-  live is_released = @shown.summary.standing is :released
+  live lot = ItsLot(@shown)
   var bookmark = @bookmarks.get(@code) else Bookmark(@shown.entries.size)
-  var ending: Ending? = none
+  var ending: Subject? = none
 
   task keep_bookmark {
     restart on @bookmark
@@ -39,11 +40,11 @@ view LotScreen(typed_code: Text) at "/lots/{typed_code}" in Shell {
   <header>
     <LotHeading lot={@shown.summary}/>
     if @me.duties.has(:report_spells) {
-      <ReportButtons code={@code} is_released={@is_released} on.save={@bookmark.count_save()}/>
+      <ReportButtons code={@code} is_released={@lot.is_released} on.save={@bookmark.count_save()}/>
     }
   </header>
   for spell in @shown.spells if spell.spell.until is none and not spell.is_withdrawn {
-    <RunningSpell shown={spell} on.end={@ending = :spell(@code, spell, @shown.entries.size)}/>
+    <RunningSpell shown={spell} on.end={@ending = :spell(@lot, spell)}/>
   }
   <EndingQuestion ending={edit @ending} on.save={@bookmark.count_save()}/>
   for i, share in @shown.shares key i { <RunningShare share={share}/> }
@@ -58,16 +59,7 @@ view LotScreen(typed_code: Text) at "/lots/{typed_code}" in Shell {
     <div>
       <SpellList spells={@shown.spells} shares={@shown.shares} as_of={clock.now}>
         view actions(spell) {
-          if not spell.may_amend { return }
-          if spell.overruled_by is some(corrector) {
-            <small class="muted overruled">{overruled_text(corrector, :spell)}</small>
-          } else {
-            <SpellButtons
-              subject={:spell(@code, spell.number, @is_released)}
-              spell={spell.spell}
-              on.save={@bookmark.count_save()}
-            />
-          }
+          <AmendmentControls subject={:spell(@lot, spell)} on.save={@bookmark.count_save()}/>
         }
       </SpellList>
       <JourneyList journey={@shown.summary.journey}>

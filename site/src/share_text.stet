@@ -1,5 +1,4 @@
 // How a lot's share of an incident, and a change to one, are put in words.
-import icons { Icon }
 import ../../share/allowance { minutes_text }
 import ../../share/spell { Spell, is_any_running, used_minutes }
 import ../../src/history { ShownShare }
@@ -17,22 +16,6 @@ pub view IncidentName(share: ShownShare) {
   } else {
     "Incident at {share.place}"
   }
-}
-
-// It has no button, since a share can't be ended on one lot.
-pub view RunningShare(share: ShownShare) {
-  stay = share.now.first_where(spell => spell.until is none) else return
-
-  <div class="banner running-spell">
-    <Icon name={icons.timer}/>
-    <div>
-      <h2>"Out of cold since {clock.time_text(stay.from, clock.now)}"</h2>
-      <p><IncidentName share={share}/>" · {stay.cause} · {share.reporter}"</p>
-      <p class="muted">
-        "This stops when the incident ends, or when a new leg takes the lot elsewhere."
-      </p>
-    </div>
-  </div>
 }
 
 fn share_text(spells: [Spell]) -> Text {

@@ -1,4 +1,4 @@
-// The buttons and dialogs for recording a spell, and for amending a spell or an incident.
+// The buttons and dialogs for recording a spell, and the fields that other forms share with them.
 import calls
 import editing { Draft }
 import icons { Icon }
@@ -69,122 +69,6 @@ view ReportDialog(code: Str, report: Report, is_released: Bool, on.save, on.clos
   </dialog.AlertDialog>
 }
 
-// This goes at the top of the screen, since stopping the clock is urgent.
-pub view RunningSpell(shown: ShownSpell, on.end) {
-  <div class="banner running-spell">
-    <Icon name={icons.timer}/>
-    <div>
-      <h2>"Out of cold since {clock.time_text(shown.spell.from, clock.now)}"</h2>
-      <p>"{shown.spell.cause} · {shown.recorder}"</p>
-    </div>
-    if shown.may_amend {
-      <button class="primary" aria-label="Back in cold, spell {shown.number}" on.click={on.end()}>
-        "Back in cold"
-      </button>
-    }
-  </div>
-}
-
-// What's being amended. `is_released` is about the spell's lot.
-pub type Subject = spell(code: Text, number: Int, is_released: Bool) | incident(id: Text)
-
-fn Subject.label(self) -> Text {
-  if self is :spell(_, number, _) { "spell {number}" } else { "the incident" }
-}
-
-fn Subject.kind(self) -> Text {
-  if self is :incident(_) { "an incident" } else { "a spell" }
-}
-
-type Amending = correction | withdrawal
-
-pub view SpellButtons(subject: Subject, spell: Spell, on.save) {
-  var amending: Amending? = none
-
-  <div class="row spell-buttons">
-    <button class="small" aria-label="Correct {subject.label()}" on.click={@amending = :correction}>
-      "Correct"
-    </button>
-    <button
-      class="ghost small"
-      aria-label="Withdraw {subject.label()}"
-      on.click={@amending = :withdrawal}
-    >
-      "Withdraw"
-    </button>
-  </div>
-  if @amending == :correction {
-    <CorrectionDialog
-      subject={subject}
-      spell={spell}
-      on.save={on.save()}
-      on.close={@amending = none}
-    />
-  }
-  if @amending == :withdrawal {
-    <WithdrawalDialog
-      subject={subject}
-      spell={spell}
-      on.save={on.save()}
-      on.close={@amending = none}
-    />
-  }
-}
-
-view WithdrawalDialog(subject: Subject, spell: Spell, on.save, on.close) {
-  live decision = calls.deciding_on(spell)
-
-  <dialog.AlertDialog aria-label="Withdraw {subject.kind()}" on.close={on.close()}>
-    <form
-      on.submit={
-        match subject {
-          :spell(code, number, _) =>
-            await Server.spells.withdraw(code, number, @decision.seen, form)
-          :incident(id) => await Server.incidents.withdraw(id, @decision.seen, form)
-        }
-        await on.save()
-        on.close()
-      }
-    >
-      <h2>"Withdraw {subject.label()}?"</h2>
-      <p>"{period_text(spell, clock.now)} · {details_text(spell)}"</p>
-      <p class="muted">"It will stop counting, but it stays in the history."</p>
-      <ReasonField/>
-      <AmendmentWarning subject={subject}/>
-      <FormButtons label="Withdraw it" is_destructive={true} on.cancel={on.close()}/>
-    </form>
-  </dialog.AlertDialog>
-}
-
-view CorrectionDialog(subject: Subject, spell: Spell, on.save, on.close) {
-  var draft = Draft.of(spell)
-
-  <dialog.AlertDialog aria-label="Correct {subject.kind()}" on.close={on.close()}>
-    <form
-      edits={edit @draft}
-      key={subject.label()}
-      on.submit={
-        match subject {
-          :spell(code, number, _) => await Server.spells.correct(code, number, form)
-          :incident(id) => await Server.incidents.correct(id, form)
-        }
-        await on.save()
-        on.close()
-      }
-    >
-      <h2>"Correct {subject.label()}"</h2>
-      <SpellFields
-        draft={edit @draft}
-        end={:optional}
-        what={if subject is :incident(_) { "place" } else { "lot" }}
-      />
-      <ReasonField/>
-      <AmendmentWarning subject={subject}/>
-      <FormButtons label="Save the correction" on.cancel={on.close()}/>
-    </form>
-  </dialog.AlertDialog>
-}
-
 pub view SpellFields(edit draft: Draft<Spell>, end: EndField, what: Str = "lot") {
   <SpellTimes draft={edit @draft} end={end}/>
   match (@draft.from.value(), @draft.until.value()) {
@@ -205,13 +89,6 @@ pub view SpellFields(edit draft: Draft<Spell>, end: EndField, what: Str = "lot")
   />
 }
 
-view AmendmentWarning(subject: Subject) {
-  match subject {
-    :spell(_, _, is_released) => if is_released { <HoldWarning/> }
-    :incident(_) => <p class="muted">"Any released lot whose share changes goes back on hold."</p>
-  }
-}
-
-view HoldWarning() {
+pub view HoldWarning() {
   <p class="alert warning">"This lot has been released. Saving puts it back on hold."</p>
 }
