@@ -9,7 +9,22 @@ import ./journey_list { leg_text }
 import ./share_text { IncidentName, ShareChanges }
 import ./spell_text { SpellChanges, details_text, period_text }
 
-pub view HistoryList(code: Str, entries: [ShownEntry], is_of_incident: Bool = false) {
+pub view LotHistory(code: Str, entries: [ShownEntry]) {
+  <HistoryList entries={entries}>
+    view did(entry) { "{deed(entry.what)}" }
+    view details(entry) { <Particulars code={code} entry={entry}/> }
+  </HistoryList>
+}
+
+// An incident's history is told as that of its one spell.
+pub view IncidentHistory(entries: [ShownEntry]) {
+  <HistoryList entries={entries}>
+    view did(entry) { "{incident_deed(entry.what)}" }
+    view details(entry) { <SpellParticulars what={entry.what}/> }
+  </HistoryList>
+}
+
+view HistoryList(entries: [ShownEntry], did: view(ShownEntry), details: view(ShownEntry)) {
   <section>
     <h2>"History"</h2>
     <ol class="history" reversed>
@@ -17,11 +32,10 @@ pub view HistoryList(code: Str, entries: [ShownEntry], is_of_incident: Bool = fa
         <li class.unsigned={entry.is_unsigned} class.decision={entry.what is :decided(_)}>
           <span class="entry-number">"{entry.number}"</span>
           <div>
-            did = if is_of_incident { incident_deed(entry.what) } else { deed(entry.what) }
-            <p class="headline"><strong>{entry.author}</strong>" {did}"</p>
+            <p class="headline"><strong>{entry.author}</strong>" " did(entry)</p>
             <small class="muted">"{entry.role.title()} · {locale.date_time(entry.at)}"</small>
             if entry.is_unsigned { <small class="since">" · since signed"</small> }
-            <Particulars code={code} entry={entry}/>
+            details(entry)
           </div>
         </li>
       }
@@ -60,15 +74,8 @@ pub view Particulars(code: Str, entry: ShownEntry) {
       <LegLine leg={leg}/>
       <blockquote>{reason}</blockquote>
     }
-    :recorded(_, spell) | :ended(_, spell) => <SpellLine spell={spell}/>
-    :corrected(_, was, now, reason) => {
-      <SpellChanges was={was} now={now}/>
-      <blockquote>{reason}</blockquote>
-    }
-    :withdrawn(_, spell, reason) => {
-      <SpellLine spell={spell}/>
-      <blockquote>{reason}</blockquote>
-    }
+    :recorded(_, _) | :ended(_, _) | :corrected(_, _, _, _) | :withdrawn(_, _, _) =>
+      <SpellParticulars what={entry.what}/>
     :decided(signature) => {
       <p>
         <a href="/lots/{code}/signed/{entry.number}">
@@ -85,6 +92,21 @@ pub view Particulars(code: Str, entry: ShownEntry) {
       <p><IncidentName share={share}/></p>
       <ShareChanges share={share}/>
     </div>
+  }
+}
+
+view SpellParticulars(what: Happening) {
+  match what {
+    :recorded(_, spell) | :ended(_, spell) => <SpellLine spell={spell}/>
+    :corrected(_, was, now, reason) => {
+      <SpellChanges was={was} now={now}/>
+      <blockquote>{reason}</blockquote>
+    }
+    :withdrawn(_, spell, reason) => {
+      <SpellLine spell={spell}/>
+      <blockquote>{reason}</blockquote>
+    }
+    else => {}
   }
 }
 

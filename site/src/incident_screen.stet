@@ -11,7 +11,7 @@ import ./amendment_forms { AmendmentControls }
 import ./back_in_cold { EndingQuestion }
 import ./clock
 import ./gauge { Gauge, StandingBadge, TimeLeft }
-import ./history_list { HistoryList }
+import ./history_list { IncidentHistory }
 import ./incident_report { ReportIncidentButton }
 import ./layout { Shell }
 import ./release_again { ReleaseAgain }
@@ -70,7 +70,7 @@ view IncidentScreen(id: Text) at "/incidents/{id}" in Shell {
         </section>
       }
     </div>
-    <HistoryList code="" entries={@shown.entries} is_of_incident={true}/>
+    <IncidentHistory entries={@shown.entries}/>
   </div>
 }
 

@@ -6,7 +6,7 @@ import ./back_in_cold { EndingQuestion }
 import ./bookmark { Bookmark }
 import ./clock
 import ./decision_forms { DecisionControls }
-import ./history_list { HistoryList }
+import ./history_list { LotHistory }
 import ./journey_forms { AddLegButton, WithdrawLegButton }
 import ./journey_list { JourneyList }
 import ./layout { Shell }
@@ -73,6 +73,6 @@ view LotScreen(typed_code: Text) at "/lots/{typed_code}" in Shell {
         }
       </JourneyList>
     </div>
-    <HistoryList code={@code} entries={@shown.entries}/>
+    <LotHistory code={@code} entries={@shown.entries}/>
   </div>
 }

@@ -4,7 +4,7 @@ import locale
 import ../../src/sheet
 import ./clock
 import ./gauge { StandingBadge }
-import ./history_list { HistoryList }
+import ./history_list { LotHistory }
 import ./journey_list { JourneyList }
 import ./layout { Shell }
 import ./lot_overview { AllowancePanel, LotHeading }
@@ -43,6 +43,6 @@ view SignedScreen(typed_code: Text, entry: Size) at "/lots/{typed_code}/signed/{
       <SpellList spells={@signed.spells} shares={@signed.shares} as_of={signature.at}/>
       <JourneyList journey={@signed.summary.journey}/>
     </div>
-    <HistoryList code={@code} entries={@signed.entries}/>
+    <LotHistory code={@code} entries={@signed.entries}/>
   </div>
 }
