@@ -104,7 +104,7 @@ An *entry* is one line of a lot's or an incident's history. A *leg* is one step 
 
 ## Reading the code
 - src/lot.stet is a lot and its history. src/state_rules.stet has the rules for every change, with its parts src/lot_rules.stet and src/incident_rules.stet. src/access.stet says who may see and do what.
-- src/journeys.stet, src/spells.stet and src/decisions.stet add entries. src/board.stet, src/register.stet and src/sheet.stet read them.
+- src/journeys.stet, src/spells.stet and src/decisions.stet add entries. src/board.stet, src/all_lots.stet and src/sheet.stet read them.
 - src/incident.stet is an incident, src/incidents.stet changes one, and src/incident_sheet.stet reads them. src/shares.stet works out a lot's share. That's saved in the lot's own history, by src/incident_saves.stet when the incident changes, and by src/entries.stet when the journey does.
 - src/spell_checks.stet has what a spell and an incident both have to pass, when either is reported or amended.
 - src/incident_releases.stet releases an incident's lots again, and site/src/release_again.stet is its dialog. Both ask share/staying.stet which lots stay on hold.

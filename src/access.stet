@@ -1,5 +1,6 @@
-// Who may see and do what. Queries and mutations ask these functions, and don't test the user
-// themselves.
+// Who may see and do what with lots, incidents and goods. Their queries and mutations ask these
+// functions, and don't test the user themselves. Managing accounts also goes by rank, which
+// people.stet and `account.is_admin` test for themselves.
 import calls
 import server/backend { User }
 import server/private_rows { Private }

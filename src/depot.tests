@@ -5,6 +5,7 @@ import server/scenarios { TestClient }
 import ../share/product { Allowance, Product }
 import ../share/spell { Spell, used_minutes }
 import ../share/standing { Standing }
+import ./all_lots
 import ./board
 import ./decisions { Reading }
 import ./goods { salmon }
@@ -12,7 +13,6 @@ import ./incidents
 import ./journeys { NewLeg }
 import ./lot { clock, warm }
 import ./people { invited }
-import ./register
 import ./sheet { Sheet }
 import ./spells
 
@@ -128,7 +128,7 @@ pub fn sheet_of(reader: TestClient, code: Str) -> Sheet { reader.send(Server.she
 
 // Every lot's code, in order.
 pub fn Depot.codes(self) -> List<Text> {
-  found = @ines.send(Server.register.page(Query { sort: "code" }))
+  found = @ines.send(Server.all_lots.page(Query { sort: "code" }))
   expect found.rows.size == found.total
   found.rows.map(line => line.code)
 }

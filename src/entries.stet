@@ -6,7 +6,7 @@ import ../share/lot_code
 import ../share/roles
 import ./account
 import ./lot { Entry, Event, Lot, Person, Share }
-import ./lot_meaning { counted_in_last_day, is_counted, shared_spells }
+import ./lot_meaning { counts_toward_limit, entries_toward_limit, shared_spells }
 import ./share_meaning { carries_shares }
 import ./shares
 import ./soundness
@@ -118,11 +118,11 @@ spec fn is_grown(was: Lot, now: Lot, entry: Entry) -> Bool {
 }
 
 spec fn is_over_limit(history: [Entry], tx: Tx, event: Event) -> Bool {
-  is_counted(event) and counted_in_last_day(history, tx.user_id, tx.now) >= 100
+  counts_toward_limit(event) and entries_toward_limit(history, tx.user_id, tx.now) >= 100
 }
 
 fn check_limit(found: Lot, tx: Tx, event: Event, which_lot: Str) {
-  if event.counts_toward_limit() and found.recent_entries(tx.user_id, tx.now) >= daily_limit {
+  if event.counts_toward_limit() and found.entries_toward_limit(tx.user_id, tx.now) >= daily_limit {
     fail calls.invalid(
       "Nothing was saved. You've made {daily_limit} entries on {which_lot} in 24 hours. Ask a colleague to enter this one."
     )

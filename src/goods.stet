@@ -28,7 +28,8 @@ export mutation add(user: User, edit db: State, edit tx: Tx, product: Product) -
   id
 }
 
-// Each lot has its own copy of its product, so this only affects those that are registered later.
+// A lot keeps the allowance that it was registered with. If that's now more than its goods allow,
+// it gets a warning, and Release again holds it to the lower one.
 export mutation update(user: User, edit db: State, id: Text, change: Edit<Product>) -> Product {
   access.permit(user, :set_goods)
   product = change.over(db.goods.get(id)?.product else fail calls.not_found())

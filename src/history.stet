@@ -101,7 +101,7 @@ pub fn shown_entries(saved: Lot, viewer: Viewer) -> List<ShownEntry> {
       role: entry.role,
       what: describe(saved, position, spells, legs, shares),
       shares: entry.shares.map(share => ShownShare(share, shares, viewer)),
-      is_unsigned: position > signed_up_to and entry.is_about_a_spell(),
+      is_unsigned: position > signed_up_to and entry.changes_a_spell_or_share(),
       is_mine: entry.author.id == viewer.id,
     })
 

@@ -5,9 +5,9 @@ import ../share/roles { Role }
 import ../share/spell { Reason, Spell }
 import ../share/standing { Standing, Verdict }
 import ./lot_meaning {
-  are_legs_of, are_shares_of, are_spells_of, counted_in_last_day, counts, has_carried, is_counted,
-  is_released, was_last_released, is_spell_withdrawn, last_other_corrector, share_in, incidents_in,
-  with_incidents, latest_spell, reports,
+  are_legs_of, are_shares_of, are_spells_of, counts, has_carried, is_released, was_last_released,
+  is_spell_withdrawn, last_other_corrector, share_in, incidents_in, with_incidents, latest_spell,
+  reports,
 }
 import ./share_meaning { is_journey_of }
 
@@ -78,7 +78,8 @@ pub data KnownSpell {
   overruled_by: Person? = none,
 }
 
-pub fn Entry.is_about_a_spell(self) -> Bool {
+// That includes a leg which changes a share.
+pub fn Entry.changes_a_spell_or_share(self) -> Bool {
   @event is not :registered(_) | :moved(_) | :leg_withdrawn(_, _) | :decided(_)
     or not @shares.is_empty()
 }
@@ -238,7 +239,11 @@ pub fn Lot.standing(self) -> Standing {
 
   at = @last_decision_at() else return :undecided
   if not @history[at].is_release() { return :rejected }
-  if @history[at + 1..].any(entry => entry.is_about_a_spell()) { :back_on_hold } else { :released }
+  if @history[at + 1..].any(entry => entry.changes_a_spell_or_share()) {
+    :back_on_hold
+  } else {
+    :released
+  }
 }
 
 // Whether it's back on hold, and its share of this incident has changed since it was released.
@@ -264,14 +269,14 @@ pub fn Lot.has_changes_besides(self, incident_id: Str) -> Bool {
 
 // A clock can always be stopped, and a lot can always be decided.
 pub fn Event.counts_toward_limit(self) -> Bool {
-  claim result == is_counted(self)
+  claim result == lot_meaning.counts_toward_limit(self)
 
   self is not :amended(_, :ended(_)) | :incident_amended(:ended(_)) | :decided(_)
 }
 
 // How many of this person's entries still count toward their limit.
-pub fn Lot.recent_entries(self, author_id: Str, now: Moment) -> Int {
-  claim result == counted_in_last_day(@history, author_id, now)
+pub fn Lot.entries_toward_limit(self, author_id: Str, now: Moment) -> Int {
+  claim result == lot_meaning.entries_toward_limit(@history, author_id, now)
 
   @history.count(entry => {
     entry.author.id == author_id and entry.event.counts_toward_limit() and now - entry.at < 24h

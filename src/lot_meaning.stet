@@ -109,7 +109,7 @@ spec fn is_own_spell(history: [Entry], spell: Spell) -> Bool {
   }
 }
 
-pub spec fn changes_spells(entry: Entry) -> Bool {
+pub spec fn changes_a_spell_or_share(entry: Entry) -> Bool {
   entry.event is :recorded(_) | :amended(_, _) | :incident_reported | :incident_amended(_)
     or entry.shares.size > 0
 }
@@ -117,7 +117,7 @@ pub spec fn changes_spells(entry: Entry) -> Bool {
 // A decision, or a leg that changes no share, leaves the spells as they were.
 pub proof fn other_entries_leave_spells(history: [Entry], longer: [Entry]) {
   require longer.size == history.size + 1 and longer[..history.size] == history
-  require not changes_spells(longer[history.size])
+  require not changes_a_spell_or_share(longer[history.size])
   claim every spell: Spell { counts(longer, spell) == counts(history, spell) }
 }
 
@@ -226,7 +226,7 @@ pub proof fn the_rest_stays_as_signed(history: [Entry], incident_id: Str) {
 // ## The limit on entries
 
 // Everything counts, apart from ending a spell or an incident, releasing and rejecting.
-pub spec fn is_counted(event: Event) -> Bool {
+pub spec fn counts_toward_limit(event: Event) -> Bool {
   event is :registered(_)
     | :moved(_)
     | :leg_withdrawn(_, _)
@@ -236,21 +236,22 @@ pub spec fn is_counted(event: Event) -> Bool {
     | :incident_amended(:corrected(_, _) | :withdrawn(_))
 }
 
-spec fn is_counted_for(entry: Entry, author_id: Str) -> Bool {
-  entry.author.id == author_id and is_counted(entry.event)
+spec fn counts_toward_limit_of(entry: Entry, author_id: Str) -> Bool {
+  entry.author.id == author_id and counts_toward_limit(entry.event)
 }
 
 // An entry stops counting when it's exactly 24 hours old.
-pub spec fn counted_in_last_day(history: [Entry], author_id: Str, now: Moment) -> Int {
+pub spec fn entries_toward_limit(history: [Entry], author_id: Str, now: Moment) -> Int {
   opaque
 
-  history.count(entry => is_counted_for(entry, author_id) and now - entry.at < 24h)
+  history.count(entry => counts_toward_limit_of(entry, author_id) and now - entry.at < 24h)
 }
 
 // Looking back from a new entry is enough for any 24 hours that it falls in, even if the clock has
 // been set back.
 pub proof fn any_day_has_room(history: [Entry], author_id: Str, now: Moment, start: Moment) {
-  require counted_in_last_day(history, author_id, now) < 100 and 0s <= now - start < 24h
-  claim history.count(entry => is_counted_for(entry, author_id) and 0s <= entry.at - start < 24h)
-    < 100
+  require entries_toward_limit(history, author_id, now) < 100 and 0s <= now - start < 24h
+  claim history.count(
+    entry => counts_toward_limit_of(entry, author_id) and 0s <= entry.at - start < 24h
+  ) < 100
 }

@@ -68,7 +68,8 @@ fn lot_author_rules(before: State, after: State, edit tx: saved_state.Tx) {
   proved require kept_corrections
 
   nobody_floods = all_new_entries(before, after, (was, entry) => {
-    not entry.event.counts_toward_limit() or was.recent_entries(entry.author.id, entry.at) < 100
+    not entry.event.counts_toward_limit()
+      or was.entries_toward_limit(entry.author.id, entry.at) < 100
   })
 
   kept_pace =

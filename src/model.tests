@@ -6,13 +6,13 @@ import server/scenarios { TestClient }
 import ../share/spell { Spell }
 import ../share/standing { Standing }
 import ./account { signed_in }
+import ./all_lots
 import ./board
 import ./decisions
 import ./depot { Depot, having_read, open_depot, sheet_of }
 import ./journeys { NewLeg }
 import ./lot { clock, warm }
 import ./main { play }
-import ./register
 import ./spells
 
 type Who = ines | omar | dev | mia | admin
@@ -41,7 +41,9 @@ type Action =
   | stale_release
   | reject
 
-fn Action.is_counted(self) -> Bool { self is not :end(_) | :release | :stale_release | :reject }
+fn Action.counts_toward_limit(self) -> Bool {
+  self is not :end(_) | :release | :stale_release | :reject
+}
 
 data ModelSpell { spell: Spell, recorder: Who, is_withdrawn: Bool = false }
 
@@ -56,7 +58,7 @@ data Model {
   entry_count: Int = 1,
 
   // Who made each entry that counts toward their limit. A scene is over within a day.
-  counted_by: List<Who> = [Who.omar],
+  authors_toward_limit: List<Who> = [Who.omar],
 }
 
 fn Model.is_seen_by(self, who: Who) -> Bool { who is not :dev | :mia or @legs.has(who) }
@@ -83,7 +85,10 @@ fn Model.correctable(self, who: Who, number: Number) -> Spell? {
 }
 
 fn Model.accepts(self, who: Who, action: Action) -> Bool {
-  if action.is_counted() and @counted_by.count(by => by == who) >= 100 { return false }
+  if action.counts_toward_limit() and @authors_toward_limit.count(by => by == who) >= 100 {
+    return false
+  }
+
   who is not :admin and @is_seen_by(who) and match action {
     :record(_) => true
     :correct(number, period) => @correctable(who, number) is some(was) and was != period.spell()
@@ -117,7 +122,7 @@ fn Model.apply(edit self, who: Who, action: Action) {
   }
 
   @entry_count += 1
-  if action.is_counted() { @counted_by.push(who) }
+  if action.counts_toward_limit() { @authors_toward_limit.push(who) }
   if action is :release | :reject { @signed = @spells }
   if @standing is :released and @signed != @spells { @standing = :back_on_hold }
 }
@@ -155,7 +160,7 @@ fn Model.spell_or_any(self, number: Number) -> Spell {
 fn compare(client: TestClient, who: Who, model: Model) {
   cards = client.send(Server.board.lots()).map(it => (it.summary.standing, it.summary.spells))
   lines =
-    client.send(Server.register.page(Query {})).rows.map(it => (it.standing, Int(it.used), it.left))
+    client.send(Server.all_lots.page(Query {})).rows.map(it => (it.standing, Int(it.used), it.left))
   if not model.is_seen_by(who) {
     expect cards.is_empty() and lines.is_empty()
     expect sheet_of(client, "L-1") fails e and e.kind is :not_found

@@ -3,6 +3,7 @@ import server/backend
 import server/http
 import ./account
 import ./account_mail
+import ./all_lots
 import ./board
 import ./decisions
 import ./goods
@@ -12,7 +13,6 @@ import ./incidents
 import ./journeys
 import ./people
 import ./places
-import ./register
 import ./reset
 import ./sample
 import ./sheet
@@ -29,6 +29,7 @@ pub fn config() -> http.Config {
 // A file's add_routes serves its queries and mutations.
 pub fn add(edit router: backend.Router) {
   account.add_routes(edit router)
+  all_lots.add_routes(edit router)
   board.add_routes(edit router)
   decisions.add_routes(edit router)
   goods.add_routes(edit router)
@@ -38,7 +39,6 @@ pub fn add(edit router: backend.Router) {
   journeys.add_routes(edit router)
   people.add_routes(edit router)
   places.add_routes(edit router)
-  register.add_routes(edit router)
   reset.add_routes(edit router)
   sample.add_routes(edit router)
   sheet.add_routes(edit router)

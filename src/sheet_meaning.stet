@@ -3,8 +3,8 @@ import ../share/spell { Spell }
 import ./history { Happening, ShownEntry, ShownShare }
 import ./lot { Entry, Leg, Share }
 import ./lot_meaning {
-  changes_spells, is_spell_withdrawn, latest_share, shared_spells, latest_spell, leg_in, moves,
-  reports,
+  changes_a_spell_or_share, is_spell_withdrawn, latest_share, shared_spells, latest_spell, leg_in,
+  moves, reports,
 }
 import ./sheet { ShownSpell, SinceSigned }
 import ./summary { ShownLeg }
@@ -87,7 +87,7 @@ pub spec fn shows_entry(entries: [Entry], at: Int, shown: ShownEntry, reader_id:
     and shown.author == entry.author.name
     and shown.role == entry.role
     and shown.is_mine == (entry.author.id == reader_id)
-    and shown.is_unsigned == (is_since_signed and changes_spells(entry))
+    and shown.is_unsigned == (is_since_signed and changes_a_spell_or_share(entry))
     and tells(entries[..at], entry, shown.what)
     and shown.shares.size == entry.shares.size
     and every i, share in entry.shares { shows_share(entries[..at], share, shown.shares[i]) }

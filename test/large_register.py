@@ -76,7 +76,7 @@ def flood(people, code):
 
 def check(lead):
     began = time.monotonic()
-    found = lead("register/page", query={"search": "big-", "sort": "-used"})
+    found = lead("all_lots/page", query={"search": "big-", "sort": "-used"})
     assert found["total"] == LOTS
 
     # Each spell lasts two minutes, and overlaps the one before by one.
@@ -139,7 +139,7 @@ def used_in_room_a(lead):
     lots = {card["summary"]["code"]: card["summary"] for card in lead("board/lots")}
     assert {len(lots[f"BIG-{i}"]["spells"]) for i in IN_ROOM_A} == {incidents}
     assert len(lots[f"BIG-{IN_ROOM_A.stop}"]["spells"]) == 1
-    [line] = lead("register/page", query={"search": "big-299", "sort": "code", "page_size": 1})["rows"]
+    [line] = lead("all_lots/page", query={"search": "big-299", "sort": "code", "page_size": 1})["rows"]
     return line["used"]
 
 

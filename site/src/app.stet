@@ -7,6 +7,7 @@ import ../../src/incidents
 import ../../src/spells
 import ./layout { Doorway, Layout }
 import ./account_screen
+import ./all_lots_screen
 import ./board_screen
 import ./clock { BrowserClock, DeviceClock }
 import ./goods_screen
@@ -14,7 +15,6 @@ import ./incident_screen
 import ./incidents_screen
 import ./lot_screen
 import ./people_screen
-import ./register_screen
 import ./reset_screens
 import ./sign_in { SignInForm }
 import ./signed_screen

@@ -24,6 +24,13 @@ pub view TimeLeft(left: Int) {
   </p>
 }
 
+// For a table's row, which has no card or panel around it to give the time left its color.
+pub view TimeLeftCell(used: Int, left: Int) {
+  allowance = used + left
+
+  <div class="level-{level(used, allowance).name}"><TimeLeft left={left}/></div>
+}
+
 table tone(standing: Standing) -> Literal {
   :back_on_hold => "held"
   :undecided    => "waiting"

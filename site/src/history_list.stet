@@ -74,8 +74,10 @@ pub view Particulars(code: Str, entry: ShownEntry) {
       <LegLine leg={leg}/>
       <blockquote>{reason}</blockquote>
     }
-    :recorded(_, _) | :ended(_, _) | :corrected(_, _, _, _) | :withdrawn(_, _, _) =>
-      <SpellParticulars what={entry.what}/>
+    :recorded(_, _)
+      | :ended(_, _)
+      | :corrected(_, _, _, _)
+      | :withdrawn(_, _, _) => <SpellParticulars what={entry.what}/>
     :decided(signature) => {
       <p>
         <a href="/lots/{code}/signed/{entry.number}">

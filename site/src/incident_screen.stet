@@ -2,7 +2,7 @@
 import fields
 import icons { Icon }
 import extra/data_table { DataTable }
-import ../../share/allowance { level, minutes_text }
+import ../../share/allowance { minutes_text }
 import ../../share/spell { used_minutes }
 import ../../share/standing { Standing }
 import ../../src/account
@@ -10,7 +10,7 @@ import ../../src/incident_sheet { ShownIncident, WarmedLot }
 import ./amendment_forms { AmendmentControls }
 import ./back_in_cold { EndingQuestion }
 import ./clock
-import ./gauge { Gauge, StandingBadge, TimeLeft }
+import ./gauge { Gauge, StandingBadge, TimeLeftCell }
 import ./history_list { IncidentHistory }
 import ./incident_report { ReportIncidentButton }
 import ./layout { Shell }
@@ -124,9 +124,7 @@ view LotTable(lots: [WarmedLot], label: Str, minutes_label: Str, empty: Str = ""
         "goods" => "{row.goods}"
         "share" => <span class="share">{minutes_text(row.share)}</span>
         "standing" => <StandingBadge standing={row.standing}/>
-        else => <div class="level-{level(row.used, row.used + row.left).name}">
-          <TimeLeft left={row.left}/>
-        </div>
+        else => <TimeLeftCell used={row.used} left={row.left}/>
       }
     }
   </DataTable>

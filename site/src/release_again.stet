@@ -3,12 +3,12 @@ import fields
 import icons { Icon }
 import extra/data_table
 import widgets/dialog
-import ../../share/allowance { level, minutes_text }
+import ../../share/allowance { minutes_text }
 import ../../share/spell { used_minutes }
 import ../../share/staying { why_it_stays }
 import ../../src/incident_releases { HeldLot, Outcome }
 import ./clock
-import ./gauge { Gauge, TimeLeft }
+import ./gauge { Gauge, TimeLeftCell }
 import ./journey_list { leg_text }
 import ./layout { FormButtons }
 import ./lot_warnings { LotWarnings }
@@ -123,9 +123,7 @@ view HeldTable(rows: List<Row>) {
         "goods" => "{row.goods}"
         "signed" => "{minutes_text(row.signed)}"
         "used" => "{minutes_text(row.used)}"
-        "left" => <div class="level-{level(row.used, row.used + row.left).name}">
-          <TimeLeft left={row.left}/>
-        </div>
+        "left" => <TimeLeftCell used={row.used} left={row.left}/>
         else => <Prospect row={row}/>
       }
     }

@@ -5,7 +5,7 @@ import ./sample { as_character, load_sample }
 
 with scenarios
 
-test "the register lists the newest lots first, and can be searched and sorted" with test_tabs {
+test "All lots lists the newest first, and can be searched and sorted" with test_tabs {
   play(() => {
     load_sample()
     tab = as_character(:lena).open_tab("/lots")
@@ -25,7 +25,7 @@ test "a driver's pages and total count only the lots that they carried" {
   play(() => {
     load_sample()
     found =
-      as_character(:tom).send(Server.register.page(Query { sort: "code", page: 2, page_size: 2 }))
+      as_character(:tom).send(Server.all_lots.page(Query { sort: "code", page: 2, page_size: 2 }))
     expect found.total == 3 and found.rows.map(line => line.code) == ["YOG-1179"]
   })
 }

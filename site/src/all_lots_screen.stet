@@ -1,20 +1,20 @@
 // Every lot, to search and sort. The search is kept in the address, so Back returns to it.
 import locale
 import extra/data_table { DataTable, FilterOption, Query }
-import ../../share/allowance { level, minutes_text }
+import ../../share/allowance { minutes_text }
 import ../../share/standing { Standing }
-import ../../src/register { Line }
-import ./gauge { StandingBadge, TimeLeft }
+import ../../src/all_lots { Line }
+import ./gauge { StandingBadge, TimeLeftCell }
 import ./layout { Shell }
 
-view RegisterScreen(
+view AllLotsScreen(
   edit search: Text = "",
   edit filter: Text = "",
   edit sort: Text = "",
   edit page: Int = 1,
   edit page_size: Int = 25,
 ) at "/lots" in Shell {
-  live found = await Server.register.page(Query {
+  live found = await Server.all_lots.page(Query {
     search: @search,
     filter: @filter,
     sort: @sort,
@@ -73,8 +73,6 @@ view Cell(line: Line, field: Str) {
     "registered" => "{locale.date_time(line.registered)}"
     "standing" => <StandingBadge standing={line.standing}/>
     "used" => "{minutes_text(line.used)}"
-    else => <div class="level-{level(line.used, line.used + line.left).name}">
-      <TimeLeft left={line.left}/>
-    </div>
+    else => <TimeLeftCell used={line.used} left={line.left}/>
   }
 }
