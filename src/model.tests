@@ -1,4 +1,4 @@
-// Compares the server with a plain model of NOTES.md, which keeps no history. The store's rules
+// Compares the server with a plain model of the rules, which keeps no history. The store's rules
 // only say what's never saved. This also says what's accepted, and what each person is then shown.
 import calls { Edit, Seen }
 import extra/data_table { Query }

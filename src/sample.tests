@@ -1,5 +1,6 @@
+import test_tabs { BrowserTab, open_tab }
 import extra/data_table { Query }
-import server/scenarios { TestClient, anonymous, as_user }
+import server/scenarios { TestClient, anonymous, as_user, wait }
 import ./account { signed_in }
 import ./depot { open_depot }
 import ./incident_sheet
@@ -26,6 +27,43 @@ test "an admin loads the sample once, and its people can sign in" with scenarios
     }
 
     expect load_sample() fails e and e.message == "The sample can only go in an empty register."
+  })
+}
+
+fn sign_in_as(tab: BrowserTab, character: Character) {
+  tab.type("Email", character.email())
+  tab.type("Password", "a-password")
+  tab.click("Sign in")
+}
+
+test "the example in README.md runs as it's shown" with scenarios, test_tabs {
+  set_time_limit(2m)
+  play(() => {
+    lead = open_tab("/")
+    account.sign_in_by_form(lead, "admin", "a-password")
+    lead.type("A password for these accounts", "a-password")
+    for label in ["Load the sample depot", "Sign out"] { lead.click(label) }
+
+    sign_in_as(lead, :ines)
+    for label in ["SLD-7702", "Release"] { lead.click(label) }
+    expect lead.is_visible("You're signing on 3 entries, with 15 min used of 3 h.")
+    lead.click("Sign and release")
+    expect lead.is_visible("Released")
+
+    driver = open_tab("/", browser: "private")
+    sign_in_as(driver, :dev)
+    for label in ["SLD-7702", "Report a spell"] { driver.click(label) }
+    driver.type("Out of cold from", "2027-03-01T08:40")
+    driver.type("What happened", "Doors open")
+    driver.click("Record")
+
+    wait(5s)
+    expect lead.is_visible("Back on hold") and lead.is_visible("New since signed")
+    expect lead.is_visible("After 1 change since then, it has used 35 min.")
+    for label in ["I've read this", "Release", "Sign and release"] { lead.click(label) }
+    expect lead.is_visible("Released")
+    lead.click("Signed on 3 entries, with 15 min used")
+    expect lead.is_visible("What Ines Duarte saw") and lead.is_visible("2 h 45 min")
   })
 }
 
